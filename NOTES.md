@@ -1,0 +1,42 @@
+# Notes
+
+## Open questions
+The brief leaves these open. Each says what the desk does for now.
+
+- **Who approves a finance director's own request when it's over the limit?** Another finance
+  director. In an office that has only one, it waits until a deputy is given that role.
+- **Does a request count from when it was asked for, or from when it was approved?** From its
+  approval, since that's when the money is committed.
+- **Does the director's approval start the total again?** No. It counts like any other, so later
+  requests go to the director too, until enough has left the period.
+- **May an asker withdraw a request that's been approved?** No, or they could take the goods and
+  then clear the total.
+- **How much is "their own status"?** Waiting, approved, refused or withdrawn, with the date, and any
+  explanation that was written for them with a refusal. They aren't told who has the request or who
+  decided it, since that would give away what their colleagues have spent.
+
+## Rules that always hold
+Who may see and do what:
+
+- **An employee** asks for purchases, sees their own requests, and withdraws those that are still
+  waiting. They see nobody else's requests, no totals and no notes.
+- **A buyer** also sees every request, the totals and the notes, and approves or refuses requests
+  that keep the rolling total within the limit.
+- **A finance director** also decides requests that go over the limit. Only a director sets the
+  limit and the period, adds departments, and gives people their department and role.
+- **Someone who has only joined** sees nothing and can't ask until they're given a department.
+
+The rolling total and decisions:
+
+- A buyer never approves a request that takes the rolling total over the limit, even when two are
+  approved at the same moment.
+- The rolling total is what one department has had approved with one supplier during the period.
+  Waiting, refused and withdrawn requests never count.
+- Nobody approves or refuses a request of their own, or reads the notes on one.
+- Nobody asks in someone else's name, or for a department that isn't theirs.
+- A request is never edited or deleted, so what was approved is what was asked for.
+- A request is decided once, and only its asker can withdraw it.
+- A note is never changed or removed.
+
+## Other rules
+- A total that's exactly at the limit is within it.
