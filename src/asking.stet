@@ -1,0 +1,33 @@
+// What everyone does: asking for a purchase, and following their own requests.
+import server/backend { Tx, User }
+import ../share/money { Amount }
+import ./access
+import ./request { Reason, Request, SupplierName }
+import ./state { State }
+
+// All that an asker is told about their request.
+pub data OwnRequest { key id: Text, supplier: Text, amount: Amount, reason: Text, asked_at: Moment }
+
+fn OwnRequest.new(id: Str, request: Request) -> OwnRequest {
+  Request { supplier, amount, reason, asked_at, .. } = request
+  OwnRequest { id, supplier, amount, reason, asked_at }
+}
+
+export query mine(user: User, db: State) -> List<OwnRequest> {
+  access.own_requests(db, user).map(((id, request)) => OwnRequest(id, request))
+}
+
+// Returns the new request's id.
+export mutation ask(
+  user: User,
+  edit db: State,
+  edit tx: Tx,
+  supplier: SupplierName,
+  amount: Amount,
+  reason: Reason,
+) -> Text {
+  id = tx.new_id()
+  request = Request { asker_id: user.id, supplier, amount, reason, asked_at: tx.now }
+  db.requests.insert(id, request.sealed())
+  id
+}
