@@ -1,17 +1,14 @@
 // Where everyone asks for a purchase, and follows their own requests.
-import locale
-import ../../share/money { currency }
 import ../../src/asking
-import ./layout { Field, Layout }
+import ./layout { Field }
+import ./shell { Shell }
+import ./words
 
-view MyRequestsScreen() at "/" in Layout {
+view MyRequestsScreen() at "/" in Shell {
   live requests = await Server.asking.mine()
 
   <title>"My requests"</title>
-  <header>
-    <h1>"My requests"</h1>
-    <button on.click={Server.sign_out("/")}>"Sign out"</button>
-  </header>
+  <h1>"My requests"</h1>
   <form
     on.submit={
       _ = await Server.asking.ask(form)
@@ -25,7 +22,7 @@ view MyRequestsScreen() at "/" in Layout {
   </form>
   <ul class="list">
     for request in @requests {
-      <li>"{request.supplier}, {locale.money(request.amount, currency)}: {request.reason}"</li>
+      <li>"{request.supplier}, {words.amount(request.amount)}: {request.reason}"</li>
     }
   </ul>
 }

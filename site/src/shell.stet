@@ -1,0 +1,47 @@
+// The frame around every screen that needs an account.
+import avatar { Avatar }
+import icons { Icon }
+import router
+import widgets/menus
+import ../../src/account { Me }
+import ./layout { Layout }
+import ./words
+
+pub view Shell(children: view()) in Layout {
+  live me = await Server.account.me()
+
+  task live { await Server.follow_changes() }
+
+  <div class="shell side">
+    <header>
+      <a class="brand" href="/"><Icon name={icons.sigma}/>"Purchasing desk"</a>
+      <nav>
+        <NavLink section=""><Icon name={icons.shopping_bag}/>"My requests"</NavLink>
+        if @me.role is :director {
+          <NavLink section="people"><Icon name={icons.users}/>"People"</NavLink>
+        }
+      </nav>
+      <div class="row"><AccountMenu me={@me}/></div>
+    </header>
+    <main class="flow">children()</main>
+  </div>
+}
+
+view NavLink(section: Str, children: view()) {
+  live is_current = (router.segments().first() else "") == section
+
+  <a href="/{section}" aria-current={if @is_current { "page" }}>
+    children()
+  </a>
+}
+
+view AccountMenu(me: Me) {
+  <menus.Menu aria-label="Account menu" class="ghost account">
+    view label() {
+      <Avatar name={me.name}/>
+      <span class="wide-only">{me.name}<small>{words.role(me.role)}</small></span>
+    }
+    <menus.MenuLink href="/account">"Your account"</menus.MenuLink>
+    <menus.MenuItem on.click={Server.sign_out("/")}>"Sign out"</menus.MenuItem>
+  </menus.Menu>
+}
