@@ -10,6 +10,10 @@
 .account span.wide-only { overflow: hidden; text-overflow: ellipsis }
 .account small { display: block; color: var(--muted-foreground); font-weight: normal }
 
+.columns { align-items: start }
+.inline-form { flex: 1; align-items: start }
+.inline-form > div { flex: 1 1 8rem }
+
 /* Signing in */
 .lobby { display: grid; gap: 1.5rem; max-width: 26rem; margin: 10vh auto; padding-inline: 1rem }
 .lobby > header { display: grid; gap: .5rem; justify-items: center; text-align: center }

@@ -32,6 +32,8 @@ test "only a director can tell what a member's email address is" with scenarios 
   })
 }
 
+const for_directors = "/_calls/people/* /_calls/departments/*"
+
 // This is called for each of two users, on one server. If the test can't make an export work, it
 // prints a line to add here, and a release waits for that.
 fn set_up_users(name: Str) -> Customer {
@@ -42,8 +44,8 @@ fn set_up_users(name: Str) -> Customer {
   Customer {
     people: [user],
     staff: [copy admin, copy buyer],  // They may see every employee's requests.
-    staff_only: ["/_calls/people/*"],
-    refused: [(signed_out, "/_calls/account/me"), (buyer, "/_calls/people/*")],
+    staff_only: [for_directors],
+    refused: [(signed_out, "/_calls/account/me"), (buyer, for_directors)],
     leavers: [(leaver, admin.new_call(Server.people.set_disabled(leaver_id, true)))],
   }
 }

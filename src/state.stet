@@ -6,14 +6,19 @@ import server/saved_state
 import server/store
 import ./request { Request, RequestIndexes }
 import ./roles { Role }
+import ./rules
 
 // A form shows the message that follows each `where`.
 pub type UserName = Text
   where not it.is_blank() and it.char_count() <= 100, "Enter a name of up to 100 characters."
 
+pub type DepartmentName = Text
+  where not it.is_blank() and it.char_count() <= 40, "Enter a name of up to 40 characters."
+
 pub type State {
   // By user id. Show these to others, and not email addresses.
   pub names: store.Table<Text, UserName> = store.Table(),
+  pub departments: store.Table<Text, DepartmentName> = store.Table(),
   pub requests: store.Table<Text, Private<Request>, store.InMemory, RequestIndexes> = store.Table(),
 }
 
@@ -36,25 +41,18 @@ pub State is saved_state.Stored {
   keeps_jobs = true
   staff_role = Role.director.rank()  // The lowest rank for an export that takes `Staff`.
 
-  // This runs after every change, whichever mutation, job or sign-up made it. If a rule is broken,
-  // nothing is saved. To add a rule, copy one of these, and test it in state.tests.
+  // This runs after every change, and saves nothing if a rule is broken. `stet prove` shows that no
+  // mutation can break one, and rules.tests that each refuses what it should.
   fn rules(before: State, after: State, edit tx: saved_state.Tx) {
-    // A new table won't compile until it's listed here. Give it a rule, or write `name: _`.
-    State { names, requests } = after
-
-    only_own_name = names.all_changes(before.names, (member_id, _, _) => member_id == tx.user_id)
-    tx.guard_rule(
-      "only a director can set someone else's name",
-      only_own_name or roles.is_director(tx.role),
+    kept_office = tx.keeps_rule(
+      "only a director changes how the office is set up",
+      rules.office_is_run_by_director(before, after, tx),
     )
+    proved require kept_office
 
-    asked_honestly = requests.all_changes(before.requests, (_, old_row, new_row) => {
-      (none, some(stored)) = (old_row, new_row) else return true
-      stored.owner == tx.user_id and unsealed(stored).asker_id == tx.user_id
-    })
-
-    kept_asked_honestly = tx.keeps_rule("nobody asks in someone else's name", asked_honestly)
-    proved require kept_asked_honestly
+    kept_asking =
+      tx.keeps_rule("nobody asks in someone else's name", rules.asked_honestly(before, after, tx))
+    proved require kept_asking
   }
 }
 

@@ -19,6 +19,7 @@ pub view Shell(children: view()) in Layout {
         <NavLink section=""><Icon name={icons.shopping_bag}/>"My requests"</NavLink>
         if @me.role is :director {
           <NavLink section="people"><Icon name={icons.users}/>"People"</NavLink>
+          <NavLink section="settings"><Icon name={icons.settings}/>"Settings"</NavLink>
         }
       </nav>
       <div class="row"><AccountMenu me={@me}/></div>

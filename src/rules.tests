@@ -1,5 +1,8 @@
 // These tests break each rule in `State.rules` on purpose. The mutations never do, so nothing else
 // would notice if a rule were weakened or removed. The same works for a rule that you add.
+import server/saved_state
+import ./request { Request }
+import ./roles { Role }
 
 // Returns whether the rules let `user_id` make this edit, starting from a State in which Ann has
 // one request.
@@ -12,7 +15,8 @@ fn is_allowed(user_id: Str, role: Int = 0, make_edit: fn(edit State)) -> Bool {
   tx.broken_rule is none  // It's an Error, whose text() is the rule's message, or else its name.
 }
 
-test "only a director can set someone else's name" {
+test "only a director changes how the office is set up" {
+  expect not is_allowed("bo", Role.buyer.rank(), current => current.departments.put("1", "Sales"))
   expect is_allowed("ann", current => current.names.put("ann", "Ann"))
   expect not is_allowed("bo", current => current.names.put("ann", "Ann"))
   expect is_allowed("bo", Role.director.rank(), current => current.names.put("ann", "Ann"))

@@ -1,0 +1,23 @@
+import test_tabs { css }
+import server/scenarios
+import ./account { signed_in }
+import ./main { play }
+
+test "a director adds and renames departments, and no two share a name" with scenarios, test_tabs {
+  play(() => {
+    tab = signed_in("admin").open_tab("/settings")
+    for name in ["Sales", "Design", " sales"] {
+      tab.type("New department", name)
+      tab.click("Add department")
+    }
+
+    expect tab.is_visible("There's already a department called Sales.")
+    tab.click("Rename Sales")
+    tab.type("Department's name", "DESIGN")
+    tab.click("Save")
+    expect tab.is_visible("There's already a department called Design.")
+    tab.type("Department's name", "Accounts")
+    tab.click("Save")
+    expect tab.texts(css("li p")) == ["Accounts", "Design"]
+  })
+}

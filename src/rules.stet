@@ -1,0 +1,21 @@
+// The rules that every change has to keep. Each compares the state before a change with the state
+// after it, and `State.rules` names them and has them proved.
+import server/saved_state { Tx }
+import ./roles { is_director }
+import ./state { State, unsealed }
+
+pub fn office_is_run_by_director(before: State, after: State, tx: Tx) -> Bool {
+  if is_director(tx.role) { return true }
+
+  // Whoever joins gives their own name.
+  after.names.all_changes(before.names, (id, _, _) => id == tx.user_id)
+    and after.departments.all_changes(before.departments, (_, _, _) => false)
+}
+
+pub fn asked_honestly(before: State, after: State, tx: Tx) -> Bool {
+  after.requests.all_changes(before.requests, (_, old_row, new_row) => {
+    (none, some(stored)) = (old_row, new_row) else return true
+    request = unsealed(stored)
+    stored.owner == tx.user_id and request.asker_id == tx.user_id
+  })
+}
