@@ -1,11 +1,18 @@
 // Who may see and do what. Queries and mutations get their rows from these functions, and don't
 // test the user themselves.
+import calls
 import server/backend { User }
 import server/private_rows { Private }
 import ./request { Request }
 import ./state { State }
 
 // ## Askers
+
+// Anyone can join, so it's being given a department that lets someone in.
+pub fn department_to_ask_for(db: State, user: User) -> Text {
+  db.placements.get(user.id)
+    else fail calls.forbidden("You can ask once a finance director has put you in a department.")
+}
 
 // Returns none if the request is someone else's.
 pub fn read_own(user: User, stored: Private<Request>) -> Request? {

@@ -2,8 +2,10 @@ import server/access_test { Customer }
 import server/scenarios { anonymous }
 import server/two_worlds
 import ./account { joined, signed_in }
+import ./departments
+import ./helpers { ask_for }
 import ./main { play }
-import ./people { invited }
+import ./people { Details, invited }
 
 // This fails if a user can see or change what's another's, or use what's only for staff. It finds
 // each export by itself, so keep it when you replace the example. If the app is meant to share
@@ -23,11 +25,12 @@ test "only a director can tell what a member's email address is" with scenarios 
   set_time_limit(5m)
   two_worlds.run(play, worlds => {
     (admin, (bo, _)) = (signed_in("admin"), invited("bo"))
+    ann = Details { name: "Ann", department_id: none }
     _ = worlds.secretly_either(
       owner: admin,
       outsiders: [bo, anonymous()],
-      () => admin.post_call(Server.people.invite("Ann", "ann@example.com", :employee)),
-      () => admin.post_call(Server.people.invite("Ann", "amy@example.com", :employee)),
+      () => admin.post_call(Server.people.invite("ann@example.com", ann)),
+      () => admin.post_call(Server.people.invite("amy@example.com", ann)),
     )
   })
 }
@@ -37,10 +40,13 @@ const for_directors = "/_calls/people/* /_calls/departments/*"
 // This is called for each of two users, on one server. If the test can't make an export work, it
 // prints a line to add here, and a release waits for that.
 fn set_up_users(name: Str) -> Customer {
-  (user, signed_out, admin) = (joined(name), joined("old-{name}"), signed_in("admin"))
+  (signed_out, admin) = (joined("old-{name}"), signed_in("admin"))
   expect signed_out.post("/_calls/sign_out", "").status() == 204
-  ((buyer, _), (leaver, leaver_id)) =
-    (invited("buyer-{name}", :buyer), invited("left-{name}", :buyer))
+  department_id = admin.send(Server.departments.add("{name}'s team"))
+  (user, _) = invited(name, :employee, department_id)
+  (buyer, _) = invited("buyer-{name}", :buyer, department_id)
+  (leaver, leaver_id) = invited("left-{name}", :buyer, department_id)
+  _ = ask_for(user, 10, "{name}'s shop", "Pens for {name}")
   Customer {
     people: [user],
     staff: [copy admin, copy buyer],  // They may see every employee's requests.

@@ -3,17 +3,22 @@ import calls
 import server/backend { Password, Session, User }
 import ../share/joining { anyone_may_join }
 import ./account_mail
+import ./departments
 import ./roles { Role }
-import ./state { database, State }
+import ./state { State, database }
 
 pub type UserName = state.UserName
 
 pub fn name_of(db: State, user_id: Str) -> Text { db.names.get(user_id) else "" }
 
-pub data Me { name: Text, role: Role }
+pub data Me { name: Text, role: Role, department: Text? }
 
 export query me(user: User, db: State) -> Me {
-  Me { name: name_of(db, user.id), role: roles.with_rank(user.role) }
+  Me {
+    name: name_of(db, user.id),
+    role: roles.with_rank(user.role),
+    department: departments.of_person(db, user.id),
+  }
 }
 
 // The page calls this twice: the first call mails a code, and the second brings it. Without that, a

@@ -26,8 +26,9 @@ export mutation ask(
   amount: Amount,
   reason: Reason,
 ) -> Text {
+  department_id = access.department_to_ask_for(db, user)
   id = tx.new_id()
-  request = Request { asker_id: user.id, supplier, amount, reason, asked_at: tx.now }
+  request = Request { asker_id: user.id, department_id, supplier, amount, reason, asked_at: tx.now }
   db.requests.insert(id, request.sealed())
   id
 }

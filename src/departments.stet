@@ -13,6 +13,9 @@ pub fn name_of(db: State, id: Str) -> Text {
   db.departments.get(id) else panic("a department is never removed")
 }
 
+// The name of their department, if they have one.
+pub fn of_person(db: State, user_id: Str) -> Text? { name_of(db, try db.placements.get(user_id)) }
+
 pub fn in_order(db: State) -> List<Department> {
   found = db.departments.all().map(row => Department { id: row.key(), name: row.value() })
   found.sorted_by(department => unicode.name_key(department.name))

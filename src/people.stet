@@ -3,11 +3,13 @@
 //
 // Nothing here sets a password or an address, since whoever can do that can sign in as anyone, and
 // read what's private to them. People choose their own passwords, by a link that's mailed to them.
+import calls { Edit }
 import server/backend { After, Staff, Tx }
 import server/members
 import server/password_reset
 import ./account { UserName }
 import ./account_mail
+import ./departments
 import ./roles { Role }
 import ./state { State, database }
 
@@ -23,43 +25,85 @@ pub fn add_first_director() {
   )
 }
 
+pub data Details { name: UserName, department_id: Text?, role: Role = :employee }
+
 pub data Person {
   key id: Text,
-  name: Text,
   email: Text,
-  role: Role,
+  details: Details,
+  department: Text?,
   is_invited: Bool,
   is_disabled: Bool,
   is_me: Bool,
 }
 
+fn details_of(db: State, member: members.Member) -> Details {
+  Details {
+    name: db.names.get(member.id) else panic("every account is saved with a name"),
+    department_id: db.placements.get(member.id),
+    role: roles.with_rank(member.role),
+  }
+}
+
 export query list(staff: Staff) -> List<Person> {
   database.members().list().items.map(member => Person {
     id: member.id,
-    name: account.name_of(database.state(), member.id),
     email: member.name,
-    role: roles.with_rank(member.role),
+    details: details_of(database.state(), member),
+    department: departments.of_person(database.state(), member.id),
     is_invited: member.invited,
     is_disabled: member.disabled,
     is_me: member.id == staff.id,
   })
 }
 
+export mutation update(
+  staff: Staff,
+  edit db: State,
+  edit tx: Tx,
+  id: Text,
+  change: Edit<Details>,
+) -> Details {
+  member = tx.members.get(id) else fail calls.not_found("That account has been removed.")
+  details = change.over(details_of(db, member))
+  save_details(staff, edit db, edit tx, member, details)
+  details
+}
+
+fn save_details(
+  staff: Staff,
+  edit db: State,
+  edit tx: Tx,
+  member: members.Member,
+  details: Details,
+) {
+  if details.role.rank() != member.role {
+    if member.id == staff.id { fail calls.forbidden("You can't change your own role.") }
+    members.set_role(edit tx, member.id, details.role.rank(), members.as_staff(staff), database)
+  }
+
+  db.names.put(member.id, details.name)
+  match details.department_id {
+    some(id) if db.departments.has(id) => db.placements.put(member.id, id)
+    some(_) => fail calls.invalid("There's no such department.")
+    none => db.placements.remove(member.id)
+  }
+}
+
 // Adds a member, and mails them a link. Until they've used it, inviting them again sends a new one.
 // Checking the mail settings needs a port, which a transaction can't use. So this returns `After`,
 // and Invitation's `save` is the transaction.
-export mutation invite(_: Staff, name: UserName, email: Text, role: Role) -> After<Invitation, ()> {
+export mutation invite(_: Staff, email: Text, details: Details) -> After<Invitation, ()> {
   account_mail.check_can_send()
-  After(Invitation { name, email, role })
+  After(Invitation { email, details })
 }
 
-data Invitation { name: UserName, email: Text, role: Role }
+data Invitation { email: Text, details: Details }
 
 Invitation is backend.Change {
   fn save(self, staff: Staff, edit db: State, edit tx: Tx) {
     member = password_reset.invite(edit tx, @email, members.as_staff(staff), database)
-    members.set_role(edit tx, member.id, @role.rank(), members.as_staff(staff), database)
-    db.names.put(member.id, @name)
+    save_details(staff, edit db, edit tx, member, @details)
   }
 }
 
@@ -67,10 +111,7 @@ Invitation is backend.Change {
 export mutation withdraw(staff: Staff, edit db: State, edit tx: Tx, id: Text) {
   members.withdraw_invitation(edit tx, id, members.as_staff(staff), database)
   db.names.remove(id)
-}
-
-export mutation set_role(staff: Staff, edit _db: State, edit tx: Tx, id: Text, role: Role) {
-  members.set_role(edit tx, id, role.rank(), members.as_staff(staff), database)
+  db.placements.remove(id)
 }
 
 // For someone who has left. They're signed out and can't sign in, and their rows stay.

@@ -1,28 +1,47 @@
-import test_tabs { open_tab }
+import test_tabs { css }
 import server/scenarios { TestClient, anonymous, checkpoint }
-import ./account { mailed_code, signed_in }
+import ./account { joined, mailed_code, signed_in }
+import ./asking
+import ./helpers { ask_for, in_office }
 import ./main { play }
 import ./people
 import ./reset
 import ./roles { Role }
 
 // Returns someone whom the first director has invited, and their account's id.
-pub fn invited(name: Str, role: Role = :employee) -> (TestClient, Text) {
+pub fn invited(
+  name: Str,
+  role: Role = :employee,
+  department_id: Text? = none,
+) -> (TestClient, Text) {
   (admin, since) = (signed_in("admin"), checkpoint())
-  admin.send(Server.people.invite(name, "{name}@example.com", role))
+  admin.send(Server.people.invite("{name}@example.com", Details { name, department_id, role }))
   anonymous().send(Server.reset.set_password(mailed_code(name, since), "a-password"))
   (signed_in(name), id_of(admin, name))
 }
 
-fn id_of(staff: TestClient, name: Str) -> Text {
-  everyone = staff.send(Server.people.list())
-  copy (everyone.first_where(it => it.email == "{name}@example.com") else panic("not listed")).id
+fn person_called(director: TestClient, name: Str) -> Person {
+  everyone = director.send(Server.people.list())
+  everyone.first_where(it => it.email == "{name}@example.com") else panic("not listed")
+}
+
+fn id_of(director: TestClient, name: Str) -> Text { person_called(director, name).id }
+
+// Gives someone another role or department.
+pub fn reassign(director: TestClient, name: Str, role: Role, department_id: Text?) {
+  Person { id, details, .. } = person_called(director, name)
+  _ = director.send(Server.people.update(id, Edit.of(details, Details {
+    ..details,
+    role,
+    department_id,
+  })))
 }
 
 test "a director invites another, demotes them, and disables them" with scenarios, test_tabs {
   play(() => {
     (office, since) = (signed_in("admin").open_tab("/account"), checkpoint())
     office.click("People")
+    office.click("Invite someone")
     office.type("Their name", "ann")
     office.type("Their email", "ann@example.com")
     office.type("Their role", "director")
@@ -31,9 +50,13 @@ test "a director invites another, demotes them, and disables them" with scenario
 
     ann = signed_in("ann")
     expect ann.send(Server.people.list()).size == 2
-    office.click("Make ann@example.com employee")
+    office.click("Manage ann@example.com")
+    office.click("Edit")
+    office.type("Their role", "employee")
+    office.click("Save")
     expect ann.send(Server.people.list()) fails e and e.kind is :forbidden
-    office.click("Disable ann@example.com")
+    office.click("Manage ann@example.com")
+    office.click("Disable")
     expect ann.send(Server.people.list()) fails e and e.kind is :signed_out
   })
 }
@@ -41,7 +64,7 @@ test "a director invites another, demotes them, and disables them" with scenario
 test "a buyer can't invite anyone, or change an account" with scenarios {
   play(() => {
     ((ann, _), _) = (invited("ann", :buyer), invited("bo", :buyer))
-    inviting = Server.people.invite("cy", "cy@example.com", :buyer)
+    inviting = Server.people.invite("cy@example.com", Details { name: "cy", department_id: none })
     expect ann.send(inviting) fails e and e.kind is :forbidden
     for person in signed_in("admin").send(Server.people.list()) {
       expect ann.send(Server.people.set_disabled(person.id, true)) fails e and e.kind is :forbidden
@@ -55,5 +78,33 @@ test "a director can disable another, even the first, but not themselves" with s
     ann.send(Server.people.set_disabled(id_of(ann, "admin"), true))
     expect first.send(Server.people.list()) fails e and e.kind is :signed_out
     expect ann.send(Server.people.set_disabled(ann_id, true)) fails e and e.kind is :forbidden
+  })
+}
+
+test "someone who joins can't ask until a director gives them a department"
+    with scenarios, test_tabs {
+  in_office(office => {
+    di = joined("di")
+    expect di.send(Server.asking.ask("Acme", 10, "Pens")) fails e
+      and e.message.contains("put you in a department")
+
+    tab = office.director.open_tab("/people")
+    expect tab.texts(css("td .badge")) == ["No department", "No department"]
+    tab.click("Manage di@example.com")
+    tab.click("Edit")
+    tab.type("Their department", "Sales")
+    tab.click("Save")
+    expect di.send(Server.account.me()).department == "Sales"
+    _ = ask_for(di, 10)
+  })
+}
+
+test "a director can choose their own department, but not their own role" with scenarios {
+  in_office(office => {
+    reassign(office.director, "admin", :director, office.sales_id)
+    Person { id, details, department, .. } = person_called(office.director, "admin")
+    expect department == "Sales"
+    demoting = Server.people.update(id, Edit.of(details, Details { ..details, role: :buyer }))
+    expect office.director.send(demoting) fails e and e.message == "You can't change your own role."
   })
 }

@@ -13,6 +13,7 @@ pub type Reason = Text
 
 pub data Request {
   asker_id: Text,
+  department_id: Text,     // the asker's, when they asked
   supplier: SupplierName,  // as the asker spelled it
   amount: Amount,
   reason: Reason,

@@ -10,12 +10,15 @@ pub fn office_is_run_by_director(before: State, after: State, tx: Tx) -> Bool {
   // Whoever joins gives their own name.
   after.names.all_changes(before.names, (id, _, _) => id == tx.user_id)
     and after.departments.all_changes(before.departments, (_, _, _) => false)
+    and after.placements.all_changes(before.placements, (_, _, _) => false)
 }
 
 pub fn asked_honestly(before: State, after: State, tx: Tx) -> Bool {
   after.requests.all_changes(before.requests, (_, old_row, new_row) => {
     (none, some(stored)) = (old_row, new_row) else return true
     request = unsealed(stored)
-    stored.owner == tx.user_id and request.asker_id == tx.user_id
+    stored.owner == tx.user_id
+      and request.asker_id == tx.user_id
+      and before.placements.get(tx.user_id) == request.department_id
   })
 }

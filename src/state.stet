@@ -19,6 +19,7 @@ pub type State {
   // By user id. Show these to others, and not email addresses.
   pub names: store.Table<Text, UserName> = store.Table(),
   pub departments: store.Table<Text, DepartmentName> = store.Table(),
+  pub placements: store.Table<Text, Text> = store.Table(),  // each user's department
   pub requests: store.Table<Text, Private<Request>, store.InMemory, RequestIndexes> = store.Table(),
 }
 
@@ -50,8 +51,10 @@ pub State is saved_state.Stored {
     )
     proved require kept_office
 
-    kept_asking =
-      tx.keeps_rule("nobody asks in someone else's name", rules.asked_honestly(before, after, tx))
+    kept_asking = tx.keeps_rule(
+      "people ask in their own name, for their own department",
+      rules.asked_honestly(before, after, tx),
+    )
     proved require kept_asking
   }
 }

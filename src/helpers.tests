@@ -1,0 +1,47 @@
+// The small office that most scenes are played in.
+import server/scenarios { TestClient }
+import ../share/money { Amount }
+import ./account { signed_in }
+import ./asking
+import ./departments
+import ./main { play }
+import ./people { invited }
+
+// Ann and Bo work in Design, and so does Bea, the buyer. Cy works in Sales. The director has no
+// department.
+pub data Office {
+  director: TestClient,
+  buyer: TestClient,
+  ann: TestClient,
+  bo: TestClient,
+  cy: TestClient,
+  design_id: Text,
+  sales_id: Text,
+}
+
+pub fn Office.new() -> Office {
+  director = signed_in("admin")
+  design_id = director.send(Server.departments.add("Design"))
+  sales_id = director.send(Server.departments.add("Sales"))
+  Office {
+    director,
+    buyer: invited("bea", :buyer, design_id).0,
+    ann: invited("ann", :employee, design_id).0,
+    bo: invited("bo", :employee, design_id).0,
+    cy: invited("cy", :employee, sales_id).0,
+    design_id,
+    sales_id,
+  }
+}
+
+pub fn in_office(scene: fn(Office)) { play(() => scene(Office())) }
+
+// Returns the request's id.
+pub fn ask_for(
+  asker: TestClient,
+  amount: Amount,
+  supplier: Str = "Acme",
+  reason: Str = "Paper",
+) -> Text {
+  asker.send(Server.asking.ask(supplier, amount, reason))
+}
