@@ -13,6 +13,7 @@
 .columns { align-items: start }
 .person { display: flex; gap: .625rem; align-items: center }
 td small { display: block; color: var(--muted-foreground); font-weight: normal }
+td strong { font-weight: 550 }
 .inline-form { flex: 1; align-items: start }
 .inline-form > div { flex: 1 1 8rem }
 

@@ -16,9 +16,16 @@ pub fn department_to_ask_for(db: State, user: User) -> Text {
 
 // Returns none if the request is someone else's.
 pub fn read_own(user: User, stored: Private<Request>) -> Request? {
-  claim (result is not none) == (stored.owner == user.id)
+  claim if result is some(own) { own.asker_id == user.id }
 
-  stored.read(private_rows.read_as(user.id))
+  request = try stored.read(private_rows.read_as(user.id))
+  if request.asker_id == user.id { request } else { none }
+}
+
+// Someone else's request is refused as if it didn't exist.
+pub fn own_request(db: State, user: User, id: Str) -> Request {
+  stored = db.requests.get(id) else fail calls.not_found()
+  read_own(user, stored) else fail calls.not_found()
 }
 
 // The user's requests with their ids, newest first.

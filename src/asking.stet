@@ -1,16 +1,35 @@
 // What everyone does: asking for a purchase, and following their own requests.
+import fields
 import server/backend { Tx, User }
 import ../share/money { Amount }
 import ./access
-import ./request { Reason, Request, SupplierName }
+import ./request { Reason, Request, Stage, SupplierName }
 import ./state { State }
 
 // All that an asker is told about their request.
-pub data OwnRequest { key id: Text, supplier: Text, amount: Amount, reason: Text, asked_at: Moment }
+pub data OwnRequest {
+  key id: Text,
+  supplier: Text,
+  amount: Amount,
+  reason: Text,
+  asked_at: Moment,
+  stage: Stage,
+  settled_at: Moment?,
+}
+
+pub OwnRequest is fields.Fields
 
 fn OwnRequest.new(id: Str, request: Request) -> OwnRequest {
-  Request { supplier, amount, reason, asked_at, .. } = request
-  OwnRequest { id, supplier, amount, reason, asked_at }
+  Request { supplier, amount, reason, asked_at, status, .. } = request
+  OwnRequest {
+    id,
+    supplier,
+    amount,
+    reason,
+    asked_at,
+    stage: status.stage(),
+    settled_at: status.settled_at(),
+  }
 }
 
 export query mine(user: User, db: State) -> List<OwnRequest> {
@@ -31,4 +50,10 @@ export mutation ask(
   request = Request { asker_id: user.id, department_id, supplier, amount, reason, asked_at: tx.now }
   db.requests.insert(id, request.sealed())
   id
+}
+
+export mutation withdraw(user: User, edit db: State, edit tx: Tx, id: Text) {
+  request = access.own_request(db, user, id)
+  request.check_is_waiting()
+  db.requests.put(id, Request { ..request, status: :withdrawn(tx.now) }.sealed())
 }

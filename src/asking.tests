@@ -1,15 +1,70 @@
-import test_tabs { css }
-import server/scenarios
-import ./helpers { in_office }
+import test_tabs { BrowserTab, css }
+import server/scenarios { anonymous, kill, start, wait }
+import ./helpers { ask_for, in_office, rows_of }
+
+fn fill_in(tab: BrowserTab, supplier: Str, amount: Str, reason: Str) {
+  tab.type("Supplier", supplier)
+  tab.type("Amount in USD", amount)
+  tab.type("Reason", reason)
+}
 
 test "an employee asks for a purchase, and only they see it listed" with scenarios, test_tabs {
   in_office(office => {
+    _ = ask_for(office.ann, 12, "Inkwell", "Pens")
     tab = office.ann.open_tab("/")
-    tab.type("Supplier", "Acme")
-    tab.type("Amount", "1249.5")
-    tab.type("Reason", "Two chairs")
+    fill_in(tab, "Acme", "1249.5", "Two chairs")
     tab.click("Send request")
-    expect tab.texts(css("li")) == ["Acme, $1,249.50: Two chairs"]
+    expect rows_of(tab) == [
+      "Acme Two chairs | Mar 1, 2027 | $1,249.50 | Waiting | Withdraw",
+      "Inkwell Pens | Mar 1, 2027 | $12.00 | Waiting | Withdraw",
+    ]
+    expect tab.value("Supplier") == "" and tab.value("Reason") == ""
     expect office.bo.send(Server.asking.mine()).is_empty()
+  })
+}
+
+test "an amount that makes no sense is explained, and what was typed stays"
+    with scenarios, test_tabs {
+  in_office(office => {
+    tab = office.ann.open_tab("/")
+    for amount in ["0", "-5", "ten", "1.005", "1000000000.01"] {
+      fill_in(tab, "Acme", amount, "Chairs")
+      tab.click("Send request")
+      expect tab.count(css(".field-error")) == 1 and tab.value("Reason") == "Chairs"
+      body = `{"supplier":"Acme","reason":"Chairs","amount":` + amount + "}"
+      expect office.ann.post("/_calls/asking/ask", body).status() == 400
+    }
+
+    expect office.ann.send(Server.asking.mine()).is_empty()
+  })
+}
+
+test "a request is made once, whatever the network does" with scenarios, test_tabs {
+  in_office(office => {
+    tab = office.ann.open_tab("/")
+    fill_in(tab, "Acme", "40", "Paper")
+    tab.set_network(each(:lost_request(1), :lost_reply(1), :repeat(5s)))
+    tab.click("Send request")
+    wait(45s)
+    kill()
+    start([])
+    expect office.ann.send(Server.asking.mine()).size == 1
+  })
+}
+
+test "only its asker withdraws a request, and only once" with scenarios, test_tabs {
+  in_office(office => {
+    withdrawing = Server.asking.withdraw(ask_for(office.ann, 40))
+    expect anonymous().send(withdrawing) fails e and e.kind is :signed_out
+    for other in [office.bo, office.buyer, office.director] {
+      expect other.send(withdrawing) fails e and e.kind is :not_found
+    }
+
+    tab = office.ann.open_tab("/")
+    tab.click("Withdraw Paper")
+    tab.click("Withdraw it")
+    expect rows_of(tab) == ["Acme Paper | Mar 1, 2027 | $40.00 | Withdrawn Mar 1, 2027"]
+    expect office.ann.send(withdrawing) fails e
+      and e.message == "That request has already been withdrawn."
   })
 }

@@ -1,4 +1,5 @@
 // The small office that most scenes are played in.
+import test_tabs { BrowserTab, css }
 import server/scenarios { TestClient }
 import ../share/money { Amount }
 import ./account { signed_in }
@@ -44,4 +45,11 @@ pub fn ask_for(
   reason: Str = "Paper",
 ) -> Text {
   asker.send(Server.asking.ask(supplier, amount, reason))
+}
+
+// Each row of the screen's table as one line, without its empty cells.
+pub fn rows_of(tab: BrowserTab) -> List<Text> {
+  cells = tab.texts(css("tbody :is(td, th)"))
+  width = tab.count(css("thead th"))
+  cells.chunks(width).map(row => row.filter(cell => not cell.is_empty()).join(" | "))
 }

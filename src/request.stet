@@ -1,4 +1,5 @@
 // A purchase request, as it's saved.
+import calls
 import server/private_rows { Private }
 import server/store
 import ../share/money { Amount }
@@ -11,6 +12,23 @@ pub type SupplierName = Text
 pub type Reason = Text
   where not it.is_blank() and it.char_count() <= 500, "Say what it's for, in up to 500 characters."
 
+pub type Status = waiting | withdrawn(Moment)
+
+// A status without its details.
+pub type Stage = waiting | withdrawn
+
+pub table Status.stage(self) -> Stage {
+  :waiting      => :waiting
+  :withdrawn(_) => :withdrawn
+}
+
+pub fn Status.settled_at(self) -> Moment? {
+  match self {
+    :waiting => none
+    :withdrawn(at) => at
+  }
+}
+
 pub data Request {
   asker_id: Text,
   department_id: Text,     // the asker's, when they asked
@@ -18,6 +36,13 @@ pub data Request {
   amount: Amount,
   reason: Reason,
   asked_at: Moment,
+  status: Status = :waiting,
+}
+
+pub fn Request.check_is_waiting(self) {
+  if @status is not :waiting {
+    fail calls.invalid("That request has already been {@status.stage().name}.")
+  }
 }
 
 // Wraps a request for saving, so that only access.stet can open it again.

@@ -1,6 +1,7 @@
 // The rules that every change has to keep. Each compares the state before a change with the state
 // after it, and `State.rules` names them and has them proved.
 import server/saved_state { Tx }
+import ./request { Request }
 import ./roles { is_director }
 import ./state { State, unsealed }
 
@@ -20,5 +21,36 @@ pub fn asked_honestly(before: State, after: State, tx: Tx) -> Bool {
     stored.owner == tx.user_id
       and request.asker_id == tx.user_id
       and before.placements.get(tx.user_id) == request.department_id
+      and request.status is :waiting
+  })
+}
+
+pub fn only_status_changes(before: State, after: State) -> Bool {
+  after.requests.all_changes(before.requests, (_, old_row, new_row) => {
+    was = old_row else return true
+    stored = new_row else return false
+    request = unsealed(stored)
+    stored.owner == request.asker_id
+      and request == Request { ..unsealed(was), status: request.status }
+  })
+}
+
+pub fn settled_once(before: State, after: State) -> Bool {
+  all_edits(before, after, (was, _) => was.status is :waiting)
+}
+
+pub fn withdrawn_by_asker(before: State, after: State, tx: Tx) -> Bool {
+  all_edits(
+    before,
+    after,
+    (_, request) => request.status is not :withdrawn(_) or request.asker_id == tx.user_id,
+  )
+}
+
+// Tests each request that the change has edited, as it was and as it is now.
+fn all_edits(before: State, after: State, rule: fn(Request, Request) -> Bool) -> Bool {
+  after.requests.all_changes(before.requests, (_, old_row, new_row) => {
+    (some(was), some(stored)) = (old_row, new_row) else return true
+    rule(unsealed(was), unsealed(stored))
   })
 }

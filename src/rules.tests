@@ -1,44 +1,86 @@
-// These tests break each rule in `State.rules` on purpose. The mutations never do, so nothing else
-// would notice if a rule were weakened or removed. The same works for a rule that you add.
+// These tests break each rule on purpose. The mutations never do, so nothing else would notice if
+// a rule were weakened or removed.
 import server/saved_state
-import ./request { Request }
+import ../share/money { Amount }
+import ./request { Request, Status }
 import ./roles { Role }
 
-// Returns whether the rules let `user_id` make this edit, starting from a State in which Ann has
-// one request.
-fn is_allowed(user_id: Str, role: Int = 0, make_edit: fn(edit State)) -> Bool {
-  var before = State {}
-  for id in ["ann", "bo"] { before.placements.put(id, "design") }
-  before.requests.insert("1", request_by("ann").sealed())
-  var after = copy before, tx = saved_state.fake_tx(user_id, Moment.epoch(), role)
-  make_edit(edit after)
-  saved_state.run_rules(before, after, edit tx)
-  tx.broken_rule is none  // It's an Error, whose text() is the rule's message, or else its name.
+const now = Moment.from_seconds(1_800_000_000)
+
+table role_of(user_id: Str) -> Role {
+  "bea" => :buyer
+  "dee" => :director
+  else  => :employee
 }
 
-test "only a director changes how the office is set up" {
-  expect not is_allowed("ann", current => current.placements.put("ann", "sales"))
-  expect not is_allowed("bo", Role.buyer.rank(), current => current.departments.put("1", "Sales"))
-  expect is_allowed("ann", current => current.names.put("ann", "Ann"))
-  expect not is_allowed("bo", current => current.names.put("ann", "Ann"))
-  expect is_allowed("bo", Role.director.rank(), current => current.names.put("ann", "Ann"))
+// Everyone works in Design, and has one waiting request, whose id is their name.
+fn sample_state() -> State {
+  var db = State {}
+  for id in ["ann", "bo", "bea", "dee"] {
+    db.placements.put(id, "design")
+    db.requests.put(id, request_by(id, 400).sealed())
+  }
+
+  db
 }
 
-test "people ask in their own name, for their own department" {
-  expect is_allowed("ann", current => current.requests.put("2", request_by("ann").sealed()))
-  expect not is_allowed("bo", current => current.requests.put("2", request_by("ann").sealed()))
-
-  for_sales = Request { ..request_by("ann"), department_id: "sales" }
-  expect not is_allowed("ann", current => current.requests.put("2", for_sales.sealed()))
-}
-
-fn request_by(asker_id: Str) -> Request {
+fn request_by(asker_id: Str, amount: Amount) -> Request {
   Request {
     asker_id,
     department_id: "design",
     supplier: "Acme",
-    amount: 400,
+    amount,
     reason: "Paper",
-    asked_at: Moment.epoch(),
+    asked_at: now,
   }
+}
+
+fn set_status(edit db: State, id: Str, status: Status) {
+  db.requests.put(id, Request { ..request_by(id, 400), status }.sealed())
+}
+
+// Returns the name of the rule that stops `user_id` from making this edit, or "" if none does.
+fn broken_rule(user_id: Str, make_edit: fn(edit State), before: State = sample_state()) -> Text {
+  var after = copy before, tx = saved_state.fake_tx(user_id, now, role_of(user_id).rank())
+  make_edit(edit after)
+  saved_state.run_rules(before, after, edit tx)
+  if tx.broken_rule is some(rule) { "{rule.text()}" } else { "" }
+}
+
+test "only a director changes how the office is set up" {
+  rule = "only a director changes how the office is set up"
+  expect broken_rule("ann", db => db.names.put("ann", "Ann")) == ""
+  expect broken_rule("dee", db => db.placements.put("ann", "sales")) == ""
+  expect broken_rule("bea", db => db.names.put("ann", "Ann")) == rule
+  expect broken_rule("bea", db => db.departments.put("1", "Sales")) == rule
+  expect broken_rule(each("ann", "bea"), db => db.placements.put("ann", "sales")) == rule
+}
+
+test "people ask in their own name, for their own department" {
+  rule = "people ask in their own name, for their own department"
+  anns = request_by("ann", 5)
+  for_sales = Request { ..anns, department_id: "sales" }
+  expect broken_rule("ann", db => db.requests.put("new", anns.sealed())) == ""
+  expect broken_rule("bea", db => db.requests.put("new", anns.sealed())) == rule
+  expect broken_rule("ann", db => db.requests.put("new", for_sales.sealed())) == rule
+}
+
+test "a request is never edited or deleted" {
+  (rule, user_id) = ("a request is never edited or deleted", each("ann", "dee"))
+  expect broken_rule(user_id, db => db.requests.remove("ann")) == rule
+  expect broken_rule(user_id, db => db.requests.put("ann", request_by("ann", 401).sealed())) == rule
+}
+
+test "only its asker withdraws a request" {
+  rule = "only its asker withdraws a request"
+  expect broken_rule("ann", db => set_status(edit db, "ann", :withdrawn(now))) == ""
+  expect broken_rule(each("bo", "bea", "dee"), db => set_status(edit db, "ann", :withdrawn(now)))
+    == rule
+}
+
+test "a request is settled once" {
+  rule = "a request is settled once"
+  var before = sample_state()
+  set_status(edit before, "ann", :withdrawn(now))
+  expect broken_rule("ann", db => set_status(edit db, "ann", :waiting), before) == rule
 }

@@ -56,6 +56,21 @@ pub State is saved_state.Stored {
       rules.asked_honestly(before, after, tx),
     )
     proved require kept_asking
+
+    kept_as_asked = tx.keeps_rule(
+      "a request is never edited or deleted",
+      rules.only_status_changes(before, after),
+    )
+    proved require kept_as_asked
+
+    kept_settled = tx.keeps_rule("a request is settled once", rules.settled_once(before, after))
+    proved require kept_settled
+
+    kept_withdrawing = tx.keeps_rule(
+      "only its asker withdraws a request",
+      rules.withdrawn_by_asker(before, after, tx),
+    )
+    proved require kept_withdrawing
   }
 }
 

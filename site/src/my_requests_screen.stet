@@ -1,28 +1,84 @@
 // Where everyone asks for a purchase, and follows their own requests.
-import ../../src/asking
-import ./layout { Field }
+import locale
+import extra/data_table { DataTable, column }
+import widgets/dialog
+import ../../src/account
+import ../../src/asking { OwnRequest }
+import ./ask_form { AskForm }
+import ./badges { StageBadge }
 import ./shell { Shell }
 import ./words
 
 view MyRequestsScreen() at "/" in Shell {
+  live me = await Server.account.me()
   live requests = await Server.asking.mine()
 
   <title>"My requests"</title>
   <h1>"My requests"</h1>
-  <form
-    on.submit={
-      _ = await Server.asking.ask(form)
-      form.reset()
+  if @me.department is some(department) {
+    <AskForm department={department}/>
+  } else if @me.role is :director {
+    <p class="alert">
+      <span>
+        "To ask for something yourself, choose your department under "
+        <a href="/people">"People"</a> "."
+      </span>
+    </p>
+  } else {
+    <p class="alert">"You can ask once a finance director has put you in a department."</p>
+  }
+  if @requests.is_empty() {
+    <p class="empty">"Your requests will be listed here, each with its status."</p>
+  } else {
+    <OwnRequests requests={@requests}/>
+  }
+}
+
+view OwnRequests(requests: List<OwnRequest>) {
+  live columns = [
+    column("supplier", "Request", cell_class: "wrap", also_shows: ["reason"]),
+    column("asked_at", "Asked"),
+    column("amount", "Cost"),
+    column("stage", "Status", filter: true, cell_class: "wrap"),
+    data_table.actions_column("Actions", width: 110),
+  ]
+  live table =
+    data_table.table(requests, request => request.id, @columns, default_sort: "-asked_at")
+
+  <DataTable table={@table} label="Your requests">
+    view cell(request, field) {
+      match field {
+        "supplier" => <div><strong>{request.supplier}</strong><small>{request.reason}</small></div>
+        "asked_at" => "{locale.moment_date(request.asked_at)}"
+        "amount" => "{words.amount(request.amount)}"
+        "stage" => <Status request={request}/>
+        else => <WithdrawButton request={request}/>
+      }
     }
-  >
-    <Field label="Supplier" name="supplier" required/>
-    <Field label="Amount" name="amount" inputmode="decimal" required/>
-    <Field label="Reason" name="reason" required/>
-    <button class="primary">"Send request"</button>
-  </form>
-  <ul class="list">
-    for request in @requests {
-      <li>"{request.supplier}, {words.amount(request.amount)}: {request.reason}"</li>
-    }
-  </ul>
+  </DataTable>
+}
+
+view Status(request: OwnRequest) {
+  <div>
+    <StageBadge stage={request.stage}/>
+    if request.settled_at is some(at) { <span class="muted">" {locale.moment_date(at)}"</span> }
+  </div>
+}
+
+view WithdrawButton(request: OwnRequest) {
+  if request.stage is :waiting {
+    <button
+      class="ghost small"
+      aria-label="Withdraw {request.reason}"
+      on.click={
+        question =
+          "Withdraw your request for {words.amount(request.amount)} from {request.supplier}?"
+        if await dialog.confirm(question, accept: "Withdraw it", decline: "Keep it") {
+          await Server.asking.withdraw(request.id)
+        }
+      }
+    >
+      "Withdraw"
+    </button>
+  }
 }
