@@ -40,3 +40,6 @@ The rolling total and decisions:
 
 ## Other rules
 - A total that's exactly at the limit is within it.
+- Two spellings are one supplier if they differ only in case, accents, spaces, punctuation, "the",
+  "and", or a legal form such as Ltd at the end.
+- A request stays with the department that its asker was in when they asked.

@@ -3,8 +3,9 @@ import fields
 import server/backend { Tx, User }
 import ../share/money { Amount }
 import ./access
-import ./request { Reason, Request, Stage, SupplierName }
+import ./request { Reason, Request, Stage }
 import ./state { State }
+import ./supplier { Supplier, SupplierName, key_of }
 
 // All that an asker is told about their request.
 pub data OwnRequest {
@@ -36,6 +37,17 @@ export query mine(user: User, db: State) -> List<OwnRequest> {
   access.own_requests(db, user).map(((id, request)) => OwnRequest(id, request))
 }
 
+// The names to offer as the user types a supplier. One that only a colleague has used isn't among
+// them, since it would give that request away.
+export query suggestions(user: User, db: State) -> List<Text> {
+  var names = Map<Text, Text>()
+  for (_, request) in access.own_requests(db, user) {
+    names[request.supplier_key] = request.supplier
+  }
+
+  names.values().sorted_by(name => key_of(name))
+}
+
 // Returns the new request's id.
 export mutation ask(
   user: User,
@@ -46,8 +58,22 @@ export mutation ask(
   reason: Reason,
 ) -> Text {
   department_id = access.department_to_ask_for(db, user)
+  supplier_key = key_of(supplier)
+  if not db.suppliers.has(supplier_key) {
+    db.suppliers.insert(supplier_key, Supplier { name: supplier })
+  }
+
   id = tx.new_id()
-  request = Request { asker_id: user.id, department_id, supplier, amount, reason, asked_at: tx.now }
+  request = Request {
+    asker_id: user.id,
+    department_id,
+    supplier,
+    supplier_key,
+    amount,
+    reason,
+    asked_at: tx.now,
+  }
+
   db.requests.insert(id, request.sealed())
   id
 }

@@ -68,3 +68,15 @@ test "only its asker withdraws a request, and only once" with scenarios, test_ta
       and e.message == "That request has already been withdrawn."
   })
 }
+
+test "the form offers the suppliers that the asker has used, each once" with scenarios, test_tabs {
+  in_office(office => {
+    for name in ["Inkwell", "INKWELL Ltd", "Acme"] { _ = ask_for(office.ann, 5, name) }
+    _ = ask_for(office.bo, 5, "Pink Paper")
+    tab = office.ann.open_tab("/")
+    tab.type("Supplier", "ink")
+    expect tab.texts(css("[role=option]")) == ["Inkwell"]
+    tab.click(css("[role=option]"))
+    expect tab.value("Supplier") == "Inkwell"
+  })
+}

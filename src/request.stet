@@ -3,12 +3,9 @@ import calls
 import server/private_rows { Private }
 import server/store
 import ../share/money { Amount }
+import ./supplier { SupplierName }
 
 // A form shows the message that follows each `where`.
-pub type SupplierName = Text
-  where not it.is_blank() and it.char_count() <= 80,
-    "Enter the supplier's name, in up to 80 characters."
-
 pub type Reason = Text
   where not it.is_blank() and it.char_count() <= 500, "Say what it's for, in up to 500 characters."
 
@@ -33,6 +30,7 @@ pub data Request {
   asker_id: Text,
   department_id: Text,     // the asker's, when they asked
   supplier: SupplierName,  // as the asker spelled it
+  supplier_key: Text,
   amount: Amount,
   reason: Reason,
   asked_at: Moment,

@@ -29,6 +29,7 @@ fn request_by(asker_id: Str, amount: Amount) -> Request {
     asker_id,
     department_id: "design",
     supplier: "Acme",
+    supplier_key: "acme",
     amount,
     reason: "Paper",
     asked_at: now,

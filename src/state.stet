@@ -7,6 +7,7 @@ import server/store
 import ./request { Request, RequestIndexes }
 import ./roles { Role }
 import ./rules
+import ./supplier { Supplier }
 
 // A form shows the message that follows each `where`.
 pub type UserName = Text
@@ -19,7 +20,8 @@ pub type State {
   // By user id. Show these to others, and not email addresses.
   pub names: store.Table<Text, UserName> = store.Table(),
   pub departments: store.Table<Text, DepartmentName> = store.Table(),
-  pub placements: store.Table<Text, Text> = store.Table(),  // each user's department
+  pub placements: store.Table<Text, Text> = store.Table(),     // each user's department
+  pub suppliers: store.Table<Text, Supplier> = store.Table(),  // by `supplier.key_of`
   pub requests: store.Table<Text, Private<Request>, store.InMemory, RequestIndexes> = store.Table(),
 }
 

@@ -1,0 +1,55 @@
+// A supplier, as it's saved. Askers type its name, so it's filed under a key that doesn't depend on
+// how they spell that.
+import text_search
+import unicode
+
+pub type SupplierName = Text
+  where not it.is_blank() and it.char_count() <= 80,
+    "Enter the supplier's name, in up to 80 characters."
+
+// `name` is the first spelling that anyone used.
+pub data Supplier { name: SupplierName }
+
+const filler_words: [Str] = ["the", "and"]
+
+const legal_forms: [Str] = [
+  "ag", "bv", "co", "company", "corp", "corporation", "gmbh", "inc", "incorporated", "limited",
+  "llc", "llp", "ltd", "plc", "pty", "sa",
+]
+
+// Leaves out case, accents, spaces, punctuation and a legal form at the end.
+pub fn key_of(name: Str) -> Text {
+  // Periods are dropped first, so that "L.L.C." is one word.
+  folded = text_search.fold(unicode.nfkc(name)).replace(".", "")
+  var words = unicode.split_where(folded, is_separator)
+    .filter(word => not word.is_empty() and not filler_words.has(word))
+  while words.size > 1 and legal_forms.has(words[words.size - 1]) { _ = words.pop() }
+
+  if words.is_empty() { unicode.name_key(name) } else { words.join("") }
+}
+
+fn is_separator(c: Char) -> Bool {
+  c == '_' or unicode.is_default_ignorable(c) or not unicode.is_word_char(c)
+}
+
+test "other spellings of a name have the same key" {
+  spelling = each(
+    " CAFÉ BEAN ",
+    "Cafe-Bean",
+    "cafebean",
+    "The Café Bean Co., Ltd.",
+    "Cafe & Bean",
+    "Cafe and Bean L.L.C.",
+    "Ca\u{200d}fe Bean",
+    "Ｃafe Bean",
+  )
+  expect key_of(spelling) == key_of("Cafe Bean")
+}
+
+test "different names have different keys" {
+  names: [Str] = [
+    "Acme", "Acme 2", "Acme Print", "Co", "Co-op", "Op", "Costco", "Cost", "The", "&", "文具",
+    "家具",
+  ]
+  expect Set.of(names.map(name => key_of(name))).size == names.size
+}
