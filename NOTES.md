@@ -43,3 +43,4 @@ The rolling total and decisions:
 - Two spellings are one supplier if they differ only in case, accents, spaces, punctuation, "the",
   "and", or a legal form such as Ltd at the end.
 - A request stays with the department that its asker was in when they asked.
+- A new desk has a limit of $1,000 over 30 days. A day is 24 hours.

@@ -6,6 +6,7 @@ import ./account_mail
 import ./asking
 import ./departments
 import ./people
+import ./policy
 import ./reset
 import ./state { database }
 
@@ -22,6 +23,7 @@ pub fn add(edit router: backend.Router) {
   asking.add_routes(edit router)
   departments.add_routes(edit router)
   people.add_routes(edit router)
+  policy.add_routes(edit router)
   reset.add_routes(edit router)
   backend.add_sign_out(edit router, database)
   router.background(() => account_mail.send_codes(database))

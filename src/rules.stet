@@ -10,6 +10,7 @@ pub fn office_is_run_by_director(before: State, after: State, tx: Tx) -> Bool {
 
   // Whoever joins gives their own name.
   after.names.all_changes(before.names, (id, _, _) => id == tx.user_id)
+    and after.policy == before.policy
     and after.departments.all_changes(before.departments, (_, _, _) => false)
     and after.placements.all_changes(before.placements, (_, _, _) => false)
 }

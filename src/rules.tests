@@ -53,6 +53,7 @@ test "only a director changes how the office is set up" {
   expect broken_rule("ann", db => db.names.put("ann", "Ann")) == ""
   expect broken_rule("dee", db => db.placements.put("ann", "sales")) == ""
   expect broken_rule("bea", db => db.names.put("ann", "Ann")) == rule
+  expect broken_rule("bea", db => { db.policy.limit = 9_000 }) == rule
   expect broken_rule("bea", db => db.departments.put("1", "Sales")) == rule
   expect broken_rule(each("ann", "bea"), db => db.placements.put("ann", "sales")) == rule
 }

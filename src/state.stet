@@ -4,6 +4,7 @@ import server/members
 import server/private_rows { Private }
 import server/saved_state
 import server/store
+import ./policy { Policy, first_policy }
 import ./request { Request, RequestIndexes }
 import ./roles { Role }
 import ./rules
@@ -17,6 +18,8 @@ pub type DepartmentName = Text
   where not it.is_blank() and it.char_count() <= 40, "Enter a name of up to 40 characters."
 
 pub type State {
+  pub policy: Policy = first_policy,
+
   // By user id. Show these to others, and not email addresses.
   pub names: store.Table<Text, UserName> = store.Table(),
   pub departments: store.Table<Text, DepartmentName> = store.Table(),

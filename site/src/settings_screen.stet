@@ -1,16 +1,52 @@
 // What a finance director sets up.
 import editing { Draft }
+import widgets/toasts
+import ../../share/money { currency }
 import ../../src/departments { Department }
+import ../../src/policy { Terms }
+import ./layout { Field }
 import ./shell { Shell }
 
 view SettingsScreen() at "/settings" in Shell {
+  live saved = await Server.policy.current()
   live listed = await Server.departments.list()
 
   <title>"Settings"</title>
   <h1>"Settings"</h1>
   <div class="columns">
+    <PolicyForm saved={@saved}/>
     <Departments listed={@listed}/>
   </div>
+}
+
+view PolicyForm(saved: Terms) {
+  var draft = Draft.of(saved)
+
+  <form
+    class="card"
+    edits={edit @draft}
+    key={1}
+    on.submit={
+      await Server.policy.update(form)
+      toasts.show("The limit has been saved.", kind: :success)
+    }
+  >
+    <hgroup>
+      <h2>"The buyer's limit"</h2>
+      <p>
+        "The most that one department may have approved with one supplier during the period, before its requests come to you."
+      </p>
+    </hgroup>
+    <Field label="Limit in {currency}" inputmode="decimal" value={edit @draft.limit} required/>
+    <Field
+      label="Rolling period in days"
+      inputmode="numeric"
+      value={edit @draft.period_days}
+      required
+    />
+    <p class="muted">"A change applies to waiting requests at once. Past decisions stand."</p>
+    <footer><button class="primary">"Save limit"</button></footer>
+  </form>
 }
 
 view Departments(listed: List<Department>) {
