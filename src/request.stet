@@ -3,25 +3,48 @@ import calls
 import server/private_rows { Private }
 import server/store
 import ../share/money { Amount }
+import ./policy { Policy }
 import ./supplier { SupplierName }
 
 // A form shows the message that follows each `where`.
 pub type Reason = Text
   where not it.is_blank() and it.char_count() <= 500, "Say what it's for, in up to 500 characters."
 
-pub type Status = waiting | withdrawn(Moment)
+pub type Explanation = Text where it.char_count() <= 500, "Keep it to 500 characters."
+
+// An approval or a refusal, with what it was weighed against. That stays as it was when the policy
+// changes, or the requests that counted leave the period.
+pub data Decision {
+  decider_id: Text,
+  at: Moment,
+  policy: Policy,
+  counted_ids: List<Text>,
+  explanation: Explanation = "",  // written for the asker
+}
+
+pub type Status = waiting | approved(Decision) | refused(Decision) | withdrawn(Moment)
 
 // A status without its details.
-pub type Stage = waiting | withdrawn
+pub type Stage = waiting | approved | refused | withdrawn
 
 pub table Status.stage(self) -> Stage {
   :waiting      => :waiting
+  :approved(_)  => :approved
+  :refused(_)   => :refused
   :withdrawn(_) => :withdrawn
+}
+
+pub fn Status.decision(self) -> Decision? {
+  match self {
+    :approved(decision) | :refused(decision) => decision
+    :waiting | :withdrawn(_) => none
+  }
 }
 
 pub fn Status.settled_at(self) -> Moment? {
   match self {
     :waiting => none
+    :approved(decision) | :refused(decision) => decision.at
     :withdrawn(at) => at
   }
 }
@@ -37,6 +60,10 @@ pub data Request {
   status: Status = :waiting,
 }
 
+pub fn Request.approved_at(self) -> Moment? {
+  if @status is :approved(approval) { approval.at } else { none }
+}
+
 pub fn Request.check_is_waiting(self) {
   if @status is not :waiting {
     fail calls.invalid("That request has already been {@status.stage().name}.")
@@ -46,8 +73,12 @@ pub fn Request.check_is_waiting(self) {
 // Wraps a request for saving, so that only access.stet can open it again.
 pub fn Request.sealed(self) -> Private<Request> { Private(@asker_id, self) }
 
-pub data RequestIndexes { asker: store.Index<Text> }
+pub data RequestIndexes { asker: store.Index<Text>, approved_at: store.Index<Moment> }
 
 pub RequestIndexes is store.Indexes<Text, Private<Request>> {
-  fn add_keys(edit self, _id: Text, stored: Private<Request>) { @asker.add(stored.owner) }
+  fn add_keys(edit self, _id: Text, stored: Private<Request>) {
+    request = stored.read_for_index(@asker)
+    @asker.add(request.asker_id)
+    if request.approved_at() is some(at) { @approved_at.add(at) }
+  }
 }

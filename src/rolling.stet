@@ -1,0 +1,105 @@
+// The rolling total: what one department has had approved with one supplier during the period.
+// It's added up from the requests each time, so there's no saved figure to fall out of step.
+import server/private_rows { Private }
+import ../share/money { Money }
+import ./request { Request }
+import ./state { State, unsealed }
+
+// Which requests are added together.
+pub data Scope { department_id: Text, supplier_keys: List<Text>, since: Moment }
+
+// The scope of the total that `request` would join if it were approved now.
+pub fn scope_of(db: State, request: Request, now: Moment) -> Scope {
+  claim result.department_id == request.department_id
+  claim result.supplier_keys.has(request.supplier_key)
+  claim result.since == now - 24h * db.policy.period_days
+
+  Scope {
+    department_id: request.department_id,
+    supplier_keys: [request.supplier_key],
+    since: now - db.policy.period(),
+  }
+}
+
+// A scope has no end, so an approval still counts if the server's clock is set back.
+pub fn Scope.counts(self, request: Request) -> Bool {
+  // Waiting, refused and withdrawn requests never count.
+  claim if request.status is not :approved(_) { not result }
+  claim if request.status is :approved(approval) {
+    result
+      == (approval.at > @since
+        and request.department_id == @department_id
+        and @supplier_keys.has(request.supplier_key))
+  }
+
+  approved_at = request.approved_at() else return false
+  approved_at > @since
+    and request.department_id == @department_id
+    and @supplier_keys.has(request.supplier_key)
+}
+
+pub fn total(db: State, scope: Scope) -> Money {
+  // Reading only the recent approvals gives the same answer as reading every request.
+  claim result.units == db.requests.sum(stored => cents_added(scope, stored))
+
+  recent = approved_since(db, scope.since)
+  proof { unfold db.requests.sum(stored => cents_added(scope, stored)) }
+  proof sum_of_part(
+    db.requests.contents(),
+    SpecMap.of(recent),
+    stored => cents_added(scope, stored),
+  )
+  Money.units(recent.entry_list().sum(entry => cents_added(scope, entry.value)))
+}
+
+// The ids of the requests that make up the total, in the order of their approval.
+pub fn counted_ids(db: State, scope: Scope) -> List<Text> {
+  approved_since(db, scope.since).filter((_, stored) => scope.counts(unsealed(stored))).keys()
+}
+
+fn cents_added(scope: Scope, stored: Private<Request>) -> Int {
+  request = unsealed(stored)
+  if scope.counts(request) { request.amount.units } else { 0 }
+}
+
+fn approved_since(db: State, since: Moment) -> Map<Text, Private<Request>> {
+  claim every id: Text {
+    if result.has(id) { identical(result.get(id), db.requests.row(id)) }
+  }
+
+  claim every id: Text {
+    if db.requests.row(id) is some(stored)
+        and unsealed(stored).approved_at() is some(at)
+        and at > since {
+      result.has(id)
+    }
+  }
+
+  db.requests.all_by(it => it.approved_at).after(since).to_map()
+}
+
+// A sum is unchanged by leaving out rows that add nothing to it.
+proof fn sum_of_part(
+  whole: SpecMap<Text, Private<Request>>,
+  part: SpecMap<Text, Private<Request>>,
+  added: fn(Private<Request>) -> Int,
+) {
+  require every id: Text {
+    if part.has(id) { identical(whole.get(id), part.get(id)) }
+  }
+
+  require every id: Text {
+    if whole.get(id) is some(row) and added(row) != 0 { part.has(id) }
+  }
+
+  claim part.entry_list().sum(entry => added(entry.value))
+    == whole.entry_list().sum(entry => added(entry.value))
+  decreases part.size()
+
+  if part.size() > 0 {
+    id = part.entry_list()[0].key
+    sum_of_part(whole.without(id), part.without(id), added)
+  } else {
+    sum_bounds(whole.entry_list(), entry => added(entry.value), 0, 0)
+  }
+}

@@ -1,0 +1,53 @@
+import ../share/money { Amount }
+import ./policy { first_policy }
+import ./request { Decision, Status }
+
+const now = Moment.from_seconds(1_800_000_000)
+const thirty_days = 720h
+
+fn decided(ago: Duration) -> Decision {
+  Decision { decider_id: "bea", at: now - ago, policy: first_policy, counted_ids: [] }
+}
+
+fn sample(
+  amount: Amount,
+  status: Status,
+  department_id: Str = "design",
+  supplier_key: Str = "acme",
+) -> Request {
+  asked_at = now - thirty_days * 2
+  Request {
+    asker_id: "ann",
+    department_id,
+    supplier: "Any",
+    supplier_key,
+    amount,
+    reason: "Any",
+    asked_at,
+    status,
+  }
+}
+
+// Each amount is a power of two, so that no two mistakes can cancel out.
+test "only the department's recent approvals with the supplier count" {
+  requests = [
+    sample(1, :approved(decided(0s))),
+    sample(2, :approved(decided(thirty_days - 1ms))),
+    sample(4, :approved(decided(-9_000h))),  // The clock has been set back since.
+    sample(8, :approved(decided(thirty_days))),
+    sample(16, :waiting),
+    sample(32, :refused(decided(1h))),
+    sample(64, :withdrawn(now)),
+    sample(128, :approved(decided(1h)), department_id: "design 2"),
+    sample(256, :approved(decided(1h)), supplier_key: "acme2"),
+    sample(512, :approved(decided(0s))),
+  ]
+
+  var db = State {}
+  scope = scope_of(db, requests[4], now)
+  expect total(db, scope) == 0
+
+  for i, request in requests { db.requests.put("{i}", request.sealed()) }
+  expect total(db, scope) == 519
+  expect counted_ids(db, scope) == ["1", "0", "9", "2"]
+}
