@@ -3,8 +3,11 @@
 import calls
 import server/backend { User }
 import server/private_rows { Private }
+import ../share/money { Money }
 import ./request { Request }
-import ./state { State }
+import ./roles
+import ./rolling { Scope }
+import ./state { State, unsealed }
 
 // ## Askers
 
@@ -32,4 +35,42 @@ pub fn own_request(db: State, user: User, id: Str) -> Request {
 pub fn own_requests(db: State, user: User) -> List<(Text, Request)> {
   rows = db.requests.all_with_key(it => it.asker, user.id).reversed().to_list()
   rows.filter_map(((id, stored)) => (id, try read_own(user, stored)))
+}
+
+// ## Approvers
+
+// A buyer or a finance director. Only `approver` makes one, so a query can't skip that test.
+pub check Approver { pub readonly id: Text, pub readonly is_director: Bool }
+
+pub fn approver(user: User) -> Approver {
+  if not roles.is_approver(user.role) {
+    fail calls.forbidden("That's only for buyers and finance directors.")
+  }
+
+  Approver { id: user.id, is_director: roles.is_director(user.role) }
+}
+
+// An approver may read every request, and so every total.
+pub fn read_any(_: Approver, stored: Private<Request>) -> Request { unsealed(stored) }
+
+pub fn rolling_total(db: State, _: Approver, scope: Scope) -> Money { rolling.total(db, scope) }
+
+pub fn counted_ids(db: State, _: Approver, scope: Scope) -> List<Text> {
+  rolling.counted_ids(db, scope)
+}
+
+pub fn any_request(db: State, reader: Approver, id: Str) -> Request {
+  read_any(reader, db.requests.get(id) else fail calls.not_found("There's no such request."))
+}
+
+pub table Obstacle | message: Str {
+  own_request      | "This is your own request, so someone else has to decide it."
+  over_limit       | "This takes the total over the limit, so a finance director has to decide it."
+}
+
+// Why someone may not decide a waiting request, or none if they may. The screens ask this too, so
+// they offer just what the server allows.
+pub fn obstacle(decider: Approver, asked: Request, is_over_limit: Bool) -> Obstacle? {
+  if asked.asker_id == decider.id { return :own_request }
+  if is_over_limit and not decider.is_director { :over_limit } else { none }
 }

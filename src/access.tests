@@ -3,7 +3,7 @@ import server/scenarios { anonymous }
 import server/two_worlds
 import ./account { joined, signed_in }
 import ./departments
-import ./helpers { ask_for }
+import ./helpers { approving, ask_for, refusing }
 import ./main { play }
 import ./people { Details, invited }
 
@@ -35,6 +35,7 @@ test "only a director can tell what a member's email address is" with scenarios 
   })
 }
 
+const for_approvers = "/_calls/deciding/*"
 const for_directors = "/_calls/people/* /_calls/departments/* /_calls/policy/*"
 
 // This is called for each of two users, on one server. If the test can't make an export work, it
@@ -46,11 +47,13 @@ fn set_up_users(name: Str) -> Customer {
   (user, _) = invited(name, :employee, department_id)
   (buyer, _) = invited("buyer-{name}", :buyer, department_id)
   (leaver, leaver_id) = invited("left-{name}", :buyer, department_id)
+  buyer.send(refusing(ask_for(user, 30, "{name}'s shop", "Gold leaf for {name}"), total: 30))
+  buyer.send(approving(ask_for(user, 20, "{name}'s shop", "Ink for {name}"), total: 20))
   _ = ask_for(user, 10, "{name}'s shop", "Pens for {name}")
   Customer {
     people: [user],
     staff: [copy admin, copy buyer],  // They may see every employee's requests.
-    staff_only: [for_directors],
+    staff_only: [for_approvers, for_directors],
     refused: [(signed_out, "/_calls/account/me"), (buyer, for_directors)],
     leavers: [(leaver, admin.new_call(Server.people.set_disabled(leaver_id, true)))],
   }

@@ -1,12 +1,15 @@
 // The small office that most scenes are played in.
+import calls { ExportCall, Seen }
 import test_tabs { BrowserTab, css }
-import server/scenarios { TestClient }
-import ../share/money { Amount }
+import server/scenarios { TestClient, kill, start, wait }
+import ../share/money { Amount, Money }
 import ./account { signed_in }
 import ./asking
+import ./deciding { Case }
 import ./departments
 import ./main { play }
 import ./people { invited }
+import ./request { Stage }
 
 // Ann and Bo work in Design, and so does Bea, the buyer. Cy works in Sales. The director has no
 // department.
@@ -45,6 +48,27 @@ pub fn ask_for(
   reason: Str = "Paper",
 ) -> Text {
   asker.send(Server.asking.ask(supplier, amount, reason))
+}
+
+// The call that the page makes for someone who has been shown this total, and the usual limit.
+pub fn approving(id: Str, total: Money) -> ExportCall<()> {
+  Server.deciding.approve(Seen.of(Case { id, total, limit: 1_000 }))
+}
+
+pub fn refusing(id: Str, total: Money) -> ExportCall<()> {
+  Server.deciding.refuse(Seen.of(Case { id, total, limit: 1_000 }), "")
+}
+
+// Newest first.
+pub fn stages_of(asker: TestClient) -> List<Stage> {
+  asker.send(Server.asking.mine()).map(request => request.stage)
+}
+
+// The server is stopped meanwhile, which makes a long wait quick.
+pub fn pass_time(time: Duration) {
+  kill()
+  wait(time)
+  start([])
 }
 
 // Each row of the screen's table as one line, without its empty cells.

@@ -4,6 +4,7 @@ import server/http
 import ./account
 import ./account_mail
 import ./asking
+import ./deciding
 import ./departments
 import ./people
 import ./policy
@@ -21,6 +22,7 @@ pub fn config() -> http.Config {
 pub fn add(edit router: backend.Router) {
   account.add_routes(edit router)
   asking.add_routes(edit router)
+  deciding.add_routes(edit router)
   departments.add_routes(edit router)
   people.add_routes(edit router)
   policy.add_routes(edit router)

@@ -2,7 +2,8 @@
 // after it, and `State.rules` names them and has them proved.
 import server/saved_state { Tx }
 import ./request { Request }
-import ./roles { is_director }
+import ./roles { is_approver, is_director }
+import ./rolling
 import ./state { State, unsealed }
 
 pub fn office_is_run_by_director(before: State, after: State, tx: Tx) -> Bool {
@@ -46,6 +47,27 @@ pub fn withdrawn_by_asker(before: State, after: State, tx: Tx) -> Bool {
     after,
     (_, request) => request.status is not :withdrawn(_) or request.asker_id == tx.user_id,
   )
+}
+
+pub fn decided_by_another(before: State, after: State, tx: Tx) -> Bool {
+  all_edits(before, after, (_, request) => {
+    decision = request.status.decision() else return true
+    is_approver(tx.role)
+      and request.asker_id != tx.user_id
+      and decision.decider_id == tx.user_id
+      and decision.at == tx.now
+  })
+}
+
+// This adds up the requests as they are after the change, so it would also stop a change that
+// approved several at once.
+pub fn buyer_keeps_to_limit(before: State, after: State, tx: Tx) -> Bool {
+  if is_director(tx.role) { return true }
+
+  all_edits(before, after, (_, request) => {
+    request.status is not :approved(_)
+      or rolling.total(after, rolling.scope_of(before, request, tx.now)) <= before.policy.limit
+  })
 }
 
 // Tests each request that the change has edited, as it was and as it is now.

@@ -2,7 +2,8 @@
 // a rule were weakened or removed.
 import server/saved_state
 import ../share/money { Amount }
-import ./request { Request, Status }
+import ./policy { first_policy }
+import ./request { Decision, Request, Status }
 import ./roles { Role }
 
 const now = Moment.from_seconds(1_800_000_000)
@@ -40,6 +41,14 @@ fn set_status(edit db: State, id: Str, status: Status) {
   db.requests.put(id, Request { ..request_by(id, 400), status }.sealed())
 }
 
+fn signed_by(decider_id: Str, at: Moment = now) -> Decision {
+  Decision { decider_id, at, policy: first_policy, counted_ids: [] }
+}
+
+fn approve_all(edit db: State, ids: [Str], decider_id: Str) {
+  for id in ids { set_status(edit db, id, :approved(signed_by(decider_id))) }
+}
+
 // Returns the name of the rule that stops `user_id` from making this edit, or "" if none does.
 fn broken_rule(user_id: Str, make_edit: fn(edit State), before: State = sample_state()) -> Text {
   var after = copy before, tx = saved_state.fake_tx(user_id, now, role_of(user_id).rank())
@@ -65,6 +74,9 @@ test "people ask in their own name, for their own department" {
   expect broken_rule("ann", db => db.requests.put("new", anns.sealed())) == ""
   expect broken_rule("bea", db => db.requests.put("new", anns.sealed())) == rule
   expect broken_rule("ann", db => db.requests.put("new", for_sales.sealed())) == rule
+
+  ready_made = Request { ..anns, status: :approved(signed_by("bea")) }
+  expect broken_rule("ann", db => db.requests.put("new", ready_made.sealed())) == rule
 }
 
 test "a request is never edited or deleted" {
@@ -85,4 +97,28 @@ test "a request is settled once" {
   var before = sample_state()
   set_status(edit before, "ann", :withdrawn(now))
   expect broken_rule("ann", db => set_status(edit db, "ann", :waiting), before) == rule
+}
+
+test "a decision is signed and dated by an approver who didn't ask" {
+  rule = "a decision is signed and dated by an approver who didn't ask"
+  approver = each("bea", "dee")
+  expect broken_rule(approver, db => approve_all(edit db, ["ann"], approver)) == ""
+  expect broken_rule(approver, db => approve_all(edit db, [approver], approver)) == rule
+  expect broken_rule(approver, db => approve_all(edit db, ["ann"], "bo")) == rule
+  expect broken_rule("bo", db => approve_all(edit db, ["ann"], "bo")) == rule
+  expect broken_rule("bo", db => set_status(edit db, "ann", :refused(signed_by("bo")))) == rule
+
+  backdated = signed_by(approver, now - 9_000h)
+  expect broken_rule(approver, db => set_status(edit db, "ann", :approved(backdated))) == rule
+}
+
+test "a buyer never takes a total over the limit" {
+  rule = "a buyer never takes a total over the limit"
+  expect broken_rule("bea", db => approve_all(edit db, ["ann", "bo"], "bea")) == ""
+  expect broken_rule("bea", db => approve_all(edit db, ["ann", "bo", "dee"], "bea")) == rule
+  expect broken_rule("dee", db => approve_all(edit db, ["ann", "bo", "bea"], "dee")) == ""
+
+  var before = sample_state()
+  approve_all(edit before, ["bo", "bea"], "dee")
+  expect broken_rule("bea", db => approve_all(edit db, ["ann"], "bea"), before) == rule
 }

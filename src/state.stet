@@ -76,6 +76,18 @@ pub State is saved_state.Stored {
       rules.withdrawn_by_asker(before, after, tx),
     )
     proved require kept_withdrawing
+
+    kept_deciding = tx.keeps_rule(
+      "a decision is signed and dated by an approver who didn't ask",
+      rules.decided_by_another(before, after, tx),
+    )
+    proved require kept_deciding
+
+    kept_limit = tx.keeps_rule(
+      "a buyer never takes a total over the limit",
+      rules.buyer_keeps_to_limit(before, after, tx),
+    )
+    proved require kept_limit
   }
 }
 
