@@ -3,7 +3,7 @@
 /* The green of a ledger, on warm paper. Amber is kept for what's over the limit. */
 @palette { color: #1d6b57; gray: warm }
 
-:root { --font-heading: "Iowan Old Style", Charter, "Bitstream Charter", Georgia, serif }
+:root { --font-heading: "Iowan Old Style", Charter, "Bitstream Charter", Georgia, serif; --over-limit: light-dark(#c2690a, #f0a23b) }
 
 /* The frame */
 .account { height: auto; min-width: 0; padding: .375rem; justify-content: start; text-align: start }
@@ -14,6 +14,8 @@
 .person { display: flex; gap: .625rem; align-items: center }
 td small { display: block; color: var(--muted-foreground); font-weight: normal }
 td strong { font-weight: 550 }
+.reason { font-size: 1.125rem }
+blockquote { white-space: pre-line }
 .inline-form { flex: 1; align-items: start }
 .inline-form > div { flex: 1 1 8rem }
 

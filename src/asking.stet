@@ -16,6 +16,7 @@ pub data OwnRequest {
   asked_at: Moment,
   stage: Stage,
   settled_at: Moment?,
+  explanation: Text,
 }
 
 pub OwnRequest is fields.Fields
@@ -30,6 +31,7 @@ fn OwnRequest.new(id: Str, request: Request) -> OwnRequest {
     asked_at,
     stage: status.stage(),
     settled_at: status.settled_at(),
+    explanation: status.decision()?.explanation else "",
   }
 }
 

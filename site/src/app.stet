@@ -7,6 +7,7 @@ import ./layout { Layout, Lobby }
 import ./my_requests_screen
 import ./people_screen
 import ./reset_screens
+import ./review_screen
 import ./settings_screen
 import ./sign_in { SignInForm }
 

@@ -1,11 +1,14 @@
 // The small labels that say how a request stands.
 import ../../src/request { Stage }
+import ./words
 
 pub view StageBadge(stage: Stage) {
-  match stage {
-    :waiting => <span class="badge hue-1">"Waiting"</span>
-    :approved => <span class="badge success">"Approved"</span>
-    :refused => <span class="badge danger">"Refused"</span>
-    :withdrawn => <span class="badge">"Withdrawn"</span>
-  }
+  <span class="badge {tone(stage)}">{words.stage(stage)}</span>
+}
+
+table tone(stage: Stage) -> Literal {
+  :waiting   => "hue-1"
+  :approved  => "success"
+  :refused   => "danger"
+  :withdrawn => ""
 }

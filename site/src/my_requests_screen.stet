@@ -62,6 +62,7 @@ view Status(request: OwnRequest) {
   <div>
     <StageBadge stage={request.stage}/>
     if request.settled_at is some(at) { <span class="muted">" {locale.moment_date(at)}"</span> }
+    if not request.explanation.is_blank() { <small>{request.explanation}</small> }
   </div>
 }
 

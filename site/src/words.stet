@@ -1,7 +1,9 @@
 // How the screens put the desk's values into words.
 import locale
 import ../../share/money { Money, currency }
+import ../../src/request { Stage }
 import ../../src/roles { Role }
+import ../../src/summary { Summary }
 
 pub fn amount(value: Money) -> Text { locale.money(value, currency) }
 
@@ -9,4 +11,28 @@ pub table role(of: Role) -> Str {
   :employee => "Employee"
   :buyer    => "Buyer"
   :director => "Finance director"
+}
+
+pub table stage(of: Stage) -> Str {
+  :waiting   => "Waiting"
+  :approved  => "Approved"
+  :refused   => "Refused"
+  :withdrawn => "Withdrawn"
+}
+
+// As in "Approved by Bea on Mar 1, 2027."
+pub fn outcome(request: Summary) -> Text {
+  who = request.decider else request.asker
+  at = request.settled_at else request.asked_at
+  "{stage(request.stage)} by {who} on {locale.moment_date(at)}."
+}
+
+// As in "$125.00 under the limit".
+pub fn margin(total: Money, limit: Money) -> Text {
+  if total == limit { return "Exactly at the limit" }
+  if total > limit {
+    "{amount(total - limit)} over the limit"
+  } else {
+    "{amount(limit - total)} under the limit"
+  }
 }

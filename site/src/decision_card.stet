@@ -1,0 +1,61 @@
+// The buttons that decide a request, or else what became of it.
+import calls
+import icons { Icon }
+import widgets/dialog { Dialog }
+import ../../src/deciding { Case }
+import ../../src/request { Explanation }
+import ../../src/review { Review }
+import ./words
+
+pub view DecisionCard(found: Review) {
+  <div class="card stack decision" tabindex="-1">
+    <h2>"Decision"</h2>
+    if found.request.stage is not :waiting {
+      <p>{words.outcome(found.request)}</p>
+      if not found.explanation.is_blank() { <blockquote>{found.explanation}</blockquote> }
+    } else if found.obstacle is some(obstacle) {
+      <p>{obstacle.message}</p>
+    } else if found.tally is some(tally) {
+      <Choices case={tally.case} asker={found.request.asker}/>
+    }
+  </div>
+}
+
+view Choices(case: Case, asker: Str) {
+  live decision = calls.deciding_on(case)
+  var is_refusing = false
+
+  <div class="row">
+    <button class="primary" on.click={await Server.deciding.approve(@decision.seen)}>
+      <Icon name={icons.check}/>
+      if case.total > case.limit { "Approve over the limit" } else { "Approve" }
+    </button>
+    <button on.click={@is_refusing = true}>"Refuse…"</button>
+  </div>
+  if @is_refusing {
+    <ExplainDialog
+      verb="Refuse request"
+      asker={asker}
+      on.send={await Server.deciding.refuse(@decision.seen, value)}
+      on.close={@is_refusing = false}
+    />
+  }
+}
+
+view ExplainDialog(verb: Str, asker: Str, on.send: Explanation, on.close) {
+  fn send(explanation: Explanation) { await on.send(explanation) }
+
+  <Dialog aria-label="Explain to {asker}" on.close={on.close()}>
+    <form on.submit={await send(form)}>
+      <h2>"{verb}?"</h2>
+      <label>
+        "Message for {asker} (optional)"
+        <textarea name="explanation" rows="3" autofocus></textarea>
+      </label>
+      <footer>
+        <button type="button" on.click={on.close()}>"Go back"</button>
+        <button class="danger">{verb}</button>
+      </footer>
+    </form>
+  </Dialog>
+}

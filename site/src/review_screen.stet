@@ -1,0 +1,34 @@
+// One request, as an approver sees it.
+import locale
+import ../../src/review
+import ./badges { StageBadge }
+import ./decision_card { DecisionCard }
+import ./shell { Shell }
+import ./tally_card { TallyCard }
+import ./words
+
+view ReviewScreen(id: Text) at "/requests/{id}" in Shell {
+  live found = await Server.review.one(id)
+  live request = @found.request
+  live heading = "{words.amount(@request.amount)} from {@request.supplier}"
+
+  <title>{@heading}</title>
+  <header>
+    <hgroup>
+      <h1>{@heading}</h1>
+      <p>
+        <StageBadge stage={@request.stage}/>
+        " {@request.asker} of {@request.department} asked on {locale.moment_date(@request.asked_at)}"
+      </p>
+    </hgroup>
+  </header>
+  <p class="reason">{@request.reason}</p>
+  <div class="columns">
+    if @found.tally is some(tally) {
+      <div class="wide"><TallyCard request={@request} tally={tally}/></div>
+    }
+    <div class="stack">
+      <DecisionCard found={@found}/>
+    </div>
+  </div>
+}

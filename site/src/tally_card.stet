@@ -1,0 +1,49 @@
+// How a request's total adds up, set out like a receipt.
+import ../../src/review { Tally }
+import ../../src/summary { Summary }
+import ./meter { Meter }
+import ./words
+
+pub view TallyCard(request: Summary, tally: Tally) {
+  live case = tally.case
+  live period = tally.period_days.with_noun("day", "days")
+
+  <div class="card stack tally">
+    <hgroup>
+      <h2>"{request.department} with {request.supplier}"</h2>
+      <p>
+        if request.stage is :waiting {
+          "The last {@period}"
+        } else {
+          "The {@period} up to the decision"
+        }
+      </p>
+    </hgroup>
+    <Meter
+      approved={tally.counted.map(earlier => earlier.amount)}
+      asked={request.amount}
+      limit={@case.limit}
+    />
+    <p class="verdict" class.warning={@case.total > @case.limit}>
+      "{words.margin(@case.total, @case.limit)} of {words.amount(@case.limit)}"
+    </p>
+    <ul class="receipt">
+      if tally.counted.is_empty() { <li class="muted">"No earlier approvals count."</li> }
+      for earlier in tally.counted { <EarlierRequest earlier={earlier}/> }
+      <li><span>"This request"</span><span class="number">{words.amount(request.amount)}</span></li>
+      <li class="total">
+        <span>"Rolling total"</span><span class="number">{words.amount(@case.total)}</span>
+      </li>
+    </ul>
+  </div>
+}
+
+view EarlierRequest(earlier: Summary) {
+  <li>
+    <div>
+      <a href="/requests/{earlier.id}">{earlier.reason}</a>
+      <small>"For {earlier.asker}. {words.outcome(earlier)}"</small>
+    </div>
+    <span class="number">{words.amount(earlier.amount)}</span>
+  </li>
+}

@@ -1,0 +1,65 @@
+// One request, with all that an approver needs to decide it, or to see why it was decided.
+import server/backend { Now, User }
+import ./access { Approver, Obstacle }
+import ./deciding { Case }
+import ./request { Decision, Request }
+import ./rolling
+import ./state { State }
+import ./summary { Summary }
+
+// A request's total, and the earlier requests that it's made up of.
+pub data Tally { case: Case, period_days: Int, counted: List<Summary> }
+
+pub data Review {
+  request: Summary,
+  tally: Tally?,  // A request that was withdrawn has none.
+  obstacle: Obstacle?,
+  explanation: Text,
+}
+
+export query one(user: User, db: State, now: Now, id: Text) -> Review {
+  approver = access.approver(user)
+  request = access.any_request(db, approver, id)
+  decision = request.status.decision()
+  tally = if request.status is :waiting {
+    some(tally_now(db, approver, id, request, now))
+  } else {
+    decision.map(made => tally_when_decided(db, approver, id, request, made))
+  }
+
+  Review {
+    request: Summary(db, id, request),
+    tally,
+    obstacle: access.obstacle(approver, request, tally?.case.is_over_limit() else false),
+    explanation: decision?.explanation else "",
+  }
+}
+
+fn tally_now(db: State, approver: Approver, id: Str, request: Request, now: Moment) -> Tally {
+  counted_ids = access.counted_ids(db, approver, rolling.scope_of(db, request, now))
+  Tally {
+    case: deciding.weigh(db, approver, id, request, now),
+    period_days: db.policy.period_days,
+    counted: summaries(db, approver, counted_ids),
+  }
+}
+
+fn tally_when_decided(
+  db: State,
+  approver: Approver,
+  id: Str,
+  request: Request,
+  decision: Decision,
+) -> Tally {
+  counted = summaries(db, approver, decision.counted_ids)
+  total = counted.sum(earlier => earlier.amount) + request.amount
+  Tally {
+    case: Case { id, total, limit: decision.policy.limit },
+    period_days: decision.policy.period_days,
+    counted,
+  }
+}
+
+fn summaries(db: State, approver: Approver, ids: [Text]) -> List<Summary> {
+  ids.map(id => Summary(db, id, access.any_request(db, approver, id)))
+}

@@ -1,0 +1,84 @@
+import test_tabs { css }
+import server/scenarios { becomes_true, day }
+import ./account { signed_in }
+import ./helpers { approving, ask_for, in_office, pass_time, refusing, rows_of, stages_of }
+import ./policy { set_policy }
+
+test "an approver sees the requests that make up the total, and a bar of them"
+    with scenarios, test_tabs {
+  in_office(office => {
+    office.buyer.send(approving(ask_for(office.ann, 250, reason: "Toner"), total: 250))
+    office.buyer.send(refusing(ask_for(office.ann, 70), total: 320))
+    office.buyer.send(approving(ask_for(office.cy, 90), total: 90))
+    office.director.send(approving(ask_for(office.bo, 500, reason: "Desk"), total: 750))
+
+    tab = office.buyer.open_tab("/requests/{ask_for(office.ann, 125)}")
+    expect tab.texts(css(".receipt > li")) == [
+      "Toner For ann. Approved by bea on Mar 1, 2027. $250.00",
+      "Desk For bo. Approved by Director on Mar 1, 2027. $500.00",
+      "This request $125.00",
+      "Rolling total $875.00",
+    ]
+    expect tab.is_visible("$125.00 under the limit of $1,000.00")
+    drawn =
+      List.filled_by(4, i => tab.attribute(css(".meter > :nth-child({i + 1})"), "style") else "")
+    expect drawn == ["width: 20%;", "width: 40%;", "width: 10%;", "inset-inline-start: 80%;"]
+
+    tab.click("Approve")
+    expect stages_of(office.ann)[0] is :approved
+  })
+}
+
+test "the buyer has no buttons for a request that's over the limit, and the director has"
+    with scenarios, test_tabs {
+  in_office(office => {
+    address = "/requests/{ask_for(office.ann, 1_200)}"
+    (buyers, directors) = (office.buyer.open_tab(address), office.director.open_tab(address))
+    expect buyers.is_visible("$200.00 over the limit of $1,000.00")
+    expect buyers.count(css(".decision button")) == 0 and buyers.count(css(".meter.over")) == 1
+    directors.click("Approve over the limit")
+    expect becomes_true(10s, () => buyers.is_visible("Approved by Director on Mar 1, 2027."))
+  })
+}
+
+test "a buyer whose approval is overtaken by another is told why it was stopped"
+    with scenarios, test_tabs {
+  in_office(office => {
+    (first, second) = (ask_for(office.ann, 600), ask_for(office.bo, 600))
+    tab = office.buyer.open_tab("/requests/{second}")
+    tab.set_network(:late_request(2s))
+    tab.click("Approve")
+    office.director.send(approving(first, total: 600))
+    expect becomes_true(
+      10s,
+      () => tab.has_text(css("#notices"), "a finance director has to decide it"),
+    )
+    expect stages_of(office.bo) == [:waiting]
+  })
+}
+
+test "a refusal's explanation reaches the asker" with scenarios, test_tabs {
+  in_office(office => {
+    tab = office.buyer.open_tab("/requests/{ask_for(office.ann, 40)}")
+    tab.click("Refuse…")
+    tab.type("Message for ann (optional)", "We have plenty.")
+    tab.click("Refuse request")
+    expect rows_of(office.ann.open_tab("/"))
+      == ["Acme Paper | Mar 1, 2027 | $40.00 | Refused Mar 1, 2027 We have plenty."]
+  })
+}
+
+test "a decided request keeps the figures that it was decided on" with scenarios {
+  in_office(office => {
+    (first, second) = (ask_for(office.ann, 300), ask_for(office.bo, 200))
+    office.buyer.send(approving(first, total: 300))
+    office.buyer.send(approving(second, total: 500))
+    office.buyer.send(approving(ask_for(office.bo, 50), total: 550))
+    set_policy(office.director, 100, 1)
+    pass_time(day * 2)
+
+    tally = signed_in("bea").send(Server.review.one(second)).tally else panic("it was decided")
+    expect tally.case == Case { id: second, total: 500, limit: 1_000 } and tally.period_days == 30
+    expect tally.counted.map(earlier => earlier.id) == [first]
+  })
+}
