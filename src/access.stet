@@ -63,6 +63,11 @@ pub fn any_request(db: State, reader: Approver, id: Str) -> Request {
   read_any(reader, db.requests.get(id) else fail calls.not_found("There's no such request."))
 }
 
+// Oldest first.
+pub fn waiting_requests(db: State, reader: Approver) -> List<(Text, Request)> {
+  db.requests.all_by(it => it.waiting_since).map(row => (row.key(), read_any(reader, row.value())))
+}
+
 pub table Obstacle | message: Str {
   own_request      | "This is your own request, so someone else has to decide it."
   over_limit       | "This takes the total over the limit, so a finance director has to decide it."

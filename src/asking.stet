@@ -4,6 +4,7 @@ import server/backend { Tx, User }
 import ../share/money { Amount }
 import ./access
 import ./request { Reason, Request, Stage }
+import ./roles
 import ./state { State }
 import ./supplier { Supplier, SupplierName, key_of }
 
@@ -68,6 +69,7 @@ export mutation ask(
   id = tx.new_id()
   request = Request {
     asker_id: user.id,
+    asker_role: roles.with_rank(user.role),
     department_id,
     supplier,
     supplier_key,

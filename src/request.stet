@@ -4,6 +4,7 @@ import server/private_rows { Private }
 import server/store
 import ../share/money { Amount }
 import ./policy { Policy }
+import ./roles { Role }
 import ./supplier { SupplierName }
 
 // A form shows the message that follows each `where`.
@@ -51,7 +52,8 @@ pub fn Status.settled_at(self) -> Moment? {
 
 pub data Request {
   asker_id: Text,
-  department_id: Text,     // the asker's, when they asked
+  asker_role: Role,        // when they asked
+  department_id: Text,     // when they asked
   supplier: SupplierName,  // as the asker spelled it
   supplier_key: Text,
   amount: Amount,
@@ -73,12 +75,17 @@ pub fn Request.check_is_waiting(self) {
 // Wraps a request for saving, so that only access.stet can open it again.
 pub fn Request.sealed(self) -> Private<Request> { Private(@asker_id, self) }
 
-pub data RequestIndexes { asker: store.Index<Text>, approved_at: store.Index<Moment> }
+pub data RequestIndexes {
+  asker: store.Index<Text>,
+  waiting_since: store.Index<Moment>,
+  approved_at: store.Index<Moment>,
+}
 
 pub RequestIndexes is store.Indexes<Text, Private<Request>> {
   fn add_keys(edit self, _id: Text, stored: Private<Request>) {
     request = stored.read_for_index(@asker)
     @asker.add(request.asker_id)
+    if request.status is :waiting { @waiting_since.add(request.asked_at) }
     if request.approved_at() is some(at) { @approved_at.add(at) }
   }
 }

@@ -18,6 +18,7 @@ fn sample(
   asked_at = now - thirty_days * 2
   Request {
     asker_id: "ann",
+    asker_role: :employee,
     department_id,
     supplier: "Any",
     supplier_key,

@@ -8,6 +8,7 @@ import ./deciding
 import ./departments
 import ./people
 import ./policy
+import ./queue
 import ./reset
 import ./review
 import ./state { database }
@@ -27,6 +28,7 @@ pub fn add(edit router: backend.Router) {
   departments.add_routes(edit router)
   people.add_routes(edit router)
   policy.add_routes(edit router)
+  queue.add_routes(edit router)
   reset.add_routes(edit router)
   review.add_routes(edit router)
   backend.add_sign_out(edit router, database)

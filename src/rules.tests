@@ -28,6 +28,7 @@ fn sample_state() -> State {
 fn request_by(asker_id: Str, amount: Amount) -> Request {
   Request {
     asker_id,
+    asker_role: role_of(asker_id),
     department_id: "design",
     supplier: "Acme",
     supplier_key: "acme",

@@ -1,7 +1,9 @@
 // The buttons that decide a request, or else what became of it.
 import calls
 import icons { Icon }
+import router
 import widgets/dialog { Dialog }
+import widgets/toasts
 import ../../src/deciding { Case }
 import ../../src/request { Explanation }
 import ../../src/review { Review }
@@ -26,7 +28,13 @@ view Choices(case: Case, asker: Str) {
   var is_refusing = false
 
   <div class="row">
-    <button class="primary" on.click={await Server.deciding.approve(@decision.seen)}>
+    <button
+      class="primary"
+      on.click={
+        await Server.deciding.approve(@decision.seen)
+        go_on("The request has been approved.")
+      }
+    >
       <Icon name={icons.check}/>
       if case.total > case.limit { "Approve over the limit" } else { "Approve" }
     </button>
@@ -36,10 +44,18 @@ view Choices(case: Case, asker: Str) {
     <ExplainDialog
       verb="Refuse request"
       asker={asker}
-      on.send={await Server.deciding.refuse(@decision.seen, value)}
+      on.send={
+        await Server.deciding.refuse(@decision.seen, value)
+        go_on("The request has been refused.")
+      }
       on.close={@is_refusing = false}
     />
   }
+}
+
+fn go_on(news: Str) {
+  toasts.show(news, kind: :success)
+  router.return_to("/queue")
 }
 
 view ExplainDialog(verb: Str, asker: Str, on.send: Explanation, on.close) {

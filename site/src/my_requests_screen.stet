@@ -9,7 +9,7 @@ import ./badges { StageBadge }
 import ./shell { Shell }
 import ./words
 
-view MyRequestsScreen() at "/" in Shell {
+view MyRequestsScreen() at "/mine" in Shell {
   live me = await Server.account.me()
   live requests = await Server.asking.mine()
 

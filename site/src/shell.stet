@@ -4,6 +4,7 @@ import icons { Icon }
 import router
 import widgets/menus
 import ../../src/account { Me }
+import ../../src/queue
 import ./layout { Layout }
 import ./words
 
@@ -16,7 +17,10 @@ pub view Shell(children: view()) in Layout {
     <header>
       <a class="brand" href="/"><Icon name={icons.sigma}/>"Purchasing desk"</a>
       <nav>
-        <NavLink section=""><Icon name={icons.shopping_bag}/>"My requests"</NavLink>
+        if @me.role is not :employee {
+          <NavLink section="queue"><Icon name={icons.inbox}/>"To decide"<WaitingCount/></NavLink>
+        }
+        <NavLink section="mine"><Icon name={icons.shopping_bag}/>"My requests"</NavLink>
         if @me.role is :director {
           <NavLink section="people"><Icon name={icons.users}/>"People"</NavLink>
           <NavLink section="settings"><Icon name={icons.settings}/>"Settings"</NavLink>
@@ -34,6 +38,13 @@ view NavLink(section: Str, children: view()) {
   <a href="/{section}" aria-current={if @is_current { "page" }}>
     children()
   </a>
+}
+
+view WaitingCount() {
+  live all_waiting = Server.queue.waiting()
+  live count = (@all_waiting else []).count(it => it.turn is :yours)
+
+  if @count > 0 { <span class="badge primary">"{@count}"</span> }
 }
 
 view AccountMenu(me: Me) {

@@ -1,0 +1,62 @@
+// The requests that are waiting for a decision.
+import widgets/relative_time { RelativeTime }
+import ../../src/queue { Turn, Waiting }
+import ./meter { Meter }
+import ./shell { Shell }
+import ./words
+
+table heading(turn: Turn) -> Str {
+  :yours       => "Waiting for you"
+  :buyers      => "With the buyer"
+  :directors   => "With the finance director"
+  :own_request => "Your own, for someone else to decide"
+}
+
+view QueueScreen() at "/queue" in Shell {
+  live all_waiting = await Server.queue.waiting()
+
+  <title>"To decide"</title>
+  <h1>"To decide"</h1>
+  for turn in Turn.all {
+    <Tray turn={turn} listed={@all_waiting.filter(it => it.turn == turn)}/>
+  }
+}
+
+view Tray(turn: Turn, listed: List<Waiting>) {
+  if not listed.is_empty() {
+    <div class="stack tray-{turn.name}">
+      <h2>{heading(turn)}</h2>
+      <ul class="card tray">
+        for waiting in listed key waiting.request.id { <WaitingRow waiting={waiting}/> }
+      </ul>
+    </div>
+  } else if turn is :yours {
+    <p class="empty">"Nothing is waiting for you."</p>
+  }
+}
+
+view WaitingRow(waiting: Waiting) {
+  live request = waiting.request
+  live case = waiting.case
+  live earlier = @case.total - @request.amount
+
+  <li>
+    <a href="/requests/{@request.id}">
+      <div class="what">
+        <strong>{@request.supplier}</strong>
+        <p>{@request.reason}</p>
+        <small>
+          "{@request.asker} · {@request.department} · "
+          <RelativeTime at={@request.asked_at} is_past={true}/>
+        </small>
+      </div>
+      <strong class="number amount">{words.amount(@request.amount)}</strong>
+      <div class="standing">
+        <Meter approved={[@earlier]} asked={@request.amount} limit={@case.limit}/>
+        <small class.warning={@case.total > @case.limit}>
+          "Makes {words.amount(@case.total)} · {words.margin(@case.total, @case.limit)}"
+        </small>
+      </div>
+    </a>
+  </li>
+}

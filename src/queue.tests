@@ -1,0 +1,55 @@
+import test_tabs { BrowserTab, css }
+import server/scenarios { becomes_true }
+import ./helpers { approving, ask_for, in_office }
+
+fn tray(tab: BrowserTab, turn: Turn) -> List<Text> { tab.texts(css(".tray-{turn.name} .what p")) }
+
+test "each approver starts at their queue, which says whose turn it is" with scenarios, test_tabs {
+  in_office(office => {
+    office.buyer.send(approving(ask_for(office.ann, 700), total: 700))
+    _ = ask_for(office.bo, 350, reason: "Desk")
+    _ = ask_for(office.ann, 300, reason: "Lamp")
+    _ = ask_for(office.cy, 350, reason: "Banner")
+    _ = ask_for(office.buyer, 20, reason: "Stamps")
+
+    buyers = office.buyer.open_tab("/")
+    expect tray(buyers, :yours) == ["Lamp", "Banner"]
+    expect tray(buyers, :directors) == ["Desk"] and tray(buyers, :own_request) == ["Stamps"]
+    expect buyers.texts(css("nav .badge")) == ["2"]
+    expect buyers.texts(css(".amount")) == ["$300.00", "$350.00", "$350.00", "$20.00"]
+    expect buyers.texts(css(".standing small")) == [
+      "Makes $1,000.00 · Exactly at the limit",
+      "Makes $350.00 · $650.00 under the limit",
+      "Makes $1,050.00 · $50.00 over the limit",
+      "Makes $720.00 · $280.00 under the limit",
+    ]
+
+    directors = office.director.open_tab("/")
+    expect tray(directors, :yours) == ["Desk", "Stamps"]
+    expect tray(directors, :buyers) == ["Lamp", "Banner"]
+  })
+}
+
+test "approving one small request sends the next to the director" with scenarios, test_tabs {
+  in_office(office => {
+    _ = ask_for(office.ann, 600, reason: "Desk")
+    _ = ask_for(office.bo, 500, reason: "Chair")
+    (buyers, directors) = (office.buyer.open_tab("/"), office.director.open_tab("/"))
+    expect directors.is_visible("Nothing is waiting for you.")
+
+    buyers.click(css(".what p", text: "Desk"))
+    buyers.click("Approve")
+    expect buyers.address() == "/queue" and buyers.is_visible("Nothing is waiting for you.")
+    expect becomes_true(10s, () => tray(directors, :yours) == ["Chair"])
+  })
+}
+
+test "an employee starts at their own requests, and can't open the queue"
+    with scenarios, test_tabs {
+  in_office(office => {
+    tab = office.ann.open_tab("/")
+    expect tab.address() == "/mine" and tab.texts(css("nav a")) == ["My requests"]
+    tab.visit("/queue")
+    expect tab.is_visible("That's only for buyers and finance directors.")
+  })
+}
