@@ -7,7 +7,7 @@ import ../share/money { Money }
 import ./request { Request }
 import ./roles
 import ./rolling { Scope }
-import ./state { State, unsealed }
+import ./state { Note, State, unsealed }
 
 // ## Askers
 
@@ -78,4 +78,22 @@ pub table Obstacle | message: Str {
 pub fn obstacle(decider: Approver, asked: Request, is_over_limit: Bool) -> Obstacle? {
   if asked.asker_id == decider.id { return :own_request }
   if is_over_limit and not decider.is_director { :over_limit } else { none }
+}
+
+// ## Notes
+
+// A request's notes with their ids, or none if it's the reader's own.
+pub fn notes_on(db: State, reader: Approver, request_id: Str) -> List<(Text, Note)>? {
+  claim if db.requests.row(request_id) is some(stored) and unsealed(stored).asker_id == reader.id {
+    result is none
+  }
+
+  if read_any(reader, try db.requests.get(request_id)).asker_id == reader.id { return none }
+  db.notes.all().under(request_id).map(row => (row.key().1, unsealed(row.value())))
+}
+
+pub fn check_may_add_note(db: State, author: Approver, request_id: Str) {
+  if any_request(db, author, request_id).asker_id == author.id {
+    fail calls.forbidden("You can't add a note to your own request.")
+  }
 }

@@ -23,6 +23,7 @@ claim never uses private_rows.read_as except [
   access.read_any,
   access.rolling_total,
   access.counted_ids,
+  access.notes_on,
   state.State.rules,
 ]
 

@@ -2,19 +2,24 @@
 import server/backend { Now, User }
 import ./access { Approver, Obstacle }
 import ./deciding { Case }
+import ./notes { ShownNote }
 import ./request { Decision, Request }
 import ./rolling
 import ./state { State }
 import ./summary { Summary }
 
+// An earlier request that counts toward a total.
+pub data Counted { request: Summary, notes: List<ShownNote> }
+
 // A request's total, and the earlier requests that it's made up of.
-pub data Tally { case: Case, period_days: Int, counted: List<Summary> }
+pub data Tally { case: Case, period_days: Int, counted: List<Counted> }
 
 pub data Review {
   request: Summary,
   tally: Tally?,  // A request that was withdrawn has none.
   obstacle: Obstacle?,
   explanation: Text,
+  notes: List<ShownNote>?,  // none on the approver's own request
 }
 
 export query one(user: User, db: State, now: Now, id: Text) -> Review {
@@ -32,6 +37,7 @@ export query one(user: User, db: State, now: Now, id: Text) -> Review {
     tally,
     obstacle: access.obstacle(approver, request, tally?.case.is_over_limit() else false),
     explanation: decision?.explanation else "",
+    notes: notes.on_request(db, approver, id),
   }
 }
 
@@ -40,7 +46,7 @@ fn tally_now(db: State, approver: Approver, id: Str, request: Request, now: Mome
   Tally {
     case: deciding.weigh(db, approver, id, request, now),
     period_days: db.policy.period_days,
-    counted: summaries(db, approver, counted_ids),
+    counted: look_up(db, approver, counted_ids),
   }
 }
 
@@ -51,8 +57,8 @@ fn tally_when_decided(
   request: Request,
   decision: Decision,
 ) -> Tally {
-  counted = summaries(db, approver, decision.counted_ids)
-  total = counted.sum(earlier => earlier.amount) + request.amount
+  counted = look_up(db, approver, decision.counted_ids)
+  total = counted.sum(earlier => earlier.request.amount) + request.amount
   Tally {
     case: Case { id, total, limit: decision.policy.limit },
     period_days: decision.policy.period_days,
@@ -60,6 +66,9 @@ fn tally_when_decided(
   }
 }
 
-fn summaries(db: State, approver: Approver, ids: [Text]) -> List<Summary> {
-  ids.map(id => Summary(db, id, access.any_request(db, approver, id)))
+fn look_up(db: State, approver: Approver, ids: [Text]) -> List<Counted> {
+  ids.map(id => Counted {
+    request: Summary(db, id, access.any_request(db, approver, id)),
+    notes: notes.on_request(db, approver, id) else [],
+  })
 }

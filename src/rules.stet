@@ -70,6 +70,13 @@ pub fn buyer_keeps_to_limit(before: State, after: State, tx: Tx) -> Bool {
   })
 }
 
+pub fn notes_are_fixed(before: State, after: State, tx: Tx) -> Bool {
+  after.notes.all_changes(before.notes, (_, old_row, new_row) => {
+    (none, some(stored)) = (old_row, new_row) else return false
+    is_approver(tx.role) and unsealed(stored).author_id == tx.user_id
+  })
+}
+
 // Tests each request that the change has edited, as it was and as it is now.
 fn all_edits(before: State, after: State, rule: fn(Request, Request) -> Bool) -> Bool {
   after.requests.all_changes(before.requests, (_, old_row, new_row) => {

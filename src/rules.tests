@@ -1,10 +1,12 @@
 // These tests break each rule on purpose. The mutations never do, so nothing else would notice if
 // a rule were weakened or removed.
+import server/private_rows { Private }
 import server/saved_state
 import ../share/money { Amount }
 import ./policy { first_policy }
 import ./request { Decision, Request, Status }
 import ./roles { Role }
+import ./state { Note }
 
 const now = Moment.from_seconds(1_800_000_000)
 
@@ -122,4 +124,19 @@ test "a buyer never takes a total over the limit" {
   var before = sample_state()
   approve_all(edit before, ["bo", "bea"], "dee")
   expect broken_rule("bea", db => approve_all(edit db, ["ann"], "bea"), before) == rule
+}
+
+fn note_by(author_id: Str) -> Private<Note> {
+  Private(author_id, Note { author_id, text: "Fine", written_at: now })
+}
+
+test "a note is signed by an approver, and never changes" {
+  rule = "a note is signed by an approver, and never changes"
+  var before = sample_state()
+  before.notes.put(("ann", "1"), note_by("bea"))
+  expect broken_rule("bea", db => db.notes.put(("ann", "2"), note_by("bea")), before) == ""
+  expect broken_rule("bea", db => db.notes.put(("ann", "2"), note_by("dee")), before) == rule
+  expect broken_rule("bo", db => db.notes.put(("ann", "2"), note_by("bo")), before) == rule
+  expect broken_rule("dee", db => db.notes.put(("ann", "1"), note_by("dee")), before) == rule
+  expect broken_rule("bea", db => db.notes.remove(("ann", "1")), before) == rule
 }

@@ -17,6 +17,11 @@ pub type UserName = Text
 pub type DepartmentName = Text
   where not it.is_blank() and it.char_count() <= 40, "Enter a name of up to 40 characters."
 
+pub type NoteText = Text
+  where not it.is_blank() and it.char_count() <= 2_000, "Write a note of up to 2,000 characters."
+
+pub data Note { author_id: Text, text: NoteText, written_at: Moment }
+
 pub type State {
   pub policy: Policy = first_policy,
 
@@ -26,6 +31,7 @@ pub type State {
   pub placements: store.Table<Text, Text> = store.Table(),     // each user's department
   pub suppliers: store.Table<Text, Supplier> = store.Table(),  // by `supplier.key_of`
   pub requests: store.Table<Text, Private<Request>, store.InMemory, RequestIndexes> = store.Table(),
+  pub notes: store.Table<(Text, Text), Private<Note>> = store.Table(),  // by request and id
 }
 
 pub State is store.Tables
@@ -88,6 +94,12 @@ pub State is saved_state.Stored {
       rules.buyer_keeps_to_limit(before, after, tx),
     )
     proved require kept_limit
+
+    kept_notes = tx.keeps_rule(
+      "a note is signed by an approver, and never changes",
+      rules.notes_are_fixed(before, after, tx),
+    )
+    proved require kept_notes
   }
 }
 

@@ -3,6 +3,7 @@ import locale
 import ../../src/review
 import ./badges { StageBadge }
 import ./decision_card { DecisionCard }
+import ./notes_card { NotesCard }
 import ./shell { Shell }
 import ./tally_card { TallyCard }
 import ./words
@@ -29,6 +30,7 @@ view ReviewScreen(id: Text) at "/requests/{id}" in Shell {
     }
     <div class="stack">
       <DecisionCard found={@found}/>
+      if @found.notes is some(written) { <NotesCard request={@request} written={written}/> }
     </div>
   </div>
 }

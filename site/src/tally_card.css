@@ -6,3 +6,4 @@
 .receipt small { display: block; color: var(--muted-foreground) }
 .receipt .number { white-space: nowrap }
 .receipt > .total { padding-bottom: 0; border-top: 3px double var(--foreground); font-size: 1.125rem; font-weight: 650 }
+.earlier-note { margin-top: .375rem; padding-inline-start: .625rem; border-inline-start: 2px solid var(--border); font-size: .8125rem }

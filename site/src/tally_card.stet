@@ -1,5 +1,5 @@
 // How a request's total adds up, set out like a receipt.
-import ../../src/review { Tally }
+import ../../src/review { Counted, Tally }
 import ../../src/summary { Summary }
 import ./meter { Meter }
 import ./words
@@ -20,7 +20,7 @@ pub view TallyCard(request: Summary, tally: Tally) {
       </p>
     </hgroup>
     <Meter
-      approved={tally.counted.map(earlier => earlier.amount)}
+      approved={tally.counted.map(earlier => earlier.request.amount)}
       asked={request.amount}
       limit={@case.limit}
     />
@@ -29,7 +29,7 @@ pub view TallyCard(request: Summary, tally: Tally) {
     </p>
     <ul class="receipt">
       if tally.counted.is_empty() { <li class="muted">"No earlier approvals count."</li> }
-      for earlier in tally.counted { <EarlierRequest earlier={earlier}/> }
+      for earlier in tally.counted key earlier.request.id { <EarlierRequest earlier={earlier}/> }
       <li><span>"This request"</span><span class="number">{words.amount(request.amount)}</span></li>
       <li class="total">
         <span>"Rolling total"</span><span class="number">{words.amount(@case.total)}</span>
@@ -38,12 +38,17 @@ pub view TallyCard(request: Summary, tally: Tally) {
   </div>
 }
 
-view EarlierRequest(earlier: Summary) {
+view EarlierRequest(earlier: Counted) {
+  live request = earlier.request
+
   <li>
     <div>
-      <a href="/requests/{earlier.id}">{earlier.reason}</a>
-      <small>"For {earlier.asker}. {words.outcome(earlier)}"</small>
+      <a href="/requests/{@request.id}">{@request.reason}</a>
+      <small>"For {@request.asker}. {words.outcome(@request)}"</small>
+      for note in earlier.notes {
+        <p class="earlier-note"><strong>"{note.author}:"</strong>" {note.text}"</p>
+      }
     </div>
-    <span class="number">{words.amount(earlier.amount)}</span>
+    <span class="number">{words.amount(@request.amount)}</span>
   </li>
 }

@@ -1,0 +1,42 @@
+import test_tabs { css }
+import server/scenarios { becomes_true }
+import ./helpers { approving, ask_for, in_office }
+
+test "approvers read each other's notes, on a request and on those that count toward it"
+    with scenarios, test_tabs {
+  in_office(office => {
+    earlier = ask_for(office.bo, 900)
+    office.buyer.send(approving(earlier, total: 900))
+    office.buyer.send(Server.notes.add(earlier, "The first of three."))
+
+    address = "/requests/{ask_for(office.ann, 200)}"
+    (buyers, directors) = (office.buyer.open_tab(address), office.director.open_tab(address))
+    buyers.type("New note", "Is this one order?")
+    buyers.click("Add note")
+    directors.type("New note", "I'll ask.")
+    directors.click("Add note")
+
+    expect becomes_true(
+      10s,
+      () => buyers.texts(css(".note p")) == ["Is this one order?", "I'll ask."],
+    )
+    expect directors.texts(css(".note strong")) == ["bea", "Director"]
+    expect directors.texts(css(".earlier-note")) == ["bea: The first of three."]
+  })
+}
+
+test "a buyer can't read or add notes on their own request, even where it counts toward another"
+    with scenarios, test_tabs {
+  in_office(office => {
+    own = ask_for(office.buyer, 50)
+    office.director.send(Server.notes.add(own, "Keep an eye on this."))
+    office.director.send(approving(own, total: 50))
+    expect office.buyer.send(Server.notes.add(own, "Please!")) fails e and e.kind is :forbidden
+    expect office.ann.send(Server.notes.add(own, "Please!")) fails e and e.kind is :forbidden
+
+    tab = office.buyer.open_tab("/requests/{own}")
+    expect tab.count(css(".notes")) == 0
+    tab.visit("/requests/{ask_for(office.ann, 10)}")
+    expect tab.has_text(css(".total"), "$60.00") and not tab.screen().contains("Keep an eye")
+  })
+}
