@@ -14,7 +14,7 @@
 .person { display: flex; gap: .625rem; align-items: center }
 td small { display: block; color: var(--muted-foreground); font-weight: normal }
 td strong { font-weight: 550 }
-.reason { font-size: 1.125rem }
+td .badge + span { margin-inline-start: .25rem; vertical-align: middle }
 blockquote { white-space: pre-line }
 .inline-form { flex: 1; align-items: start }
 .inline-form > div { flex: 1 1 8rem }

@@ -12,7 +12,7 @@ test "an employee asks for a purchase, and only they see it listed" with scenari
   in_office(office => {
     _ = ask_for(office.ann, 12, "Inkwell", "Pens")
     tab = office.ann.open_tab("/")
-    fill_in(tab, "Acme", "1249.5", "Two chairs")
+    fill_in(tab, "Acme", "1,249.5", "Two chairs")
     tab.click("Send request")
     expect rows_of(tab) == [
       "Acme Two chairs | Mar 1, 2027 | $1,249.50 | Waiting | Withdraw",

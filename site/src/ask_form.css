@@ -1,3 +1,4 @@
+.ask { max-width: none; margin-bottom: 1.75rem }
 h2 span { font-weight: normal }
 
 @media (min-width: 64rem) {

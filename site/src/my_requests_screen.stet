@@ -38,7 +38,7 @@ view OwnRequests(requests: List<OwnRequest>) {
   live columns = [
     column("supplier", "Request", cell_class: "wrap", also_shows: ["reason"]),
     column("asked_at", "Asked"),
-    column("amount", "Cost"),
+    column("amount", "Amount"),
     column("stage", "Status", filter: true, cell_class: "wrap"),
     data_table.actions_column("Actions", width: 110),
   ]
@@ -69,7 +69,7 @@ view Status(request: OwnRequest) {
 view WithdrawButton(request: OwnRequest) {
   if request.stage is :waiting {
     <button
-      class="ghost small"
+      class="small"
       aria-label="Withdraw {request.reason}"
       on.click={
         question =

@@ -26,7 +26,7 @@ pub view NotesCard(request: Summary, written: List<ShownNote>) {
           required
         ></textarea>
       </div>
-      <footer><button>"Add note"</button></footer>
+      <button>"Add note"</button>
     </form>
   </div>
 }

@@ -1,3 +1,5 @@
+.stack { --gap: .625rem; margin-top: 1.75rem }
+.what p { margin: 0 }
 .tray { margin: 0; padding: 0; overflow: hidden; list-style: none }
 .tray li { margin: 0 }
 .tray li + li { border-top: 1px solid var(--border) }

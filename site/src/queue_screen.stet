@@ -16,7 +16,12 @@ view QueueScreen() at "/queue" in Shell {
   live all_waiting = await Server.queue.waiting()
 
   <title>"To decide"</title>
-  <h1>"To decide"</h1>
+  <header>
+    <hgroup>
+      <h1>"To decide"</h1>
+      <p>"Each bar adds the request to its department's recent approvals with that supplier."</p>
+    </hgroup>
+  </header>
   for turn in Turn.all {
     <Tray turn={turn} listed={@all_waiting.filter(it => it.turn == turn)}/>
   }

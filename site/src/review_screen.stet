@@ -17,16 +17,16 @@ view ReviewScreen(id: Text) at "/requests/{id}" in Shell {
   <header>
     <hgroup>
       <h1>{@heading}</h1>
-      <p>
+      <p class="row">
         <StageBadge stage={@request.stage}/>
-        " {@request.asker} of {@request.department} asked on {locale.moment_date(@request.asked_at)}"
+        "{@request.asker} of {@request.department} asked on {locale.moment_date(@request.asked_at)}"
       </p>
     </hgroup>
   </header>
   <p class="reason">{@request.reason}</p>
-  <div class="columns">
+  <div class="panels">
     if @found.tally is some(tally) {
-      <div class="wide"><TallyCard request={@request} tally={tally}/></div>
+      <TallyCard request={@request} tally={tally}/>
     }
     <div class="stack">
       <DecisionCard found={@found}/>

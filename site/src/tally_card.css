@@ -1,5 +1,5 @@
 .tally { --meter-height: 1.5rem }
-.verdict { font-weight: 550; text-align: end }
+.verdict { max-width: none; margin-top: -.5rem; font-weight: 550; text-align: end }
 .receipt { margin: 0; padding: 0; list-style: none }
 .receipt > li { display: flex; gap: 1rem; justify-content: space-between; padding-block: .625rem; border-top: 1px dashed var(--border) }
 .receipt > li > div { min-width: 0 }
