@@ -44,3 +44,6 @@ The rolling total and decisions:
   "and", or a legal form such as Ltd at the end.
 - A request stays with the department that its asker was in when they asked.
 - A new desk has a limit of $1,000 over 30 days. A day is 24 hours.
+- Any approver can merge two suppliers, which then share their totals. Only a director can separate
+  them again.
+- An asker is offered the suppliers that they've used, and those that an approver has suggested.

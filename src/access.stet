@@ -8,6 +8,7 @@ import ./request { Request }
 import ./roles
 import ./rolling { Scope }
 import ./state { Note, State, unsealed }
+import ./supplier { Supplier }
 
 // ## Askers
 
@@ -96,4 +97,19 @@ pub fn check_may_add_note(db: State, author: Approver, request_id: Str) {
   if any_request(db, author, request_id).asker_id == author.id {
     fail calls.forbidden("You can't add a note to your own request.")
   }
+}
+
+// ## Suppliers
+
+// Those that haven't been merged into another, with their keys.
+pub fn main_suppliers(db: State, _: Approver) -> List<(Text, Supplier)> { unmerged(db) }
+
+// Askers are only shown the suppliers that an approver has chosen to suggest.
+pub fn suggested_suppliers(db: State, user: User) -> List<(Text, Supplier)> {
+  if not db.placements.has(user.id) { return [] }
+  unmerged(db).filter(((_, row)) => row.is_suggested)
+}
+
+fn unmerged(db: State) -> List<(Text, Supplier)> {
+  db.suppliers.all().to_list().filter(((key, row)) => row.main_key == key)
 }

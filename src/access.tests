@@ -35,8 +35,11 @@ test "only a director can tell what a member's email address is" with scenarios 
   })
 }
 
-const for_approvers = "/_calls/deciding/* /_calls/notes/* /_calls/queue/* /_calls/review/*"
-const for_directors = "/_calls/people/* /_calls/departments/* /_calls/policy/*"
+const for_approvers =
+  "/_calls/deciding/* /_calls/notes/* /_calls/queue/* /_calls/review/* /_calls/suppliers/*"
+
+const for_directors =
+  "/_calls/people/* /_calls/departments/* /_calls/policy/* /_calls/suppliers/separate"
 
 // This is called for each of two users, on one server. If the test can't make an export work, it
 // prints a line to add here, and a release waits for that.

@@ -6,7 +6,8 @@ import ./access
 import ./request { Reason, Request, Stage }
 import ./roles
 import ./state { State }
-import ./supplier { Supplier, SupplierName, key_of }
+import ./supplier { SupplierName, key_of }
+import ./suppliers
 
 // All that an asker is told about their request.
 pub data OwnRequest {
@@ -48,6 +49,7 @@ export query suggestions(user: User, db: State) -> List<Text> {
     names[request.supplier_key] = request.supplier
   }
 
+  for (key, suggested) in access.suggested_suppliers(db, user) { names[key] = suggested.name }
   names.values().sorted_by(name => key_of(name))
 }
 
@@ -61,11 +63,7 @@ export mutation ask(
   reason: Reason,
 ) -> Text {
   department_id = access.department_to_ask_for(db, user)
-  supplier_key = key_of(supplier)
-  if not db.suppliers.has(supplier_key) {
-    db.suppliers.insert(supplier_key, Supplier { name: supplier })
-  }
-
+  supplier_key = suppliers.file_under(edit db, supplier)
   id = tx.new_id()
   request = Request {
     asker_id: user.id,

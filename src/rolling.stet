@@ -4,6 +4,7 @@ import server/private_rows { Private }
 import ../share/money { Money }
 import ./request { Request }
 import ./state { State, unsealed }
+import ./suppliers
 
 // Which requests are added together.
 pub data Scope { department_id: Text, supplier_keys: List<Text>, since: Moment }
@@ -16,7 +17,7 @@ pub fn scope_of(db: State, request: Request, now: Moment) -> Scope {
 
   Scope {
     department_id: request.department_id,
-    supplier_keys: [request.supplier_key],
+    supplier_keys: suppliers.all_keys(db, request.supplier_key) + [request.supplier_key],
     since: now - db.policy.period(),
   }
 }

@@ -13,6 +13,7 @@ import ./queue
 import ./reset
 import ./review
 import ./state { database }
+import ./suppliers
 
 // To keep one user from filling the server, add `calls_per_tenant` (`stet doc OVERLOAD`).
 pub fn config() -> http.Config {
@@ -33,6 +34,7 @@ pub fn add(edit router: backend.Router) {
   queue.add_routes(edit router)
   reset.add_routes(edit router)
   review.add_routes(edit router)
+  suppliers.add_routes(edit router)
   backend.add_sign_out(edit router, database)
   router.background(() => account_mail.send_codes(database))
   router.background(() => account_mail.send_links(database))

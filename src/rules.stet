@@ -5,6 +5,7 @@ import ./request { Request }
 import ./roles { is_approver, is_director }
 import ./rolling
 import ./state { State, unsealed }
+import ./suppliers
 
 pub fn office_is_run_by_director(before: State, after: State, tx: Tx) -> Bool {
   if is_director(tx.role) { return true }
@@ -67,6 +68,18 @@ pub fn buyer_keeps_to_limit(before: State, after: State, tx: Tx) -> Bool {
   all_edits(before, after, (_, request) => {
     request.status is not :approved(_)
       or rolling.total(after, rolling.scope_of(before, request, tx.now)) <= before.policy.limit
+  })
+}
+
+pub fn merged_stay_together(before: State, after: State, tx: Tx) -> Bool {
+  if is_director(tx.role) { return true }
+
+  after.suppliers.all_changes(before.suppliers, (key, old_row, new_row) => {
+    was = old_row else return true
+    moved = new_row else return false
+    moved.main_key == was.main_key
+      or suppliers.all_keys(before, key)
+        .all(other => suppliers.main_key(after, other) == moved.main_key)
   })
 }
 

@@ -7,6 +7,7 @@ import ./policy { first_policy }
 import ./request { Decision, Request, Status }
 import ./roles { Role }
 import ./state { Note }
+import ./supplier { Supplier }
 
 const now = Moment.from_seconds(1_800_000_000)
 
@@ -139,4 +140,19 @@ test "a note is signed by an approver, and never changes" {
   expect broken_rule("bo", db => db.notes.put(("ann", "2"), note_by("bo")), before) == rule
   expect broken_rule("dee", db => db.notes.put(("ann", "1"), note_by("dee")), before) == rule
   expect broken_rule("bea", db => db.notes.remove(("ann", "1")), before) == rule
+}
+
+fn merge_all(edit db: State, keys: [Str], main_key: Str) {
+  for key in keys { db.suppliers.put(key, Supplier { name: "Any", main_key }) }
+}
+
+test "only a director separates merged suppliers" {
+  rule = "only a director separates merged suppliers"
+  var before = sample_state()
+  merge_all(edit before, ["x", "y"], "x")
+  expect broken_rule("bea", db => merge_all(edit db, ["x", "y", "z"], "z"), before) == ""
+  expect broken_rule("dee", db => merge_all(edit db, ["y"], "y"), before) == ""
+  expect broken_rule("bea", db => merge_all(edit db, ["y"], "y"), before) == rule
+  expect broken_rule("bea", db => merge_all(edit db, ["x", "z"], "z"), before) == rule
+  expect broken_rule("bea", db => db.suppliers.remove("y"), before) == rule
 }

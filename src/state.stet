@@ -8,7 +8,7 @@ import ./policy { Policy, first_policy }
 import ./request { Request, RequestIndexes }
 import ./roles { Role }
 import ./rules
-import ./supplier { Supplier }
+import ./supplier { Supplier, SupplierIndexes }
 
 // A form shows the message that follows each `where`.
 pub type UserName = Text
@@ -28,8 +28,11 @@ pub type State {
   // By user id. Show these to others, and not email addresses.
   pub names: store.Table<Text, UserName> = store.Table(),
   pub departments: store.Table<Text, DepartmentName> = store.Table(),
-  pub placements: store.Table<Text, Text> = store.Table(),     // each user's department
-  pub suppliers: store.Table<Text, Supplier> = store.Table(),  // by `supplier.key_of`
+  pub placements: store.Table<Text, Text> = store.Table(),  // each user's department
+
+  // By `supplier.key_of` their name.
+  pub suppliers: store.Table<Text, Supplier, store.InMemory, SupplierIndexes> = store.Table(),
+
   pub requests: store.Table<Text, Private<Request>, store.InMemory, RequestIndexes> = store.Table(),
   pub notes: store.Table<(Text, Text), Private<Note>> = store.Table(),  // by request and id
 }
@@ -94,6 +97,12 @@ pub State is saved_state.Stored {
       rules.buyer_keeps_to_limit(before, after, tx),
     )
     proved require kept_limit
+
+    kept_merged = tx.keeps_rule(
+      "only a director separates merged suppliers",
+      rules.merged_stay_together(before, after, tx),
+    )
+    proved require kept_merged
 
     kept_notes = tx.keeps_rule(
       "a note is signed by an approver, and never changes",

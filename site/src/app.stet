@@ -14,6 +14,7 @@ import ./review_screen
 import ./settings_screen
 import ./shell { Shell }
 import ./sign_in { SignInForm }
+import ./suppliers_screen
 
 // The page's settings, which an ordinary app leaves as they are.
 const config = site.Config {}

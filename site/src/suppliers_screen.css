@@ -1,0 +1,1 @@
+.other-name { margin: .125rem; white-space: normal }

@@ -1,0 +1,71 @@
+// The approvers' list of suppliers. They merge names that are really one supplier, so that a second
+// name doesn't get a second limit.
+import calls
+import server/backend { Staff, User }
+import ./access
+import ./state { State }
+import ./supplier { Supplier, SupplierName, key_of }
+
+pub data Named { key id: Text, name: Text }
+
+// A supplier under its main name, with the names that have been merged into it.
+pub data Listed { key id: Text, name: Text, other_names: List<Named>, is_suggested: Bool }
+
+// Saves the supplier if it's new, and returns its key.
+pub fn file_under(edit db: State, name: SupplierName) -> Text {
+  key = key_of(name)
+  if not db.suppliers.has(key) { db.suppliers.insert(key, Supplier { name, main_key: key }) }
+  key
+}
+
+pub fn main_key(db: State, key: Str) -> Text { db.suppliers.get(key)?.main_key else key }
+
+// The keys of all of a supplier's names.
+pub fn all_keys(db: State, key: Str) -> List<Text> {
+  db.suppliers.all_with_key(it => it.main_key, main_key(db, key)).keys()
+}
+
+fn saved(db: State, key: Str) -> Supplier {
+  db.suppliers.get(key) else fail calls.not_found("There's no such supplier.")
+}
+
+export query list(user: User, db: State) -> List<Listed> {
+  access.main_suppliers(db, access.approver(user)).map(((id, main)) => Listed {
+    id,
+    name: main.name,
+    other_names: all_keys(db, id)
+      .filter(key => key != id)
+      .map(key => Named { id: key, name: saved(db, key).name }),
+    is_suggested: main.is_suggested,
+  })
+}
+
+// Adds a supplier that's suggested to askers. If it's already there, this corrects its spelling.
+export mutation add(user: User, edit db: State, name: SupplierName) {
+  _ = access.approver(user)
+  key = file_under(edit db, name)
+  _ = db.suppliers.update(key, it => { it.name = name })
+  _ = db.suppliers.update(main_key(db, key), it => { it.is_suggested = true })
+}
+
+export mutation set_suggested(user: User, edit db: State, key: Text, is_suggested: Bool) {
+  _ = access.approver(user)
+  db.suppliers.put(key, Supplier { ..saved(db, key), is_suggested })
+}
+
+// Merging can only raise a total, so a buyer may do it.
+export mutation merge(user: User, edit db: State, key: Text, into: Text) {
+  _ = access.approver(user)
+  if saved(db, key).main_key != key or saved(db, into).main_key != into {
+    fail calls.invalid("One of those has just been merged by someone else. Have another look.")
+  }
+
+  for moved in all_keys(db, key) {
+    _ = db.suppliers.update(moved, it => { it.main_key = into })
+  }
+}
+
+// Undoing a merge lowers totals, so it takes a director.
+export mutation separate(_: Staff, edit db: State, key: Text) {
+  db.suppliers.put(key, Supplier { ..saved(db, key), main_key: key })
+}

@@ -1,0 +1,53 @@
+import test_tabs { css }
+import server/scenarios
+import ./account { joined }
+import ./asking
+import ./helpers { approving, ask_for, in_office, rows_of }
+
+test "merged names share a total, until a director separates them" with scenarios, test_tabs {
+  in_office(office => {
+    office.buyer.send(approving(ask_for(office.ann, 900, "Acme"), total: 900))
+    id = ask_for(office.bo, 200, "Roadrunner Supplies")
+
+    tab = office.buyer.open_tab("/suppliers")
+    tab.click("Merge Roadrunner Supplies")
+    tab.type("It's the same supplier as", "Acme")
+    tab.click(css("[role=option]"))
+    tab.click("Merge them")
+    expect rows_of(tab) == ["Acme | Roadrunner Supplies | Merge…"]
+    expect office.buyer.send(approving(id, total: 1_100)) fails e and e.kind is :forbidden
+
+    expect not tab.is_visible("Separate Roadrunner Supplies")
+    expect office.buyer.send(Server.suppliers.separate("roadrunnersupplies")) fails e
+      and e.kind is :forbidden
+    office.director.open_tab("/suppliers").click("Separate Roadrunner Supplies")
+    office.buyer.send(approving(id, total: 200))
+  })
+}
+
+test "a merged supplier brings its other names along, and a stale merge is refused" with scenarios {
+  in_office(office => {
+    for name in ["x", "y", "z"] {
+      office.buyer.send(approving(ask_for(office.ann, 100, name), total: 100))
+    }
+
+    office.buyer.send(Server.suppliers.merge("x", "y"))
+    expect office.director.send(Server.suppliers.merge("y", "x")) fails e
+      and e.message.contains("just been merged")
+    office.buyer.send(Server.suppliers.merge("y", "z"))
+    office.buyer.send(approving(ask_for(office.ann, 5, each("x", "y", "z")), total: 305))
+  })
+}
+
+test "a suggested supplier is offered to every asker, but not to a stranger"
+    with scenarios, test_tabs {
+  in_office(office => {
+    tab = office.buyer.open_tab("/suppliers")
+    tab.type("New supplier", "Inkwell")
+    tab.click("Add")
+    expect office.cy.send(Server.asking.suggestions()) == ["Inkwell"]
+    expect joined("mal").send(Server.asking.suggestions()).is_empty()
+    tab.click("Suggest Inkwell")
+    expect office.cy.send(Server.asking.suggestions()).is_empty()
+  })
+}
