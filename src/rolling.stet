@@ -12,7 +12,12 @@ pub data Scope { department_id: Text, supplier_keys: List<Text>, since: Moment }
 // The scope of the total that `request` would join if it were approved now.
 pub fn scope_of(db: State, request: Request, now: Moment) -> Scope {
   claim result.department_id == request.department_id
-  claim result.supplier_keys.has(request.supplier_key)
+  claim every key: Text {
+    result.supplier_keys.has(key)
+      == (key == request.supplier_key
+        or db.suppliers.row(key)?.main_key == suppliers.main_key(db, request.supplier_key))
+  }
+
   claim result.since == now - 24h * db.policy.period_days
 
   Scope {

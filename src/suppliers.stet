@@ -22,6 +22,10 @@ pub fn main_key(db: State, key: Str) -> Text { db.suppliers.get(key)?.main_key e
 
 // The keys of all of a supplier's names.
 pub fn all_keys(db: State, key: Str) -> List<Text> {
+  claim every other: Text {
+    result.has(other) == (db.suppliers.row(other)?.main_key == main_key(db, key))
+  }
+
   db.suppliers.all_with_key(it => it.main_key, main_key(db, key)).keys()
 }
 
@@ -60,8 +64,26 @@ export mutation merge(user: User, edit db: State, key: Text, into: Text) {
     fail calls.invalid("One of those has just been merged by someone else. Have another look.")
   }
 
-  for moved in all_keys(db, key) {
-    _ = db.suppliers.update(moved, it => { it.main_key = into })
+  move_names(edit db, all_keys(db, key), into)
+}
+
+fn move_names(edit db: State, keys: [Text], into: Str) {
+  claim if succeeds {
+    every key in keys { db.suppliers.row(key)?.main_key == into }
+  }
+
+  claim every key: Text {
+    keys.has(key) or identical(db.suppliers.row(key), (old db).suppliers.row(key))
+  }
+
+  for done, key in keys {
+    invariant every other: Text {
+      keys.has(other) or identical(db.suppliers.row(other), (old db).suppliers.row(other))
+    }
+
+    invariant every i in 0..done { db.suppliers.row(keys[i])?.main_key == into }
+
+    db.suppliers.put(key, Supplier { ..saved(db, key), main_key: into })
   }
 }
 

@@ -121,6 +121,7 @@ view MergeDialog(supplier: Listed, listed: List<Listed>, on.close) {
   })
 
   <Dialog aria-label="Merge suppliers" on.close={on.close()}>
+    // allow(unchecked-edit): The field starts empty, and the server refuses a stale merge.
     <form
       on.submit={
         await Server.suppliers.merge(supplier.id, form)
