@@ -7,6 +7,7 @@ import ./request { Decision, Request }
 import ./rolling
 import ./state { State }
 import ./summary { Summary }
+import ./suppliers { Lookalike }
 
 // An earlier request that counts toward a total.
 pub data Counted { request: Summary, notes: List<ShownNote> }
@@ -17,6 +18,7 @@ pub data Tally { case: Case, period_days: Int, counted: List<Counted> }
 pub data Review {
   request: Summary,
   tally: Tally?,  // A request that was withdrawn has none.
+  lookalikes: List<Lookalike>,
   obstacle: Obstacle?,
   explanation: Text,
   notes: List<ShownNote>?,  // none on the approver's own request
@@ -35,6 +37,7 @@ export query one(user: User, db: State, now: Now, id: Text) -> Review {
   Review {
     request: Summary(db, id, request),
     tally,
+    lookalikes: suppliers.lookalikes(db, approver, request.supplier_key),
     obstacle: access.obstacle(approver, request, tally?.case.is_over_limit() else false),
     explanation: decision?.explanation else "",
     notes: notes.on_request(db, approver, id),

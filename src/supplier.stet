@@ -1,5 +1,6 @@
 // A supplier, as it's saved. Askers type its name, so it's filed under a key that doesn't depend on
 // how they spell that.
+import spelling
 import text_search
 import unicode
 import server/store
@@ -42,24 +43,12 @@ fn is_separator(c: Char) -> Bool {
   c == '_' or unicode.is_default_ignorable(c) or not unicode.is_word_char(c)
 }
 
-test "other spellings of a name have the same key" {
-  spelling = each(
-    " CAFÉ BEAN ",
-    "Cafe-Bean",
-    "cafebean",
-    "The Café Bean Co., Ltd.",
-    "Cafe & Bean",
-    "Cafe and Bean L.L.C.",
-    "Ca\u{200d}fe Bean",
-    "Ｃafe Bean",
-  )
-  expect key_of(spelling) == key_of("Cafe Bean")
-}
+// Whether two keys may be one supplier's, because one begins with the other or is a typo of it.
+// That's only a guess, so an approver has the last word.
+pub fn look_alike(a: Str, b: Str) -> Bool {
+  shorter = min(a.char_count(), b.char_count())
+  if shorter < 4 { return false }
 
-test "different names have different keys" {
-  names: [Str] = [
-    "Acme", "Acme 2", "Acme Print", "Co", "Co-op", "Op", "Costco", "Cost", "The", "&", "文具",
-    "家具",
-  ]
-  expect Set.of(names.map(name => key_of(name))).size == names.size
+  max_typos = if shorter < 8 { 1 } else { 2 }
+  a.starts_with(b) or b.starts_with(a) or spelling.distance(a, b, max_typos) is not none
 }

@@ -2,14 +2,17 @@
 // name doesn't get a second limit.
 import calls
 import server/backend { Staff, User }
-import ./access
+import ./access { Approver }
 import ./state { State }
-import ./supplier { Supplier, SupplierName, key_of }
+import ./supplier { Supplier, SupplierName, key_of, look_alike }
 
 pub data Named { key id: Text, name: Text }
 
 // A supplier under its main name, with the names that have been merged into it.
 pub data Listed { key id: Text, name: Text, other_names: List<Named>, is_suggested: Bool }
+
+// A supplier that may be the same as the one under `for_key`.
+pub data Lookalike { key id: Text, name: Text, for_key: Text }
 
 // Saves the supplier if it's new, and returns its key.
 pub fn file_under(edit db: State, name: SupplierName) -> Text {
@@ -27,6 +30,13 @@ pub fn all_keys(db: State, key: Str) -> List<Text> {
   }
 
   db.suppliers.all_with_key(it => it.main_key, main_key(db, key)).keys()
+}
+
+pub fn lookalikes(db: State, approver: Approver, key: Str) -> List<Lookalike> {
+  for_key = main_key(db, key)
+  access.main_suppliers(db, approver)
+    .filter(((id, _)) => id != for_key and all_keys(db, id).any(other => look_alike(key, other)))
+    .map(((id, main)) => Lookalike { id, name: main.name, for_key })
 }
 
 fn saved(db: State, key: Str) -> Supplier {

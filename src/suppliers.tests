@@ -51,3 +51,18 @@ test "a suggested supplier is offered to every asker, but not to a stranger"
     expect office.cy.send(Server.asking.suggestions()).is_empty()
   })
 }
+
+test "the buyer is warned of a misspelled supplier, and merges it on the spot"
+    with scenarios, test_tabs {
+  in_office(office => {
+    office.buyer.send(approving(ask_for(office.ann, 900, "Harbor Print"), total: 900))
+    _ = ask_for(office.ann, 10, "Acme")
+    tab = office.buyer.open_tab("/requests/{ask_for(office.ann, 200, "Harbour Print")}")
+    expect tab.texts(css(".total")) == ["Rolling total $200.00"] and tab.count(css(".alert")) == 1
+
+    tab.click("Merge with Harbor Print")
+    tab.click("Merge them")
+    expect tab.texts(css(".total")) == ["Rolling total $1,100.00"] and tab.count(css(".alert")) == 0
+    expect not tab.is_visible("Approve")
+  })
+}

@@ -3,6 +3,7 @@ import locale
 import ../../src/review
 import ./badges { StageBadge }
 import ./decision_card { DecisionCard }
+import ./lookalike_alert { LookalikeAlert }
 import ./notes_card { NotesCard }
 import ./shell { Shell }
 import ./tally_card { TallyCard }
@@ -24,6 +25,11 @@ view ReviewScreen(id: Text) at "/requests/{id}" in Shell {
     </hgroup>
   </header>
   <p class="reason">{@request.reason}</p>
+  if @request.stage is :waiting {
+    for lookalike in @found.lookalikes {
+      <LookalikeAlert supplier={@request.supplier} lookalike={lookalike}/>
+    }
+  }
   <div class="panels">
     if @found.tally is some(tally) {
       <TallyCard request={@request} tally={tally}/>

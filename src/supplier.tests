@@ -1,0 +1,30 @@
+test "other spellings of a name have the same key" {
+  spelling = each(
+    " CAFÉ BEAN ",
+    "Cafe-Bean",
+    "cafebean",
+    "The Café Bean Co., Ltd.",
+    "Cafe & Bean",
+    "Cafe and Bean L.L.C.",
+    "Ca\u{200d}fe Bean",
+    "Ｃafe Bean",
+  )
+  expect key_of(spelling) == key_of("Cafe Bean")
+}
+
+test "different names have different keys" {
+  names: [Str] = [
+    "Acme", "Acme 2", "Acme Print", "Co", "Co-op", "Op", "Costco", "Cost", "The", "&", "文具",
+    "家具",
+  ]
+  expect Set.of(names.map(name => key_of(name))).size == names.size
+}
+
+test "a typo or a longer form of a name looks like it, and a short name doesn't" {
+  for other in ["harbourprint", "harbroprint", "harborprintshop", "harbor"] {
+    expect look_alike("harborprint", other) and look_alike(other, "harborprint")
+  }
+
+  expect not look_alike("harborprint", "harborcafe")
+  expect not look_alike("ups", "ubs") and not look_alike("ups", "upstairs")
+}
