@@ -69,6 +69,12 @@ pub fn waiting_requests(db: State, reader: Approver) -> List<(Text, Request)> {
   db.requests.all_by(it => it.waiting_since).map(row => (row.key(), read_any(reader, row.value())))
 }
 
+// Those that count toward some total now.
+pub fn recent_approvals(db: State, reader: Approver, now: Moment) -> List<(Text, Request)> {
+  recent = db.requests.all_by(it => it.approved_at).after(now - db.policy.period())
+  recent.map(row => (row.key(), read_any(reader, row.value())))
+}
+
 pub table Obstacle | message: Str {
   own_request      | "This is your own request, so someone else has to decide it."
   over_limit       | "This takes the total over the limit, so a finance director has to decide it."

@@ -35,8 +35,10 @@ test "only a director can tell what a member's email address is" with scenarios 
   })
 }
 
-const for_approvers =
-  "/_calls/deciding/* /_calls/notes/* /_calls/queue/* /_calls/review/* /_calls/suppliers/*"
+const for_approvers = """
+  /_calls/deciding/* /_calls/notes/* /_calls/queue/* /_calls/review/* /_calls/suppliers/*
+  /_calls/totals/*
+  """
 
 const for_directors =
   "/_calls/people/* /_calls/departments/* /_calls/policy/* /_calls/suppliers/separate"

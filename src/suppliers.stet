@@ -23,6 +23,8 @@ pub fn file_under(edit db: State, name: SupplierName) -> Text {
 
 pub fn main_key(db: State, key: Str) -> Text { db.suppliers.get(key)?.main_key else key }
 
+pub fn main_name(db: State, key: Str) -> Text { saved(db, main_key(db, key)).name }
+
 // The keys of all of a supplier's names.
 pub fn all_keys(db: State, key: Str) -> List<Text> {
   claim every other: Text {

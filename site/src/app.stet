@@ -15,6 +15,7 @@ import ./settings_screen
 import ./shell { Shell }
 import ./sign_in { SignInForm }
 import ./suppliers_screen
+import ./totals_screen
 
 // The page's settings, which an ordinary app leaves as they are.
 const config = site.Config {}
