@@ -5,7 +5,9 @@ import ./account { joined, signed_in }
 import ./departments
 import ./helpers { approving, ask_for, refusing }
 import ./main { play }
+import ./notes
 import ./people { Details, invited }
+import ./suppliers
 
 // This fails if a user can see or change what's another's, or use what's only for staff. It finds
 // each export by itself, so keep it when you replace the example. If the app is meant to share
@@ -37,7 +39,7 @@ test "only a director can tell what a member's email address is" with scenarios 
 
 const for_approvers = """
   /_calls/deciding/* /_calls/notes/* /_calls/queue/* /_calls/review/* /_calls/suppliers/*
-  /_calls/totals/*
+  /_calls/totals/* /_calls/ledger/*
   """
 
 const for_directors =
@@ -54,7 +56,13 @@ fn set_up_users(name: Str) -> Customer {
   (leaver, leaver_id) = invited("left-{name}", :buyer, department_id)
   buyer.send(refusing(ask_for(user, 30, "{name}'s shop", "Gold leaf for {name}"), total: 30))
   buyer.send(approving(ask_for(user, 20, "{name}'s shop", "Ink for {name}"), total: 20))
-  _ = ask_for(user, 10, "{name}'s shop", "Pens for {name}")
+  buyer.send(Server.notes.add(ask_for(user, 10, "{name}'s shop", "Pens for {name}"), "Ask {name}."))
+  for kind in ["inks", "pens", "pads"] { buyer.send(Server.suppliers.add("{name} {kind}")) }
+  buyer.send(Server.suppliers.merge("{name}inks", "{name}pens"))
+  for kind in ["pens", "pads"] {
+    buyer.send(Server.suppliers.set_suggested("{name}{kind}", false))
+  }
+
   Customer {
     people: [user],
     staff: [copy admin, copy buyer],  // They may see every employee's requests.

@@ -6,6 +6,7 @@ import site
 import ../../src/account
 import ./account_screen
 import ./layout { Layout, Lobby }
+import ./ledger_screen
 import ./my_requests_screen
 import ./people_screen
 import ./queue_screen

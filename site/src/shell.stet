@@ -20,6 +20,7 @@ pub view Shell(children: view()) in Layout {
         if @me.role is not :employee {
           <NavLink section="queue"><Icon name={icons.inbox}/>"To decide"<WaitingCount/></NavLink>
           <NavLink section="totals"><Icon name={icons.chart_bar}/>"Totals"</NavLink>
+          <NavLink section="requests"><Icon name={icons.book_open}/>"Ledger"</NavLink>
           <NavLink section="suppliers"><Icon name={icons.store}/>"Suppliers"</NavLink>
         }
         <NavLink section="mine"><Icon name={icons.shopping_bag}/>"My requests"</NavLink>

@@ -53,7 +53,7 @@ view Standings(standings: List<Standing>, limit: Money) {
   >
     view cell(standing, field) {
       match field {
-        "supplier" => <strong>{standing.supplier}</strong>
+        "supplier" => <LedgerLink standing={standing}/>
         "department" => "{standing.department}"
         "approved" => <Figure amount={standing.approved}/>
         "waiting" => <Figure amount={standing.waiting}/>
@@ -61,6 +61,16 @@ view Standings(standings: List<Standing>, limit: Money) {
       }
     }
   </DataTable>
+}
+
+view LedgerLink(standing: Standing) {
+  live query = data_table.Query {}
+    .with_filter("department", standing.department_id, true)
+    .with_filter("supplier", standing.supplier_key, true)
+
+  <a class="row-link" href="/requests?filter={@query.filter}">
+    <strong>{standing.supplier}</strong>
+  </a>
 }
 
 view Figure(amount: Money) {
