@@ -10,9 +10,9 @@ The brief leaves these open. Each says what the desk does for now.
 - **Does the director's approval start the total again?** No. It counts like any other, so later
   requests go to the director too, until enough has left the period.
 - **May an asker withdraw a request that's been approved?** No, or they could take the goods and
-  then clear the total.
-- **How much is "their own status"?** Waiting, approved, refused or withdrawn, with the date, and any
-  explanation that was written for them with a refusal. They aren't told who has the request or who
+  then clear the total. If an order falls through, a director cancels the approval.
+- **How much is "their own status"?** Waiting, approved, refused, withdrawn or canceled, with the
+  date, and any message that was written for them. They aren't told who has the request or who
   decided it, since that would give away what their colleagues have spent.
 
 ## Rules that always hold
@@ -31,11 +31,12 @@ The rolling total and decisions:
 - A buyer never approves a request that takes the rolling total over the limit, even when two are
   approved at the same moment.
 - The rolling total is what one department has had approved with one supplier during the period.
-  Waiting, refused and withdrawn requests never count.
+  Waiting, refused, withdrawn and canceled requests never count.
 - Nobody approves or refuses a request of their own, or reads the notes on one.
 - Nobody asks in someone else's name, or for a department that isn't theirs.
 - A request is never edited or deleted, so what was approved is what was asked for.
-- A request is decided once, and only its asker can withdraw it.
+- A request is decided once, and only its asker can withdraw it. Only a director who didn't ask for
+  it can cancel its approval.
 - A note is never changed or removed.
 
 ## Other rules

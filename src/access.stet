@@ -87,6 +87,11 @@ pub fn obstacle(decider: Approver, asked: Request, is_over_limit: Bool) -> Obsta
   if is_over_limit and not decider.is_director { :over_limit } else { none }
 }
 
+// Canceling an approval lowers a total, so a buyer may not.
+pub fn may_cancel(canceler: Approver, approved: Request) -> Bool {
+  canceler.is_director and approved.asker_id != canceler.id
+}
+
 // ## Notes
 
 // A request's notes with their ids, or none if it's the reader's own.

@@ -33,7 +33,7 @@ fn OwnRequest.new(id: Str, request: Request) -> OwnRequest {
     asked_at,
     stage: status.stage(),
     settled_at: status.settled_at(),
-    explanation: status.decision()?.explanation else "",
+    explanation: status.explanation(),
   }
 }
 

@@ -4,7 +4,7 @@ import calls { Seen }
 import server/backend { Tx, User }
 import ../share/money { Money }
 import ./access { Approver }
-import ./request { Decision, Explanation, Request }
+import ./request { Cancellation, Decision, Explanation, Request }
 import ./rolling
 import ./state { State }
 
@@ -34,6 +34,26 @@ export mutation refuse(
   (request, decision) = decide(db, access.approver(user), seen, tx.now)
   refusal = Decision { ..decision, explanation }
   db.requests.put(seen.value.id, Request { ..request, status: :refused(refusal) }.sealed())
+}
+
+export mutation cancel(
+  user: User,
+  edit db: State,
+  edit tx: Tx,
+  id: Text,
+  explanation: Explanation,
+) {
+  approver = access.approver(user)
+  request = access.any_request(db, approver, id)
+  if not access.may_cancel(approver, request) {
+    fail calls.forbidden("Only a finance director who didn't ask for it can cancel an approval.")
+  }
+
+  :approved(approval) = request.status else fail calls.invalid(
+    "That request is {request.status.stage().name}, so it has no approval to cancel."
+  )
+  cancellation = Cancellation { canceler_id: user.id, at: tx.now, explanation }
+  db.requests.put(id, Request { ..request, status: :canceled(approval, cancellation) }.sealed())
 }
 
 // Returns the request and the decision to save with it, or fails with the reason that the approver

@@ -23,21 +23,30 @@ pub data Decision {
   explanation: Explanation = "",  // written for the asker
 }
 
-pub type Status = waiting | approved(Decision) | refused(Decision) | withdrawn(Moment)
+// A director's taking back of an approval, as when an order falls through.
+pub data Cancellation { canceler_id: Text, at: Moment, explanation: Explanation }
+
+pub type Status =
+  | waiting
+  | approved(Decision)
+  | refused(Decision)
+  | withdrawn(Moment)
+  | canceled(approval: Decision, cancellation: Cancellation)
 
 // A status without its details.
-pub type Stage = waiting | approved | refused | withdrawn
+pub type Stage = waiting | approved | refused | withdrawn | canceled
 
 pub table Status.stage(self) -> Stage {
-  :waiting      => :waiting
-  :approved(_)  => :approved
-  :refused(_)   => :refused
-  :withdrawn(_) => :withdrawn
+  :waiting        => :waiting
+  :approved(_)    => :approved
+  :refused(_)     => :refused
+  :withdrawn(_)   => :withdrawn
+  :canceled(_, _) => :canceled
 }
 
 pub fn Status.decision(self) -> Decision? {
   match self {
-    :approved(decision) | :refused(decision) => decision
+    :approved(decision) | :refused(decision) | :canceled(decision, _) => decision
     :waiting | :withdrawn(_) => none
   }
 }
@@ -47,7 +56,19 @@ pub fn Status.settled_at(self) -> Moment? {
     :waiting => none
     :approved(decision) | :refused(decision) => decision.at
     :withdrawn(at) => at
+    :canceled(_, cancellation) => cancellation.at
   }
+}
+
+// The approver who gave the request this status, if one did.
+pub fn Status.decider_id(self) -> Text? {
+  if self is :canceled(_, cancellation) { return cancellation.canceler_id }
+  @decision()?.decider_id
+}
+
+pub fn Status.explanation(self) -> Text {
+  if self is :canceled(_, cancellation) { return cancellation.explanation }
+  @decision()?.explanation else ""
 }
 
 pub data Request {

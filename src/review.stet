@@ -21,6 +21,8 @@ pub data Review {
   lookalikes: List<Lookalike>,
   obstacle: Obstacle?,
   explanation: Text,
+  before_canceling: Summary?,
+  may_cancel: Bool,
   notes: List<ShownNote>?,  // none on the approver's own request
 }
 
@@ -39,7 +41,13 @@ export query one(user: User, db: State, now: Now, id: Text) -> Review {
     tally,
     lookalikes: suppliers.lookalikes(db, approver, request.supplier_key),
     obstacle: access.obstacle(approver, request, tally?.case.is_over_limit() else false),
-    explanation: decision?.explanation else "",
+    explanation: request.status.explanation(),
+    before_canceling: if request.status is :canceled(approval, _) {
+      Summary(db, id, Request { ..request, status: :approved(approval) })
+    } else {
+      none
+    },
+    may_cancel: request.status is :approved(_) and access.may_cancel(approver, request),
     notes: notes.on_request(db, approver, id),
   }
 }

@@ -1,6 +1,7 @@
 import test_tabs { css }
 import server/scenarios { becomes_true, day }
 import ./account { signed_in }
+import ./asking
 import ./helpers { approving, ask_for, in_office, pass_time, refusing, rows_of, stages_of }
 import ./policy { set_policy }
 
@@ -80,5 +81,28 @@ test "a decided request keeps the figures that it was decided on" with scenarios
     tally = signed_in("bea").send(Server.review.one(second)).tally else panic("it was decided")
     expect tally.case == Case { id: second, total: 500, limit: 1_000 } and tally.period_days == 30
     expect tally.counted.map(earlier => earlier.request.id) == [first]
+  })
+}
+
+test "an approval that a director cancels stops counting, and its history stays"
+    with scenarios, test_tabs {
+  in_office(office => {
+    id = ask_for(office.ann, 900)
+    office.buyer.send(approving(id, total: 900))
+    canceling = Server.deciding.cancel(id, "")
+    expect not office.buyer.send(Server.review.one(id)).may_cancel
+    for caller in [office.buyer, office.ann] {
+      expect caller.send(canceling) fails e and e.kind is :forbidden
+    }
+
+    tab = office.director.open_tab("/requests/{id}")
+    tab.click("Cancel approval…")
+    tab.type("Message for ann (optional)", "It's out of stock.")
+    tab.click("Cancel this approval")
+    expect tab.texts(css(".decision p"))
+      == ["Approved by bea on Mar 1, 2027.", "Canceled by Director on Mar 1, 2027."]
+    expect office.ann.send(Server.asking.mine())[0].explanation == "It's out of stock."
+    expect office.director.send(canceling) fails e and e.message.contains("no approval to cancel")
+    office.buyer.send(approving(ask_for(office.bo, 1_000), total: 1_000))
   })
 }

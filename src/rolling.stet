@@ -29,7 +29,7 @@ pub fn scope_of(db: State, request: Request, now: Moment) -> Scope {
 
 // A scope has no end, so an approval still counts if the server's clock is set back.
 pub fn Scope.counts(self, request: Request) -> Bool {
-  // Waiting, refused and withdrawn requests never count.
+  // Waiting, refused, withdrawn and canceled requests never count.
   claim if request.status is not :approved(_) { not result }
   claim if request.status is :approved(approval) {
     result

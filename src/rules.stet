@@ -38,8 +38,14 @@ pub fn only_status_changes(before: State, after: State) -> Bool {
   })
 }
 
-pub fn settled_once(before: State, after: State) -> Bool {
-  all_edits(before, after, (was, _) => was.status is :waiting)
+pub fn settled_once(before: State, after: State, tx: Tx) -> Bool {
+  all_edits(before, after, (was, request) => {
+    :canceled(approval, cancellation) = request.status else return was.status is :waiting
+    was.status == :approved(approval)
+      and is_director(tx.role)
+      and request.asker_id != tx.user_id
+      and cancellation.canceler_id == tx.user_id
+  })
 }
 
 pub fn withdrawn_by_asker(before: State, after: State, tx: Tx) -> Bool {
@@ -52,6 +58,7 @@ pub fn withdrawn_by_asker(before: State, after: State, tx: Tx) -> Bool {
 
 pub fn decided_by_another(before: State, after: State, tx: Tx) -> Bool {
   all_edits(before, after, (_, request) => {
+    if request.status is :canceled(_, _) { return true }  // `settled_once` covers that.
     decision = request.status.decision() else return true
     is_approver(tx.role)
       and request.asker_id != tx.user_id

@@ -4,7 +4,7 @@ import server/private_rows { Private }
 import server/saved_state
 import ../share/money { Amount }
 import ./policy { first_policy }
-import ./request { Decision, Request, Status }
+import ./request { Cancellation, Decision, Request, Status }
 import ./roles { Role }
 import ./state { Note }
 import ./supplier { Supplier }
@@ -53,6 +53,11 @@ fn approve_all(edit db: State, ids: [Str], decider_id: Str) {
   for id in ids { set_status(edit db, id, :approved(signed_by(decider_id))) }
 }
 
+fn cancel(edit db: State, id: Str, canceler_id: Str) {
+  cancellation = Cancellation { canceler_id, at: now, explanation: "" }
+  set_status(edit db, id, :canceled(signed_by("bea"), cancellation))
+}
+
 // Returns the name of the rule that stops `user_id` from making this edit, or "" if none does.
 fn broken_rule(user_id: Str, make_edit: fn(edit State), before: State = sample_state()) -> Text {
   var after = copy before, tx = saved_state.fake_tx(user_id, now, role_of(user_id).rank())
@@ -96,11 +101,19 @@ test "only its asker withdraws a request" {
     == rule
 }
 
-test "a request is settled once" {
-  rule = "a request is settled once"
+test "a request is settled once, unless a director cancels its approval" {
+  rule = "a request is settled once, unless a director cancels its approval"
   var before = sample_state()
   set_status(edit before, "ann", :withdrawn(now))
   expect broken_rule("ann", db => set_status(edit db, "ann", :waiting), before) == rule
+  expect broken_rule("dee", db => approve_all(edit db, ["ann"], "dee"), before) == rule
+  expect broken_rule("dee", db => cancel(edit db, "ann", "dee"), before) == rule
+
+  approve_all(edit before, ["bo", "dee"], "bea")
+  expect broken_rule("dee", db => cancel(edit db, "bo", "dee"), before) == ""
+  expect broken_rule("dee", db => cancel(edit db, "dee", "dee"), before) == rule
+  expect broken_rule("bea", db => cancel(edit db, "bo", "bea"), before) == rule
+  expect broken_rule("bo", db => set_status(edit db, "bo", :withdrawn(now)), before) == rule
 }
 
 test "a decision is signed and dated by an approver who didn't ask" {

@@ -77,7 +77,10 @@ pub State is saved_state.Stored {
     )
     proved require kept_as_asked
 
-    kept_settled = tx.keeps_rule("a request is settled once", rules.settled_once(before, after))
+    kept_settled = tx.keeps_rule(
+      "a request is settled once, unless a director cancels its approval",
+      rules.settled_once(before, after, tx),
+    )
     proved require kept_settled
 
     kept_withdrawing = tx.keeps_rule(

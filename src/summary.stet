@@ -32,6 +32,6 @@ pub fn Summary.new(db: State, id: Str, request: Request) -> Summary {
     asked_at: request.asked_at,
     stage: request.status.stage(),
     settled_at: request.status.settled_at(),
-    decider: request.status.decision().map(decision => account.name_of(db, decision.decider_id)),
+    decider: request.status.decider_id().map(user_id => account.name_of(db, user_id)),
   }
 }

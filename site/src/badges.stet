@@ -11,4 +11,5 @@ table tone(stage: Stage) -> Literal {
   :approved  => "success"
   :refused   => "danger"
   :withdrawn => ""
+  :canceled  => "danger"
 }

@@ -13,8 +13,12 @@ pub view DecisionCard(found: Review) {
   <div class="card stack decision" tabindex="-1">
     <h2>"Decision"</h2>
     if found.request.stage is not :waiting {
+      if found.before_canceling is some(approved) { <p class="muted">{words.outcome(approved)}</p> }
       <p>{words.outcome(found.request)}</p>
       if not found.explanation.is_blank() { <blockquote>{found.explanation}</blockquote> }
+      if found.may_cancel {
+        <CancelButton id={found.request.id} asker={found.request.asker}/>
+      }
     } else if found.obstacle is some(obstacle) {
       <p>{obstacle.message}</p>
     } else if found.tally is some(tally) {
@@ -49,6 +53,20 @@ view Choices(case: Case, asker: Str) {
         go_on("The request has been refused.")
       }
       on.close={@is_refusing = false}
+    />
+  }
+}
+
+view CancelButton(id: Str, asker: Str) {
+  var is_canceling = false
+
+  <div><button on.click={@is_canceling = true}>"Cancel approval…"</button></div>
+  if @is_canceling {
+    <ExplainDialog
+      verb="Cancel this approval"
+      asker={asker}
+      on.send={await Server.deciding.cancel(id, value)}
+      on.close={@is_canceling = false}
     />
   }
 }

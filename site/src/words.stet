@@ -18,6 +18,7 @@ pub table stage(of: Stage) -> Str {
   :approved  => "Approved"
   :refused   => "Refused"
   :withdrawn => "Withdrawn"
+  :canceled  => "Canceled"
 }
 
 // As in "Approved by Bea on Mar 1, 2027."
