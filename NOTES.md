@@ -48,3 +48,8 @@ The rolling total and decisions:
 - Any approver can merge two suppliers, which then share their totals. Only a director can separate
   them again.
 - An asker is offered the suppliers that they've used, and those that an approver has suggested.
+- Whose turn it is follows the total. A request goes back to the buyer if earlier approvals leave the
+  period while it waits. A director may decide any request but their own, and a buyer's own requests
+  are listed for the director.
+- An asker is mailed each decision. At midnight UTC, each approver who has requests waiting is mailed
+  how many.

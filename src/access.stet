@@ -41,14 +41,14 @@ pub fn own_requests(db: State, user: User) -> List<(Text, Request)> {
 // ## Approvers
 
 // A buyer or a finance director. Only `approver` makes one, so a query can't skip that test.
-pub check Approver { pub readonly id: Text, pub readonly is_director: Bool }
+pub check Approver { pub readonly id: Text, pub readonly rank: Int }
 
 pub fn approver(user: User) -> Approver {
   if not roles.is_approver(user.role) {
     fail calls.forbidden("That's only for buyers and finance directors.")
   }
 
-  Approver { id: user.id, is_director: roles.is_director(user.role) }
+  Approver { id: user.id, rank: user.role }
 }
 
 // An approver may read every request, and so every total.
@@ -80,16 +80,16 @@ pub table Obstacle | message: Str {
   over_limit       | "This takes the total over the limit, so a finance director has to decide it."
 }
 
-// Why someone may not decide a waiting request, or none if they may. The screens ask this too, so
-// they offer just what the server allows.
-pub fn obstacle(decider: Approver, asked: Request, is_over_limit: Bool) -> Obstacle? {
-  if asked.asker_id == decider.id { return :own_request }
-  if is_over_limit and not decider.is_director { :over_limit } else { none }
+// Why an approver may not decide a waiting request, or none if they may. The screens ask this too,
+// so they offer just what the server allows.
+pub fn obstacle(user_id: Str, rank: Int, asked: Request, is_over_limit: Bool) -> Obstacle? {
+  if asked.asker_id == user_id { return :own_request }
+  if is_over_limit and not roles.is_director(rank) { :over_limit } else { none }
 }
 
 // Canceling an approval lowers a total, so a buyer may not.
 pub fn may_cancel(canceler: Approver, approved: Request) -> Bool {
-  canceler.is_director and approved.asker_id != canceler.id
+  roles.is_director(canceler.rank) and approved.asker_id != canceler.id
 }
 
 // ## Notes

@@ -4,6 +4,7 @@ import calls { Seen }
 import server/backend { Tx, User }
 import ../share/money { Money }
 import ./access { Approver }
+import ./letters
 import ./request { Cancellation, Decision, Explanation, Request }
 import ./rolling
 import ./state { State }
@@ -21,7 +22,7 @@ pub fn weigh(db: State, approver: Approver, id: Str, request: Request, now: Mome
 
 export mutation approve(user: User, edit db: State, edit tx: Tx, seen: Seen<Case>) {
   (request, decision) = decide(db, access.approver(user), seen, tx.now)
-  db.requests.put(seen.value.id, Request { ..request, status: :approved(decision) }.sealed())
+  settle(edit db, edit tx, seen.value.id, Request { ..request, status: :approved(decision) })
 }
 
 export mutation refuse(
@@ -33,7 +34,7 @@ export mutation refuse(
 ) {
   (request, decision) = decide(db, access.approver(user), seen, tx.now)
   refusal = Decision { ..decision, explanation }
-  db.requests.put(seen.value.id, Request { ..request, status: :refused(refusal) }.sealed())
+  settle(edit db, edit tx, seen.value.id, Request { ..request, status: :refused(refusal) })
 }
 
 export mutation cancel(
@@ -53,7 +54,7 @@ export mutation cancel(
     "That request is {request.status.stage().name}, so it has no approval to cancel."
   )
   cancellation = Cancellation { canceler_id: user.id, at: tx.now, explanation }
-  db.requests.put(id, Request { ..request, status: :canceled(approval, cancellation) }.sealed())
+  settle(edit db, edit tx, id, Request { ..request, status: :canceled(approval, cancellation) })
 }
 
 // Returns the request and the decision to save with it, or fails with the reason that the approver
@@ -62,7 +63,7 @@ fn decide(db: State, approver: Approver, seen: Seen<Case>, now: Moment) -> (Requ
   request = access.any_request(db, approver, seen.value.id)
   request.check_is_waiting()
   case = weigh(db, approver, seen.value.id, request, now)
-  if access.obstacle(approver, request, case.is_over_limit()) is some(obstacle) {
+  if access.obstacle(approver.id, approver.rank, request, case.is_over_limit()) is some(obstacle) {
     fail calls.forbidden(obstacle.message)
   }
 
@@ -72,4 +73,9 @@ fn decide(db: State, approver: Approver, seen: Seen<Case>, now: Moment) -> (Requ
   )
   counted_ids = access.counted_ids(db, approver, rolling.scope_of(db, request, now))
   (request, Decision { decider_id: approver.id, at: now, policy: db.policy, counted_ids })
+}
+
+fn settle(edit db: State, edit tx: Tx, id: Str, request: Request) {
+  db.requests.put(id, request.sealed())
+  letters.tell_asker(edit tx, request)
 }

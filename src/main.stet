@@ -13,6 +13,7 @@ import server/http
 import server/private_rows
 import server/saved_state
 import ./access
+import ./letters
 import ./people
 import ./routes
 import ./state { database }
@@ -24,6 +25,7 @@ claim never uses private_rows.read_as except [
   access.rolling_total,
   access.counted_ids,
   access.notes_on,
+  letters.remind_daily,
   state.State.rules,
 ]
 

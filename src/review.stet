@@ -40,7 +40,12 @@ export query one(user: User, db: State, now: Now, id: Text) -> Review {
     request: Summary(db, id, request),
     tally,
     lookalikes: suppliers.lookalikes(db, approver, request.supplier_key),
-    obstacle: access.obstacle(approver, request, tally?.case.is_over_limit() else false),
+    obstacle: access.obstacle(
+      approver.id,
+      approver.rank,
+      request,
+      tally?.case.is_over_limit() else false,
+    ),
     explanation: request.status.explanation(),
     before_canceling: if request.status is :canceled(approval, _) {
       Summary(db, id, Request { ..request, status: :approved(approval) })

@@ -7,6 +7,7 @@ import ./asking
 import ./deciding
 import ./departments
 import ./ledger
+import ./letters
 import ./notes
 import ./people
 import ./policy
@@ -42,6 +43,8 @@ pub fn add(edit router: backend.Router) {
   backend.add_sign_out(edit router, database)
   router.background(() => account_mail.send_codes(database))
   router.background(() => account_mail.send_links(database))
+  router.background(() => letters.send_all())
+  router.background(() => letters.remind_daily())
 }
 
 // Says who sent each request.

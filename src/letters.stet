@@ -1,0 +1,91 @@
+// The mail that tells an asker of a decision, and reminds approvers of their queue. A letter is
+// saved in the change that causes it, and sent afterward, so a restart doesn't lose it.
+import json { Json }
+import smtp
+import server/jobs
+import server/mail
+import server/saved_state { Tx }
+import ../share/money { currency }
+import ./account_mail
+import ./queue
+import ./request { Request }
+import ./roles
+import ./rolling
+import ./state { State, database, unsealed }
+
+// `screen` is the one that the letter links to.
+data Letter { user_id: Text, subject: Text, text: Text, screen: Text }
+
+Letter is Json { is_saved = true }
+
+data Outbox {}
+
+Outbox is jobs.Queue {
+  name = "letters"
+  Value = Letter
+}
+
+// This says no more than the asker's own screen does.
+pub fn tell_asker(edit tx: Tx, request: Request) {
+  Request { asker_id, supplier, amount, status, .. } = request
+  news = "Your request for {amount} {currency} from {supplier} was {status.stage().name}."
+  Outbox {}.add(edit tx, asker_id, Letter {
+    user_id: asker_id,
+    subject: "Your purchase request was {status.stage().name}",
+    text: "{news}\n\n{status.explanation()}".trim(),
+    screen: "mine",
+  })
+}
+
+// Whose turn it is changes as totals do, even when nobody has done anything. So approvers get a
+// count each day, and not a letter for each request.
+pub fn remind_daily() {
+  jobs.every(database, "remind approvers", 24h, remind_approvers)
+}
+
+fn remind_approvers(edit db: State, edit tx: Tx) {
+  waiting = db.requests.all_by(it => it.waiting_since).values().map(stored => {
+    request = unsealed(stored)
+    total = rolling.total(db, rolling.scope_of(db, request, tx.now)) + request.amount
+    (request, total > db.policy.limit)
+  })
+
+  for member in tx.members.list().items {
+    if not roles.is_approver(member.role) { continue }
+    count = waiting.count(
+      ((request, is_over_limit)) => queue.whose_turn(member.id, member.role, request, is_over_limit)
+        is :yours
+    )
+    if count == 0 { continue }
+
+    subject = "{count.with_noun("purchase request is", "purchase requests are")} waiting for you"
+    Outbox {}.add(edit tx, member.id, Letter {
+      user_id: member.id,
+      subject,
+      text: "{subject}.",
+      screen: "queue",
+    })
+  }
+}
+
+// Sends letters until the server stops.
+pub fn send_all() { Outbox {}.run_calls(database, :one_peer, send) }
+
+// The desk works without mail, so a letter is dropped if the server isn't set up to send it.
+fn send(job: jobs.Job<Letter>) {
+  letter = job.value
+  (mailer, site_url) = account_mail.read_settings() catch _ { return }
+  member = database.members().get(letter.user_id) else return
+  if member.disabled or member.invited { return }
+
+  address = smtp.Address.parse_international(member.name) else return
+  link: Href = "{site_url}/{letter.screen}"
+  message = smtp.Mail {
+    sender: smtp.Mailbox { name: "Purchasing desk", address: mailer.sender },
+    to: [smtp.Mailbox { name: "", address }],
+    subject: letter.subject,
+    text: "{letter.text}\n\n{link}\n",
+  }
+
+  jobs.require_sent(mail.try_send_smtp(mailer.relay, job.idempotency_key, message))
+}

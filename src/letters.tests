@@ -1,0 +1,40 @@
+import server/scenarios { Checkpoint, checkpoint, day, last_as_reply, wait }
+import ./helpers { approving, ask_for, in_office, pass_time }
+
+// The lines of the one letter that someone has been sent, or none if they've had no letter.
+fn letter_to(name: Str, since: Checkpoint) -> List<Text> {
+  sent = since.outgoing_calls("MAIL {name}@example.com")
+  if sent.is_empty() { return [] }
+  expect sent.size == 1
+  last_as_reply(sent).body.lines().filter(line => not line.is_blank()).map(line => Text(line))
+}
+
+test "an asker is mailed a decision, but not who made it" with scenarios {
+  in_office(office => {
+    since = checkpoint()
+    office.director.send(approving(ask_for(office.ann, 1_200), total: 1_200))
+    wait(20s)
+    expect letter_to("ann", since)
+      == ["Your request for 1200.00 USD from Acme was approved.", "https://app.example/mine"]
+    expect letter_to("bo", since).is_empty()
+  })
+}
+
+test "each day, an approver is reminded of what's waiting for them, if anything is" with scenarios {
+  in_office(office => {
+    first = ask_for(office.ann, 600)
+    _ = ask_for(office.bo, 600)
+    var since = checkpoint()
+    pass_time(day)
+    wait(1m)
+    expect letter_to("bea", since)[0] == "2 purchase requests are waiting for you."
+    expect letter_to("admin", since).is_empty() and letter_to("cy", since).is_empty()
+
+    office.buyer.send(approving(first, total: 600))
+    since = checkpoint()
+    pass_time(day)
+    wait(1m)
+    expect letter_to("admin", since)[0] == "1 purchase request is waiting for you."
+    expect letter_to("bea", since).is_empty()
+  })
+}
