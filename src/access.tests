@@ -3,15 +3,14 @@ import server/scenarios { anonymous }
 import server/two_worlds
 import ./account { joined, signed_in }
 import ./departments
-import ./helpers { approving, ask_for, refusing }
+import ./helpers { Office, approving, ask_for, refusing }
 import ./main { play }
 import ./notes
 import ./people { Details, invited }
 import ./suppliers
 
-// This fails if a user can see or change what's another's, or use what's only for staff. It finds
-// each export by itself, so keep it when you replace the example. If the app is meant to share
-// something, list that here.
+// This fails if a user can see or change what's another's, or use what's above their role. It finds
+// each export by itself.
 test "each route keeps users apart" with scenarios {
   set_time_limit(5m)
   access_test.run(play, set_up_users, [
@@ -20,9 +19,8 @@ test "each route keeps users apart" with scenarios {
   ])
 }
 
-// The test above lets a `:shared` route send anything. This one plays a scene twice, changing only
-// a secret, and fails if any route then sends an outsider something different. Copy it for each
-// thing that your app hides, such as a private title or a bid.
+// Each of the next tests plays a scene twice, changing only a secret, and fails if any route then
+// sends an outsider something different.
 test "only a director can tell what a member's email address is" with scenarios {
   set_time_limit(5m)
   two_worlds.run(play, worlds => {
@@ -33,6 +31,49 @@ test "only a director can tell what a member's email address is" with scenarios 
       outsiders: [bo, anonymous()],
       () => admin.post_call(Server.people.invite("ann@example.com", ann)),
       () => admin.post_call(Server.people.invite("amy@example.com", ann)),
+    )
+  })
+}
+
+test "an asker can't tell that a colleague's purchase has sent theirs to the director"
+    with scenarios {
+  set_time_limit(5m)
+  two_worlds.run(play, worlds => {
+    office = Office()
+    _ = worlds.secretly(
+      owner: office.buyer,
+      outsiders: [office.bo, joined("mal"), anonymous()],
+      () => office.buyer.post_call(approving(ask_for(office.ann, 900, "ACME Ltd"), total: 900)),
+    )
+    _ = ask_for(office.bo, 200)
+  })
+}
+
+test "an asker can't tell who approved their request" with scenarios {
+  set_time_limit(5m)
+  two_worlds.run(play, worlds => {
+    office = Office()
+    call = approving(ask_for(office.ann, 40), total: 40)
+    _ = worlds.secretly_either(
+      owner: office.buyer,
+      outsiders: [office.ann],
+      () => office.buyer.post_call(call),
+      () => office.director.post_call(call),
+    )
+  })
+}
+
+test "an asker can't tell that their request has a note, even if they're the buyer" with scenarios {
+  set_time_limit(5m)
+  is_buyer = each(false, true)
+  two_worlds.run(play, worlds => {
+    office = Office()
+    asker = if is_buyer { office.buyer } else { office.ann }
+    noting = Server.notes.add(ask_for(asker, 40), "Is this needed?")
+    _ = worlds.secretly(
+      owner: office.director,
+      outsiders: [asker],
+      () => office.director.post_call(noting),
     )
   })
 }
