@@ -40,12 +40,14 @@ test "an asker can't tell that a colleague's purchase has sent theirs to the dir
   set_time_limit(5m)
   two_worlds.run(play, worlds => {
     office = Office()
+    outsiders = [office.bo, joined("mal"), anonymous()]
     _ = worlds.secretly(
       owner: office.buyer,
-      outsiders: [office.bo, joined("mal"), anonymous()],
+      outsiders: outsiders,
       () => office.buyer.post_call(approving(ask_for(office.ann, 900, "ACME Ltd"), total: 900)),
     )
-    _ = ask_for(office.bo, 200)
+    id = ask_for(office.bo, 200)
+    for outsider in outsiders { _ = outsider.post_call(refusing(id, total: 1_100)) }
   })
 }
 
@@ -53,13 +55,15 @@ test "an asker can't tell who approved their request" with scenarios {
   set_time_limit(5m)
   two_worlds.run(play, worlds => {
     office = Office()
-    call = approving(ask_for(office.ann, 40), total: 40)
+    id = ask_for(office.ann, 40)
+    call = approving(id, total: 40)
     _ = worlds.secretly_either(
       owner: office.buyer,
       outsiders: [office.ann],
       () => office.buyer.post_call(call),
       () => office.director.post_call(call),
     )
+    _ = office.ann.post_call(refusing(id, total: 40))
   })
 }
 
