@@ -1,6 +1,10 @@
 import test_tabs { BrowserTab, css }
 import server/scenarios { becomes_true }
+import ./account { joined, signed_in }
+import ./departments
 import ./helpers { approving, ask_for, in_office }
+import ./main { play }
+import ./people { reassign }
 
 fn tray(tab: BrowserTab, turn: Turn) -> List<Text> { tab.texts(css(".tray-{turn.name} .what p")) }
 
@@ -52,4 +56,22 @@ test "an employee starts at their own requests, and can't open the queue"
     tab.visit("/queue")
     expect tab.is_visible("That's only for buyers and finance directors.")
   })
+}
+
+test "a new desk leads its director through setting it up" with scenarios, test_tabs {
+  play(() => {
+    director = signed_in("admin")
+    expect hints_for(director) == ["Start by choosing the limit and adding your departments."]
+    (sales_id, _) = (director.send(Server.departments.add("Sales")), joined("bea"))
+    expect hints_for(director) == [
+      "There's no buyer, so only you can decide small requests.",
+      "1 person needs a department before they can ask.",
+    ]
+    reassign(director, "bea", :buyer, sales_id)
+    expect hints_for(director).is_empty()
+  })
+}
+
+fn hints_for(director: scenarios.TestClient) -> List<Text> {
+  director.open_tab("/").texts(css(".alert p"))
 }

@@ -1,7 +1,9 @@
 // The requests that are waiting for a decision.
 import widgets/relative_time { RelativeTime }
+import ../../src/account
 import ../../src/queue { Turn, Waiting }
 import ./meter { Meter }
+import ./setup_hints { SetupHints }
 import ./shell { Shell }
 import ./words
 
@@ -13,6 +15,7 @@ table heading(turn: Turn) -> Str {
 }
 
 view QueueScreen() at "/queue" in Shell {
+  live me = await Server.account.me()
   live all_waiting = await Server.queue.waiting()
 
   <title>"To decide"</title>
@@ -22,6 +25,7 @@ view QueueScreen() at "/queue" in Shell {
       <p>"Each bar adds the request to its department's recent approvals with that supplier."</p>
     </hgroup>
   </header>
+  if @me.role is :director { <SetupHints/> }
   for turn in Turn.all {
     <Tray turn={turn} listed={@all_waiting.filter(it => it.turn == turn)}/>
   }
