@@ -10,6 +10,8 @@
 .account span.wide-only { overflow: hidden; text-overflow: ellipsis }
 .account small { display: block; color: var(--muted-foreground); font-weight: normal }
 
+/* Shared by several screens */
+.stats { margin-bottom: 2rem }
 .columns { align-items: start }
 .person { display: flex; gap: .625rem; align-items: center }
 td small { display: block; color: var(--muted-foreground); font-weight: normal }
@@ -25,6 +27,7 @@ blockquote { white-space: pre-line }
 .lobby > header svg { width: 3rem; height: 3rem; padding: .625rem; border-radius: .75rem; background: var(--primary); color: var(--primary-foreground) }
 .lobby > header strong { font: 600 1.75rem var(--font-heading) }
 .sign-in { width: 100%; max-width: 24rem; margin-inline: auto }
+.sign-in button { width: 100% }
 .signed-out { visibility: hidden }
 .sign-in-again { width: 26rem; border: 0; background: none; box-shadow: none }
 .sign-in-again[open] { display: grid; gap: 1rem }

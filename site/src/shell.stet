@@ -25,8 +25,10 @@ pub view Shell(children: view()) in Layout {
         }
         <NavLink section="mine"><Icon name={icons.shopping_bag}/>"My requests"</NavLink>
         if @me.role is :director {
-          <NavLink section="people"><Icon name={icons.users}/>"People"</NavLink>
-          <NavLink section="settings"><Icon name={icons.settings}/>"Settings"</NavLink>
+          <NavLink section="people" class="wide-only"><Icon name={icons.users}/>"People"</NavLink>
+          <NavLink section="settings" class="wide-only">
+            <Icon name={icons.settings}/>"Settings"
+          </NavLink>
         }
       </nav>
       <div class="row"><AccountMenu me={@me}/></div>
@@ -35,10 +37,10 @@ pub view Shell(children: view()) in Layout {
   </div>
 }
 
-view NavLink(section: Str, children: view()) {
-  live is_current = (router.segments().first() else "") == section
+view NavLink(section: Str, children: view(), ...a) {
+  live is_current = router.segments().join("/") == section
 
-  <a href="/{section}" aria-current={if @is_current { "page" }}>
+  <a href="/{section}" aria-current={if @is_current { "page" }} ...>
     children()
   </a>
 }
@@ -55,6 +57,11 @@ view AccountMenu(me: Me) {
     view label() {
       <Avatar name={me.name}/>
       <span class="wide-only">{me.name}<small>{words.role(me.role)}</small></span>
+    }
+    // A phone's bar has no room for these two.
+    if me.role is :director {
+      <menus.MenuLink href="/people">"People"</menus.MenuLink>
+      <menus.MenuLink href="/settings">"Settings"</menus.MenuLink>
     }
     <menus.MenuLink href="/account">"Your account"</menus.MenuLink>
     <menus.MenuItem on.click={Server.sign_out("/")}>"Sign out"</menus.MenuItem>
