@@ -60,10 +60,13 @@ test "a buyer whose approval is overtaken by another is told why it was stopped"
 
 test "a refusal's explanation reaches the asker" with scenarios, test_tabs {
   in_office(office => {
-    tab = office.buyer.open_tab("/requests/{ask_for(office.ann, 40)}")
+    address = "/requests/{ask_for(office.ann, 40)}"
+    tab = office.buyer.open_tab(address)
     tab.click("Refuse…")
     tab.type("Message for ann (optional)", "We have plenty.")
     tab.click("Refuse request")
+    tab.visit(address)
+    expect tab.texts(css(".total")) == ["It would have made $40.00"]
     expect rows_of(office.ann.open_tab("/"))
       == ["Acme Paper | Mar 1, 2027 | $40.00 | Refused Mar 1, 2027 We have plenty."]
   })

@@ -21,6 +21,11 @@ pub view DecisionCard(found: Review) {
       }
     } else if found.obstacle is some(obstacle) {
       <p>{obstacle.message}</p>
+      if obstacle is :own_request
+          and found.tally is some(tally)
+          and tally.case.total > tally.case.limit {
+        <p class="muted">"It's over the limit, so that has to be a finance director."</p>
+      }
     } else if found.tally is some(tally) {
       <Choices case={tally.case} asker={found.request.asker}/>
     }

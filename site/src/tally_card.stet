@@ -32,7 +32,10 @@ pub view TallyCard(request: Summary, tally: Tally) {
       for earlier in tally.counted key earlier.request.id { <EarlierRequest earlier={earlier}/> }
       <li><span>"This request"</span><span class="number">{words.amount(request.amount)}</span></li>
       <li class="total">
-        <span>"Rolling total"</span><span class="number">{words.amount(@case.total)}</span>
+        <span>
+          if request.stage is :refused { "It would have made" } else { "Rolling total" }
+        </span>
+        <span class="number">{words.amount(@case.total)}</span>
       </li>
     </ul>
   </div>
@@ -44,7 +47,10 @@ view EarlierRequest(earlier: Counted) {
   <li>
     <div>
       <a href="/requests/{@request.id}">{@request.reason}</a>
-      <small>"For {@request.asker}. {words.outcome(@request)}"</small>
+      <small>
+        "For {@request.asker}. {words.outcome(@request)}"
+        if @request.stage is :canceled { " It still counted at the time." }
+      </small>
       for note in earlier.notes {
         <p class="earlier-note"><strong>"{note.author}:"</strong>" {note.text}"</p>
       }
