@@ -63,7 +63,7 @@ export mutation ask(
   reason: Reason,
 ) -> Text {
   department_id = access.department_to_ask_for(db, user)
-  supplier_key = suppliers.file_under(edit db, supplier)
+  supplier_key = suppliers.file_under(edit db, supplier, tx.now)
   id = tx.new_id()
   request = Request {
     asker_id: user.id,

@@ -156,7 +156,9 @@ test "a note is signed by an approver, and never changes" {
 }
 
 fn merge_all(edit db: State, keys: [Str], main_key: Str) {
-  for key in keys { db.suppliers.put(key, Supplier { name: "Any", main_key }) }
+  for key in keys {
+    db.suppliers.put(key, Supplier { name: "Any", main_key, added_at: now })
+  }
 }
 
 test "only a director separates merged suppliers" {

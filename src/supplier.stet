@@ -12,6 +12,7 @@ pub type SupplierName = Text
 pub data Supplier {
   name: SupplierName,
   main_key: Text,  // its own key, unless it's been merged into another supplier
+  added_at: Moment,
   is_suggested: Bool = false,
 }
 

@@ -1,7 +1,7 @@
 // The approvers' list of suppliers. They merge names that are really one supplier, so that a second
 // name doesn't get a second limit.
 import calls
-import server/backend { Staff, User }
+import server/backend { Now, Staff, User }
 import ./access { Approver }
 import ./state { State }
 import ./supplier { Supplier, SupplierName, key_of, look_alike }
@@ -11,13 +11,17 @@ pub data Named { key id: Text, name: Text }
 // A supplier under its main name, with the names that have been merged into it.
 pub data Listed { key id: Text, name: Text, other_names: List<Named>, is_suggested: Bool }
 
-// A supplier that may be the same as the one under `for_key`.
-pub data Lookalike { key id: Text, name: Text, for_key: Text }
+// A supplier that may be the same as a request's. The newer of their names is likelier to be the
+// typo, so that's the one to merge into the other.
+pub data Lookalike { key name: Text, newer_key: Text, older_key: Text }
 
 // Saves the supplier if it's new, and returns its key.
-pub fn file_under(edit db: State, name: SupplierName) -> Text {
+pub fn file_under(edit db: State, name: SupplierName, now: Moment) -> Text {
   key = key_of(name)
-  if not db.suppliers.has(key) { db.suppliers.insert(key, Supplier { name, main_key: key }) }
+  if not db.suppliers.has(key) {
+    db.suppliers.insert(key, Supplier { name, main_key: key, added_at: now })
+  }
+
   key
 }
 
@@ -35,10 +39,16 @@ pub fn all_keys(db: State, key: Str) -> List<Text> {
 }
 
 pub fn lookalikes(db: State, approver: Approver, key: Str) -> List<Lookalike> {
-  for_key = main_key(db, key)
+  own_key = main_key(db, key)
   access.main_suppliers(db, approver)
-    .filter(((id, _)) => id != for_key and all_keys(db, id).any(other => look_alike(key, other)))
-    .map(((id, main)) => Lookalike { id, name: main.name, for_key })
+    .filter(((id, _)) => id != own_key and all_keys(db, id).any(other => look_alike(key, other)))
+    .map(((id, main)) => {
+      if main.added_at <= saved(db, own_key).added_at {
+        Lookalike { name: main.name, newer_key: own_key, older_key: id }
+      } else {
+        Lookalike { name: main.name, newer_key: id, older_key: own_key }
+      }
+    })
 }
 
 fn saved(db: State, key: Str) -> Supplier {
@@ -57,9 +67,9 @@ export query list(user: User, db: State) -> List<Listed> {
 }
 
 // Adds a supplier that's suggested to askers. If it's already there, this corrects its spelling.
-export mutation add(user: User, edit db: State, name: SupplierName) {
+export mutation add(user: User, edit db: State, now: Now, name: SupplierName) {
   _ = access.approver(user)
-  key = file_under(edit db, name)
+  key = file_under(edit db, name, now)
   _ = db.suppliers.update(key, it => { it.name = name })
   _ = db.suppliers.update(main_key(db, key), it => { it.is_suggested = true })
 }

@@ -66,3 +66,13 @@ test "the buyer is warned of a misspelled supplier, and merges it on the spot"
     expect not tab.is_visible("Approve")
   })
 }
+
+test "merging a lookalike keeps the name that came first" with scenarios, test_tabs {
+  in_office(office => {
+    ids = ["Harbor Print", "Harbro Print"].map(name => ask_for(office.ann, 10, name))
+    tab = office.buyer.open_tab("/requests/{ids[each(0, 1)]}")
+    tab.click(css(".alert button"))
+    tab.click("Merge them")
+    expect office.buyer.send(Server.suppliers.list()).map(it => it.name) == ["Harbor Print"]
+  })
+}

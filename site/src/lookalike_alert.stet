@@ -13,11 +13,11 @@ pub view LookalikeAlert(supplier: Str, lookalike: Lookalike) {
       on.click={
         detail = "Their requests will be added together. Only a finance director can undo this."
         if await dialog.confirm(
-          "Merge {supplier} into {lookalike.name}?",
+          "Merge {supplier} and {lookalike.name}?",
           detail,
           accept: "Merge them",
         ) {
-          await Server.suppliers.merge(lookalike.for_key, lookalike.id)
+          await Server.suppliers.merge(lookalike.newer_key, lookalike.older_key)
         }
       }
     >
