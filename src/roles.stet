@@ -16,3 +16,10 @@ pub fn with_rank(rank: Int) -> Role {
 
 pub fn is_approver(rank: Int) -> Bool { rank >= Role.buyer.rank() }
 pub fn is_director(rank: Int) -> Bool { rank >= Role.director.rank() }
+
+// The rules and the code that they check both call those two, so only this would notice a slip in
+// one.
+claim every role: Role {
+  is_approver(role.rank()) == (role is not :employee)
+    and is_director(role.rank()) == (role is :director)
+}

@@ -58,8 +58,8 @@ pub fn withdrawn_by_asker(before: State, after: State, tx: Tx) -> Bool {
 
 pub fn decided_by_another(before: State, after: State, tx: Tx) -> Bool {
   all_edits(before, after, (_, request) => {
-    if request.status is :canceled(_, _) { return true }  // `settled_once` covers that.
-    decision = request.status.decision() else return true
+    if request.status is not :approved(_) | :refused(_) { return true }
+    decision = request.status.decision() else return false
     is_approver(tx.role)
       and request.asker_id != tx.user_id
       and decision.decider_id == tx.user_id
