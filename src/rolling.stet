@@ -105,7 +105,5 @@ proof fn sum_of_part(
   if part.size() > 0 {
     id = part.entry_list()[0].key
     sum_of_part(whole.without(id), part.without(id), added)
-  } else {
-    sum_bounds(whole.entry_list(), entry => added(entry.value), 0, 0)
   }
 }

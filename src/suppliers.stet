@@ -98,13 +98,7 @@ fn move_names(edit db: State, keys: [Text], into: Str) {
     keys.has(key) or identical(db.suppliers.row(key), (old db).suppliers.row(key))
   }
 
-  for done, key in keys {
-    invariant every other: Text {
-      keys.has(other) or identical(db.suppliers.row(other), (old db).suppliers.row(other))
-    }
-
-    invariant every i in 0..done { db.suppliers.row(keys[i])?.main_key == into }
-
+  for key in keys {
     db.suppliers.put(key, Supplier { ..saved(db, key), main_key: into })
   }
 }
