@@ -1,6 +1,5 @@
 // A supplier, as it's saved. Askers type its name, so it's filed under a key that doesn't depend on
 // how they spell that.
-import spelling
 import text_search
 import unicode
 import server/store
@@ -51,5 +50,24 @@ pub fn look_alike(a: Str, b: Str) -> Bool {
   if shorter < 4 { return false }
 
   max_typos = if shorter < 8 { 1 } else { 2 }
-  a.starts_with(b) or b.starts_with(a) or spelling.distance(a, b, max_typos) is not none
+  a.starts_with(b) or b.starts_with(a) or typos_between(a, b) <= max_typos
+}
+
+// The fewest letters to add, drop or replace to turn one text into the other.
+fn typos_between(a: Str, b: Str) -> Int {
+  letters = b.chars.list()
+
+  // costs[i] is the answer for as much of `a` as has been read, and the first i letters of `b`.
+  var costs = List.filled_by(letters.size + 1, i => Int(i))
+  for letter in a.chars {
+    var next: List<Int> = [costs[0] + 1]
+    for i, other in letters {
+      replacing = if letter == other { costs[i] } else { costs[i] + 1 }
+      next.push(min(replacing, min(next[i], costs[i + 1]) + 1))
+    }
+
+    costs = next
+  }
+
+  costs[letters.size]
 }

@@ -28,3 +28,9 @@ test "a typo or a longer form of a name looks like it, and a short name doesn't"
   expect not look_alike("harborprint", "harborcafe")
   expect not look_alike("ups", "ubs") and not look_alike("ups", "upstairs")
 }
+
+test "typos are counted in letters" {
+  expect typos_between("kitten", "sitting") == 3 and typos_between("sitting", "kitten") == 3
+  expect typos_between("", "ink") == 3 and typos_between("ink", "ink") == 0
+  expect typos_between("文具店", "家具店") == 1
+}
