@@ -77,3 +77,10 @@ pub fn rows_of(tab: BrowserTab) -> List<Text> {
   width = tab.count(css("thead th"))
   cells.chunks(width).map(row => row.filter(cell => not cell.is_empty()).join(" | "))
 }
+
+// The styles that size the parts of the meter inside an element, and then place its limit.
+pub fn meter_in(tab: BrowserTab, selector: Str) -> List<Text> {
+  List.filled_by(tab.count(css("{selector} .meter > *")), i => {
+    tab.attribute(css("{selector} .meter > :nth-child({i + 1})"), "style") else ""
+  })
+}

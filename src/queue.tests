@@ -2,7 +2,7 @@ import test_tabs { BrowserTab, css }
 import server/scenarios { becomes_true }
 import ./account { joined, signed_in }
 import ./departments
-import ./helpers { approving, ask_for, in_office }
+import ./helpers { approving, ask_for, in_office, meter_in }
 import ./main { play }
 import ./people { reassign }
 
@@ -20,6 +20,8 @@ test "each approver starts at their queue, which says whose turn it is" with sce
     expect tray(buyers, :yours) == ["Lamp", "Banner"]
     expect tray(buyers, :directors) == ["Desk"] and tray(buyers, :own_request) == ["Stamps"]
     expect buyers.texts(css("nav .badge")) == ["2"]
+    expect meter_in(buyers, ".tray-directors")
+      == ["width: 56%;", "width: 28%;", "inset-inline-start: 80%;"]
     expect buyers.texts(css(".amount")) == ["$300.00", "$350.00", "$350.00", "$20.00"]
     expect buyers.texts(css(".standing small")) == [
       "Makes $1,000.00 · Exactly at the limit",

@@ -2,7 +2,9 @@ import test_tabs { css }
 import server/scenarios { becomes_true, day }
 import ./account { signed_in }
 import ./asking
-import ./helpers { approving, ask_for, in_office, pass_time, refusing, rows_of, stages_of }
+import ./helpers {
+  approving, ask_for, in_office, meter_in, pass_time, refusing, rows_of, stages_of,
+}
 import ./policy { set_policy }
 
 test "an approver sees the requests that make up the total, and a bar of them"
@@ -14,6 +16,11 @@ test "an approver sees the requests that make up the total, and a bar of them"
     office.director.send(approving(ask_for(office.bo, 500, reason: "Desk"), total: 750))
 
     tab = office.buyer.open_tab("/requests/{ask_for(office.ann, 125)}")
+    expect tab.texts(css("header hgroup, .reason, .tally hgroup")) == [
+      "$125.00 from Acme Waiting ann of Design asked on Mar 1, 2027",
+      "Paper",
+      "Design with Acme The last 30 days",
+    ]
     expect tab.texts(css(".receipt > li")) == [
       "Toner For ann. Approved by bea on Mar 1, 2027. $250.00",
       "Desk For bo. Approved by Director on Mar 1, 2027. $500.00",
@@ -21,9 +28,8 @@ test "an approver sees the requests that make up the total, and a bar of them"
       "Rolling total $875.00",
     ]
     expect tab.is_visible("$125.00 under the limit of $1,000.00")
-    drawn =
-      List.filled_by(4, i => tab.attribute(css(".meter > :nth-child({i + 1})"), "style") else "")
-    expect drawn == ["width: 20%;", "width: 40%;", "width: 10%;", "inset-inline-start: 80%;"]
+    expect meter_in(tab, ".tally")
+      == ["width: 20%;", "width: 40%;", "width: 10%;", "inset-inline-start: 80%;"]
 
     tab.click("Approve")
     expect stages_of(office.ann)[0] is :approved

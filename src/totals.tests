@@ -1,7 +1,7 @@
 import test_tabs { css }
 import server/scenarios { day }
 import ./asking
-import ./helpers { approving, ask_for, in_office, pass_time, refusing, rows_of }
+import ./helpers { approving, ask_for, in_office, meter_in, pass_time, refusing, rows_of }
 import ./policy { set_policy }
 
 test "the totals show recent approvals and what's waiting, and nothing else"
@@ -27,5 +27,8 @@ test "the totals show recent approvals and what's waiting, and nothing else"
       "Inkwell | Design | $0.00 | $25.00",
     ]
     expect tab.count(css(".meter.over")) == 2
+    expect meter_in(tab, "tbody tr:nth-child(1)")[0] == "width: 100%;"
+    expect meter_in(tab, "tbody tr:nth-child(2)")
+      == ["width: 80%;", "width: 4%;", "inset-inline-start: 80%;"]
   })
 }
