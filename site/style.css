@@ -20,6 +20,10 @@ td .badge + span { margin-inline-start: .25rem; vertical-align: middle }
 blockquote { white-space: pre-line }
 .inline-form { flex: 1; align-items: start }
 .inline-form > div { flex: 1 1 8rem }
+label input[role=combobox] { width: 100% }
+
+/* People paste long links into reasons and notes. */
+main :is(h1, h2, p, blockquote, li a), .wrap * { overflow-wrap: anywhere }
 
 /* Signing in */
 .lobby { display: grid; gap: 1.5rem; max-width: 26rem; margin: 10vh auto; padding-inline: 1rem }

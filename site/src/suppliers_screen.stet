@@ -23,7 +23,7 @@ view SuppliersScreen() at "/suppliers" in Shell {
   })
 
   live columns = [
-    column("supplier.name", "Supplier"),
+    column("supplier.name", "Supplier", cell_class: "wrap"),
     column("other_names", "Also known as", cell_class: "wrap"),
     column("supplier.is_suggested", "Suggest to askers"),
     data_table.actions_column("Actions", width: 100),

@@ -33,7 +33,7 @@ view TotalsScreen() at "/totals" in Shell {
 
 view Standings(standings: List<Standing>, limit: Money) {
   live columns = [
-    column("supplier", "Supplier"),
+    column("supplier", "Supplier", cell_class: "wrap"),
     column("department", "Department", filter: true),
     column("approved", "Approved"),
     column("waiting", "Waiting"),
