@@ -5,6 +5,7 @@ import ./request { Request }
 import ./roles { is_approver, is_director }
 import ./rolling
 import ./state { State, unsealed }
+import ./supplier { key_of }
 import ./suppliers
 
 pub fn office_is_run_by_director(before: State, after: State, tx: Tx) -> Bool {
@@ -25,6 +26,15 @@ pub fn asked_honestly(before: State, after: State, tx: Tx) -> Bool {
       and request.asker_id == tx.user_id
       and before.placements.get(tx.user_id) == request.department_id
       and request.status is :waiting
+  })
+}
+
+// Totals go by the key, so a request that was filed under any other would get a limit of its own.
+pub fn filed_by_name(before: State, after: State) -> Bool {
+  after.requests.all_changes(before.requests, (_, old_row, new_row) => {
+    (none, some(stored)) = (old_row, new_row) else return true
+    request = unsealed(stored)
+    request.supplier_key == key_of(request.supplier) and after.suppliers.has(request.supplier_key)
   })
 }
 

@@ -7,7 +7,7 @@ import ./policy { first_policy }
 import ./request { Cancellation, Decision, Request, Status }
 import ./roles { Role }
 import ./state { Note }
-import ./supplier { Supplier }
+import ./supplier { Supplier, SupplierName }
 
 const now = Moment.from_seconds(1_800_000_000)
 
@@ -20,6 +20,7 @@ table role_of(user_id: Str) -> Role {
 // Everyone works in Design, and has one waiting request, whose id is their name.
 fn sample_state() -> State {
   var db = State {}
+  merge_all(edit db, ["acme"], "acme")
   for id in ["ann", "bo", "bea", "dee"] {
     db.placements.put(id, "design")
     db.requests.put(id, request_by(id, 400).sealed())
@@ -86,6 +87,21 @@ test "people ask in their own name, for their own department" {
 
   ready_made = Request { ..anns, status: :approved(signed_by("bea")) }
   expect broken_rule("ann", db => db.requests.put("new", ready_made.sealed())) == rule
+}
+
+fn file_new(edit db: State, supplier: SupplierName, supplier_key: Str) {
+  db.requests.put("new", Request { ..request_by("ann", 5), supplier, supplier_key }.sealed())
+}
+
+test "a request is filed under the supplier that was typed" {
+  rule = "a request is filed under the supplier that was typed"
+  var before = sample_state()
+  merge_all(edit before, ["inkwell"], "inkwell")
+  expect broken_rule("ann", db => file_new(edit db, "ACME Ltd", "acme"), before) == ""
+  expect broken_rule("ann", db => file_new(edit db, "ACME Ltd", "inkwell"), before) == rule
+
+  // Nobody could merge a supplier that isn't listed.
+  expect broken_rule("ann", db => file_new(edit db, "Harbor", "harbor"), before) == rule
 }
 
 test "a request is never edited or deleted" {

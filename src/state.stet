@@ -71,6 +71,12 @@ pub State is saved_state.Stored {
     )
     proved require kept_asking
 
+    kept_filing = tx.keeps_rule(
+      "a request is filed under the supplier that was typed",
+      rules.filed_by_name(before, after),
+    )
+    proved require kept_filing
+
     kept_as_asked = tx.keeps_rule(
       "a request is never edited or deleted",
       rules.only_status_changes(before, after),

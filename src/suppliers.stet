@@ -25,7 +25,12 @@ pub fn file_under(edit db: State, name: SupplierName, now: Moment) -> Text {
   key
 }
 
-pub fn main_key(db: State, key: Str) -> Text { db.suppliers.get(key)?.main_key else key }
+pub fn main_key(db: State, key: Str) -> Text {
+  // The rules and the code that they check both call this, so only this would notice a slip.
+  claim if db.suppliers.row(key) is some(row) { result == row.main_key } else { result == key }
+
+  db.suppliers.get(key)?.main_key else key
+}
 
 pub fn main_name(db: State, key: Str) -> Text { saved(db, main_key(db, key)).name }
 
