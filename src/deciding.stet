@@ -6,6 +6,7 @@ import ../share/money { Money }
 import ./access { Approver }
 import ./letters
 import ./request { Cancellation, Decision, Explanation, Request }
+import ./roles { is_approver, is_director }
 import ./rolling
 import ./state { State }
 
@@ -16,11 +17,49 @@ pub fn Case.is_over_limit(self) -> Bool { @total > @limit }
 
 // How a waiting request stands now.
 pub fn weigh(db: State, approver: Approver, id: Str, request: Request, now: Moment) -> Case {
+  claim result.id == id and result.limit == db.policy.limit
+  claim result.total.units
+    == rolling.cents_in(db, rolling.scope_of(db, request, now)) + request.amount.units
+
   earlier = access.rolling_total(db, approver, rolling.scope_of(db, request, now))
   Case { id, total: earlier + request.amount, limit: db.policy.limit }
 }
 
+// Whether the user may decide this case, and has seen its figures as they are now.
+spec fn may_decide(db: State, user_id: Str, rank: Int, case: Case, now: Moment) -> Bool {
+  request = db.request(case.id) else return false
+  request.status is :waiting
+    and request.asker_id != user_id
+    and case.total.units
+      == rolling.cents_in(db, rolling.scope_of(db, request, now)) + request.amount.units
+    and case.limit == db.policy.limit
+    and (is_director(rank) or (is_approver(rank) and case.total <= case.limit))
+}
+
+// Whether a decision says who made it and when, and what the request was weighed against.
+spec fn is_record_of(decision: Decision, db: State, user_id: Str, id: Str, now: Moment) -> Bool {
+  request = db.request(id) else return false
+  decision.decider_id == user_id
+    and decision.at == now
+    and decision.policy == db.policy
+    and decision.counted_ids == rolling.counted_ids(db, rolling.scope_of(db, request, now))
+}
+
 export mutation approve(user: User, edit db: State, edit tx: Tx, seen: Seen<Case>) {
+  claim succeeds == may_decide(old db, user.id, user.role, seen.value, old tx.now)
+  claim if succeeds {
+    db.request(seen.value.id)?.status is some(:approved(saved))
+      and is_record_of(saved, old db, user.id, seen.value.id, old tx.now)
+      and db.has_only_set(old db, seen.value.id, :approved(saved))
+  }
+
+  // It raises each total that it counts toward by just its amount.
+  claim every scope: rolling.Scope {
+    if succeeds and db.request(seen.value.id) is some(approved) and scope.counts(approved) {
+      rolling.cents_in(db, scope) == rolling.cents_in(old db, scope) + approved.amount.units
+    }
+  }
+
   (request, decision) = decide(db, access.approver(user), seen, tx.now)
   settle(edit db, edit tx, seen.value.id, Request { ..request, status: :approved(decision) })
 }
@@ -32,6 +71,14 @@ export mutation refuse(
   seen: Seen<Case>,
   explanation: Explanation,
 ) {
+  claim succeeds == may_decide(old db, user.id, user.role, seen.value, old tx.now)
+  claim if succeeds {
+    db.request(seen.value.id)?.status is some(:refused(saved))
+      and is_record_of(saved, old db, user.id, seen.value.id, old tx.now)
+      and saved.explanation == explanation
+      and db.has_only_set(old db, seen.value.id, :refused(saved))
+  }
+
   (request, decision) = decide(db, access.approver(user), seen, tx.now)
   refusal = Decision { ..decision, explanation }
   settle(edit db, edit tx, seen.value.id, Request { ..request, status: :refused(refusal) })
@@ -60,6 +107,13 @@ export mutation cancel(
 // Returns the request and the decision to save with it, or fails with the reason that the approver
 // can't make one. The figures in `seen` come from the browser, so they're only compared.
 fn decide(db: State, approver: Approver, seen: Seen<Case>, now: Moment) -> (Request, Decision) {
+  proved require is_approver(approver.rank)
+  claim succeeds == may_decide(db, approver.id, approver.rank, seen.value, now)
+  claim if succeeds {
+    identical(db.request(seen.value.id), some(result.0))
+      and is_record_of(result.1, db, approver.id, seen.value.id, now)
+  }
+
   request = access.any_request(db, approver, seen.value.id)
   request.check_is_waiting()
   case = weigh(db, approver, seen.value.id, request, now)

@@ -44,9 +44,14 @@ pub fn Scope.counts(self, request: Request) -> Bool {
     and @supplier_keys.has(request.supplier_key)
 }
 
+// What a total is, for claims: the sum over every saved request that counts.
+pub spec fn cents_in(db: State, scope: Scope) -> Int {
+  db.requests.sum(stored => cents_added(scope, stored))
+}
+
 pub fn total(db: State, scope: Scope) -> Money {
   // Reading only the recent approvals gives the same answer as reading every request.
-  claim result.units == db.requests.sum(stored => cents_added(scope, stored))
+  claim result.units == cents_in(db, scope)
 
   recent = approved_since(db, scope.since)
   proof { unfold db.requests.sum(stored => cents_added(scope, stored)) }
@@ -64,6 +69,9 @@ pub fn counted_ids(db: State, scope: Scope) -> List<Text> {
 }
 
 fn cents_added(scope: Scope, stored: Private<Request>) -> Int {
+  // `total` and its claim both call this, so only this would notice a slip.
+  claim result == if scope.counts(unsealed(stored)) { unsealed(stored).amount.units } else { 0 }
+
   request = unsealed(stored)
   if scope.counts(request) { request.amount.units } else { 0 }
 }

@@ -5,7 +5,7 @@ import server/private_rows { Private }
 import server/saved_state
 import server/store
 import ./policy { Policy, first_policy }
-import ./request { Request, RequestIndexes }
+import ./request { Request, RequestIndexes, Status }
 import ./roles { Role }
 import ./rules
 import ./supplier { Supplier, SupplierIndexes }
@@ -124,4 +124,19 @@ pub State is saved_state.Stored {
 // Opens anyone's row. A claim in main.stet lists the few functions that may call this.
 pub fn unsealed<T: Owned + Copy>(stored: Private<T>) -> T {
   stored.read(private_rows.read_as(stored.owner)) else never
+}
+
+// ## Words for claims
+
+pub spec fn State.request(self, id: Str) -> Request? {
+  stored = @requests.row(id) else return none
+  unsealed(stored)
+}
+
+// Whether the only change since `before` is that one request was given this status.
+pub spec fn State.has_only_set(self, before: State, id: Str, status: Status) -> Bool {
+  was = before.request(id) else return false
+  identical(self, State { ..before, requests: @requests })
+    and @requests.differs_only_at(before.requests, id)
+    and identical(@requests.row(id), some(Request { ..was, status }.sealed()))
 }
