@@ -77,6 +77,18 @@ pub fn decided_by_another(before: State, after: State, tx: Tx) -> Bool {
   })
 }
 
+pub fn dated_now(before: State, after: State, tx: Tx) -> Bool {
+  after.requests.all_changes(before.requests, (_, _, new_row) => {
+    request = unsealed(new_row else return true)
+    match request.status {
+      :waiting => request.asked_at == tx.now
+      :withdrawn(at) => at == tx.now
+      :canceled(_, cancellation) => cancellation.at == tx.now
+      :approved(_) | :refused(_) => true  // `decided_by_another` dates these.
+    }
+  })
+}
+
 // This adds up the requests as they are after the change, so it would also stop a change that
 // approved several at once.
 pub fn buyer_keeps_to_limit(before: State, after: State, tx: Tx) -> Bool {

@@ -54,8 +54,8 @@ fn approve_all(edit db: State, ids: [Str], decider_id: Str) {
   for id in ids { set_status(edit db, id, :approved(signed_by(decider_id))) }
 }
 
-fn cancel(edit db: State, id: Str, canceler_id: Str) {
-  cancellation = Cancellation { canceler_id, at: now, explanation: "" }
+fn cancel(edit db: State, id: Str, canceler_id: Str, at: Moment = now) {
+  cancellation = Cancellation { canceler_id, at, explanation: "" }
   set_status(edit db, id, :canceled(signed_by("bea"), cancellation))
 }
 
@@ -143,6 +143,18 @@ test "a decision is signed and dated by an approver who didn't ask" {
 
   backdated = signed_by(approver, now - 9_000h)
   expect broken_rule(approver, db => set_status(edit db, "ann", :approved(backdated))) == rule
+}
+
+test "a request is dated when it's made, withdrawn or canceled" {
+  at = each(now - 1ms, now, now + 1ms)
+  rule = if at == now { "" } else { "a request is dated when it's made, withdrawn or canceled" }
+  made = Request { ..request_by("ann", 5), asked_at: at }
+  expect broken_rule("ann", db => db.requests.put("new", made.sealed())) == rule
+  expect broken_rule("ann", db => set_status(edit db, "ann", :withdrawn(at))) == rule
+
+  var before = sample_state()
+  approve_all(edit before, ["bo"], "bea")
+  expect broken_rule("dee", db => cancel(edit db, "bo", "dee", at), before) == rule
 }
 
 test "a buyer never takes a total over the limit" {

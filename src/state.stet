@@ -101,6 +101,12 @@ pub State is saved_state.Stored {
     )
     proved require kept_deciding
 
+    kept_dates = tx.keeps_rule(
+      "a request is dated when it's made, withdrawn or canceled",
+      rules.dated_now(before, after, tx),
+    )
+    proved require kept_dates
+
     kept_limit = tx.keeps_rule(
       "a buyer never takes a total over the limit",
       rules.buyer_keeps_to_limit(before, after, tx),
