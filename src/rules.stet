@@ -113,9 +113,14 @@ pub fn merged_stay_together(before: State, after: State, tx: Tx) -> Bool {
 }
 
 pub fn notes_are_fixed(before: State, after: State, tx: Tx) -> Bool {
-  after.notes.all_changes(before.notes, (_, old_row, new_row) => {
+  after.notes.all_changes(before.notes, ((request_id, _), old_row, new_row) => {
     (none, some(stored)) = (old_row, new_row) else return false
-    is_approver(tx.role) and unsealed(stored).author_id == tx.user_id
+    request = after.requests.get(request_id) else return false
+    note = unsealed(stored)
+    is_approver(tx.role)
+      and unsealed(request).asker_id != tx.user_id
+      and note.author_id == tx.user_id
+      and note.written_at == tx.now
   })
 }
 

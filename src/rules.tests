@@ -168,12 +168,12 @@ test "a buyer never takes a total over the limit" {
   expect broken_rule("bea", db => approve_all(edit db, ["ann"], "bea"), before) == rule
 }
 
-fn note_by(author_id: Str) -> Private<Note> {
-  Private(author_id, Note { author_id, text: "Fine", written_at: now })
+fn note_by(author_id: Str, written_at: Moment = now) -> Private<Note> {
+  Private(author_id, Note { author_id, text: "Fine", written_at })
 }
 
-test "a note is signed by an approver, and never changes" {
-  rule = "a note is signed by an approver, and never changes"
+test "a note is signed and dated by an approver who didn't ask, and never changes" {
+  rule = "a note is signed and dated by an approver who didn't ask, and never changes"
   var before = sample_state()
   before.notes.put(("ann", "1"), note_by("bea"))
   expect broken_rule("bea", db => db.notes.put(("ann", "2"), note_by("bea")), before) == ""
@@ -181,6 +181,11 @@ test "a note is signed by an approver, and never changes" {
   expect broken_rule("bo", db => db.notes.put(("ann", "2"), note_by("bo")), before) == rule
   expect broken_rule("dee", db => db.notes.put(("ann", "1"), note_by("dee")), before) == rule
   expect broken_rule("bea", db => db.notes.remove(("ann", "1")), before) == rule
+  expect broken_rule("bea", db => db.notes.put(("ann", "2"), note_by("bea", now - 1ms))) == rule
+  expect broken_rule("bea", db => db.notes.put(("missing", "2"), note_by("bea"))) == rule
+
+  asker = each("bea", "dee")
+  expect broken_rule(asker, db => db.notes.put((asker, "2"), note_by(asker))) == rule
 }
 
 fn merge_all(edit db: State, keys: [Str], main_key: Str) {

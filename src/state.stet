@@ -120,7 +120,7 @@ pub State is saved_state.Stored {
     proved require kept_merged
 
     kept_notes = tx.keeps_rule(
-      "a note is signed by an approver, and never changes",
+      "a note is signed and dated by an approver who didn't ask, and never changes",
       rules.notes_are_fixed(before, after, tx),
     )
     proved require kept_notes
