@@ -100,6 +100,17 @@ pub fn buyer_keeps_to_limit(before: State, after: State, tx: Tx) -> Bool {
   })
 }
 
+// Otherwise a buyer could keep a request from ever reaching the director.
+pub fn buyer_refuses_within_limit(before: State, after: State, tx: Tx) -> Bool {
+  if is_director(tx.role) { return true }
+
+  all_edits(before, after, (was, request) => {
+    request.status is not :refused(_)
+      or rolling.total(before, rolling.scope_of(before, was, tx.now)) + was.amount
+        <= before.policy.limit
+  })
+}
+
 pub fn merged_stay_together(before: State, after: State, tx: Tx) -> Bool {
   if is_director(tx.role) { return true }
 

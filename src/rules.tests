@@ -168,6 +168,22 @@ test "a buyer never takes a total over the limit" {
   expect broken_rule("bea", db => approve_all(edit db, ["ann"], "bea"), before) == rule
 }
 
+fn refuse(edit db: State, id: Str, decider_id: Str) {
+  set_status(edit db, id, :refused(signed_by(decider_id)))
+}
+
+test "a buyer never refuses what's over the limit" {
+  var before = sample_state()
+  approve_all(edit before, ["bo"], "dee")
+  before.policy.limit = 800
+  expect broken_rule("bea", db => refuse(edit db, "ann", "bea"), before) == ""
+
+  before.policy.limit = 799.99
+  expect broken_rule("dee", db => refuse(edit db, "ann", "dee"), before) == ""
+  expect broken_rule("bea", db => refuse(edit db, "ann", "bea"), before)
+    == "a buyer never refuses what's over the limit"
+}
+
 fn note_by(author_id: Str, written_at: Moment = now) -> Private<Note> {
   Private(author_id, Note { author_id, text: "Fine", written_at })
 }

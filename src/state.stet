@@ -113,6 +113,12 @@ pub State is saved_state.Stored {
     )
     proved require kept_limit
 
+    kept_refusing = tx.keeps_rule(
+      "a buyer never refuses what's over the limit",
+      rules.buyer_refuses_within_limit(before, after, tx),
+    )
+    proved require kept_refusing
+
     kept_merged = tx.keeps_rule(
       "only a director separates merged suppliers",
       rules.merged_stay_together(before, after, tx),
