@@ -1,8 +1,10 @@
 // One request, with all that an approver needs to decide it, or to see why it was decided.
 import server/backend { Now, User }
+import ../share/money { Money }
 import ./access { Approver, Obstacle }
 import ./deciding { Case }
 import ./notes { ShownNote }
+import ./policy { Policy }
 import ./request { Decision, Request }
 import ./rolling
 import ./state { State }
@@ -26,7 +28,44 @@ pub data Review {
   notes: List<ShownNote>?,  // none on the approver's own request
 }
 
+spec fn Tally.ids(self) -> [Text] { @counted.map(earlier => earlier.request.id) }
+
+spec fn Tally.is_under(self, policy: Policy) -> Bool {
+  @case.limit == policy.limit and @period_days == policy.period_days
+}
+
+spec fn Tally.adds_up_with(self, amount: Money) -> Bool {
+  @case.total.units == @counted.sum(earlier => earlier.request.amount.units) + amount.units
+}
+
+spec fn has_true_amounts(db: State, counted: [Counted]) -> Bool {
+  every earlier in counted {
+    earlier.request.amount.units == rolling.cents_of(db, earlier.request.id)
+  }
+}
+
 export query one(user: User, db: State, now: Now, id: Text) -> Review {
+  // A waiting request is shown with just the requests that count toward its total now.
+  claim if succeeds and db.request(id) is some(asked) and asked.status is :waiting {
+    result.tally is some(shown)
+      and shown.is_under(db.policy)
+      and rolling.are_counted(db, rolling.scope_of(db, asked, now), shown.ids())
+  }
+
+  // A decided one is shown with those that were saved with the decision.
+  claim if succeeds
+      and db.request(id)?.status is some(:approved(made) | :refused(made) | :canceled(made, _)) {
+    result.tally is some(shown) and shown.is_under(made.policy) and shown.ids() == made.counted_ids
+  }
+
+  // Each has its own amount, and those add up to the total.
+  claim if succeeds and result.tally is some(shown) {
+    shown.case.id == id
+      and result.request.amount.units == rolling.cents_of(db, id)
+      and shown.adds_up_with(result.request.amount)
+      and has_true_amounts(db, shown.counted)
+  }
+
   approver = access.approver(user)
   request = access.any_request(db, approver, id)
   decision = request.status.decision()
@@ -83,6 +122,14 @@ fn tally_when_decided(
 }
 
 fn look_up(db: State, approver: Approver, ids: [Text]) -> List<Counted> {
+  claim if succeeds {
+    result.map(earlier => earlier.request.id) == ids and has_true_amounts(db, result)
+  }
+
+  claim if succeeds {
+    result.sum(earlier => earlier.request.amount.units) == ids.sum(id => rolling.cents_of(db, id))
+  }
+
   ids.map(id => Counted {
     request: Summary(db, id, access.any_request(db, approver, id)),
     notes: notes.on_request(db, approver, id) else [],

@@ -63,9 +63,39 @@ pub fn total(db: State, scope: Scope) -> Money {
   Money.units(recent.entry_list().sum(entry => cents_added(scope, entry.value)))
 }
 
+// Whether these are the ids of all the requests that count, each once, and of no others.
+pub spec fn are_counted(db: State, scope: Scope, ids: [Text]) -> Bool {
+  has_no_repeats(ids) and every id: Text {
+    ids.has(id) == (db.request(id) is some(request) and scope.counts(request))
+  }
+}
+
+pub spec fn has_no_repeats(ids: [Text]) -> Bool {
+  every i in 0..ids.size {
+    every j in 0..i { ids[i] != ids[j] }
+  }
+}
+
+pub spec fn cents_of(db: State, id: Str) -> Int { db.request(id)?.amount.units else 0 }
+
 // The ids of the requests that make up the total, in the order of their approval.
 pub fn counted_ids(db: State, scope: Scope) -> List<Text> {
-  approved_since(db, scope.since).filter((_, stored) => scope.counts(unsealed(stored))).keys()
+  claim are_counted(db, scope, result)
+  claim result.sum(id => cents_of(db, id)) == cents_in(db, scope)
+
+  counted = approved_since(db, scope.since).filter((_, stored) => scope.counts(unsealed(stored)))
+  proof { unfold db.requests.sum(stored => cents_added(scope, stored)) }
+  proof sum_of_part(
+    db.requests.contents(),
+    SpecMap.of(counted),
+    stored => cents_added(scope, stored),
+  )
+  proof sum_same(
+    counted.entry_list(),
+    entry => cents_of(db, entry.key),
+    entry => cents_added(scope, entry.value),
+  )
+  counted.keys()
 }
 
 fn cents_added(scope: Scope, stored: Private<Request>) -> Int {
