@@ -111,6 +111,18 @@ pub fn buyer_refuses_within_limit(before: State, after: State, tx: Tx) -> Bool {
   })
 }
 
+// A decided request's screen is drawn from this record, long after the totals have moved on.
+pub fn decision_records_its_grounds(before: State, after: State, tx: Tx) -> Bool {
+  all_edits(before, after, (was, request) => {
+    match request.status {
+      :approved(decision) | :refused(decision) => decision.policy == before.policy
+        and decision.counted_ids
+          == rolling.counted_ids(before, rolling.scope_of(before, was, tx.now))
+      else => true
+    }
+  })
+}
+
 pub fn merged_stay_together(before: State, after: State, tx: Tx) -> Bool {
   if is_director(tx.role) { return true }
 

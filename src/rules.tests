@@ -3,7 +3,7 @@
 import server/private_rows { Private }
 import server/saved_state
 import ../share/money { Amount }
-import ./policy { first_policy }
+import ./policy { Policy, first_policy }
 import ./request { Cancellation, Decision, Request, Status }
 import ./roles { Role }
 import ./state { Note }
@@ -168,20 +168,40 @@ test "a buyer never takes a total over the limit" {
   expect broken_rule("bea", db => approve_all(edit db, ["ann"], "bea"), before) == rule
 }
 
-fn refuse(edit db: State, id: Str, decider_id: Str) {
-  set_status(edit db, id, :refused(signed_by(decider_id)))
+fn refuse_after_bo(edit db: State, id: Str, decider_id: Str) {
+  refusal = Decision { ..signed_by(decider_id), policy: db.policy, counted_ids: ["bo"] }
+  set_status(edit db, id, :refused(refusal))
 }
 
 test "a buyer never refuses what's over the limit" {
   var before = sample_state()
   approve_all(edit before, ["bo"], "dee")
   before.policy.limit = 800
-  expect broken_rule("bea", db => refuse(edit db, "ann", "bea"), before) == ""
+  expect broken_rule("bea", db => refuse_after_bo(edit db, "ann", "bea"), before) == ""
 
   before.policy.limit = 799.99
-  expect broken_rule("dee", db => refuse(edit db, "ann", "dee"), before) == ""
-  expect broken_rule("bea", db => refuse(edit db, "ann", "bea"), before)
+  expect broken_rule("dee", db => refuse_after_bo(edit db, "ann", "dee"), before) == ""
+  expect broken_rule("bea", db => refuse_after_bo(edit db, "ann", "bea"), before)
     == "a buyer never refuses what's over the limit"
+}
+
+test "a decision records what it was weighed against" {
+  var before = sample_state()
+  approve_all(edit before, ["bo"], "dee")
+  true_record = Decision { ..signed_by("dee"), counted_ids: ["bo"] }
+  record = each(
+    true_record,
+    Decision { ..true_record, counted_ids: [] },
+    Decision { ..true_record, counted_ids: ["bea"] },
+    Decision { ..true_record, counted_ids: ["bo", "bo"] },
+    Decision { ..true_record, counted_ids: ["bo", "ann"] },
+    Decision { ..true_record, policy: Policy { ..first_policy, limit: 999 } },
+    Decision { ..true_record, policy: Policy { ..first_policy, period_days: 31 } },
+  )
+
+  status = each(Status.approved(record), Status.refused(record))
+  rule = if record == true_record { "" } else { "a decision records what it was weighed against" }
+  expect broken_rule("dee", db => set_status(edit db, "ann", status), before) == rule
 }
 
 fn note_by(author_id: Str, written_at: Moment = now) -> Private<Note> {

@@ -119,6 +119,12 @@ pub State is saved_state.Stored {
     )
     proved require kept_refusing
 
+    kept_record = tx.keeps_rule(
+      "a decision records what it was weighed against",
+      rules.decision_records_its_grounds(before, after, tx),
+    )
+    proved require kept_record
+
     kept_merged = tx.keeps_rule(
       "only a director separates merged suppliers",
       rules.merged_stay_together(before, after, tx),
