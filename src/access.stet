@@ -69,10 +69,34 @@ pub fn waiting_requests(db: State, reader: Approver) -> List<(Text, Request)> {
   db.requests.all_by(it => it.waiting_since).map(row => (row.key(), read_any(reader, row.value())))
 }
 
-// Those that count toward some total now.
-pub fn recent_approvals(db: State, reader: Approver, now: Moment) -> List<(Text, Request)> {
-  recent = db.requests.all_by(it => it.approved_at).after(now - db.policy.period())
-  recent.map(row => (row.key(), read_any(reader, row.value())))
+// Those that were approved after `since` or are still waiting, by id. `read_any` opens them.
+pub fn current_requests(db: State, _: Approver, since: Moment) -> Map<Text, Private<Request>> {
+  claim every id: Text {
+    if result.has(id) { identical(result.get(id), db.requests.row(id)) }
+  }
+
+  claim every id: Text {
+    if db.request(id) is some(request)
+        and (request.status is :waiting or request.is_approved_after(since)) {
+      result.has(id)
+    }
+  }
+
+  var found = rolling.approved_since(db, since)
+  for id, stored in waiting_by_id(db) { found[id] = stored }
+  found
+}
+
+fn waiting_by_id(db: State) -> Map<Text, Private<Request>> {
+  claim every id: Text {
+    if result.has(id) { identical(result.get(id), db.requests.row(id)) }
+  }
+
+  claim every id: Text {
+    if db.request(id)?.status is some(:waiting) { result.has(id) }
+  }
+
+  db.requests.all_by(it => it.waiting_since).to_map()
 }
 
 pub table Obstacle | message: Str {

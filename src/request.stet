@@ -87,6 +87,10 @@ pub fn Request.approved_at(self) -> Moment? {
   if @status is :approved(approval) { approval.at } else { none }
 }
 
+pub fn Request.is_approved_after(self, since: Moment) -> Bool {
+  @status is :approved(approval) and approval.at > since
+}
+
 pub fn Request.check_is_waiting(self) {
   if @status is not :waiting {
     fail calls.invalid("That request has already been {@status.stage().name}.")

@@ -4,27 +4,30 @@ import server/private_rows { Private }
 import ../share/money { Money }
 import ./request { Request }
 import ./state { State, unsealed }
+import ./sums
 import ./suppliers
 
 // Which requests are added together.
 pub data Scope { department_id: Text, supplier_keys: List<Text>, since: Moment }
 
+// Whether this takes in the request's department, all of its supplier's names, and the period.
+pub spec fn Scope.is_for(self, db: State, request: Request, now: Moment) -> Bool {
+  @department_id == request.department_id
+    and @since == now - 24h * db.policy.period_days
+    and every key: Text {
+      @supplier_keys.has(key)
+        == (suppliers.main_key(db, key) == suppliers.main_key(db, request.supplier_key))
+    }
+}
+
 // The scope of the total that `request` would join if it were approved now.
 pub fn scope_of(db: State, request: Request, now: Moment) -> Scope {
-  claim result.department_id == request.department_id
-  claim every key: Text {
-    result.supplier_keys.has(key)
-      == (key == request.supplier_key
-        or db.suppliers.row(key)?.main_key == suppliers.main_key(db, request.supplier_key))
-  }
+  claim result.is_for(db, request, now)
 
-  claim result.since == now - 24h * db.policy.period_days
-
-  Scope {
-    department_id: request.department_id,
-    supplier_keys: suppliers.all_keys(db, request.supplier_key) + [request.supplier_key],
-    since: now - db.policy.period(),
-  }
+  var supplier_keys = suppliers.all_keys(db, request.supplier_key)
+  main_key = suppliers.main_key(db, request.supplier_key)
+  if not db.suppliers.has(main_key) { supplier_keys.push(main_key) }
+  Scope { department_id: request.department_id, supplier_keys, since: now - db.policy.period() }
 }
 
 // A scope has no end, so an approval still counts if the server's clock is set back.
@@ -54,12 +57,7 @@ pub fn total(db: State, scope: Scope) -> Money {
   claim result.units == cents_in(db, scope)
 
   recent = approved_since(db, scope.since)
-  proof { unfold db.requests.sum(stored => cents_added(scope, stored)) }
-  proof sum_of_part(
-    db.requests.contents(),
-    SpecMap.of(recent),
-    stored => cents_added(scope, stored),
-  )
+  proof sums.sum_of_rows(db, recent, stored => cents_added(scope, stored))
   Money.units(recent.entry_list().sum(entry => cents_added(scope, entry.value)))
 }
 
@@ -84,12 +82,7 @@ pub fn counted_ids(db: State, scope: Scope) -> List<Text> {
   claim result.sum(id => cents_of(db, id)) == cents_in(db, scope)
 
   counted = approved_since(db, scope.since).filter((_, stored) => scope.counts(unsealed(stored)))
-  proof { unfold db.requests.sum(stored => cents_added(scope, stored)) }
-  proof sum_of_part(
-    db.requests.contents(),
-    SpecMap.of(counted),
-    stored => cents_added(scope, stored),
-  )
+  proof sums.sum_of_rows(db, counted, stored => cents_added(scope, stored))
   proof sum_same(
     counted.entry_list(),
     entry => cents_of(db, entry.key),
@@ -98,7 +91,7 @@ pub fn counted_ids(db: State, scope: Scope) -> List<Text> {
   counted.keys()
 }
 
-fn cents_added(scope: Scope, stored: Private<Request>) -> Int {
+pub fn cents_added(scope: Scope, stored: Private<Request>) -> Int {
   // `total` and its claim both call this, so only this would notice a slip.
   claim result == if scope.counts(unsealed(stored)) { unsealed(stored).amount.units } else { 0 }
 
@@ -106,7 +99,7 @@ fn cents_added(scope: Scope, stored: Private<Request>) -> Int {
   if scope.counts(request) { request.amount.units } else { 0 }
 }
 
-fn approved_since(db: State, since: Moment) -> Map<Text, Private<Request>> {
+pub fn approved_since(db: State, since: Moment) -> Map<Text, Private<Request>> {
   claim every id: Text {
     if result.has(id) { identical(result.get(id), db.requests.row(id)) }
   }
@@ -120,28 +113,4 @@ fn approved_since(db: State, since: Moment) -> Map<Text, Private<Request>> {
   }
 
   db.requests.all_by(it => it.approved_at).after(since).to_map()
-}
-
-// A sum is unchanged by leaving out rows that add nothing to it.
-proof fn sum_of_part(
-  whole: SpecMap<Text, Private<Request>>,
-  part: SpecMap<Text, Private<Request>>,
-  added: fn(Private<Request>) -> Int,
-) {
-  require every id: Text {
-    if part.has(id) { identical(whole.get(id), part.get(id)) }
-  }
-
-  require every id: Text {
-    if whole.get(id) is some(row) and added(row) != 0 { part.has(id) }
-  }
-
-  claim part.entry_list().sum(entry => added(entry.value))
-    == whole.entry_list().sum(entry => added(entry.value))
-  decreases part.size()
-
-  if part.size() > 0 {
-    id = part.entry_list()[0].key
-    sum_of_part(whole.without(id), part.without(id), added)
-  }
 }
