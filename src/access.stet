@@ -32,10 +32,28 @@ pub fn own_request(db: State, user: User, id: Str) -> Request {
   read_own(user, stored) else fail calls.not_found()
 }
 
-// The user's requests with their ids, newest first.
+// Whether these are all of someone's requests and no others, with their ids, newest first.
+pub spec fn are_requests_of(db: State, user_id: Str, rows: [(Text, Request)]) -> Bool {
+  ids = rows.map(row => row.0)
+  ids.strictly_sorted((a, b) => a > b)
+    and rows.all(row => identical(db.request(row.0), some(row.1)))
+    and every id: Text { ids.has(id) == (db.request(id)?.asker_id == user_id) }
+}
+
 pub fn own_requests(db: State, user: User) -> List<(Text, Request)> {
-  rows = db.requests.all_with_key(it => it.asker, user.id).reversed().to_list()
-  rows.filter_map(((id, stored)) => (id, try read_own(user, stored)))
+  claim are_requests_of(db, user.id, result)
+
+  own_ids(db, user).map(id => {
+    stored = db.requests.get(id) else panic("an index only has saved rows")
+    (id, read_own(user, stored) else panic("a request is sealed for its asker"))
+  })
+}
+
+fn own_ids(db: State, user: User) -> List<Text> {
+  claim every id: Text { result.has(id) == (db.request(id)?.asker_id == user.id) }
+  claim result.strictly_sorted((a, b) => a > b)
+
+  db.requests.all_with_key(it => it.asker, user.id).keys().reversed()
 }
 
 // ## Approvers

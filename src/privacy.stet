@@ -4,11 +4,15 @@
 import calls { Seen }
 import extra/data_table { Query }
 import server/backend { Tx, User }
+import ../share/money { Amount }
+import ./access
+import ./account
+import ./asking
 import ./deciding { Case }
 import ./ledger
 import ./notes
 import ./queue
-import ./request { Explanation }
+import ./request { Explanation, Reason, Request, Stage, Status }
 import ./review
 import ./roles { Role }
 import ./state { NoteText, State }
@@ -74,4 +78,105 @@ pub fn approvers_exports_tell_nothing(
   first = outcome(() => make(call, user, edit db, edit tx))
   second = outcome(() => make(call, user, edit other, edit tx))
   proof_only(first is :refused(_) and identical(first, second))
+}
+
+// ## What an employee may know
+
+// A status without who decided it, the limit, the period or the requests that counted.
+spec fn told_of(status: Status) -> (Stage, Moment?, Text) {
+  match status {
+    :waiting => (:waiting, none, "")
+    :approved(decision) => (:approved, decision.at, decision.explanation)
+    :refused(decision) => (:refused, decision.at, decision.explanation)
+    :withdrawn(at) => (:withdrawn, at, "")
+    :canceled(_, cancellation) => (:canceled, cancellation.at, cancellation.explanation)
+  }
+}
+
+spec fn look_the_same(own: Request, twin: Request) -> Bool {
+  identical(own, Request { ..twin, status: own.status })
+    and told_of(own.status) == told_of(twin.status)
+}
+
+spec fn agree_on_request(db: State, other: State, user_id: Str, id: Str) -> Bool {
+  if db.request(id)?.asker_id != user_id and other.request(id)?.asker_id != user_id { return true }
+  (some(own), some(twin)) = (db.request(id), other.request(id)) else return false
+  db.requests.row(id)?.owner == other.requests.row(id)?.owner and look_the_same(own, twin)
+}
+
+// Whether two desks agree on someone's department and on their own requests. Everything else may
+// differ: colleagues' requests, the notes, the suppliers, the limit and the period.
+spec fn agree_for(db: State, other: State, user_id: Str) -> Bool {
+  db.placements.row(user_id) == other.placements.row(user_id)
+    and every id: Text { agree_on_request(db, other, user_id, id) }
+}
+
+// ## The askers' exports
+
+pub fn mine_tells_nothing(user: User, db: State, other: State) -> ProofOnly<Bool> fails nothing {
+  proved require agree_for(db, other, user.id)
+  claim result
+
+  (own, twins) = (access.own_requests(db, user), access.own_requests(other, user))
+  proof lists_agree(db, other, user.id, own, twins)
+  first = outcome(() => asking.mine(user, db))
+  second = outcome(() => asking.mine(user, other))
+  proof_only(identical(first, second))
+}
+
+proof fn lists_agree(
+  db: State,
+  other: State,
+  user_id: Str,
+  own: [(Text, Request)],
+  twins: [(Text, Request)],
+) {
+  require agree_for(db, other, user_id)
+  require access.are_requests_of(db, user_id, own) and access.are_requests_of(other, user_id, twins)
+  claim own.size == twins.size
+  claim every i in 0..own.size {
+    own[i].0 == twins[i].0 and look_the_same(own[i].1, twins[i].1)
+  }
+
+  same_members_sorted(own.map(row => row.0), twins.map(row => row.0), (a, b) => a > b)
+}
+
+// After each of these changes the desks still agree, so no later reply tells either.
+pub fn withdrawing_tells_nothing(
+  user: User,
+  edit db: State,
+  edit other: State,
+  edit tx: Tx,
+  id: Text,
+) -> ProofOnly<Bool> fails nothing {
+  claim result
+
+  first = outcome(() => asking.withdraw(user, edit db, edit tx, id))
+  second = outcome(() => asking.withdraw(user, edit other, edit tx, id))
+  proof_only(
+    if agree_for(old db, old other, user.id) {
+      identical(first, second) and agree_for(db, other, user.id)
+    }
+  )
+}
+
+pub fn asking_tells_nothing(
+  user: User,
+  edit db: State,
+  edit other: State,
+  edit tx: Tx,
+  edit other_tx: Tx,
+  supplier: SupplierName,
+  amount: Amount,
+  reason: Reason,
+) -> ProofOnly<Bool> fails nothing {
+  claim result
+
+  first = outcome(() => asking.ask(user, edit db, edit tx, supplier, amount, reason))
+  second = outcome(() => asking.ask(user, edit other, edit other_tx, supplier, amount, reason))
+  proof_only(
+    if agree_for(old db, old other, user.id) and identical(old tx, old other_tx) {
+      identical(first, second) and agree_for(db, other, user.id)
+    }
+  )
 }
