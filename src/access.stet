@@ -155,14 +155,37 @@ pub fn check_may_add_note(db: State, author: Approver, request_id: Str) {
 // ## Suppliers
 
 // Those that haven't been merged into another, with their keys.
-pub fn main_suppliers(db: State, _: Approver) -> List<(Text, Supplier)> { unmerged(db) }
-
-// Askers are only shown the suppliers that an approver has chosen to suggest.
-pub fn suggested_suppliers(db: State, user: User) -> List<(Text, Supplier)> {
-  if not db.placements.has(user.id) { return [] }
-  unmerged(db).filter(((_, row)) => row.is_suggested)
+pub fn main_suppliers(db: State, _: Approver) -> List<(Text, Supplier)> {
+  db.suppliers.all().to_list().filter(((key, row)) => row.main_key == key)
 }
 
-fn unmerged(db: State) -> List<(Text, Supplier)> {
-  db.suppliers.all().to_list().filter(((key, row)) => row.main_key == key)
+// Askers are only shown the suppliers that an approver has chosen to suggest.
+// Returns their keys and names.
+pub fn suggested_suppliers(db: State, user: User) -> List<(Text, Text)> {
+  claim are_suggested_to(db, user.id, result)
+
+  if not db.placements.has(user.id) { return [] }
+  suggested_keys(db).map(key => (key, db.suppliers.get(key)?.name else panic("it was just listed")))
+}
+
+fn suggested_keys(db: State) -> List<Text> {
+  claim every key: Text { result.has(key) == (suggested_name(db, key) is not none) }
+  claim result.strictly_sorted((a, b) => a < b)
+
+  db.suppliers.all()
+    .keys()
+    .filter(key => db.suppliers.get(key) is some(row) and row.main_key == key and row.is_suggested)
+}
+
+pub spec fn suggested_name(db: State, key: Str) -> Text? {
+  row = db.suppliers.row(key) else return none
+  if row.is_suggested and row.main_key == key { row.name } else { none }
+}
+
+pub spec fn are_suggested_to(db: State, user_id: Str, rows: [(Text, Text)]) -> Bool {
+  if db.placements.row(user_id) is none { return rows.is_empty() }
+  keys = rows.map(row => row.0)
+  keys.strictly_sorted((a, b) => a < b)
+    and rows.all(row => suggested_name(db, row.0) == row.1)
+    and every key: Text { keys.has(key) == (suggested_name(db, key) is not none) }
 }

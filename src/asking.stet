@@ -44,12 +44,16 @@ export query mine(user: User, db: State) -> List<OwnRequest> {
 // The names to offer as the user types a supplier. One that only a colleague has used isn't among
 // them, since it would give that request away.
 export query suggestions(user: User, db: State) -> List<Text> {
-  var names = Map<Text, Text>()
-  for (_, request) in access.own_requests(db, user) {
-    names[request.supplier_key] = request.supplier
-  }
+  used = access.own_requests(db, user).map(row => key_and_name(row.1))
+  one_name_each(used + access.suggested_suppliers(db, user))
+}
 
-  for (key, suggested) in access.suggested_suppliers(db, user) { names[key] = suggested.name }
+fn key_and_name(request: Request) -> (Text, Text) { (request.supplier_key, request.supplier) }
+
+// Keeps the last name for each key, and sorts them.
+fn one_name_each(named: [(Text, Text)]) -> List<Text> {
+  var names = Map<Text, Text>()
+  for (key, name) in named { names[key] = name }
   names.values().sorted_by(name => key_of(name))
 }
 

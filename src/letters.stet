@@ -7,6 +7,7 @@ import server/mail
 import server/saved_state { Tx }
 import ../share/money { currency }
 import ./account_mail
+import ./privacy
 import ./queue
 import ./request { Request }
 import ./roles
@@ -25,16 +26,27 @@ Outbox is jobs.Queue {
   Value = Letter
 }
 
-// This says no more than the asker's own screen does.
 pub fn tell_asker(edit tx: Tx, request: Request) {
+  Outbox {}.add(edit tx, request.asker_id, letter_about(request))
+}
+
+fn letter_about(request: Request) -> Letter {
+  claim result.user_id == request.asker_id
+
   Request { asker_id, supplier, amount, status, .. } = request
   news = "Your request for {amount} {currency} from {supplier} was {status.stage().name}."
-  Outbox {}.add(edit tx, asker_id, Letter {
+  Letter {
     user_id: asker_id,
     subject: "Your purchase request was {status.stage().name}",
     text: "{news}\n\n{status.explanation()}".trim(),
     screen: "mine",
-  })
+  }
+}
+
+// A letter says no more than the asker's own screen does.
+pub proof fn letter_tells_nothing(own: Request, twin: Request) {
+  require privacy.look_the_same(own, twin)
+  claim letter_about(own) == letter_about(twin)
 }
 
 // Whose turn it is changes as totals do, even when nobody has done anything. So approvers get a

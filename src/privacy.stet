@@ -10,6 +10,7 @@ import ./account
 import ./asking
 import ./deciding { Case }
 import ./ledger
+import ./letters
 import ./notes
 import ./queue
 import ./request { Explanation, Reason, Request, Stage, Status }
@@ -93,7 +94,7 @@ spec fn told_of(status: Status) -> (Stage, Moment?, Text) {
   }
 }
 
-spec fn look_the_same(own: Request, twin: Request) -> Bool {
+pub spec fn look_the_same(own: Request, twin: Request) -> Bool {
   identical(own, Request { ..twin, status: own.status })
     and told_of(own.status) == told_of(twin.status)
 }
@@ -139,6 +140,37 @@ proof fn lists_agree(
   }
 
   same_members_sorted(own.map(row => row.0), twins.map(row => row.0), (a, b) => a > b)
+}
+
+pub fn suggestions_tell_nothing(user: User, db: State, other: State) -> ProofOnly<Bool>
+    fails nothing {
+  proved require agree_for(db, other, user.id)
+  proved require every key: Text {
+    access.suggested_name(db, key) == access.suggested_name(other, key)
+  }
+
+  claim result
+
+  (own, twins) = (access.own_requests(db, user), access.own_requests(other, user))
+  proof lists_agree(db, other, user.id, own, twins)
+  (offered, others) =
+    (access.suggested_suppliers(db, user), access.suggested_suppliers(other, user))
+  proof same_members_sorted(offered.map(row => row.0), others.map(row => row.0), (a, b) => a < b)
+  prove identical(offered, others)
+  first = outcome(() => asking.suggestions(user, db))
+  second = outcome(() => asking.suggestions(user, other))
+  proof_only(identical(first, second))
+}
+
+pub fn account_tells_nothing(user: User, db: State, other: State) -> ProofOnly<Bool> fails nothing {
+  proved require agree_for(db, other, user.id)
+  proved require db.names.row(user.id) == other.names.row(user.id)
+  proved require identical(db.departments, other.departments)
+  claim result
+
+  first = outcome(() => account.me(user, db))
+  second = outcome(() => account.me(user, other))
+  proof_only(identical(first, second))
 }
 
 // After each of these changes the desks still agree, so no later reply tells either.
