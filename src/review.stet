@@ -28,22 +28,6 @@ pub data Review {
   notes: List<ShownNote>?,  // none on the approver's own request
 }
 
-spec fn Tally.ids(self) -> [Text] { @counted.map(earlier => earlier.request.id) }
-
-spec fn Tally.is_under(self, policy: Policy) -> Bool {
-  @case.limit == policy.limit and @period_days == policy.period_days
-}
-
-spec fn Tally.adds_up_with(self, amount: Money) -> Bool {
-  @case.total.units == @counted.sum(earlier => earlier.request.amount.units) + amount.units
-}
-
-spec fn has_true_amounts(db: State, counted: [Counted]) -> Bool {
-  every earlier in counted {
-    earlier.request.amount.units == rolling.cents_of(db, earlier.request.id)
-  }
-}
-
 export query one(user: User, db: State, now: Now, id: Text) -> Review {
   // A waiting request is shown with just the requests that count toward its total now.
   claim if succeeds and db.request(id) is some(asked) and asked.status is :waiting {
@@ -65,6 +49,13 @@ export query one(user: User, db: State, now: Now, id: Text) -> Review {
       and shown.adds_up_with(result.request.amount)
       and has_true_amounts(db, shown.counted)
   }
+
+  // Nobody is shown the notes on a request of their own, even where it counts toward another's.
+  claim if succeeds {
+    (result.notes is none) == (db.request(id)?.asker_id == user.id)
+  }
+
+  claim if succeeds and result.tally is some(shown) { hides_own_notes(db, user.id, shown.counted) }
 
   approver = access.approver(user)
   request = access.any_request(db, approver, id)
@@ -130,8 +121,34 @@ fn look_up(db: State, approver: Approver, ids: [Text]) -> List<Counted> {
     result.sum(earlier => earlier.request.amount.units) == ids.sum(id => rolling.cents_of(db, id))
   }
 
+  claim if succeeds { hides_own_notes(db, approver.id, result) }
+
   ids.map(id => Counted {
     request: Summary(db, id, access.any_request(db, approver, id)),
     notes: notes.on_request(db, approver, id) else [],
   })
+}
+
+// ## Words for claims
+
+spec fn Tally.ids(self) -> [Text] { @counted.map(earlier => earlier.request.id) }
+
+spec fn Tally.is_under(self, policy: Policy) -> Bool {
+  @case.limit == policy.limit and @period_days == policy.period_days
+}
+
+spec fn Tally.adds_up_with(self, amount: Money) -> Bool {
+  @case.total.units == @counted.sum(earlier => earlier.request.amount.units) + amount.units
+}
+
+spec fn has_true_amounts(db: State, counted: [Counted]) -> Bool {
+  every earlier in counted {
+    earlier.request.amount.units == rolling.cents_of(db, earlier.request.id)
+  }
+}
+
+spec fn hides_own_notes(db: State, user_id: Str, counted: [Counted]) -> Bool {
+  every earlier in counted {
+    if db.request(earlier.request.id)?.asker_id == user_id { earlier.notes.is_empty() }
+  }
 }
