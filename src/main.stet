@@ -16,6 +16,7 @@ import ./access
 import ./letters
 import ./people
 import ./privacy
+import ./refiling
 import ./routes
 import ./state { database }
 
@@ -27,6 +28,7 @@ claim never uses private_rows.read_as except [
   access.counted_ids,
   access.notes_on,
   letters.remind_daily,
+  refiling.merge_changed_keys,
   state.State.rules,
 ]
 
@@ -40,6 +42,7 @@ fn main() {
     // After a deploy, a returning visitor then downloads only what has changed in the scripts.
     earlier_pages.remember(edit page, database.upload_folder().path)
     people.add_first_director()
+    refiling.merge_changed_keys()
 
     // Up to four cores serve requests. They share what's provided above, and each has its own
     // copy of anything that's created inside this call (stet doc SERVICE.cores).

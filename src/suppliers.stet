@@ -94,7 +94,7 @@ export mutation merge(user: User, edit db: State, key: Text, into: Text) {
   move_names(edit db, all_keys(db, key), into)
 }
 
-fn move_names(edit db: State, keys: [Text], into: Str) {
+pub fn move_names(edit db: State, keys: [Text], into: Str) {
   claim if succeeds {
     every key in keys { db.suppliers.row(key)?.main_key == into }
   }

@@ -1,0 +1,40 @@
+// A new release may give a name another key, because `key_of` or Stet's folding of letters has
+// changed. Requests keep the key that they were filed under, so that supplier's totals would start
+// again from nothing. So at each start, the old key is merged with the new one.
+import server/rules as authors
+import ./state { State, database, unsealed }
+import ./supplier { SupplierName, key_of }
+import ./suppliers
+
+data Filing { name: SupplierName, key: Text }
+
+pub fn merge_changed_keys() {
+  for filing in outdated(database.state()) {
+    database.change(authors.no_caller(), (db, tx) => refile(edit db, filing, tx.now))
+  }
+}
+
+// The names that would now be filed apart from where they were.
+fn outdated(db: State) -> List<Filing> {
+  var filings = Set<Filing>()
+  for row in db.suppliers.all() {
+    filings.add(Filing { name: row.value().name, key: row.key() })
+  }
+
+  for row in db.requests.all() {
+    request = unsealed(row.value())
+    filings.add(Filing { name: request.supplier, key: request.supplier_key })
+  }
+
+  filings.keys()
+    .filter(it => suppliers.main_key(db, key_of(it.name)) != suppliers.main_key(db, it.key))
+}
+
+fn refile(edit db: State, filing: Filing, now: Moment) {
+  new_key = suppliers.file_under(edit db, filing.name, now)
+
+  // Askers are only offered main names, so a suggested one stays the main one.
+  is_suggested = db.suppliers.get(suppliers.main_key(db, new_key))?.is_suggested == true
+  (moved, kept) = if is_suggested { (filing.key, new_key) } else { (new_key, filing.key) }
+  suppliers.move_names(edit db, suppliers.all_keys(db, moved), suppliers.main_key(db, kept))
+}
