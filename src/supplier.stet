@@ -30,18 +30,46 @@ const legal_forms: [Str] = [
 
 // Leaves out case, accents, spaces, punctuation and a legal form at the end.
 pub fn key_of(name: Str) -> Text {
-  // Periods are dropped first, so that "L.L.C." is one word.
-  folded = text_search.fold(unicode.nfkc(name)).replace(".", "")
-  var words = unicode.split_where(folded, is_separator)
-    .filter(word => not word.is_empty() and not filler_words.has(word))
-  while words.size > 1 and legal_forms.has(words[words.size - 1]) { _ = words.pop() }
+  var words = words_of(name).filter(word => not filler_words.has(word))
+  while legal_form_size(words) is some(size) { words.truncate(words.size - size) }
 
   if words.is_empty() { unicode.name_key(name) } else { words.join("") }
 }
 
-fn is_separator(c: Char) -> Bool {
-  c == '_' or unicode.is_default_ignorable(c) or not unicode.is_word_char(c)
+fn words_of(name: Str) -> List<Text> {
+  // NFKC would turn the two signs into letters. The third is a space with no width.
+  spaced = unicode.split_where(name, c => c is '™' | '℠' | '\u{200b}').join(" ")
+  visible = unicode.split_where(spaced, unicode.is_default_ignorable).join("")
+  folded = text_search.fold(unicode.nfkc(visible))
+  unicode
+    .split_where(folded, c => c != '.' and not unicode.is_word_char(c))
+    .flat_map(run => split_at_periods(run))
 }
+
+// A period ends a word, as in "Co.Ltd.", unless it's inside one that's left out, as in "S.A.".
+fn split_at_periods(run: Str) -> List<Text> {
+  parts = run.split('.').list().filter(part => not part.is_empty()).map(part => Text(part))
+  joined = parts.join("")
+  if legal_forms.has(joined) or filler_words.has(joined) { [joined] } else { parts }
+}
+
+// How many words at the end are a legal form, if it has one that isn't the whole name. It may be
+// spelled out, as in "S. A.", but not as the end of "U. S. A.".
+fn legal_form_size(words: [Text]) -> Int? {
+  if words.size > 1 and legal_forms.has(words[words.size - 1]) { return 1 }
+
+  for start in reverse 1..words.size {
+    if not is_initial(words[start]) { break }
+    size = words.size - start
+    if legal_forms.has(words[start..].join("")) and (size > 2 or not is_initial(words[start - 1])) {
+      return size
+    }
+  }
+
+  none
+}
+
+fn is_initial(word: Str) -> Bool { word.char_count() == 1 }
 
 // Whether two keys may be one supplier's, because one begins with the other or is a typo of it.
 // That's only a guess, so an approver has the last word.
