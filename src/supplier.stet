@@ -71,14 +71,29 @@ fn legal_form_size(words: [Text]) -> Int? {
 
 fn is_initial(word: Str) -> Bool { word.char_count() == 1 }
 
-// Whether two keys may be one supplier's, because one begins with the other or is a typo of it.
-// That's only a guess, so an approver has the last word.
+// Whether two keys may be one supplier's, because one begins with the other, is a typo of it, or is
+// its name with the words run together. That's only a guess, so an approver has the last word.
 pub fn look_alike(a: Str, b: Str) -> Bool {
+  if core_of(a) == core_of(b) { return true }
+
   shorter = min(a.char_count(), b.char_count())
   if shorter < 4 { return false }
 
   max_typos = if shorter < 8 { 1 } else { 2 }
   a.starts_with(b) or b.starts_with(a) or typos_between(a, b) <= max_typos
+}
+
+// A key without the words that `key_of` leaves out, even where they're inside another. That would
+// go too far for a total, since it can't tell "PetCo" from "Costco".
+fn core_of(key: Str) -> Text {
+  var core = Text(key)
+  for word in filler_words { core = core.replace(word, "") }
+  while legal_forms.first_where(form => core.size > form.size and core.ends_with(form))
+      is some(form) {
+    core.truncate(core.size - form.size)
+  }
+
+  if core.is_empty() { key } else { core }
 }
 
 // The fewest letters to add, drop or replace to turn one text into the other.

@@ -129,3 +129,20 @@ test key_of {
   "S. A."         => "sa"
   "L L C"         => "llc"
 }
+
+test "a name that's run together looks like the same name with its spaces" (
+  words: Words,
+  has_the: Bool,
+  form: Form?,
+) {
+  front = if has_the { "The " } else { "" }
+  name = "{front}{words.map(typed => typed.spelling()).join("")}{form?.text else ""}"
+  (spaced, run_together) = (key_of(name), key_of(name.replace(" ", "")))
+  expect spaced == run_together
+    or (look_alike(spaced, run_together) and look_alike(run_together, spaced))
+}
+
+test "even a short name looks like itself with a legal form run into it" {
+  expect look_alike(key_of("Pet Co"), key_of("Petco"))
+  expect not look_alike(key_of("Co"), key_of("SA")) and not look_alike(key_of("The"), key_of("And"))
+}
