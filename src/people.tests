@@ -20,7 +20,7 @@ pub fn invited(
   (signed_in(name), id_of(admin, name))
 }
 
-fn person_called(director: TestClient, name: Str) -> Person {
+pub fn person_called(director: TestClient, name: Str) -> Person {
   everyone = director.send(Server.people.list())
   everyone.first_where(it => it.email == "{name}@example.com") else panic("not listed")
 }

@@ -1,0 +1,143 @@
+// The real desk and its model, side by side.
+import calls { Edit, Seen }
+import server/scenarios { TestClient }
+import ../share/money { Money }
+import ./asking
+import ./deciding { Case }
+import ./model { Act, Model, Person, Shop, Team }
+import ./notes
+import ./people { Details, person_called }
+import ./policy { Terms }
+import ./queue
+import ./review
+import ./roles { Role }
+import ./suppliers
+import ./totals
+
+pub data Twins {
+  model: Model,
+  clients: Map<Person, TestClient>,
+  team_ids: List<Text>,
+  request_ids: List<Text> = [],
+}
+
+fn money_of(dollars: Int) -> Money { Money.units(dollars * 100) }
+
+// Has the person try this on both, and returns whether it was allowed.
+pub fn Twins.attempt(edit self, person: Person, act: Act) -> Bool {
+  status = @status_of(person, act)
+  is_allowed = @model.apply(person, act)
+  expect status < 500 and (status == 200) == is_allowed
+  if is_allowed and act is :ask(_, _) {
+    @request_ids.push(@clients[person].send(Server.asking.mine())[0].id)
+  }
+
+  is_allowed
+}
+
+// Sends an act to the real desk alone.
+pub fn Twins.status_of(self, person: Person, act: Act) -> Int {
+  client = @clients[person]
+  reply = match act {
+    :ask(shop, dollars) => {
+      name = if dollars % 2 == 0 { Text(shop.name) } else { "The {shop.name.upper_ascii()} Co.Ltd." }
+      client.post_call(Server.asking.ask(name, money_of(dollars), "Paper"))
+    }
+    :handle(verb, at, total, limit) => {
+      id = @request_ids[at]
+      seen = Seen.of(Case { id, total: money_of(total), limit: money_of(limit) })
+      client.post_call(match verb {
+        :approve => Server.deciding.approve(seen)
+        :refuse => Server.deciding.refuse(seen, "")
+        :withdraw => Server.asking.withdraw(id)
+        :cancel => Server.deciding.cancel(id, "")
+        :note => Server.notes.add(id, "Why?")
+      })
+    }
+    :merge(shop, into) => client.post_call(Server.suppliers.merge(shop.name, into.name))
+    :separate(shop) => client.post_call(Server.suppliers.separate(shop.name))
+    :set_policy(limit, days) => {
+      change = Edit.of(@terms(), Terms { limit: money_of(limit), period_days: days })
+      client.post_call(Server.policy.update(change))
+    }
+    :reassign(other, job, team) => {
+      listed = person_called(@director(), other.name)
+      role = Role.from_name(job.name) else panic("each job is a role")
+      details = Details { ..listed.details, role, department_id: team.map(it => @team_ids[Int(it)]) }
+      client.post_call(Server.people.update(listed.id, Edit.of(listed.details, details)))
+    }
+  }
+
+  reply.status()
+}
+
+fn Twins.terms(self) -> Terms { Terms { limit: money_of(@model.limit), period_days: @model.days } }
+
+fn Twins.director(self) -> TestClient {
+  @clients[@clients.keys().first_where(it => @model.is_director(it)) else panic("one is always left")]
+}
+
+// ## Comparing what they show
+
+pub fn Twins.check_everything(self) {
+  @check_totals()
+  for person in @clients.keys() {
+    @check_lists(person)
+    for at in 0..@request_ids.size { @check_request(person, at) }
+  }
+}
+
+pub fn Twins.check_totals(self) {
+  var expected = Map<(Text, Text), (Money, Money)>()
+  for asked in @model.requests {
+    pair = (@team_ids[Int(asked.team)], Text(@model.main_shops[asked.shop].name))
+    if @model.counts(asked) { expected.get_or_insert(pair, (0, 0)).0 += money_of(asked.dollars) }
+    if asked.stage is :waiting { expected.get_or_insert(pair, (0, 0)).1 += money_of(asked.dollars) }
+  }
+
+  shown = @director().send(Server.totals.overview())
+  expect shown.terms == @terms() and shown.standings.size == expected.size
+  for it in shown.standings {
+    expect expected.get((it.department_id, it.supplier_key)) == (it.approved, it.waiting)
+  }
+}
+
+// Their own requests, and the queue if they may see it.
+pub fn Twins.check_lists(self, person: Person) {
+  var own = List<(Text, Money, Text)>(), waiting = List<(Text, Money, Bool)>()
+  for at, asked in @model.requests {
+    id = @request_ids[at]
+    if asked.asker == person { own.insert(0, (id, money_of(asked.dollars), asked.stage.name)) }
+    if asked.stage is :waiting {
+      waiting.push((id, money_of(@model.weigh(asked).total), @model.may_decide(person, asked)))
+    }
+  }
+
+  client = @clients[person]
+  expect client.send(Server.asking.mine()).map(it => (it.id, Money(it.amount), Text(it.stage.name))) == own
+  if @model.is_approver(person) {
+    shown = client.send(Server.queue.waiting())
+    expect shown.map(it => (it.request.id, it.case.total, it.turn is :yours | :buyers)) == waiting
+  } else {
+    expect client.send(Server.queue.waiting()) fails e and e.kind is :forbidden
+  }
+}
+
+pub fn Twins.check_request(self, person: Person, at: Int) {
+  (asked, reviewing) = (@model.requests[at], Server.review.one(@request_ids[at]))
+  if not @model.is_approver(person) {
+    expect @clients[person].send(reviewing) fails e and e.kind is :forbidden
+    return
+  }
+
+  shown = @clients[person].send(reviewing)
+  expect shown.request.stage.name == asked.stage.name
+  expect shown.notes.map(it => Int(it.size)) == if asked.asker == person { none } else { some(asked.note_count) }
+
+  expected = if asked.stage is :waiting { some(@model.weigh(asked)) } else { asked.grounds }
+  expect (shown.tally is none) == (expected is none)
+  (some(tally), some(grounds)) = (shown.tally, expected) else return
+  expect tally.case == Case { id: @request_ids[at], total: money_of(grounds.total), limit: money_of(grounds.limit) }
+  expect tally.period_days == grounds.days
+  expect tally.counted.map(it => it.request.id).sorted() == grounds.counted.map(it => @request_ids[it])
+}
