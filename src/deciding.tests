@@ -3,7 +3,7 @@ import tasks
 import server/scenarios { anonymous, day }
 import ./account { joined, signed_in }
 import ./asking
-import ./helpers { approving, ask_for, in_office, pass_time, refusing, stages_of }
+import ./helpers { Delay, approving, ask_for, hesitate, in_office, pass_time, refusing, stages_of }
 import ./people { invited, reassign }
 import ./policy { set_policy }
 
@@ -31,8 +31,10 @@ test "the buyer can't get past the limit by sending other figures" with scenario
   })
 }
 
-test "of five requests that two buyers approve at once, only those that fit get through"
-    with scenarios {
+test "of five requests that two buyers approve at once, only those that fit get through" (
+  delays: [Delay; 5],
+) with scenarios {
+  set_time_limit(3m)
   in_office(office => {
     buyers = [office.buyer, invited("ben", :buyer).0]
     ids = List.filled_by(5, _ => ask_for(office.ann, 400))
@@ -40,6 +42,7 @@ test "of five requests that two buyers approve at once, only those that fit get 
     // Each buyer tries every total that they might have been shown.
     simulate(only: [], () => {
       _ = tasks.map_index(ids.size, i => {
+        hesitate(delays[i])
         for times in 1..=5 {
           _ = buyers[i % 2].post_call(approving(ids[i], total: Money.units(40_000 * times)))
         }
@@ -52,14 +55,21 @@ test "of five requests that two buyers approve at once, only those that fit get 
   })
 }
 
-test "a request that's withdrawn as it's approved ends up as just one of the two" with scenarios {
+test "a request that's withdrawn as it's approved ends up as just one of the two" (
+  delays: [Delay; 2],
+) with scenarios {
+  set_time_limit(3m)
   in_office(office => {
     id = ask_for(office.ann, 400)
     both = [
       office.ann.new_call(Server.asking.withdraw(id)),
       office.buyer.new_call(approving(id, total: 400)),
     ]
-    worked = simulate(only: [], () => tasks.map_index(2, i => both[i].send().status() == 200))
+    worked = simulate(only: [], () => tasks.map_index(2, i => {
+      hesitate(delays[i])
+      both[i].send().status() == 200
+    }))
+
     expect worked[0] != worked[1]
     expect stages_of(office.ann) == [if worked[0] { :withdrawn } else { :approved }]
   })

@@ -71,6 +71,12 @@ pub fn pass_time(time: Duration) {
   start([])
 }
 
+// How late a call joins a race, in tenths of a millisecond. A call takes about ten milliseconds, so
+// they still overlap.
+pub type Delay = Int where 0 <= it <= 50
+
+pub fn hesitate(delay: Delay) { wait(1ms * delay / 10) }
+
 // Each row of the screen's table as one line, without its empty cells.
 pub fn rows_of(tab: BrowserTab) -> List<Text> {
   cells = tab.texts(css("tbody :is(td, th)"))
