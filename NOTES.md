@@ -14,6 +14,8 @@ The brief leaves these open. Each says what the desk does for now.
 - **How much is "their own status"?** Waiting, approved, refused, withdrawn or canceled, with the
   date, and any message that was written for them. They aren't told who has the request or who
   decided it, since that would give away what their colleagues have spent.
+- **Are "PetCo" and "Pet Co" one supplier?** Not until an approver merges them, and they're warned
+  that the two look alike. A rule that joined those would also join "Costco" and "Cost".
 
 ## Rules that always hold
 Who may see and do what:
@@ -32,7 +34,12 @@ The rolling total and decisions:
   approved at the same moment.
 - The rolling total is what one department has had approved with one supplier during the period.
   Waiting, refused, withdrawn and canceled requests never count.
-- Nobody approves or refuses a request of their own, or reads the notes on one.
+- The requests that are shown with a total are just those that make it up, and the Totals screen
+  shows the same totals.
+- A decision keeps the limit, the period and the requests that it was weighed against.
+- A request is filed under the supplier that was typed. It, its notes and each change of its status
+  are dated when they're made.
+- Nobody approves or refuses a request of their own, or reads or writes the notes on one.
 - Nobody asks in someone else's name, or for a department that isn't theirs.
 - A request is never edited or deleted, so what was approved is what was asked for.
 - A request is decided once, and only its asker can withdraw it. Only a director who didn't ask for
@@ -41,8 +48,11 @@ The rolling total and decisions:
 
 ## Other rules
 - A total that's exactly at the limit is within it.
-- Two spellings are one supplier if they differ only in case, accents, spaces, punctuation, "the",
-  "and", or a legal form such as Ltd at the end.
+- Two spellings are one supplier if they differ only in case, accents, spaces, punctuation, a
+  trademark sign, "the", "and", or a legal form such as Ltd or S. A. at the end. Those words are only
+  left out where a space or punctuation sets them apart.
+- If a new release takes two saved names for one supplier, they're merged when it starts, and again
+  at the next start if a director has separated them.
 - A request stays with the department that its asker was in when they asked.
 - A new desk has a limit of $1,000 over 30 days. A day is 24 hours.
 - Any approver can merge two suppliers, which then share their totals. Only a director can separate

@@ -17,23 +17,43 @@ Open http://127.0.0.1:8081, and sign in with those as the first finance director
     stet accept                                               # after a saved type changes
 
 ## What's proved
-These hold for every change that the server can make, and are also checked before each is saved (src/rules.stet):
+**Every change that the server can make** keeps these rules, which are also checked before it's saved (src/rules.stet):
 
 - After a buyer's approval, the department's total with that supplier is within the limit. That total is the sum of just its approved requests during the period, so waiting, refused, withdrawn and canceled ones never count.
-- Only a buyer or a director approves or refuses a request, never their own, and it's recorded with their name and the time.
+- A buyer never refuses a request that would take the total over the limit.
+- Only a buyer or a director approves or refuses a request, and never their own. The decision is saved with their name, the time, the limit, the period and the requests that counted.
 - People ask in their own name, for their own department. A request is never deleted, and only its status changes.
+- A request is filed under the supplier that was typed. Which spellings are one supplier is only tested.
 - A request is settled once, and only its asker withdraws it. After that, all that can happen is that a director who didn't ask for it cancels its approval.
+- A new request, a withdrawal and a cancellation each have the time that the server's clock gave.
 - Only a director changes the limit, the period, the departments or who is in them, or separates merged suppliers.
-- A note is signed by an approver, and is never changed or removed.
+- A note is signed and dated by an approver who didn't make the request, and is never changed or removed.
 
-The proofs rely on Stet's store making changes one at a time. The compiler also checks that only the functions listed in src/main.stet can open a saved request or note.
+**What approvers can do and are sent** (src/deciding.stet, src/review.stet and src/totals.stet):
+
+- An approval or a refusal of a waiting request is accepted whenever the approver may decide it, and has seen its current total and limit.
+- A waiting request comes with all the requests that count toward its total, each once, and no others. A decided one comes with those that were saved with the decision. Either way, their amounts and its own add up to the total that's shown.
+- A request's screen has no notes on the reader's own request, even where that only counts toward someone else's.
+- The Totals screen gets one row for each department and supplier that has anything waiting or approved in the period. Its approved sum is the total that the limit is held to, and its waiting sum is that of just its waiting requests.
+
+Those last three are about the replies that are sent. That an approver gets a reply, and not an error, is only tested.
+
+**Employees learn only their own status** (src/privacy.stet):
+
+- Their list, their suggested suppliers and their account don't depend on colleagues' requests, the notes, the limit, the period or who decided. Nor do the replies when they ask or withdraw, including refusals, or the wording of a decision's letter.
+- Each of the approvers' queries and mutations refuses them, in the same words whatever has been saved.
+
+Those cover just the calls that are listed in that file, and not signing in or the director's calls. They don't cover timing either: an open page refreshes after any save, so it can tell that something happened, though not what.
+
+The proofs rely on Stet's store making changes one at a time, and on its sign-in to say who is calling and in what role. They say nothing of a call that panics, or that Stet turns away, as when the disk is full. The rules don't look back at what an earlier release saved. The compiler also checks that only the functions listed in src/main.stet can open a saved request or note.
 
 ## What's only tested
-- That askers learn nothing of colleagues' requests, who decided theirs, or the notes on it. Tests compare all that they're sent with the secret and without it.
-- That what should be allowed is, against a plain model with generated steps, and that a buyer can't refuse what's over the limit.
-- Approvals at the same moment, screens that are out of date, lost replies, crashes and restarts.
-- Which spellings are one supplier. A supplier under a quite different name has its own total until an approver merges the two.
-- Everything on the screens, including the list of contributing requests and the Totals screen's sums, as well as the download, the mail, and accounts and roles.
+- That no route at all tells an asker of a colleague's purchase, who decided theirs, or a note on it. Tests compare all that they're sent with the secret and without it.
+- That everything else that should be allowed is, and what the queue lists. A plain model (src/model.tests) checks generated steps, in which people of every role ask, decide, withdraw, cancel, add notes, merge and separate suppliers, change the limit and the period, and get other roles and departments, as time passes.
+- An approval at the same moment as another, a director's, a merge, a lower limit, a withdrawal, a refusal or the buyer's demotion. Each race runs about 200 times, with generated timing (src/races.tests).
+- Screens that are out of date, lost replies, crashes and restarts.
+- Which spellings are one supplier, on generated names, and that a supplier keeps its totals when a release changes that. A supplier under a quite different name has its own total until an approver merges the two.
+- How the screens draw what they're sent, including the three figures at the top of Totals, as well as the ledger, the download, sending mail, and accounts and roles.
 
 The desk knows accounts and not people, so a director who lets in someone's second account lets them approve their own requests.
 
