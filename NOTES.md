@@ -49,8 +49,8 @@ The rolling total and decisions:
 ## Other rules
 - A total that's exactly at the limit is within it.
 - Two spellings are one supplier if they differ only in case, accents, spaces, punctuation, a
-  trademark sign, "the", "and", or a legal form such as Ltd or S. A. at the end. Those words are only
-  left out where a space or punctuation sets them apart.
+  trademark sign, "the", "and", or a legal form such as Ltd or S. A. at the end. Those words are
+  only left out where a space or punctuation sets them apart.
 - If a new release takes two saved names for one supplier, they're merged when it starts, and again
   at the next start if a director has separated them.
 - A request stays with the department that its asker was in when they asked.

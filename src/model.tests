@@ -52,7 +52,9 @@ pub fn Model.counts(self, asked: Asked) -> Bool {
 pub fn Model.weigh(self, asked: Asked) -> Grounds {
   var grounds = Grounds { counted: [], total: asked.dollars, limit: @limit, days: @days }
   for at, other in @requests {
-    if @counts(other) and other.team == asked.team and @main_shops[other.shop] == @main_shops[asked.shop] {
+    if @counts(other)
+        and other.team == asked.team
+        and @main_shops[other.shop] == @main_shops[asked.shop] {
       grounds.counted.push(at)
       grounds.total += other.dollars
     }
@@ -62,7 +64,8 @@ pub fn Model.weigh(self, asked: Asked) -> Grounds {
 }
 
 pub fn Model.may_decide(self, person: Person, asked: Asked) -> Bool {
-  person != asked.asker and (@is_director(person) or (@is_approver(person) and @weigh(asked).total <= @limit))
+  person != asked.asker
+    and (@is_director(person) or (@is_approver(person) and @weigh(asked).total <= @limit))
 }
 
 // The act of someone who has just looked at the request.
@@ -105,11 +108,22 @@ fn Model.handled(self, person: Person, verb: Verb, asked: Asked, seen: (Int, Int
   may_decide = @may_decide(person, asked) and seen == (grounds.total, grounds.limit)
   is_own = person == asked.asker
   match (verb, asked.stage) {
-    (:approve, :waiting) if may_decide => Asked { ..asked, stage: :approved, decided_hour: @hour, grounds }
+    (:approve, :waiting) if may_decide => Asked {
+      ..asked,
+      stage: :approved,
+      decided_hour: @hour,
+      grounds,
+    }
     (:refuse, :waiting) if may_decide => Asked { ..asked, stage: :refused, grounds }
     (:withdraw, :waiting) if is_own => Asked { ..asked, stage: :withdrawn }
-    (:cancel, :approved) if @is_director(person) and not is_own => Asked { ..asked, stage: :canceled }
-    (:note, _) if @is_approver(person) and not is_own => Asked { ..asked, note_count: asked.note_count + 1 }
+    (:cancel, :approved) if @is_director(person) and not is_own => Asked {
+      ..asked,
+      stage: :canceled,
+    }
+    (:note, _) if @is_approver(person) and not is_own => Asked {
+      ..asked,
+      note_count: asked.note_count + 1,
+    }
     else => none
   }
 }

@@ -10,7 +10,6 @@ import ./account
 import ./asking
 import ./deciding { Case }
 import ./ledger
-import ./letters
 import ./notes
 import ./queue
 import ./request { Explanation, Reason, Request, Stage, Status }

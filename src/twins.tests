@@ -40,7 +40,12 @@ pub fn Twins.status_of(self, person: Person, act: Act) -> Int {
   client = @clients[person]
   reply = match act {
     :ask(shop, dollars) => {
-      name = if dollars % 2 == 0 { Text(shop.name) } else { "The {shop.name.upper_ascii()} Co.Ltd." }
+      name = if dollars % 2 == 0 {
+        Text(shop.name)
+      } else {
+        "The {shop.name.upper_ascii()} Co.Ltd."
+      }
+
       client.post_call(Server.asking.ask(name, money_of(dollars), "Paper"))
     }
     :handle(verb, at, total, limit) => {
@@ -63,7 +68,12 @@ pub fn Twins.status_of(self, person: Person, act: Act) -> Int {
     :reassign(other, job, team) => {
       listed = person_called(@director(), other.name)
       role = Role.from_name(job.name) else panic("each job is a role")
-      details = Details { ..listed.details, role, department_id: team.map(it => @team_ids[Int(it)]) }
+      details = Details {
+        ..listed.details,
+        role,
+        department_id: team.map(it => @team_ids[Int(it)]),
+      }
+
       client.post_call(Server.people.update(listed.id, Edit.of(listed.details, details)))
     }
   }
@@ -71,10 +81,14 @@ pub fn Twins.status_of(self, person: Person, act: Act) -> Int {
   reply.status()
 }
 
-fn Twins.terms(self) -> Terms { Terms { limit: money_of(@model.limit), period_days: @model.days } }
+fn Twins.terms(self) -> Terms {
+  Terms { limit: money_of(@model.limit), period_days: @model.days }
+}
 
 fn Twins.director(self) -> TestClient {
-  @clients[@clients.keys().first_where(it => @model.is_director(it)) else panic("one is always left")]
+  @clients[
+    @clients.keys().first_where(it => @model.is_director(it)) else panic("one is always left")
+  ]
 }
 
 // ## Comparing what they show
@@ -91,8 +105,13 @@ pub fn Twins.check_totals(self) {
   var expected = Map<(Text, Text), (Money, Money)>()
   for asked in @model.requests {
     pair = (@team_ids[Int(asked.team)], Text(@model.main_shops[asked.shop].name))
-    if @model.counts(asked) { expected.get_or_insert(pair, (0, 0)).0 += money_of(asked.dollars) }
-    if asked.stage is :waiting { expected.get_or_insert(pair, (0, 0)).1 += money_of(asked.dollars) }
+    if @model.counts(asked) {
+      expected.get_or_insert(pair, (0, 0)).0 += money_of(asked.dollars)
+    }
+
+    if asked.stage is :waiting {
+      expected.get_or_insert(pair, (0, 0)).1 += money_of(asked.dollars)
+    }
   }
 
   shown = @director().send(Server.totals.overview())
@@ -107,14 +126,18 @@ pub fn Twins.check_lists(self, person: Person) {
   var own = List<(Text, Money, Text)>(), waiting = List<(Text, Money, Bool)>()
   for at, asked in @model.requests {
     id = @request_ids[at]
-    if asked.asker == person { own.insert(0, (id, money_of(asked.dollars), asked.stage.name)) }
+    if asked.asker == person {
+      own.insert(0, (id, money_of(asked.dollars), asked.stage.name))
+    }
+
     if asked.stage is :waiting {
       waiting.push((id, money_of(@model.weigh(asked).total), @model.may_decide(person, asked)))
     }
   }
 
   client = @clients[person]
-  expect client.send(Server.asking.mine()).map(it => (it.id, Money(it.amount), Text(it.stage.name))) == own
+  expect client.send(Server.asking.mine()).map(it => (it.id, Money(it.amount), Text(it.stage.name)))
+    == own
   if @model.is_approver(person) {
     shown = client.send(Server.queue.waiting())
     expect shown.map(it => (it.request.id, it.case.total, it.turn is :yours | :buyers)) == waiting
@@ -132,12 +155,15 @@ pub fn Twins.check_request(self, person: Person, at: Int) {
 
   shown = @clients[person].send(reviewing)
   expect shown.request.stage.name == asked.stage.name
-  expect shown.notes.map(it => Int(it.size)) == if asked.asker == person { none } else { some(asked.note_count) }
+  expect shown.notes.map(it => Int(it.size))
+    == if asked.asker == person { none } else { some(asked.note_count) }
 
   expected = if asked.stage is :waiting { some(@model.weigh(asked)) } else { asked.grounds }
   expect (shown.tally is none) == (expected is none)
   (some(tally), some(grounds)) = (shown.tally, expected) else return
-  expect tally.case == Case { id: @request_ids[at], total: money_of(grounds.total), limit: money_of(grounds.limit) }
+  expect tally.case
+    == Case { id: @request_ids[at], total: money_of(grounds.total), limit: money_of(grounds.limit) }
   expect tally.period_days == grounds.days
-  expect tally.counted.map(it => it.request.id).sorted() == grounds.counted.map(it => @request_ids[it])
+  expect tally.counted.map(it => it.request.id).sorted()
+    == grounds.counted.map(it => @request_ids[it])
 }
