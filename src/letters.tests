@@ -1,5 +1,6 @@
 import server/scenarios { Checkpoint, checkpoint, day, last_as_reply, wait }
 import ./helpers { approving, ask_for, in_office, pass_time }
+import ./people { reassign }
 
 // The lines of the one letter that someone has been sent, or none if they've had no letter.
 fn letter_to(name: Str, since: Checkpoint) -> List<Text> {
@@ -36,5 +37,17 @@ test "each day, an approver is reminded of what's waiting for them, if anything 
     wait(1m)
     expect letter_to("admin", since)[0] == "1 purchase request is waiting for you."
     expect letter_to("bea", since).is_empty()
+  })
+}
+
+test "the director is reminded of a request whose asker has become the only buyer" with scenarios {
+  in_office(office => {
+    _ = ask_for(office.ann, 40)
+    reassign(office.director, "bea", :employee, none)
+    reassign(office.director, "ann", :buyer, none)
+    since = checkpoint()
+    pass_time(day)
+    wait(1m)
+    expect letter_to("admin", since).first() == "1 purchase request is waiting for you."
   })
 }

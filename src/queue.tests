@@ -4,7 +4,7 @@ import ./account { joined, signed_in }
 import ./departments
 import ./helpers { approving, ask_for, in_office, meter_in }
 import ./main { play }
-import ./people { reassign }
+import ./people { Details, person_called, reassign }
 
 fn tray(tab: BrowserTab, turn: Turn) -> List<Text> { tab.texts(css(".tray-{turn.name} .what p")) }
 
@@ -76,4 +76,25 @@ test "a new desk leads its director through setting it up" with scenarios, test_
 
 fn hints_for(director: scenarios.TestClient) -> List<Text> {
   director.open_tab("/").texts(css(".alert p"))
+}
+
+test "a small request is the director's turn if no buyer can decide it" with scenarios {
+  in_office(office => {
+    _ = ask_for(office.ann, 40)
+    office.director.send(Server.people.set_disabled(person_called(office.director, "bea").id, true))
+    if each(false, true) { reassign(office.director, "ann", :buyer, office.design_id) }
+    expect office.director.send(Server.queue.waiting()).map(it => it.turn) == [:yours]
+  })
+}
+
+test "a buyer who hasn't accepted their invitation has no requests" with scenarios, test_tabs {
+  in_office(office => {
+    _ = ask_for(office.ann, 40)
+    reassign(office.director, "bea", :employee, none)
+    details = Details { name: "di", department_id: none, role: :buyer }
+    office.director.send(Server.people.invite("di@example.com", details))
+    expect tray(office.director.open_tab("/"), :yours) == ["Paper"]
+    expect hints_for(office.director)
+      == ["There's no buyer, so only you can decide small requests."]
+  })
 }
