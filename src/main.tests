@@ -95,6 +95,7 @@ test "the desk allows, refuses and shows just what the model does" (steps: [(Per
     for (person, step) in steps {
       take_step(edit desk, person, step)
       desk.check_totals()
+      desk.check_none_is_stranded()
       desk.check_lists(person)
     }
 

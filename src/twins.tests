@@ -95,6 +95,7 @@ fn Twins.director(self) -> TestClient {
 
 pub fn Twins.check_everything(self) {
   @check_totals()
+  @check_none_is_stranded()
   for person in @clients.keys() {
     @check_lists(person)
     for at in 0..@request_ids.size { @check_request(person, at) }
@@ -118,6 +119,23 @@ pub fn Twins.check_totals(self) {
   expect shown.terms == @terms() and shown.standings.size == expected.size
   for it in shown.standings {
     expect expected.get((it.department_id, it.supplier_key)) == (it.approved, it.waiting)
+  }
+}
+
+// If anyone may decide a request, then someone is told that it's waiting for them.
+pub fn Twins.check_none_is_stranded(self) {
+  var taken = Set<Text>()
+  for person, client in @clients {
+    if not @model.is_approver(person) { continue }
+    for it in client.send(Server.queue.waiting()) {
+      if it.turn is :yours { taken.add(it.request.id) }
+    }
+  }
+
+  for at, asked in @model.requests {
+    if asked.stage is :waiting and @clients.any((person, _) => @model.may_decide(person, asked)) {
+      expect taken.has(@request_ids[at])
+    }
   }
 }
 
