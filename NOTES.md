@@ -59,7 +59,7 @@ The rolling total and decisions:
   them again.
 - An asker is offered the suppliers that they've used, and those that an approver has suggested.
 - Whose turn it is follows the total. A request goes back to the buyer if earlier approvals leave the
-  period while it waits. A director may decide any request but their own, and a buyer's own requests
-  are listed for the director.
+  period while it waits. A director may decide any request but their own. A small one is listed for
+  the director if its asker is a buyer now, or if no buyer can sign in.
 - An asker is mailed each decision. At midnight UTC, each approver who has requests waiting is mailed
   how many.

@@ -62,11 +62,13 @@ fn remind_approvers(edit db: State, edit tx: Tx) {
     (request, total > db.policy.limit)
   })
 
+  buyer_ids = queue.buyers_among(tx.members)
   for member in tx.members.list().items {
     if not roles.is_approver(member.role) { continue }
     count = waiting.count(
-      ((request, is_over_limit)) => queue.whose_turn(member.id, member.role, request, is_over_limit)
-        is :yours
+      ((request, is_over_limit)) => queue.whose_turn(
+        member.id, member.role, request, is_over_limit, buyer_ids,
+      ) is :yours
     )
     if count == 0 { continue }
 

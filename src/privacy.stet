@@ -37,7 +37,7 @@ pub type ApproversCall =
   | department_choices
   | spreadsheet(Query)
   | add_note(id: Text, text: NoteText)
-  | queue
+  | queue(buyer_ids: List<Text>)
   | review(id: Text)
   | list_suppliers
   | add_supplier(SupplierName)
@@ -54,7 +54,7 @@ fn make(call: ApproversCall, user: User, edit db: State, edit tx: Tx) {
     :department_choices => _ = ledger.department_choices(user, db)
     :spreadsheet(query) => _ = ledger.spreadsheet(user, db, query)
     :add_note(id, text) => notes.add(user, edit db, edit tx, id, text)
-    :queue => _ = queue.waiting(user, db, tx.now)
+    :queue(buyer_ids) => _ = queue.list(user, db, tx.now, buyer_ids)
     :review(id) => _ = review.one(user, db, tx.now, id)
     :list_suppliers => _ = suppliers.list(user, db)
     :add_supplier(name) => suppliers.add(user, edit db, tx.now, name)

@@ -1,11 +1,13 @@
 // The waiting requests, sorted by whose turn it is. That isn't saved, since it changes whenever a
-// total does.
+// total or a role does.
 import server/backend { Now, User }
+import server/http
+import server/members { Members }
 import ./access
 import ./deciding { Case }
 import ./request { Request }
 import ./roles
-import ./state { State }
+import ./state { State, database }
 import ./summary { Summary }
 
 // Who a request is waiting for, from one approver's point of view.
@@ -13,19 +15,39 @@ pub type Turn = yours | buyers | directors | own_request
 
 pub data Waiting { request: Summary, case: Case, turn: Turn }
 
+// A query that takes `db` can't read the accounts.
+export query waiting(call: http.Request, user: User, now: Now) -> List<Waiting> {
+  buyer_ids = buyers_among(database.members())
+  database.read(call, db => list(user, db, now, buyer_ids))
+}
+
 // Oldest first.
-export query waiting(user: User, db: State, now: Now) -> List<Waiting> {
+pub fn list(user: User, db: State, now: Moment, buyer_ids: [Text]) -> List<Waiting> {
   approver = access.approver(user)
   access.waiting_requests(db, approver).map(((id, request)) => {
     case = deciding.weigh(db, approver, id, request, now)
-    turn = whose_turn(user.id, user.role, request, case.is_over_limit())
+    turn = whose_turn(user.id, user.role, request, case.is_over_limit(), buyer_ids)
     Waiting { request: Summary(db, id, request), case, turn }
   })
 }
 
-// A director may decide a small request too, but it's only their turn if a buyer asked for it.
-pub fn whose_turn(user_id: Str, rank: Int, request: Request, is_over_limit: Bool) -> Turn {
-  is_for_buyer = not is_over_limit and request.asker_role is not :buyer
+// The ids of the buyers who can sign in.
+pub fn buyers_among(accounts: Members) -> List<Text> {
+  accounts.list().items
+    .filter(it => roles.with_rank(it.role) is :buyer and not it.disabled and not it.invited)
+    .map(it => it.id)
+}
+
+// A director may decide a small request too, but it's only their turn if its asker is a buyer, or
+// the office has none.
+pub fn whose_turn(
+  user_id: Str,
+  rank: Int,
+  request: Request,
+  is_over_limit: Bool,
+  buyer_ids: [Text],
+) -> Turn {
+  is_for_buyer = not (is_over_limit or buyer_ids.is_empty() or buyer_ids.has(request.asker_id))
   match access.obstacle(user_id, rank, request, is_over_limit) {
     some(:own_request) => :own_request
     some(:over_limit) => :directors

@@ -90,7 +90,7 @@ test "a small request is the director's turn if no buyer can decide it" with sce
 test "a buyer who hasn't accepted their invitation has no requests" with scenarios, test_tabs {
   in_office(office => {
     _ = ask_for(office.ann, 40)
-    reassign(office.director, "bea", :employee, none)
+    reassign(office.director, "bea", :employee, office.design_id)
     details = Details { name: "di", department_id: none, role: :buyer }
     office.director.send(Server.people.invite("di@example.com", details))
     expect tray(office.director.open_tab("/"), :yours) == ["Paper"]

@@ -73,7 +73,7 @@ pub fn Status.explanation(self) -> Text {
 
 pub data Request {
   asker_id: Text,
-  asker_role: Role,        // when they asked
+  asker_role: Role,        // when they asked, so it says nothing of whose turn it is
   department_id: Text,     // when they asked
   supplier: SupplierName,  // as the asker spelled it
   supplier_key: Text,

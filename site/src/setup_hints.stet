@@ -17,7 +17,7 @@ pub view SetupHints() {
     current = everyone.filter(person => not person.is_disabled)
     newcomers =
       current.count(person => person.details.role is :employee and person.department is none)
-    if not current.any(person => person.details.role is :buyer) {
+    if not current.any(person => person.details.role is :buyer and not person.is_invited) {
       <Hint
         text="There's no buyer, so only you can decide small requests."
         link="Choose a buyer"
