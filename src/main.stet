@@ -13,10 +13,13 @@ import server/http
 import server/private_rows
 import server/saved_state
 import ./access
+import ./deciding
 import ./letters
 import ./people
 import ./privacy
 import ./refiling
+import ./review
+import ./rolling
 import ./routes
 import ./state { database }
 
@@ -31,6 +34,10 @@ claim never uses private_rows.read_as except [
   refiling.merge_changed_keys,
   state.State.rules,
 ]
+
+// Working out one total reads all of the period's approvals, so it's only for calls that are about
+// one request. A list has to work out its totals together.
+claim never uses rolling.total except [deciding.approve, deciding.refuse, review.one, state.State.rules]
 
 fn main() {
   system.private_file_modes()  // so that this machine's other users can't read what it saves
