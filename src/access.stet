@@ -4,6 +4,7 @@ import calls
 import server/backend { User }
 import server/private_rows { Private }
 import ../share/money { Money }
+import ./backlog { Weighed }
 import ./request { Request }
 import ./roles
 import ./rolling { Scope }
@@ -83,8 +84,8 @@ pub fn any_request(db: State, reader: Approver, id: Str) -> Request {
 }
 
 // Oldest first.
-pub fn waiting_requests(db: State, reader: Approver) -> List<(Text, Request)> {
-  db.requests.all_by(it => it.waiting_since).map(row => (row.key(), read_any(reader, row.value())))
+pub fn waiting_requests(db: State, _: Approver, now: Moment) -> List<Weighed> {
+  backlog.weigh_all(db, now)
 }
 
 // Those that were approved after `since` or are still waiting, by id. `read_any` opens them.

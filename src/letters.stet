@@ -7,12 +7,12 @@ import server/mail
 import server/saved_state { Tx }
 import ../share/money { currency }
 import ./account_mail
+import ./backlog
 import ./privacy
 import ./queue
 import ./request { Request }
 import ./roles
-import ./rolling
-import ./state { State, database, unsealed }
+import ./state { State, database }
 
 // `screen` is the one that the letter links to.
 data Letter { user_id: Text, subject: Text, text: Text, screen: Text }
@@ -56,20 +56,11 @@ pub fn remind_daily() {
 }
 
 fn remind_approvers(edit db: State, edit tx: Tx) {
-  waiting = db.requests.all_by(it => it.waiting_since).values().map(stored => {
-    request = unsealed(stored)
-    total = rolling.total(db, rolling.scope_of(db, request, tx.now)) + request.amount
-    (request, total > db.policy.limit)
-  })
-
+  waiting = backlog.weigh_all(db, tx.now)
   buyer_ids = queue.buyers_among(tx.members)
   for member in tx.members.list().items {
     if not roles.is_approver(member.role) { continue }
-    count = waiting.count(
-      ((request, is_over_limit)) => queue.whose_turn(
-        member.id, member.role, request, is_over_limit, buyer_ids,
-      ) is :yours
-    )
+    count = waiting.count(it => queue.whose_turn(member.id, member.role, it, buyer_ids) is :yours)
     if count == 0 { continue }
 
     subject = "{count.with_noun("purchase request is", "purchase requests are")} waiting for you"

@@ -29,6 +29,7 @@ claim never uses private_rows.read_as except [
   access.read_any,
   access.rolling_total,
   access.counted_ids,
+  access.waiting_requests,
   access.notes_on,
   letters.remind_daily,
   refiling.merge_changed_keys,
@@ -37,7 +38,12 @@ claim never uses private_rows.read_as except [
 
 // Working out one total reads all of the period's approvals, so it's only for calls that are about
 // one request. A list has to work out its totals together.
-claim never uses rolling.total except [deciding.approve, deciding.refuse, review.one, state.State.rules]
+claim never uses rolling.total except [
+  deciding.approve,
+  deciding.refuse,
+  review.one,
+  state.State.rules,
+]
 
 fn main() {
   system.private_file_modes()  // so that this machine's other users can't read what it saves

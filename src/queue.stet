@@ -4,8 +4,8 @@ import server/backend { Now, User }
 import server/http
 import server/members { Members }
 import ./access
+import ./backlog { Weighed }
 import ./deciding { Case }
-import ./request { Request }
 import ./roles
 import ./state { State, database }
 import ./summary { Summary }
@@ -24,10 +24,10 @@ export query waiting(call: http.Request, user: User, now: Now) -> List<Waiting> 
 // Oldest first.
 pub fn list(user: User, db: State, now: Moment, buyer_ids: [Text]) -> List<Waiting> {
   approver = access.approver(user)
-  access.waiting_requests(db, approver).map(((id, request)) => {
-    case = deciding.weigh(db, approver, id, request, now)
-    turn = whose_turn(user.id, user.role, request, case.is_over_limit(), buyer_ids)
-    Waiting { request: Summary(db, id, request), case, turn }
+  access.waiting_requests(db, approver, now).map(weighed => {
+    Weighed { request, case } = weighed
+    turn = whose_turn(user.id, user.role, weighed, buyer_ids)
+    Waiting { request: Summary(db, case.id, request), case, turn }
   })
 }
 
@@ -40,13 +40,8 @@ pub fn buyers_among(accounts: Members) -> List<Text> {
 
 // A director may decide a small request too, but it's only their turn if its asker is a buyer, or
 // the office has none.
-pub fn whose_turn(
-  user_id: Str,
-  rank: Int,
-  request: Request,
-  is_over_limit: Bool,
-  buyer_ids: [Text],
-) -> Turn {
+pub fn whose_turn(user_id: Str, rank: Int, weighed: Weighed, buyer_ids: [Text]) -> Turn {
+  (request, is_over_limit) = (weighed.request, weighed.case.is_over_limit())
   is_for_buyer = not (is_over_limit or buyer_ids.is_empty() or buyer_ids.has(request.asker_id))
   match access.obstacle(user_id, rank, request, is_over_limit) {
     some(:own_request) => :own_request

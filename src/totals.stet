@@ -26,9 +26,9 @@ pub Standing is fields.Fields
 pub data Overview { terms: Terms, standings: List<Standing> }
 
 // A department's id, and a supplier's main key.
-type Pair = (Text, Text)
+pub type Pair = (Text, Text)
 
-fn pair_of(db: State, request: Request) -> Pair {
+pub fn pair_of(db: State, request: Request) -> Pair {
   (request.department_id, suppliers.main_key(db, request.supplier_key))
 }
 
@@ -119,7 +119,7 @@ fn add_up(
 
 // ## What the sums should be
 
-spec fn cents_approved(db: State, pair: Pair, since: Moment, stored: Private<Request>) -> Int {
+pub spec fn cents_approved(db: State, pair: Pair, since: Moment, stored: Private<Request>) -> Int {
   request = unsealed(stored)
   if pair_of(db, request) == pair and request.is_approved_after(since) {
     request.amount.units
@@ -135,7 +135,7 @@ spec fn cents_waiting(db: State, pair: Pair, stored: Private<Request>) -> Int {
 
 spec fn Standing.pair(self) -> Pair { (@department_id, @supplier_key) }
 
-spec fn total_approved(db: State, pair: Pair, since: Moment) -> Int {
+pub spec fn total_approved(db: State, pair: Pair, since: Moment) -> Int {
   db.requests.sum(stored => cents_approved(db, pair, since, stored))
 }
 
