@@ -1,0 +1,44 @@
+// How the work of reading the saved requests grows with their number.
+import sim
+import ./policy { first_policy }
+import ./request { Decision, Request }
+import ./rolling { Scope }
+
+const now = Moment.from_seconds(1_800_000_000)
+
+// One department has made this many purchases from one supplier, each counting toward the next.
+fn regular_customer(count: Int) -> State {
+  var db = State {}, earlier_ids = List<Text>()
+  for n in 0..count {
+    approval = Decision {
+      decider_id: "bea",
+      at: now,
+      policy: first_policy,
+      counted_ids: earlier_ids,
+    }
+
+    request = Request {
+      asker_id: "ann",
+      asker_role: :employee,
+      department_id: "design",
+      supplier: "Acme",
+      supplier_key: "acme",
+      amount: 0.25,
+      reason: "Paper",
+      asked_at: now,
+      status: :approved(approval),
+    }
+
+    db.requests.put(n.zero_pad(32), request.sealed())
+    earlier_ids.push(n.zero_pad(32))
+  }
+
+  db
+}
+
+const scope = Scope { department_id: "design", supplier_keys: ["acme"], since: now - 1h }
+
+test "adding up 500 purchases from one supplier takes little memory" {
+  db = regular_customer(500)
+  expect sim.bytes_allocated(() => _ = rolling.total(db, scope)) < 2_000_000
+}
