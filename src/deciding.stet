@@ -42,7 +42,7 @@ spec fn is_record_of(decision: Decision, db: State, user_id: Str, id: Str, now: 
   decision.decider_id == user_id
     and decision.at == now
     and decision.policy == db.policy
-    and decision.counted_ids == rolling.counted_ids(db, rolling.scope_of(db, request, now))
+    and decision.counted_ids.value == rolling.counted_ids(db, rolling.scope_of(db, request, now))
 }
 
 export mutation approve(user: User, edit db: State, edit tx: Tx, seen: Seen<Case>) {
@@ -125,7 +125,7 @@ fn decide(db: State, approver: Approver, seen: Seen<Case>, now: Moment) -> (Requ
     case,
     "The total or the limit has changed since you saw it. Have another look, and then decide.",
   )
-  counted_ids = access.counted_ids(db, approver, rolling.scope_of(db, request, now))
+  counted_ids = Frozen.of(access.counted_ids(db, approver, rolling.scope_of(db, request, now)))
   (request, Decision { decider_id: approver.id, at: now, policy: db.policy, counted_ids })
 }
 

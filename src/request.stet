@@ -19,8 +19,8 @@ pub data Decision {
   decider_id: Text,
   at: Moment,
   policy: Policy,
-  counted_ids: List<Text>,
-  explanation: Explanation = "",  // written for the asker
+  counted_ids: Frozen<List<Text>>,  // so that reading a request doesn't copy them
+  explanation: Explanation = "",    // written for the asker
 }
 
 // A director's taking back of an approval, as when an order falls through.

@@ -39,7 +39,9 @@ export query one(user: User, db: State, now: Now, id: Text) -> Review {
   // A decided one is shown with those that were saved with the decision.
   claim if succeeds
       and db.request(id)?.status is some(:approved(made) | :refused(made) | :canceled(made, _)) {
-    result.tally is some(shown) and shown.is_under(made.policy) and shown.ids() == made.counted_ids
+    result.tally is some(shown)
+      and shown.is_under(made.policy)
+      and shown.ids() == made.counted_ids.value
   }
 
   // Each has its own amount, and those add up to the total.
@@ -103,7 +105,7 @@ fn tally_when_decided(
   request: Request,
   decision: Decision,
 ) -> Tally {
-  counted = look_up(db, approver, decision.counted_ids)
+  counted = look_up(db, approver, decision.counted_ids.value)
   total = counted.sum(earlier => earlier.request.amount) + request.amount
   Tally {
     case: Case { id, total, limit: decision.policy.limit },

@@ -6,7 +6,7 @@ const now = Moment.from_seconds(1_800_000_000)
 const thirty_days = 720h
 
 fn decided(ago: Duration) -> Decision {
-  Decision { decider_id: "bea", at: now - ago, policy: first_policy, counted_ids: [] }
+  Decision { decider_id: "bea", at: now - ago, policy: first_policy, counted_ids: Frozen.of([]) }
 }
 
 fn sample(

@@ -116,7 +116,7 @@ pub fn decision_records_its_grounds(before: State, after: State, tx: Tx) -> Bool
   all_edits(before, after, (was, request) => {
     match request.status {
       :approved(decision) | :refused(decision) => decision.policy == before.policy
-        and decision.counted_ids
+        and decision.counted_ids.value
           == rolling.counted_ids(before, rolling.scope_of(before, was, tx.now))
       else => true
     }

@@ -47,7 +47,7 @@ fn set_status(edit db: State, id: Str, status: Status) {
 }
 
 fn signed_by(decider_id: Str, at: Moment = now) -> Decision {
-  Decision { decider_id, at, policy: first_policy, counted_ids: [] }
+  Decision { decider_id, at, policy: first_policy, counted_ids: Frozen.of([]) }
 }
 
 fn approve_all(edit db: State, ids: [Str], decider_id: Str) {
@@ -169,7 +169,7 @@ test "a buyer never takes a total over the limit" {
 }
 
 fn refuse_after_bo(edit db: State, id: Str, decider_id: Str) {
-  refusal = Decision { ..signed_by(decider_id), policy: db.policy, counted_ids: ["bo"] }
+  refusal = Decision { ..signed_by(decider_id), policy: db.policy, counted_ids: Frozen.of(["bo"]) }
   set_status(edit db, id, :refused(refusal))
 }
 
@@ -188,13 +188,13 @@ test "a buyer never refuses what's over the limit" {
 test "a decision records what it was weighed against" {
   var before = sample_state()
   approve_all(edit before, ["bo"], "dee")
-  true_record = Decision { ..signed_by("dee"), counted_ids: ["bo"] }
+  true_record = Decision { ..signed_by("dee"), counted_ids: Frozen.of(["bo"]) }
   record = each(
     true_record,
-    Decision { ..true_record, counted_ids: [] },
-    Decision { ..true_record, counted_ids: ["bea"] },
-    Decision { ..true_record, counted_ids: ["bo", "bo"] },
-    Decision { ..true_record, counted_ids: ["bo", "ann"] },
+    Decision { ..true_record, counted_ids: Frozen.of([]) },
+    Decision { ..true_record, counted_ids: Frozen.of(["bea"]) },
+    Decision { ..true_record, counted_ids: Frozen.of(["bo", "bo"]) },
+    Decision { ..true_record, counted_ids: Frozen.of(["bo", "ann"]) },
     Decision { ..true_record, policy: Policy { ..first_policy, limit: 999 } },
     Decision { ..true_record, policy: Policy { ..first_policy, period_days: 31 } },
   )

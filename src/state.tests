@@ -17,7 +17,7 @@ fn regular_customer(count: Int) -> State {
       decider_id: "bea",
       at: now,
       policy: first_policy,
-      counted_ids: earlier_ids,
+      counted_ids: Frozen.of(earlier_ids),
     }
 
     request = Request {
