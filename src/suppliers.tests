@@ -2,7 +2,8 @@ import test_tabs { css }
 import server/scenarios
 import ./account { joined }
 import ./asking
-import ./helpers { approving, ask_for, in_office, rows_of }
+import ./helpers { Office, approving, ask_for, in_office, rows_of }
+import ./review
 
 test "merged names share a total, until a director separates them" with scenarios, test_tabs {
   in_office(office => {
@@ -75,4 +76,18 @@ test "merging a lookalike keeps the name that came first" with scenarios, test_t
     tab.click("Merge them")
     expect office.buyer.send(Server.suppliers.list()).map(it => it.name) == ["Harbor Print"]
   })
+}
+
+test "the warning covers every name that the request's supplier has" with scenarios {
+  in_office(office => {
+    office.buyer.send(approving(ask_for(office.ann, 900, "Harbour Print"), total: 900))
+    _ = ask_for(office.cy, 10, "Harbor Print")
+    id = ask_for(office.ann, 200, "HPS")
+    office.buyer.send(Server.suppliers.merge("hps", "harborprint"))
+    expect warnings_on(office, id) == ["Harbour Print"]
+  })
+}
+
+fn warnings_on(office: Office, id: Str) -> List<Text> {
+  office.buyer.send(Server.review.one(id)).lookalikes.map(it => it.name)
 }
