@@ -91,3 +91,45 @@ test "the warning covers every name that the request's supplier has" with scenar
 fn warnings_on(office: Office, id: Str) -> List<Text> {
   office.buyer.send(Server.review.one(id)).lookalikes.map(it => it.name)
 }
+
+// ## Generated merges
+
+// Two of these look alike just if they're in the same family.
+table Shop | family: Int {
+  harbor   | 1
+  harbour  | 1
+  inkwell  | 2
+  inkwel   | 2
+  acme     | 3
+  hps      | 4
+}
+
+fn listing_of(listed: [Listed], shop: Shop) -> Listed {
+  listed.first_where(it => it.id == shop.name or it.other_names.any(other => other.id == shop.name))
+    else panic("each shop has been asked for")
+}
+
+fn merge_shops(office: Office, shop: Shop, into: Shop) {
+  listed = office.buyer.send(Server.suppliers.list())
+  office.buyer.send(
+    Server.suppliers.merge(listing_of(listed, shop).id, listing_of(listed, into).id)
+  )
+}
+
+test "a request warns of just the suppliers that have a name like one of its own" (
+  merges: [(Shop, Shop); 3],
+) with scenarios {
+  set_time_limit(3m)
+  in_office(office => {
+    ids = Shop.all.map(shop => ask_for(office.ann, 1, shop.name))
+    for (shop, into) in merges { merge_shops(office, shop, into) }
+
+    listed = office.buyer.send(Server.suppliers.list())
+    for shop in Shop.all {
+      own = Shop.all.filter(it => listing_of(listed, it) == listing_of(listed, shop))
+      alike = Shop.all.filter(it => not own.has(it) and own.any(name => name.family == it.family))
+      expected = Set.of(alike.map(it => listing_of(listed, it).name))
+      expect warnings_on(office, ids[Int(shop)]).sorted() == expected.keys().sorted()
+    }
+  })
+}
