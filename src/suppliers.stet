@@ -44,9 +44,9 @@ pub fn all_keys(db: State, key: Str) -> List<Text> {
 }
 
 pub fn lookalikes(db: State, approver: Approver, key: Str) -> List<Lookalike> {
-  own_key = main_key(db, key)
+  (own_key, own_names) = (main_key(db, key), all_keys(db, key))
   access.main_suppliers(db, approver)
-    .filter(((id, _)) => id != own_key and all_keys(db, id).any(other => look_alike(key, other)))
+    .filter(((id, _)) => id != own_key and any_look_alike(own_names, all_keys(db, id)))
     .map(((id, main)) => {
       if main.added_at <= saved(db, own_key).added_at {
         Lookalike { name: main.name, newer_key: own_key, older_key: id }
@@ -54,6 +54,10 @@ pub fn lookalikes(db: State, approver: Approver, key: Str) -> List<Lookalike> {
         Lookalike { name: main.name, newer_key: id, older_key: own_key }
       }
     })
+}
+
+fn any_look_alike(keys: [Text], others: [Text]) -> Bool {
+  keys.any(key => others.any(other => look_alike(key, other)))
 }
 
 fn saved(db: State, key: Str) -> Supplier {
