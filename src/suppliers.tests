@@ -92,6 +92,24 @@ fn warnings_on(office: Office, id: Str) -> List<Text> {
   office.buyer.send(Server.review.one(id)).lookalikes.map(it => it.name)
 }
 
+test "a suggested supplier stays suggested when it's merged with a typo" with scenarios {
+  in_office(office => {
+    _ = ask_for(office.ann, 10, "Harbro Print")
+    office.buyer.send(Server.suppliers.add("Harbor Print"))
+    office.buyer.send(Server.suppliers.merge("harborprint", "harbroprint"))
+    expect office.cy.send(Server.asking.suggestions()) == ["Harbor Print"]
+  })
+}
+
+test "adding a supplier never suggests a name that only a colleague typed" with scenarios {
+  in_office(office => {
+    for name in ["Acme (Cy's leaving gift)", "Acme"] { _ = ask_for(office.ann, 10, name) }
+    office.buyer.send(Server.suppliers.merge("acme", "acmecysleavinggift"))
+    office.buyer.send(Server.suppliers.add("Acme"))
+    expect office.cy.send(Server.asking.suggestions()) == ["Acme"]
+  })
+}
+
 // ## Generated merges
 
 // Two of these look alike just if they're in the same family.
