@@ -151,3 +151,34 @@ test "a request warns of just the suppliers that have a name like one of its own
     }
   })
 }
+
+type Upkeep = add(Shop) | merge(Shop, into: Shop) | stop_suggesting(Shop)
+
+test "askers are offered each suggested supplier once, by a name that an approver typed" (
+  steps: [Upkeep; 8],
+) with scenarios {
+  set_time_limit(3m)
+  in_office(office => {
+    for shop in Shop.all { _ = ask_for(office.ann, 1, "{shop.name} Ltd") }
+
+    var added = List<Shop>(), listed = office.buyer.send(Server.suppliers.list())
+    for step in steps {
+      match step {
+        :add(shop) => {
+          office.buyer.send(Server.suppliers.add(shop.name))
+          added.push(shop)
+        }
+        :merge(shop, into) => merge_shops(office, shop, into)
+        :stop_suggesting(shop) => {
+          office.buyer.send(Server.suppliers.set_suggested(listing_of(listed, shop).id, false))
+          added.retain(it => listing_of(listed, it) != listing_of(listed, shop))
+        }
+      }
+
+      listed = office.buyer.send(Server.suppliers.list())
+      offered = office.cy.send(Server.asking.suggestions())
+      expect offered == Set.of(added.map(it => listing_of(listed, it).name)).keys().sorted()
+      expect offered.all(name => added.any(it => it.name == name))
+    }
+  })
+}
