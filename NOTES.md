@@ -58,6 +58,8 @@ The rolling total and decisions:
 - Any approver can merge two suppliers, which then share their totals. Only a director can separate
   them again.
 - An asker is offered the suppliers that they've used, and those that an approver has suggested.
+  A suggested supplier keeps its name when it's merged with one that isn't, and adding a name that's
+  been merged makes it the main one.
 - Whose turn it is follows the total. A request goes back to the buyer if earlier approvals leave the
   period while it waits. A director may decide any request but their own. A small one is listed for
   the director if its asker is a buyer now, or if no buyer can sign in.

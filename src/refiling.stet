@@ -32,9 +32,5 @@ fn outdated(db: State) -> List<Filing> {
 
 fn refile(edit db: State, filing: Filing, now: Moment) {
   new_key = suppliers.file_under(edit db, filing.name, now)
-
-  // Askers are only offered main names, so a suggested one stays the main one.
-  is_suggested = db.suppliers.get(suppliers.main_key(db, new_key))?.is_suggested == true
-  (moved, kept) = if is_suggested { (filing.key, new_key) } else { (new_key, filing.key) }
-  suppliers.move_names(edit db, suppliers.all_keys(db, moved), suppliers.main_key(db, kept))
+  suppliers.join(edit db, new_key, filing.key)
 }

@@ -75,12 +75,12 @@ export query list(user: User, db: State) -> List<Listed> {
   })
 }
 
-// Adds a supplier that's suggested to askers. If it's already there, this corrects its spelling.
+// Suggests a supplier to askers. If it's already there, this becomes its main name and spelling.
 export mutation add(user: User, edit db: State, now: Now, name: SupplierName) {
   _ = access.approver(user)
   key = file_under(edit db, name, now)
-  _ = db.suppliers.update(key, it => { it.name = name })
-  _ = db.suppliers.update(main_key(db, key), it => { it.is_suggested = true })
+  move_names(edit db, all_keys(db, key), key)
+  db.suppliers.put(key, Supplier { ..saved(db, key), name, is_suggested: true })
 }
 
 export mutation set_suggested(user: User, edit db: State, key: Text, is_suggested: Bool) {
@@ -95,10 +95,24 @@ export mutation merge(user: User, edit db: State, key: Text, into: Text) {
     fail calls.invalid("One of those has just been merged by someone else. Have another look.")
   }
 
-  move_names(edit db, all_keys(db, key), into)
+  join(edit db, key, into)
 }
 
-pub fn move_names(edit db: State, keys: [Text], into: Str) {
+// Merges the suppliers that have these names. Askers are only offered main names, so if just one of
+// the two is suggested, its name is the one that's kept.
+pub fn join(edit db: State, key: Str, into: Str) {
+  (moved, kept) = if is_offered(db, key) and not is_offered(db, into) {
+    (into, key)
+  } else {
+    (key, into)
+  }
+
+  move_names(edit db, all_keys(db, moved), main_key(db, kept))
+}
+
+fn is_offered(db: State, key: Str) -> Bool { saved(db, main_key(db, key)).is_suggested }
+
+fn move_names(edit db: State, keys: [Text], into: Str) {
   claim if succeeds {
     every key in keys { db.suppliers.row(key)?.main_key == into }
   }
