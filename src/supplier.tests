@@ -1,3 +1,5 @@
+import sim
+
 test "other spellings of a name have the same key" {
   spelling = each(
     " CAFÉ BEAN ",
@@ -145,4 +147,12 @@ test "a name that's run together looks like the same name with its spaces" (
 test "even a short name looks like itself with a legal form run into it" {
   expect look_alike(key_of("Pet Co"), key_of("Petco"))
   expect not look_alike(key_of("Co"), key_of("SA")) and not look_alike(key_of("The"), key_of("And"))
+}
+
+// ## The work of comparing
+
+// This one character is 15 letters in a key.
+test "the longest keys are cheap to compare" {
+  (a, b) = (key_of("abc{"\u{fdfa}".repeat(77)}"), key_of("xyz{"\u{fdfa}".repeat(77)}"))
+  expect sim.bytes_allocated(() => _ = look_alike(a, b)) < 200_000
 }
