@@ -156,3 +156,9 @@ test "the longest keys are cheap to compare" {
   (a, b) = (key_of("abc{"\u{fdfa}".repeat(77)}"), key_of("xyz{"\u{fdfa}".repeat(77)}"))
   expect sim.bytes_allocated(() => _ = look_alike(a, b)) < 200_000
 }
+
+test "the memory for comparing keys grows only with their length" (a: Word, b: Word, count: u8) {
+  (first, second) = ("a{a.plain.repeat(count)}", "b{b.plain.repeat(count)}")
+  expect sim.bytes_allocated(() => _ = look_alike(first, second))
+    < 1_000 + 50 * (first.size + second.size)
+}
