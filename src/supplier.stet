@@ -80,7 +80,7 @@ pub fn look_alike(a: Str, b: Str) -> Bool {
   if shorter < 4 { return false }
 
   max_typos = if shorter < 8 { 1 } else { 2 }
-  a.starts_with(b) or b.starts_with(a) or typos_between(a, b) <= max_typos
+  a.starts_with(b) or b.starts_with(a) or is_within(max_typos, a.chars.list(), b.chars.list())
 }
 
 // A key without the words that `key_of` leaves out, even where they're inside another. That would
@@ -96,21 +96,16 @@ fn core_of(key: Str) -> Text {
   if core.is_empty() { key } else { core }
 }
 
-// The fewest letters to add, drop or replace to turn one text into the other.
-fn typos_between(a: Str, b: Str) -> Int {
-  letters = b.chars.list()
+// Whether this many typos can turn one name into the other. Each adds, drops or replaces a letter.
+fn is_within(typos: Int, a: [Char], b: [Char]) -> Bool {
+  var same = 0
+  while same < min(a.size, b.size) and a[same] == b[same] { same += 1 }
 
-  // costs[i] is the answer for as much of `a` as has been read, and the first i letters of `b`.
-  var costs = List.filled_by(letters.size + 1, i => Int(i))
-  for letter in a.chars {
-    var next: List<Int> = [costs[0] + 1]
-    for i, other in letters {
-      replacing = if letter == other { costs[i] } else { costs[i] + 1 }
-      next.push(min(replacing, min(next[i], costs[i + 1]) + 1))
-    }
+  (left, right) = (a[same..], b[same..])
+  if left.is_empty() or right.is_empty() { return left.size + right.size <= typos }
+  if typos == 0 { return false }
 
-    costs = next
-  }
-
-  costs[letters.size]
+  is_within(typos - 1, left, right[1..])
+    or is_within(typos - 1, left[1..], right)
+    or is_within(typos - 1, left[1..], right[1..])
 }

@@ -31,10 +31,39 @@ test "a typo or a longer form of a name looks like it, and a short name doesn't"
   expect not look_alike("ups", "ubs") and not look_alike("ups", "upstairs")
 }
 
+// The fewest letters to add, drop or replace to turn one text into the other.
+fn typos_between(a: Str, b: Str) -> Int {
+  letters = b.chars.list()
+
+  // costs[i] is the answer for as much of `a` as has been read, and the first i letters of `b`.
+  var costs = List.filled_by(letters.size + 1, i => Int(i))
+  for letter in a.chars {
+    var next: List<Int> = [costs[0] + 1]
+    for i, other in letters {
+      replacing = if letter == other { costs[i] } else { costs[i] + 1 }
+      next.push(min(replacing, min(next[i], costs[i + 1]) + 1))
+    }
+
+    costs = next
+  }
+
+  costs[letters.size]
+}
+
 test "typos are counted in letters" {
   expect typos_between("kitten", "sitting") == 3 and typos_between("sitting", "kitten") == 3
   expect typos_between("", "ink") == 3 and typos_between("ink", "ink") == 0
   expect typos_between("文具店", "家具店") == 1
+}
+
+type Letter = a | b | c
+type Letters = List<Letter> where it.size <= 6
+
+test "the quick test for typos agrees with counting them" (first: Letters, second: Letters) {
+  (a, b) = (first.map(it => it.name).join(""), second.map(it => it.name).join(""))
+  for typos in 0..=2 {
+    expect is_within(typos, a.chars.list(), b.chars.list()) == (typos_between(a, b) <= typos)
+  }
 }
 
 // ## Generated spellings
