@@ -178,6 +178,18 @@ test "even a short name looks like itself with a legal form run into it" {
   expect not look_alike(key_of("Co"), key_of("SA")) and not look_alike(key_of("The"), key_of("And"))
 }
 
+// ## Names that a reader takes for another
+
+test "swapped letters and letters from another alphabet get a warning" {
+  (name, other) = each(
+    ("Staples", "Stapels"),
+    ("Acme", "\u{410}\u{441}m\u{435}"),
+    ("UPS", "U\u{420}S"),
+    ("IBM", "lBM"),
+  )
+  expect look_alike(key_of(name), key_of(other))
+}
+
 // ## The work of comparing
 
 // This one character is 15 letters in a key.
