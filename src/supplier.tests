@@ -190,6 +190,61 @@ test "swapped letters and letters from another alphabet get a warning" {
   expect look_alike(key_of(name), key_of(other))
 }
 
+type Slip = double | drop | replace | swap
+
+test "any one slip of the fingers gets a warning" (word: Word, slip: Slip, place: u8) {
+  name = "{word.plain}ink"
+  var letters = name.chars.list()
+  at = place % (letters.size - 1)
+  match slip {
+    :double => letters.insert(at, letters[at])
+    :drop => _ = letters.remove(at)
+    :replace => letters[at] = 'q'
+    :swap => letters.swap(at, at + 1)
+  }
+
+  typed = letters.map(letter => "{letter}").join("")
+  expect look_alike(name, typed) and look_alike(typed, name)
+}
+
+// Each row is one shape, as it's written in Latin, in Cyrillic, and in Greek or as a digit.
+table Glyph | ways: Str {
+  capital_a | "A\u{410}\u{391}"
+  capital_b | "B\u{412}\u{392}"
+  capital_c | "C\u{421}"
+  capital_e | "E\u{415}\u{395}"
+  capital_h | "H\u{41d}\u{397}"
+  capital_i | "Il1\u{406}\u{4c0}\u{399}"
+  capital_k | "K\u{41a}\u{39a}"
+  capital_m | "M\u{41c}\u{39c}"
+  capital_n | "N\u{39d}"
+  capital_o | "O0\u{41e}\u{39f}"
+  capital_p | "P\u{420}\u{3a1}"
+  capital_t | "T\u{422}\u{3a4}"
+  capital_x | "X\u{425}\u{3a7}"
+  capital_y | "Y\u{4ae}\u{3a5}"
+  capital_z | "Z\u{396}"
+  small_d   | "d\u{501}"
+  small_h   | "h\u{4bb}"
+  small_j   | "j\u{458}\u{3f3}"
+  small_q   | "q\u{51b}"
+  small_s   | "s\u{455}"
+  small_v   | "v\u{475}"
+  small_w   | "w\u{51d}"
+  small_y   | "y\u{443}"
+}
+
+fn Glyph.written(self, way: Int) -> Text {
+  choices = @ways.chars.list()
+  "{choices[way % choices.size]}"
+}
+
+test "names that are drawn alike get a warning, however short" (letters: List<(Glyph, u8, u8)>) {
+  first = letters.map(it => it.0.written(it.1)).join("")
+  second = letters.map(it => it.0.written(it.2)).join("")
+  expect look_alike(key_of(first), key_of(second))
+}
+
 // ## The work of comparing
 
 // This one character is 15 letters in a key.
