@@ -51,6 +51,9 @@ The rolling total and decisions:
 - Two spellings are one supplier if they differ only in case, accents, spaces, punctuation, a
   trademark sign, "the", "and", or a legal form such as Ltd or S. A. at the end. Those words are
   only left out where a space or punctuation sets them apart.
+- An approver is warned of another supplier if any of its names is drawn like any of this one's, as
+  with 0 for O, or with Cyrillic or Greek letters. From four letters up, they're also warned if one
+  begins with the other or is a typo away, and from eight, two typos. A warning stops nothing.
 - If a new release takes two saved names for one supplier, they're merged when it starts, and again
   at the next start if a director has separated them.
 - A request stays with the department that its asker was in when they asked.

@@ -71,16 +71,47 @@ fn legal_form_size(words: [Text]) -> Int? {
 
 fn is_initial(word: Str) -> Bool { word.char_count() == 1 }
 
-// Whether two keys may be one supplier's, because one begins with the other, is a typo of it, or is
-// its name with the words run together. That's only a guess, so an approver has the last word.
-pub fn look_alike(a: Str, b: Str) -> Bool {
-  if core_of(a) == core_of(b) { return true }
+// Whether two keys may be one supplier's, because one is drawn like the other, begins with it, is a
+// typo of it, or is its name with the words run together. That's only a guess, so an approver has
+// the last word.
+pub fn look_alike(key: Str, other: Str) -> Bool {
+  (a, b) = (shapes_of(key), shapes_of(other))
+  if a == b or core_of(key) == core_of(other) { return true }
 
-  shorter = min(a.char_count(), b.char_count())
+  shorter = min(a.size, b.size)
   if shorter < 4 { return false }
 
   max_typos = if shorter < 8 { 1 } else { 2 }
-  a.starts_with(b) or b.starts_with(a) or is_within(max_typos, a.chars.list(), b.chars.list())
+  a[..shorter] == b[..shorter] or is_within(max_typos, a, b)
+}
+
+fn shapes_of(key: Str) -> List<Char> { key.chars.list().map(letter => shape_of(letter)) }
+
+// The Latin letter that a digit, or a Cyrillic or Greek letter, can pass for in one case or the
+// other. A capital i passes for an l.
+table shape_of(letter: Char) -> Char {
+  'а' or 'α'                      => 'a'
+  'в' or 'β'                      => 'b'
+  'с'                             => 'c'
+  'ԁ'                             => 'd'
+  'е' or 'ε'                      => 'e'
+  'н' or 'һ' or 'η'               => 'h'
+  'ј' or 'ϳ'                      => 'j'
+  'к' or 'κ'                      => 'k'
+  'i' or '1' or 'і' or 'ӏ' or 'ι' => 'l'
+  'м' or 'μ'                      => 'm'
+  'ν'                             => 'n'
+  '0' or 'о' or 'ο'               => 'o'
+  'р' or 'ρ'                      => 'p'
+  'ԛ'                             => 'q'
+  'ѕ'                             => 's'
+  'т' or 'τ'                      => 't'
+  'ѵ'                             => 'v'
+  'ԝ'                             => 'w'
+  'х' or 'χ'                      => 'x'
+  'у' or 'ү' or 'υ'               => 'y'
+  'ζ'                             => 'z'
+  else                            => letter
 }
 
 // A key without the words that `key_of` leaves out, even where they're inside another. That would
@@ -96,8 +127,13 @@ fn core_of(key: Str) -> Text {
   if core.is_empty() { key } else { core }
 }
 
-// Whether this many typos can turn one name into the other. Each adds, drops or replaces a letter.
-fn is_within(typos: Int, a: [Char], b: [Char]) -> Bool {
+type Typos = Int where 0 <= it <= 2
+
+// Whether this many typos can turn one name into the other. Each adds, drops or replaces a letter,
+// or swaps two neighbors.
+fn is_within(typos: Typos, a: [Char], b: [Char]) -> Bool {
+  decreases typos
+
   var same = 0
   while same < min(a.size, b.size) and a[same] == b[same] { same += 1 }
 
@@ -105,7 +141,9 @@ fn is_within(typos: Int, a: [Char], b: [Char]) -> Bool {
   if left.is_empty() or right.is_empty() { return left.size + right.size <= typos }
   if typos == 0 { return false }
 
+  is_swap = left.get(1) == right[0] and right.get(1) == left[0]
   is_within(typos - 1, left, right[1..])
     or is_within(typos - 1, left[1..], right)
     or is_within(typos - 1, left[1..], right[1..])
+    or (is_swap and is_within(typos - 1, left[2..], right[2..]))
 }

@@ -31,23 +31,25 @@ test "a typo or a longer form of a name looks like it, and a short name doesn't"
   expect not look_alike("ups", "ubs") and not look_alike("ups", "upstairs")
 }
 
-// The fewest letters to add, drop or replace to turn one text into the other.
-fn typos_between(a: Str, b: Str) -> Int {
-  letters = b.chars.list()
+// The fewest letters to add, drop, replace or swap to turn one text into the other.
+fn typos_between(first: Str, second: Str) -> Int {
+  (a, b) = (first.chars.list(), second.chars.list())
 
-  // costs[i] is the answer for as much of `a` as has been read, and the first i letters of `b`.
-  var costs = List.filled_by(letters.size + 1, i => Int(i))
-  for letter in a.chars {
-    var next: List<Int> = [costs[0] + 1]
-    for i, other in letters {
-      replacing = if letter == other { costs[i] } else { costs[i] + 1 }
-      next.push(min(replacing, min(next[i], costs[i + 1]) + 1))
+  // costs[i][j] is the answer for the first i letters of `a`, and the first j of `b`.
+  var costs = List.filled_by(a.size + 1, i => List.filled_by(b.size + 1, j => Int(i + j)))
+  for i, letter in a {
+    for j, other in b {
+      replacing = if letter == other { costs[i][j] } else { costs[i][j] + 1 }
+      var best = min(replacing, min(costs[i + 1][j], costs[i][j + 1]) + 1)
+      if i > 0 and j > 0 and letter == b[j - 1] and other == a[i - 1] {
+        best = min(best, costs[i - 1][j - 1] + 1)
+      }
+
+      costs[i + 1][j + 1] = best
     }
-
-    costs = next
   }
 
-  costs[letters.size]
+  costs[a.size][b.size]
 }
 
 test "typos are counted in letters" {
