@@ -1,6 +1,7 @@
 import test_tabs { BrowserTab, css }
 import server/scenarios { anonymous, kill, start, wait }
 import ./helpers { ask_for, in_office, rows_of }
+import ./suppliers
 
 fn fill_in(tab: BrowserTab, supplier: Str, amount: Str, reason: Str) {
   tab.type("Supplier", supplier)
@@ -78,5 +79,22 @@ test "the form offers the suppliers that the asker has used, each once" with sce
     expect tab.texts(css("[role=option]")) == ["Inkwell"]
     tab.click(css("[role=option]"))
     expect tab.value("Supplier") == "Inkwell"
+  })
+}
+
+test "a supplier's name is refused if it can't be read as it was typed" with scenarios, test_tabs {
+  in_office(office => {
+    tab = office.ann.open_tab("/")
+
+    // A browser draws the first as Acme, and the others as nothing.
+    for name in ["\u{202e}emcA\u{202c}", "\u{ad}", "\u{3164} \u{200e}"] {
+      fill_in(tab, name, "200", "Paper")
+      tab.click("Send request")
+      expect office.ann.send(Server.asking.mine()).is_empty()
+      expect tab.count(css(".field-error")) == 1 and tab.value("Reason") == "Paper"
+      expect office.buyer.send(Server.suppliers.add(name)) fails e and e.kind is :invalid
+    }
+
+    for name in ["דפוס\u{200f} 24", "Cost\u{ad}co", "&"] { _ = ask_for(office.ann, 5, name) }
   })
 }
