@@ -5,7 +5,7 @@ import ./request { Request }
 import ./roles { is_approver, is_director }
 import ./rolling
 import ./state { State, unsealed }
-import ./supplier { key_of }
+import ./supplier { is_legible, key_of }
 import ./suppliers
 
 pub fn office_is_run_by_director(before: State, after: State, tx: Tx) -> Bool {
@@ -34,7 +34,9 @@ pub fn filed_by_name(before: State, after: State) -> Bool {
   after.requests.all_changes(before.requests, (_, old_row, new_row) => {
     (none, some(stored)) = (old_row, new_row) else return true
     request = unsealed(stored)
-    request.supplier_key == key_of(request.supplier) and after.suppliers.has(request.supplier_key)
+    is_legible(request.supplier)
+      and request.supplier_key == key_of(request.supplier)
+      and after.suppliers.has(request.supplier_key)
   })
 }
 

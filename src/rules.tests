@@ -99,6 +99,7 @@ test "a request is filed under the supplier that was typed" {
   merge_all(edit before, ["inkwell"], "inkwell")
   expect broken_rule("ann", db => file_new(edit db, "ACME Ltd", "acme"), before) == ""
   expect broken_rule("ann", db => file_new(edit db, "ACME Ltd", "inkwell"), before) == rule
+  expect broken_rule("ann", db => file_new(edit db, "\u{202e}Acme", "acme"), before) == rule
 
   // Nobody could merge a supplier that isn't listed.
   expect broken_rule("ann", db => file_new(edit db, "Harbor", "harbor"), before) == rule

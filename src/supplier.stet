@@ -21,6 +21,18 @@ pub SupplierIndexes is store.Indexes<Text, Supplier> {
   fn add_keys(edit self, _key: Text, row: Supplier) { @main_key.add(row.main_key) }
 }
 
+// Whether an approver will see the name that it's filed under. This isn't part of `SupplierName`,
+// since that has to accept whatever has been saved.
+pub fn is_legible(name: Str) -> Bool {
+  not name.chars.list().any(c => reorders_text(c)) and not visible_part(name).is_blank()
+}
+
+fn reorders_text(c: Char) -> Bool { c is '\u{202a}'..='\u{202e}' | '\u{2066}'..='\u{2069}' }
+
+fn visible_part(name: Str) -> Text {
+  unicode.split_where(name, unicode.is_default_ignorable).join("")
+}
+
 const filler_words: [Str] = ["the", "and"]
 
 const legal_forms: [Str] = [
@@ -39,8 +51,7 @@ pub fn key_of(name: Str) -> Text {
 fn words_of(name: Str) -> List<Text> {
   // NFKC would turn the two signs into letters. The third is a space with no width.
   spaced = unicode.split_where(name, c => c is '™' | '℠' | '\u{200b}').join(" ")
-  visible = unicode.split_where(spaced, unicode.is_default_ignorable).join("")
-  folded = text_search.fold(unicode.nfkc(visible))
+  folded = text_search.fold(unicode.nfkc(visible_part(spaced)))
   unicode
     .split_where(folded, c => c != '.' and not unicode.is_word_char(c))
     .flat_map(run => split_at_periods(run))
