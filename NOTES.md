@@ -51,6 +51,7 @@ The rolling total and decisions:
 - Two spellings are one supplier if they differ only in case, accents, spaces, punctuation, a
   trademark sign, "the", "and", or a legal form such as Ltd or S. A. at the end. Those words are
   only left out where a space or punctuation sets them apart.
+- A supplier's name is refused if it's invisible, or has a hidden character that reverses text.
 - An approver is warned of another supplier if any of its names is drawn like any of this one's, as
   with 0 for O, or with Cyrillic or Greek letters. From four letters up, they're also warned if one
   begins with the other or is a typo away, and from eight, two typos. A warning stops nothing.

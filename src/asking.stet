@@ -6,7 +6,7 @@ import ./access
 import ./request { Reason, Request, Stage }
 import ./roles
 import ./state { State }
-import ./supplier { SupplierName, key_of }
+import ./supplier { SupplierName, check_is_legible, key_of }
 import ./suppliers
 
 // All that an asker is told about their request.
@@ -67,6 +67,7 @@ export mutation ask(
   reason: Reason,
 ) -> Text {
   department_id = access.department_to_ask_for(db, user)
+  check_is_legible(supplier, field: "supplier")
   supplier_key = suppliers.file_under(edit db, supplier, tx.now)
   id = tx.new_id()
   request = Request {

@@ -1,5 +1,6 @@
 // A supplier, as it's saved. Askers type its name, so it's filed under a key that doesn't depend on
 // how they spell that.
+import calls
 import text_search
 import unicode
 import server/store
@@ -25,6 +26,15 @@ pub SupplierIndexes is store.Indexes<Text, Supplier> {
 // since that has to accept whatever has been saved.
 pub fn is_legible(name: Str) -> Bool {
   not name.chars.list().any(c => reorders_text(c)) and not visible_part(name).is_blank()
+}
+
+pub fn check_is_legible(name: Str, field: Str) {
+  if not is_legible(name) {
+    fail calls.invalid(
+      "That name has hidden characters. Type it again, without pasting.",
+      field: field,
+    )
+  }
 }
 
 fn reorders_text(c: Char) -> Bool { c is '\u{202a}'..='\u{202e}' | '\u{2066}'..='\u{2069}' }

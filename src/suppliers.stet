@@ -4,7 +4,7 @@ import calls
 import server/backend { Now, Staff, User }
 import ./access { Approver }
 import ./state { State }
-import ./supplier { Supplier, SupplierName, key_of, look_alike }
+import ./supplier { Supplier, SupplierName, check_is_legible, key_of, look_alike }
 
 pub data Named { key id: Text, name: Text }
 
@@ -78,6 +78,7 @@ export query list(user: User, db: State) -> List<Listed> {
 // Suggests a supplier to askers. If it's already there, this becomes its main name and spelling.
 export mutation add(user: User, edit db: State, now: Now, name: SupplierName) {
   _ = access.approver(user)
+  check_is_legible(name, field: "name")
   key = file_under(edit db, name, now)
   move_names(edit db, all_keys(db, key), key)
   db.suppliers.put(key, Supplier { ..saved(db, key), name, is_suggested: true })
