@@ -40,3 +40,13 @@ test "a buyer can't read or add notes on their own request, even where it counts
     expect tab.has_text(css(".total"), "$60.00") and not tab.screen().contains("Keep an eye")
   })
 }
+
+test "a note that's typed but not added isn't lost when the request is approved"
+    with scenarios, test_tabs {
+  in_office(office => {
+    tab = office.buyer.open_tab("/requests/{ask_for(office.ann, 40)}")
+    tab.type("New note", "The third this week.")
+    tab.click("Approve")
+    expect tab.address() == "/queue" and tab.has_text(css("#notices"), "The third this week.")
+  })
+}
