@@ -50,3 +50,26 @@ test "a note that's typed but not added isn't lost when the request is approved"
     expect tab.address() == "/queue" and tab.has_text(css("#notices"), "The third this week.")
   })
 }
+
+test "no button on a request's screen loses a note that's being typed" with scenarios, test_tabs {
+  set_time_limit(3m)
+  presses = each(
+    "Approve",
+    "Refuse…, Refuse request",
+    "Refuse…, Go back",
+    "Merge with Acne, Merge them",
+    "Cancel approval…, Cancel this approval",
+  )
+  in_office(office => {
+    (_, id) = (ask_for(office.bo, 5, "Acne"), ask_for(office.ann, 40))
+    if presses.starts_with("Cancel") { office.buyer.send(approving(id, total: 40)) }
+    tab = office.director.open_tab("/requests/{id}")
+    tab.type("New note", "Is it needed?")
+    for label in presses.split_text(", ") { tab.click(label) }
+    if tab.address() == "/queue" {
+      expect tab.has_text(css("#notices"), "Is it needed?")
+    } else {
+      expect tab.value("New note") == "Is it needed?"
+    }
+  })
+}
