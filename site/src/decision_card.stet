@@ -36,19 +36,20 @@ view Choices(case: Case, asker: Str) {
   live decision = calls.deciding_on(case)
   var is_refusing = false
 
-  <div class="row">
-    <button
-      class="primary"
-      on.click={
-        await Server.deciding.approve(@decision.seen)
-        go_on("The request has been approved.")
-      }
-    >
+  // This is a form so that the page quotes a note that's been typed but not added, before it leaves.
+  <form
+    class="row"
+    on.submit={
+      await Server.deciding.approve(@decision.seen)
+      go_on("The request has been approved.")
+    }
+  >
+    <button class="primary">
       <Icon name={icons.check}/>
       if case.total > case.limit { "Approve over the limit" } else { "Approve" }
     </button>
-    <button on.click={@is_refusing = true}>"Refuse…"</button>
-  </div>
+    <button type="button" on.click={@is_refusing = true}>"Refuse…"</button>
+  </form>
   if @is_refusing {
     <ExplainDialog
       verb="Refuse request"
