@@ -21,3 +21,14 @@ test "a director adds and renames departments, and no two share a name" with sce
     expect tab.texts(css("li p")) == ["Accounts", "Design"]
   })
 }
+
+test "extra spaces don't make another department" with scenarios {
+  play(() => {
+    director = signed_in("admin")
+    _ = director.send(Server.departments.add("Front Desk"))
+    for name in ["Front  Desk", "Front\u{a0}Desk", "Front\tDesk"] {
+      expect director.send(Server.departments.add(name)) fails e
+        and e.message == "There's already a department called Front Desk."
+    }
+  })
+}
