@@ -46,8 +46,10 @@ export mutation rename(
 // Two departments with one name would each get a limit of their own.
 fn check_name_is_free(db: State, id: Str, name: Str) {
   for other in in_order(db) {
-    if other.id != id and unicode.name_key(other.name) == unicode.name_key(name) {
+    if other.id != id and key_of(other.name) == key_of(name) {
       fail calls.invalid("There's already a department called {other.name}.")
     }
   }
 }
+
+fn key_of(name: Str) -> Text { unicode.name_key(unicode.words(name).join(" ")) }
