@@ -144,7 +144,7 @@ pub fn notes_on(db: State, reader: Approver, request_id: Str) -> List<(Text, Not
   }
 
   if read_any(reader, try db.requests.get(request_id)).asker_id == reader.id { return none }
-  db.notes.all().under(request_id).map(row => (row.key().1, unsealed(row.value())))
+  db.notes.all().under(request_id).to_list().map(((key, stored)) => (key.1, unsealed(stored)))
 }
 
 pub fn check_may_add_note(db: State, author: Approver, request_id: Str) {

@@ -3,14 +3,28 @@ import server/backend { Tx, User }
 import server/private_rows { Private }
 import ./access { Approver }
 import ./account
-import ./state { Note, State }
+import ./state { Note, State, unsealed }
 
 pub type NoteText = state.NoteText
 
 pub data ShownNote { key id: Text, author: Text, text: Text, written_at: Moment }
 
+// Whether these are all of a request's notes as they were written, and none from another.
+pub spec fn are_notes_on(db: State, request_id: Text, shown: [ShownNote]) -> Bool {
+  every note in shown {
+    db.notes.row((request_id, note.id)) is some(stored) and unsealed(stored).text == note.text
+  }
+    and every id: Text {
+      if db.notes.row((request_id, id)) is not none { shown.any(note => note.id == id) }
+    }
+}
+
 // Oldest first. Returns none if the request is the approver's own.
 pub fn on_request(db: State, approver: Approver, request_id: Str) -> List<ShownNote>? {
+  claim (result is not none)
+    == (db.request(request_id) is some(asked) and asked.asker_id != approver.id)
+  claim if result is some(shown) { are_notes_on(db, request_id, shown) }
+
   notes = try access.notes_on(db, approver, request_id)
   notes.map(((id, note)) => ShownNote {
     id,

@@ -53,11 +53,13 @@ export query one(user: User, db: State, now: Now, id: Text) -> Review {
   }
 
   // Nobody is shown the notes on a request of their own, even where it counts toward another's.
+  // Every other request comes with just its notes.
   claim if succeeds {
     (result.notes is none) == (db.request(id)?.asker_id == user.id)
   }
 
-  claim if succeeds and result.tally is some(shown) { hides_own_notes(db, user.id, shown.counted) }
+  claim if succeeds and result.notes is some(written) { notes.are_notes_on(db, id, written) }
+  claim if succeeds and result.tally is some(shown) { has_true_notes(db, user.id, shown.counted) }
 
   approver = access.approver(user)
   request = access.any_request(db, approver, id)
@@ -123,7 +125,7 @@ fn look_up(db: State, approver: Approver, ids: [Text]) -> List<Counted> {
     result.sum(earlier => earlier.request.amount.units) == ids.sum(id => rolling.cents_of(db, id))
   }
 
-  claim if succeeds { hides_own_notes(db, approver.id, result) }
+  claim if succeeds { has_true_notes(db, approver.id, result) }
 
   ids.map(id => Counted {
     request: Summary(db, id, access.any_request(db, approver, id)),
@@ -149,8 +151,12 @@ spec fn has_true_amounts(db: State, counted: [Counted]) -> Bool {
   }
 }
 
-spec fn hides_own_notes(db: State, user_id: Str, counted: [Counted]) -> Bool {
+spec fn has_true_notes(db: State, user_id: Str, counted: [Counted]) -> Bool {
   every earlier in counted {
-    if db.request(earlier.request.id)?.asker_id == user_id { earlier.notes.is_empty() }
+    if db.request(earlier.request.id)?.asker_id == user_id {
+      earlier.notes.is_empty()
+    } else {
+      notes.are_notes_on(db, earlier.request.id, earlier.notes)
+    }
   }
 }

@@ -36,7 +36,7 @@ view Choices(case: Case, asker: Str) {
   live decision = calls.deciding_on(case)
   var is_refusing = false
 
-  // This is a form so that the page quotes a note that's been typed but not added, before it leaves.
+  // This is a form so that the page quotes a note that's been typed but not added.
   <form
     class="row"
     on.submit={
