@@ -6,7 +6,7 @@ import ./access
 import ./request { Reason, Request, Stage }
 import ./roles
 import ./state { State }
-import ./supplier { SupplierName, check_is_legible, key_of }
+import ./supplier { SupplierName, check_is_legible, is_legible, key_of }
 import ./suppliers
 
 // All that an asker is told about their request.
@@ -83,6 +83,26 @@ export mutation ask(
 
   db.requests.insert(id, request.sealed())
   id
+}
+
+// Nothing calls this. Its claims aren't on `ask`, since other proofs would then know only those.
+pub fn asks_as_typed(
+  user: User,
+  edit db: State,
+  edit tx: Tx,
+  supplier: SupplierName,
+  amount: Amount,
+  reason: Reason,
+) -> Text {
+  claim succeeds == ((old db).placements.row(user.id) is not none and is_legible(supplier))
+  claim if succeeds {
+    db.request(result) is some(saved)
+      and saved.supplier == supplier
+      and saved.amount == amount
+      and saved.reason == reason
+  }
+
+  ask(user, edit db, edit tx, supplier, amount, reason)
 }
 
 export mutation withdraw(user: User, edit db: State, edit tx: Tx, id: Text) {
