@@ -1,8 +1,9 @@
+import tasks
 import test_tabs { css }
 import server/scenarios { TestClient, anonymous, checkpoint }
 import ./account { joined, mailed_code, signed_in }
 import ./asking
-import ./helpers { ask_for, in_office }
+import ./helpers { Delay, ask_for, hesitate, in_office }
 import ./main { play }
 import ./people
 import ./reset
@@ -106,5 +107,29 @@ test "a director can choose their own department, but not their own role" with s
     expect department == "Sales"
     demoting = Server.people.update(id, Edit.of(details, Details { ..details, role: :buyer }))
     expect office.director.send(demoting) fails e and e.message == "You can't change your own role."
+  })
+}
+
+test "when two directors remove each other at once, one is left" (
+  delays: [Delay; 2],
+  disables: [Bool; 2],
+) with scenarios {
+  set_time_limit(3m)
+  play(() => {
+    directors = [signed_in("admin"), invited("ann", :director).0]
+    others = ["ann", "admin"].map(name => person_called(directors[0], name))
+    statuses = simulate(only: [], () => tasks.map_index(2, i => {
+      Person { id, details, .. } = others[i]
+      demotion = Edit.of(details, Details { ..details, role: :employee })
+      hesitate(delays[i])
+      if disables[i] {
+        directors[i].post_call(Server.people.set_disabled(id, true)).status()
+      } else {
+        directors[i].post_call(Server.people.update(id, demotion)).status()
+      }
+    }))
+
+    expect statuses.all(status => status < 500) and statuses.count(status => status == 200) == 1
+    expect directors.count(it => it.post_call(Server.people.list()).status() == 200) == 1
   })
 }
