@@ -16,6 +16,22 @@ The brief leaves these open. Each says what the desk does for now.
   decided it, since that would give away what their colleagues have spent.
 - **Are "PetCo" and "Pet Co" one supplier?** Not until an approver merges them, and they're warned
   that the two look alike. A rule that joined those would also join "Costco" and "Cost".
+- **Should a buyer be able to approve a new name for a supplier?** They can, even past a warning, so
+  a second name gets a second limit until it's merged. "UPS (UK)", "www.acme.com" and lookalike
+  letters that aren't Cyrillic or Greek may get no warning. The alternative is that askers pick from
+  a list, or that a warning sends the request to the director.
+- **May a director change the rules while their own request waits?** Yes. So they can raise the limit
+  or move to another department, have the buyer approve it, and change back. The decision keeps the
+  limit that it was made under. The alternative is that only a director decides a director's request.
+- **Should there be a cap on one person's requests?** There's none, and they're refused one at a
+  time. An employee with a script can make 50,000 long ones in a minute, and the queue and Totals
+  then stop loading, even once that person is disabled.
+- **Will a department buy from one supplier thousands of times in a period?** Each decision lists
+  all that counted, so 2,000 such purchases take about 100 MB, and twice as many take four times that.
+- **What becomes of a waiting request when its asker is disabled?** It can still be approved, and
+  nothing says that they've left.
+- **Should a director's separation last, if a new release takes the two names for one?** It's undone
+  at the next start, since a name would otherwise be apart from its own earlier requests.
 
 ## Rules that always hold
 Who may see and do what:
@@ -44,6 +60,7 @@ The rolling total and decisions:
 - A request is never edited or deleted, so what was approved is what was asked for.
 - A request is decided once, and only its asker can withdraw it. Only a director who didn't ask for
   it can cancel its approval.
+- If anyone who can sign in may decide a waiting request, it's listed as someone's turn.
 - A note is never changed or removed.
 
 ## Other rules
@@ -55,8 +72,8 @@ The rolling total and decisions:
 - An approver is warned of another supplier if any of its names is drawn like any of this one's, as
   with 0 for O, or with Cyrillic or Greek letters. From four letters up, they're also warned if one
   begins with the other or is a typo away, and from eight, two typos. A warning stops nothing.
-- If a new release takes two saved names for one supplier, they're merged when it starts, and again
-  at the next start if a director has separated them.
+- If a new release takes two saved names for one supplier, they're merged when it starts.
+- Two departments can't have names that differ only in case or in extra spaces.
 - A request stays with the department that its asker was in when they asked.
 - A new desk has a limit of $1,000 over 30 days. A day is 24 hours.
 - Any approver can merge two suppliers, which then share their totals. Only a director can separate

@@ -23,17 +23,20 @@ Open http://127.0.0.1:8081, and sign in with those as the first finance director
 - A buyer never refuses a request that would take the total over the limit.
 - Only a buyer or a director approves or refuses a request, and never their own. The decision is saved with their name, the time, the limit, the period and the requests that counted.
 - People ask in their own name, for their own department. A request is never deleted, and only its status changes.
-- A request is filed under the supplier that was typed. Which spellings are one supplier is only tested.
+- A request is filed under the supplier that it names. Which spellings are one supplier, and which are refused for having hidden characters, is only tested.
 - A request is settled once, and only its asker withdraws it. After that, all that can happen is that a director who didn't ask for it cancels its approval.
 - A new request, a withdrawal and a cancellation each have the time that the server's clock gave.
 - Only a director changes the limit, the period, the departments or who is in them, or separates merged suppliers.
 - A note is signed and dated by an approver who didn't make the request, and is never changed or removed.
 
-**What approvers can do and are sent** (src/deciding.stet, src/review.stet and src/totals.stet):
+**Anyone who has a department can ask,** unless the supplier's name is refused, and the supplier, the amount and the reason are saved as they were sent (src/asking.stet).
+
+**What approvers can do and are sent** (src/deciding.stet, src/backlog.stet, src/review.stet and src/totals.stet):
 
 - An approval or a refusal of a waiting request is accepted whenever the approver may decide it, and has seen its current total and limit.
+- The queue and the reminder are made from a list of just the waiting requests, each with the total that its approval would be held to. Giving each to the right approver is only tested.
 - A waiting request comes with all the requests that count toward its total, each once, and no others. A decided one comes with those that were saved with the decision. Either way, their amounts and its own add up to the total that's shown.
-- A request's screen has no notes on the reader's own request, even where that only counts toward someone else's.
+- A request's screen has no notes on the reader's own request, even where that only counts toward someone else's. Every other request on it comes with all of its notes, and no others.
 - The Totals screen gets one row for each department and supplier that has anything waiting or approved in the period. Its approved sum is the total that the limit is held to, and its waiting sum is that of just its waiting requests.
 
 Those last three are about the replies that are sent. That an approver gets a reply, and not an error, is only tested.
@@ -41,18 +44,21 @@ Those last three are about the replies that are sent. That an approver gets a re
 **Employees learn only their own status** (src/privacy.stet):
 
 - Their list, their suggested suppliers and their account don't depend on colleagues' requests, the notes, the limit, the period or who decided. Nor do the replies when they ask or withdraw, including refusals, or the wording of a decision's letter.
-- Each of the approvers' queries and mutations refuses them, in the same words whatever has been saved.
+- Each of the approvers' queries and mutations refuses them, in the same words whatever has been saved. For the queue, that's proved of the function that its query calls.
 
-Those cover just the calls that are listed in that file, and not signing in or the director's calls. They don't cover timing either: an open page refreshes after any save, so it can tell that something happened, though not what.
+Those cover just the calls that are listed in that file, and not signing in or the director's calls. They don't cover how long a reply takes, or which suppliers get suggested.
 
-The proofs rely on Stet's store making changes one at a time, and on its sign-in to say who is calling and in what role. They say nothing of a call that panics, or that Stet turns away, as when the disk is full. The rules don't look back at what an earlier release saved. The compiler also checks that only the functions listed in src/main.stet can open a saved request or note.
+The proofs rely on Stet's store making changes one at a time, and on its sign-in to say who is calling and in what role. They say nothing of a call that panics, or that Stet turns away, as when the disk is full. The rules don't look back at what an earlier release saved. The compiler also checks that only the functions listed in src/main.stet can open a saved request or note, and that no list works out its totals one at a time.
 
 ## What's only tested
 - That no route at all tells an asker of a colleague's purchase, who decided theirs, or a note on it. Tests compare all that they're sent with the secret and without it.
-- That everything else that should be allowed is, and what the queue lists. A plain model (src/model.tests) checks generated steps, in which people of every role ask, decide, withdraw, cancel, add notes, merge and separate suppliers, change the limit and the period, and get other roles and departments, as time passes.
+- That everything else that should be allowed is, and what the queue lists. A plain model (src/model.tests) checks generated steps, in which people of every role ask, decide, withdraw, cancel, add notes, merge and separate suppliers, change the limit and the period, and get other roles and departments, as time passes. After each step, a request that anyone may decide has to be someone's turn.
+- That two directors can't remove each other at the same moment.
+- That the approvers' queries answer with 3,000 approvals in the period and 20,000 requests waiting (test/busy_desk.mjs).
 - An approval at the same moment as another, a director's, a merge, a lower limit, a withdrawal, a refusal or the buyer's demotion. Each race runs about 200 times, with generated timing (src/races.tests).
 - Screens that are out of date, lost replies, crashes and restarts.
 - Which spellings are one supplier, on generated names, and that a supplier keeps its totals when a release changes that. A supplier under a quite different name has its own total until an approver merges the two.
+- Which suppliers get a warning, and which are suggested to askers, after generated merges.
 - How the screens draw what they're sent, including the three figures at the top of Totals, as well as the ledger, the download, sending mail, and accounts and roles.
 
 The desk knows accounts and not people, so a director who lets in someone's second account lets them approve their own requests.
