@@ -54,7 +54,7 @@ The proofs rely on Stet's store making changes one at a time, and on its sign-in
 - That no route at all tells an asker of a colleague's purchase, who decided theirs, or a note on it. Tests compare all that they're sent with the secret and without it.
 - That everything else that should be allowed is, and what the queue lists. A plain model (src/model.tests) checks generated steps, in which people of every role ask, decide, withdraw, cancel, add notes, merge and separate suppliers, change the limit and the period, and get other roles and departments, as time passes. After each step, a request that anyone may decide has to be someone's turn.
 - That two directors can't remove each other at the same moment.
-- That the approvers' queries answer with 3,000 approvals in the period and 20,000 requests waiting (test/busy_desk.mjs).
+- That the approvers' queries answer with 2,000 approvals in the period and 25,000 requests waiting (test/busy_desk.mjs).
 - An approval at the same moment as another, a director's, a merge, a lower limit, a withdrawal, a refusal or the buyer's demotion. Each race runs about 200 times, with generated timing (src/races.tests).
 - Screens that are out of date, lost replies, crashes and restarts.
 - Which spellings are one supplier, on generated names, and that a supplier keeps its totals when a release changes that. A supplier under a quite different name has its own total until an approver merges the two.

@@ -7,8 +7,8 @@ import { setTimeout as sleep } from "node:timers/promises";
 
 const { PROGRAM, URL: site } = process.env;
 const password = "a-long-password";
-const approvedCount = 3_000;
-const waitingCount = 20_000;
+const approvedCount = 2_000;
+const waitingCount = 25_000;
 
 async function post(cookie, name, body = {}) {
   const reply = await fetch(new URL(`/_calls/${name}`, site), {
