@@ -3,19 +3,6 @@
 ## Open questions
 The brief leaves these open. Each says what the desk does for now.
 
-- **Who approves a finance director's own request when it's over the limit?** Another finance
-  director. In an office that has only one, it waits until a deputy is given that role.
-- **Does a request count from when it was asked for, or from when it was approved?** From its
-  approval, since that's when the money is committed.
-- **Does the director's approval start the total again?** No. It counts like any other, so later
-  requests go to the director too, until enough has left the period.
-- **May an asker withdraw a request that's been approved?** No, or they could take the goods and
-  then clear the total. If an order falls through, a director cancels the approval.
-- **How much is "their own status"?** Waiting, approved, refused, withdrawn or canceled, with the
-  date, and any message that was written for them. They aren't told who has the request or who
-  decided it, since that would give away what their colleagues have spent.
-- **Are "PetCo" and "Pet Co" one supplier?** Not until an approver merges them, and they're warned
-  that the two look alike. A rule that joined those would also join "Costco" and "Cost".
 - **Should a buyer be able to approve a new name for a supplier?** They can, even past a warning, so
   a second name gets a second limit until it's merged. "UPS (UK)", "www.acme.com" and lookalike
   letters that aren't Cyrillic or Greek may get no warning. The alternative is that askers pick from
@@ -26,18 +13,16 @@ The brief leaves these open. Each says what the desk does for now.
 - **Should there be a cap on one person's requests?** There's none, and they're refused one at a
   time. An employee with a script can make 50,000 long ones in a minute, and the queue and Totals
   then stop loading, even once that person is disabled.
-- **Will a department buy from one supplier thousands of times in a period?** Each decision lists
-  all that counted, so 2,000 such purchases take about 100 MB, and twice as many take four times that.
 - **What becomes of a waiting request when its asker is disabled?** It can still be approved, and
   nothing says that they've left.
-- **Should a director's separation last, if a new release takes the two names for one?** It's undone
-  at the next start, since a name would otherwise be apart from its own earlier requests.
 
 ## Rules that always hold
 Who may see and do what:
 
 - **An employee** asks for purchases, sees their own requests, and withdraws those that are still
-  waiting. They see nobody else's requests, no totals and no notes.
+  waiting. They see nobody else's requests, no totals and no notes. Their status is waiting,
+  approved, refused, withdrawn or canceled, with the date and any message that was written for them.
+  They aren't told who has the request or who decided it, which would give away colleagues' spending.
 - **A buyer** also sees every request, the totals and the notes, and approves or refuses requests
   that keep the rolling total within the limit.
 - **A finance director** also decides requests that go over the limit. Only a director sets the
@@ -50,6 +35,8 @@ The rolling total and decisions:
   approved at the same moment.
 - The rolling total is what one department has had approved with one supplier during the period.
   Waiting, refused, withdrawn and canceled requests never count.
+- A request counts from its approval, since that's when the money is committed. A director's approval
+  counts like any other, and doesn't start the total again.
 - The requests that are shown with a total are just those that make it up, and the Totals screen
   shows the same totals.
 - A decision keeps the limit, the period and the requests that it was weighed against.
@@ -58,16 +45,19 @@ The rolling total and decisions:
 - Nobody approves or refuses a request of their own, or reads or writes the notes on one.
 - Nobody asks in someone else's name, or for a department that isn't theirs.
 - A request is never edited or deleted, so what was approved is what was asked for.
-- A request is decided once, and only its asker can withdraw it. Only a director who didn't ask for
-  it can cancel its approval.
+- A request is decided once, and only its asker can withdraw it, while it waits. Only a director who
+  didn't ask for it can cancel its approval.
 - If anyone who can sign in may decide a waiting request, it's listed as someone's turn.
 - A note is never changed or removed.
 
 ## Other rules
 - A total that's exactly at the limit is within it.
+- A director's own request that needs a director goes to another one. In an office that has only
+  one, it waits until a deputy is given that role.
 - Two spellings are one supplier if they differ only in case, accents, spaces, punctuation, a
   trademark sign, "the", "and", or a legal form such as Ltd or S. A. at the end. Those words are
-  only left out where a space or punctuation sets them apart.
+  only left out where a space or punctuation sets them apart. So "PetCo" and "Pet Co" are two
+  suppliers, with a warning, until an approver merges them.
 - A supplier's name is refused if it's invisible, or has a hidden character that reverses text.
 - An approver is warned of another supplier if any of its names is drawn like any of this one's, as
   with 0 for O, or with Cyrillic or Greek letters. From four letters up, they're also warned if one

@@ -61,7 +61,10 @@ The proofs rely on Stet's store making changes one at a time, and on its sign-in
 - Which suppliers get a warning, and which are suggested to askers, after generated merges.
 - How the screens draw what they're sent, including the three figures at the top of Totals, as well as the ledger, the download, sending mail, and accounts and roles.
 
-The desk knows accounts and not people, so a director who lets in someone's second account lets them approve their own requests.
+## Limits
+- The desk knows accounts and not people, so a director who lets in someone's second account lets them approve their own requests.
+- Each decision lists all the requests that counted. So 2,000 purchases by one department from one supplier in a period take about 100 MB, and twice as many take four times that.
+- If a new release takes two names for one supplier, a director's separation of them is undone at the next start. A name would otherwise be apart from its own earlier requests.
 
 ## Reading the code
 Start with src/request.stet, src/rolling.stet and src/rules.stet. src/access.stet says who may see what, src/deciding.stet approves and refuses, and the screens are in site/src/.
