@@ -44,7 +44,7 @@ Those last three are about the replies that are sent. That an approver gets a re
 **Employees learn only their own status** (src/privacy.stet):
 
 - Their list, their suggested suppliers and their account don't depend on colleagues' requests, the notes, the limit, the period or who decided. Nor do the replies when they ask or withdraw, including refusals, or the wording of a decision's letter.
-- Each of the approvers' queries and mutations refuses them, in the same words whatever has been saved. For the queue, that's proved of the function that its query calls.
+- Each of the approvers' queries and mutations refuses them, in the same words whatever has been saved.
 
 Those cover just the calls that are listed in that file, and not signing in or the director's calls. They don't cover how long a reply takes, or which suppliers get suggested.
 

@@ -4,6 +4,7 @@
 import calls { Seen }
 import extra/data_table { Query }
 import server/backend { Tx, User }
+import server/http
 import ../share/money { Amount }
 import ./access
 import ./account
@@ -37,7 +38,7 @@ pub type ApproversCall =
   | department_choices
   | spreadsheet(Query)
   | add_note(id: Text, text: NoteText)
-  | queue(buyer_ids: List<Text>)
+  | queue
   | review(id: Text)
   | list_suppliers
   | add_supplier(SupplierName)
@@ -45,7 +46,7 @@ pub type ApproversCall =
   | merge(key: Text, into: Text)
   | totals
 
-fn make(call: ApproversCall, user: User, edit db: State, edit tx: Tx) {
+fn make(call: ApproversCall, sent: http.Request, user: User, edit db: State, edit tx: Tx) {
   match call {
     :approve(seen) => deciding.approve(user, edit db, edit tx, seen)
     :refuse(seen, explanation) => deciding.refuse(user, edit db, edit tx, seen, explanation)
@@ -54,7 +55,7 @@ fn make(call: ApproversCall, user: User, edit db: State, edit tx: Tx) {
     :department_choices => _ = ledger.department_choices(user, db)
     :spreadsheet(query) => _ = ledger.spreadsheet(user, db, query)
     :add_note(id, text) => notes.add(user, edit db, edit tx, id, text)
-    :queue(buyer_ids) => _ = queue.list(user, db, tx.now, buyer_ids)
+    :queue => _ = queue.waiting(sent, user, tx.now)
     :review(id) => _ = review.one(user, db, tx.now, id)
     :list_suppliers => _ = suppliers.list(user, db)
     :add_supplier(name) => suppliers.add(user, edit db, tx.now, name)
@@ -67,6 +68,7 @@ fn make(call: ApproversCall, user: User, edit db: State, edit tx: Tx) {
 // Each refuses an employee, and in the same words whatever has been saved.
 pub fn approvers_exports_tell_nothing(
   call: ApproversCall,
+  sent: http.Request,
   user: User,
   edit db: State,
   edit other: State,
@@ -75,8 +77,8 @@ pub fn approvers_exports_tell_nothing(
   claim result
 
   if user.role != Role.employee.rank() { return proof_only(true) }
-  first = outcome(() => make(call, user, edit db, edit tx))
-  second = outcome(() => make(call, user, edit other, edit tx))
+  first = outcome(() => make(call, sent, user, edit db, edit tx))
+  second = outcome(() => make(call, sent, user, edit other, edit tx))
   proof_only(first is :refused(_) and identical(first, second))
 }
 

@@ -15,20 +15,16 @@ pub type Turn = yours | buyers | directors | own_request
 
 pub data Waiting { request: Summary, case: Case, turn: Turn }
 
-// A query that takes `db` can't read the accounts.
+// Oldest first. This reads the store itself, since a query that takes `db` can't read the accounts.
+// The user is tested before that, because a proof can't see inside `database.read`.
 export query waiting(call: http.Request, user: User, now: Now) -> List<Waiting> {
-  buyer_ids = buyers_among(database.members())
-  database.read(call, db => list(user, db, now, buyer_ids))
-}
-
-// Oldest first.
-pub fn list(user: User, db: State, now: Moment, buyer_ids: [Text]) -> List<Waiting> {
   approver = access.approver(user)
-  access.waiting_requests(db, approver, now).map(weighed => {
+  buyer_ids = buyers_among(database.members())
+  database.read(call, db => access.waiting_requests(db, approver, now).map(weighed => {
     Weighed { request, case } = weighed
-    turn = whose_turn(user.id, user.role, weighed, buyer_ids)
+    turn = whose_turn(approver.id, approver.rank, weighed, buyer_ids)
     Waiting { request: Summary(db, case.id, request), case, turn }
-  })
+  }))
 }
 
 // The ids of the buyers who can sign in.

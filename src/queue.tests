@@ -98,3 +98,13 @@ test "a buyer who hasn't accepted their invitation has no requests" with scenari
       == ["There's no buyer, so only you can decide small requests."]
   })
 }
+
+test "an employee is refused the queue in the same words, whether or not anything waits"
+    with scenarios {
+  in_office(office => {
+    if each(false, true) { _ = ask_for(office.bo, 40) }
+    expect office.ann.send(Server.queue.waiting()) fails e
+      and e.kind is :forbidden
+      and e.message == "That's only for buyers and finance directors."
+  })
+}
