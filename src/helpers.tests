@@ -9,6 +9,7 @@ import ./deciding { Case }
 import ./departments
 import ./main { play }
 import ./people { invited }
+import ./queue { Turn }
 import ./request { Stage }
 
 // Ann and Bo work in Design, and so does Bea, the buyer. Cy works in Sales. The director has no
@@ -62,6 +63,11 @@ pub fn refusing(id: Str, total: Money) -> ExportCall<()> {
 // Newest first.
 pub fn stages_of(asker: TestClient) -> List<Stage> {
   asker.send(Server.asking.mine()).map(request => request.stage)
+}
+
+// Oldest first.
+pub fn turns_for(approver: TestClient) -> List<Turn> {
+  approver.send(Server.queue.waiting()).map(it => it.turn)
 }
 
 // The server is stopped meanwhile, which makes a long wait quick.
