@@ -4,7 +4,7 @@
 pub type Person = bea | ann | admin | cy | bo
 pub type Job = buyer | director | employee
 pub type Team = design | sales
-pub type Shop = acme | inkwell | harbor
+pub type Shop = acme | acne | anne | inkwell
 pub type Verb = approve | refuse | withdraw | cancel | note
 pub type Progress = waiting | approved | refused | withdrawn | canceled
 
@@ -63,9 +63,29 @@ pub fn Model.weigh(self, asked: Asked) -> Grounds {
   grounds
 }
 
+// Acne is a typo away from both of its neighbors, which aren't like each other.
+const alike_names: [(Shop, Shop)] = [(:acme, :acne), (:acne, :acme), (:acne, :anne), (:anne, :acne)]
+
+fn Model.are_merged(self, shop: Shop, other: Shop) -> Bool {
+  @main_shops.get(shop) == @main_shops.get(other)
+}
+
+pub fn Model.total_with_lookalikes(self, asked: Asked) -> Int {
+  var total = asked.dollars
+  for other in @requests {
+    is_alike = @are_merged(asked.shop, other.shop)
+      or alike_names.any(((a, b)) => @are_merged(asked.shop, a) and @are_merged(other.shop, b))
+    if @counts(other) and other.team == asked.team and is_alike { total += other.dollars }
+  }
+
+  total
+}
+
+pub fn Model.needs_director(self, asked: Asked) -> Bool { @total_with_lookalikes(asked) > @limit }
+
 pub fn Model.may_decide(self, person: Person, asked: Asked) -> Bool {
   person != asked.asker
-    and (@is_director(person) or (@is_approver(person) and @weigh(asked).total <= @limit))
+    and (@is_director(person) or (@is_approver(person) and not @needs_director(asked)))
 }
 
 // The act of someone who has just looked at the request.

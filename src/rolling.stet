@@ -30,6 +30,24 @@ pub fn scope_of(db: State, request: Request, now: Moment) -> Scope {
   Scope { department_id: request.department_id, supplier_keys, since: now - db.policy.period() }
 }
 
+// That scope, with every supplier that the request is warned of as well.
+pub fn scope_with_lookalikes(db: State, request: Request, now: Moment) -> Scope {
+  spec own_key = suppliers.main_key(db, request.supplier_key)
+  claim result.department_id == request.department_id
+  claim result.since == now - 24h * db.policy.period_days
+  claim every key: Text {
+    result.supplier_keys.has(key)
+      == (suppliers.main_key(db, key) == own_key
+        or suppliers.is_warned_of(db, own_key, suppliers.main_key(db, key)))
+  }
+
+  scope = scope_of(db, request, now)
+  alike = suppliers.lookalike_keys(db, request.supplier_key)
+  others = alike.flat_map(key => suppliers.all_keys(db, key))
+  prove every key: Text { others.has(key) == alike.has(suppliers.main_key(db, key)) }
+  Scope { ..scope, supplier_keys: scope.supplier_keys + others }
+}
+
 // A scope has no end, so an approval still counts if the server's clock is set back.
 pub fn Scope.counts(self, request: Request) -> Bool {
   // Waiting, refused, withdrawn and canceled requests never count.

@@ -113,6 +113,21 @@ pub fn buyer_refuses_within_limit(before: State, after: State, tx: Tx) -> Bool {
   })
 }
 
+// Otherwise a typo in a supplier's name would get a second limit.
+pub fn buyer_counts_lookalikes(before: State, after: State, tx: Tx) -> Bool {
+  if is_director(tx.role) { return true }
+
+  all_edits(before, after, (was, request) => {
+    if request.status is not :approved(_) | :refused(_) { return true }
+    scope = rolling.scope_with_lookalikes(before, was, tx.now)
+    if request.status is :approved(_) {
+      rolling.total(after, scope) <= before.policy.limit
+    } else {
+      rolling.total(before, scope) + was.amount <= before.policy.limit
+    }
+  })
+}
+
 // A decided request's screen is drawn from this record, long after the totals have moved on.
 pub fn decision_records_its_grounds(before: State, after: State, tx: Tx) -> Bool {
   all_edits(before, after, (was, request) => {

@@ -186,6 +186,29 @@ test "a buyer never refuses what's over the limit" {
     == "a buyer never refuses what's over the limit"
 }
 
+test "a buyer never decides what's over the limit with its lookalikes" {
+  rule = "a buyer never decides what's over the limit with its lookalikes"
+  typo = Request { ..request_by("bo", 400), supplier: "Acne", supplier_key: "acne" }
+  approved = Request { ..typo, status: :approved(signed_by("bea")) }
+  var before = sample_state()
+  merge_all(edit before, ["acne"], "acne")
+  before.requests.put("typo", approved.sealed())
+  status = each(Status.approved(signed_by("bea")), Status.refused(signed_by("bea")))
+  expect broken_rule("bea", db => set_status(edit db, "ann", status), before) == ""
+
+  before.requests.put("second typo", typo.sealed())
+  both_at_once = broken_rule("bea", db => {
+    db.requests.put("second typo", approved.sealed())
+    approve_all(edit db, ["ann"], "bea")
+  }, before)
+
+  expect both_at_once == rule
+
+  before.requests.put("second typo", approved.sealed())
+  expect broken_rule("bea", db => set_status(edit db, "ann", status), before) == rule
+  expect broken_rule("dee", db => approve_all(edit db, ["ann"], "dee"), before) == ""
+}
+
 test "a decision records what it was weighed against" {
   var before = sample_state()
   approve_all(edit before, ["bo"], "dee")

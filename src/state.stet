@@ -119,6 +119,12 @@ pub State is saved_state.Stored {
     )
     proved require kept_refusing
 
+    kept_lookalikes = tx.keeps_rule(
+      "a buyer never decides what's over the limit with its lookalikes",
+      rules.buyer_counts_lookalikes(before, after, tx),
+    )
+    proved require kept_lookalikes
+
     kept_record = tx.keeps_rule(
       "a decision records what it was weighed against",
       rules.decision_records_its_grounds(before, after, tx),

@@ -43,17 +43,36 @@ pub fn all_keys(db: State, key: Str) -> List<Text> {
   db.suppliers.all_with_key(it => it.main_key, main_key(db, key)).keys()
 }
 
-pub fn lookalikes(db: State, approver: Approver, key: Str) -> List<Lookalike> {
-  (own_key, own_names) = (main_key(db, key), all_keys(db, key))
-  access.main_suppliers(db, approver)
-    .filter(((id, _)) => id != own_key and any_look_alike(own_names, all_keys(db, id)))
-    .map(((id, main)) => {
-      if main.added_at <= saved(db, own_key).added_at {
-        Lookalike { name: main.name, newer_key: own_key, older_key: id }
-      } else {
-        Lookalike { name: main.name, newer_key: id, older_key: own_key }
-      }
-    })
+// Whether a request from the supplier with this main key is warned of the other.
+pub spec fn is_warned_of(db: State, own_key: Str, other: Str) -> Bool {
+  other != own_key
+    and is_main(db, other)
+    and any_look_alike(all_keys(db, own_key), all_keys(db, other))
+}
+
+pub fn is_main(db: State, key: Str) -> Bool { db.suppliers.get(key)?.main_key == key }
+
+// The main keys of the suppliers that look like this one.
+pub fn lookalike_keys(db: State, key: Str) -> List<Text> {
+  claim every other: Text { result.has(other) == is_warned_of(db, main_key(db, key), other) }
+
+  own_key = main_key(db, key)
+  own_names = all_keys(db, own_key)
+  db.suppliers.all()
+    .keys()
+    .filter(id => id != own_key and is_main(db, id) and any_look_alike(own_names, all_keys(db, id)))
+}
+
+pub fn lookalikes(db: State, _: Approver, key: Str) -> List<Lookalike> {
+  own_key = main_key(db, key)
+  lookalike_keys(db, key).map(id => {
+    main = saved(db, id)
+    if main.added_at <= saved(db, own_key).added_at {
+      Lookalike { name: main.name, newer_key: own_key, older_key: id }
+    } else {
+      Lookalike { name: main.name, newer_key: id, older_key: own_key }
+    }
+  })
 }
 
 fn any_look_alike(keys: [Text], others: [Text]) -> Bool {
