@@ -92,21 +92,44 @@ fn legal_form_size(words: [Text]) -> Int? {
 
 fn is_initial(word: Str) -> Bool { word.char_count() == 1 }
 
+// A key that's ready to be compared, since the queue compares each with thousands of others.
+pub type Look {
+  shapes: List<Char>,
+  core: Text,
+  shape_bits: u64,  // has a bit set for each of the shapes
+}
+
+// With this many bits, no two Latin letters or digits share one.
+const shape_bit_count = 39
+
+pub fn Look.new(key: Str) -> Look {
+  shapes = key.chars.list().map(letter => shape_of(letter))
+  var shape_bits: u64 = 0
+  for shape in shapes { shape_bits |= u64(1) << (Int(shape) % shape_bit_count) }
+  Look { shapes, core: core_of(key), shape_bits }
+}
+
 // Whether two keys may be one supplier's, because one is drawn like the other, begins with it, is a
 // typo of it, or is its name with the words run together. That's only a guess, so an approver has
 // the last word.
-pub fn look_alike(key: Str, other: Str) -> Bool {
-  (a, b) = (shapes_of(key), shapes_of(other))
-  if a == b or core_of(key) == core_of(other) { return true }
+fn Look.is_like(self, other: Look) -> Bool {
+  (a, b) = (@shapes[..], other.shapes[..])
+  if @core == other.core { return true }
 
   shorter = min(a.size, b.size)
-  if shorter < 4 { return false }
+  if shorter < 4 { return a == b }
 
+  // A typo loses at most one shape and brings in at most one, which rules out most pairs quickly.
+  lost = (@shape_bits & ~other.shape_bits).count_ones()
+  gained = (other.shape_bits & ~@shape_bits).count_ones()
   max_typos = if shorter < 8 { 1 } else { 2 }
-  a[..shorter] == b[..shorter] or is_within(max_typos, a, b)
+  (min(lost, gained) == 0 and a[..shorter] == b[..shorter])
+    or (max(lost, gained) <= max_typos and is_within(max_typos, a, b))
 }
 
-fn shapes_of(key: Str) -> List<Char> { key.chars.list().map(letter => shape_of(letter)) }
+pub fn any_look_alike(looks: [Look], others: [Look]) -> Bool {
+  looks.any(look => others.any(other => look.is_like(other)))
+}
 
 // The Latin letter that a digit, or a Cyrillic or Greek letter, can pass for in one case or the
 // other. A capital i passes for an l.

@@ -1,5 +1,7 @@
 import sim
 
+fn look_alike(key: Str, other: Str) -> Bool { Look(key).is_like(Look(other)) }
+
 test "other spellings of a name have the same key" {
   spelling = each(
     " CAFÉ BEAN ",
@@ -66,6 +68,29 @@ test "the quick test for typos agrees with counting them" (first: Letters, secon
   for typos in 0..=2 {
     expect is_within(typos, a.chars.list(), b.chars.list()) == (typos_between(a, b) <= typos)
   }
+}
+
+// The wrong letters that are typed. The last two share a bit with d and e.
+type Stroke = Int where 0 <= it <= 7
+const strokes: [Char] = ['a', 'b', 'x', 'y', 'z', '7', '\u{100}', '\u{101}']
+
+test "a name gets a warning just if it's few enough typos away, or begins the same" (
+  length: u8,
+  slips: [(Slip, u8, Stroke)?; 3],
+) {
+  name = "abcdefghjkab"[..5 + length % 8]
+  var letters = name.chars.list()
+  for (slip, place, stroke) in slips.filter_map(it => it) {
+    make_slip(edit letters, slip, place, strokes[stroke])
+  }
+
+  typed = letters.map(letter => "{letter}").join("")
+  shorter = min(name.size, letters.size)
+  is_near = name.starts_with(typed)
+    or typed.starts_with(name)
+    or typos_between(name, typed) <= if shorter < 8 { 1 } else { 2 }
+  expected = core_of(name) == core_of(typed) or (shorter >= 4 and is_near)
+  expect look_alike(name, typed) == expected and look_alike(typed, name) == expected
 }
 
 // ## Generated spellings
@@ -194,17 +219,20 @@ test "swapped letters and letters from another alphabet get a warning" {
 
 type Slip = double | drop | replace | swap
 
-test "any one slip of the fingers gets a warning" (word: Word, slip: Slip, place: u8) {
-  name = "{word.plain}ink"
-  var letters = name.chars.list()
+fn make_slip(edit letters: List<Char>, slip: Slip, place: Int, wrong: Char) {
   at = place % (letters.size - 1)
   match slip {
     :double => letters.insert(at, letters[at])
     :drop => _ = letters.remove(at)
-    :replace => letters[at] = 'q'
+    :replace => letters[at] = wrong
     :swap => letters.swap(at, at + 1)
   }
+}
 
+test "any one slip of the fingers gets a warning" (word: Word, slip: Slip, place: u8) {
+  name = "{word.plain}ink"
+  var letters = name.chars.list()
+  make_slip(edit letters, slip, place, 'q')
   typed = letters.map(letter => "{letter}").join("")
   expect look_alike(name, typed) and look_alike(typed, name)
 }

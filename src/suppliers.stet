@@ -4,7 +4,7 @@ import calls
 import server/backend { Now, Staff, User }
 import ./access { Approver }
 import ./state { State }
-import ./supplier { Supplier, SupplierName, check_is_legible, key_of, look_alike }
+import ./supplier { Look, Supplier, SupplierName, any_look_alike, check_is_legible, key_of }
 
 pub data Named { key id: Text, name: Text }
 
@@ -43,24 +43,28 @@ pub fn all_keys(db: State, key: Str) -> List<Text> {
   db.suppliers.all_with_key(it => it.main_key, main_key(db, key)).keys()
 }
 
-// Whether a request from the supplier with this main key is warned of the other.
-pub spec fn is_warned_of(db: State, own_key: Str, other: Str) -> Bool {
-  other != own_key
-    and is_main(db, other)
-    and any_look_alike(all_keys(db, own_key), all_keys(db, other))
+// All the names of the supplier that has this main key, if one has.
+pub fn looks_of(db: State, key: Str) -> List<Look> {
+  if db.suppliers.get(key)?.main_key != key { return [] }
+  all_keys(db, key).map(name => Look(name))
 }
 
-pub fn is_main(db: State, key: Str) -> Bool { db.suppliers.get(key)?.main_key == key }
+// Whether a request from the supplier with this main key is warned of the other.
+pub spec fn is_warned_of(db: State, own_key: Str, other: Str) -> Bool {
+  other != own_key and any_look_alike(looks_of(db, own_key), looks_of(db, other))
+}
 
 // The main keys of the suppliers that look like this one.
 pub fn lookalike_keys(db: State, key: Str) -> List<Text> {
-  claim every other: Text { result.has(other) == is_warned_of(db, main_key(db, key), other) }
+  claim every other: Text {
+    result.has(other) == is_warned_of(db, main_key(db, key), other)
+  }
 
   own_key = main_key(db, key)
-  own_names = all_keys(db, own_key)
+  own_looks = looks_of(db, own_key)
   db.suppliers.all()
     .keys()
-    .filter(id => id != own_key and is_main(db, id) and any_look_alike(own_names, all_keys(db, id)))
+    .filter(id => id != own_key and any_look_alike(own_looks, looks_of(db, id)))
 }
 
 pub fn lookalikes(db: State, _: Approver, key: Str) -> List<Lookalike> {
@@ -73,10 +77,6 @@ pub fn lookalikes(db: State, _: Approver, key: Str) -> List<Lookalike> {
       Lookalike { name: main.name, newer_key: id, older_key: own_key }
     }
   })
-}
-
-fn any_look_alike(keys: [Text], others: [Text]) -> Bool {
-  keys.any(key => others.any(other => look_alike(key, other)))
 }
 
 fn saved(db: State, key: Str) -> Supplier {
