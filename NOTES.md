@@ -3,10 +3,6 @@
 ## Open questions
 The brief leaves these open. Each says what the desk does for now.
 
-- **Should a buyer be able to approve a new name for a supplier?** They can, even past a warning, so
-  a second name gets a second limit until it's merged. "UPS (UK)", "www.acme.com" and lookalike
-  letters that aren't Cyrillic or Greek may get no warning. The alternative is that askers pick from
-  a list, or that a warning sends the request to the director.
 - **May a director change the rules while their own request waits?** Yes. So they can raise the limit
   or move to another department, have the buyer approve it, and change back. The decision keeps the
   limit that it was made under. The alternative is that only a director decides a director's request.
@@ -24,8 +20,8 @@ Who may see and do what:
   approved, refused, withdrawn or canceled, with the date and any message that was written for them.
   They aren't told who has the request or who decided it, which would give away colleagues' spending.
 - **A buyer** also sees every request, the totals and the notes, and approves or refuses requests
-  that keep the rolling total within the limit.
-- **A finance director** also decides requests that go over the limit. Only a director sets the
+  that don't need a director.
+- **A finance director** also decides the requests that need one. Only a director sets the
   limit and the period, adds departments, and gives people their department and role.
 - **Someone who has only joined** sees nothing and can't ask until they're given a department.
 
@@ -33,6 +29,10 @@ The rolling total and decisions:
 
 - A buyer never approves a request that takes the rolling total over the limit, even when two are
   approved at the same moment.
+- Nor one that's over the limit together with its department's totals with every supplier that it's
+  warned of, even when two are approved at the same moment. Those totals stay apart until a merge.
+- Each of those requests *needs a director*. No buyer can approve or refuse it, it's the director's
+  turn in the queue and the reminder, and its queue row and its screen say why.
 - The rolling total is what one department has had approved with one supplier during the period.
   Waiting, refused, withdrawn and canceled requests never count.
 - A request counts from its approval, since that's when the money is committed. A director's approval
@@ -61,7 +61,10 @@ The rolling total and decisions:
 - A supplier's name is refused if it's invisible, or has a hidden character that reverses text.
 - An approver is warned of another supplier if any of its names is drawn like any of this one's, as
   with 0 for O, or with Cyrillic or Greek letters. From four letters up, they're also warned if one
-  begins with the other or is a typo away, and from eight, two typos. A warning stops nothing.
+  begins with the other or is a typo away, and from eight, two typos.
+- The sum with a request's lookalikes has each of them once, and leaves out their own lookalikes. It's
+  only shown while the request waits. A change in it doesn't ask a director to look again, as a
+  change in the request's own total does.
 - If a new release takes two saved names for one supplier, they're merged when it starts.
 - Two departments can't have names that differ only in case or in extra spaces.
 - A request stays with the department that its asker was in when they asked.

@@ -1,6 +1,6 @@
 # Small Purchases That Add Up
 
-A purchasing desk for an office. Employees ask for purchases, and the desk adds each one to what their department has recently had approved with the same supplier. The buyer decides those that keep that total within the limit, and the rest go to the finance director.
+A purchasing desk for an office. Employees ask for purchases, and the desk adds each one to what their department has recently had approved with the same supplier. The buyer decides those that keep that total within the limit, and the rest go to the finance director. So do those that are over it together with the suppliers whose names look like theirs.
 
 - **Askers** have one form, and the status of each of their requests. They're mailed each decision.
 - **Approvers** have a queue and a daily reminder of it. Each request shows the earlier ones that make up its total, the other approvers' notes, and a warning if its supplier looks like another one misspelled. They also have every current total, and a ledger to search and download.
@@ -21,6 +21,7 @@ Open http://127.0.0.1:8081, and sign in with those as the first finance director
 
 - After a buyer's approval, the department's total with that supplier is within the limit. That total is the sum of just its approved requests during the period, so waiting, refused, withdrawn and canceled ones never count.
 - A buyer never refuses a request that would take the total over the limit.
+- A buyer never approves or refuses a request that's over the limit together with its department's totals with the suppliers that it's warned of. Which names get a warning is only tested.
 - Only a buyer or a director approves or refuses a request, and never their own. The decision is saved with their name, the time, the limit, the period and the requests that counted.
 - People ask in their own name, for their own department. A request is never deleted, and only its status changes.
 - A request is filed under the supplier that it names. Which spellings are one supplier, and which are refused for having hidden characters, is only tested.
@@ -34,7 +35,7 @@ Open http://127.0.0.1:8081, and sign in with those as the first finance director
 **What approvers can do and are sent** (src/deciding.stet, src/backlog.stet, src/review.stet and src/totals.stet):
 
 - An approval or a refusal of a waiting request is accepted whenever the approver may decide it, and has seen its current total and limit.
-- The queue and the reminder are made from a list of just the waiting requests, each with the total that its approval would be held to. Giving each to the right approver is only tested.
+- The queue and the reminder are made from a list of just the waiting requests, each with the total that its approval would be held to, and just the other reasons that it needs a director. Its screen gets the same reasons. Giving each to the right approver is only tested.
 - A waiting request comes with all the requests that count toward its total, each once, and no others. A decided one comes with those that were saved with the decision. Either way, their amounts and its own add up to the total that's shown.
 - A request's screen has no notes on the reader's own request, even where that only counts toward someone else's. Every other request on it comes with all of its notes, and no others.
 - The Totals screen gets one row for each department and supplier that has anything waiting or approved in the period. Its approved sum is the total that the limit is held to, and its waiting sum is that of just its waiting requests.
@@ -63,6 +64,9 @@ The proofs rely on Stet's store making changes one at a time, and on its sign-in
 
 ## Limits
 - The desk knows accounts and not people, so a director who lets in someone's second account lets them approve their own requests.
+- Askers may type any name, and one that gets no warning has its own limit until an approver merges it. "UPS (UK)" gets none against "UPS", and nor may a web address, or lookalike letters that aren't Cyrillic or Greek.
+- A wrong warning, as for "Acme" and "Acne", can send a request to the director. It can't be dismissed.
+- The queue compares each supplier that a department is waiting for with each that it has had approved in the period. With 25,000 and 2,000 different ones in one department, that takes one or two seconds.
 - Each decision lists all the requests that counted. So 2,000 purchases by one department from one supplier in a period take about 100 MB, and twice as many take four times that.
 - If a new release takes two names for one supplier, a director's separation of them is undone at the next start. A name would otherwise be apart from its own earlier requests.
 

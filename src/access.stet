@@ -5,6 +5,7 @@ import server/backend { User }
 import server/private_rows { Private }
 import ../share/money { Money }
 import ./backlog { Weighed }
+import ./referral { Referral }
 import ./request { Request }
 import ./roles
 import ./rolling { Scope }
@@ -121,13 +122,23 @@ fn waiting_by_id(db: State) -> Map<Text, Private<Request>> {
 pub table Obstacle | message: Str {
   own_request      | "This is your own request, so someone else has to decide it."
   over_limit       | "This takes the total over the limit, so a finance director has to decide it."
+  lookalikes       | "With the suppliers that look like this one, it's over the limit, so a finance director has to decide it."
 }
 
 // Why an approver may not decide a waiting request, or none if they may. The screens ask this too,
 // so they offer just what the server allows.
-pub fn obstacle(user_id: Str, rank: Int, asked: Request, is_over_limit: Bool) -> Obstacle? {
+pub fn obstacle(
+  user_id: Str,
+  rank: Int,
+  asked: Request,
+  is_over_limit: Bool,
+  referral: Referral,
+) -> Obstacle? {
   if asked.asker_id == user_id { return :own_request }
-  if is_over_limit and not roles.is_director(rank) { :over_limit } else { none }
+  if roles.is_director(rank) { return none }
+  if is_over_limit { return :over_limit }
+  if referral.with_lookalikes is not none { return :lookalikes }
+  none
 }
 
 // Canceling an approval lowers a total, so a buyer may not.

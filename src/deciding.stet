@@ -5,6 +5,7 @@ import server/backend { Tx, User }
 import ../share/money { Money }
 import ./access { Approver }
 import ./letters
+import ./referral { Referral }
 import ./request { Cancellation, Decision, Explanation, Request }
 import ./roles { is_approver, is_director }
 import ./rolling
@@ -25,6 +26,13 @@ pub fn weigh(db: State, approver: Approver, id: Str, request: Request, now: Mome
   Case { id, total: earlier + request.amount, limit: db.policy.limit }
 }
 
+pub fn referral_of(db: State, approver: Approver, request: Request, now: Moment) -> Referral {
+  claim result.is_for(db, request, now)
+
+  scope = rolling.scope_with_lookalikes(db, request, now)
+  Referral(db, request, access.rolling_total(db, approver, scope))
+}
+
 // Whether the user may decide this case, and has seen its figures as they are now.
 spec fn may_decide(db: State, user_id: Str, rank: Int, case: Case, now: Moment) -> Bool {
   request = db.request(case.id) else return false
@@ -33,7 +41,8 @@ spec fn may_decide(db: State, user_id: Str, rank: Int, case: Case, now: Moment) 
     and case.total.units
       == rolling.cents_in(db, rolling.scope_of(db, request, now)) + request.amount.units
     and case.limit == db.policy.limit
-    and (is_director(rank) or (is_approver(rank) and case.total <= case.limit))
+    and (is_director(rank)
+      or (is_approver(rank) and case.total <= case.limit and Referral {}.is_for(db, request, now)))
 }
 
 // Whether a decision says who made it and when, and what the request was weighed against.
@@ -117,7 +126,9 @@ fn decide(db: State, approver: Approver, seen: Seen<Case>, now: Moment) -> (Requ
   request = access.any_request(db, approver, seen.value.id)
   request.check_is_waiting()
   case = weigh(db, approver, seen.value.id, request, now)
-  if access.obstacle(approver.id, approver.rank, request, case.is_over_limit()) is some(obstacle) {
+  referral = referral_of(db, approver, request, now)
+  if access.obstacle(approver.id, approver.rank, request, case.is_over_limit(), referral)
+      is some(obstacle) {
     fail calls.forbidden(obstacle.message)
   }
 

@@ -51,3 +51,16 @@ test "the director is reminded of a request whose asker has become the only buye
     expect letter_to("admin", since).first() == "1 purchase request is waiting for you."
   })
 }
+
+test "the director is reminded of a request that its lookalikes take over the limit"
+    with scenarios {
+  in_office(office => {
+    office.buyer.send(approving(ask_for(office.bo, 600, "Staples"), total: 600))
+    _ = ask_for(office.ann, 600, "Stapels")
+    since = checkpoint()
+    pass_time(day)
+    wait(1m)
+    expect letter_to("admin", since).first() == "1 purchase request is waiting for you."
+    expect letter_to("bea", since).is_empty()
+  })
+}

@@ -1,9 +1,14 @@
 // A request is weighed together with the suppliers that it's warned of.
 import tasks
+import test_tabs { css }
 import server/scenarios
+import ../share/money { Money }
 import ./deciding
 import ./helpers { Delay, approving, ask_for, hesitate, in_office, refusing, stages_of, turns_for }
 import ./people { invited }
+import ./queue
+import ./review
+import ./suppliers
 import ./totals
 
 test "a typo doesn't get a second limit, though its total stays apart" with scenarios {
@@ -31,6 +36,48 @@ test "a typo doesn't get a second limit, though its total stays apart" with scen
     office.director.send(Server.deciding.cancel(staples, ""))
     expect turns_for(office.buyer) == [:yours, :yours]
     office.buyer.send(approving(fitting, total: 800.01))
+  })
+}
+
+test "the queue and the request's screen say what the lookalikes make" with scenarios, test_tabs {
+  in_office(office => {
+    office.buyer.send(approving(ask_for(office.bo, 600, "Staples"), total: 600))
+    _ = ask_for(office.ann, 400, "Stapels")
+    address = "/requests/{ask_for(office.ann, 400.01, "Stapels")}"
+    tab = office.buyer.open_tab("/queue")
+    expect tab.texts(css(".standing small")) == [
+      "Makes $400.00 · $600.00 under the limit",
+      "Makes $400.01 · Needs a director",
+      "With suppliers that look alike, it makes $1,000.01, which is $0.01 over the limit.",
+    ]
+
+    tab.visit(address)
+    expect tab.texts(css(".verdict, .referral"))
+      == ["Needs a director", "With Staples, it makes $1,000.01, which is $0.01 over the limit."]
+    expect tab.count(css(".decision button")) == 0
+
+    tab.visit("/requests/{ask_for(office.buyer, 500, "Stapels")}")
+    expect tab.is_visible("That has to be a finance director.")
+
+    directors = office.director.open_tab(address)
+    directors.click("Approve")
+    directors.visit(address)
+    expect stages_of(office.ann)[0] is :approved and directors.count(css(".referral")) == 0
+  })
+}
+
+// Each amount is a power of two, so that no two mistakes can cancel out.
+test "each lookalike counts once with all its names, and its own lookalikes don't" with scenarios {
+  in_office(office => {
+    for n, name in ["Acme", "Acne", "Acre", "Acmes", "Roadrunner", "Anne"] {
+      amount = Money.units(100 << n)
+      office.buyer.send(approving(ask_for(office.bo, amount, name), total: amount))
+    }
+
+    for key in ["acre", "roadrunner"] { office.buyer.send(Server.suppliers.merge(key, "acne")) }
+    id = ask_for(office.ann, 990, "Acme")
+    expect office.buyer.send(Server.review.one(id)).referral.with_lookalikes == 1_021
+    expect office.buyer.send(Server.queue.waiting())[0].referral.with_lookalikes == 1_021
   })
 }
 

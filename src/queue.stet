@@ -6,6 +6,7 @@ import server/members { Members }
 import ./access
 import ./backlog { Weighed }
 import ./deciding { Case }
+import ./referral { Referral }
 import ./roles
 import ./state { State, database }
 import ./summary { Summary }
@@ -13,7 +14,7 @@ import ./summary { Summary }
 // Who a request is waiting for, from one approver's point of view.
 pub type Turn = yours | buyers | directors | own_request
 
-pub data Waiting { request: Summary, case: Case, turn: Turn }
+pub data Waiting { request: Summary, case: Case, referral: Referral, turn: Turn }
 
 // Oldest first. This reads the store itself, since a query that takes `db` can't read the accounts.
 // The user is tested before that, because a proof can't see inside `database.read`.
@@ -21,9 +22,9 @@ export query waiting(call: http.Request, user: User, now: Now) -> List<Waiting> 
   approver = access.approver(user)
   buyer_ids = buyers_among(database.members())
   database.read(call, db => access.waiting_requests(db, approver, now).map(weighed => {
-    Weighed { request, case } = weighed
+    Weighed { request, case, referral } = weighed
     turn = whose_turn(approver.id, approver.rank, weighed, buyer_ids)
-    Waiting { request: Summary(db, case.id, request), case, turn }
+    Waiting { request: Summary(db, case.id, request), case, referral, turn }
   }))
 }
 
@@ -37,11 +38,12 @@ pub fn buyers_among(accounts: Members) -> List<Text> {
 // A director may decide a small request too, but it's only their turn if its asker is a buyer, or
 // the office has none.
 pub fn whose_turn(user_id: Str, rank: Int, weighed: Weighed, buyer_ids: [Text]) -> Turn {
-  (request, is_over_limit) = (weighed.request, weighed.case.is_over_limit())
-  is_for_buyer = not (is_over_limit or buyer_ids.is_empty() or buyer_ids.has(request.asker_id))
-  match access.obstacle(user_id, rank, request, is_over_limit) {
+  Weighed { request, case, referral } = weighed
+  needs_director = case.is_over_limit() or referral.has_reason()
+  is_for_buyer = not (needs_director or buyer_ids.is_empty() or buyer_ids.has(request.asker_id))
+  match access.obstacle(user_id, rank, request, case.is_over_limit(), referral) {
     some(:own_request) => :own_request
-    some(:over_limit) => :directors
+    some(_) => :directors
     none if roles.is_director(rank) and is_for_buyer => :buyers
     none => :yours
   }

@@ -5,6 +5,7 @@ import ./access { Approver, Obstacle }
 import ./deciding { Case }
 import ./notes { ShownNote }
 import ./policy { Policy }
+import ./referral { Referral }
 import ./request { Decision, Request }
 import ./rolling
 import ./state { State }
@@ -21,6 +22,7 @@ pub data Review {
   request: Summary,
   tally: Tally?,  // A request that was withdrawn has none.
   lookalikes: List<Lookalike>,
+  referral: Referral,
   obstacle: Obstacle?,
   explanation: Text,
   before_canceling: Summary?,
@@ -29,11 +31,13 @@ pub data Review {
 }
 
 export query one(user: User, db: State, now: Now, id: Text) -> Review {
-  // A waiting request is shown with just the requests that count toward its total now.
+  // A waiting request is shown with just the requests that count toward its total now, and just
+  // the other reasons that it needs a director.
   claim if succeeds and db.request(id) is some(asked) and asked.status is :waiting {
     result.tally is some(shown)
       and shown.is_under(db.policy)
       and rolling.are_counted(db, rolling.scope_of(db, asked, now), shown.ids())
+      and result.referral.is_for(db, asked, now)
   }
 
   // A decided one is shown with those that were saved with the decision.
@@ -70,15 +74,23 @@ export query one(user: User, db: State, now: Now, id: Text) -> Review {
     decision.map(made => tally_when_decided(db, approver, id, request, made))
   }
 
+  referral = if request.status is :waiting {
+    deciding.referral_of(db, approver, request, now)
+  } else {
+    Referral {}
+  }
+
   Review {
     request: Summary(db, id, request),
     tally,
     lookalikes: suppliers.lookalikes(db, approver, request.supplier_key),
+    referral,
     obstacle: access.obstacle(
       approver.id,
       approver.rank,
       request,
       tally?.case.is_over_limit() else false,
+      referral,
     ),
     explanation: request.status.explanation(),
     before_canceling: if request.status is :canceled(approval, _) {

@@ -30,16 +30,20 @@ pub fn scope_of(db: State, request: Request, now: Moment) -> Scope {
   Scope { department_id: request.department_id, supplier_keys, since: now - db.policy.period() }
 }
 
-// That scope, with every supplier that the request is warned of as well.
+// Whether this takes in the request's own scope, and every supplier that it's warned of.
+pub spec fn Scope.is_with_lookalikes(self, db: State, request: Request, now: Moment) -> Bool {
+  own_key = suppliers.main_key(db, request.supplier_key)
+  @department_id == request.department_id
+    and @since == now - 24h * db.policy.period_days
+    and every key: Text {
+      @supplier_keys.has(key)
+        == (suppliers.main_key(db, key) == own_key
+          or suppliers.is_warned_of(db, own_key, suppliers.main_key(db, key)))
+    }
+}
+
 pub fn scope_with_lookalikes(db: State, request: Request, now: Moment) -> Scope {
-  spec own_key = suppliers.main_key(db, request.supplier_key)
-  claim result.department_id == request.department_id
-  claim result.since == now - 24h * db.policy.period_days
-  claim every key: Text {
-    result.supplier_keys.has(key)
-      == (suppliers.main_key(db, key) == own_key
-        or suppliers.is_warned_of(db, own_key, suppliers.main_key(db, key)))
-  }
+  claim result.is_with_lookalikes(db, request, now)
 
   scope = scope_of(db, request, now)
   alike = suppliers.lookalike_keys(db, request.supplier_key)

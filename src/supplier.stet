@@ -185,9 +185,11 @@ fn is_within(typos: Typos, a: [Char], b: [Char]) -> Bool {
   if left.is_empty() or right.is_empty() { return left.size + right.size <= typos }
   if typos == 0 { return false }
 
+  // The typos that are left have to make up the difference in length.
+  (spare, gap) = (typos - 1, left.size - right.size)
   is_swap = left.get(1) == right[0] and right.get(1) == left[0]
-  is_within(typos - 1, left, right[1..])
-    or is_within(typos - 1, left[1..], right)
-    or is_within(typos - 1, left[1..], right[1..])
-    or (is_swap and is_within(typos - 1, left[2..], right[2..]))
+  ((gap + 1).abs() <= spare and is_within(spare, left, right[1..]))
+    or ((gap - 1).abs() <= spare and is_within(spare, left[1..], right))
+    or (gap.abs() <= spare and is_within(spare, left[1..], right[1..]))
+    or (is_swap and is_within(spare, left[2..], right[2..]))
 }

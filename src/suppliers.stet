@@ -51,6 +51,8 @@ pub fn looks_of(db: State, key: Str) -> List<Look> {
 
 // Whether a request from the supplier with this main key is warned of the other.
 pub spec fn is_warned_of(db: State, own_key: Str, other: Str) -> Bool {
+  opaque
+
   other != own_key and any_look_alike(looks_of(db, own_key), looks_of(db, other))
 }
 

@@ -4,11 +4,12 @@ import server/scenarios { TestClient }
 import ../share/money { Money }
 import ./asking
 import ./deciding { Case }
-import ./model { Act, Model, Person, Shop, Team }
+import ./model { Act, Asked, Model, Person, Shop, Team }
 import ./notes
 import ./people { Details, person_called }
 import ./policy { Terms }
 import ./queue
+import ./referral { Referral }
 import ./review
 import ./roles { Role }
 import ./suppliers
@@ -159,9 +160,20 @@ pub fn Twins.check_lists(self, person: Person) {
   if @model.is_approver(person) {
     shown = client.send(Server.queue.waiting())
     expect shown.map(it => (it.request.id, it.case.total, it.turn is :yours | :buyers)) == waiting
+    for it in shown {
+      asked = @model.requests[@request_ids.find(it.request.id) else panic("it was just compared")]
+      @check_referral(asked, it.referral)
+      expect not (it.turn is :buyers and @model.needs_director(asked))
+    }
   } else {
     expect client.send(Server.queue.waiting()) fails e and e.kind is :forbidden
   }
+}
+
+fn Twins.check_referral(self, asked: Asked, shown: Referral) {
+  (sum, is_waiting) = (@model.total_with_lookalikes(asked), asked.stage is :waiting)
+  expect shown.with_lookalikes
+    == if is_waiting and sum > @model.limit { some(money_of(sum)) } else { none }
 }
 
 pub fn Twins.check_request(self, person: Person, at: Int) {
@@ -173,6 +185,7 @@ pub fn Twins.check_request(self, person: Person, at: Int) {
 
   shown = @clients[person].send(reviewing)
   expect shown.request.stage.name == asked.stage.name
+  @check_referral(asked, shown.referral)
   expect shown.notes.map(it => Int(it.size))
     == if asked.asker == person { none } else { some(asked.note_count) }
 

@@ -62,6 +62,9 @@ await withDirector("dee@example.com", async (approver) => {
   const queue = (await post(approver, "queue/waiting")).result;
   assert.equal(queue.length, waitingCount);
   assert.equal(queue.filter((it) => it.case.total === 2).length, approvedCount);
+  // Over a thousand of the approved suppliers' names begin with this one's.
+  const referred = queue.filter((it) => it.referral.with_lookalikes);
+  assert.deepEqual(referred.map((it) => it.request.supplier), ["Shop 1"]);
   const { id, total } = queue[0].case;
   assert.equal((await post(approver, "review/one", { id })).result.tally.case.total, total);
   assert.equal((await post(approver, "totals/overview")).result.standings.length, waitingCount);

@@ -5,6 +5,7 @@ import router
 import widgets/dialog { Dialog }
 import widgets/toasts
 import ../../src/deciding { Case }
+import ../../src/referral { Referral }
 import ../../src/request { Explanation }
 import ../../src/review { Review }
 import ./words
@@ -25,6 +26,8 @@ pub view DecisionCard(found: Review) {
           and found.tally is some(tally)
           and tally.case.total > tally.case.limit {
         <p class="muted">"It's over the limit, so that has to be a finance director."</p>
+      } else if obstacle is :own_request and found.referral != Referral {} {
+        <p class="muted">"That has to be a finance director."</p>
       }
     } else if found.tally is some(tally) {
       <Choices case={tally.case} asker={found.request.asker}/>

@@ -48,6 +48,9 @@ view WaitingRow(waiting: Waiting) {
   live request = waiting.request
   live case = waiting.case
   live earlier = @case.total - @request.amount
+  live is_over = @case.total > @case.limit
+  live reasons = words.reasons(waiting.referral, @case, "suppliers that look alike")
+  live is_referred = not @reasons.is_empty()
 
   <li>
     <a href="/requests/{@request.id}">
@@ -62,9 +65,15 @@ view WaitingRow(waiting: Waiting) {
       <strong class="number amount">{words.amount(@request.amount)}</strong>
       <div class="standing">
         <Meter approved={[@earlier]} asked={@request.amount} limit={@case.limit}/>
-        <small class.warning={@case.total > @case.limit}>
-          "Makes {words.amount(@case.total)} · {words.margin(@case.total, @case.limit)}"
+        <small class.warning={@is_over or @is_referred}>
+          "Makes {words.amount(@case.total)} · "
+          if @is_referred and not @is_over {
+            "Needs a director"
+          } else {
+            {words.margin(@case.total, @case.limit)}
+          }
         </small>
+        for reason in @reasons { <small class="warning">{reason}</small> }
       </div>
     </a>
   </li>

@@ -32,7 +32,12 @@ view ReviewScreen(id: Text) at "/requests/{id}" in Shell {
   }
   <div class="panels">
     if @found.tally is some(tally) {
-      <TallyCard request={@request} tally={tally}/>
+      names = @found.lookalikes.map(it => it.name).join(" and ")
+      <TallyCard
+        request={@request}
+        tally={tally}
+        reasons={words.reasons(@found.referral, tally.case, names)}
+      />
     }
     <div class="stack">
       <DecisionCard found={@found}/>

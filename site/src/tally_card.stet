@@ -4,7 +4,8 @@ import ../../src/summary { Summary }
 import ./meter { Meter }
 import ./words
 
-pub view TallyCard(request: Summary, tally: Tally) {
+// `reasons` are those that it needs a director for, apart from this total.
+pub view TallyCard(request: Summary, tally: Tally, reasons: List<Text>) {
   live case = tally.case
   live period = tally.period_days.with_noun("day", "days")
 
@@ -24,9 +25,14 @@ pub view TallyCard(request: Summary, tally: Tally) {
       asked={request.amount}
       limit={@case.limit}
     />
-    <p class="verdict" class.warning={@case.total > @case.limit}>
-      "{words.margin(@case.total, @case.limit)} of {words.amount(@case.limit)}"
-    </p>
+    if reasons.is_empty() or @case.total > @case.limit {
+      <p class="verdict" class.warning={@case.total > @case.limit}>
+        "{words.margin(@case.total, @case.limit)} of {words.amount(@case.limit)}"
+      </p>
+    } else {
+      <p class="verdict warning">"Needs a director"</p>
+    }
+    for reason in reasons { <p class="referral warning">{reason}</p> }
     <ul class="receipt">
       if tally.counted.is_empty() { <li class="muted">"No earlier approvals count."</li> }
       for earlier in tally.counted key earlier.request.id { <EarlierRequest earlier={earlier}/> }

@@ -1,6 +1,8 @@
 // How the screens put the desk's values into words.
 import locale
 import ../../share/money { Money, currency }
+import ../../src/deciding { Case }
+import ../../src/referral { Referral }
 import ../../src/request { Stage }
 import ../../src/roles { Role }
 import ../../src/summary { Summary }
@@ -36,4 +38,14 @@ pub fn margin(total: Money, limit: Money) -> Text {
   } else {
     "{amount(limit - total)} under the limit"
   }
+}
+
+// Why a request needs a director, apart from what its own total shows.
+pub fn reasons(referral: Referral, case: Case, lookalikes: Str) -> List<Text> {
+  var sentences = List<Text>()
+  if referral.with_lookalikes is some(sum) and sum > case.total {
+    sentences.push("With {lookalikes}, it makes {amount(sum)}, which is {margin(sum, case.limit)}.")
+  }
+
+  sentences
 }

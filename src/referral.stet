@@ -1,0 +1,28 @@
+// What sends a waiting request to a director, even if its own total is within the limit.
+import ../share/money { Money }
+import ./request { Request }
+import ./rolling
+import ./state { State }
+
+pub data Referral {
+  // Its total together with its lookalikes' totals, if that's over the limit.
+  with_lookalikes: Money? = none,
+}
+
+// `approved` is the total with its supplier and all of its lookalikes.
+pub fn Referral.new(db: State, request: Request, approved: Money) -> Referral {
+  sum = approved + request.amount
+  Referral { with_lookalikes: if sum > db.policy.limit { sum } else { none } }
+}
+
+pub fn Referral.has_reason(self) -> Bool { self != Referral {} }
+
+// Whether this has just the reasons that apply to the request now.
+pub spec fn Referral.is_for(self, db: State, request: Request, now: Moment) -> Bool {
+  cents =
+    rolling.cents_in(db, rolling.scope_with_lookalikes(db, request, now)) + request.amount.units
+  match @with_lookalikes {
+    some(sum) => sum.units == cents and cents > db.policy.limit.units
+    none => cents <= db.policy.limit.units
+  }
+}
