@@ -1,0 +1,112 @@
+import calls { Seen }
+import server/scenarios { TestClient, day, wait }
+import ./account { signed_in }
+import ./deciding { Case }
+import ./helpers { Office, ask_for, in_office, pass_time, turns_for }
+import ./people { invited, reassign }
+import ./policy { set_policy }
+import ./review
+
+fn dee_joins(office: Office) -> TestClient { invited("dee", :director, office.design_id).0 }
+
+fn seen_by(approver: TestClient, id: Str) -> Seen<Case> {
+  Seen.of(approver.send(Server.review.one(id)).tally?.case else panic("it's waiting"))
+}
+
+fn approve(approver: TestClient, id: Str) {
+  approver.send(Server.deciding.approve(seen_by(approver, id)))
+}
+
+fn expect_cannot_decide(buyer: TestClient, id: Str) {
+  seen = seen_by(buyer, id)
+  expect buyer.send(Server.deciding.approve(seen)) fails e and e.kind is :forbidden
+  expect buyer.send(Server.deciding.refuse(seen, "")) fails e and e.kind is :forbidden
+}
+
+test "a director who raises the limit needs another director for 30 days" with scenarios {
+  in_office(office => {
+    dee = dee_joins(office)
+    earlier = ask_for(dee, 9_000, "Apple")
+    set_policy(dee, 10_000, 30)
+    raised_at = Clock.now()
+    ids = [earlier, ask_for(dee, 20, "Zed")]
+    for id in ids { expect_cannot_decide(office.buyer, id) }
+    expect turns_for(office.director) == [:yours, :yours]
+    expect turns_for(office.buyer) == [:directors, :directors]
+    approve(office.buyer, ask_for(office.ann, 9_000, "Lenovo"))
+
+    pass_time(day * 30 - 1m)
+    buyer = signed_in("bea")
+    wait(raised_at + day * 30 - 1s - Clock.now())
+    for id in ids { expect_cannot_decide(buyer, id) }
+    wait(raised_at + day * 30 - Clock.now())
+    for id in ids { approve(buyer, id) }
+  })
+}
+
+type Way = raise_and_undo | shorten_and_lower | move_and_return | leave_and_return
+
+test "each way of loosening counts, even if it's undone or she's demoted" with scenarios {
+  in_office(office => {
+    dee = dee_joins(office)
+    id = ask_for(dee, 20)
+    match each(Way.all) {
+      :raise_and_undo => {
+        set_policy(dee, 1_000.01, 30)
+        set_policy(dee, 1_000, 30)
+      }
+      :shorten_and_lower => set_policy(dee, 500, 7)
+      :move_and_return => reassign(dee, "dee", :director, office.sales_id)
+      :leave_and_return => reassign(dee, "dee", :director, none)
+    }
+
+    reassign(dee, "dee", :director, office.design_id)
+    expect_cannot_decide(office.buyer, id)
+    reassign(office.director, "dee", :employee, office.design_id)
+    expect_cannot_decide(office.buyer, id)
+    approve(office.director, id)
+  })
+}
+
+test "each loosening starts the 30 days again" with scenarios {
+  in_office(office => {
+    dee = dee_joins(office)
+    id = ask_for(dee, 20)
+    set_policy(dee, 1_000, 2)
+    pass_time(day * 20)
+    set_policy(dee, 1_000, 1)
+    pass_time(day * 30 - 1m)
+    expect_cannot_decide(signed_in("bea"), id)
+    pass_time(1m)
+    approve(signed_in("bea"), id)
+  })
+}
+
+type Harmless = lower | lengthen | keep | move_another | raised_by_other | moved_by_other
+
+test "a buyer still decides a director's small request after any other change" with scenarios {
+  in_office(office => {
+    dee = dee_joins(office)
+    id = ask_for(dee, 20)
+    match each(Harmless.all) {
+      :lower => set_policy(dee, 999, 30)
+      :lengthen => set_policy(dee, 1_000, 31)
+      :keep => {
+        set_policy(dee, 1_000, 30)
+        reassign(dee, "dee", :director, office.design_id)
+      }
+      :move_another => reassign(dee, "ann", :employee, office.sales_id)
+      :raised_by_other => set_policy(office.director, 10_000, 30)
+      :moved_by_other => reassign(office.director, "dee", :director, office.sales_id)
+    }
+
+    approve(office.buyer, id)
+  })
+}
+
+test "a director may give themselves their first department" with scenarios {
+  in_office(office => {
+    reassign(office.director, "admin", :director, office.sales_id)
+    approve(office.buyer, ask_for(office.director, 20))
+  })
+}
