@@ -1,6 +1,6 @@
 // Scenes run the real main on a simulated network, disk and clock.
 import server/scenarios
-import ./account { joined }  // so that stet eval has it
+import ./account { joined, signed_in }  // `joined` is for stet eval.
 import ./helpers { Office, in_office, pass_time }
 import ./model { Act, Job, Model, Person, Post, Shop, Team, Verb }
 import ./twins { Twins }
@@ -78,11 +78,13 @@ fn take_step(edit desk: Twins, person: Person, step: Step) {
     :separate(shop) => pass_around(edit desk, person, :separate(shop))
     :set_policy(limit, days) => pass_around(edit desk, person, :set_policy(limit, days))
     :reassign(other, job, team) => pass_around(edit desk, person, :reassign(other, job, team))
-    :wait => {
-      pass_time(10h)
-      desk.model.hour += 10
-    }
+    :wait => pass_hours(edit desk, 10)
   }
+}
+
+fn pass_hours(edit desk: Twins, hours: Int) {
+  pass_time(1h * hours)
+  desk.model.hour += hours
 }
 
 test "the desk allows, refuses and shows just what the model does" (steps: [(Person, Step); 48])
@@ -92,6 +94,11 @@ test "the desk allows, refuses and shows just what the model does" (steps: [(Per
     var desk = twins_in(office)
     expect desk.attempt(:admin, :set_policy(5, 1))
     expect desk.attempt(:admin, :reassign(:admin, :director, :design))
+
+    // That shortened the period. Its 30 days end at the first wait, so steps fall on both sides.
+    pass_hours(edit desk, 710)
+    for person in Person.all { desk.clients[person] = signed_in(person.name) }
+
     for (person, step) in steps {
       take_step(edit desk, person, step)
       desk.check_totals()

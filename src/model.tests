@@ -39,6 +39,7 @@ pub data Model {
   days: Int = 30,
   hour: Int = 0,
   main_shops: Map<Shop, Shop> = Map(),
+  loosened_hours: Map<Person, Int> = Map(),
   requests: List<Asked> = [],
 }
 
@@ -81,7 +82,13 @@ pub fn Model.total_with_lookalikes(self, asked: Asked) -> Int {
   total
 }
 
-pub fn Model.needs_director(self, asked: Asked) -> Bool { @total_with_lookalikes(asked) > @limit }
+pub fn Model.has_loosened(self, person: Person) -> Bool {
+  @loosened_hours.get(person) is some(hour) and @hour - hour < 24 * 30
+}
+
+pub fn Model.needs_director(self, asked: Asked) -> Bool {
+  @total_with_lookalikes(asked) > @limit or @has_loosened(asked.asker)
+}
 
 pub fn Model.may_decide(self, person: Person, asked: Asked) -> Bool {
   person != asked.asker
@@ -111,9 +118,16 @@ pub fn Model.apply(edit self, person: Person, act: Act) -> Bool {
       }
     }
     :separate(shop) if @is_director(person) and @main_shops.has(shop) => @main_shops[shop] = shop
-    :set_policy(limit, days) if @is_director(person) => (@limit, @days) = (limit, days)
+    :set_policy(limit, days) if @is_director(person) => {
+      if limit > @limit or days < @days { @loosened_hours[person] = @hour }
+      (@limit, @days) = (limit, days)
+    }
     :reassign(other, job, team) if @is_director(person) => {
       if other == person and job is not :director { return false }
+      if other == person and @posts[person].team is some(was) and team != was {
+        @loosened_hours[person] = @hour
+      }
+
       @posts[other] = Post { job, team }
     }
     else => return false

@@ -128,6 +128,29 @@ pub fn buyer_counts_lookalikes(before: State, after: State, tx: Tx) -> Bool {
   })
 }
 
+// Nothing else edits that record, so it can't be cleared, backdated or pinned on someone else.
+pub fn loosening_is_recorded(before: State, after: State, tx: Tx) -> Bool {
+  has_loosened = after.policy.limit > before.policy.limit
+    or after.policy.period_days < before.policy.period_days
+    or (before.placements.get(tx.user_id) is some(was) and after.placements.get(tx.user_id) != was)
+  is_recorded = after.loosened_at.get(tx.user_id) is some(at) and at >= tx.now
+  if has_loosened and not is_recorded { return false }
+
+  after.loosened_at.all_changes(before.loosened_at, (id, old_time, new_time) => {
+    has_loosened and id == tx.user_id and new_time == tx.now and (old_time else tx.now) <= tx.now
+  })
+}
+
+pub fn buyer_waits_out_loosening(before: State, after: State, tx: Tx) -> Bool {
+  if is_director(tx.role) { return true }
+
+  all_edits(before, after, (was, request) => {
+    if request.status is not :approved(_) | :refused(_) { return true }
+    loosened_at = before.loosened_at.get(was.asker_id) else return true
+    loosened_at + 24h * 30 <= tx.now
+  })
+}
+
 // A decided request's screen is drawn from this record, long after the totals have moved on.
 pub fn decision_records_its_grounds(before: State, after: State, tx: Tx) -> Bool {
   all_edits(before, after, (was, request) => {

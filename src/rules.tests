@@ -209,6 +209,53 @@ test "a buyer never decides what's over the limit with its lookalikes" {
   expect broken_rule("dee", db => approve_all(edit db, ["ann"], "dee"), before) == ""
 }
 
+type Loosening = higher_limit | shorter_period | other_department | no_department
+
+fn loosen(edit db: State, way: Loosening, recorded_at: Moment?) {
+  match way {
+    :higher_limit => db.policy = Policy { limit: 1_000.01, period_days: 90 }
+    :shorter_period => db.policy = Policy { limit: 5, period_days: 29 }
+    :other_department => db.placements.put("dee", "sales")
+    :no_department => db.placements.remove("dee")
+  }
+
+  if recorded_at is some(at) { db.loosened_at.put("dee", at) }
+}
+
+test "each loosening of the rules is recorded against whoever made it" {
+  rule = "each loosening of the rules is recorded against whoever made it"
+  way = each(Loosening.all)
+  var before = sample_state()
+  expect broken_rule("dee", db => loosen(edit db, way, none), before) == rule
+
+  before.loosened_at.put("dee", now - 1h)
+  expect broken_rule("dee", db => loosen(edit db, way, now), before) == ""
+  for at in [none, some(now - 1ms), some(now + 1ms)] {
+    expect broken_rule("dee", db => loosen(edit db, way, at), before) == rule
+  }
+
+  expect broken_rule("dee", db => db.loosened_at.remove("dee"), before) == rule
+  expect broken_rule("dee", db => db.loosened_at.put(each("ann", "dee"), now), before) == rule
+
+  // The clock has been set back since.
+  before.loosened_at.put("dee", now + 1h)
+  expect broken_rule("dee", db => loosen(edit db, way, none), before) == ""
+  expect broken_rule("dee", db => loosen(edit db, way, now), before) == rule
+}
+
+test "a buyer never decides for someone who has loosened the rules in the last 30 days" {
+  rule = "a buyer never decides for someone who has loosened the rules in the last 30 days"
+  ago = each(-1h, 0s, 720h - 1ms, 720h)
+  var before = sample_state()
+  before.loosened_at.put("ann", now - ago)
+  status = each(Status.approved(signed_by("bea")), Status.refused(signed_by("bea")))
+  expect broken_rule("bea", db => set_status(edit db, "ann", status), before)
+    == if ago == 720h { "" } else { rule }
+  expect broken_rule("bea", db => approve_all(edit db, ["bo"], "bea"), before) == ""
+  expect broken_rule("dee", db => approve_all(edit db, ["ann"], "dee"), before) == ""
+  expect broken_rule("ann", db => set_status(edit db, "ann", :withdrawn(now)), before) == ""
+}
+
 test "a decision records what it was weighed against" {
   var before = sample_state()
   approve_all(edit before, ["bo"], "dee")

@@ -30,6 +30,9 @@ pub type State {
   pub departments: store.Table<Text, DepartmentName> = store.Table(),
   pub placements: store.Table<Text, Text> = store.Table(),  // each user's department
 
+  // When each user last raised the limit, shortened the period or left their department.
+  pub loosened_at: store.Table<Text, Moment> = store.Table(),
+
   // By `supplier.key_of` their name.
   pub suppliers: store.Table<Text, Supplier, store.InMemory, SupplierIndexes> = store.Table(),
 
@@ -124,6 +127,18 @@ pub State is saved_state.Stored {
       rules.buyer_counts_lookalikes(before, after, tx),
     )
     proved require kept_lookalikes
+
+    kept_loosening = tx.keeps_rule(
+      "each loosening of the rules is recorded against whoever made it",
+      rules.loosening_is_recorded(before, after, tx),
+    )
+    proved require kept_loosening
+
+    kept_hold = tx.keeps_rule(
+      "a buyer never decides for someone who has loosened the rules in the last 30 days",
+      rules.buyer_waits_out_loosening(before, after, tx),
+    )
+    proved require kept_hold
 
     kept_record = tx.keeps_rule(
       "a decision records what it was weighed against",
