@@ -3,9 +3,6 @@
 ## Open questions
 The brief leaves these open. Each says what the desk does for now.
 
-- **May a director change the rules while their own request waits?** Yes. So they can raise the limit
-  or move to another department, have the buyer approve it, and change back. The decision keeps the
-  limit that it was made under. The alternative is that only a director decides a director's request.
 - **Should there be a cap on one person's requests?** There's none, and they're refused one at a
   time. An employee with a script can make 50,000 long ones in a minute, and the queue and Totals
   then stop loading, even once that person is disabled.
@@ -31,6 +28,9 @@ The rolling total and decisions:
   approved at the same moment.
 - Nor one that's over the limit together with its department's totals with every supplier that it's
   warned of, even when two are approved at the same moment. Those totals stay apart until a merge.
+- A buyer never decides a request of someone who has *loosened the rules* in the last 30 days, by
+  raising the limit, shortening the period, or taking themselves out of a department. That holds
+  whenever they asked, and even if they undo the change or stop being a director.
 - Each of those requests *needs a director*. No buyer can approve or refuse it, it's the director's
   turn in the queue and the reminder, and its queue row and its screen say why.
 - The rolling total is what one department has had approved with one supplier during the period.
@@ -53,7 +53,10 @@ The rolling total and decisions:
 ## Other rules
 - A total that's exactly at the limit is within it.
 - A director's own request that needs a director goes to another one. In an office that has only
-  one, it waits until a deputy is given that role.
+  one, it waits until a deputy is given that role, or it no longer needs a director.
+- Each loosening starts the 30 days again, and at exactly 30 days they're over. Changes from before
+  the desk recorded them don't count. Nor does joining a department from none, or being moved by
+  another director. Approvers are told when the 30 days end, but not which change it was.
 - Two spellings are one supplier if they differ only in case, accents, spaces, punctuation, a
   trademark sign, "the", "and", or a legal form such as Ltd or S. A. at the end. Those words are
   only left out where a space or punctuation sets them apart. So "PetCo" and "Pet Co" are two

@@ -4,7 +4,7 @@ A purchasing desk for an office. Employees ask for purchases, and the desk adds 
 
 - **Askers** have one form, and the status of each of their requests. They're mailed each decision.
 - **Approvers** have a queue and a daily reminder of it. Each request shows the earlier ones that make up its total, the other approvers' notes, and a warning if its supplier looks like another one misspelled. They also have every current total, and a ledger to search and download.
-- **Finance directors** also set the limit and the period, and give people their departments and roles. Any director can demote or disable another.
+- **Finance directors** also set the limit and the period, and give people their departments and roles. Any director can demote or disable another. One who raises the limit, shortens the period or takes themselves out of a department has *loosened the rules*, and their own requests need another director for 30 days. That goes for setting up a new desk too.
 
 NOTES.md has the rules, and the questions that the brief left open.
 
@@ -22,6 +22,7 @@ Open http://127.0.0.1:8081, and sign in with those as the first finance director
 - After a buyer's approval, the department's total with that supplier is within the limit. That total is the sum of just its approved requests during the period, so waiting, refused, withdrawn and canceled ones never count.
 - A buyer never refuses a request that would take the total over the limit.
 - A buyer never approves or refuses a request that's over the limit together with its department's totals with the suppliers that it's warned of. Which names get a warning is only tested.
+- A buyer never approves or refuses a request of someone who has loosened the rules in the last 30 days. Each loosening is recorded against whoever made it, and nothing else changes that record.
 - Only a buyer or a director approves or refuses a request, and never their own. The decision is saved with their name, the time, the limit, the period and the requests that counted.
 - People ask in their own name, for their own department. A request is never deleted, and only its status changes.
 - A request is filed under the supplier that it names. Which spellings are one supplier, and which are refused for having hidden characters, is only tested.
@@ -56,14 +57,21 @@ The proofs rely on Stet's store making changes one at a time, and on its sign-in
 - That everything else that should be allowed is, and what the queue lists. A plain model (src/model.tests) checks generated steps, in which people of every role ask, decide, withdraw, cancel, add notes, merge and separate suppliers, change the limit and the period, and get other roles and departments, as time passes. After each step, a request that anyone may decide has to be someone's turn.
 - That two directors can't remove each other at the same moment.
 - That the approvers' queries answer with 2,000 approvals in the period and 25,000 requests waiting (test/busy_desk.mjs).
-- An approval at the same moment as another, a director's, a merge, a lower limit, a withdrawal, a refusal or the buyer's demotion. Each race runs about 200 times, with generated timing (src/races.tests).
+- An approval at the same moment as another, a director's, a lookalike's, a merge, a lower limit, its asker's higher one, a withdrawal, a refusal or the buyer's demotion. Each race runs about 200 times, with generated timing (src/races.tests and src/lookalikes.tests).
 - Screens that are out of date, lost replies, crashes and restarts.
 - Which spellings are one supplier, on generated names, and that a supplier keeps its totals when a release changes that. A supplier under a quite different name has its own total until an approver merges the two.
 - Which suppliers get a warning, and which are suggested to askers, after generated merges.
 - How the screens draw what they're sent, including the three figures at the top of Totals, as well as the ledger, the download, sending mail, and accounts and roles.
 
+## What a director is trusted with
+Nobody else has to agree to any of these:
+
+- Deciding anyone else's request, of any size, and loosening the rules for everyone else. So two directors can clear the way for each other, and one can have a colleague ask for them.
+- Leaving a higher limit in place. After 30 days it applies to their own requests too.
+- Canceling a colleague's approval, or separating merged suppliers, though either can lower the total that their own request joins.
+- Letting people in, and giving them departments and roles, which includes making the buyer a director. The desk knows accounts and not people, so a director who lets in anyone's second account, even their own, lets that person approve their own requests.
+
 ## Limits
-- The desk knows accounts and not people, so a director who lets in someone's second account lets them approve their own requests.
 - Askers may type any name, and one that gets no warning has its own limit until an approver merges it. "UPS (UK)" gets none against "UPS", and nor may a web address, or lookalike letters that aren't Cyrillic or Greek.
 - A wrong warning, as for "Acme" and "Acne", can send a request to the director. It can't be dismissed.
 - The queue compares each supplier that a department is waiting for with each that it has had approved in the period. With 25,000 and 2,000 different ones in one department, that takes one or two seconds.

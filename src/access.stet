@@ -123,6 +123,7 @@ pub table Obstacle | message: Str {
   own_request      | "This is your own request, so someone else has to decide it."
   over_limit       | "This takes the total over the limit, so a finance director has to decide it."
   lookalikes       | "With the suppliers that look like this one, it's over the limit, so a finance director has to decide it."
+  loosened         | "Its asker has loosened the rules in the last 30 days, so a finance director has to decide it."
 }
 
 // Why an approver may not decide a waiting request, or none if they may. The screens ask this too,
@@ -138,6 +139,7 @@ pub fn obstacle(
   if roles.is_director(rank) { return none }
   if is_over_limit { return :over_limit }
   if referral.with_lookalikes is not none { return :lookalikes }
+  if referral.held_until is not none { return :loosened }
   none
 }
 

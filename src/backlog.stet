@@ -41,7 +41,7 @@ pub fn weigh_all(db: State, now: Moment) -> List<Weighed> {
     Weighed {
       request,
       case: Case { id, total: earlier + request.amount, limit: db.policy.limit },
-      referral: Referral(db, request, with_lookalikes[pair]),
+      referral: Referral(db, request, with_lookalikes[pair], now),
     }
   })
 }

@@ -30,7 +30,7 @@ pub fn referral_of(db: State, approver: Approver, request: Request, now: Moment)
   claim result.is_for(db, request, now)
 
   scope = rolling.scope_with_lookalikes(db, request, now)
-  Referral(db, request, access.rolling_total(db, approver, scope))
+  Referral(db, request, access.rolling_total(db, approver, scope), now)
 }
 
 // Whether the user may decide this case, and has seen its figures as they are now.

@@ -1,6 +1,7 @@
 import server/scenarios { Checkpoint, checkpoint, day, last_as_reply, wait }
 import ./helpers { approving, ask_for, in_office, pass_time }
-import ./people { reassign }
+import ./people { invited, reassign }
+import ./policy { set_policy }
 
 // The lines of the one letter that someone has been sent, or none if they've had no letter.
 fn letter_to(name: Str, since: Checkpoint) -> List<Text> {
@@ -62,5 +63,19 @@ test "the director is reminded of a request that its lookalikes take over the li
     wait(1m)
     expect letter_to("admin", since).first() == "1 purchase request is waiting for you."
     expect letter_to("bea", since).is_empty()
+  })
+}
+
+test "only the other director is reminded of a request by one who has loosened the rules"
+    with scenarios {
+  in_office(office => {
+    (dee, _) = invited("dee", :director, office.design_id)
+    _ = ask_for(dee, 20)
+    set_policy(dee, 2_000, 30)
+    since = checkpoint()
+    pass_time(day)
+    wait(1m)
+    expect letter_to("admin", since).first() == "1 purchase request is waiting for you."
+    expect letter_to("bea", since).is_empty() and letter_to("dee", since).is_empty()
   })
 }

@@ -1,8 +1,9 @@
 import calls { Seen }
+import test_tabs { css }
 import server/scenarios { TestClient, day, wait }
 import ./account { signed_in }
 import ./deciding { Case }
-import ./helpers { Office, ask_for, in_office, pass_time, turns_for }
+import ./helpers { Office, ask_for, in_office, pass_time, rows_of, turns_for }
 import ./people { invited, reassign }
 import ./policy { set_policy }
 import ./review
@@ -41,6 +42,25 @@ test "a director who raises the limit needs another director for 30 days" with s
     for id in ids { expect_cannot_decide(buyer, id) }
     wait(raised_at + day * 30 - Clock.now())
     for id in ids { approve(buyer, id) }
+  })
+}
+
+test "approvers are told why, and a former director only that it's waiting"
+    with scenarios, test_tabs {
+  in_office(office => {
+    dee = dee_joins(office)
+    id = ask_for(dee, 20)
+    set_policy(dee, 500, 7)
+    reassign(office.director, "dee", :employee, office.design_id)
+
+    why = "Its asker loosened the rules, so it needs another director until Mar 31, 2027, 9:00 AM."
+    tab = office.buyer.open_tab("/queue")
+    expect tab.texts(css(".tray-directors .standing small"))
+      == ["Makes $20.00 · Needs a director", why]
+    tab.visit("/requests/{id}")
+    expect tab.texts(css(".verdict, .referral")) == ["Needs a director", why]
+    expect tab.count(css(".decision button")) == 0
+    expect rows_of(dee.open_tab("/")) == ["Acme Paper | Mar 1, 2027 | $20.00 | Waiting | Withdraw"]
   })
 }
 

@@ -10,6 +10,7 @@ import server/password_reset
 import ./account { UserName }
 import ./account_mail
 import ./departments
+import ./loosening
 import ./roles { Role }
 import ./state { State, database }
 
@@ -83,10 +84,18 @@ fn save_details(
   }
 
   db.names.put(member.id, details.name)
-  match details.department_id {
-    some(id) if db.departments.has(id) => db.placements.put(member.id, id)
+  place(edit db, tx, member.id, details.department_id)
+}
+
+fn place(edit db: State, tx: Tx, user_id: Str, department_id: Text?) {
+  if user_id == tx.user_id and db.placements.get(user_id) is some(was) and department_id != was {
+    loosening.record(edit db, tx)
+  }
+
+  match department_id {
+    some(id) if db.departments.has(id) => db.placements.put(user_id, id)
     some(_) => fail calls.invalid("There's no such department.")
-    none => db.placements.remove(member.id)
+    none => db.placements.remove(user_id)
   }
 }
 
@@ -111,7 +120,7 @@ Invitation is backend.Change {
 export mutation withdraw(staff: Staff, edit db: State, edit tx: Tx, id: Text) {
   members.withdraw_invitation(edit tx, id, members.as_staff(staff), database)
   db.names.remove(id)
-  db.placements.remove(id)
+  place(edit db, tx, id, none)
 }
 
 // For someone who has left. They're signed out and can't sign in, and their rows stay.

@@ -73,7 +73,7 @@ fn approved_in(desk: Twins) -> Money {
   desk.clients[:admin].send(Server.totals.overview()).standings.sum(it => it.approved)
 }
 
-// In the next four, the buyer also sends the figures as they'd be after the other move. Otherwise
+// In the next five, the buyer also sends the figures as they'd be after the other move. Otherwise
 // they'd be stopped for being out of date, and the limit wouldn't be tried.
 test "approvals race each other" (delays: Delays) with scenarios {
   set_time_limit(3m)
@@ -127,6 +127,19 @@ test "an approval races a lower limit" (delays: Delays) with scenarios {
       (:admin, :set_policy(500, 30)),
       (:bea, approval(0, 600)),
       (:bea, approval(0, 600, limit: 500)),
+    ])
+    if allowed[1] { expect approved_in(desk) == 600 } else { expect approved_in(desk) == 0 }
+  })
+}
+
+test "an approval races its asker's raising of the limit" (delays: Delays) with scenarios {
+  set_time_limit(3m)
+  play(() => {
+    var desk = after_moves([(:admin, :ask(:acme, 600))])
+    allowed = race(edit desk, delays, [
+      (:admin, :set_policy(2_000, 30)),
+      (:bea, approval(0, 600)),
+      (:bea, approval(0, 600, limit: 2_000)),
     ])
     if allowed[1] { expect approved_in(desk) == 600 } else { expect approved_in(desk) == 0 }
   })

@@ -172,6 +172,7 @@ pub fn Twins.check_lists(self, person: Person) {
 
 fn Twins.check_referral(self, asked: Asked, shown: Referral) {
   (sum, is_waiting) = (@model.total_with_lookalikes(asked), asked.stage is :waiting)
+  expect (shown.held_until is not none) == (is_waiting and @model.has_loosened(asked.asker))
   expect shown.with_lookalikes
     == if is_waiting and sum > @model.limit { some(money_of(sum)) } else { none }
 }

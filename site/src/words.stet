@@ -47,5 +47,11 @@ pub fn reasons(referral: Referral, case: Case, lookalikes: Str) -> List<Text> {
     sentences.push("With {lookalikes}, it makes {amount(sum)}, which is {margin(sum, case.limit)}.")
   }
 
+  if referral.held_until is some(end) {
+    sentences.push(
+      "Its asker loosened the rules, so it needs another director until {locale.date_time(end)}."
+    )
+  }
+
   sentences
 }
