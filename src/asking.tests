@@ -1,6 +1,9 @@
+import tasks
 import test_tabs { BrowserTab, css }
-import server/scenarios { anonymous, kill, start, wait }
-import ./helpers { ask_for, in_office, rows_of }
+import server/scenarios { TestClient, anonymous, kill, start, wait }
+import ./deciding
+import ./helpers { Delay, approving, ask_for, hesitate, in_office, pass_time, refusing, rows_of }
+import ./people { reassign }
 import ./suppliers
 
 fn fill_in(tab: BrowserTab, supplier: Str, amount: Str, reason: Str) {
@@ -96,5 +99,69 @@ test "a supplier's name is refused if it can't be read as it was typed" with sce
     }
 
     for name in ["דפוס\u{200f} 24", "Cost\u{ad}co", "&"] { _ = ask_for(office.ann, 5, name) }
+  })
+}
+
+// ## The cap on one person's requests
+
+const too_many = "You can make up to 100 requests in 24 hours. Try again later."
+
+fn expect_capped(asker: TestClient) { expect ask_for(asker, 5) fails e and e.message == too_many }
+
+test "the 101st request in 24 hours is refused, and what was typed stays"
+    with scenarios, test_tabs {
+  in_office(office => {
+    office.ann.send(Server.asking.withdraw(ask_for(office.ann, 5)))
+    noon = Clock.now()
+    pass_time(1h)
+    for _ in 0..99 {
+      office.ann.send(Server.asking.withdraw(ask_for(office.ann, 5)))
+    }
+
+    tab = office.ann.open_tab("/")
+    fill_in(tab, "Newco", "12.50", "Pens")
+    tab.click("Send request")
+    expect tab.has_text(css("form.ask"), too_many)
+    expect ["Supplier", "Amount in USD", "Reason"].map(field => tab.value(field))
+      == ["Newco", "12.50", "Pens"]
+    expect office.ann.send(Server.asking.mine()).size == 100
+    expect office.buyer.send(Server.suppliers.list()).map(it => it.name) == ["Acme"]
+    tab.close()
+
+    reassign(office.director, "admin", :director, office.design_id)
+    _ = ask_for(office.director, 5)
+
+    pass_time(22h + 55m)
+    wait(noon + 24h - 1s - Clock.now())
+    expect_capped(office.ann)
+    wait(noon + 24h - Clock.now())
+    _ = ask_for(office.ann, 5)
+    expect_capped(office.ann)
+  })
+}
+
+test "the cap holds for approvers too, whatever became of their requests" with scenarios {
+  in_office(office => {
+    reassign(office.director, "ann", each(:buyer, :director), office.design_id)
+    ids = List.filled_by(100, _ => ask_for(office.ann, 5))
+    office.buyer.send(refusing(ids[0], total: 5))
+    office.buyer.send(approving(ids[1], total: 5))
+    office.buyer.send(approving(ids[2], total: 10))
+    office.director.send(Server.deciding.cancel(ids[2], ""))
+    expect_capped(office.ann)
+  })
+}
+
+test "of three requests that race for the last place, one gets it" (delays: [Delay; 3])
+    with scenarios {
+  set_time_limit(5m)
+  in_office(office => {
+    for _ in 0..99 { _ = ask_for(office.ann, 5) }
+    statuses = simulate(only: [], () => tasks.map_index(3, i => {
+      hesitate(delays[i])
+      office.ann.post_call(Server.asking.ask("Acme", 5, "Paper")).status()
+    }))
+
+    expect statuses.sorted() == [200, 403, 403]
   })
 }
