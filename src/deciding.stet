@@ -126,7 +126,14 @@ fn decide(db: State, approver: Approver, seen: Seen<Case>, now: Moment) -> (Requ
   request = access.any_request(db, approver, seen.value.id)
   request.check_is_waiting()
   case = weigh(db, approver, seen.value.id, request, now)
-  referral = referral_of(db, approver, request, now)
+
+  // Finding the lookalikes reads every supplier, and they can't stop a director.
+  referral = if is_director(approver.rank) {
+    Referral {}
+  } else {
+    referral_of(db, approver, request, now)
+  }
+
   if access.obstacle(approver.id, approver.rank, request, case.is_over_limit(), referral)
       is some(obstacle) {
     fail calls.forbidden(obstacle.message)
