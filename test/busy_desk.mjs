@@ -3,12 +3,14 @@
 import assert from "node:assert/strict";
 import { spawn } from "node:child_process";
 import { once } from "node:events";
+import { createInterface } from "node:readline";
 import { setTimeout as sleep } from "node:timers/promises";
 
 const { PROGRAM, URL: site } = process.env;
 const password = "a-long-password";
 const approvedCount = 2_000;
 const waitingCount = 25_000;
+const requestsEach = 100; // the most that one person may make in a day
 
 async function post(cookie, name, body = {}) {
   const reply = await fetch(new URL(`/_calls/${name}`, site), {
@@ -23,41 +25,67 @@ async function post(cookie, name, body = {}) {
   return { result: JSON.parse(text), cookie: cookies.join("; ") };
 }
 
-// Each start adds a director, which gives us two accounts without any mail.
-async function withDirector(email, work) {
-  const env = { ...process.env, ADMIN_EMAIL: email, ADMIN_PASSWORD: password };
-  const server = spawn(PROGRAM, { env, stdio: "ignore", timeout: 300_000 });
+// Calls `work` for each number below `count`, several at a time.
+async function inBatches(count, size, work) {
+  const results = [];
+  for (let n = 0; n < count; n += size) {
+    const length = Math.min(size, count - n);
+    results.push(...(await Promise.all(Array.from({ length }, (_, i) => work(n + i)))));
+  }
+  return results;
+}
+
+// The codes in the invitations that the server has printed.
+const codes = [];
+
+async function withDirector(work) {
+  const email = "dee@example.com";
+  const env = { ...process.env, ADMIN_EMAIL: email, ADMIN_PASSWORD: password, SMTP: "log" };
+  const server = spawn(PROGRAM, { env, stdio: ["ignore", "ignore", "pipe"], timeout: 300_000 });
   const exited = once(server, "exit");
+  createInterface(server.stderr).on("line", (line) => {
+    const code = line.match(/http\S+#([\w.-]+)/)?.[1];
+    if (code) codes.push(code);
+  });
   try {
     while (!(await fetch(new URL("/healthz", site)).catch(() => null))?.ok) {
       assert.equal(server.exitCode ?? server.signalCode, null, "the server didn't start");
       await sleep(50);
     }
-    return await work((await post("", "account/sign_in", { email, password })).cookie);
+    await work((await post("", "account/sign_in", { email, password })).cookie);
   } finally {
     server.kill();
     await exited;
   }
 }
 
-const asker = await withDirector("ann@example.com", async (cookie) => {
-  const department_id = (await post(cookie, "departments/add", { name: "Design" })).result;
-  const [{ id, details }] = (await post(cookie, "people/list")).result;
-  const change = { was: details, now: { ...details, department_id } };
-  await post(cookie, "people/update", { id, change });
-  return cookie;
-});
+// Returns the cookies of this many employees, who are all in one department.
+async function hire(director, count) {
+  const department_id = (await post(director, "departments/add", { name: "Design" })).result;
+  const details = { name: "Ann", department_id };
+  const emailOf = (n) => `ann${n}@example.com`;
+  await inBatches(count, 10, (n) => post(director, "people/invite", { email: emailOf(n), details }));
+  for (const deadline = Date.now() + 60_000; codes.length < count; await sleep(50)) {
+    assert(Date.now() < deadline, "the invitations weren't sent");
+  }
+  await inBatches(count, 4, (n) => post("", "reset/set_password", { code: codes[n], password }));
+  const signIn = (n) => post("", "account/sign_in", { email: emailOf(n), password });
+  return (await inBatches(count, 4, signIn)).map((it) => it.cookie);
+}
 
-const ask = (n) => post(asker, "asking/ask", { supplier: `Shop ${n}`, amount: 1, reason: "Paper" });
+await withDirector(async (approver) => {
+  const askers = await hire(approver, (approvedCount + waitingCount) / requestsEach);
+  let askedCount = 0;
+  const ask = (n) => {
+    const asker = askers[askedCount++ % askers.length];
+    return post(asker, "asking/ask", { supplier: `Shop ${n}`, amount: 1, reason: "Paper" });
+  };
 
-await withDirector("dee@example.com", async (approver) => {
-  for (let n = 0; n < approvedCount; n++) {
+  await inBatches(approvedCount, 20, async (n) => {
     const seen = { id: (await ask(n)).result, total: 1, limit: 1_000 };
     await post(approver, "deciding/approve", { seen });
-  }
-  for (let n = 0; n < waitingCount; n += 50) {
-    await Promise.all(Array.from({ length: 50 }, (_, i) => ask(n + i)));
-  }
+  });
+  await inBatches(waitingCount, 50, ask);
 
   const queue = (await post(approver, "queue/waiting")).result;
   assert.equal(queue.length, waitingCount);
