@@ -102,6 +102,7 @@ pub fn Request.sealed(self) -> Private<Request> { Private(@asker_id, self) }
 
 pub data RequestIndexes {
   asker: store.Index<Text>,
+  asked: store.Index<(Text, Moment)>,  // by whom, and when
   waiting_since: store.Index<Moment>,
   approved_at: store.Index<Moment>,
 }
@@ -110,6 +111,7 @@ pub RequestIndexes is store.Indexes<Text, Private<Request>> {
   fn add_keys(edit self, _id: Text, stored: Private<Request>) {
     request = stored.read_for_index(@asker)
     @asker.add(request.asker_id)
+    @asked.add((request.asker_id, request.asked_at))
     if request.status is :waiting { @waiting_since.add(request.asked_at) }
     if request.approved_at() is some(at) { @approved_at.add(at) }
   }

@@ -1,6 +1,7 @@
 // The rules that every change has to keep. Each compares the state before a change with the state
 // after it, and `State.rules` names them and has them proved.
 import server/saved_state { Tx }
+import ./cap
 import ./request { Request }
 import ./roles { is_approver, is_director }
 import ./rolling
@@ -26,6 +27,14 @@ pub fn asked_honestly(before: State, after: State, tx: Tx) -> Bool {
       and request.asker_id == tx.user_id
       and before.placements.get(tx.user_id) == request.department_id
       and request.status is :waiting
+  })
+}
+
+// This only looks at new requests, since an earlier release may have saved more.
+pub fn asked_within_cap(before: State, after: State, tx: Tx) -> Bool {
+  after.requests.all_changes(before.requests, (_, old_row, new_row) => {
+    (none, some(stored)) = (old_row, new_row) else return true
+    cap.counted(after, unsealed(stored).asker_id, tx.now).size <= 100
   })
 }
 

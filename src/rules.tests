@@ -89,6 +89,23 @@ test "people ask in their own name, for their own department" {
   expect broken_rule("ann", db => db.requests.put("new", ready_made.sealed())) == rule
 }
 
+test "nobody makes more than 100 requests in 24 hours" {
+  rule = "nobody makes more than 100 requests in 24 hours"
+  var before = sample_state()
+  for n in 0..98 { before.requests.put("{n}", request_by("ann", 5).sealed()) }
+  ago = each(-1h, 0s, 24h - 1ms, 24h)
+  hundredth = Request { ..request_by("ann", 5), asked_at: now - ago, status: :withdrawn(now) }
+  before.requests.put("hundredth", hundredth.sealed())
+  expect broken_rule("ann", db => db.requests.put("new", request_by("ann", 5).sealed()), before)
+    == if ago == 24h { "" } else { rule }
+
+  // A desk that already has too many goes on working.
+  for n in 98..200 { before.requests.put("{n}", request_by("ann", 5).sealed()) }
+  expect broken_rule("bo", db => db.requests.put("new", request_by("bo", 5).sealed()), before) == ""
+  expect broken_rule("ann", db => set_status(edit db, "ann", :withdrawn(now)), before) == ""
+  expect broken_rule("bea", db => approve_all(edit db, ["ann"], "bea"), before) == ""
+}
+
 fn file_new(edit db: State, supplier: SupplierName, supplier_key: Str) {
   db.requests.put("new", Request { ..request_by("ann", 5), supplier, supplier_key }.sealed())
 }

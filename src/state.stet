@@ -74,6 +74,12 @@ pub State is saved_state.Stored {
     )
     proved require kept_asking
 
+    kept_cap = tx.keeps_rule(
+      "nobody makes more than 100 requests in 24 hours",
+      rules.asked_within_cap(before, after, tx),
+    )
+    proved require kept_cap
+
     kept_filing = tx.keeps_rule(
       "a request is filed under the supplier that was typed",
       rules.filed_by_name(before, after),
