@@ -3,9 +3,6 @@
 ## Open questions
 The brief leaves these open. Each says what the desk does for now.
 
-- **Should there be a cap on one person's requests?** There's none, and they're refused one at a
-  time. An employee with a script can make 50,000 long ones in a minute, and the queue and Totals
-  then stop loading, even once that person is disabled.
 - **What becomes of a waiting request when its asker is disabled?** It can still be approved, and
   nothing says that they've left.
 
@@ -44,6 +41,7 @@ The rolling total and decisions:
   are dated when they're made.
 - Nobody approves or refuses a request of their own, or reads or writes the notes on one.
 - Nobody asks in someone else's name, or for a department that isn't theirs.
+- Nobody, in any role, makes more than 100 requests in 24 hours, whatever became of them.
 - A request is never edited or deleted, so what was approved is what was asked for.
 - A request is decided once, and only its asker can withdraw it, while it waits. Only a director who
   didn't ask for it can cancel its approval.
@@ -71,6 +69,9 @@ The rolling total and decisions:
 - If a new release takes two saved names for one supplier, they're merged when it starts.
 - Two departments can't have names that differ only in case or in extra spaces.
 - A request stays with the department that its asker was in when they asked.
+- A request stops counting toward the cap of 100 when it's exactly 24 hours old. One too many is
+  refused, the form keeps what was typed, and nothing is saved, not even its supplier. A saved desk
+  that has more still opens.
 - A new desk has a limit of $1,000 over 30 days. A day is 24 hours.
 - Any approver can merge two suppliers, which then share their totals. Only a director can separate
   them again.

@@ -25,13 +25,14 @@ Open http://127.0.0.1:8081, and sign in with those as the first finance director
 - A buyer never approves or refuses a request of someone who has loosened the rules in the last 30 days. Each loosening is recorded against whoever made it, and nothing else changes that record.
 - Only a buyer or a director approves or refuses a request, and never their own. The decision is saved with their name, the time, the limit, the period and the requests that counted.
 - People ask in their own name, for their own department. A request is never deleted, and only its status changes.
+- Nobody makes more than 100 requests in 24 hours, whatever became of them.
 - A request is filed under the supplier that it names. Which spellings are one supplier, and which are refused for having hidden characters, is only tested.
 - A request is settled once, and only its asker withdraws it. After that, all that can happen is that a director who didn't ask for it cancels its approval.
 - A new request, a withdrawal and a cancellation each have the time that the server's clock gave.
 - Only a director changes the limit, the period, the departments or who is in them, or separates merged suppliers.
 - A note is signed and dated by an approver who didn't make the request, and is never changed or removed.
 
-**Anyone who has a department can ask,** unless the supplier's name is refused, and the supplier, the amount and the reason are saved as they were sent (src/asking.stet).
+**Anyone who has a department can ask,** unless the supplier's name is refused or they've reached that cap, and then nothing is saved. Otherwise the supplier, the amount and the reason are saved as they were sent (src/asking.stet).
 
 **What approvers can do and are sent** (src/deciding.stet, src/backlog.stet, src/review.stet and src/totals.stet):
 
@@ -55,6 +56,7 @@ The proofs rely on Stet's store making changes one at a time, and on its sign-in
 ## What's only tested
 - That no route at all tells an asker of a colleague's purchase, who decided theirs, or a note on it. Tests compare all that they're sent with the secret and without it.
 - That everything else that should be allowed is, and what the queue lists. A plain model (src/model.tests) checks generated steps, in which people of every role ask, decide, withdraw, cancel, add notes, merge and separate suppliers, change the limit and the period, and get other roles and departments, as time passes. After each step, a request that anyone may decide has to be someone's turn.
+- That of several requests that race for the last place under the cap, one gets it.
 - That two directors can't remove each other at the same moment.
 - That the approvers' queries answer with 2,000 approvals in the period and 25,000 requests waiting (test/busy_desk.mjs).
 - An approval at the same moment as another, a director's, a lookalike's, a merge, a lower limit, its asker's higher one, a withdrawal, a refusal or the buyer's demotion. Each race runs about 200 times, with generated timing (src/races.tests and src/lookalikes.tests).
@@ -75,6 +77,7 @@ Nobody else has to agree to any of these:
 - Askers may type any name, and one that gets no warning has its own limit until an approver merges it. "UPS (UK)" gets none against "UPS", and nor may a web address, or lookalike letters that aren't Cyrillic or Greek.
 - A wrong warning, as for "Acme" and "Acne", can send a request to the director. It can't be dismissed.
 - The queue compares each supplier that a department is waiting for with each that it has had approved in the period. With 25,000 and 2,000 different ones in one department, that takes one or two seconds.
+- The cap is for each account, and doesn't clear a queue that was flooded before it.
 - Each decision lists all the requests that counted. So 2,000 purchases by one department from one supplier in a period take about 100 MB, and twice as many take four times that.
 - If a new release takes two names for one supplier, a director's separation of them is undone at the next start. A name would otherwise be apart from its own earlier requests.
 

@@ -5,6 +5,7 @@ import server/backend { User }
 import server/private_rows { Private }
 import ../share/money { Money }
 import ./backlog { Weighed }
+import ./cap
 import ./referral { Referral }
 import ./request { Request }
 import ./roles
@@ -18,6 +19,14 @@ import ./supplier { Supplier }
 pub fn department_to_ask_for(db: State, user: User) -> Text {
   db.placements.get(user.id)
     else fail calls.forbidden("You can ask once a finance director has put you in a department.")
+}
+
+pub fn check_under_cap(db: State, user: User, now: Moment) {
+  if cap.counted(db, user.id, now).size >= cap.max_requests {
+    fail calls.forbidden(
+      "You can make up to {cap.max_requests} requests in {cap.hours} hours. Try again later."
+    )
+  }
 }
 
 // Returns none if the request is someone else's.

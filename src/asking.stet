@@ -3,6 +3,7 @@ import fields
 import server/backend { Tx, User }
 import ../share/money { Amount }
 import ./access
+import ./cap
 import ./request { Reason, Request, Stage }
 import ./roles
 import ./state { State }
@@ -67,6 +68,7 @@ export mutation ask(
   reason: Reason,
 ) -> Text {
   department_id = access.department_to_ask_for(db, user)
+  access.check_under_cap(db, user, tx.now)
   check_is_legible(supplier, field: "supplier")
   supplier_key = suppliers.file_under(edit db, supplier, tx.now)
   id = tx.new_id()
@@ -94,7 +96,11 @@ pub fn asks_as_typed(
   amount: Amount,
   reason: Reason,
 ) -> Text {
-  claim succeeds == ((old db).placements.row(user.id) is not none and is_legible(supplier))
+  claim succeeds
+    == ((old db).placements.row(user.id) is not none
+      and is_legible(supplier)
+      and cap.counted(old db, user.id, old tx.now).size < 100)
+  claim if fails { identical(db, old db) }
   claim if succeeds {
     db.request(result) is some(saved)
       and saved.supplier == supplier

@@ -26,6 +26,7 @@ import ./state { database }
 // Only these can look inside a private row.
 claim never uses private_rows.read_as except [
   access.read_own,
+  access.check_under_cap,
   access.read_any,
   access.rolling_total,
   access.counted_ids,

@@ -9,6 +9,7 @@ import ../share/money { Amount }
 import ./access
 import ./account
 import ./asking
+import ./cap
 import ./deciding { Case }
 import ./ledger
 import ./notes
@@ -204,6 +205,12 @@ pub fn asking_tells_nothing(
   reason: Reason,
 ) -> ProofOnly<Bool> fails nothing {
   claim result
+
+  (own, twins) = (cap.counted(db, user.id, tx.now), cap.counted(other, user.id, tx.now))
+  proof if agree_for(db, other, user.id) {
+    prove every id: Text { own.has(id) == twins.has(id) }
+    prove own.size == twins.size
+  }
 
   first = outcome(() => asking.ask(user, edit db, edit tx, supplier, amount, reason))
   second = outcome(() => asking.ask(user, edit other, edit other_tx, supplier, amount, reason))
