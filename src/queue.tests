@@ -2,7 +2,7 @@ import test_tabs { BrowserTab, css }
 import server/scenarios { becomes_true }
 import ./account { joined, signed_in }
 import ./departments
-import ./helpers { approving, ask_for, in_office, meter_in }
+import ./helpers { Office, approving, ask_for, in_office, meter_in }
 import ./main { play }
 import ./people { Details, person_called, reassign }
 
@@ -106,5 +106,33 @@ test "an employee is refused the queue in the same words, whether or not anythin
     expect office.ann.send(Server.queue.waiting()) fails e
       and e.kind is :forbidden
       and e.message == "That's only for buyers and finance directors."
+  })
+}
+
+// ## Askers who have left
+
+const has_left = "The asker's account is disabled."
+
+fn set_disabled(office: Office, name: Str, is_disabled: Bool) {
+  id = person_called(office.director, name).id
+  office.director.send(Server.people.set_disabled(id, is_disabled))
+}
+
+test "a waiting request says that its asker is disabled, and can still be approved"
+    with scenarios, test_tabs {
+  in_office(office => {
+    address = "/requests/{ask_for(office.ann, 100)}"
+    (listing, screen) = (office.buyer.open_tab("/queue"), office.buyer.open_tab(address))
+    set_disabled(office, "ann", true)
+    for tab in [listing, screen] { expect becomes_true(10s, () => tab.is_visible(has_left)) }
+
+    if each(false, true) {
+      set_disabled(office, "ann", false)
+      for tab in [listing, screen] { expect becomes_true(10s, () => not tab.is_visible(has_left)) }
+    }
+
+    screen.click("Approve")
+    screen.visit(address)
+    expect screen.is_visible("Approved by bea on Mar 1, 2027.") and not screen.is_visible(has_left)
   })
 }
