@@ -136,3 +136,29 @@ test "a waiting request says that its asker is disabled, and can still be approv
     expect screen.is_visible("Approved by bea on Mar 1, 2027.") and not screen.is_visible(has_left)
   })
 }
+
+type Asker = ann | bo | bea
+
+test "just the requests of those who are disabled now say so" (changes: [(Asker, Bool); 4])
+    with scenarios, test_tabs {
+  set_time_limit(5m)
+  in_office(office => {
+    // Bo's is over the limit, so the director sees them in both of their trays.
+    ids = [ask_for(office.ann, 10), ask_for(office.bo, 2_000), ask_for(office.buyer, 10)]
+    var is_disabled = [false; 3]
+    for (asker, is_now) in changes {
+      set_disabled(office, asker.name, is_now)
+      is_disabled[Int(asker)] = is_now
+    }
+
+    tab = office.director.open_tab("/queue")
+    for at, id in ids {
+      expect tab.has_text(css(".tray a[href$='{id}']"), has_left) == is_disabled[at]
+    }
+
+    for at, id in ids {
+      tab.visit("/requests/{id}")
+      expect tab.is_visible(has_left) == is_disabled[at]
+    }
+  })
+}
