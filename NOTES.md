@@ -1,10 +1,7 @@
 # Notes
 
 ## Open questions
-The brief leaves these open. Each says what the desk does for now.
-
-- **What becomes of a waiting request when its asker is disabled?** It can still be approved, and
-  nothing says that they've left.
+None.
 
 ## Rules that always hold
 Who may see and do what:
@@ -72,6 +69,8 @@ The rolling total and decisions:
 - A request stops counting toward the cap of 100 when it's exactly 24 hours old. One too many is
   refused, the form keeps what was typed, and nothing is saved, not even its supplier. A saved desk
   that has more still opens.
+- While its asker's account is disabled, a waiting request's queue row and screen say so. It can
+  still be decided.
 - A new desk has a limit of $1,000 over 30 days. A day is 24 hours.
 - Any approver can merge two suppliers, which then share their totals. Only a director can separate
   them again.

@@ -57,6 +57,7 @@ The proofs rely on Stet's store making changes one at a time, and on its sign-in
 - That no route at all tells an asker of a colleague's purchase, who decided theirs, or a note on it. Tests compare all that they're sent with the secret and without it.
 - That everything else that should be allowed is, and what the queue lists. A plain model (src/model.tests) checks generated steps, in which people of every role ask, decide, withdraw, cancel, add notes, merge and separate suppliers, change the limit and the period, and get other roles and departments, as time passes. After each step, a request that anyone may decide has to be someone's turn.
 - That of several requests that race for the last place under the cap, one gets it.
+- That a waiting request says when its asker's account is disabled.
 - That two directors can't remove each other at the same moment.
 - That the approvers' queries answer with 2,000 approvals in the period and 25,000 requests waiting (test/busy_desk.mjs).
 - An approval at the same moment as another, a director's, a lookalike's, a merge, a lower limit, its asker's higher one, a withdrawal, a refusal or the buyer's demotion. Each race runs about 200 times, with generated timing (src/races.tests and src/lookalikes.tests).

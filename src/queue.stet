@@ -14,17 +14,25 @@ import ./summary { Summary }
 // Who a request is waiting for, from one approver's point of view.
 pub type Turn = yours | buyers | directors | own_request
 
-pub data Waiting { request: Summary, case: Case, referral: Referral, turn: Turn }
+pub data Waiting {
+  request: Summary,
+  case: Case,
+  referral: Referral,
+  turn: Turn,
+  is_asker_disabled: Bool,
+}
 
 // Oldest first. This reads the store itself, since a query that takes `db` can't read the accounts.
 // The user is tested before that, because a proof can't see inside `database.read`.
 export query waiting(call: http.Request, user: User, now: Now) -> List<Waiting> {
   approver = access.approver(user)
-  buyer_ids = buyers_among(database.members())
+  accounts = database.members()
+  buyer_ids = buyers_among(accounts)
   database.read(call, db => access.waiting_requests(db, approver, now).map(weighed => {
     Weighed { request, case, referral } = weighed
     turn = whose_turn(approver.id, approver.rank, weighed, buyer_ids)
-    Waiting { request: Summary(db, case.id, request), case, referral, turn }
+    is_asker_disabled = accounts.get(request.asker_id)?.disabled == true
+    Waiting { request: Summary(db, case.id, request), case, referral, turn, is_asker_disabled }
   }))
 }
 

@@ -1,5 +1,6 @@
 // One request, with all that an approver needs to decide it, or to see why it was decided.
 import server/backend { Now, User }
+import server/http
 import ../share/money { Money }
 import ./access { Approver, Obstacle }
 import ./deciding { Case }
@@ -8,7 +9,7 @@ import ./policy { Policy }
 import ./referral { Referral }
 import ./request { Decision, Request }
 import ./rolling
-import ./state { State }
+import ./state { State, database }
 import ./summary { Summary }
 import ./suppliers { Lookalike }
 
@@ -101,6 +102,13 @@ export query one(user: User, db: State, now: Now, id: Text) -> Review {
     may_cancel: request.status is :approved(_) and access.may_cancel(approver, request),
     notes: notes.on_request(db, approver, id),
   }
+}
+
+// This isn't part of `one`, since a query that takes `db` can't read the accounts.
+export query is_asker_disabled(call: http.Request, user: User, id: Text) -> Bool {
+  approver = access.approver(user)
+  asker_id = database.read(call, db => access.any_request(db, approver, id).asker_id)
+  database.members().get(asker_id)?.disabled == true
 }
 
 fn tally_now(db: State, approver: Approver, id: Str, request: Request, now: Moment) -> Tally {

@@ -6,6 +6,10 @@ pub view StageBadge(stage: Stage) {
   <span class="badge {tone(stage)}">{words.stage(stage)}</span>
 }
 
+pub view DisabledAskerBadge() {
+  <span class="badge danger">"The asker's account is disabled."</span>
+}
+
 table tone(stage: Stage) -> Literal {
   :waiting   => "hue-1"
   :approved  => "success"

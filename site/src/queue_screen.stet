@@ -2,6 +2,7 @@
 import widgets/relative_time { RelativeTime }
 import ../../src/account
 import ../../src/queue { Turn, Waiting }
+import ./badges { DisabledAskerBadge }
 import ./meter { Meter }
 import ./setup_hints { SetupHints }
 import ./shell { Shell }
@@ -61,6 +62,7 @@ view WaitingRow(waiting: Waiting) {
           "{@request.asker} · {@request.department} · "
           <RelativeTime at={@request.asked_at} is_past={true}/>
         </small>
+        if waiting.is_asker_disabled { <div><DisabledAskerBadge/></div> }
       </div>
       <strong class="number amount">{words.amount(@request.amount)}</strong>
       <div class="standing">

@@ -1,7 +1,7 @@
 // One request, as an approver sees it.
 import locale
 import ../../src/review
-import ./badges { StageBadge }
+import ./badges { DisabledAskerBadge, StageBadge }
 import ./decision_card { DecisionCard }
 import ./lookalike_alert { LookalikeAlert }
 import ./notes_card { NotesCard }
@@ -11,6 +11,7 @@ import ./words
 
 view ReviewScreen(id: Text) at "/requests/{id}" in Shell {
   live found = await Server.review.one(id)
+  live is_asker_disabled = await Server.review.is_asker_disabled(id)
   live request = @found.request
   live heading = "{words.amount(@request.amount)} from {@request.supplier}"
 
@@ -21,6 +22,7 @@ view ReviewScreen(id: Text) at "/requests/{id}" in Shell {
       <p class="row">
         <StageBadge stage={@request.stage}/>
         "{@request.asker} of {@request.department} asked on {locale.moment_date(@request.asked_at)}"
+        if @request.stage is :waiting and @is_asker_disabled { <DisabledAskerBadge/> }
       </p>
     </hgroup>
   </header>
