@@ -59,7 +59,7 @@ The proofs rely on Stet's store making changes one at a time, and on its sign-in
 - That of several requests that race for the last place under the cap, one gets it.
 - That a waiting request says when its asker's account is disabled.
 - That two directors can't remove each other at the same moment.
-- That the approvers' queries answer with 2,000 approvals in the period and 25,000 requests waiting (test/busy_desk.mjs).
+- That the approvers' queries and a buyer's approval answer with 2,000 approvals in the period and 25,000 requests waiting (test/busy_desk.mjs).
 - An approval at the same moment as another, a director's, a lookalike's, a merge, a lower limit, its asker's higher one, a withdrawal, a refusal or the buyer's demotion. Each race runs about 200 times, with generated timing (src/races.tests and src/lookalikes.tests).
 - Screens that are out of date, lost replies, crashes and restarts.
 - Which spellings are one supplier, on generated names, and that a supplier keeps its totals when a release changes that. A supplier under a quite different name has its own total until an approver merges the two.
@@ -77,7 +77,7 @@ Nobody else has to agree to any of these:
 ## Limits
 - Askers may type any name, and one that gets no warning has its own limit until an approver merges it. "UPS (UK)" gets none against "UPS", and nor may a web address, or lookalike letters that aren't Cyrillic or Greek.
 - A wrong warning, as for "Acme" and "Acne", can send a request to the director. It can't be dismissed.
-- The queue compares each supplier that a department is waiting for with each that it has had approved in the period. With 25,000 and 2,000 different ones in one department, that takes one or two seconds.
+- The queue compares each supplier that a department is waiting for with each that it has had approved in the period. With 25,000 and 2,000 different ones in one department, that takes about two seconds.
 - The cap is for each account, and doesn't clear a queue that was flooded before it.
 - Each decision lists all the requests that counted. So 2,000 purchases by one department from one supplier in a period take about 100 MB, and twice as many take four times that.
 - If a new release takes two names for one supplier, a director's separation of them is undone at the next start. A name would otherwise be apart from its own earlier requests.

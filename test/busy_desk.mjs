@@ -98,4 +98,12 @@ await withDirector(async (approver) => {
   assert.equal((await post(approver, "totals/overview")).result.standings.length, waitingCount);
   const ledger = (await post(approver, "ledger/page", { query: {} })).result;
   assert.equal(ledger.total, approvedCount + waitingCount);
+
+  // A buyer's approval also looks through every supplier for lookalikes.
+  const last = (await post(approver, "people/list")).result.at(-1);
+  const change = { was: last.details, now: { ...last.details, name: "Bea", role: "buyer" } };
+  await post(approver, "people/update", { id: last.id, change });
+  const buyer = (await post("", "account/sign_in", { email: last.email, password })).cookie;
+  const theirs = (await post(buyer, "queue/waiting")).result.find((it) => it.turn === "yours");
+  await post(buyer, "deciding/approve", { seen: theirs.case });
 });
