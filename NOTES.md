@@ -61,8 +61,8 @@ The rolling total and decisions:
   with 0 for O, or with Cyrillic or Greek letters. From four letters up, they're also warned if one
   begins with the other or is a typo away, and from eight, two typos.
 - The sum with a request's lookalikes has each of them once, and leaves out their own lookalikes. It's
-  only shown while the request waits. A change in it doesn't ask a director to look again, as a
-  change in the request's own total does.
+  shown while the request waits, if it's over the limit. A director is only asked to look again if
+  the request's own total or the limit has changed, and not this sum.
 - If a new release takes two saved names for one supplier, they're merged when it starts.
 - Two departments can't have names that differ only in case or in extra spaces.
 - A request stays with the department that its asker was in when they asked.

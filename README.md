@@ -6,7 +6,7 @@ A purchasing desk for an office. Employees ask for purchases, and the desk adds 
 - **Approvers** have a queue and a daily reminder of it. Each request shows the earlier ones that make up its total, the other approvers' notes, and a warning if its supplier looks like another one misspelled. They also have every current total, and a ledger to search and download.
 - **Finance directors** also set the limit and the period, and give people their departments and roles. Any director can demote or disable another. One who raises the limit, shortens the period or takes themselves out of a department has *loosened the rules*, and their own requests need another director for 30 days. That goes for setting up a new desk too.
 
-NOTES.md has the rules, and the questions that the brief left open.
+NOTES.md has the rules.
 
 ## Starting it
     ADMIN_EMAIL=you@example.com ADMIN_PASSWORD=a-long-password stet run --watch
@@ -37,7 +37,7 @@ Open http://127.0.0.1:8081, and sign in with those as the first finance director
 **What approvers can do and are sent** (src/deciding.stet, src/backlog.stet, src/review.stet and src/totals.stet):
 
 - An approval or a refusal of a waiting request is accepted whenever the approver may decide it, and has seen its current total and limit.
-- The queue and the reminder are made from a list of just the waiting requests, each with the total that its approval would be held to, and just the other reasons that it needs a director. Its screen gets the same reasons. Giving each to the right approver is only tested.
+- The queue and the reminder are made from a list of just the waiting requests, each with the total that its approval would be held to, and just the other reasons that it needs a director. Its screen gets the same reasons. Giving each to the right approver is only tested, and so is naming its lookalikes.
 - A waiting request comes with all the requests that count toward its total, each once, and no others. A decided one comes with those that were saved with the decision. Either way, their amounts and its own add up to the total that's shown.
 - A request's screen has no notes on the reader's own request, even where that only counts toward someone else's. Every other request on it comes with all of its notes, and no others.
 - The Totals screen gets one row for each department and supplier that has anything waiting or approved in the period. Its approved sum is the total that the limit is held to, and its waiting sum is that of just its waiting requests.
@@ -62,7 +62,7 @@ The proofs rely on Stet's store making changes one at a time, and on its sign-in
 - That the approvers' queries and a buyer's approval answer with 2,000 approvals in the period and 25,000 requests waiting (test/busy_desk.mjs).
 - An approval at the same moment as another, a director's, a lookalike's, a merge, a lower limit, its asker's higher one, a withdrawal, a refusal or the buyer's demotion. Each race runs about 200 times, with generated timing (src/races.tests and src/lookalikes.tests).
 - Screens that are out of date, lost replies, crashes and restarts.
-- Which spellings are one supplier, on generated names, and that a supplier keeps its totals when a release changes that. A supplier under a quite different name has its own total until an approver merges the two.
+- Which spellings are one supplier, on generated names, and that a supplier keeps its totals when a release changes that.
 - Which suppliers get a warning, and which are suggested to askers, after generated merges.
 - How the screens draw what they're sent, including the three figures at the top of Totals, as well as the ledger, the download, sending mail, and accounts and roles.
 
@@ -93,6 +93,6 @@ Stet's pages are experimental, and `stet doc KNOWN.pages` lists their known bugs
 For a hosting service, run `stet release --verify --target x86_64-linux-gnu` and then `stet deploy docker`, which adds a Dockerfile and out/backup. Ship everything in out/, and give it these settings. `stet doc DEPLOY BACKUPS` has the rest.
 - HOST=0.0.0.0 serves other machines, and PORT is 8080 by default. HOSTS lists the names that people call it by, separated by commas, such as notes.example.com or a router's nas.lan or nas.fritz.box. The server refuses any other, apart from an address or a local name such as localhost.
 - STET_BEHIND_PROXY=https says that a proxy in front of it handles TLS. With no proxy, as on a local network, set it to `none`. Passwords and cookies then travel unencrypted.
-- DATA is the folder that it saves in, which has to be on a disk that lasts. After the first start, set DATA_THERE=1, so that it won't start empty if that disk is missing. Back it up with `out/backup --from FOLDER --to NEW_FOLDER`, and never with cp.
+- DATA is the folder that it saves in, which has to be on a disk that lasts. After the first start, set DATA_THERE=1, so that it won't start empty if that disk is missing. Back it up with `out/backup --from FOLDER --to NEW_FOLDER`, and never with cp. Going back to a release that doesn't record loosenings takes a backup from before the upgrade.
 - ADMIN_EMAIL and ADMIN_PASSWORD add a finance director. Use an address that's yours, since its mail can reset the password. If no director can sign in, a new address adds another.
 - SMTP is the mail relay's HOST:PORT, and SMTP_LOGIN is user:password@HOST if it needs a login. MAIL_FROM is the sender's address, and SITE_URL is where a mail's links lead.

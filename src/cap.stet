@@ -30,6 +30,7 @@ pub fn counted(db: State, user_id: Text, now: Moment) -> Map<Text, Private<Reque
   found
 }
 
+// The claims say that this misses none, and `counted` tests each one that it finds.
 fn asked_since(db: State, user_id: Text, since: Moment) -> Map<Text, Private<Request>> {
   claim every id: Text {
     if result.has(id) { identical(result.get(id), db.requests.row(id)) }

@@ -43,8 +43,8 @@ pub fn buyers_among(accounts: Members) -> List<Text> {
     .map(it => it.id)
 }
 
-// A director may decide a small request too, but it's only their turn if its asker is a buyer, or
-// the office has none.
+// A director may also decide a request that doesn't need one, but it's only their turn if its asker
+// is a buyer, or the office has none.
 pub fn whose_turn(user_id: Str, rank: Int, weighed: Weighed, buyer_ids: [Text]) -> Turn {
   Weighed { request, case, referral } = weighed
   needs_director = case.is_over_limit() or referral.has_reason()
