@@ -44,5 +44,14 @@ fn asked_since(db: State, user_id: Text, since: Moment) -> Map<Text, Private<Req
     }
   }
 
-  db.requests.all_by(it => it.asked).after((user_id, since)).under(user_id).to_map()
+  later = db.requests.all_by(it => it.asked).after((user_id, since))
+  prove every id: Text {
+    if db.request(id) is some(request)
+        and request.asker_id == user_id
+        and request.asked_at > since {
+      db.requests.rows_with(it => it.asked, (user_id, request.asked_at)).has(id)
+    }
+  }
+
+  later.under(user_id).to_map()
 }
