@@ -7,12 +7,13 @@ None.
 Who may see and do what:
 
 - **An employee** asks for purchases, sees their own requests, and withdraws those that are still
-  waiting. They see nobody else's requests, no totals and no notes. Their status is waiting,
-  approved, refused, withdrawn or canceled, with the date and any message that was written for them.
-  They aren't told who has the request or who decided it, which would give away colleagues' spending.
-- **A buyer** also sees every request, the totals and the notes, and approves or refuses requests
-  that don't need a director.
-- **A finance director** also decides the requests that need one. Only a director sets the
+  waiting. They see nobody else's requests, and no totals, notes or invoices. Their status is
+  waiting, approved, refused, withdrawn or canceled, with the date and any message that was written
+  for them. They aren't told who has the request or who decided it, which would give away colleagues'
+  spending.
+- **A buyer** also sees every request, the totals, the notes and the invoices. They record invoices,
+  and decide the requests and overruns that don't need a director.
+- **A finance director** also decides those that need one. Only a director voids an invoice, sets the
   limit and the period, adds departments, and gives people their department and role.
 - **Someone who has only joined** sees nothing and can't ask until they're given a department.
 
@@ -27,13 +28,16 @@ The rolling total and decisions:
   whenever they asked, and even if they undo the change or stop being a director.
 - Each of those requests *needs a director*. No buyer can approve or refuse it, it's the director's
   turn in the queue and the reminder, and its queue row and its screen say why.
-- The rolling total is what one department has had approved with one supplier during the period.
-  Waiting, refused, withdrawn and canceled requests never count.
+- The rolling total is just the amounts that one department has had approved with one supplier during
+  the period, and the excesses that it has had accepted, each once. Waiting, refused, withdrawn and
+  canceled requests never count, and nor do waiting, rejected and voided invoices.
+- Nothing that a buyer does lowers a total.
 - A request counts from its approval, since that's when the money is committed. A director's approval
   counts like any other, and doesn't start the total again.
-- The requests that are shown with a total are just those that make it up, and the Totals screen
-  shows the same totals.
-- A decision keeps the limit, the period and the requests that it was weighed against.
+- The requests and excesses that are shown with a total are just those that make it up, each on its
+  own line, and the Totals screen shows the same totals.
+- A decision, on a request or an overrun, keeps the limit, the period and the amounts that it was
+  weighed against, whatever happens later.
 - A request is filed under the supplier that was typed. It, its notes and each change of its status
   are dated when they're made.
 - Nobody approves or refuses a request of their own, or reads or writes the notes on one.
@@ -42,8 +46,28 @@ The rolling total and decisions:
 - A request is never edited or deleted, so what was approved is what was asked for.
 - A request is decided once, and only its asker can withdraw it, while it waits. Only a director who
   didn't ask for it can cancel its approval.
-- If anyone who can sign in may decide a waiting request, it's listed as someone's turn.
+- If anyone who can sign in may decide a waiting request or overrun, it's listed as someone's turn.
 - A note is never changed or removed.
+
+Invoices:
+
+- An approver records an invoice on an approved request of any age. A request never has two accepted
+  or waiting invoices with one number, ignoring case and spaces.
+- A request's *cost* is its approved amount or the sum of its accepted invoices, whichever is more.
+  An invoice that wouldn't raise it is accepted at once. Any other is an *overrun*, which waits to be
+  accepted or rejected, and what it would add to the cost is its *excess*.
+- While an overrun waits, no other invoice on its request is recorded or voided.
+- An overrun is weighed as the rolling total, plus its excess, plus any of its request's own cost that
+  has left the period. With that figure, it's decided as a waiting request of the same asker would be.
+- So a buyer never accepts or rejects one that's over the limit, alone or with its lookalikes, even at
+  the same moment as another invoice or approval. Nor one whose asker has loosened the rules.
+- An excess counts for a whole period from its acceptance. The approved amount keeps its own date.
+- A director can void only a request's latest invoice that's still accepted, and its excess then stops
+  counting. Rejecting or voiding takes a reason.
+- An invoice is never edited or deleted, and keeps who did what to it, and when.
+- An approval isn't canceled while it has an accepted or waiting invoice.
+- Nobody records, decides or voids an invoice on their own request. Whoever recorded it may decide it.
+- Employees see nothing of invoices, and are mailed nothing about them.
 
 ## Other rules
 - A total that's exactly at the limit is within it.
@@ -51,7 +75,8 @@ The rolling total and decisions:
   one, it waits until a deputy is given that role, or it no longer needs a director.
 - Each loosening starts the 30 days again, and at exactly 30 days they're over. Changes from before
   the desk recorded them don't count. Nor does joining a department from none, or being moved by
-  another director. Approvers are told when the 30 days end, but not which change it was.
+  another director. Approvers are told when the 30 days end, but not which change it was. The forms
+  under Settings and People warn of the 30 days as soon as what's entered would loosen the rules.
 - Two spellings are one supplier if they differ only in case, accents, spaces, punctuation, a
   trademark sign, "the", "and", or a legal form such as Ltd or S. A. at the end. Those words are
   only left out where a space or punctuation sets them apart. So "PetCo" and "Pet Co" are two
@@ -61,14 +86,15 @@ The rolling total and decisions:
   with 0 for O, or with Cyrillic or Greek letters. From four letters up, they're also warned if one
   begins with the other or is a typo away, and from eight, two typos.
 - The sum with a request's lookalikes has each of them once, and leaves out their own lookalikes. It's
-  shown while the request waits, if it's over the limit. A director is only asked to look again if
-  the request's own total or the limit has changed, and not this sum.
+  shown while the request waits, if it's over the limit, with the lookalikes' approvals and excesses in
+  a list of their own. A director is only asked to look again if the request's own total or the limit
+  has changed, and not this sum.
 - If a new release takes two saved names for one supplier, they're merged when it starts.
 - Two departments can't have names that differ only in case or in extra spaces.
 - A request stays with the department that its asker was in when they asked.
 - A request stops counting toward the cap of 100 when it's exactly 24 hours old. One too many is
   refused, the form keeps what was typed, and nothing is saved, not even its supplier. A saved desk
-  that has more still opens.
+  that has more still opens. Invoices don't count toward the cap.
 - While its asker's account is disabled, a waiting request's queue row and screen say so. It can
   still be decided.
 - A new desk has a limit of $1,000 over 30 days. A day is 24 hours.
@@ -80,5 +106,12 @@ The rolling total and decisions:
 - Whose turn it is follows the total. A request goes back to the buyer if earlier approvals leave the
   period while it waits. A director may decide any request but their own. A small one is listed for
   the director if its asker is a buyer now, or if no buyer can sign in.
-- An asker is mailed each decision. At midnight UTC, each approver who has requests waiting is mailed
-  how many.
+- An asker is mailed each decision on a request. At midnight UTC, each approver who has requests or
+  invoices waiting is mailed how many of each.
+- An invoice's number has up to 40 characters, and is kept as it was typed. Invisible characters are
+  ignored in comparing it, as spaces are, so a number that has nothing else is blank.
+- The reason for rejecting or voiding an invoice isn't blank, and has up to 500 characters. It isn't a
+  note, so an approver sees it on their own request, as they do the invoices.
+- An overrun takes its place in the queue from when it was recorded. Totals has its excess under
+  Waiting, without the cost that has left the period.
+- The ledger finds a request by any of its invoices' numbers, even a rejected or voided one's.
