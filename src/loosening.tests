@@ -130,3 +130,50 @@ test "a director may give themselves their first department" with scenarios {
     approve(office.buyer, ask_for(office.director, 20))
   })
 }
+
+const warning = "This loosens the rules. If you save it, your own requests will need another director for 30 days."
+
+test "a director is told of the 30 days before saving a higher limit or a shorter period"
+    with scenarios, test_tabs {
+  in_office(office => {
+    tab = office.director.open_tab("/settings")
+    for (limit, days, is_loosening) in [
+      ("1000", "30", false),
+      ("1000.01", "30", true),
+      ("999", "31", false),
+      ("500", "29", true),
+      ("", "30", false),
+      ("2000", "90", true),
+    ] {
+      tab.type("Limit in USD", limit)
+      tab.type("Rolling period in days", days)
+      expect tab.is_visible(warning) == is_loosening
+    }
+
+    expect office.director.send(Server.policy.current()).limit == 1_000
+    tab.click("Save limit")
+    expect office.director.send(Server.policy.current()).limit == 2_000
+    expect not tab.is_visible(warning)
+  })
+}
+
+test "a director is told of the 30 days before leaving their own department"
+    with scenarios, test_tabs {
+  in_office(office => {
+    tab = dee_joins(office).open_tab("/people")
+    name = each("dee", "ann")
+    tab.click("Manage {name}@example.com")
+    tab.click("Edit")
+    for department in ["Sales", "Design", "No department"] {
+      tab.type("Their department", department)
+      expect tab.is_visible(warning) == (name == "dee" and department != "Design")
+    }
+
+    // Joining a first department isn't a loosening.
+    first = office.director.open_tab("/people")
+    first.click("Manage admin@example.com")
+    first.click("Edit")
+    first.type("Their department", "Sales")
+    expect not first.is_visible(warning)
+  })
+}

@@ -6,6 +6,7 @@ import ../../src/departments { Department }
 import ../../src/people { Details, Person }
 import ../../src/roles { Role }
 import ./layout { Field }
+import ./loosening_alert { LooseningAlert }
 import ./words
 
 pub view InviteDialog(choices: List<Department>, on.close) {
@@ -35,6 +36,8 @@ pub view InviteDialog(choices: List<Department>, on.close) {
 
 pub view EditDialog(person: Person, choices: List<Department>, on.close) {
   var draft = Draft.of(person.details)
+  live is_leaving = person.details.department_id is some(was)
+    and @draft.department_id.value() != was
 
   <Dialog aria-label="Edit {person.email}" on.close={on.close()}>
     <form
@@ -47,6 +50,7 @@ pub view EditDialog(person: Person, choices: List<Department>, on.close) {
     >
       <h2>{person.email}</h2>
       <DetailFields details={edit @draft} choices={choices} is_me={person.is_me}/>
+      if person.is_me and @is_leaving { <LooseningAlert/> }
       <footer>
         <button type="button" on.click={on.close()}>"Cancel"</button>
         <button class="primary">"Save"</button>

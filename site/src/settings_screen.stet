@@ -5,6 +5,7 @@ import ../../share/money { currency }
 import ../../src/departments { Department }
 import ../../src/policy { Terms }
 import ./layout { Field }
+import ./loosening_alert { LooseningAlert }
 import ./shell { Shell }
 
 view SettingsScreen() at "/settings" in Shell {
@@ -21,6 +22,8 @@ view SettingsScreen() at "/settings" in Shell {
 
 view PolicyForm(saved: Terms) {
   var draft = Draft.of(saved)
+  live is_loosening = (@draft.limit.value() is some(limit) and limit > saved.limit)
+    or (@draft.period_days.value() is some(days) and days < saved.period_days)
 
   <form
     class="card"
@@ -45,6 +48,7 @@ view PolicyForm(saved: Terms) {
       required
     />
     <p class="muted">"A change applies to waiting requests at once. Past decisions stand."</p>
+    if @is_loosening { <LooseningAlert/> }
     <footer><button class="primary">"Save limit"</button></footer>
   </form>
 }
