@@ -66,6 +66,35 @@ test "the queue and the request's screen say what the lookalikes make" with scen
   })
 }
 
+test "a request's screen lists what its lookalikes add, apart from its own total"
+    with scenarios, test_tabs {
+  in_office(office => {
+    office.buyer.send(approving(ask_for(office.bo, 600, "Staples", "Desk"), total: 600))
+    office.buyer.send(approving(ask_for(office.cy, 70, "Staples"), total: 70))
+    tab = office.buyer.open_tab("/requests/{ask_for(office.ann, 400, "Stapels")}")
+    expect tab.is_visible("No earlier approvals count.") and tab.count(css(".alike")) == 0
+
+    tab.visit("/requests/{ask_for(office.ann, 400.01, "Stapels")}")
+    expect not tab.is_visible("No earlier approvals count.")
+
+    office.buyer.send(approving(ask_for(office.ann, 300, "Stapels", "Lamp"), total: 300))
+    tab.visit("/requests/{ask_for(office.ann, 100.01, "Stapels")}")
+    expect tab.texts(css(".receipt:not(.alike) > li")) == [
+      "Lamp For ann. Approved by bea on Mar 1, 2027. $300.00",
+      "This request $100.01",
+      "Rolling total $400.01",
+    ]
+    expect tab.texts(css(".alike > li")) == [
+      "Desk From Staples. For bo. Approved by bea on Mar 1, 2027. $600.00",
+      "The total above $400.01",
+      "Together $1,000.01",
+    ]
+
+    tab.visit("/requests/{ask_for(office.ann, 1_200, "Inkwell")}")
+    expect tab.count(css(".alike")) == 0
+  })
+}
+
 // Each amount is a power of two, so that no two mistakes can cancel out.
 test "each lookalike counts once with all its names, and its own lookalikes don't" with scenarios {
   in_office(office => {
@@ -76,7 +105,11 @@ test "each lookalike counts once with all its names, and its own lookalikes don'
 
     for key in ["acre", "roadrunner"] { office.buyer.send(Server.suppliers.merge(key, "acne")) }
     id = ask_for(office.ann, 990, "Acme")
-    expect office.buyer.send(Server.review.one(id)).referral.with_lookalikes == 1_021
+    shown = office.buyer.send(Server.review.one(id))
+    expect shown.referral.with_lookalikes == 1_021
+    expect shown.with_lookalikes.map(
+      alike => alike.counted.map(it => it.request.supplier).join(" ")
+    ) == "Acne Acre Acmes Roadrunner"
     expect office.buyer.send(Server.queue.waiting())[0].referral.with_lookalikes == 1_021
   })
 }

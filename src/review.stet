@@ -8,7 +8,7 @@ import ./notes { ShownNote }
 import ./policy { Policy }
 import ./referral { Referral }
 import ./request { Decision, Request }
-import ./rolling
+import ./rolling { Scope }
 import ./state { State, database }
 import ./summary { Summary }
 import ./suppliers { Lookalike }
@@ -24,6 +24,7 @@ pub data Review {
   tally: Tally?,  // A request that was withdrawn has none.
   lookalikes: List<Lookalike>,
   referral: Referral,
+  with_lookalikes: Tally?,  // what they add to `tally`, if that sum is over the limit
   obstacle: Obstacle?,
   explanation: Text,
   before_canceling: Summary?,
@@ -70,7 +71,8 @@ export query one(user: User, db: State, now: Now, id: Text) -> Review {
   request = access.any_request(db, approver, id)
   decision = request.status.decision()
   tally = if request.status is :waiting {
-    some(tally_now(db, approver, id, request, now))
+    case = deciding.weigh(db, approver, id, request, now)
+    some(tally_now(db, approver, case, rolling.scope_of(db, request, now)))
   } else {
     decision.map(made => tally_when_decided(db, approver, id, request, made))
   }
@@ -86,6 +88,7 @@ export query one(user: User, db: State, now: Now, id: Text) -> Review {
     tally,
     lookalikes: suppliers.lookalikes(db, approver, request.supplier_key),
     referral,
+    with_lookalikes: tally_with_lookalikes(db, approver, request, tally?.case, referral, now),
     obstacle: access.obstacle(
       approver.id,
       approver.rank,
@@ -111,13 +114,23 @@ export query is_asker_disabled(call: http.Request, user: User, id: Text) -> Bool
   database.members().get(asker_id)?.disabled == true
 }
 
-fn tally_now(db: State, approver: Approver, id: Str, request: Request, now: Moment) -> Tally {
-  counted_ids = access.counted_ids(db, approver, rolling.scope_of(db, request, now))
-  Tally {
-    case: deciding.weigh(db, approver, id, request, now),
-    period_days: db.policy.period_days,
-    counted: look_up(db, approver, counted_ids),
-  }
+fn tally_now(db: State, approver: Approver, case: Case, scope: Scope) -> Tally {
+  counted = look_up(db, approver, access.counted_ids(db, approver, scope))
+  Tally { case, period_days: db.policy.period_days, counted }
+}
+
+// Returns none unless the lookalikes add something to `own`, and the sum is over the limit.
+fn tally_with_lookalikes(
+  db: State,
+  approver: Approver,
+  request: Request,
+  own: Case?,
+  referral: Referral,
+  now: Moment,
+) -> Tally? {
+  (case, total) = (try own, try referral.with_lookalikes)
+  if total == case.total { return none }
+  tally_now(db, approver, Case { ..case, total }, rolling.scope_of_lookalikes(db, request, now))
 }
 
 fn tally_when_decided(

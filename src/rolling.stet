@@ -45,11 +45,27 @@ pub spec fn Scope.is_with_lookalikes(self, db: State, request: Request, now: Mom
 pub fn scope_with_lookalikes(db: State, request: Request, now: Moment) -> Scope {
   claim result.is_with_lookalikes(db, request, now)
 
-  scope = scope_of(db, request, now)
+  (own, others) = (scope_of(db, request, now), scope_of_lookalikes(db, request, now))
+  Scope { ..own, supplier_keys: own.supplier_keys + others.supplier_keys }
+}
+
+// Whether this takes in just the suppliers that the request is warned of, and not its own.
+pub spec fn Scope.is_of_lookalikes(self, db: State, request: Request, now: Moment) -> Bool {
+  own_key = suppliers.main_key(db, request.supplier_key)
+  @department_id == request.department_id
+    and @since == now - 24h * db.policy.period_days
+    and every key: Text {
+      @supplier_keys.has(key) == suppliers.is_warned_of(db, own_key, suppliers.main_key(db, key))
+    }
+}
+
+pub fn scope_of_lookalikes(db: State, request: Request, now: Moment) -> Scope {
+  claim result.is_of_lookalikes(db, request, now)
+
   alike = suppliers.lookalike_keys(db, request.supplier_key)
-  others = alike.flat_map(key => suppliers.all_keys(db, key))
-  prove every key: Text { others.has(key) == alike.has(suppliers.main_key(db, key)) }
-  Scope { ..scope, supplier_keys: scope.supplier_keys + others }
+  supplier_keys = alike.flat_map(key => suppliers.all_keys(db, key))
+  prove every key: Text { supplier_keys.has(key) == alike.has(suppliers.main_key(db, key)) }
+  Scope { department_id: request.department_id, supplier_keys, since: now - db.policy.period() }
 }
 
 // A scope has no end, so an approval still counts if the server's clock is set back.

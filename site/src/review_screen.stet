@@ -38,6 +38,7 @@ view ReviewScreen(id: Text) at "/requests/{id}" in Shell {
       <TallyCard
         request={@request}
         tally={tally}
+        with_lookalikes={@found.with_lookalikes}
         reasons={words.reasons(@found.referral, tally.case, names)}
       />
     }

@@ -1,11 +1,12 @@
 // How a request's total adds up, set out like a receipt.
+import ../../share/money { Money }
 import ../../src/review { Counted, Tally }
 import ../../src/summary { Summary }
 import ./meter { Meter }
 import ./words
 
 // `reasons` are those that it needs a director for, apart from this total.
-pub view TallyCard(request: Summary, tally: Tally, reasons: List<Text>) {
+pub view TallyCard(request: Summary, tally: Tally, with_lookalikes: Tally?, reasons: List<Text>) {
   live case = tally.case
   live period = tally.period_days.with_noun("day", "days")
 
@@ -34,7 +35,9 @@ pub view TallyCard(request: Summary, tally: Tally, reasons: List<Text>) {
     }
     for reason in reasons { <p class="referral warning">{reason}</p> }
     <ul class="receipt">
-      if tally.counted.is_empty() { <li class="muted">"No earlier approvals count."</li> }
+      if tally.counted.is_empty() and with_lookalikes is none {
+        <li class="muted">"No earlier approvals count."</li>
+      }
       for earlier in tally.counted key earlier.request.id { <EarlierRequest earlier={earlier}/> }
       <li><span>"This request"</span><span class="number">{words.amount(request.amount)}</span></li>
       <li class="total">
@@ -44,16 +47,31 @@ pub view TallyCard(request: Summary, tally: Tally, reasons: List<Text>) {
         <span class="number">{words.amount(@case.total)}</span>
       </li>
     </ul>
+    if with_lookalikes is some(alike) { <Lookalikes alike={alike} own_total={@case.total}/> }
   </div>
 }
 
-view EarlierRequest(earlier: Counted) {
+view Lookalikes(alike: Tally, own_total: Money) {
+  <h3>"With the suppliers that look alike"</h3>
+  <ul class="receipt alike">
+    for earlier in alike.counted key earlier.request.id {
+      <EarlierRequest earlier={earlier} names_supplier={true}/>
+    }
+    <li><span>"The total above"</span><span class="number">{words.amount(own_total)}</span></li>
+    <li class="total">
+      <span>"Together"</span><span class="number">{words.amount(alike.case.total)}</span>
+    </li>
+  </ul>
+}
+
+view EarlierRequest(earlier: Counted, names_supplier: Bool = false) {
   live request = earlier.request
 
   <li>
     <div>
       <a href="/requests/{@request.id}">{@request.reason}</a>
       <small>
+        if names_supplier { "From {@request.supplier}. " }
         "For {@request.asker}. {words.outcome(@request)}"
         if @request.stage is :canceled { " It still counted at the time." }
       </small>
