@@ -5,6 +5,7 @@ import server/backend { User }
 import server/private_rows { Private }
 import ../share/money { Money }
 import ./backlog { Weighed }
+import ./bill { Bill }
 import ./cap
 import ./referral { Referral }
 import ./request { Request }
@@ -155,6 +156,30 @@ pub fn obstacle(
 // Canceling an approval lowers a total, so a buyer may not.
 pub fn may_cancel(canceler: Approver, approved: Request) -> Bool {
   roles.is_director(canceler.rank) and approved.asker_id != canceler.id
+}
+
+// ## Invoices
+
+pub fn bill(db: State, reader: Approver, request_id: Str) -> Bill {
+  Bill(db, request_id, any_request(db, reader, request_id))
+}
+
+// Why an approver may not record an invoice on a request, or none if they may.
+pub fn obstacle_to_recording(recorder: Approver, billed: Bill) -> calls.CallError? {
+  Request { asker_id, status, .. } = billed.request
+  if asker_id == recorder.id {
+    return calls.forbidden("You can't record an invoice on your own request.")
+  }
+
+  if status is not :approved(_) {
+    return calls.invalid("That request is {status.stage().name}, so it can't be invoiced.")
+  }
+
+  if billed.has_waiting() {
+    return calls.invalid("Another invoice on this request is waiting, and has to be decided first.")
+  }
+
+  none
 }
 
 // ## Notes

@@ -3,7 +3,7 @@ import server/scenarios { anonymous }
 import server/two_worlds
 import ./account { joined, signed_in }
 import ./departments
-import ./helpers { Office, approving, ask_for, refusing }
+import ./helpers { Office, approving, ask_for, bill_for, refusing }
 import ./main { play }
 import ./notes
 import ./people { Details, invited }
@@ -84,7 +84,7 @@ test "an asker can't tell that their request has a note, even if they're the buy
 
 const for_approvers = """
   /_calls/deciding/* /_calls/notes/* /_calls/queue/* /_calls/review/* /_calls/suppliers/*
-  /_calls/totals/* /_calls/ledger/*
+  /_calls/totals/* /_calls/ledger/* /_calls/invoices/*
   """
 
 const for_directors =
@@ -100,7 +100,9 @@ fn set_up_users(name: Str) -> Customer {
   (buyer, _) = invited("buyer-{name}", :buyer, department_id)
   (leaver, leaver_id) = invited("left-{name}", :buyer, department_id)
   buyer.send(refusing(ask_for(user, 30, "{name}'s shop", "Gold leaf for {name}"), total: 30))
-  buyer.send(approving(ask_for(user, 20, "{name}'s shop", "Ink for {name}"), total: 20))
+  ink = ask_for(user, 20, "{name}'s shop", "Ink for {name}")
+  buyer.send(approving(ink, total: 20))
+  _ = bill_for(buyer, ink, "{name}-1", 5)
   buyer.send(Server.notes.add(ask_for(user, 10, "{name}'s shop", "Pens for {name}"), "Ask {name}."))
   for kind in ["inks", "pens", "pads"] { buyer.send(Server.suppliers.add("{name} {kind}")) }
   buyer.send(Server.suppliers.merge("{name}inks", "{name}pens"))

@@ -109,6 +109,10 @@ export mutation cancel(
   :approved(approval) = request.status else fail calls.invalid(
     "That request is {request.status.stage().name}, so it has no approval to cancel."
   )
+  if access.bill(db, approver, id).has_standing() {
+    fail calls.invalid("An approval can't be canceled while it has an accepted or waiting invoice.")
+  }
+
   cancellation = Cancellation { canceler_id: user.id, at: tx.now, explanation }
   settle(edit db, edit tx, id, Request { ..request, status: :canceled(approval, cancellation) })
 }

@@ -7,10 +7,12 @@ import ./account { signed_in }
 import ./asking
 import ./deciding { Case }
 import ./departments
+import ./invoices
 import ./main { play }
 import ./people { invited }
 import ./queue { Turn }
 import ./request { Stage }
+import ./review
 
 // Ann and Bo work in Design, and so does Bea, the buyer. Cy works in Sales. The director has no
 // department.
@@ -58,6 +60,24 @@ pub fn approving(id: Str, total: Money) -> ExportCall<()> {
 
 pub fn refusing(id: Str, total: Money) -> ExportCall<()> {
   Server.deciding.refuse(Seen.of(Case { id, total, limit: 1_000 }), "")
+}
+
+// Has Ann or someone else ask, and the director approve. Returns the request's id.
+pub fn approved_for(
+  office: Office,
+  amount: Amount,
+  supplier: Str = "Acme",
+  asker: TestClient? = none,
+) -> Text {
+  id = ask_for(asker else office.ann, amount, supplier)
+  tally = office.director.send(Server.review.one(id)).tally else panic("it's waiting")
+  office.director.send(Server.deciding.approve(Seen.of(tally.case)))
+  id
+}
+
+// Records an invoice, and returns its id.
+pub fn bill_for(approver: TestClient, request_id: Str, number: Str, amount: Amount) -> Text {
+  approver.send(Server.invoices.record(request_id, number, amount))
 }
 
 // Newest first.

@@ -31,6 +31,7 @@ claim never uses private_rows.read_as except [
   access.rolling_total,
   access.counted_ids,
   access.waiting_requests,
+  access.bill,
   access.notes_on,
   letters.remind_daily,
   refiling.merge_changed_keys,

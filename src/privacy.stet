@@ -11,6 +11,8 @@ import ./account
 import ./asking
 import ./cap
 import ./deciding { Case }
+import ./invoice { InvoiceNumber }
+import ./invoices
 import ./ledger
 import ./notes
 import ./queue
@@ -35,6 +37,7 @@ pub type ApproversCall =
   | approve(Seen<Case>)
   | refuse(Seen<Case>, Explanation)
   | cancel(id: Text, explanation: Explanation)
+  | record_invoice(request_id: Text, number: InvoiceNumber, amount: Amount)
   | ledger_page(Query)
   | department_choices
   | spreadsheet(Query)
@@ -53,6 +56,7 @@ fn make(call: ApproversCall, sent: http.Request, user: User, edit db: State, edi
     :approve(seen) => deciding.approve(user, edit db, edit tx, seen)
     :refuse(seen, explanation) => deciding.refuse(user, edit db, edit tx, seen, explanation)
     :cancel(id, explanation) => deciding.cancel(user, edit db, edit tx, id, explanation)
+    :record_invoice(id, number, amount) => _ = invoices.record(user, edit db, edit tx, id, number, amount)
     :ledger_page(query) => _ = ledger.page(user, db, query)
     :department_choices => _ = ledger.department_choices(user, db)
     :spreadsheet(query) => _ = ledger.spreadsheet(user, db, query)
@@ -110,7 +114,7 @@ spec fn agree_on_request(db: State, other: State, user_id: Str, id: Str) -> Bool
 }
 
 // Whether two desks agree on someone's department and on their own requests. Everything else may
-// differ: colleagues' requests, the notes, the suppliers, the limit and the period.
+// differ: colleagues' requests, the notes, the invoices, the suppliers, the limit and the period.
 spec fn agree_for(db: State, other: State, user_id: Str) -> Bool {
   db.placements.row(user_id) == other.placements.row(user_id)
     and every id: Text { agree_on_request(db, other, user_id, id) }

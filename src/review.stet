@@ -68,7 +68,8 @@ export query one(user: User, db: State, now: Now, id: Text) -> Review {
   claim if succeeds and result.tally is some(shown) { has_true_notes(db, user.id, shown.counted) }
 
   approver = access.approver(user)
-  request = access.any_request(db, approver, id)
+  bill = access.bill(db, approver, id)
+  request = bill.request
   decision = request.status.decision()
   tally = if request.status is :waiting {
     case = deciding.weigh(db, approver, id, request, now)
@@ -102,7 +103,7 @@ export query one(user: User, db: State, now: Now, id: Text) -> Review {
     } else {
       none
     },
-    may_cancel: request.status is :approved(_) and access.may_cancel(approver, request),
+    may_cancel: request.status is :approved(_) and access.may_cancel(approver, request) and not bill.has_standing(),
     notes: notes.on_request(db, approver, id),
   }
 }

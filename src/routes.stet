@@ -6,6 +6,7 @@ import ./account_mail
 import ./asking
 import ./deciding
 import ./departments
+import ./invoices
 import ./ledger
 import ./letters
 import ./notes
@@ -31,6 +32,7 @@ pub fn add(edit router: backend.Router) {
   asking.add_routes(edit router)
   deciding.add_routes(edit router)
   departments.add_routes(edit router)
+  invoices.add_routes(edit router)
   ledger.add_routes(edit router)
   notes.add_routes(edit router)
   people.add_routes(edit router)

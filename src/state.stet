@@ -4,6 +4,7 @@ import server/members
 import server/private_rows { Private }
 import server/saved_state
 import server/store
+import ./invoice { Invoice, InvoiceIndexes }
 import ./policy { Policy, first_policy }
 import ./request { Request, RequestIndexes, Status }
 import ./roles { Role }
@@ -38,6 +39,7 @@ pub type State {
 
   pub requests: store.Table<Text, Private<Request>, store.InMemory, RequestIndexes> = store.Table(),
   pub notes: store.Table<(Text, Text), Private<Note>> = store.Table(),  // by request and id
+  pub invoices: store.Table<Text, Private<Invoice>, store.InMemory, InvoiceIndexes> = store.Table(),
 }
 
 pub State is store.Tables

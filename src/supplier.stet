@@ -39,7 +39,7 @@ pub fn check_is_legible(name: Str, field: Str) {
 
 fn reorders_text(c: Char) -> Bool { c is '\u{202a}'..='\u{202e}' | '\u{2066}'..='\u{2069}' }
 
-fn visible_part(name: Str) -> Text {
+pub fn visible_part(name: Str) -> Text {
   unicode.split_where(name, unicode.is_default_ignorable).join("")
 }
 
