@@ -7,6 +7,7 @@ import ../share/money { Money }
 import ./backlog { Weighed }
 import ./bill { Bill }
 import ./cap
+import ./invoice { Invoice }
 import ./referral { Referral }
 import ./request { Request }
 import ./roles
@@ -81,13 +82,19 @@ pub fn approver(user: User) -> Approver {
   Approver { id: user.id, rank: user.role }
 }
 
-// An approver may read every request, and so every total.
+// An approver may read every request and invoice, and so every total.
 pub fn read_any(_: Approver, stored: Private<Request>) -> Request { unsealed(stored) }
+
+pub fn read_invoice(_: Approver, stored: Private<Invoice>) -> Invoice { unsealed(stored) }
 
 pub fn rolling_total(db: State, _: Approver, scope: Scope) -> Money { rolling.total(db, scope) }
 
 pub fn counted_ids(db: State, _: Approver, scope: Scope) -> List<Text> {
   rolling.counted_ids(db, scope)
+}
+
+pub fn counted_invoice_ids(db: State, _: Approver, scope: Scope) -> List<Text> {
+  rolling.counted_invoice_ids(db, scope)
 }
 
 pub fn any_request(db: State, reader: Approver, id: Str) -> Request {
@@ -136,8 +143,8 @@ pub table Obstacle | message: Str {
   loosened         | "Its asker has loosened the rules in the last 30 days, so a finance director has to decide it."
 }
 
-// Why an approver may not decide a waiting request, or none if they may. The screens ask this too,
-// so they offer just what the server allows.
+// Why an approver may not decide a waiting request or an overrun on it, or none if they may. The
+// screens ask this too, so they offer just what the server allows.
 pub fn obstacle(
   user_id: Str,
   rank: Int,
@@ -159,6 +166,10 @@ pub fn may_cancel(canceler: Approver, approved: Request) -> Bool {
 }
 
 // ## Invoices
+
+pub fn any_invoice(db: State, reader: Approver, id: Str) -> Invoice {
+  read_invoice(reader, db.invoices.get(id) else fail calls.not_found("There's no such invoice."))
+}
 
 pub fn bill(db: State, reader: Approver, request_id: Str) -> Bill {
   Bill(db, request_id, any_request(db, reader, request_id))

@@ -84,7 +84,7 @@ test "an asker can't tell that their request has a note, even if they're the buy
 
 const for_approvers = """
   /_calls/deciding/* /_calls/notes/* /_calls/queue/* /_calls/review/* /_calls/suppliers/*
-  /_calls/totals/* /_calls/ledger/* /_calls/invoices/*
+  /_calls/totals/* /_calls/ledger/* /_calls/invoices/* /_calls/overruns/*
   """
 
 const for_directors =

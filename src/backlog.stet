@@ -25,7 +25,7 @@ pub fn weigh_all(db: State, now: Moment) -> List<Weighed> {
       and it.case.limit == db.policy.limit
       and it.case.total.units
         == rolling.cents_in(db, rolling.scope_of(db, it.request, now)) + it.request.amount.units
-      and it.referral.is_for(db, it.request, now)
+      and it.referral.is_for(db, it.request, it.request.amount, now)
   }
 
   approved = approved_by_pair(db, now - db.policy.period())
@@ -41,7 +41,7 @@ pub fn weigh_all(db: State, now: Moment) -> List<Weighed> {
     Weighed {
       request,
       case: Case { id, total: earlier + request.amount, limit: db.policy.limit },
-      referral: Referral(db, request, with_lookalikes[pair], now),
+      referral: Referral(db, request, with_lookalikes[pair] + request.amount, now),
     }
   })
 }
@@ -101,14 +101,14 @@ fn approved_by_pair(db: State, since: Moment) -> Map<Pair, Money> {
     recent.values().sum(stored => cents_alike(db, pair, since, stored))
       == total_alike(db, pair, since)
   } by {
-    sums.sum_of_rows(db, recent, stored => cents_alike(db, pair, since, stored))
+    sums.sum_of_rows(db.requests, recent, stored => cents_alike(db, pair, since, stored))
   }
 
   prove every pair: Pair {
     recent.values().sum(stored => cents_approved(db, pair, since, stored))
       == total_approved(db, pair, since)
   } by {
-    sums.sum_of_rows(db, recent, stored => cents_approved(db, pair, since, stored))
+    sums.sum_of_rows(db.requests, recent, stored => cents_approved(db, pair, since, stored))
   }
 
   var approved = Map<Pair, Money>()
@@ -165,7 +165,7 @@ proof fn matches_scope(db: State, asked: Request, now: Moment, scope: rolling.Sc
   spec pair = pair_of(db, asked)
   spec since = scope.since
   sums.same_sums(
-    db,
+    db.requests,
     stored => cents_alike(db, pair, since, stored),
     stored => rolling.cents_added(scope, stored),
   )

@@ -14,7 +14,7 @@ pub fn Bill.new(db: State, request_id: Text, request: Request) -> Bill {
 
 // The sum of its accepted invoices.
 pub fn Bill.invoiced(self) -> Money {
-  Money.units(@invoices.values().sum(it => if it.status is :accepted { it.amount.units } else { 0 }))
+  Money.units(@invoices.values().sum(it => if it.status is :accepted(_) { it.amount.units } else { 0 }))
 }
 
 pub fn Bill.cost(self) -> Money { max(Money(@request.amount), @invoiced()) }
@@ -23,6 +23,17 @@ pub fn Bill.cost(self) -> Money { max(Money(@request.amount), @invoiced()) }
 pub fn Bill.excess_of(self, amount: Amount) -> Excess {
   raised = @invoiced() + amount
   if raised > @cost() { raised - @cost() } else { 0 }
+}
+
+// How much of its cost has left a period that begins at `since`. An overrun is weighed with this,
+// or else a late invoice would get a limit of its own.
+pub fn Bill.lapsed(self, since: Moment) -> Money {
+  approved = if @request.is_approved_after(since) { 0 } else { @request.amount.units }
+  excesses = @invoices.values().sum(it => {
+    if it.excess_accepted_at() is some(at) and at <= since { it.excess.units } else { 0 }
+  })
+
+  Money.units(approved + excesses)
 }
 
 pub fn Bill.has_waiting(self) -> Bool { @invoices.any((_, it) => it.status is :waiting) }

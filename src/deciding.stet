@@ -11,47 +11,80 @@ import ./roles { is_approver, is_director }
 import ./rolling
 import ./state { State }
 
-// What a decision depends on. `total` includes the request itself, which can't be edited.
+// What a decision depends on. `id` is a request's or an overrun's, and `total` includes it.
 pub data Case { id: Text, total: Money, limit: Money }
 
 pub fn Case.is_over_limit(self) -> Bool { @total > @limit }
 
-// How a waiting request stands now.
-pub fn weigh(db: State, approver: Approver, id: Str, request: Request, now: Moment) -> Case {
+// How a waiting request, or an overrun on an approved one, stands now. Here and below, `added` is
+// what it's weighed at on top of the rolling total.
+pub fn weigh(
+  db: State,
+  approver: Approver,
+  id: Str,
+  request: Request,
+  added: Money,
+  now: Moment,
+) -> Case {
   claim result.id == id and result.limit == db.policy.limit
-  claim result.total.units
-    == rolling.cents_in(db, rolling.scope_of(db, request, now)) + request.amount.units
+  claim result.total.units == rolling.cents_in(db, rolling.scope_of(db, request, now)) + added.units
 
   earlier = access.rolling_total(db, approver, rolling.scope_of(db, request, now))
-  Case { id, total: earlier + request.amount, limit: db.policy.limit }
+  Case { id, total: earlier + added, limit: db.policy.limit }
 }
 
-pub fn referral_of(db: State, approver: Approver, request: Request, now: Moment) -> Referral {
-  claim result.is_for(db, request, now)
+pub fn referral_of(
+  db: State,
+  approver: Approver,
+  request: Request,
+  added: Money,
+  now: Moment,
+) -> Referral {
+  claim result.is_for(db, request, added, now)
 
   scope = rolling.scope_with_lookalikes(db, request, now)
-  Referral(db, request, access.rolling_total(db, approver, scope), now)
+  Referral(db, request, access.rolling_total(db, approver, scope) + added, now)
 }
 
 // Whether the user may decide this case, and has seen its figures as they are now.
-spec fn may_decide(db: State, user_id: Str, rank: Int, case: Case, now: Moment) -> Bool {
-  request = db.request(case.id) else return false
-  request.status is :waiting
-    and request.asker_id != user_id
-    and case.total.units
-      == rolling.cents_in(db, rolling.scope_of(db, request, now)) + request.amount.units
+pub spec fn may_judge(
+  db: State,
+  user_id: Str,
+  rank: Int,
+  request: Request,
+  added: Money,
+  case: Case,
+  now: Moment,
+) -> Bool {
+  request.asker_id != user_id
+    and case.total.units == rolling.cents_in(db, rolling.scope_of(db, request, now)) + added.units
     and case.limit == db.policy.limit
     and (is_director(rank)
-      or (is_approver(rank) and case.total <= case.limit and Referral {}.is_for(db, request, now)))
+      or (is_approver(rank)
+        and case.total <= case.limit
+        and Referral {}.is_for(db, request, added, now)))
 }
 
-// Whether a decision says who made it and when, and what the request was weighed against.
-spec fn is_record_of(decision: Decision, db: State, user_id: Str, id: Str, now: Moment) -> Bool {
+spec fn may_decide(db: State, user_id: Str, rank: Int, case: Case, now: Moment) -> Bool {
+  request = db.request(case.id) else return false
+  request.status is :waiting and may_judge(db, user_id, rank, request, request.amount, case, now)
+}
+
+// Whether a decision says who made it and when, and what made up the total of the request `id`.
+pub spec fn is_record_of(
+  decision: Decision,
+  db: State,
+  user_id: Str,
+  id: Str,
+  now: Moment,
+) -> Bool {
   request = db.request(id) else return false
+  scope = rolling.scope_of(db, request, now)
   decision.decider_id == user_id
     and decision.at == now
     and decision.policy == db.policy
-    and decision.counted_ids.value == rolling.counted_ids(db, rolling.scope_of(db, request, now))
+    and decision.counted_ids.value == rolling.counted_ids(db, scope)
+    and decision.counted_invoice_ids.value == rolling.counted_invoice_ids(db, scope)
 }
 
 export mutation approve(user: User, edit db: State, edit tx: Tx, seen: Seen<Case>) {
@@ -118,7 +151,7 @@ export mutation cancel(
 }
 
 // Returns the request and the decision to save with it, or fails with the reason that the approver
-// can't make one. The figures in `seen` come from the browser, so they're only compared.
+// can't make one.
 fn decide(db: State, approver: Approver, seen: Seen<Case>, now: Moment) -> (Request, Decision) {
   proved require is_approver(approver.rank)
   claim succeeds == may_decide(db, approver.id, approver.rank, seen.value, now)
@@ -129,13 +162,26 @@ fn decide(db: State, approver: Approver, seen: Seen<Case>, now: Moment) -> (Requ
 
   request = access.any_request(db, approver, seen.value.id)
   request.check_is_waiting()
-  case = weigh(db, approver, seen.value.id, request, now)
+  (request, judge(db, approver, request, request.amount, seen, now))
+}
+
+// The part of deciding that a request and an overrun share. The figures in `seen` come from the
+// browser, so they're only compared.
+pub fn judge(
+  db: State,
+  approver: Approver,
+  request: Request,
+  added: Money,
+  seen: Seen<Case>,
+  now: Moment,
+) -> Decision {
+  case = weigh(db, approver, seen.value.id, request, added, now)
 
   // Finding the lookalikes reads every supplier, and they can't stop a director.
   referral = if is_director(approver.rank) {
     Referral {}
   } else {
-    referral_of(db, approver, request, now)
+    referral_of(db, approver, request, added, now)
   }
 
   if access.obstacle(approver.id, approver.rank, request, case.is_over_limit(), referral)
@@ -147,8 +193,14 @@ fn decide(db: State, approver: Approver, seen: Seen<Case>, now: Moment) -> (Requ
     case,
     "The total or the limit has changed since you saw it. Have another look, and then decide.",
   )
-  counted_ids = Frozen.of(access.counted_ids(db, approver, rolling.scope_of(db, request, now)))
-  (request, Decision { decider_id: approver.id, at: now, policy: db.policy, counted_ids })
+  scope = rolling.scope_of(db, request, now)
+  Decision {
+    decider_id: approver.id,
+    at: now,
+    policy: db.policy,
+    counted_ids: Frozen.of(access.counted_ids(db, approver, scope)),
+    counted_invoice_ids: Frozen.of(access.counted_invoice_ids(db, approver, scope)),
+  }
 }
 
 fn settle(edit db: State, edit tx: Tx, id: Str, request: Request) {

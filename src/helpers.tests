@@ -9,6 +9,7 @@ import ./deciding { Case }
 import ./departments
 import ./invoices
 import ./main { play }
+import ./overruns
 import ./people { invited }
 import ./queue { Turn }
 import ./request { Stage }
@@ -60,6 +61,14 @@ pub fn approving(id: Str, total: Money) -> ExportCall<()> {
 
 pub fn refusing(id: Str, total: Money) -> ExportCall<()> {
   Server.deciding.refuse(Seen.of(Case { id, total, limit: 1_000 }), "")
+}
+
+pub fn accepting(id: Str, total: Money) -> ExportCall<()> {
+  Server.overruns.accept(Seen.of(Case { id, total, limit: 1_000 }))
+}
+
+pub fn rejecting(id: Str, total: Money, reason: Str = "Too much") -> ExportCall<()> {
+  Server.overruns.reject(Seen.of(Case { id, total, limit: 1_000 }), reason)
 }
 
 // Has Ann or someone else ask, and the director approve. Returns the request's id.

@@ -3,16 +3,34 @@ import unicode
 import server/private_rows { Private }
 import server/store
 import ../share/money { Amount, Money }
+import ./request { Decision }
 import ./supplier { visible_part }
 
 // A form shows the message that follows each `where`.
 pub type InvoiceNumber = Text
   where not it.is_blank() and it.char_count() <= 40, "Enter its number, in up to 40 characters."
 
+// Why an invoice is rejected or voided.
+pub type Grounds = Text
+  where not it.is_blank() and it.char_count() <= 500, "Say why, in up to 500 characters."
+
 // What an invoice adds to its request's cost. It's zero unless the invoice is an overrun.
 pub type Excess = Money where 0 <= it
 
-pub type InvoiceStatus = waiting | accepted
+// The decision on an overrun. `lapsed` is how much of its request's cost had left the period.
+pub data Ruling { decision: Decision, lapsed: Money }
+
+// An invoice that's accepted at once has no ruling.
+pub type InvoiceStatus = waiting | accepted(Ruling?) | rejected(Ruling, Grounds)
+
+// A status without its details.
+pub type InvoiceStage = waiting | accepted | rejected
+
+pub table InvoiceStatus.stage(self) -> InvoiceStage {
+  :waiting        => :waiting
+  :accepted(_)    => :accepted
+  :rejected(_, _) => :rejected
+}
 
 pub data Invoice {
   request_id: Text,
@@ -34,7 +52,16 @@ pub data Invoice {
 }
 
 // Whether it's accepted or waiting.
-pub fn Invoice.stands(self) -> Bool { @status is :waiting | :accepted }
+pub fn Invoice.stands(self) -> Bool { @status is :waiting | :accepted(_) }
+
+// When it was accepted, if it's an overrun that still is.
+pub fn Invoice.excess_accepted_at(self) -> Moment? {
+  if @status is :accepted(some(ruling)) { ruling.decision.at } else { none }
+}
+
+pub fn Invoice.has_excess_after(self, since: Moment) -> Bool {
+  @status is :accepted(some(ruling)) and ruling.decision.at > since
+}
 
 // Wraps an invoice for saving, so that only access.stet can open it again.
 pub fn Invoice.sealed(self) -> Private<Invoice> { Private(@recorder_id, self) }
@@ -44,11 +71,12 @@ pub fn number_key(number: Str) -> Text {
   unicode.name_key(unicode.words(visible_part(number)).join(""))
 }
 
-pub data InvoiceIndexes { request: store.Index<Text> }
+pub data InvoiceIndexes { request: store.Index<Text>, excess_accepted_at: store.Index<Moment> }
 
 pub InvoiceIndexes is store.Indexes<Text, Private<Invoice>> {
   fn add_keys(edit self, _id: Text, stored: Private<Invoice>) {
     invoice = stored.read_for_index(@request)
     @request.add(invoice.request_id)
+    if invoice.excess_accepted_at() is some(at) { @excess_accepted_at.add(at) }
   }
 }

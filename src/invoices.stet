@@ -33,7 +33,7 @@ export mutation record(
     excess,
     recorder_id: user.id,
     recorded_at: tx.now,
-    status: if excess > 0 { :waiting } else { :accepted },
+    status: if excess > 0 { :waiting } else { :accepted(none) },
   }
 
   db.invoices.insert(id, invoice.sealed())

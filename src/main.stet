@@ -15,6 +15,7 @@ import server/saved_state
 import ./access
 import ./deciding
 import ./letters
+import ./overruns
 import ./people
 import ./privacy
 import ./refiling
@@ -28,8 +29,10 @@ claim never uses private_rows.read_as except [
   access.read_own,
   access.check_under_cap,
   access.read_any,
+  access.read_invoice,
   access.rolling_total,
   access.counted_ids,
+  access.counted_invoice_ids,
   access.waiting_requests,
   access.bill,
   access.notes_on,
@@ -43,6 +46,8 @@ claim never uses private_rows.read_as except [
 claim never uses rolling.total except [
   deciding.approve,
   deciding.refuse,
+  overruns.accept,
+  overruns.reject,
   review.one,
   state.State.rules,
 ]

@@ -11,10 +11,11 @@ import ./account
 import ./asking
 import ./cap
 import ./deciding { Case }
-import ./invoice { InvoiceNumber }
+import ./invoice { Grounds, InvoiceNumber }
 import ./invoices
 import ./ledger
 import ./notes
+import ./overruns
 import ./queue
 import ./request { Explanation, Reason, Request, Stage, Status }
 import ./review
@@ -38,6 +39,8 @@ pub type ApproversCall =
   | refuse(Seen<Case>, Explanation)
   | cancel(id: Text, explanation: Explanation)
   | record_invoice(request_id: Text, number: InvoiceNumber, amount: Amount)
+  | accept(Seen<Case>)
+  | reject(Seen<Case>, Grounds)
   | ledger_page(Query)
   | department_choices
   | spreadsheet(Query)
@@ -57,6 +60,8 @@ fn make(call: ApproversCall, sent: http.Request, user: User, edit db: State, edi
     :refuse(seen, explanation) => deciding.refuse(user, edit db, edit tx, seen, explanation)
     :cancel(id, explanation) => deciding.cancel(user, edit db, edit tx, id, explanation)
     :record_invoice(id, number, amount) => _ = invoices.record(user, edit db, edit tx, id, number, amount)
+    :accept(seen) => overruns.accept(user, edit db, edit tx, seen)
+    :reject(seen, reason) => overruns.reject(user, edit db, edit tx, seen, reason)
     :ledger_page(query) => _ = ledger.page(user, db, query)
     :department_choices => _ = ledger.department_choices(user, db)
     :spreadsheet(query) => _ = ledger.spreadsheet(user, db, query)

@@ -1,4 +1,4 @@
-// What sends a waiting request to a director, even if its own total is within the limit.
+// What sends a waiting request or overrun to a director, even if its own total is within the limit.
 import ../share/money { Money }
 import ./loosening
 import ./request { Request }
@@ -13,9 +13,8 @@ pub data Referral {
   held_until: Moment? = none,
 }
 
-// `approved` is the total with its supplier and all of its lookalikes.
-pub fn Referral.new(db: State, request: Request, approved: Money, now: Moment) -> Referral {
-  sum = approved + request.amount
+// `sum` is its figure with its supplier and all of its lookalikes.
+pub fn Referral.new(db: State, request: Request, sum: Money, now: Moment) -> Referral {
   Referral {
     with_lookalikes: if sum > db.policy.limit { sum } else { none },
     held_until: loosening.held_until(db, request.asker_id, now),
@@ -24,10 +23,10 @@ pub fn Referral.new(db: State, request: Request, approved: Money, now: Moment) -
 
 pub fn Referral.has_reason(self) -> Bool { self != Referral {} }
 
-// Whether this has just the reasons that apply to the request now.
-pub spec fn Referral.is_for(self, db: State, request: Request, now: Moment) -> Bool {
+// Whether this has just the reasons that apply now, to adding `added` to the request's total.
+pub spec fn Referral.is_for(self, db: State, request: Request, added: Money, now: Moment) -> Bool {
   cents =
-    rolling.cents_in(db, rolling.scope_with_lookalikes(db, request, now)) + request.amount.units
+    rolling.cents_in(db, rolling.scope_with_lookalikes(db, request, now)) + added.units
   if @held_until != loosening.held_until(db, request.asker_id, now) { return false }
   match @with_lookalikes {
     some(sum) => sum.units == cents and cents > db.policy.limit.units

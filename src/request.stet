@@ -13,14 +13,15 @@ pub type Reason = Text
 
 pub type Explanation = Text where it.char_count() <= 500, "Keep it to 500 characters."
 
-// An approval or a refusal, with what it was weighed against. That stays as it was when the policy
-// changes, or the requests that counted leave the period.
+// A decision on a request or an overrun, with what it was weighed against. That stays as it was when
+// the policy changes, or what counted is taken back or leaves the period.
 pub data Decision {
   decider_id: Text,
   at: Moment,
   policy: Policy,
   counted_ids: Frozen<List<Text>>,  // so that reading a request doesn't copy them
   explanation: Explanation = "",    // written for the asker
+  counted_invoice_ids: Frozen<List<Text>> = Frozen.of([]),
 }
 
 // A director's taking back of an approval, as when an order falls through.

@@ -39,7 +39,7 @@ export query one(user: User, db: State, now: Now, id: Text) -> Review {
     result.tally is some(shown)
       and shown.is_under(db.policy)
       and rolling.are_counted(db, rolling.scope_of(db, asked, now), shown.ids())
-      and result.referral.is_for(db, asked, now)
+      and result.referral.is_for(db, asked, asked.amount, now)
   }
 
   // A decided one is shown with those that were saved with the decision.
@@ -72,14 +72,14 @@ export query one(user: User, db: State, now: Now, id: Text) -> Review {
   request = bill.request
   decision = request.status.decision()
   tally = if request.status is :waiting {
-    case = deciding.weigh(db, approver, id, request, now)
+    case = deciding.weigh(db, approver, id, request, request.amount, now)
     some(tally_now(db, approver, case, rolling.scope_of(db, request, now)))
   } else {
     decision.map(made => tally_when_decided(db, approver, id, request, made))
   }
 
   referral = if request.status is :waiting {
-    deciding.referral_of(db, approver, request, now)
+    deciding.referral_of(db, approver, request, request.amount, now)
   } else {
     Referral {}
   }

@@ -1,4 +1,5 @@
 import ../share/money { Amount }
+import ./invoice { InvoiceStatus, Ruling }
 import ./policy { first_policy }
 import ./request { Decision, Status }
 
@@ -51,4 +52,47 @@ test "only the department's recent approvals with the supplier count" {
   for i, request in requests { db.requests.put("{i}", request.sealed()) }
   expect total(db, scope) == 519
   expect counted_ids(db, scope) == ["1", "0", "9", "2"]
+}
+
+fn ruled(ago: Duration) -> Ruling { Ruling { decision: decided(ago), lapsed: 9_000 } }
+
+fn overrun(
+  excess: Amount,
+  status: InvoiceStatus,
+  department_id: Str = "design",
+  supplier_key: Str = "acme",
+) -> Invoice {
+  Invoice {
+    request_id: "old",
+    department_id,
+    supplier_key,
+    number: "Any",
+    amount: 5_000,
+    excess,
+    recorder_id: "bea",
+    recorded_at: now - thirty_days * 2,
+    status,
+  }
+}
+
+test "only the excesses that the department has lately had accepted with the supplier count" {
+  var db = State {}
+  request = sample(1_000, :approved(decided(thirty_days * 2)))
+  db.requests.put("old", request.sealed())
+  for i, invoice in [
+    overrun(1, :accepted(ruled(0s))),
+    overrun(2, :accepted(ruled(thirty_days - 1ms))),
+    overrun(4, :accepted(ruled(-9_000h))),
+    overrun(8, :accepted(ruled(thirty_days))),
+    overrun(16, :waiting),
+    overrun(32, :rejected(ruled(1h), "No")),
+    overrun(64, :accepted(ruled(1h)), department_id: "design 2"),
+    overrun(128, :accepted(ruled(1h)), supplier_key: "acme2"),
+  ] {
+    db.invoices.put("{i}", invoice.sealed())
+  }
+
+  scope = scope_of(db, request, now)
+  expect total(db, scope) == 7
+  expect counted_invoice_ids(db, scope) == ["1", "0", "2"] and counted_ids(db, scope).is_empty()
 }

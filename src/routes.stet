@@ -10,6 +10,7 @@ import ./invoices
 import ./ledger
 import ./letters
 import ./notes
+import ./overruns
 import ./people
 import ./policy
 import ./queue
@@ -35,6 +36,7 @@ pub fn add(edit router: backend.Router) {
   invoices.add_routes(edit router)
   ledger.add_routes(edit router)
   notes.add_routes(edit router)
+  overruns.add_routes(edit router)
   people.add_routes(edit router)
   policy.add_routes(edit router)
   queue.add_routes(edit router)

@@ -180,6 +180,11 @@ pub spec fn State.request(self, id: Str) -> Request? {
   unsealed(stored)
 }
 
+pub spec fn State.invoice(self, id: Str) -> Invoice? {
+  stored = @invoices.row(id) else return none
+  unsealed(stored)
+}
+
 // Whether the only change since `before` is that one request was given this status.
 pub spec fn State.has_only_set(self, before: State, id: Str, status: Status) -> Bool {
   was = before.request(id) else return false

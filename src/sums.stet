@@ -1,57 +1,55 @@
-// Lemmas about sums over the saved requests. None of this runs.
-import server/private_rows { Private }
-import ./request { Request }
-import ./state { State }
+// Lemmas about sums over a table's rows. None of this runs.
+import server/store { InMemory, Indexes, Table }
 
 // Two sums agree if each row adds the same to both.
-pub proof fn same_sums(
-  db: State,
-  first: pure fn(Private<Request>) -> Int,
-  second: pure fn(Private<Request>) -> Int,
+pub proof fn same_sums<Row: Copy + Owned, By: Indexes<Text, Row>>(
+  rows: Table<Text, Row, InMemory, By>,
+  first: pure fn(Row) -> Int,
+  second: pure fn(Row) -> Int,
 ) {
   require every id: Text {
-    if db.requests.row(id) is some(row) { first(row) == second(row) }
+    if rows.row(id) is some(row) { first(row) == second(row) }
   }
 
-  claim db.requests.sum(first) == db.requests.sum(second)
+  claim rows.sum(first) == rows.sum(second)
 
-  unfold db.requests.sum(first)
-  unfold db.requests.sum(second)
+  unfold rows.sum(first)
+  unfold rows.sum(second)
   sum_same(
-    db.requests.contents().entry_list(),
+    rows.contents().entry_list(),
     entry => first(entry.value),
     entry => second(entry.value),
   )
 }
 
 // A sum is unchanged by leaving out rows that add nothing to it.
-pub proof fn sum_of_rows(
-  db: State,
-  part: Map<Text, Private<Request>>,
-  added: pure fn(Private<Request>) -> Int,
+pub proof fn sum_of_rows<Row: Copy + Owned, By: Indexes<Text, Row>>(
+  rows: Table<Text, Row, InMemory, By>,
+  part: Map<Text, Row>,
+  added: pure fn(Row) -> Int,
 ) {
   require every id: Text {
-    if part.has(id) { identical(part.get(id), db.requests.row(id)) }
+    if part.has(id) { identical(part.get(id), rows.row(id)) }
   }
 
   require every id: Text {
-    if db.requests.row(id) is some(row) and added(row) != 0 { part.has(id) }
+    if rows.row(id) is some(row) and added(row) != 0 { part.has(id) }
   }
 
-  claim part.values().sum(added) == db.requests.sum(added)
+  claim part.values().sum(added) == rows.sum(added)
 
-  unfold db.requests.sum(added)
-  sum_of_part(db.requests.contents(), SpecMap.of(part), added)
-  prove db.requests.contents().entry_list().sum(entry => added(entry.value))
-    == db.requests.sum(added)
-  prove SpecMap.of(part).entry_list().sum(entry => added(entry.value)) == db.requests.sum(added)
-  prove part.entry_list().sum(entry => added(entry.value)) == db.requests.sum(added)
+  unfold rows.sum(added)
+  sum_of_part(rows.contents(), SpecMap.of(part), added)
+  prove rows.contents().entry_list().sum(entry => added(entry.value))
+    == rows.sum(added)
+  prove SpecMap.of(part).entry_list().sum(entry => added(entry.value)) == rows.sum(added)
+  prove part.entry_list().sum(entry => added(entry.value)) == rows.sum(added)
 }
 
-proof fn sum_of_part(
-  whole: SpecMap<Text, Private<Request>>,
-  part: SpecMap<Text, Private<Request>>,
-  added: fn(Private<Request>) -> Int,
+proof fn sum_of_part<Row: Copy + Owned>(
+  whole: SpecMap<Text, Row>,
+  part: SpecMap<Text, Row>,
+  added: fn(Row) -> Int,
 ) {
   require every id: Text {
     if part.has(id) { identical(whole.get(id), part.get(id)) }

@@ -64,13 +64,13 @@ export query overview(user: User, db: State, now: Now) -> Overview {
     current.values().sum(stored => cents_approved(db, pair, since, stored))
       == total_approved(db, pair, since)
   } by {
-    sums.sum_of_rows(db, current, stored => cents_approved(db, pair, since, stored))
+    sums.sum_of_rows(db.requests, current, stored => cents_approved(db, pair, since, stored))
   }
 
   prove every pair: Pair {
     current.values().sum(stored => cents_waiting(db, pair, stored)) == total_waiting(db, pair)
   } by {
-    sums.sum_of_rows(db, current, stored => cents_waiting(db, pair, stored))
+    sums.sum_of_rows(db.requests, current, stored => cents_waiting(db, pair, stored))
   }
 
   Overview { terms: db.policy.terms(), standings: standings.values() }
@@ -151,7 +151,7 @@ pub proof fn matches_rolling_total(db: State, asked: Request, now: Moment, scope
   spec pair = pair_of(db, asked)
   spec since = scope.since
   sums.same_sums(
-    db,
+    db.requests,
     stored => cents_approved(db, pair, since, stored),
     stored => rolling.cents_added(scope, stored),
   )
