@@ -101,7 +101,7 @@ pub fn any_request(db: State, reader: Approver, id: Str) -> Request {
   read_any(reader, db.requests.get(id) else fail calls.not_found("There's no such request."))
 }
 
-// Oldest first.
+// The waiting requests and overruns, oldest first.
 pub fn waiting_requests(db: State, _: Approver, now: Moment) -> List<Weighed> {
   backlog.weigh_all(db, now)
 }
@@ -173,6 +173,24 @@ pub fn any_invoice(db: State, reader: Approver, id: Str) -> Invoice {
 
 pub fn bill(db: State, reader: Approver, request_id: Str) -> Bill {
   Bill(db, request_id, any_request(db, reader, request_id))
+}
+
+// The overruns that were accepted after `since` or are still waiting, by id.
+pub fn current_overruns(db: State, _: Approver, since: Moment) -> Map<Text, Private<Invoice>> {
+  claim every id: Text {
+    if result.has(id) { identical(result.get(id), db.invoices.row(id)) }
+  }
+
+  claim every id: Text {
+    if db.invoice(id) is some(invoice)
+        and (invoice.status is :waiting or invoice.has_excess_after(since)) {
+      result.has(id)
+    }
+  }
+
+  var found = rolling.accepted_since(db, since)
+  for id, stored in backlog.waiting_overruns(db) { found[id] = stored }
+  found
 }
 
 // Why an approver may not record an invoice on a request, or none if they may.

@@ -1,7 +1,9 @@
-// Weighs all the waiting requests together, reading the period's approvals just once.
+// Weighs all the waiting requests and overruns together, reading the period's totals just once.
 import server/private_rows { Private }
 import ../share/money { Money }
+import ./bill { Bill }
 import ./deciding { Case }
+import ./invoice { Invoice }
 import ./referral { Referral }
 import ./request { Request }
 import ./rolling
@@ -9,41 +11,79 @@ import ./state { State, unsealed }
 import ./sums
 import ./supplier { Look, any_look_alike }
 import ./suppliers
-import ./totals { Pair, cents_approved, pair_of, total_approved }
+import ./totals { Pair, cents_approved, excess_accepted, pair_billed, pair_of, total_approved }
 
-pub data Weighed { request: Request, case: Case, referral: Referral }
+// If there's an overrun, it's that which waits, and `request` is the one that it's on.
+pub data Weighed { request: Request, overrun: Invoice?, case: Case, referral: Referral }
 
 // Oldest first.
 pub fn weigh_all(db: State, now: Moment) -> List<Weighed> {
   claim every id: Text {
-    result.any(it => it.case.id == id) == (db.request(id)?.status is some(:waiting))
+    result.any(it => it.overrun is none and it.case.id == id) == (db.request(id)?.status is some(:waiting))
   }
 
-  // Each has the very figures that its approval would be held to.
+  claim every id: Text {
+    result.any(it => it.overrun is not none and it.case.id == id) == (db.invoice(id)?.status is some(:waiting))
+  }
+
+  // Each has the very figures that its approval or acceptance would be held to.
   claim every it in result {
-    identical(db.request(it.case.id), some(it.request))
+    added = added_by(db, it.request, it.overrun, now)
+    are_saved(db, it.case.id, it.request, it.overrun)
       and it.case.limit == db.policy.limit
-      and it.case.total.units
-        == rolling.cents_in(db, rolling.scope_of(db, it.request, now)) + it.request.amount.units
-      and it.referral.is_for(db, it.request, it.request.amount, now)
+      and it.case.total.units == rolling.cents_in(db, rolling.scope_of(db, it.request, now)) + added.units
+      and it.referral.is_for(db, it.request, added, now)
   }
 
   approved = approved_by_pair(db, now - db.policy.period())
-  waiting = db.requests.all_by(it => it.waiting_since).to_list()
-  pairs = waiting.map(((_, stored)) => pair_of(db, unsealed(stored)))
-  with_lookalikes = add_lookalikes(db, approved, pairs)
-  waiting.map(((id, stored)) => {
-    request = unsealed(stored)
+  waiting = all_pending(db)
+  with_lookalikes = add_lookalikes(db, approved, waiting.map(it => pair_of(db, it.request)))
+  waiting.map(pending => {
+    Pending { id, request, overrun } = pending
     proof totals.matches_rolling_total(db, request, now, rolling.scope_of(db, request, now))
     proof matches_scope(db, request, now, rolling.scope_with_lookalikes(db, request, now))
-    pair = pair_of(db, request)
+    (pair, added) = (pair_of(db, request), added_by(db, request, overrun, now))
     earlier = approved.get(pair) else 0
     Weighed {
       request,
-      case: Case { id, total: earlier + request.amount, limit: db.policy.limit },
-      referral: Referral(db, request, with_lookalikes[pair] + request.amount, now),
+      overrun,
+      case: Case { id, total: earlier + added, limit: db.policy.limit },
+      referral: Referral(db, request, with_lookalikes[pair] + added, now),
     }
   })
+}
+
+// What a waiting request or overrun is weighed at, on top of the rolling total.
+fn added_by(db: State, request: Request, overrun: Invoice?, now: Moment) -> Money {
+  invoice = overrun else return request.amount
+  invoice.excess + Bill(db, invoice.request_id, request).lapsed(now - db.policy.period())
+}
+
+data Pending { id: Text, request: Request, overrun: Invoice? }
+
+fn all_pending(db: State) -> List<Pending> {
+  var pending = db.requests.all_by(it => it.waiting_since).to_list().map(((id, stored)) => {
+    Pending { id, request: unsealed(stored), overrun: none }
+  })
+
+  for id, stored in waiting_overruns(db) {
+    invoice = unsealed(stored)
+    billed = db.requests.get(invoice.request_id) else panic("a request is never deleted")
+    pending.push(Pending { id, request: unsealed(billed), overrun: invoice })
+  }
+
+  pending.sort_by(it => it.overrun?.recorded_at else it.request.asked_at)
+  pending
+}
+
+pub fn waiting_overruns(db: State) -> Map<Text, Private<Invoice>> {
+  claim every id: Text {
+    if result.has(id) { identical(result.get(id), db.invoices.row(id)) }
+  }
+
+  claim every id: Text { result.has(id) == (db.invoice(id)?.status is some(:waiting)) }
+
+  db.invoices.all_by(it => it.waiting_since).to_map()
 }
 
 // What a department has had approved with one supplier.
@@ -96,19 +136,23 @@ fn approved_by_pair(db: State, since: Moment) -> Map<Pair, Money> {
     alike_among(db, result, pair) == total_alike(db, pair, since)
   }
 
-  recent = rolling.approved_since(db, since)
+  (recent, overruns) = (rolling.approved_since(db, since), rolling.accepted_since(db, since))
   prove every pair: Pair {
     recent.values().sum(stored => cents_alike(db, pair, since, stored))
+      + overruns.values().sum(stored => excess_alike(db, pair, since, stored))
       == total_alike(db, pair, since)
   } by {
     sums.sum_of_rows(db.requests, recent, stored => cents_alike(db, pair, since, stored))
+    sums.sum_of_rows(db.invoices, overruns, stored => excess_alike(db, pair, since, stored))
   }
 
   prove every pair: Pair {
     recent.values().sum(stored => cents_approved(db, pair, since, stored))
+      + overruns.values().sum(stored => excess_accepted(db, pair, since, stored))
       == total_approved(db, pair, since)
   } by {
     sums.sum_of_rows(db.requests, recent, stored => cents_approved(db, pair, since, stored))
+    sums.sum_of_rows(db.invoices, overruns, stored => excess_accepted(db, pair, since, stored))
   }
 
   var approved = Map<Pair, Money>()
@@ -129,10 +173,37 @@ fn approved_by_pair(db: State, since: Moment) -> Map<Pair, Money> {
     }
   }
 
+  add_excesses(db, edit approved, overruns.values(), since)
   approved
 }
 
+fn add_excesses(db: State, edit approved: Map<Pair, Money>, rows: [Private<Invoice>], since: Moment) {
+  claim every pair: Pair {
+    (approved.get(pair)?.units else 0)
+      == ((old approved).get(pair)?.units else 0) + rows.sum(row => excess_accepted(db, pair, since, row))
+  }
+
+  claim every pair: Pair {
+    alike_among(db, approved, pair)
+      == alike_among(db, old approved, pair) + rows.sum(row => excess_alike(db, pair, since, row))
+  }
+
+  for stored in rows {
+    invoice = unsealed(stored)
+    if invoice.has_excess_after(since) {
+      approved.get_or_insert(pair_billed(db, invoice), 0) += invoice.excess
+    }
+  }
+}
+
 // ## Words for claims
+
+// Whether these are the saved request `id`, or the saved invoice `id` and the request that it's on.
+spec fn are_saved(db: State, id: Str, request: Request, overrun: Invoice?) -> Bool {
+  invoice = overrun else return identical(db.request(id), some(request))
+  identical(db.invoice(id), overrun) and identical(db.request(invoice.request_id), some(request))
+}
+
 // The sum with the lookalikes is the same whether it's over requests, pairs or a department's list.
 
 spec fn cents_if_alike(db: State, own: Pair, other: Pair, amount: Money) -> Int {
@@ -146,6 +217,12 @@ spec fn cents_alike(db: State, pair: Pair, since: Moment, stored: Private<Reques
   cents_if_alike(db, pair, pair_of(db, request), request.amount)
 }
 
+spec fn excess_alike(db: State, pair: Pair, since: Moment, stored: Private<Invoice>) -> Int {
+  invoice = unsealed(stored)
+  if not invoice.has_excess_after(since) { return 0 }
+  cents_if_alike(db, pair, pair_billed(db, invoice), invoice.excess)
+}
+
 spec fn alike_among(db: State, approved: Map<Pair, Money>, pair: Pair) -> Int {
   approved.entry_list().sum(it => cents_if_alike(db, pair, it.key, it.value))
 }
@@ -156,6 +233,7 @@ spec fn alike_spent(db: State, spending: [Spent], key: Str) -> Int {
 
 spec fn total_alike(db: State, pair: Pair, since: Moment) -> Int {
   db.requests.sum(stored => cents_alike(db, pair, since, stored))
+    + db.invoices.sum(stored => excess_alike(db, pair, since, stored))
 }
 
 proof fn matches_scope(db: State, asked: Request, now: Moment, scope: rolling.Scope) {
@@ -168,5 +246,10 @@ proof fn matches_scope(db: State, asked: Request, now: Moment, scope: rolling.Sc
     db.requests,
     stored => cents_alike(db, pair, since, stored),
     stored => rolling.cents_added(scope, stored),
+  )
+  sums.same_sums(
+    db.invoices,
+    stored => excess_alike(db, pair, since, stored),
+    stored => rolling.excess_added(scope, stored),
   )
 }

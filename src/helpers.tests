@@ -14,6 +14,7 @@ import ./people { invited }
 import ./queue { Turn }
 import ./request { Stage }
 import ./review
+import ./totals
 
 // Ann and Bo work in Design, and so does Bea, the buyer. Cy works in Sales. The director has no
 // department.
@@ -97,6 +98,17 @@ pub fn stages_of(asker: TestClient) -> List<Stage> {
 // Oldest first.
 pub fn turns_for(approver: TestClient) -> List<Turn> {
   approver.send(Server.queue.waiting()).map(it => it.turn)
+}
+
+// What each waiting request and overrun is weighed at, oldest first.
+pub fn figures_for(approver: TestClient) -> List<Money> {
+  approver.send(Server.queue.waiting()).map(it => it.case.total)
+}
+
+// The sums of what's approved and what's waiting, on the Totals screen.
+pub fn totals_for(approver: TestClient) -> (Money, Money) {
+  standings = approver.send(Server.totals.overview()).standings
+  (standings.sum(it => it.approved), standings.sum(it => it.waiting))
 }
 
 // The server is stopped meanwhile, which makes a long wait quick.

@@ -23,6 +23,14 @@ pub data Ruling { decision: Decision, lapsed: Money }
 // An invoice that's accepted at once has no ruling.
 pub type InvoiceStatus = waiting | accepted(Ruling?) | rejected(Ruling, Grounds)
 
+pub fn InvoiceStatus.ruling(self) -> Ruling? {
+  match self {
+    :waiting => none
+    :accepted(ruling) => ruling
+    :rejected(ruling, _) => ruling
+  }
+}
+
 // A status without its details.
 pub type InvoiceStage = waiting | accepted | rejected
 
@@ -71,12 +79,13 @@ pub fn number_key(number: Str) -> Text {
   unicode.name_key(unicode.words(visible_part(number)).join(""))
 }
 
-pub data InvoiceIndexes { request: store.Index<Text>, excess_accepted_at: store.Index<Moment> }
+pub data InvoiceIndexes { request: store.Index<Text>, waiting_since: store.Index<Moment>, excess_accepted_at: store.Index<Moment> }
 
 pub InvoiceIndexes is store.Indexes<Text, Private<Invoice>> {
   fn add_keys(edit self, _id: Text, stored: Private<Invoice>) {
     invoice = stored.read_for_index(@request)
     @request.add(invoice.request_id)
+    if invoice.status is :waiting { @waiting_since.add(invoice.recorded_at) }
     if invoice.excess_accepted_at() is some(at) { @excess_accepted_at.add(at) }
   }
 }

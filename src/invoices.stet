@@ -1,10 +1,43 @@
 // Recording a request's invoices, and showing them.
 import calls
 import server/backend { Tx, User }
-import ../share/money { Amount }
+import ../share/money { Amount, Money }
 import ./access
-import ./invoice { Invoice, InvoiceNumber, number_key }
+import ./account
+import ./invoice { Invoice, InvoiceNumber, InvoiceStage, number_key }
 import ./state { State }
+
+// Who did something to an invoice and when, with their reason if it took one.
+pub data Signature { by: Text, at: Moment, reason: Text }
+
+fn Signature.new(db: State, user_id: Str, at: Moment, reason: Str = "") -> Signature {
+  Signature { by: account.name_of(db, user_id), at, reason }
+}
+
+// An invoice as approvers see it.
+pub data ShownInvoice {
+  key id: Text,
+  number: Text,
+  amount: Money,
+  excess: Money,
+  stage: InvoiceStage,
+  recorded: Signature,
+  decided: Signature?,  // none if it's waiting, or was accepted at once
+}
+
+pub fn ShownInvoice.new(db: State, id: Str, invoice: Invoice) -> ShownInvoice {
+  Invoice { number, amount, excess, recorder_id, recorded_at, status, .. } = invoice
+  reason = if status is :rejected(_, grounds) { Text(grounds) } else { "" }
+  ShownInvoice {
+    id,
+    number,
+    amount,
+    excess,
+    stage: status.stage(),
+    recorded: Signature(db, recorder_id, recorded_at),
+    decided: status.ruling().map(it => Signature(db, it.decision.decider_id, it.decision.at, reason)),
+  }
+}
 
 // Returns the new invoice's id.
 export mutation record(

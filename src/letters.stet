@@ -60,10 +60,13 @@ fn remind_approvers(edit db: State, edit tx: Tx) {
   buyer_ids = queue.buyers_among(tx.members)
   for member in tx.members.list().items {
     if not roles.is_approver(member.role) { continue }
-    count = waiting.count(it => queue.whose_turn(member.id, member.role, it, buyer_ids) is :yours)
-    if count == 0 { continue }
+    var requests = 0, invoices = 0
+    for it in waiting {
+      if queue.whose_turn(member.id, member.role, it, buyer_ids) is not :yours { continue }
+      if it.overrun is none { requests += 1 } else { invoices += 1 }
+    }
 
-    subject = "{count.with_noun("purchase request is", "purchase requests are")} waiting for you"
+    subject = reminder_of(requests, invoices) else continue
     Outbox {}.add(edit tx, member.id, Letter {
       user_id: member.id,
       subject,
@@ -71,6 +74,19 @@ fn remind_approvers(edit db: State, edit tx: Tx) {
       screen: "queue",
     })
   }
+}
+
+fn reminder_of(requests: Int, invoices: Int) -> Text? {
+  asked = requests.with_noun("purchase request", "purchase requests")
+  billed = invoices.with_noun("invoice", "invoices")
+  what = match (requests, invoices) {
+    (0, 0) => return none
+    (_, 0) => asked
+    (0, _) => billed
+    else => "{asked} and {billed}"
+  }
+
+  "{what} {if requests + invoices == 1 { "is" } else { "are" }} waiting for you"
 }
 
 // Sends letters until the server stops.

@@ -1,5 +1,7 @@
 import server/scenarios { Checkpoint, checkpoint, day, last_as_reply, wait }
-import ./helpers { approving, ask_for, in_office, pass_time }
+import ./helpers {
+  accepting, approved_for, approving, ask_for, bill_for, in_office, pass_time, rejecting,
+}
 import ./people { invited, reassign }
 import ./policy { set_policy }
 
@@ -77,5 +79,28 @@ test "only the other director is reminded of a request by one who has loosened t
     wait(1m)
     expect letter_to("admin", since).first() == "1 purchase request is waiting for you."
     expect letter_to("bea", since).is_empty() and letter_to("dee", since).is_empty()
+  })
+}
+
+test "approvers are reminded of the overruns that are their turn, and the asker is mailed nothing"
+    with scenarios {
+  in_office(office => {
+    (large, small) = (approved_for(office, 900), approved_for(office, 10, "Zed"))
+    wait(1m)
+    since = checkpoint()
+    over = bill_for(office.buyer, large, "A-1", 1_400)
+    within = bill_for(office.buyer, small, "Z-1", 20)
+    _ = (ask_for(office.bo, 5), ask_for(office.bo, 6))
+    pass_time(day)
+    wait(1m)
+    expect letter_to("admin", since).first() == "1 invoice is waiting for you."
+    expect letter_to("bea", since).first()
+      == "2 purchase requests and 1 invoice are waiting for you."
+
+    office.director.send(rejecting(over, total: 1_400))
+    office.buyer.send(accepting(within, total: 20))
+    _ = bill_for(office.buyer, large, "A-1", 900)
+    wait(1m)
+    expect letter_to("ann", since).is_empty()
   })
 }

@@ -1,8 +1,14 @@
-import server/scenarios { day }
+import test_tabs { css }
+import server/scenarios { day, wait }
 import ./account { signed_in }
 import ./helpers {
-  accepting, approved_for, approving, ask_for, bill_for, in_office, pass_time, rejecting,
+  accepting, approved_for, approving, ask_for, bill_for, figures_for, in_office, pass_time,
+  rejecting, rows_of, totals_for, turns_for,
 }
+import ./people { invited }
+import ./policy { set_policy }
+import ./suppliers
+import ./queue
 
 test "a buyer accepts an overrun that's within the limit, and its excess then counts"
     with scenarios {
@@ -56,5 +62,90 @@ test "an overrun is weighed with all of its request's cost that has left the per
 
     // Only the new excess counts toward another request.
     buyer.send(approving(ask_for(signed_in("bo"), 600), total: 1_000))
+  })
+}
+
+test "an overrun waits in the queue as an invoice, and its excess is under Waiting"
+    with scenarios, test_tabs {
+  in_office(office => {
+    id = approved_for(office, 900)
+    _ = ask_for(office.cy, 1_001, reason: "Banner")
+    overrun = bill_for(office.buyer, id, "A-1", 1_400)
+    _ = ask_for(office.cy, 1_002, reason: "Stand")
+    expect turns_for(office.director) == [:yours, :yours, :yours]
+
+    tab = office.buyer.open_tab("/queue")
+    expect tab.texts(css(".tray-directors .what p"))
+      == ["Banner", "Paper", "Invoice A-1 for $1,400.00 adds $500.00 to its cost.", "Stand"]
+    expect tab.texts(css(".tray li:nth-child(2) :is(.amount, .standing small)"))
+      == ["$500.00", "Makes $1,400.00 · $400.00 over the limit"]
+
+    tab.click("Totals")
+    expect rows_of(tab)[0] == "Acme | Design | $900.00 | $500.00"
+    office.director.send(rejecting(overrun, total: 1_400))
+    expect totals_for(office.buyer) == (900, 2_003) and figures_for(office.buyer) == [1_001, 1_002]
+  })
+}
+
+test "an excess counts for a whole period from its acceptance" with scenarios {
+  in_office(office => {
+    ids = [approved_for(office, 500), approved_for(office, 500)]
+    pass_time(day * 35)
+    var buyer = signed_in("bea")
+    overruns = ids.map(id => bill_for(buyer, id, "A-1", 1_000))
+    expect figures_for(buyer) == [1_000, 1_000] and totals_for(buyer) == (0, 1_000)
+
+    buyer.send(accepting(overruns[0], total: 1_000))
+    accepted_at = Clock.now()
+    expect figures_for(buyer) == [1_500] and turns_for(buyer) == [:directors]
+    expect totals_for(buyer) == (500, 500)
+
+    pass_time(day * 30 - 1m)
+    buyer = signed_in("bea")
+    wait(accepted_at + day * 30 - 1s - Clock.now())
+    expect buyer.send(accepting(overruns[1], total: 1_500)) fails e and e.kind is :forbidden
+    expect figures_for(buyer) == [1_500] and turns_for(buyer) == [:directors]
+    wait(accepted_at + day * 30 - Clock.now())
+    expect figures_for(buyer) == [1_000] and turns_for(buyer) == [:yours]
+    buyer.send(accepting(overruns[1], total: 1_000))
+  })
+}
+
+test "an overrun needs a director if its lookalikes take it over the limit" with scenarios {
+  in_office(office => {
+    _ = approved_for(office, 600, "Staples")
+    overrun = bill_for(office.buyer, approved_for(office, 300, "Stapels"), "S-1", 400.01)
+    expect figures_for(office.buyer) == [400.01] and turns_for(office.buyer) == [:directors]
+    for call in [accepting(overrun, total: 400.01), rejecting(overrun, total: 400.01)] {
+      expect office.buyer.send(call) fails e and e.message.contains("look like this one")
+    }
+
+    // Its excess then counts toward its lookalikes' sums, and goes with it in a merge.
+    office.director.send(accepting(overrun, total: 400.01))
+    _ = ask_for(office.bo, 1, "Staples")
+    expect office.buyer.send(Server.queue.waiting())[0].referral.with_lookalikes == 1_001.01
+    office.buyer.send(Server.suppliers.merge("stapels", "staples"))
+    expect figures_for(office.buyer) == [1_001.01]
+  })
+}
+
+test "an overrun on the request of a director who has loosened the rules needs another"
+    with scenarios {
+  in_office(office => {
+    (dee, _) = invited("dee", :director, office.design_id)
+    id = approved_for(office, 20, "Zed", asker: dee)
+    set_policy(dee, 2_000, 30)
+    _ = bill_for(office.buyer, id, "Z-1", 20)
+    seen = Seen.of(Case { id: bill_for(office.buyer, id, "Z-2", 5), total: 25, limit: 2_000 })
+    expect [office.buyer, dee, office.director].flat_map(it => turns_for(it))
+      == [:directors, :own_request, :yours]
+    for call in [Server.overruns.accept(seen), Server.overruns.reject(seen, "No")] {
+      for caller in [office.buyer, dee] {
+        expect caller.send(call) fails e and e.kind is :forbidden
+      }
+    }
+
+    office.director.send(Server.overruns.accept(seen))
+    expect totals_for(dee) == (25, 0)
   })
 }

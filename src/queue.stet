@@ -1,11 +1,12 @@
-// The waiting requests, sorted by whose turn it is. That isn't saved, since it changes whenever a
-// total or a role does.
+// The waiting requests and overruns, sorted by whose turn it is. That isn't saved, since it changes
+// whenever a total or a role does.
 import server/backend { Now, User }
 import server/http
 import server/members { Members }
 import ./access
 import ./backlog { Weighed }
 import ./deciding { Case }
+import ./invoices { ShownInvoice }
 import ./referral { Referral }
 import ./roles
 import ./state { State, database }
@@ -16,6 +17,7 @@ pub type Turn = yours | buyers | directors | own_request
 
 pub data Waiting {
   request: Summary,
+  overrun: ShownInvoice?,  // if it's this that waits, and not the request
   case: Case,
   referral: Referral,
   turn: Turn,
@@ -29,10 +31,17 @@ export query waiting(call: http.Request, user: User, now: Now) -> List<Waiting> 
   accounts = database.members()
   buyer_ids = buyers_among(accounts)
   database.read(call, db => access.waiting_requests(db, approver, now).map(weighed => {
-    Weighed { request, case, referral } = weighed
+    Weighed { request, overrun, case, referral } = weighed
     turn = whose_turn(approver.id, approver.rank, weighed, buyer_ids)
     is_asker_disabled = accounts.get(request.asker_id)?.disabled == true
-    Waiting { request: Summary(db, case.id, request), case, referral, turn, is_asker_disabled }
+    Waiting {
+      request: Summary(db, overrun?.request_id else case.id, request),
+      overrun: overrun.map(invoice => ShownInvoice(db, case.id, invoice)),
+      case,
+      referral,
+      turn,
+      is_asker_disabled,
+    }
   }))
 }
 
@@ -46,7 +55,7 @@ pub fn buyers_among(accounts: Members) -> List<Text> {
 // A director may also decide a request that doesn't need one, but it's only their turn if its asker
 // is a buyer, or the office has none.
 pub fn whose_turn(user_id: Str, rank: Int, weighed: Weighed, buyer_ids: [Text]) -> Turn {
-  Weighed { request, case, referral } = weighed
+  Weighed { request, case, referral, .. } = weighed
   needs_director = case.is_over_limit() or referral.has_reason()
   is_for_buyer = not (needs_director or buyer_ids.is_empty() or buyer_ids.has(request.asker_id))
   match access.obstacle(user_id, rank, request, case.is_over_limit(), referral) {

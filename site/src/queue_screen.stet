@@ -1,4 +1,4 @@
-// The requests that are waiting for a decision.
+// The requests and overruns that are waiting for a decision.
 import widgets/relative_time { RelativeTime }
 import ../../src/account
 import ../../src/queue { Turn, Waiting }
@@ -37,7 +37,7 @@ view Tray(turn: Turn, listed: List<Waiting>) {
     <div class="stack tray-{turn.name}">
       <h2>{heading(turn)}</h2>
       <ul class="card tray">
-        for waiting in listed key waiting.request.id { <WaitingRow waiting={waiting}/> }
+        for waiting in listed key waiting.case.id { <WaitingRow waiting={waiting}/> }
       </ul>
     </div>
   } else if turn is :yours {
@@ -48,25 +48,32 @@ view Tray(turn: Turn, listed: List<Waiting>) {
 view WaitingRow(waiting: Waiting) {
   live request = waiting.request
   live case = waiting.case
-  live earlier = @case.total - @request.amount
+  live asked = waiting.overrun?.excess else @request.amount
+  live since = waiting.overrun?.recorded.at else @request.asked_at
   live is_over = @case.total > @case.limit
   live reasons = words.reasons(waiting.referral, @case, "suppliers that look alike")
   live is_referred = not @reasons.is_empty()
 
   <li>
-    <a href="/requests/{@request.id}">
+    <a href="/{if waiting.overrun is none { "requests" } else { "invoices" }}/{@case.id}">
       <div class="what">
         <strong>{@request.supplier}</strong>
         <p>{@request.reason}</p>
+        if waiting.overrun is some(invoice) {
+          <p class="overrun">
+            <span class="badge warning">"Invoice"</span>
+            " {invoice.number} for {words.amount(invoice.amount)} adds {words.amount(invoice.excess)} to its cost."
+          </p>
+        }
         <small>
           "{@request.asker} · {@request.department} · "
-          <RelativeTime at={@request.asked_at} is_past={true}/>
+          <RelativeTime at={@since} is_past={true}/>
         </small>
         if waiting.is_asker_disabled { <div><DisabledAskerBadge/></div> }
       </div>
-      <strong class="number amount">{words.amount(@request.amount)}</strong>
+      <strong class="number amount">{words.amount(@asked)}</strong>
       <div class="standing">
-        <Meter approved={[@earlier]} asked={@request.amount} limit={@case.limit}/>
+        <Meter approved={[@case.total - @asked]} asked={@asked} limit={@case.limit}/>
         <small class.warning={@is_over or @is_referred}>
           "Makes {words.amount(@case.total)} · "
           if @is_referred and not @is_over {
