@@ -4,6 +4,7 @@ import server/http
 import ../share/money { Money }
 import ./access { Approver, Obstacle }
 import ./deciding { Case }
+import ./invoices { ShownInvoice }
 import ./notes { ShownNote }
 import ./policy { Policy }
 import ./referral { Referral }
@@ -16,8 +17,16 @@ import ./suppliers { Lookalike }
 // An earlier request that counts toward a total.
 pub data Counted { request: Summary, notes: List<ShownNote> }
 
-// A request's total, and the earlier requests that it's made up of.
-pub data Tally { case: Case, period_days: Int, counted: List<Counted> }
+// An overrun whose excess counts toward a total, with the request that it's on.
+pub data CountedExcess { invoice: ShownInvoice, billed: Counted }
+
+// A total, and the earlier requests and excesses that it's made up of.
+pub data Tally {
+  case: Case,
+  period_days: Int,
+  counted: List<Counted>,
+  excesses: List<CountedExcess>,
+}
 
 pub data Review {
   request: Summary,
@@ -33,21 +42,18 @@ pub data Review {
 }
 
 export query one(user: User, db: State, now: Now, id: Text) -> Review {
-  // A waiting request is shown with just the requests that count toward its total now, and just
-  // the other reasons that it needs a director.
+  // A waiting request is shown with just what counts toward its total now, and just the other
+  // reasons that it needs a director.
   claim if succeeds and db.request(id) is some(asked) and asked.status is :waiting {
     result.tally is some(shown)
-      and shown.is_under(db.policy)
-      and rolling.are_counted(db, rolling.scope_of(db, asked, now), shown.ids())
+      and shown.is_of(db, rolling.scope_of(db, asked, now))
       and result.referral.is_for(db, asked, asked.amount, now)
   }
 
-  // A decided one is shown with those that were saved with the decision.
+  // A decided one is shown with what was saved with the decision.
   claim if succeeds
       and db.request(id)?.status is some(:approved(made) | :refused(made) | :canceled(made, _)) {
-    result.tally is some(shown)
-      and shown.is_under(made.policy)
-      and shown.ids() == made.counted_ids.value
+    result.tally is some(shown) and shown.is_as_saved(made)
   }
 
   // Each has its own amount, and those add up to the total.
@@ -55,17 +61,15 @@ export query one(user: User, db: State, now: Now, id: Text) -> Review {
     shown.case.id == id
       and result.request.amount.units == rolling.cents_of(db, id)
       and shown.adds_up_with(result.request.amount)
-      and has_true_amounts(db, shown.counted)
+      and shown.has_true_lines(db, user.id)
   }
 
-  // Nobody is shown the notes on a request of their own, even where it counts toward another's.
-  // Every other request comes with just its notes.
+  // Nobody is shown the notes on a request of their own. Any other comes with just its notes.
   claim if succeeds {
     (result.notes is none) == (db.request(id)?.asker_id == user.id)
   }
 
   claim if succeeds and result.notes is some(written) { notes.are_notes_on(db, id, written) }
-  claim if succeeds and result.tally is some(shown) { has_true_notes(db, user.id, shown.counted) }
 
   approver = access.approver(user)
   bill = access.bill(db, approver, id)
@@ -75,7 +79,7 @@ export query one(user: User, db: State, now: Now, id: Text) -> Review {
     case = deciding.weigh(db, approver, id, request, request.amount, now)
     some(tally_now(db, approver, case, rolling.scope_of(db, request, now)))
   } else {
-    decision.map(made => tally_when_decided(db, approver, id, request, made))
+    decision.map(made => tally_when_decided(db, approver, id, request.amount, made))
   }
 
   referral = if request.status is :waiting {
@@ -103,7 +107,9 @@ export query one(user: User, db: State, now: Now, id: Text) -> Review {
     } else {
       none
     },
-    may_cancel: request.status is :approved(_) and access.may_cancel(approver, request) and not bill.has_standing(),
+    may_cancel: request.status is :approved(_)
+      and access.may_cancel(approver, request)
+      and not bill.has_standing(),
     notes: notes.on_request(db, approver, id),
   }
 }
@@ -117,7 +123,8 @@ export query is_asker_disabled(call: http.Request, user: User, id: Text) -> Bool
 
 fn tally_now(db: State, approver: Approver, case: Case, scope: Scope) -> Tally {
   counted = look_up(db, approver, access.counted_ids(db, approver, scope))
-  Tally { case, period_days: db.policy.period_days, counted }
+  excesses = look_up_excesses(db, approver, access.counted_invoice_ids(db, approver, scope))
+  Tally { case, period_days: db.policy.period_days, counted, excesses }
 }
 
 // Returns none unless the lookalikes add something to `own`, and the sum is over the limit.
@@ -138,59 +145,104 @@ fn tally_when_decided(
   db: State,
   approver: Approver,
   id: Str,
-  request: Request,
+  added: Money,
   decision: Decision,
 ) -> Tally {
   counted = look_up(db, approver, decision.counted_ids.value)
-  total = counted.sum(earlier => earlier.request.amount) + request.amount
+  excesses = look_up_excesses(db, approver, decision.counted_invoice_ids.value)
+  total = counted.sum(it => it.request.amount) + excesses.sum(it => it.invoice.excess) + added
   Tally {
     case: Case { id, total, limit: decision.policy.limit },
     period_days: decision.policy.period_days,
     counted,
+    excesses,
   }
 }
 
 fn look_up(db: State, approver: Approver, ids: [Text]) -> List<Counted> {
   claim if succeeds {
-    result.map(earlier => earlier.request.id) == ids and has_true_amounts(db, result)
+    result.map(it => it.request.id) == ids and result.all(it => it.is_true(db, approver.id))
   }
 
   claim if succeeds {
-    result.sum(earlier => earlier.request.amount.units) == ids.sum(id => rolling.cents_of(db, id))
+    result.sum(it => it.request.amount.units) == ids.sum(id => rolling.cents_of(db, id))
   }
 
-  claim if succeeds { has_true_notes(db, approver.id, result) }
+  ids.map(id => Counted(db, approver, id))
+}
 
-  ids.map(id => Counted {
+fn look_up_excesses(db: State, approver: Approver, ids: [Text]) -> List<CountedExcess> {
+  claim if succeeds {
+    result.map(it => it.invoice.id) == ids and result.all(it => it.is_true(db, approver.id))
+  }
+
+  claim if succeeds {
+    result.sum(it => it.invoice.excess.units) == ids.sum(id => rolling.excess_of(db, id))
+  }
+
+  ids.map(id => {
+    invoice = access.any_invoice(db, approver, id)
+    CountedExcess {
+      invoice: ShownInvoice(db, id, invoice),
+      billed: Counted(db, approver, invoice.request_id),
+    }
+  })
+}
+
+fn Counted.new(db: State, approver: Approver, id: Str) -> Counted {
+  claim if succeeds { result.request.id == id and result.is_true(db, approver.id) }
+
+  Counted {
     request: Summary(db, id, access.any_request(db, approver, id)),
     notes: notes.on_request(db, approver, id) else [],
-  })
+  }
 }
 
 // ## Words for claims
 
-spec fn Tally.ids(self) -> [Text] { @counted.map(earlier => earlier.request.id) }
+spec fn Tally.ids(self) -> [Text] { @counted.map(it => it.request.id) }
+spec fn Tally.invoice_ids(self) -> [Text] { @excesses.map(it => it.invoice.id) }
 
 spec fn Tally.is_under(self, policy: Policy) -> Bool {
   @case.limit == policy.limit and @period_days == policy.period_days
 }
 
+// Whether it lists all that counts in the scope now, each once, and nothing else.
+spec fn Tally.is_of(self, db: State, scope: Scope) -> Bool {
+  @is_under(db.policy)
+    and rolling.are_counted(db, scope, @ids())
+    and rolling.are_counted_invoices(db, scope, @invoice_ids())
+}
+
+spec fn Tally.is_as_saved(self, made: Decision) -> Bool {
+  @is_under(made.policy)
+    and @ids() == made.counted_ids.value
+    and @invoice_ids() == made.counted_invoice_ids.value
+}
+
 spec fn Tally.adds_up_with(self, amount: Money) -> Bool {
-  @case.total.units == @counted.sum(earlier => earlier.request.amount.units) + amount.units
+  @case.total.units
+    == @counted.sum(it => it.request.amount.units)
+      + @excesses.sum(it => it.invoice.excess.units)
+      + amount.units
 }
 
-spec fn has_true_amounts(db: State, counted: [Counted]) -> Bool {
-  every earlier in counted {
-    earlier.request.amount.units == rolling.cents_of(db, earlier.request.id)
-  }
+spec fn Tally.has_true_lines(self, db: State, user_id: Str) -> Bool {
+  @counted.all(it => it.is_true(db, user_id)) and @excesses.all(it => it.is_true(db, user_id))
 }
 
-spec fn has_true_notes(db: State, user_id: Str, counted: [Counted]) -> Bool {
-  every earlier in counted {
-    if db.request(earlier.request.id)?.asker_id == user_id {
-      earlier.notes.is_empty()
+// Whether it has its own amount, and just its notes, or none if it's the reader's own request.
+spec fn Counted.is_true(self, db: State, user_id: Str) -> Bool {
+  @request.amount.units == rolling.cents_of(db, @request.id)
+    and if db.request(@request.id)?.asker_id == user_id {
+      @notes.is_empty()
     } else {
-      notes.are_notes_on(db, earlier.request.id, earlier.notes)
+      notes.are_notes_on(db, @request.id, @notes)
     }
-  }
+}
+
+spec fn CountedExcess.is_true(self, db: State, user_id: Str) -> Bool {
+  @invoice.excess.units == rolling.excess_of(db, @invoice.id)
+    and db.invoice(@invoice.id)?.request_id == @billed.request.id
+    and @billed.is_true(db, user_id)
 }

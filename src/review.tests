@@ -3,8 +3,10 @@ import server/scenarios { becomes_true, day }
 import ./account { signed_in }
 import ./asking
 import ./helpers {
-  approving, ask_for, in_office, meter_in, pass_time, refusing, rows_of, stages_of,
+  accepting, approved_for, approving, ask_for, bill_for, in_office, meter_in, pass_time, refusing,
+  rows_of, stages_of,
 }
+import ./notes
 import ./policy { set_policy }
 
 test "an approver sees the requests that make up the total, and a bar of them"
@@ -113,5 +115,37 @@ test "an approval that a director cancels stops counting, and its history stays"
     expect office.ann.send(Server.asking.mine())[0].explanation == "It's out of stock."
     expect office.director.send(canceling) fails e and e.message.contains("no approval to cancel")
     office.buyer.send(approving(ask_for(office.bo, 1_000), total: 1_000))
+  })
+}
+
+test "each excess that counts has a line of its own, and a request's notes are shown once"
+    with scenarios, test_tabs {
+  in_office(office => {
+    id = approved_for(office, 900)
+    office.director.send(Server.notes.add(id, "Urgent"))
+    _ = bill_for(office.buyer, id, "A-1", 850)
+    pass_time(day * 2)
+    office.buyer.send(accepting(bill_for(office.buyer, id, "A-2", 110), total: 960))
+    office.buyer.send(accepting(bill_for(office.buyer, id, "A-3", 40), total: 1_000))
+
+    address = "/requests/{ask_for(office.bo, 0.01)}"
+    tab = office.buyer.open_tab(address)
+    expect tab.texts(css(".receipt > li")) == [
+      "Paper For ann. Approved by Director on Mar 1, 2027. Director: Urgent $900.00",
+      "Excess of invoice A-2 on Paper For ann. Accepted by bea on Mar 3, 2027. $60.00",
+      "Excess of invoice A-3 on Paper For ann. Accepted by bea on Mar 3, 2027. $40.00",
+      "This request $0.01",
+      "Rolling total $1,000.01",
+    ]
+    expect tab.count(css(".decision button")) == 0 and tab.count(css(".meter .approved")) == 3
+
+    set_policy(office.director, 1_000, 1)
+    tab.reload()
+    expect tab.texts(css(".receipt > li")) == [
+      "Excess of invoice A-2 on Paper For ann. Accepted by bea on Mar 3, 2027. Director: Urgent $60.00",
+      "Excess of invoice A-3 on Paper For ann. Accepted by bea on Mar 3, 2027. $40.00",
+      "This request $0.01",
+      "Rolling total $100.01",
+    ]
   })
 }

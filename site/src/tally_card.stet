@@ -1,6 +1,7 @@
 // How a request's total adds up, set out like a receipt.
 import ../../share/money { Money }
-import ../../src/review { Counted, Tally }
+import ../../src/notes { ShownNote }
+import ../../src/review { Counted, CountedExcess, Tally }
 import ../../src/summary { Summary }
 import ./meter { Meter }
 import ./words
@@ -22,7 +23,7 @@ pub view TallyCard(request: Summary, tally: Tally, with_lookalikes: Tally?, reas
       </p>
     </hgroup>
     <Meter
-      approved={tally.counted.map(earlier => earlier.request.amount)}
+      approved={tally.counted.map(it => it.request.amount) + tally.excesses.map(it => it.invoice.excess)}
       asked={request.amount}
       limit={@case.limit}
     />
@@ -35,10 +36,10 @@ pub view TallyCard(request: Summary, tally: Tally, with_lookalikes: Tally?, reas
     }
     for reason in reasons { <p class="referral warning">{reason}</p> }
     <ul class="receipt">
-      if tally.counted.is_empty() and with_lookalikes is none {
+      if tally.counted.is_empty() and tally.excesses.is_empty() and with_lookalikes is none {
         <li class="muted">"No earlier approvals count."</li>
       }
-      for earlier in tally.counted key earlier.request.id { <EarlierRequest earlier={earlier}/> }
+      <Lines tally={tally} names_supplier={false}/>
       <li><span>"This request"</span><span class="number">{words.amount(request.amount)}</span></li>
       <li class="total">
         <span>
@@ -54,9 +55,7 @@ pub view TallyCard(request: Summary, tally: Tally, with_lookalikes: Tally?, reas
 view Lookalikes(alike: Tally, own_total: Money) {
   <h3>"With the suppliers that look alike"</h3>
   <ul class="receipt alike">
-    for earlier in alike.counted key earlier.request.id {
-      <EarlierRequest earlier={earlier} names_supplier={true}/>
-    }
+    <Lines tally={alike} names_supplier={true}/>
     <li><span>"The total above"</span><span class="number">{words.amount(own_total)}</span></li>
     <li class="total">
       <span>"Together"</span><span class="number">{words.amount(alike.case.total)}</span>
@@ -64,7 +63,28 @@ view Lookalikes(alike: Tally, own_total: Money) {
   </ul>
 }
 
-view EarlierRequest(earlier: Counted, names_supplier: Bool = false) {
+view Lines(tally: Tally, names_supplier: Bool) {
+  live first_ids = first_excess_ids(tally)
+
+  for earlier in tally.counted key earlier.request.id {
+    <EarlierRequest earlier={earlier} names_supplier={names_supplier}/>
+  }
+  for excess in tally.excesses key excess.invoice.id {
+    <EarlierExcess excess={excess} names_supplier={names_supplier} has_notes={@first_ids.has(excess.invoice.id)}/>
+  }
+}
+
+// The excesses whose request has no line above them, and so hasn't had its notes shown.
+fn first_excess_ids(tally: Tally) -> Set<Text> {
+  var request_ids = Set.of(tally.counted.map(it => it.request.id)), found = Set<Text>()
+  for excess in tally.excesses {
+    if request_ids.add(excess.billed.request.id) { found.add(excess.invoice.id) }
+  }
+
+  found
+}
+
+view EarlierRequest(earlier: Counted, names_supplier: Bool) {
   live request = earlier.request
 
   <li>
@@ -75,10 +95,32 @@ view EarlierRequest(earlier: Counted, names_supplier: Bool = false) {
         "For {@request.asker}. {words.outcome(@request)}"
         if @request.stage is :canceled { " It still counted at the time." }
       </small>
-      for note in earlier.notes {
-        <p class="earlier-note"><strong>"{note.author}:"</strong>" {note.text}"</p>
-      }
+      <EarlierNotes written={earlier.notes}/>
     </div>
     <span class="number">{words.amount(@request.amount)}</span>
   </li>
+}
+
+view EarlierExcess(excess: CountedExcess, names_supplier: Bool, has_notes: Bool) {
+  live invoice = excess.invoice
+  live request = excess.billed.request
+
+  <li>
+    <div>
+      <a href="/requests/{@request.id}">"Excess of invoice {@invoice.number} on {@request.reason}"</a>
+      <small>
+        if names_supplier { "From {@request.supplier}. " }
+        "For {@request.asker}."
+        if @invoice.decided is some(decided) { " {words.signed("Accepted", decided)}" }
+      </small>
+      if has_notes { <EarlierNotes written={excess.billed.notes}/> }
+    </div>
+    <span class="number">{words.amount(@invoice.excess)}</span>
+  </li>
+}
+
+view EarlierNotes(written: List<ShownNote>) {
+  for note in written {
+    <p class="earlier-note"><strong>"{note.author}:"</strong>" {note.text}"</p>
+  }
 }

@@ -2,6 +2,7 @@
 import locale
 import ../../share/money { Money, currency }
 import ../../src/deciding { Case }
+import ../../src/invoices { Signature }
 import ../../src/referral { Referral }
 import ../../src/request { Stage }
 import ../../src/roles { Role }
@@ -28,6 +29,11 @@ pub fn outcome(request: Summary) -> Text {
   who = request.decider else request.asker
   at = request.settled_at else request.asked_at
   "{stage(request.stage)} by {who} on {locale.moment_date(at)}."
+}
+
+// As in "Accepted by Bea on Mar 1, 2027."
+pub fn signed(verb: Str, signature: Signature) -> Text {
+  "{verb} by {signature.by} on {locale.moment_date(signature.at)}."
 }
 
 // As in "$125.00 under the limit".
