@@ -22,6 +22,14 @@ blockquote { white-space: pre-line }
 .inline-form > div { flex: 1 1 8rem }
 label input[role=combobox] { width: 100% }
 
+/* A request's screen and an invoice's */
+.reason { font-size: 1.125rem }
+.panels { display: grid; grid-template-columns: minmax(0, 1fr); gap: 1.25rem; align-items: start }
+
+@media (min-width: 64rem) {
+  .panels { grid-template-columns: minmax(0, 1fr) 22rem }
+}
+
 /* People paste long links into reasons and notes. */
 main :is(h1, h2, p, blockquote, li a), .wrap * { overflow-wrap: anywhere }
 

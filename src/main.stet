@@ -42,13 +42,14 @@ claim never uses private_rows.read_as except [
 ]
 
 // Working out one total reads all of the period's approvals, so it's only for calls that are about
-// one request. A list has to work out its totals together.
+// one request or invoice. A list has to work out its totals together.
 claim never uses rolling.total except [
   deciding.approve,
   deciding.refuse,
   overruns.accept,
   overruns.reject,
   review.one,
+  review.one_invoice,
   state.State.rules,
 ]
 

@@ -1,11 +1,11 @@
 import test_tabs { css }
-import server/scenarios { day, wait }
+import server/scenarios { becomes_true, day, wait }
 import ./account { signed_in }
 import ./helpers {
   accepting, approved_for, approving, ask_for, bill_for, figures_for, in_office, pass_time,
   rejecting, rows_of, totals_for, turns_for,
 }
-import ./people { invited }
+import ./people { invited, person_called }
 import ./policy { set_policy }
 import ./suppliers
 import ./queue
@@ -147,5 +147,90 @@ test "an overrun on the request of a director who has loosened the rules needs a
 
     office.director.send(Server.overruns.accept(seen))
     expect totals_for(dee) == (25, 0)
+  })
+}
+
+// ## An invoice's screen
+
+test "an overrun's screen shows what it's weighed against, and keeps that once it's accepted"
+    with scenarios, test_tabs {
+  in_office(office => {
+    old_id = approved_for(office, 500)
+    pass_time(day * 35)
+    (buyer, director) = (signed_in("bea"), signed_in("admin"))
+    recent = ask_for(signed_in("bo"), 125, reason: "Lamp")
+    buyer.send(approving(recent, total: 125))
+    address = "/invoices/{bill_for(buyer, old_id, "A-1", 750)}"
+
+    tab = buyer.open_tab("/queue")
+    tab.click(css(".overrun"))
+    expect tab.address() == address
+    expect tab.texts(css("header hgroup"))
+      == ["Invoice A-1 for $750.00 Waiting On ann's request for $500.00 from Acme"]
+    foot: List<Text> = [
+      "This request's cost from before the period $500.00",
+      "This invoice's excess $250.00",
+      "Weighed at $875.00",
+    ]
+    expect tab.texts(css(".receipt > li"))
+      == ["Lamp For bo. Approved by bea on Apr 5, 2027. $125.00"] + foot
+
+    tab.click("Accept")
+    expect tab.address() == "/queue" and totals_for(buyer) == (375, 0)
+    director.send(Server.deciding.cancel(recent, ""))
+    set_policy(director, 100, 366)
+    tab.visit(address)
+    expect tab.texts(css(".receipt > li"))
+      == ["Lamp For bo. Canceled by Director on Apr 5, 2027. It still counted at the time. $125.00"]
+        + foot
+    expect tab.is_visible("$125.00 under the limit of $1,000.00")
+    expect tab.texts(css(".decision p"))
+      == ["Recorded by bea on Apr 5, 2027.", "Accepted by bea on Apr 5, 2027."]
+  })
+}
+
+test "the buyer has no buttons for an overrun that's over the limit, and the director gives a reason"
+    with scenarios, test_tabs {
+  in_office(office => {
+    address = "/invoices/{bill_for(office.buyer, approved_for(office, 900), "A-1", 1_400)}"
+    (buyers, directors) = (office.buyer.open_tab(address), office.director.open_tab(address))
+    expect buyers.is_visible("$400.00 over the limit of $1,000.00")
+    expect buyers.count(css(".decision button")) == 0
+    expect directors.is_visible("Accept over the limit")
+
+    directors.click("Reject…")
+    directors.type("Reason", " ")
+    directors.click("Reject invoice")
+    expect directors.is_visible("Say why, in up to 500 characters.")
+    directors.type("Reason", "We agreed on $900.")
+    directors.click("Reject invoice")
+    expect becomes_true(10s, () => buyers.is_visible("Rejected by Director on Mar 1, 2027."))
+    expect buyers.is_visible("We agreed on $900.")
+  })
+}
+
+test "an overrun's screen lists what its lookalikes add" with scenarios, test_tabs {
+  in_office(office => {
+    staples = approved_for(office, 550, "Staples")
+    office.buyer.send(accepting(bill_for(office.buyer, staples, "S-1", 600), total: 600))
+    overrun = bill_for(office.buyer, approved_for(office, 300, "Stapels"), "S-2", 400.01)
+    tab = office.buyer.open_tab("/invoices/{overrun}")
+    expect tab.texts(css(".verdict, .referral"))
+      == ["Needs a director", "With Staples, it makes $1,000.01, which is $0.01 over the limit."]
+    expect tab.texts(css(".alike > li")) == [
+      "Paper From Staples. For ann. Approved by Director on Mar 1, 2027. $550.00",
+      "Excess of invoice S-1 on Paper From Staples. For ann. Accepted by bea on Mar 1, 2027. $50.00",
+      "The total above $400.01",
+      "Together $1,000.01",
+    ]
+  })
+}
+
+test "a waiting overrun says when its asker's account is disabled" with scenarios, test_tabs {
+  in_office(office => {
+    overrun = bill_for(office.buyer, approved_for(office, 5), "A-1", 6)
+    office.director.send(Server.people.set_disabled(person_called(office.director, "ann").id, true))
+    tab = office.buyer.open_tab(each("/queue", "/invoices/{overrun}"))
+    expect tab.is_visible("The asker's account is disabled.")
   })
 }

@@ -47,6 +47,7 @@ pub type ApproversCall =
   | add_note(id: Text, text: NoteText)
   | queue
   | review(id: Text)
+  | review_invoice(id: Text)
   | is_asker_disabled(id: Text)
   | list_suppliers
   | add_supplier(SupplierName)
@@ -68,6 +69,7 @@ fn make(call: ApproversCall, sent: http.Request, user: User, edit db: State, edi
     :add_note(id, text) => notes.add(user, edit db, edit tx, id, text)
     :queue => _ = queue.waiting(sent, user, tx.now)
     :review(id) => _ = review.one(user, db, tx.now, id)
+    :review_invoice(id) => _ = review.one_invoice(user, db, tx.now, id)
     :is_asker_disabled(id) => _ = review.is_asker_disabled(sent, user, id)
     :list_suppliers => _ = suppliers.list(user, db)
     :add_supplier(name) => suppliers.add(user, edit db, tx.now, name)

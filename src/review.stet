@@ -1,4 +1,5 @@
-// One request, with all that an approver needs to decide it, or to see why it was decided.
+// One request or invoice, with all that an approver needs to decide it, or to see why it was
+// decided.
 import server/backend { Now, User }
 import server/http
 import ../share/money { Money }
@@ -111,6 +112,53 @@ export query one(user: User, db: State, now: Now, id: Text) -> Review {
       and access.may_cancel(approver, request)
       and not bill.has_standing(),
     notes: notes.on_request(db, approver, id),
+  }
+}
+
+pub data InvoiceReview {
+  request: Summary,
+  invoice: ShownInvoice,
+  lapsed: Money,  // the request's cost that had left the period, which is part of `tally`
+  tally: Tally?,  // An invoice that was accepted at once has none.
+  lookalikes: List<Lookalike>,
+  referral: Referral,
+  with_lookalikes: Tally?,
+  obstacle: Obstacle?,
+  notes: List<ShownNote>?,
+}
+
+export query one_invoice(user: User, db: State, now: Now, id: Text) -> InvoiceReview {
+  approver = access.approver(user)
+  invoice = access.any_invoice(db, approver, id)
+  bill = access.bill(db, approver, invoice.request_id)
+  (request, ruling) = (bill.request, invoice.status.ruling())
+  is_waiting = invoice.status is :waiting
+  lapsed = if is_waiting { bill.lapsed(now - db.policy.period()) } else { ruling?.lapsed else 0 }
+  added = invoice.excess + lapsed
+  tally = if is_waiting {
+    case = deciding.weigh(db, approver, id, request, added, now)
+    some(tally_now(db, approver, case, rolling.scope_of(db, request, now)))
+  } else {
+    ruling.map(made => tally_when_decided(db, approver, id, added, made.decision))
+  }
+
+  referral = if is_waiting {
+    deciding.referral_of(db, approver, request, added, now)
+  } else {
+    Referral {}
+  }
+
+  is_over_limit = tally?.case.is_over_limit() else false
+  InvoiceReview {
+    request: Summary(db, invoice.request_id, request),
+    invoice: ShownInvoice(db, id, invoice),
+    lapsed,
+    tally,
+    lookalikes: suppliers.lookalikes(db, approver, request.supplier_key),
+    referral,
+    with_lookalikes: tally_with_lookalikes(db, approver, request, tally?.case, referral, now),
+    obstacle: access.obstacle(approver.id, approver.rank, request, is_over_limit, referral),
+    notes: notes.on_request(db, approver, invoice.request_id),
   }
 }
 

@@ -5,6 +5,7 @@ import router
 import site
 import ../../src/account
 import ./account_screen
+import ./invoice_screen
 import ./layout { Layout, Lobby }
 import ./ledger_screen
 import ./my_requests_screen

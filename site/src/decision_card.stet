@@ -4,6 +4,7 @@ import icons { Icon }
 import router
 import widgets/dialog { Dialog }
 import widgets/toasts
+import ../../src/access { Obstacle }
 import ../../src/deciding { Case }
 import ../../src/referral { Referral }
 import ../../src/request { Explanation }
@@ -20,19 +21,23 @@ pub view DecisionCard(found: Review) {
       if found.may_cancel {
         <CancelButton id={found.request.id} asker={found.request.asker}/>
       }
-    } else if found.obstacle is some(obstacle) {
-      <p>{obstacle.message}</p>
-      if obstacle is :own_request
-          and found.tally is some(tally)
-          and tally.case.total > tally.case.limit {
-        <p class="muted">"It's over the limit, so that has to be a finance director."</p>
-      } else if obstacle is :own_request and found.referral != Referral {} {
-        <p class="muted">"That has to be a finance director."</p>
-      }
     } else if found.tally is some(tally) {
-      <Choices case={tally.case} asker={found.request.asker}/>
+      if found.obstacle is some(obstacle) {
+        <ObstacleNotice obstacle={obstacle} case={tally.case} referral={found.referral}/>
+      } else {
+        <Choices case={tally.case} asker={found.request.asker}/>
+      }
     }
   </div>
+}
+
+pub view ObstacleNotice(obstacle: Obstacle, case: Case, referral: Referral) {
+  <p>{obstacle.message}</p>
+  if obstacle is :own_request and case.total > case.limit {
+    <p class="muted">"It's over the limit, so that has to be a finance director."</p>
+  } else if obstacle is :own_request and referral != Referral {} {
+    <p class="muted">"That has to be a finance director."</p>
+  }
 }
 
 view Choices(case: Case, asker: Str) {
@@ -80,7 +85,7 @@ view CancelButton(id: Str, asker: Str) {
   }
 }
 
-fn go_on(news: Str) {
+pub fn go_on(news: Str) {
   toasts.show(news, kind: :success)
   router.return_to("/queue")
 }

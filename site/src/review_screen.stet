@@ -6,7 +6,7 @@ import ./decision_card { DecisionCard }
 import ./lookalike_alert { LookalikeAlert }
 import ./notes_card { NotesCard }
 import ./shell { Shell }
-import ./tally_card { TallyCard }
+import ./tally_card { Subject, TallyCard }
 import ./words
 
 view ReviewScreen(id: Text) at "/requests/{id}" in Shell {
@@ -37,6 +37,7 @@ view ReviewScreen(id: Text) at "/requests/{id}" in Shell {
       names = @found.lookalikes.map(it => it.name).join(" and ")
       <TallyCard
         request={@request}
+        subject={Subject.of_request(@request)}
         tally={tally}
         with_lookalikes={@found.with_lookalikes}
         reasons={words.reasons(@found.referral, tally.case, names)}

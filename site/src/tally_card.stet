@@ -1,13 +1,37 @@
-// How a request's total adds up, set out like a receipt.
+// How the total of a request or an overrun adds up, set out like a receipt.
 import ../../share/money { Money }
+import ../../src/invoices { ShownInvoice }
 import ../../src/notes { ShownNote }
 import ../../src/review { Counted, CountedExcess, Tally }
 import ../../src/summary { Summary }
 import ./meter { Meter }
 import ./words
 
+// The request or overrun that's being weighed, as the foot of its receipt has it.
+pub data Subject { name: Text, amount: Money, lapsed: Money, total_name: Text, is_waiting: Bool }
+
+pub fn Subject.of_request(request: Summary) -> Subject {
+  Subject {
+    name: "This request",
+    amount: request.amount,
+    lapsed: 0,
+    total_name: if request.stage is :refused { "It would have made" } else { "Rolling total" },
+    is_waiting: request.stage is :waiting,
+  }
+}
+
+pub fn Subject.of_overrun(invoice: ShownInvoice, lapsed: Money) -> Subject {
+  Subject {
+    name: "This invoice's excess",
+    amount: invoice.excess,
+    lapsed,
+    total_name: "Weighed at",
+    is_waiting: invoice.stage is :waiting,
+  }
+}
+
 // `reasons` are those that it needs a director for, apart from this total.
-pub view TallyCard(request: Summary, tally: Tally, with_lookalikes: Tally?, reasons: List<Text>) {
+pub view TallyCard(request: Summary, subject: Subject, tally: Tally, with_lookalikes: Tally?, reasons: List<Text>) {
   live case = tally.case
   live period = tally.period_days.with_noun("day", "days")
 
@@ -15,7 +39,7 @@ pub view TallyCard(request: Summary, tally: Tally, with_lookalikes: Tally?, reas
     <hgroup>
       <h2>"{request.department} with {request.supplier}"</h2>
       <p>
-        if request.stage is :waiting {
+        if subject.is_waiting {
           "The last {@period}"
         } else {
           "The {@period} up to the decision"
@@ -23,8 +47,8 @@ pub view TallyCard(request: Summary, tally: Tally, with_lookalikes: Tally?, reas
       </p>
     </hgroup>
     <Meter
-      approved={tally.counted.map(it => it.request.amount) + tally.excesses.map(it => it.invoice.excess)}
-      asked={request.amount}
+      approved={tally.counted.map(it => it.request.amount) + tally.excesses.map(it => it.invoice.excess) + [subject.lapsed]}
+      asked={subject.amount}
       limit={@case.limit}
     />
     if reasons.is_empty() or @case.total > @case.limit {
@@ -40,11 +64,15 @@ pub view TallyCard(request: Summary, tally: Tally, with_lookalikes: Tally?, reas
         <li class="muted">"No earlier approvals count."</li>
       }
       <Lines tally={tally} names_supplier={false}/>
-      <li><span>"This request"</span><span class="number">{words.amount(request.amount)}</span></li>
+      if subject.lapsed > 0 {
+        <li>
+          <span>"This request's cost from before the period"</span>
+          <span class="number">{words.amount(subject.lapsed)}</span>
+        </li>
+      }
+      <li><span>{subject.name}</span><span class="number">{words.amount(subject.amount)}</span></li>
       <li class="total">
-        <span>
-          if request.stage is :refused { "It would have made" } else { "Rolling total" }
-        </span>
+        <span>{subject.total_name}</span>
         <span class="number">{words.amount(@case.total)}</span>
       </li>
     </ul>
@@ -107,7 +135,7 @@ view EarlierExcess(excess: CountedExcess, names_supplier: Bool, has_notes: Bool)
 
   <li>
     <div>
-      <a href="/requests/{@request.id}">"Excess of invoice {@invoice.number} on {@request.reason}"</a>
+      <a href="/invoices/{@invoice.id}">"Excess of invoice {@invoice.number} on {@request.reason}"</a>
       <small>
         if names_supplier { "From {@request.supplier}. " }
         "For {@request.asker}."

@@ -2,6 +2,7 @@
 import locale
 import ../../share/money { Money, currency }
 import ../../src/deciding { Case }
+import ../../src/invoice { InvoiceStage }
 import ../../src/invoices { Signature }
 import ../../src/referral { Referral }
 import ../../src/request { Stage }
@@ -22,6 +23,12 @@ pub table stage(of: Stage) -> Str {
   :refused   => "Refused"
   :withdrawn => "Withdrawn"
   :canceled  => "Canceled"
+}
+
+pub table invoice_stage(of: InvoiceStage) -> Str {
+  :waiting  => "Waiting"
+  :accepted => "Accepted"
+  :rejected => "Rejected"
 }
 
 // As in "Approved by Bea on Mar 1, 2027."
