@@ -2,8 +2,9 @@
 import calls
 import server/backend { Tx, User }
 import ../share/money { Amount, Money }
-import ./access
+import ./access { Approver }
 import ./account
+import ./bill { Bill }
 import ./invoice { Invoice, InvoiceNumber, InvoiceStage, number_key }
 import ./state { State }
 
@@ -35,7 +36,20 @@ pub fn ShownInvoice.new(db: State, id: Str, invoice: Invoice) -> ShownInvoice {
     excess,
     stage: status.stage(),
     recorded: Signature(db, recorder_id, recorded_at),
-    decided: status.ruling().map(it => Signature(db, it.decision.decider_id, it.decision.at, reason)),
+    decided: status.ruling()
+      .map(it => Signature(db, it.decision.decider_id, it.decision.at, reason)),
+  }
+}
+
+// A request's invoices, oldest first, and what the reader may do about them.
+pub data Invoicing { invoices: List<ShownInvoice>, invoiced: Money, cost: Money, may_record: Bool }
+
+pub fn Invoicing.new(db: State, reader: Approver, bill: Bill) -> Invoicing {
+  Invoicing {
+    invoices: bill.invoices.map((id, invoice) => ShownInvoice(db, id, invoice)),
+    invoiced: bill.invoiced(),
+    cost: bill.cost(),
+    may_record: access.obstacle_to_recording(reader, bill) is none,
   }
 }
 

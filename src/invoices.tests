@@ -1,6 +1,7 @@
+import test_tabs { BrowserTab, css }
 import server/scenarios { TestClient }
 import ./deciding
-import ./helpers { approved_for, ask_for, bill_for, in_office, refusing }
+import ./helpers { approved_for, ask_for, bill_for, in_office, refusing, totals_for }
 import ./asking
 import ./review
 
@@ -73,5 +74,60 @@ test "an approval can't be canceled while it has an accepted or waiting invoice"
     expect not office.director.send(Server.review.one(id)).may_cancel
     expect office.director.send(Server.deciding.cancel(id, "")) fails e
       and e.message.contains("accepted or waiting invoice")
+  })
+}
+
+fn record_in(tab: BrowserTab, number: Str, amount: Str) {
+  tab.type("Invoice number", number)
+  tab.type("Amount in USD", amount)
+  tab.click("Record invoice")
+}
+
+test "a buyer records invoices on a request's screen, and only an overrun waits"
+    with scenarios, test_tabs {
+  in_office(office => {
+    tab = office.buyer.open_tab("/requests/{approved_for(office, 900)}")
+    expect tab.is_visible("None has been accepted.")
+    record_in(tab, "A-1", "500")
+    record_in(tab, "A-2", "350")
+    expect tab.is_visible("$850.00 has been accepted, and the request's cost is $900.00.")
+    expect totals_for(office.buyer) == (900, 0)
+
+    for (number, amount, message) in [
+      ("a-1", "5", "This request already has an invoice with that number."),
+      ("  ", "5", "Enter its number, in up to 40 characters."),
+      (
+        "1234567890123456789012345678901234567890x",
+        "5",
+        "Enter its number, in up to 40 characters.",
+      ),
+      ("A-3", "0", "Enter an amount from 0.01 to 1,000,000,000."),
+      ("A-3", "1000000000.01", "Enter an amount from 0.01 to 1,000,000,000."),
+    ] {
+      record_in(tab, number, amount)
+      expect tab.is_visible(message)
+    }
+
+    record_in(tab, "A-3", "150")
+    expect tab.texts(css(".invoice")) == [
+      "A-1 Accepted $500.00 Recorded and accepted by bea on Mar 1, 2027.",
+      "A-2 Accepted $350.00 Recorded and accepted by bea on Mar 1, 2027.",
+      "A-3 Waiting Excess of $100.00 $150.00 Recorded by bea on Mar 1, 2027.",
+    ]
+    expect not tab.is_visible("Record invoice")
+
+    tab.click("A-3")
+    expect tab.texts(css(".total")) == ["Weighed at $1,000.00"]
+    tab.click("Accept")
+    expect totals_for(office.buyer) == (1_000, 0)
+  })
+}
+
+test "there's no form on one's own request, or on one that isn't approved"
+    with scenarios, test_tabs {
+  in_office(office => {
+    for id in [approved_for(office, 20, asker: office.buyer), ask_for(office.ann, 5)] {
+      expect not office.buyer.open_tab("/requests/{id}").is_visible("Record invoice")
+    }
   })
 }

@@ -5,7 +5,7 @@ import server/http
 import ../share/money { Money }
 import ./access { Approver, Obstacle }
 import ./deciding { Case }
-import ./invoices { ShownInvoice }
+import ./invoices { Invoicing, ShownInvoice }
 import ./notes { ShownNote }
 import ./policy { Policy }
 import ./referral { Referral }
@@ -39,6 +39,7 @@ pub data Review {
   explanation: Text,
   before_canceling: Summary?,
   may_cancel: Bool,
+  invoicing: Invoicing,
   notes: List<ShownNote>?,  // none on the approver's own request
 }
 
@@ -111,6 +112,7 @@ export query one(user: User, db: State, now: Now, id: Text) -> Review {
     may_cancel: request.status is :approved(_)
       and access.may_cancel(approver, request)
       and not bill.has_standing(),
+    invoicing: Invoicing(db, approver, bill),
     notes: notes.on_request(db, approver, id),
   }
 }

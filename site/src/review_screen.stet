@@ -3,6 +3,7 @@ import locale
 import ../../src/review
 import ./badges { DisabledAskerBadge, StageBadge }
 import ./decision_card { DecisionCard }
+import ./invoices_card { InvoicesCard }
 import ./lookalike_alert { LookalikeAlert }
 import ./notes_card { NotesCard }
 import ./shell { Shell }
@@ -35,13 +36,18 @@ view ReviewScreen(id: Text) at "/requests/{id}" in Shell {
   <div class="panels">
     if @found.tally is some(tally) {
       names = @found.lookalikes.map(it => it.name).join(" and ")
-      <TallyCard
-        request={@request}
-        subject={Subject.of_request(@request)}
-        tally={tally}
-        with_lookalikes={@found.with_lookalikes}
-        reasons={words.reasons(@found.referral, tally.case, names)}
-      />
+      <div class="stack">
+        <TallyCard
+          request={@request}
+          subject={Subject.of_request(@request)}
+          tally={tally}
+          with_lookalikes={@found.with_lookalikes}
+          reasons={words.reasons(@found.referral, tally.case, names)}
+        />
+        if @request.stage is :approved or not @found.invoicing.invoices.is_empty() {
+          <InvoicesCard request_id={id} invoicing={@found.invoicing}/>
+        }
+      </div>
     }
     <div class="stack">
       <DecisionCard found={@found}/>
