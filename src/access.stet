@@ -160,9 +160,9 @@ pub fn obstacle(
   none
 }
 
-// Canceling an approval lowers a total, so a buyer may not.
-pub fn may_cancel(canceler: Approver, approved: Request) -> Bool {
-  roles.is_director(canceler.rank) and approved.asker_id != canceler.id
+// Canceling an approval or voiding an invoice lowers a total, so a buyer may do neither.
+pub fn may_take_back(user: Approver, approved: Request) -> Bool {
+  roles.is_director(user.rank) and approved.asker_id != user.id
 }
 
 // ## Invoices

@@ -41,6 +41,13 @@ pub fn Bill.has_waiting(self) -> Bool { @invoices.any((_, it) => it.status is :w
 // Whether any invoice is accepted or waiting.
 pub fn Bill.has_standing(self) -> Bool { @invoices.any((_, it) => it.stands()) }
 
+// The latest invoice that's still accepted, unless one is waiting. Voiding any other would change
+// what a later one adds to the cost.
+pub fn Bill.voidable_id(self) -> Text? {
+  if @has_waiting() { return none }
+  @invoices.filter((_, it) => it.status is :accepted(_)).keys().max()
+}
+
 pub fn Bill.has_number(self, number: Str) -> Bool {
   key = number_key(number)
   @invoices.any((_, it) => it.stands() and number_key(it.number) == key)

@@ -135,7 +135,7 @@ export mutation cancel(
 ) {
   approver = access.approver(user)
   request = access.any_request(db, approver, id)
-  if not access.may_cancel(approver, request) {
+  if not access.may_take_back(approver, request) {
     fail calls.forbidden("Only a finance director who didn't ask for it can cancel an approval.")
   }
 

@@ -20,24 +20,32 @@ pub type Excess = Money where 0 <= it
 // The decision on an overrun. `lapsed` is how much of its request's cost had left the period.
 pub data Ruling { decision: Decision, lapsed: Money }
 
+// A director's taking back of an accepted invoice.
+pub data Voiding { voider_id: Text, at: Moment, reason: Grounds }
+
 // An invoice that's accepted at once has no ruling.
-pub type InvoiceStatus = waiting | accepted(Ruling?) | rejected(Ruling, Grounds)
+pub type InvoiceStatus =
+  | waiting
+  | accepted(Ruling?)
+  | rejected(Ruling, Grounds)
+  | voided(Ruling?, Voiding)
 
 pub fn InvoiceStatus.ruling(self) -> Ruling? {
   match self {
     :waiting => none
-    :accepted(ruling) => ruling
+    :accepted(ruling) | :voided(ruling, _) => ruling
     :rejected(ruling, _) => ruling
   }
 }
 
 // A status without its details.
-pub type InvoiceStage = waiting | accepted | rejected
+pub type InvoiceStage = waiting | accepted | rejected | voided
 
 pub table InvoiceStatus.stage(self) -> InvoiceStage {
   :waiting        => :waiting
   :accepted(_)    => :accepted
   :rejected(_, _) => :rejected
+  :voided(_, _)   => :voided
 }
 
 pub data Invoice {

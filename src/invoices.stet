@@ -1,11 +1,11 @@
-// Recording a request's invoices, and showing them.
+// Showing, recording and voiding a request's invoices.
 import calls
 import server/backend { Tx, User }
 import ../share/money { Amount, Money }
 import ./access { Approver }
 import ./account
 import ./bill { Bill }
-import ./invoice { Invoice, InvoiceNumber, InvoiceStage, number_key }
+import ./invoice { Grounds, Invoice, InvoiceNumber, InvoiceStage, Voiding, number_key }
 import ./state { State }
 
 // Who did something to an invoice and when, with their reason if it took one.
@@ -24,6 +24,7 @@ pub data ShownInvoice {
   stage: InvoiceStage,
   recorded: Signature,
   decided: Signature?,  // none if it's waiting, or was accepted at once
+  voided: Signature?,
 }
 
 pub fn ShownInvoice.new(db: State, id: Str, invoice: Invoice) -> ShownInvoice {
@@ -38,11 +39,22 @@ pub fn ShownInvoice.new(db: State, id: Str, invoice: Invoice) -> ShownInvoice {
     recorded: Signature(db, recorder_id, recorded_at),
     decided: status.ruling()
       .map(it => Signature(db, it.decision.decider_id, it.decision.at, reason)),
+    voided: if status is :voided(_, it) {
+      Signature(db, it.voider_id, it.at, it.reason)
+    } else {
+      none
+    },
   }
 }
 
 // A request's invoices, oldest first, and what the reader may do about them.
-pub data Invoicing { invoices: List<ShownInvoice>, invoiced: Money, cost: Money, may_record: Bool }
+pub data Invoicing {
+  invoices: List<ShownInvoice>,
+  invoiced: Money,
+  cost: Money,
+  may_record: Bool,
+  voidable_id: Text?,
+}
 
 pub fn Invoicing.new(db: State, reader: Approver, bill: Bill) -> Invoicing {
   Invoicing {
@@ -50,6 +62,7 @@ pub fn Invoicing.new(db: State, reader: Approver, bill: Bill) -> Invoicing {
     invoiced: bill.invoiced(),
     cost: bill.cost(),
     may_record: access.obstacle_to_recording(reader, bill) is none,
+    voidable_id: if access.may_take_back(reader, bill.request) { bill.voidable_id() } else { none },
   }
 }
 
@@ -85,4 +98,26 @@ export mutation record(
 
   db.invoices.insert(id, invoice.sealed())
   id
+}
+
+export mutation void(user: User, edit db: State, edit tx: Tx, id: Text, reason: Grounds) {
+  approver = access.approver(user)
+  invoice = access.any_invoice(db, approver, id)
+  bill = access.bill(db, approver, invoice.request_id)
+  if not access.may_take_back(approver, bill.request) {
+    fail calls.forbidden(
+      "Only a finance director who didn't make the request can void its invoice."
+    )
+  }
+
+  :accepted(ruling) = invoice.status
+    else fail calls.invalid("That invoice is {invoice.status.stage().name}, and not accepted.")
+  if bill.voidable_id() != id {
+    fail calls.invalid(
+      "Only a request's latest accepted invoice can be voided, and not while one is waiting."
+    )
+  }
+
+  voiding = Voiding { voider_id: user.id, at: tx.now, reason }
+  db.invoices.put(id, Invoice { ..invoice, status: :voided(ruling, voiding) }.sealed())
 }

@@ -1,8 +1,11 @@
 import test_tabs { BrowserTab, css }
-import server/scenarios { TestClient }
+import server/scenarios { TestClient, kill, start }
 import ./deciding
-import ./helpers { approved_for, ask_for, bill_for, in_office, refusing, totals_for }
+import ./helpers {
+  accepting, approved_for, approving, ask_for, bill_for, in_office, refusing, rejecting, totals_for,
+}
 import ./asking
+import ./people { invited }
 import ./review
 
 fn refusal_of(
@@ -128,6 +131,91 @@ test "there's no form on one's own request, or on one that isn't approved"
   in_office(office => {
     for id in [approved_for(office, 20, asker: office.buyer), ask_for(office.ann, 5)] {
       expect not office.buyer.open_tab("/requests/{id}").is_visible("Record invoice")
+    }
+  })
+}
+
+// ## Voiding
+
+fn void_in(tab: BrowserTab, number: Str, reason: Str) {
+  tab.click("Void {number}")
+  tab.type("Reason", reason)
+  tab.click("Void this invoice")
+}
+
+test "a director voids invoices from the latest back, and earlier decisions keep their figures"
+    with scenarios, test_tabs {
+  in_office(office => {
+    (dee, _) = invited("dee", :director, office.design_id)
+    id = approved_for(office, 400)
+    (first, second) =
+      (bill_for(office.buyer, id, "B-1", 300), bill_for(office.buyer, id, "B-2", 300))
+    office.buyer.send(accepting(second, total: 600))
+    later = ask_for(office.ann, 100)
+    office.buyer.send(approving(later, total: 700))
+    for invoice_id in [first, second] {
+      expect office.buyer.send(Server.invoices.void(invoice_id, "No")) fails e
+        and e.kind is :forbidden
+    }
+
+    expect office.buyer.open_tab("/requests/{id}").count(css(".invoice button")) == 0
+    expect dee.send(Server.invoices.void(first, "No")) fails e and e.message.contains("latest")
+
+    tab = dee.open_tab("/requests/{id}")
+    expect not tab.is_visible("Void B-1")
+    void_in(tab, "B-2", "Sent twice")
+    expect totals_for(dee) == (500, 0)
+    expect dee.open_tab("/requests/{later}").texts(css(".receipt > li")) == [
+      "Paper For ann. Approved by Director on Mar 1, 2027. $400.00",
+      "Excess of invoice B-2 on Paper For ann. Accepted by bea on Mar 1, 2027. Voided by dee on Mar 1, 2027. It still counted at the time. $200.00",
+      "This request $100.00",
+      "Rolling total $700.00",
+    ]
+
+    void_in(tab, "B-1", "Wrong order")
+    tab.click("Cancel approval…")
+    tab.click("Cancel this approval")
+    expect totals_for(dee) == (100, 0)
+
+    kill()
+    start([])
+    expect office.buyer.open_tab("/requests/{id}").texts(css(".invoice")) == [
+      "B-1 Voided $300.00 Recorded and accepted by bea on Mar 1, 2027. Voided by dee on Mar 1, 2027. Wrong order",
+      "B-2 Voided Excess of $200.00 $300.00 Recorded by bea on Mar 1, 2027. Accepted by bea on Mar 1, 2027. Voided by dee on Mar 1, 2027. Sent twice",
+    ]
+  })
+}
+
+test "an invoice isn't voided while another waits, or twice, and voiding frees its number"
+    with scenarios {
+  in_office(office => {
+    id = approved_for(office, 400)
+    (first, second) =
+      (bill_for(office.buyer, id, "B-1", 300), bill_for(office.buyer, id, "B-2", 300))
+    voiding = Server.invoices.void(first, "Wrong order")
+    expect office.director.send(voiding) fails e and e.message.contains("while one is waiting")
+    expect office.director.send(Server.invoices.void(second, "No")) fails e
+      and e.message == "That invoice is waiting, and not accepted."
+
+    office.buyer.send(rejecting(second, total: 600))
+    office.director.send(voiding)
+    expect office.director.send(voiding) fails e
+      and e.message == "That invoice is voided, and not accepted."
+    _ = bill_for(office.buyer, id, "B-1", 400)
+    expect totals_for(office.buyer) == (400, 0)
+  })
+}
+
+test "a director can't void an invoice on their own request" with scenarios {
+  in_office(office => {
+    (dee, _) = invited("dee", :director, office.design_id)
+    id = approved_for(office, 20, "Zed", asker: dee)
+    (first, second) = (bill_for(office.buyer, id, "Z-1", 20), bill_for(office.buyer, id, "Z-2", 5))
+    office.director.send(accepting(second, total: 25))
+    expect dee.send(Server.review.one(id)).invoicing.voidable_id is none
+    for invoice_id in [second, first] {
+      expect dee.send(Server.invoices.void(invoice_id, "No")) fails e and e.kind is :forbidden
+      office.director.send(Server.invoices.void(invoice_id, "No"))
     }
   })
 }

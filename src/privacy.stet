@@ -39,6 +39,7 @@ pub type ApproversCall =
   | refuse(Seen<Case>, Explanation)
   | cancel(id: Text, explanation: Explanation)
   | record_invoice(request_id: Text, number: InvoiceNumber, amount: Amount)
+  | void_invoice(id: Text, reason: Grounds)
   | accept(Seen<Case>)
   | reject(Seen<Case>, Grounds)
   | ledger_page(Query)
@@ -61,6 +62,7 @@ fn make(call: ApproversCall, sent: http.Request, user: User, edit db: State, edi
     :refuse(seen, explanation) => deciding.refuse(user, edit db, edit tx, seen, explanation)
     :cancel(id, explanation) => deciding.cancel(user, edit db, edit tx, id, explanation)
     :record_invoice(id, number, amount) => _ = invoices.record(user, edit db, edit tx, id, number, amount)
+    :void_invoice(id, reason) => invoices.void(user, edit db, edit tx, id, reason)
     :accept(seen) => overruns.accept(user, edit db, edit tx, seen)
     :reject(seen, reason) => overruns.reject(user, edit db, edit tx, seen, reason)
     :ledger_page(query) => _ = ledger.page(user, db, query)

@@ -110,7 +110,7 @@ export query one(user: User, db: State, now: Now, id: Text) -> Review {
       none
     },
     may_cancel: request.status is :approved(_)
-      and access.may_cancel(approver, request)
+      and access.may_take_back(approver, request)
       and not bill.has_standing(),
     invoicing: Invoicing(db, approver, bill),
     notes: notes.on_request(db, approver, id),

@@ -27,4 +27,5 @@ table invoice_tone(stage: InvoiceStage) -> Literal {
   :waiting  => "hue-1"
   :accepted => "success"
   :rejected => "danger"
+  :voided   => "danger"
 }

@@ -11,6 +11,7 @@ pub view History(invoice: ShownInvoice) {
     if invoice.decided is some(decided) {
       <Step verb={if invoice.stage is :rejected { "Rejected" } else { "Accepted" }} signature={decided}/>
     }
+    if invoice.voided is some(voided) { <Step verb="Voided" signature={voided}/> }
   </div>
 }
 

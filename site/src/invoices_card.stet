@@ -2,7 +2,7 @@
 import ../../share/money { currency }
 import ../../src/invoices { Invoicing, ShownInvoice }
 import ./badges { InvoiceBadge }
-import ./invoice_parts { History }
+import ./invoice_parts { History, ReasonDialog }
 import ./layout { Field }
 import ./words
 
@@ -18,7 +18,9 @@ pub view InvoicesCard(request_id: Str, invoicing: Invoicing) {
         }
       </p>
     </hgroup>
-    for invoice in invoicing.invoices { <InvoiceRow invoice={invoice}/> }
+    for invoice in invoicing.invoices {
+      <InvoiceRow invoice={invoice} may_void={invoicing.voidable_id == invoice.id}/>
+    }
     if invoicing.may_record {
       <RecordForm request_id={request_id}/>
     } else if invoicing.invoices.any(it => it.stage is :waiting) {
@@ -27,8 +29,8 @@ pub view InvoicesCard(request_id: Str, invoicing: Invoicing) {
   </div>
 }
 
-view InvoiceRow(invoice: ShownInvoice) {
-  <div class="invoice">
+view InvoiceRow(invoice: ShownInvoice, may_void: Bool) {
+  <div class="invoice" tabindex="-1">
     <div class="row">
       <a href="/invoices/{invoice.id}"><strong>{invoice.number}</strong></a>
       <InvoiceBadge stage={invoice.stage}/>
@@ -36,7 +38,23 @@ view InvoiceRow(invoice: ShownInvoice) {
       <span class="number end">{words.amount(invoice.amount)}</span>
     </div>
     <History invoice={invoice}/>
+    if may_void { <VoidButton invoice={invoice}/> }
   </div>
+}
+
+view VoidButton(invoice: ShownInvoice) {
+  var is_voiding = false
+
+  <div>
+    <button class="small" aria-label="Void {invoice.number}" on.click={@is_voiding = true}>"Void…"</button>
+  </div>
+  if @is_voiding {
+    <ReasonDialog
+      verb="Void this invoice"
+      on.send={await Server.invoices.void(invoice.id, value)}
+      on.close={@is_voiding = false}
+    />
+  }
 }
 
 view RecordForm(request_id: Str) {

@@ -140,6 +140,9 @@ view EarlierExcess(excess: CountedExcess, names_supplier: Bool, has_notes: Bool)
         if names_supplier { "From {@request.supplier}. " }
         "For {@request.asker}."
         if @invoice.decided is some(decided) { " {words.signed("Accepted", decided)}" }
+        if @invoice.voided is some(voided) {
+          " {words.signed("Voided", voided)} It still counted at the time."
+        }
       </small>
       if has_notes { <EarlierNotes written={excess.billed.notes}/> }
     </div>

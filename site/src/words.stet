@@ -29,6 +29,7 @@ pub table invoice_stage(of: InvoiceStage) -> Str {
   :waiting  => "Waiting"
   :accepted => "Accepted"
   :rejected => "Rejected"
+  :voided   => "Voided"
 }
 
 // As in "Approved by Bea on Mar 1, 2027."
