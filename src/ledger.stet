@@ -1,16 +1,74 @@
 // Every request that's been made, for approvers to search and to download.
 import csv
+import fields
 import text_search
 import extra/data_table { Query, ServerPage }
 import server/backend { User }
+import ../share/money { Money }
 import ./access { Approver }
+import ./bill { Bill }
 import ./departments { Department }
-import ./request { Request }
+import ./invoice { Invoice, number_key }
+import ./request { Request, Stage }
 import ./state { State }
 import ./summary { Summary }
 import ./suppliers
 
-export query page(user: User, db: State, query: Query) -> ServerPage<Summary> {
+// The table finds each column by its field's name, so this repeats a Summary's.
+pub data Entry {
+  key id: Text,
+  asker: Text,
+  department: Text,
+  supplier: Text,
+  amount: Money,
+  reason: Text,
+  asked_at: Moment,
+  stage: Stage,
+  settled_at: Moment?,
+  decider: Text?,
+  invoiced: Money?,             // the sum of its accepted invoices, if it has any
+  invoice_numbers: List<Text>,  // theirs, in order
+}
+
+pub Entry is fields.Fields
+
+fn Entry.new(db: State, request_id: Str, bill: Bill) -> Entry {
+  Summary {
+    id,
+    asker,
+    department,
+    supplier,
+    amount,
+    reason,
+    asked_at,
+    stage,
+    settled_at,
+    decider,
+  } = take Summary(db, request_id, bill.request)
+
+  var invoice_numbers = List<Text>()
+  for _, invoice in bill.invoices {
+    if invoice.status is :accepted(_) { invoice_numbers.push(invoice.number) }
+  }
+
+  invoiced = if invoice_numbers.is_empty() { none } else { some(bill.invoiced()) }
+  Entry {
+    id,
+    asker,
+    department,
+    supplier,
+    amount,
+    reason,
+    asked_at,
+    stage,
+    settled_at,
+    decider,
+    invoiced,
+    invoice_numbers,
+  }
+}
+
+export query page(user: User, db: State, query: Query) -> ServerPage<Entry> {
   query.page_of(matching(db, access.approver(user), query))
 }
 
@@ -21,9 +79,13 @@ export query department_choices(user: User, db: State) -> List<Department> {
 
 // The rows of every page, as CSV.
 export query spreadsheet(user: User, db: State, query: Query) -> Text {
-  var sheet = csv.Writer.for_people(',', [:general, :words, :words, :words, :words])
+  var sheet = csv.Writer.for_people(',', [
+    :general, :words, :words, :words, :words, :general, :general, :general, :general, :general,
+    :words,
+  ])
   sheet.write_row([
     "Asked", "Asker", "Department", "Supplier", "Reason", "Amount", "Status", "By", "On",
+    "Invoiced", "Invoices",
   ])
   for it in matching(db, access.approver(user), query) {
     sheet.write_row([
@@ -36,20 +98,28 @@ export query spreadsheet(user: User, db: State, query: Query) -> Text {
       it.stage.name,
       it.decider else "",
       it.settled_at.map(at => "{at}") else "",
+      it.invoiced.map(sum => "{sum}") else "",
+      it.invoice_numbers.join("; "),
     ])
   }
 
   "\u{feff}{sheet.take_text()}"  // Excel needs this mark to read the file as UTF-8.
 }
 
-fn matching(db: State, approver: Approver, query: Query) -> List<Summary> {
+fn matching(db: State, approver: Approver, query: Query) -> List<Entry> {
   (filters, words) = (Filters(query), query.search_words())
-  var found = List<Summary>()
+  var found = List<Entry>(), by_request = invoices_by_request(db, approver)
   for row in db.requests.all() {
     request = access.read_any(approver, row.value())
     if not filters.allow(db, request) { continue }
-    summary = Summary(db, row.key(), request)
-    if has_words(summary, words) { found.push(summary) }
+    id = row.key()
+    bill = Bill { request, invoices: by_request.swap_remove(id) else Map() }
+    entry = Entry(db, id, bill)
+    if filters.is_uninvoiced and not (entry.stage is :approved and entry.invoiced is none) {
+      continue
+    }
+
+    if has_words(entry, bill, words) { found.push(entry) }
   }
 
   order = query.order("-asked_at")
@@ -58,14 +128,31 @@ fn matching(db: State, approver: Approver, query: Query) -> List<Summary> {
   found
 }
 
+// This reads the invoices once, which is quicker than looking for each request's.
+fn invoices_by_request(db: State, approver: Approver) -> Map<Text, Map<Text, Invoice>> {
+  var grouped = Map<Text, Map<Text, Invoice>>()
+  for row in db.invoices.all() {
+    invoice = access.read_invoice(approver, row.value())
+    grouped.get_or_insert(invoice.request_id, Map())[row.key()] = invoice
+  }
+
+  grouped
+}
+
 // The values that are ticked. An empty list allows everything.
-data Filters { stages: List<Text>, department_ids: List<Text>, supplier_keys: List<Text> }
+data Filters {
+  stages: List<Text>,
+  department_ids: List<Text>,
+  supplier_keys: List<Text>,
+  is_uninvoiced: Bool,
+}
 
 fn Filters.new(query: Query) -> Filters {
   Filters {
     stages: query.filter_values("stage"),
     department_ids: query.filter_values("department"),
     supplier_keys: query.filter_values("supplier"),
+    is_uninvoiced: query.filter_value("uninvoiced") != "",
   }
 }
 
@@ -76,16 +163,22 @@ fn Filters.allow(self, db: State, request: Request) -> Bool {
       or @supplier_keys.has(suppliers.main_key(db, request.supplier_key)))
 }
 
-fn has_words(summary: Summary, words: [Text]) -> Bool {
-  Summary { asker, department, supplier, reason, amount, .. } = summary
-  words.all(word => text_search.contains("{asker} {department} {supplier} {reason} {amount}", word))
+fn has_words(entry: Entry, bill: Bill, words: [Text]) -> Bool {
+  Entry { asker, department, supplier, reason, amount, .. } = entry
+  words.all(word => {
+    text_search.contains("{asker} {department} {supplier} {reason} {amount}", word)
+      or bill.invoices.any(
+        (_, it) => text_search.contains("{it.number} {number_key(it.number)}", word)
+      )
+  })
 }
 
-fn sort(edit rows: List<Summary>, field: Str) {
+fn sort(edit rows: List<Entry>, field: Str) {
   match field {
     "supplier" => rows.sort_by(it => text_search.fold(it.supplier))
     "department" => rows.sort_by(it => text_search.fold(it.department))
     "amount" => rows.sort_by(it => it.amount)
+    "invoiced" => rows.sort_by(it => it.invoiced else 0)
     "stage" => rows.sort_by(it => Int(it.stage))
     else => rows.sort_by(it => it.asked_at)
   }

@@ -1,6 +1,9 @@
 import test_tabs { css }
 import server/scenarios
-import ./helpers { Office, approving, ask_for, in_office, rows_of }
+import ./helpers {
+  Office, accepting, approved_for, approving, ask_for, bill_for, in_office, rejecting, rows_of,
+}
+import ./invoices
 
 fn fill_ledger(office: Office) {
   office.buyer.send(approving(ask_for(office.ann, 90, "Acme", "Toner"), total: 90))
@@ -56,5 +59,74 @@ test "the download has the rows that match, and no formula that could run"
       SheetRow { reason: "'=1+1", amount: "5.00", status: "waiting", by: "" },
       SheetRow { reason: "Toner", amount: "90.00", status: "approved", by: "bea" },
     ]
+  })
+}
+
+// Acme's is invoiced, Bolt's has only a rejected and a voided invoice, Cove's has one waiting, and
+// Dune's isn't approved.
+fn fill_with_invoices(office: Office) {
+  (acme, bolt) = (approved_for(office, 900), approved_for(office, 50, "Bolt"))
+  _ = (bill_for(office.buyer, acme, "A-1", 500), bill_for(office.buyer, acme, "A-2", 350))
+  office.buyer.send(rejecting(bill_for(office.buyer, acme, "A-3", 60), total: 910))
+  office.buyer.send(rejecting(bill_for(office.buyer, bolt, "INV 77", 60), total: 60))
+  office.director.send(Server.invoices.void(bill_for(office.buyer, bolt, "B-2", 50), "Wrong"))
+  _ = bill_for(office.buyer, approved_for(office, 5, "Cove"), "C-1", 6)
+  _ = ask_for(office.ann, 1, "Dune")
+}
+
+test "the ledger shows what's invoiced, and can show just the approvals that aren't"
+    with scenarios, test_tabs {
+  in_office(office => {
+    fill_with_invoices(office)
+    tab = office.buyer.open_tab("/requests")
+    everything = rows_of(tab)
+    expect everything == [
+      "Dune Paper | Design ann | Mar 1, 2027 | $1.00 | Waiting",
+      "Cove Paper | Design ann | Mar 1, 2027 | $5.00 | Approved by Director",
+      "Bolt Paper | Design ann | Mar 1, 2027 | $50.00 | Approved by Director",
+      "Acme Paper | Design ann | Mar 1, 2027 | $900.00 | $850.00 | Approved by Director",
+    ]
+
+    tab.click("Approved, with no accepted invoice")
+    expect rows_of(tab) == everything[1..3]
+    tab.reload()
+    expect rows_of(tab) == everything[1..3] and tab.is_checked("Approved, with no accepted invoice")
+    tab.click("Download CSV")
+    expect tab.downloads()[0].text().lines().size == 3
+    tab.click("Approved, with no accepted invoice")
+    expect rows_of(tab) == everything
+  })
+}
+
+test "the ledger finds a request by any of its invoices' numbers" with scenarios {
+  in_office(office => {
+    fill_with_invoices(office)
+    for (query, found) in [
+      (Query { search: "A-2" }, "Acme"),
+      (Query { search: "a-3 paper" }, "Acme"),
+      (Query { search: "INV 77" }, "Bolt"),
+      (Query { search: "inv77" }, "Bolt"),
+      (Query { search: "B-2" }, "Bolt"),
+      (Query { search: "C-1" }, "Cove"),
+      (Query { search: "A-4" }, ""),
+      (Query { sort: "-invoiced", page_size: 1 }, "Acme"),
+    ] {
+      expect office.buyer.send(Server.ledger.page(query)).rows.map(it => it.supplier).join(" ")
+        == found
+    }
+  })
+}
+
+test "the download ends with what's invoiced, and the accepted numbers in order" with scenarios {
+  in_office(office => {
+    fill_with_invoices(office)
+    for (supplier, number) in [("Echo", "=1+1"), ("Fern", "007")] {
+      id = approved_for(office, 5, supplier)
+      office.buyer.send(accepting(bill_for(office.buyer, id, number, 6), total: 6))
+    }
+
+    lines = office.buyer.send(Server.ledger.spreadsheet(Query { sort: "supplier" })).lines()
+    expect lines.map(line => line.replace("\"", "").split(',').list()[9..].join("|"))
+      == ["Invoiced|Invoices", "850.00|A-1; A-2", "|", "|", "|", "6.00|'=1+1", "6.00|'007"]
   })
 }

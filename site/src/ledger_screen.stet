@@ -3,8 +3,7 @@ import browser
 import icons { Icon }
 import locale
 import extra/data_table { DataTable, FilterOption, Query, column }
-import ../../src/ledger
-import ../../src/summary { Summary }
+import ../../src/ledger { Entry }
 import ../../src/suppliers
 import ./badges { StageBadge }
 import ./shell { Shell }
@@ -48,6 +47,7 @@ view LedgerScreen(
     })),
     column("asked_at", "Asked"),
     column("amount", "Amount"),
+    column("invoiced", "Invoiced"),
     column("stage", "Status", filter: true),
   ]
   live table = data_table.table(
@@ -58,6 +58,7 @@ view LedgerScreen(
     default_sort: "-asked_at",
     server_total: @found.total,
     is_loading: @found.query != @query,
+    own_filters: ["uninvoiced"],
     on.query: (@search, @filter, @sort, @page, @page_size) = value.parts(),
   )
 
@@ -81,10 +82,21 @@ view LedgerScreen(
     label="All requests"
     empty="Nobody has asked for anything yet."
     cell={Cell}
-  />
+  >
+    view filters() {
+      <label>
+        <input
+          type="checkbox"
+          checked={@query.filter_value("uninvoiced") != ""}
+          on.change={@table.show(@query.with_filter_value("uninvoiced", if checked { "yes" } else { "" }))}
+        />
+        "Approved, with no accepted invoice"
+      </label>
+    }
+  </DataTable>
 }
 
-view Cell(request: Summary, field: Text) {
+view Cell(request: Entry, field: Text) {
   match field {
     "supplier" => <div>
       <a class="row-link" href="/requests/{request.id}"><strong>{request.supplier}</strong></a>
@@ -93,6 +105,7 @@ view Cell(request: Summary, field: Text) {
     "department" => <div>{request.department}<small>{request.asker}</small></div>
     "asked_at" => "{locale.moment_date(request.asked_at)}"
     "amount" => "{words.amount(request.amount)}"
+    "invoiced" => if request.invoiced is some(sum) { "{words.amount(sum)}" }
     else => <div>
       <StageBadge stage={request.stage}/>
       if request.decider is some(name) { <span class="muted">" by {name}"</span> }
