@@ -1,10 +1,13 @@
 // The rules that every change has to keep. Each compares the state before a change with the state
 // after it, and `State.rules` names them and has them proved.
 import server/saved_state { Tx }
+import ../share/money { Money }
+import ./bill { Bill }
 import ./cap
-import ./request { Request }
+import ./invoice { Invoice }
+import ./request { Decision, Request }
 import ./roles { is_approver, is_director }
-import ./rolling
+import ./rolling { Scope }
 import ./state { State, unsealed }
 import ./supplier { is_legible, key_of }
 import ./suppliers
@@ -154,22 +157,30 @@ pub fn buyer_waits_out_loosening(before: State, after: State, tx: Tx) -> Bool {
   if is_director(tx.role) { return true }
 
   all_edits(before, after, (was, request) => {
-    if request.status is not :approved(_) | :refused(_) { return true }
-    loosened_at = before.loosened_at.get(was.asker_id) else return true
-    loosened_at + 24h * 30 <= tx.now
+    request.status is not :approved(_) | :refused(_)
+      or not has_lately_loosened(before, was.asker_id, tx.now)
   })
+}
+
+fn has_lately_loosened(db: State, user_id: Str, now: Moment) -> Bool {
+  db.loosened_at.get(user_id) is some(at) and now < at + 24h * 30
 }
 
 // A decided request's screen is drawn from this record, long after the totals have moved on.
 pub fn decision_records_its_grounds(before: State, after: State, tx: Tx) -> Bool {
   all_edits(before, after, (was, request) => {
     match request.status {
-      :approved(decision) | :refused(decision) => decision.policy == before.policy
-        and decision.counted_ids.value
-          == rolling.counted_ids(before, rolling.scope_of(before, was, tx.now))
+      :approved(decision) | :refused(decision) => has_true_grounds(decision, before, was, tx.now)
       else => true
     }
   })
+}
+
+fn has_true_grounds(decision: Decision, before: State, request: Request, now: Moment) -> Bool {
+  scope = rolling.scope_of(before, request, now)
+  decision.policy == before.policy
+    and decision.counted_ids.value == rolling.counted_ids(before, scope)
+    and decision.counted_invoice_ids.value == rolling.counted_invoice_ids(before, scope)
 }
 
 pub fn merged_stay_together(before: State, after: State, tx: Tx) -> Bool {
@@ -201,5 +212,133 @@ fn all_edits(before: State, after: State, rule: fn(Request, Request) -> Bool) ->
   after.requests.all_changes(before.requests, (_, old_row, new_row) => {
     (some(was), some(stored)) = (old_row, new_row) else return true
     rule(unsealed(was), unsealed(stored))
+  })
+}
+
+// ## Invoices
+
+pub fn invoice_is_fixed(before: State, after: State) -> Bool {
+  after.invoices.all_changes(before.invoices, (_, old_row, new_row) => {
+    was = old_row else return true
+    invoice = unsealed(new_row else return false)
+    invoice == Invoice { ..unsealed(was), status: invoice.status }
+  })
+}
+
+pub fn invoice_handled_by_another(before: State, after: State, tx: Tx) -> Bool {
+  all_invoices(
+    before,
+    after,
+    (_, _, bill) => is_approver(tx.role) and bill.request.asker_id != tx.user_id,
+  )
+}
+
+// The other rules weigh an invoice against its request's others as they were before the change, and
+// its excess is worked out when it's recorded. This keeps both of those true.
+pub fn invoices_take_turns(before: State, after: State) -> Bool {
+  all_invoices(before, after, (id, _, bill) => {
+    after.invoices.all_changes(before.invoices, (other_id, _, _) => other_id == id)
+      and (not bill.has_waiting() or bill.invoices.get(id)?.status is some(:waiting))
+  })
+}
+
+pub fn recorded_honestly(before: State, after: State, tx: Tx) -> Bool {
+  all_invoices(before, after, (id, invoice, bill) => {
+    if before.invoices.has(id) { return true }
+    invoice.department_id == bill.request.department_id
+      and invoice.supplier_key == bill.request.supplier_key
+      and invoice.recorder_id == tx.user_id
+      and invoice.recorded_at == tx.now
+      and not bill.has_number(invoice.number)
+  })
+}
+
+pub fn overrun_waits(before: State, after: State) -> Bool {
+  all_invoices(before, after, (id, invoice, bill) => {
+    if before.invoices.has(id) { return true }
+    invoice.excess == bill.excess_of(invoice.amount)
+      and if invoice.excess > 0 {
+        invoice.status is :waiting
+      } else {
+        invoice.status is :accepted(none)
+      }
+  })
+}
+
+pub fn invoiced_stays_approved(before: State, after: State) -> Bool {
+  is_approved = after.invoices.all_changes(before.invoices, (_, old_row, new_row) => {
+    (none, some(stored)) = (old_row, new_row) else return true
+    request = after.requests.get(unsealed(stored).request_id) else return false
+    unsealed(request).status is :approved(_)
+  })
+
+  is_approved and after.requests.all_changes(before.requests, (id, _, new_row) => {
+    request = unsealed(new_row else return true)
+    request.status is not :canceled(_, _) or not Bill(after, id, request).has_standing()
+  })
+}
+
+pub fn invoice_settled_once(before: State, after: State, tx: Tx) -> Bool {
+  all_invoices(before, after, (id, invoice, bill) => {
+    was = unsealed(before.invoices.get(id) else return true)
+    :voided(ruling, voiding) = invoice.status else return was.status is :waiting
+    was.status == :accepted(ruling)
+      and is_director(tx.role)
+      and bill.voidable_id() == id
+      and voiding.voider_id == tx.user_id
+      and voiding.at == tx.now
+  })
+}
+
+pub fn ruling_records_its_grounds(before: State, after: State, tx: Tx) -> Bool {
+  all_decided(before, after, (invoice, bill) => {
+    ruling = invoice.status.ruling() else return false
+    ruling.decision.decider_id == tx.user_id
+      and ruling.decision.at == tx.now
+      and ruling.lapsed == bill.lapsed(tx.now - before.policy.period())
+      and has_true_grounds(ruling.decision, before, bill.request, tx.now)
+  })
+}
+
+pub fn buyer_keeps_overruns_to_limit(before: State, after: State, tx: Tx) -> Bool {
+  if is_director(tx.role) { return true }
+
+  all_decided(before, after, (invoice, bill) => {
+    room = before.policy.limit - bill.lapsed(tx.now - before.policy.period())
+    own = rolling.scope_of(before, bill.request, tx.now)
+    with_lookalikes = rolling.scope_with_lookalikes(before, bill.request, tx.now)
+    fits(before, after, own, invoice.excess, room)
+      and fits(before, after, with_lookalikes, invoice.excess, room)
+  })
+}
+
+// This also adds up the total after the change, in case that approved a request too.
+fn fits(before: State, after: State, scope: Scope, excess: Money, room: Money) -> Bool {
+  rolling.total(before, scope) + excess <= room and rolling.total(after, scope) <= room
+}
+
+pub fn buyer_leaves_held_overruns(before: State, after: State, tx: Tx) -> Bool {
+  is_director(tx.role)
+    or all_decided(
+      before,
+      after,
+      (_, bill) => not has_lately_loosened(before, bill.request.asker_id, tx.now),
+    )
+}
+
+// Tests each invoice that the change has added or edited, with its request's bill as it was before.
+fn all_invoices(before: State, after: State, rule: fn(Text, Invoice, Bill) -> Bool) -> Bool {
+  after.invoices.all_changes(before.invoices, (id, _, new_row) => {
+    invoice = unsealed(new_row else return true)
+    request = before.requests.get(invoice.request_id) else return false
+    rule(id, invoice, Bill(before, invoice.request_id, unsealed(request)))
+  })
+}
+
+// The same for just the overruns that were waiting.
+fn all_decided(before: State, after: State, rule: fn(Invoice, Bill) -> Bool) -> Bool {
+  all_invoices(before, after, (id, invoice, bill) => {
+    was = before.invoices.get(id) else return true
+    unsealed(was).status is not :waiting or rule(invoice, bill)
   })
 }

@@ -3,6 +3,7 @@
 import server/private_rows { Private }
 import server/saved_state
 import ../share/money { Amount }
+import ./invoice { InvoiceStatus, Ruling, Voiding }
 import ./policy { Policy, first_policy }
 import ./request { Cancellation, Decision, Request, Status }
 import ./roles { Role }
@@ -283,6 +284,7 @@ test "a decision records what it was weighed against" {
     Decision { ..true_record, counted_ids: Frozen.of(["bea"]) },
     Decision { ..true_record, counted_ids: Frozen.of(["bo", "bo"]) },
     Decision { ..true_record, counted_ids: Frozen.of(["bo", "ann"]) },
+    Decision { ..true_record, counted_invoice_ids: Frozen.of(["1"]) },
     Decision { ..true_record, policy: Policy { ..first_policy, limit: 999 } },
     Decision { ..true_record, policy: Policy { ..first_policy, period_days: 31 } },
   )
@@ -327,4 +329,258 @@ test "only a director separates merged suppliers" {
   expect broken_rule("bea", db => merge_all(edit db, ["y"], "y"), before) == rule
   expect broken_rule("bea", db => merge_all(edit db, ["x", "z"], "z"), before) == rule
   expect broken_rule("bea", db => db.suppliers.remove("y"), before) == rule
+}
+
+// ## Invoices
+
+fn invoice_on(request_id: Str, amount: Amount, excess: Money, status: InvoiceStatus) -> Invoice {
+  Invoice {
+    request_id,
+    department_id: "design",
+    supplier_key: "acme",
+    number: "N-{amount}",
+    amount,
+    excess,
+    recorder_id: "bea",
+    recorded_at: now,
+    status,
+  }
+}
+
+fn save(edit db: State, id: Str, invoice: Invoice) { db.invoices.put(id, invoice.sealed()) }
+
+fn settle(edit db: State, id: Str, status: InvoiceStatus) {
+  invoice = unsealed(db.invoices.get(id) else panic("the test saved it"))
+  save(edit db, id, Invoice { ..invoice, status })
+}
+
+// This person's $400 is approved, and has invoice "1" accepted for $300.
+fn invoiced_state(asker_id: Str = "ann") -> State {
+  var db = sample_state()
+  approve_all(edit db, [asker_id], "bea")
+  save(edit db, "1", invoice_on(asker_id, 300, 0, :accepted(none)))
+  db
+}
+
+// Invoice "2" waits too, with an excess of $250.
+fn overrun_state(asker_id: Str = "ann") -> State {
+  var db = invoiced_state(asker_id)
+  save(edit db, "2", invoice_on(asker_id, 350, 250, :waiting))
+  db
+}
+
+fn ruling_by(
+  decider_id: Str,
+  db: State,
+  counted_ids: List<Text> = ["ann"],
+  lapsed: Money = 0,
+) -> Ruling {
+  decision = Decision {
+    ..signed_by(decider_id),
+    policy: db.policy,
+    counted_ids: Frozen.of(counted_ids),
+  }
+
+  Ruling { decision, lapsed }
+}
+
+fn each_decision(ruling: Ruling) -> InvoiceStatus {
+  each(InvoiceStatus.accepted(ruling), InvoiceStatus.rejected(ruling, "No"))
+}
+
+fn voided_by(voider_id: Str, ruling: Ruling? = none, at: Moment = now) -> InvoiceStatus {
+  :voided(ruling, Voiding { voider_id, at, reason: "Wrong" })
+}
+
+test "an invoice is never edited or deleted" {
+  (rule, before) = ("an invoice is never edited or deleted", invoiced_state())
+  expect broken_rule("dee", db => db.invoices.remove("1"), before) == rule
+  expect broken_rule(
+    "dee",
+    db => save(edit db, "1", invoice_on("ann", 30, 0, :accepted(none))),
+    before,
+  ) == rule
+}
+
+test "only an approver who didn't ask records, decides or voids an invoice" {
+  (asker_id, user_id) = (each("ann", "bea", "dee"), each("bo", "bea", "dee"))
+  rule = if user_id != "bo" and user_id != asker_id {
+    ""
+  } else {
+    "only an approver who didn't ask records, decides or voids an invoice"
+  }
+
+  small = Invoice { ..invoice_on(asker_id, 5, 0, :accepted(none)), recorder_id: user_id }
+  expect broken_rule(user_id, db => save(edit db, "2", small), invoiced_state(asker_id)) == rule
+
+  before = overrun_state(asker_id)
+  status = each_decision(ruling_by(user_id, before, [asker_id]))
+  expect broken_rule(user_id, db => settle(edit db, "2", status), before) == rule
+  if user_id == "dee" {
+    expect broken_rule(
+      "dee",
+      db => settle(edit db, "1", voided_by("dee")),
+      invoiced_state(asker_id),
+    ) == rule
+  }
+}
+
+test "invoices change one at a time, and none while another on its request waits" {
+  rule = "invoices change one at a time, and none while another on its request waits"
+  (first, second) =
+    (invoice_on("ann", 60, 0, :accepted(none)), invoice_on("ann", 70, 0, :accepted(none)))
+  expect broken_rule("bea", db => save(edit db, "3", first), overrun_state()) == rule
+  expect broken_rule("dee", db => settle(edit db, "1", voided_by("dee")), overrun_state()) == rule
+
+  both_at_once = broken_rule("bea", db => {
+    save(edit db, "2", first)
+    save(edit db, "3", second)
+  }, invoiced_state())
+
+  expect both_at_once == rule
+}
+
+test "an invoice is signed, dated and filed with its request, under a free number" {
+  honest = invoice_on("ann", 5, 0, :accepted(none))
+  invoice = each(
+    honest,
+    Invoice { ..honest, department_id: "sales" },
+    Invoice { ..honest, supplier_key: "zed" },
+    Invoice { ..honest, recorder_id: "dee" },
+    Invoice { ..honest, recorded_at: now - 1ms },
+    Invoice { ..honest, number: "n - 300.00" },
+  )
+
+  rule = "an invoice is signed, dated and filed with its request, under a free number"
+  expect broken_rule("bea", db => save(edit db, "2", invoice), invoiced_state())
+    == if invoice == honest { "" } else { rule }
+}
+
+test "a new invoice waits if it would raise the cost, and is otherwise accepted" {
+  (rule, before) =
+    ("a new invoice waits if it would raise the cost, and is otherwise accepted", invoiced_state())
+  for (invoice, broken) in [
+    (invoice_on("ann", 100, 0, :accepted(none)), ""),
+    (invoice_on("ann", 100.01, 0.01, :waiting), ""),
+    (invoice_on("ann", 100, 0, :waiting), rule),
+    (invoice_on("ann", 100.01, 0, :accepted(none)), rule),
+    (invoice_on("ann", 100.01, 0.01, :accepted(none)), rule),
+    (invoice_on("ann", 100.01, 0.01, :accepted(ruling_by("bea", before))), rule),
+    (invoice_on("ann", 900, 0.01, :waiting), rule),
+  ] {
+    expect broken_rule("bea", db => save(edit db, "2", invoice), before) == broken
+  }
+}
+
+test "only an approved request has an accepted or waiting invoice" {
+  rule = "only an approved request has an accepted or waiting invoice"
+  expect broken_rule("bea", db => save(edit db, "1", invoice_on("bo", 5, 0, :accepted(none))))
+    == rule
+
+  var before = overrun_state()
+  expect broken_rule("dee", db => cancel(edit db, "ann", "dee"), invoiced_state()) == rule
+  settle(edit before, "1", voided_by("dee"))
+  expect broken_rule("dee", db => cancel(edit db, "ann", "dee"), before) == rule
+  settle(edit before, "2", :rejected(ruling_by("dee", before), "No"))
+  expect broken_rule("dee", db => cancel(edit db, "ann", "dee"), before) == ""
+}
+
+test "an invoice is settled once, unless a director voids the latest that's accepted" {
+  rule = "an invoice is settled once, unless a director voids the latest that's accepted"
+  var before = overrun_state()
+  ruling = ruling_by("bea", before)
+  expect broken_rule("dee", db => settle(edit db, "2", voided_by("dee", ruling)), before) == rule
+
+  settle(edit before, "2", :accepted(ruling))
+  expect broken_rule("dee", db => settle(edit db, "2", voided_by("dee", ruling)), before) == ""
+  expect broken_rule("bea", db => settle(edit db, "2", voided_by("bea", ruling)), before) == rule
+  expect broken_rule("dee", db => settle(edit db, "1", voided_by("dee")), before) == rule
+  for status in [
+    voided_by("dee"),
+    voided_by("bea", ruling),
+    voided_by("dee", ruling, now - 1ms),
+    :waiting,
+    :rejected(ruling, "No"),
+  ] {
+    expect broken_rule("dee", db => settle(edit db, "2", status), before) == rule
+  }
+
+  settle(edit before, "2", each(voided_by("dee", ruling), InvoiceStatus.rejected(ruling, "No")))
+  expect broken_rule("dee", db => settle(edit db, "2", :accepted(ruling)), before) == rule
+  expect broken_rule("dee", db => settle(edit db, "1", voided_by("dee")), before) == ""
+}
+
+test "a decision on an overrun is signed and dated, and records what it was weighed against" {
+  (rule, before) = (
+    "a decision on an overrun is signed and dated, and records what it was weighed against",
+    overrun_state(),
+  )
+  honest = ruling_by("dee", before)
+  ruling = each(
+    honest,
+    ruling_by("bea", before),
+    ruling_by("dee", before, []),
+    ruling_by("dee", before, lapsed: 400),
+    Ruling { ..honest, decision: Decision { ..honest.decision, at: now - 9_000h } },
+    Ruling {
+      ..honest,
+      decision: Decision { ..honest.decision, counted_invoice_ids: Frozen.of(["1"]) },
+    },
+  )
+
+  status = each_decision(ruling)
+  expect broken_rule("dee", db => settle(edit db, "2", status), before)
+    == if ruling == honest { "" } else { rule }
+  expect broken_rule("dee", db => settle(edit db, "2", :accepted(none)), before) == rule
+}
+
+type Weight = recent | lapsed | lookalike
+
+test "a buyer never decides an overrun that's over the limit, alone or with its lookalikes" {
+  var before = overrun_state()
+  var counted_ids: List<Text> = ["ann"]
+  var lapsed: Money = 0
+  var figure: Money = 650
+  match each(Weight.all) {
+    :recent => {}
+    :lapsed => {
+      set_status(edit before, "ann", :approved(signed_by("bea", now - 720h)))
+      (counted_ids, lapsed) = ([], 400)
+    }
+    :lookalike => {
+      merge_all(edit before, ["acne"], "acne")
+      typo = Request {
+        ..request_by("bo", 7),
+        supplier_key: "acne",
+        status: :approved(signed_by("bea")),
+      }
+
+      before.requests.put("typo", typo.sealed())
+      figure += 7
+    }
+  }
+
+  (user_id, is_over) = (each("bea", "dee"), each(false, true))
+  before.policy.limit = if is_over { figure - 0.01 } else { figure }
+  status = each_decision(ruling_by(user_id, before, counted_ids, lapsed))
+  rule = "a buyer never decides an overrun that's over the limit, alone or with its lookalikes"
+  expect broken_rule(user_id, db => settle(edit db, "2", status), before)
+    == if is_over and user_id == "bea" { rule } else { "" }
+}
+
+test "an accepted excess counts against a buyer's approval" {
+  var before = overrun_state()
+  settle(edit before, "2", :accepted(ruling_by("bea", before)))
+  expect broken_rule("bea", db => approve_all(edit db, ["bo"], "bea"), before)
+    == "a buyer never takes a total over the limit"
+}
+
+test "a buyer never decides an overrun for someone who has lately loosened the rules" {
+  rule = "a buyer never decides an overrun for someone who has lately loosened the rules"
+  (user_id, ago) = (each("bea", "dee"), each(0s, 720h - 1ms, 720h))
+  var before = overrun_state()
+  before.loosened_at.put("ann", now - ago)
+  status = each_decision(ruling_by(user_id, before))
+  expect broken_rule(user_id, db => settle(edit db, "2", status), before)
+    == if user_id == "bea" and ago < 720h { rule } else { "" }
 }

@@ -165,6 +165,66 @@ pub State is saved_state.Stored {
       rules.notes_are_fixed(before, after, tx),
     )
     proved require kept_notes
+
+    kept_fixed = tx.keeps_rule(
+      "an invoice is never edited or deleted",
+      rules.invoice_is_fixed(before, after),
+    )
+    proved require kept_fixed
+
+    kept_handling = tx.keeps_rule(
+      "only an approver who didn't ask records, decides or voids an invoice",
+      rules.invoice_handled_by_another(before, after, tx),
+    )
+    proved require kept_handling
+
+    kept_turns = tx.keeps_rule(
+      "invoices change one at a time, and none while another on its request waits",
+      rules.invoices_take_turns(before, after),
+    )
+    proved require kept_turns
+
+    kept_recording = tx.keeps_rule(
+      "an invoice is signed, dated and filed with its request, under a free number",
+      rules.recorded_honestly(before, after, tx),
+    )
+    proved require kept_recording
+
+    kept_excess = tx.keeps_rule(
+      "a new invoice waits if it would raise the cost, and is otherwise accepted",
+      rules.overrun_waits(before, after),
+    )
+    proved require kept_excess
+
+    kept_approval = tx.keeps_rule(
+      "only an approved request has an accepted or waiting invoice",
+      rules.invoiced_stays_approved(before, after),
+    )
+    proved require kept_approval
+
+    kept_voiding = tx.keeps_rule(
+      "an invoice is settled once, unless a director voids the latest that's accepted",
+      rules.invoice_settled_once(before, after, tx),
+    )
+    proved require kept_voiding
+
+    kept_ruling = tx.keeps_rule(
+      "a decision on an overrun is signed and dated, and records what it was weighed against",
+      rules.ruling_records_its_grounds(before, after, tx),
+    )
+    proved require kept_ruling
+
+    kept_overruns = tx.keeps_rule(
+      "a buyer never decides an overrun that's over the limit, alone or with its lookalikes",
+      rules.buyer_keeps_overruns_to_limit(before, after, tx),
+    )
+    proved require kept_overruns
+
+    kept_held_overruns = tx.keeps_rule(
+      "a buyer never decides an overrun for someone who has lately loosened the rules",
+      rules.buyer_leaves_held_overruns(before, after, tx),
+    )
+    proved require kept_held_overruns
   }
 }
 
