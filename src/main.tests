@@ -58,7 +58,15 @@ fn pass_around(edit desk: Twins, first: Person, act: Act) {
   for turn in 0..Person.all.size {
     person = Person.all[(Int(first) + turn) % Person.all.size]
     if not desk.attempt(person, act) { continue }
-    if act is :handle(_, at, _, _) { desk.check_request(person, at) }
+    if act is :rule(true, at, _, _, _) and not desk.model.is_director(person) {
+      // However its invoices are split or spread out, a buyer can't take a request over the limit.
+      expect desk.model.requests[at].cost() <= desk.model.limit
+    }
+
+    if act is :handle(_, at, _, _) | :record(at, _, _) | :rule(_, at, _, _, _) | :void(at, _) {
+      desk.check_request(person, at)
+    }
+
     return
   }
 }
@@ -87,23 +95,94 @@ fn pass_hours(edit desk: Twins, hours: Int) {
   desk.model.hour += hours
 }
 
+// A session ends after 30 days.
+fn pass_hours_and_sign_in(edit desk: Twins, hours: Int) {
+  pass_hours(edit desk, hours)
+  for person in Person.all { desk.clients[person] = signed_in(person.name) }
+}
+
+fn small_desk(office: Office) -> Twins {
+  var desk = twins_in(office)
+  expect desk.attempt(:admin, :set_policy(5, 1))
+  expect desk.attempt(:admin, :reassign(:admin, :director, :design))
+
+  // That shortened the period. Its 30 days end at the first wait, so steps fall on both sides.
+  pass_hours_and_sign_in(edit desk, 710)
+  desk
+}
+
+fn check_after_step(desk: Twins, person: Person) {
+  desk.check_totals()
+  desk.check_none_is_stranded()
+  desk.check_lists(person)
+}
+
 test "the desk allows, refuses and shows just what the model does" (steps: [(Person, Step); 48])
     with scenarios {
   set_time_limit(10m)
   in_office(office => {
-    var desk = twins_in(office)
-    expect desk.attempt(:admin, :set_policy(5, 1))
-    expect desk.attempt(:admin, :reassign(:admin, :director, :design))
-
-    // That shortened the period. Its 30 days end at the first wait, so steps fall on both sides.
-    pass_hours(edit desk, 710)
-    for person in Person.all { desk.clients[person] = signed_in(person.name) }
-
+    var desk = small_desk(office)
     for (person, step) in steps {
       take_step(edit desk, person, step)
-      desk.check_totals()
-      desk.check_none_is_stranded()
-      desk.check_lists(person)
+      check_after_step(desk, person)
+    }
+
+    desk.check_everything()
+  })
+}
+
+// ## The same, with invoices
+
+type Number = Int where 1 <= it <= 4
+
+type InvoiceStep =
+  | record_and_accept(Pick, Number, Dollars, approver: Person)
+  | record(Pick, Number, Dollars)
+  | rule(is_accepted: Bool, Pick)
+  | void(Pick, invoice: Pick)
+  | cancel(Pick)
+  | buy(Shop, Dollars, approver: Person)
+  | wait_longer
+  | other(Step)
+
+fn take_invoice_step(edit desk: Twins, person: Person, step: InvoiceStep) {
+  newest = desk.request_ids.size - 1
+  match step {
+    :record_and_accept(pick, number, dollars, approver) => {
+      take_invoice_step(edit desk, person, :record(pick, number, dollars))
+      take_invoice_step(edit desk, approver, :rule(true, pick))
+    }
+    :record(pick, number, dollars) =>
+      pass_around(edit desk, person, :record(newest - pick, number, dollars))
+    :rule(is_accepted, pick) => if desk.invoice_ids.has(newest - pick) {
+      pass_around(edit desk, person, desk.model.ruling(is_accepted, newest - pick))
+    }
+    :void(pick, back) => if desk.invoice_ids.get(newest - pick)?.size is some(count)
+        and back < count {
+      pass_around(edit desk, person, :void(newest - pick, count - 1 - back))
+    }
+    :cancel(pick) => take_step(edit desk, person, :handle(:cancel, pick))
+    :buy(shop, dollars, approver) => take_step(edit desk, person, :buy(shop, dollars, approver))
+    :wait_longer => pass_hours_and_sign_in(edit desk, 20)
+    :other(plain) => take_step(edit desk, person, plain)
+  }
+}
+
+test "with invoices too, the desk allows, refuses and shows just what the model does" (
+  steps: [(Person, InvoiceStep); 40],
+) with scenarios {
+  set_time_limit(10m)
+  in_office(office => {
+    var desk = small_desk(office)
+
+    // So that each Pick names a request.
+    for (asker, shop) in [(Person.admin, Shop.acme), (:ann, :acne), (:bo, :acme)] {
+      take_step(edit desk, asker, :buy(shop, 1, :bea))
+    }
+
+    for (person, step) in steps {
+      take_invoice_step(edit desk, person, step)
+      check_after_step(desk, person)
     }
 
     desk.check_everything()

@@ -6,12 +6,17 @@ pub type Job = buyer | director | employee
 pub type Team = design | sales
 pub type Shop = acme | acne | anne | inkwell
 pub type Verb = approve | refuse | withdraw | cancel | note
+pub type Outcome = waiting | accepted | rejected | voided
 pub type Progress = waiting | approved | refused | withdrawn | canceled
 
-// A request is named by its place in the list. `total` and `limit` are what the person had seen.
+// A request is named by its place in the list, and an invoice by its place on that request. `total`
+// and `limit` are what the person had seen.
 pub type Act =
   | ask(Shop, dollars: Int)
   | handle(Verb, at: Int, total: Int, limit: Int)
+  | record(at: Int, number: Int, dollars: Int)
+  | rule(is_accepted: Bool, at: Int, nth: Int, total: Int, limit: Int)
+  | void(at: Int, nth: Int)
   | merge(Shop, into: Shop)
   | separate(Shop)
   | set_policy(limit: Int, days: Int)
@@ -19,8 +24,18 @@ pub type Act =
 
 pub data Post { job: Job, team: Team? }
 
-// What a request is weighed against.
-pub data Grounds { counted: List<Int>, total: Int, limit: Int, days: Int }
+// What a request or an overrun is weighed against. An excess is its request's place and its dollars.
+pub data Grounds { counted: List<Int>, excesses: List<(Int, Int)> = [], total: Int, limit: Int, days: Int }
+
+// `raised` is how much the cost went up when it was accepted.
+pub data Billed {
+  number: Int,
+  dollars: Int,
+  stage: Outcome = :waiting,
+  raised: Int = 0,
+  accepted_hour: Int = 0,
+  grounds: Grounds? = none,
+}
 
 pub data Asked {
   asker: Person,
@@ -31,7 +46,20 @@ pub data Asked {
   decided_hour: Int = 0,
   grounds: Grounds? = none,
   note_count: Int = 0,
+  invoices: List<Billed> = [],
 }
+
+pub fn Asked.dollars_in(self, stages: [Outcome]) -> Int {
+  @invoices.filter(it => stages.has(it.stage)).sum(it => it.dollars)
+}
+
+pub fn Asked.cost(self) -> Int { max(@dollars, @dollars_in([:accepted])) }
+
+// What its waiting invoice would add to its cost, or 0 if it has none.
+pub fn Asked.waiting_excess(self) -> Int { max(@dollars, @dollars_in([:accepted, :waiting])) - @cost() }
+
+// Whether it, or an invoice on it, is waiting for a decision.
+pub fn Asked.is_in_queue(self) -> Bool { @stage is :waiting or @waiting_excess() > 0 }
 
 pub data Model {
   posts: Map<Person, Post>,
@@ -41,6 +69,7 @@ pub data Model {
   main_shops: Map<Shop, Shop> = Map(),
   loosened_hours: Map<Person, Int> = Map(),
   requests: List<Asked> = [],
+  arrivals: List<Int> = [],  // the requests, by when they were made or last had an invoice recorded
 }
 
 pub fn Model.is_approver(self, person: Person) -> Bool { @posts[person].job is not :employee }
@@ -50,14 +79,30 @@ pub fn Model.counts(self, asked: Asked) -> Bool {
   asked.stage is :approved and @hour - asked.decided_hour < 24 * @days
 }
 
+fn Model.recent_excesses(self, asked: Asked) -> List<Int> {
+  asked.invoices
+    .filter(it => it.stage is :accepted and it.raised > 0 and @hour - it.accepted_hour < 24 * @days)
+    .map(it => it.raised)
+}
+
+// How much of a request's cost is in the period.
+pub fn Model.counting(self, asked: Asked) -> Int {
+  @recent_excesses(asked).sum() + if @counts(asked) { asked.dollars } else { 0 }
+}
+
+// What the request, or else its waiting invoice, is weighed at on top of the rolling total.
+fn Model.weight(self, asked: Asked) -> Int {
+  if asked.stage is :waiting { return asked.dollars }
+  asked.waiting_excess() + asked.cost() - @counting(asked)
+}
+
 pub fn Model.weigh(self, asked: Asked) -> Grounds {
-  var grounds = Grounds { counted: [], total: asked.dollars, limit: @limit, days: @days }
+  var grounds = Grounds { counted: [], total: @weight(asked), limit: @limit, days: @days }
   for at, other in @requests {
-    if @counts(other)
-        and other.team == asked.team
-        and @main_shops[other.shop] == @main_shops[asked.shop] {
-      grounds.counted.push(at)
-      grounds.total += other.dollars
+    if other.team == asked.team and @main_shops[other.shop] == @main_shops[asked.shop] {
+      if @counts(other) { grounds.counted.push(at) }
+      for dollars in @recent_excesses(other) { grounds.excesses.push((at, dollars)) }
+      grounds.total += @counting(other)
     }
   }
 
@@ -72,11 +117,11 @@ fn Model.are_merged(self, shop: Shop, other: Shop) -> Bool {
 }
 
 pub fn Model.total_with_lookalikes(self, asked: Asked) -> Int {
-  var total = asked.dollars
+  var total = @weight(asked)
   for other in @requests {
     is_alike = @are_merged(asked.shop, other.shop)
       or alike_names.any(((a, b)) => @are_merged(asked.shop, a) and @are_merged(other.shop, b))
-    if @counts(other) and other.team == asked.team and is_alike { total += other.dollars }
+    if other.team == asked.team and is_alike { total += @counting(other) }
   }
 
   total
@@ -100,16 +145,35 @@ pub fn Model.handling(self, verb: Verb, at: Int) -> Act {
   :handle(verb, at, @weigh(@requests[at]).total, @limit)
 }
 
+// The same for its latest invoice.
+pub fn Model.ruling(self, is_accepted: Bool, at: Int) -> Act {
+  :rule(is_accepted, at, @requests[at].invoices.size - 1, @weigh(@requests[at]).total, @limit)
+}
+
 // Returns false, and changes nothing, if the desk should refuse.
 pub fn Model.apply(edit self, person: Person, act: Act) -> Bool {
   match act {
     :ask(shop, dollars) => {
       team = @posts[person].team else return false
       if not @main_shops.has(shop) { @main_shops[shop] = shop }
+      @arrivals.push(@requests.size)
       @requests.push(Asked { asker: person, team, shop, dollars })
     }
     :handle(verb, at, total, limit) => {
       @requests[at] = @handled(person, verb, @requests[at], (total, limit)) else return false
+    }
+    :record(at, number, dollars) => {
+      @requests[at] = @recorded(person, @requests[at], Billed { number, dollars }) else return false
+      @arrivals = @arrivals.filter(it => it != at) + [at]
+    }
+    :rule(is_accepted, at, nth, total, limit) => {
+      @requests[at] = @ruled(person, is_accepted, @requests[at], nth, (total, limit)) else return false
+    }
+    :void(at, nth) if @is_director(person) and person != @requests[at].asker => {
+      edit asked = @requests[at]
+      latest = asked.invoices.find_last_where(it => it.stage is :accepted)
+      if asked.is_in_queue() or latest != nth { return false }
+      asked.invoices[nth].stage = :voided
     }
     :merge(shop, into) if @is_approver(person) => {
       if @main_shops.get(shop) != shop or @main_shops.get(into) != into { return false }
@@ -141,6 +205,7 @@ fn Model.handled(self, person: Person, verb: Verb, asked: Asked, seen: (Int, Int
   grounds = @weigh(asked)
   may_decide = @may_decide(person, asked) and seen == (grounds.total, grounds.limit)
   is_own = person == asked.asker
+  is_invoiced = asked.dollars_in([:accepted, :waiting]) > 0
   match (verb, asked.stage) {
     (:approve, :waiting) if may_decide => Asked {
       ..asked,
@@ -150,7 +215,7 @@ fn Model.handled(self, person: Person, verb: Verb, asked: Asked, seen: (Int, Int
     }
     (:refuse, :waiting) if may_decide => Asked { ..asked, stage: :refused, grounds }
     (:withdraw, :waiting) if is_own => Asked { ..asked, stage: :withdrawn }
-    (:cancel, :approved) if @is_director(person) and not is_own => Asked {
+    (:cancel, :approved) if @is_director(person) and not is_own and not is_invoiced => Asked {
       ..asked,
       stage: :canceled,
     }
@@ -160,4 +225,24 @@ fn Model.handled(self, person: Person, verb: Verb, asked: Asked, seen: (Int, Int
     }
     else => none
   }
+}
+
+fn Model.recorded(self, person: Person, take asked: Asked, invoice: Billed) -> Asked? {
+  is_taken = asked.invoices.any(it => it.number == invoice.number and it.stage is :accepted)
+  if not @is_approver(person) or person == asked.asker { return none }
+  if asked.stage is not :approved or asked.is_in_queue() or is_taken { return none }
+
+  asked.invoices.push(invoice)
+  if asked.waiting_excess() == 0 { asked.invoices[asked.invoices.size - 1].stage = :accepted }
+  asked
+}
+
+fn Model.ruled(self, person: Person, is_accepted: Bool, take asked: Asked, nth: Int, seen: (Int, Int)) -> Asked? {
+  (grounds, raised) = (@weigh(asked), asked.waiting_excess())
+  if asked.invoices[nth].stage is not :waiting or not @may_decide(person, asked) { return none }
+  if seen != (grounds.total, grounds.limit) { return none }
+
+  stage: Outcome = if is_accepted { :accepted } else { :rejected }
+  asked.invoices[nth] = Billed { ..asked.invoices[nth], stage, raised, accepted_hour: @hour, grounds }
+  asked
 }

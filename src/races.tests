@@ -9,7 +9,7 @@ import server/scenarios
 import ../share/money { Money }
 import ./account { signed_in }
 import ./departments
-import ./helpers { Delay, hesitate }
+import ./helpers { Delay, hesitate, totals_for, turns_for }
 import ./main { play }
 import ./model { Act, Model, Person, Post }
 import ./people { invited }
@@ -168,5 +168,90 @@ test "an approval races the buyer's demotion" (delays: Delays) with scenarios {
       (:bea, approval(0, 600)),
     ])
     if allowed[1] { expect approved_in(desk) == 600 } else { expect approved_in(desk) == 0 }
+  })
+}
+
+// ## Invoices
+
+// Makes the moves, and then Bo joins as a second buyer.
+fn with_two_buyers(moves: [Move]) -> Twins {
+  var desk = after_moves(moves)
+  desk.model.posts[:bo] = Post { job: :buyer, team: none }
+  desk.clients[:bo] = invited("bo", :buyer).0
+  desk
+}
+
+fn acceptance(at: Int, total: Int) -> Act { :rule(true, at, 0, total, 1_000) }
+
+test "an overrun races an approval" (delays: Delays) with scenarios {
+  set_time_limit(3m)
+  play(() => {
+    var desk = with_two_buyers([
+      (:admin, :ask(:acme, 600)), (:bea, approval(0, 600)), (:bea, :record(0, 1, 900)),
+      (:admin, :ask(:acme, 300)),
+    ])
+    allowed = race(edit desk, delays, [
+      (:bea, acceptance(0, 900)),
+      (:bo, approval(1, 900)),
+      (:bea, acceptance(0, 1_200)),
+      (:bo, approval(1, 1_200)),
+    ])
+    expect approved_in(desk) == 900 and turns_for(desk.clients[:bo]) == [:directors]
+    if allowed[0] { expect not allowed[1] } else { expect allowed[1] }
+  })
+}
+
+test "an overrun races its lookalike's" (delays: Delays) with scenarios {
+  set_time_limit(3m)
+  play(() => {
+    var desk = with_two_buyers([
+      (:admin, :ask(:acme, 600)), (:bea, approval(0, 600)), (:admin, :ask(:acne, 100)),
+      (:bea, approval(1, 100)), (:bea, :record(0, 1, 800)), (:bea, :record(1, 1, 300)),
+    ])
+    allowed = race(edit desk, delays, [(:bea, acceptance(0, 800)), (:bo, acceptance(1, 300))])
+    expect approved_in(desk) == 900
+    if allowed[0] { expect not allowed[1] } else { expect allowed[1] }
+  })
+}
+
+test "of two invoices that are recorded at once, the second sees the first" (delays: Delays)
+    with scenarios {
+  set_time_limit(3m)
+  play(() => {
+    var desk = with_two_buyers([(:admin, :ask(:acme, 600)), (:bea, approval(0, 600))])
+    expect race(edit desk, delays, [(:bea, :record(0, 1, 400)), (:bo, :record(0, 2, 400))])
+      == [true, true]
+    expect totals_for(desk.clients[:bo]) == (600, 200)
+  })
+}
+
+test "an invoice races the canceling of its approval, and one with the same number" (delays: Delays)
+    with scenarios {
+  set_time_limit(3m)
+  play(() => {
+    var desk = with_two_buyers([(:bea, :ask(:acme, 600)), (:admin, approval(0, 600))])
+    allowed = race(edit desk, delays, [
+      (:admin, desk.model.handling(:cancel, 0)),
+      (:bo, :record(0, 1, 100)),
+      (:bo, :record(0, 1, 101)),
+    ])
+    expect allowed.count(it => it) == 1
+    if allowed[0] { expect approved_in(desk) == 0 } else { expect approved_in(desk) == 600 }
+  })
+}
+
+test "an invoice races the voiding of the one before it" (delays: Delays) with scenarios {
+  set_time_limit(3m)
+  play(() => {
+    var desk = after_moves([
+      (:bea, :ask(:acme, 600)), (:admin, approval(0, 600)), (:admin, :record(0, 1, 500)),
+    ])
+    allowed = race(edit desk, delays, [(:admin, :void(0, 0)), (:admin, :record(0, 2, 300))])
+    expect allowed[1]
+    if allowed[0] {
+      expect totals_for(desk.clients[:bea]) == (600, 0)
+    } else {
+      expect totals_for(desk.clients[:bea]) == (600, 200)
+    }
   })
 }

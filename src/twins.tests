@@ -1,16 +1,20 @@
 // The real desk and its model, side by side.
 import calls { Edit, Seen }
+import extra/data_table { Query }
 import server/scenarios { TestClient }
 import ../share/money { Money }
 import ./asking
 import ./deciding { Case }
-import ./model { Act, Asked, Model, Person, Shop, Team }
+import ./invoices
+import ./ledger
+import ./model { Act, Asked, Grounds, Model, Person, Shop, Team }
 import ./notes
+import ./overruns
 import ./people { Details, person_called }
 import ./policy { Terms }
 import ./queue
 import ./referral { Referral }
-import ./review
+import ./review { Tally }
 import ./roles { Role }
 import ./suppliers
 import ./totals
@@ -20,6 +24,7 @@ pub data Twins {
   clients: Map<Person, TestClient>,
   team_ids: List<Text>,
   request_ids: List<Text> = [],
+  invoice_ids: Map<Int, List<Text>> = Map(),  // by their request's place
 }
 
 fn money_of(dollars: Int) -> Money { Money.units(dollars * 100) }
@@ -31,6 +36,11 @@ pub fn Twins.attempt(edit self, person: Person, act: Act) -> Bool {
   expect status < 500 and (status == 200) == is_allowed
   if is_allowed and act is :ask(_, _) {
     @request_ids.push(@clients[person].send(Server.asking.mine())[0].id)
+  }
+
+  if is_allowed and act is :record(at, _, _) {
+    shown = @clients[person].send(Server.review.one(@request_ids[at]))
+    @invoice_ids[at] = shown.invoicing.invoices.map(it => it.id)
   }
 
   is_allowed
@@ -60,6 +70,15 @@ pub fn Twins.status_of(self, person: Person, act: Act) -> Int {
         :note => Server.notes.add(id, "Why?")
       })
     }
+    :record(at, number, dollars) => {
+      spelled = if dollars % 2 == 0 { "INV-{number}" } else { " inv - {number}" }
+      client.post_call(Server.invoices.record(@request_ids[at], spelled, money_of(dollars)))
+    }
+    :rule(is_accepted, at, nth, total, limit) => {
+      seen = Seen.of(Case { id: @invoice_ids[at][nth], total: money_of(total), limit: money_of(limit) })
+      client.post_call(if is_accepted { Server.overruns.accept(seen) } else { Server.overruns.reject(seen, "No") })
+    }
+    :void(at, nth) => client.post_call(Server.invoices.void(@invoice_ids[at][nth], "Wrong"))
     :merge(shop, into) => client.post_call(Server.suppliers.merge(shop.name, into.name))
     :separate(shop) => client.post_call(Server.suppliers.separate(shop.name))
     :set_policy(limit, days) => {
@@ -97,6 +116,7 @@ fn Twins.director(self) -> TestClient {
 pub fn Twins.check_everything(self) {
   @check_totals()
   @check_none_is_stranded()
+  @check_ledger()
   for person in @clients.keys() {
     @check_lists(person)
     for at in 0..@request_ids.size { @check_request(person, at) }
@@ -107,12 +127,13 @@ pub fn Twins.check_totals(self) {
   var expected = Map<(Text, Text), (Money, Money)>()
   for asked in @model.requests {
     pair = (@team_ids[Int(asked.team)], Text(@model.main_shops[asked.shop].name))
-    if @model.counts(asked) {
-      expected.get_or_insert(pair, (0, 0)).0 += money_of(asked.dollars)
+    if @model.counting(asked) > 0 {
+      expected.get_or_insert(pair, (0, 0)).0 += money_of(@model.counting(asked))
     }
 
-    if asked.stage is :waiting {
-      expected.get_or_insert(pair, (0, 0)).1 += money_of(asked.dollars)
+    if asked.is_in_queue() {
+      dollars = if asked.stage is :waiting { asked.dollars } else { asked.waiting_excess() }
+      expected.get_or_insert(pair, (0, 0)).1 += money_of(dollars)
     }
   }
 
@@ -123,7 +144,13 @@ pub fn Twins.check_totals(self) {
   }
 }
 
-// If anyone may decide a request, then someone is told that it's waiting for them.
+fn Twins.check_ledger(self) {
+  rows = @director().send(Server.ledger.page(Query { sort: "asked_at", page_size: 100 })).rows
+  expect rows.map(it => (it.invoiced else 0, Int(it.invoice_numbers.size)))
+    == @model.requests.map(it => (money_of(it.dollars_in([:accepted])), Int(it.invoices.count(one => one.stage is :accepted))))
+}
+
+// If anyone may decide a request or an overrun, then someone is told that it's waiting for them.
 pub fn Twins.check_none_is_stranded(self) {
   var taken = Set<Text>()
   for person, client in @clients {
@@ -134,7 +161,7 @@ pub fn Twins.check_none_is_stranded(self) {
   }
 
   for at, asked in @model.requests {
-    if asked.stage is :waiting and @clients.any((person, _) => @model.may_decide(person, asked)) {
+    if asked.is_in_queue() and @clients.any((person, _) => @model.may_decide(person, asked)) {
       expect taken.has(@request_ids[at])
     }
   }
@@ -148,9 +175,12 @@ pub fn Twins.check_lists(self, person: Person) {
     if asked.asker == person {
       own.insert(0, (id, money_of(asked.dollars), asked.stage.name))
     }
+  }
 
-    if asked.stage is :waiting {
-      waiting.push((id, money_of(@model.weigh(asked).total), @model.may_decide(person, asked)))
+  for at in @model.arrivals {
+    asked = @model.requests[at]
+    if asked.is_in_queue() {
+      waiting.push((@request_ids[at], money_of(@model.weigh(asked).total), @model.may_decide(person, asked)))
     }
   }
 
@@ -162,7 +192,8 @@ pub fn Twins.check_lists(self, person: Person) {
     expect shown.map(it => (it.request.id, it.case.total, it.turn is :yours | :buyers)) == waiting
     for it in shown {
       asked = @model.requests[@request_ids.find(it.request.id) else panic("it was just compared")]
-      @check_referral(asked, it.referral)
+      @check_referral(asked, true, it.referral)
+      expect (it.overrun?.excess else 0) == money_of(asked.waiting_excess())
       expect not (it.turn is :buyers and @model.needs_director(asked))
     }
   } else {
@@ -170,8 +201,8 @@ pub fn Twins.check_lists(self, person: Person) {
   }
 }
 
-fn Twins.check_referral(self, asked: Asked, shown: Referral) {
-  (sum, is_waiting) = (@model.total_with_lookalikes(asked), asked.stage is :waiting)
+fn Twins.check_referral(self, asked: Asked, is_waiting: Bool, shown: Referral) {
+  sum = @model.total_with_lookalikes(asked)
   expect (shown.held_until is not none) == (is_waiting and @model.has_loosened(asked.asker))
   expect shown.with_lookalikes
     == if is_waiting and sum > @model.limit { some(money_of(sum)) } else { none }
@@ -186,16 +217,41 @@ pub fn Twins.check_request(self, person: Person, at: Int) {
 
   shown = @clients[person].send(reviewing)
   expect shown.request.stage.name == asked.stage.name
-  @check_referral(asked, shown.referral)
+  @check_referral(asked, asked.stage is :waiting, shown.referral)
+  @check_lookalikes(asked, asked.stage is :waiting, shown.with_lookalikes)
   expect shown.notes.map(it => Int(it.size))
     == if asked.asker == person { none } else { some(asked.note_count) }
 
   expected = if asked.stage is :waiting { some(@model.weigh(asked)) } else { asked.grounds }
-  expect (shown.tally is none) == (expected is none)
-  (some(tally), some(grounds)) = (shown.tally, expected) else return
-  expect tally.case
-    == Case { id: @request_ids[at], total: money_of(grounds.total), limit: money_of(grounds.limit) }
+  @check_tally(@request_ids[at], shown.tally, expected)
+
+  expect shown.invoicing.cost == money_of(asked.cost())
+  expect shown.invoicing.invoices.map(it => (it.amount, it.stage.name))
+    == asked.invoices.map(it => (money_of(it.dollars), it.stage.name))
+  for nth, billed in asked.invoices {
+    (id, is_waiting) = (shown.invoicing.invoices[nth].id, billed.stage is :waiting)
+    screen = @clients[person].send(Server.review.one_invoice(id))
+    @check_referral(asked, is_waiting, screen.referral)
+    @check_lookalikes(asked, is_waiting, screen.with_lookalikes)
+    @check_tally(id, screen.tally, if is_waiting { some(@model.weigh(asked)) } else { billed.grounds })
+  }
+}
+
+fn Twins.check_tally(self, id: Str, shown: Tally?, expected: Grounds?) {
+  expect (shown is none) == (expected is none)
+  (some(tally), some(grounds)) = (shown, expected) else return
+  expect tally.case == Case { id, total: money_of(grounds.total), limit: money_of(grounds.limit) }
   expect tally.period_days == grounds.days
   expect tally.counted.map(it => it.request.id).sorted()
     == grounds.counted.map(it => @request_ids[it])
+  expect tally.excesses.map(it => (it.billed.request.id, it.invoice.excess)).sorted_by(it => it.0)
+    == grounds.excesses.map(it => (@request_ids[it.0], money_of(it.1)))
+}
+
+// If the lookalikes add to a sum that's over the limit, their lines are what they add.
+fn Twins.check_lookalikes(self, asked: Asked, is_waiting: Bool, shown: Tally?) {
+  sum = @model.total_with_lookalikes(asked)
+  added = if is_waiting and sum > @model.limit { sum - @model.weigh(asked).total } else { 0 }
+  listed = shown.map(it => it.counted.sum(one => one.request.amount) + it.excesses.sum(one => one.invoice.excess))
+  expect listed == if added > 0 { some(money_of(added)) } else { none }
 }
