@@ -1,9 +1,10 @@
 import server/access_test { Customer }
-import server/scenarios { anonymous }
+import server/scenarios { TestClient, anonymous }
 import server/two_worlds
 import ./account { joined, signed_in }
 import ./departments
-import ./helpers { Office, approving, ask_for, bill_for, refusing }
+import ./helpers { Office, accepting, approved_for, approving, ask_for, bill_for, refusing }
+import ./invoices
 import ./main { play }
 import ./notes
 import ./people { Details, invited }
@@ -47,7 +48,10 @@ test "an asker can't tell that a colleague's purchase has sent theirs to the dir
       () => office.buyer.post_call(approving(ask_for(office.ann, 900, "ACME Ltd"), total: 900)),
     )
     id = ask_for(office.bo, 200)
-    for outsider in outsiders { _ = outsider.post_call(refusing(id, total: 1_100)) }
+    for outsider in outsiders {
+      _ = outsider.post_call(refusing(id, total: 1_100))
+      try_calls(outsider, id)
+    }
   })
 }
 
@@ -73,13 +77,35 @@ test "an asker can't tell that their request has a note, even if they're the buy
   two_worlds.run(play, worlds => {
     office = Office()
     asker = if is_buyer { office.buyer } else { office.ann }
-    noting = Server.notes.add(ask_for(asker, 40), "Is this needed?")
+    id = ask_for(asker, 40)
+    noting = Server.notes.add(id, "Is this needed?")
     _ = worlds.secretly(
       owner: office.director,
       outsiders: [asker],
       () => office.director.post_call(noting),
     )
+    _ = asker.post_call(Server.invoices.record(id, "A-1", 5))
   })
+}
+
+test "an asker can't tell that their request has invoices, or what became of them" with scenarios {
+  set_time_limit(5m)
+  two_worlds.run(play, worlds => {
+    office = Office()
+    id = approved_for(office, 900)
+    _ = worlds.secretly(owner: office.buyer, outsiders: [office.ann], () => {
+      office.buyer.send(accepting(bill_for(office.buyer, id, "A-1", 950), total: 950))
+      office.buyer.post_call(Server.invoices.record(id, "A-2", 500))
+    })
+
+    try_calls(office.ann, id)
+  })
+}
+
+// two_worlds can't always find arguments for these.
+fn try_calls(outsider: TestClient, id: Str) {
+  _ = outsider.post_call(Server.invoices.record(id, "A-1", 5))
+  _ = outsider.post_call(refusing(id, total: 5))
 }
 
 const for_approvers = """
@@ -102,7 +128,7 @@ fn set_up_users(name: Str) -> Customer {
   buyer.send(refusing(ask_for(user, 30, "{name}'s shop", "Gold leaf for {name}"), total: 30))
   ink = ask_for(user, 20, "{name}'s shop", "Ink for {name}")
   buyer.send(approving(ink, total: 20))
-  _ = bill_for(buyer, ink, "{name}-1", 5)
+  _ = (bill_for(buyer, ink, "{name}-1", 5), bill_for(buyer, ink, "{name}-2", 25))
   buyer.send(Server.notes.add(ask_for(user, 10, "{name}'s shop", "Pens for {name}"), "Ask {name}."))
   for kind in ["inks", "pens", "pads"] { buyer.send(Server.suppliers.add("{name} {kind}")) }
   buyer.send(Server.suppliers.merge("{name}inks", "{name}pens"))

@@ -2,7 +2,10 @@ import tasks
 import test_tabs { BrowserTab, css }
 import server/scenarios { TestClient, anonymous, kill, start, wait }
 import ./deciding
-import ./helpers { Delay, approving, ask_for, hesitate, in_office, pass_time, refusing, rows_of }
+import ./helpers {
+  Delay, approved_for, approving, ask_for, bill_for, hesitate, in_office, pass_time, refusing,
+  rows_of,
+}
 import ./people { reassign }
 import ./suppliers
 
@@ -149,6 +152,14 @@ test "the cap holds for approvers too, whatever became of their requests" with s
     office.buyer.send(approving(ids[2], total: 10))
     office.director.send(Server.deciding.cancel(ids[2], ""))
     expect_capped(office.ann)
+  })
+}
+
+test "invoices don't count toward the cap, for their recorder or the asker" with scenarios {
+  in_office(office => {
+    id = approved_for(office, 900)
+    for n in 0..101 { _ = bill_for(office.buyer, id, "A-{n}", 1) }
+    _ = (ask_for(office.ann, 5), ask_for(office.buyer, 5))
   })
 }
 
