@@ -70,11 +70,14 @@ test "nothing more is recorded while an overrun waits" with scenarios {
   })
 }
 
-test "an approval can't be canceled while it has an accepted or waiting invoice" with scenarios {
+test "an approval can't be canceled while it has an accepted or waiting invoice"
+    with scenarios, test_tabs {
   in_office(office => {
     id = approved_for(office, 900)
     _ = bill_for(office.buyer, id, "A-1", each(900, 1_400))
     expect not office.director.send(Server.review.one(id)).may_cancel
+    expect office.director.open_tab("/requests/{id}")
+      .is_visible("It can't be canceled while it has an accepted or waiting invoice.")
     expect office.director.send(Server.deciding.cancel(id, "")) fails e
       and e.message.contains("accepted or waiting invoice")
   })
@@ -119,7 +122,7 @@ test "a buyer records invoices on a request's screen, and only an overrun waits"
     ]
     expect not tab.is_visible("Record invoice")
 
-    tab.click("A-3")
+    tab.click(each("A-3", "the overrun"))
     expect tab.texts(css(".total")) == ["Weighed at $1,000.00"]
     tab.click("Accept")
     expect totals_for(office.buyer) == (1_000, 0)

@@ -20,6 +20,8 @@ pub view DecisionCard(found: Review) {
       if not found.explanation.is_blank() { <blockquote>{found.explanation}</blockquote> }
       if found.may_cancel {
         <CancelButton id={found.request.id} asker={found.request.asker}/>
+      } else if found.invoicing.invoices.any(it => it.stage is :waiting | :accepted) {
+        <p class="muted">"It can't be canceled while it has an accepted or waiting invoice."</p>
       }
     } else if found.tally is some(tally) {
       if found.obstacle is some(obstacle) {

@@ -23,8 +23,10 @@ pub view InvoicesCard(request_id: Str, invoicing: Invoicing) {
     }
     if invoicing.may_record {
       <RecordForm request_id={request_id}/>
-    } else if invoicing.invoices.any(it => it.stage is :waiting) {
-      <p class="muted">"No other can be recorded until the one that's waiting is decided."</p>
+    } else if invoicing.invoices.first_where(it => it.stage is :waiting) is some(overrun) {
+      <p class="muted">
+        "No other can be recorded until " <a href="/invoices/{overrun.id}">"the overrun"</a> " is decided."
+      </p>
     }
   </div>
 }
