@@ -7,9 +7,15 @@ import ./words
 // Who did what to an invoice, and when.
 pub view History(invoice: ShownInvoice) {
   <div class="history">
-    <Step verb={if invoice.excess > 0 { "Recorded" } else { "Recorded and accepted" }} signature={invoice.recorded}/>
+    <Step
+      verb={if invoice.excess > 0 { "Recorded" } else { "Recorded and accepted" }}
+      signature={invoice.recorded}
+    />
     if invoice.decided is some(decided) {
-      <Step verb={if invoice.stage is :rejected { "Rejected" } else { "Accepted" }} signature={decided}/>
+      <Step
+        verb={if invoice.stage is :rejected { "Rejected" } else { "Accepted" }}
+        signature={decided}
+      />
     }
     if invoice.voided is some(voided) { <Step verb="Voided" signature={voided}/> }
   </div>

@@ -29,7 +29,9 @@ view InvoiceScreen(id: Text) at "/invoices/{id}" in Shell {
         <InvoiceBadge stage={@invoice.stage}/>
         <span>
           "On {@request.asker}'s request for "
-          <a href="/requests/{@request.id}">"{words.amount(@request.amount)} from {@request.supplier}"</a>
+          <a href="/requests/{@request.id}">
+            "{words.amount(@request.amount)} from {@request.supplier}"
+          </a>
         </span>
         if @is_waiting and @is_asker_disabled == true { <DisabledAskerBadge/> }
       </p>

@@ -25,7 +25,9 @@ pub view InvoicesCard(request_id: Str, invoicing: Invoicing) {
       <RecordForm request_id={request_id}/>
     } else if invoicing.invoices.first_where(it => it.stage is :waiting) is some(overrun) {
       <p class="muted">
-        "No other can be recorded until " <a href="/invoices/{overrun.id}">"the overrun"</a> " is decided."
+        "No other can be recorded until "
+        <a href="/invoices/{overrun.id}">"the overrun"</a>
+        " is decided."
       </p>
     }
   </div>
@@ -36,7 +38,9 @@ view InvoiceRow(invoice: ShownInvoice, may_void: Bool) {
     <div class="row">
       <a href="/invoices/{invoice.id}"><strong>{invoice.number}</strong></a>
       <InvoiceBadge stage={invoice.stage}/>
-      if invoice.excess > 0 { <span class="muted">"Excess of {words.amount(invoice.excess)}"</span> }
+      if invoice.excess > 0 {
+        <span class="muted">"Excess of {words.amount(invoice.excess)}"</span>
+      }
       <span class="number end">{words.amount(invoice.amount)}</span>
     </div>
     <History invoice={invoice}/>
@@ -48,7 +52,9 @@ view VoidButton(invoice: ShownInvoice) {
   var is_voiding = false
 
   <div>
-    <button class="small" aria-label="Void {invoice.number}" on.click={@is_voiding = true}>"Void…"</button>
+    <button class="small" aria-label="Void {invoice.number}" on.click={@is_voiding = true}>
+      "Void…"
+    </button>
   </div>
   if @is_voiding {
     <ReasonDialog

@@ -88,7 +88,9 @@ view LedgerScreen(
         <input
           type="checkbox"
           checked={@query.filter_value("uninvoiced") != ""}
-          on.change={@table.show(@query.with_filter_value("uninvoiced", if checked { "yes" } else { "" }))}
+          on.change={@table.show(
+            @query.with_filter_value("uninvoiced", if checked { "yes" } else { "" })
+          )}
         />
         "Approved, with no accepted invoice"
       </label>

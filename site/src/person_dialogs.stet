@@ -36,8 +36,8 @@ pub view InviteDialog(choices: List<Department>, on.close) {
 
 pub view EditDialog(person: Person, choices: List<Department>, on.close) {
   var draft = Draft.of(person.details)
-  live is_leaving = person.details.department_id is some(was)
-    and @draft.department_id.value() != was
+  live is_leaving =
+    person.details.department_id is some(was) and @draft.department_id.value() != was
 
   <Dialog aria-label="Edit {person.email}" on.close={on.close()}>
     <form

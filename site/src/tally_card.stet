@@ -31,7 +31,13 @@ pub fn Subject.of_overrun(invoice: ShownInvoice, lapsed: Money) -> Subject {
 }
 
 // `reasons` are those that it needs a director for, apart from this total.
-pub view TallyCard(request: Summary, subject: Subject, tally: Tally, with_lookalikes: Tally?, reasons: List<Text>) {
+pub view TallyCard(
+  request: Summary,
+  subject: Subject,
+  tally: Tally,
+  with_lookalikes: Tally?,
+  reasons: List<Text>,
+) {
   live case = tally.case
   live period = tally.period_days.with_noun("day", "days")
 
@@ -39,15 +45,15 @@ pub view TallyCard(request: Summary, subject: Subject, tally: Tally, with_lookal
     <hgroup>
       <h2>"{request.department} with {request.supplier}"</h2>
       <p>
-        if subject.is_waiting {
-          "The last {@period}"
-        } else {
-          "The {@period} up to the decision"
-        }
+        if subject.is_waiting { "The last {@period}" } else { "The {@period} up to the decision" }
       </p>
     </hgroup>
     <Meter
-      approved={tally.counted.map(it => it.request.amount) + tally.excesses.map(it => it.invoice.excess) + [subject.lapsed]}
+      approved={
+        tally.counted.map(it => it.request.amount)
+          + tally.excesses.map(it => it.invoice.excess)
+          + [subject.lapsed]
+      }
       asked={subject.amount}
       limit={@case.limit}
     />
@@ -98,7 +104,11 @@ view Lines(tally: Tally, names_supplier: Bool) {
     <EarlierRequest earlier={earlier} names_supplier={names_supplier}/>
   }
   for excess in tally.excesses key excess.invoice.id {
-    <EarlierExcess excess={excess} names_supplier={names_supplier} has_notes={@first_ids.has(excess.invoice.id)}/>
+    <EarlierExcess
+      excess={excess}
+      names_supplier={names_supplier}
+      has_notes={@first_ids.has(excess.invoice.id)}
+    />
   }
 }
 
@@ -135,7 +145,9 @@ view EarlierExcess(excess: CountedExcess, names_supplier: Bool, has_notes: Bool)
 
   <li>
     <div>
-      <a href="/invoices/{@invoice.id}">"Excess of invoice {@invoice.number} on {@request.reason}"</a>
+      <a href="/invoices/{@invoice.id}">
+        "Excess of invoice {@invoice.number} on {@request.reason}"
+      </a>
       <small>
         if names_supplier { "From {@request.supplier}. " }
         "For {@request.asker}."
