@@ -19,11 +19,13 @@ pub data Weighed { request: Request, overrun: Invoice?, case: Case, referral: Re
 // Oldest first.
 pub fn weigh_all(db: State, now: Moment) -> List<Weighed> {
   claim every id: Text {
-    result.any(it => it.overrun is none and it.case.id == id) == (db.request(id)?.status is some(:waiting))
+    result.any(it => it.overrun is none and it.case.id == id)
+      == (db.request(id)?.status is some(:waiting))
   }
 
   claim every id: Text {
-    result.any(it => it.overrun is not none and it.case.id == id) == (db.invoice(id)?.status is some(:waiting))
+    result.any(it => it.overrun is not none and it.case.id == id)
+      == (db.invoice(id)?.status is some(:waiting))
   }
 
   // Each has the very figures that its approval or acceptance would be held to.
@@ -31,7 +33,8 @@ pub fn weigh_all(db: State, now: Moment) -> List<Weighed> {
     added = added_by(db, it.request, it.overrun, now)
     are_saved(db, it.case.id, it.request, it.overrun)
       and it.case.limit == db.policy.limit
-      and it.case.total.units == rolling.cents_in(db, rolling.scope_of(db, it.request, now)) + added.units
+      and it.case.total.units
+        == rolling.cents_in(db, rolling.scope_of(db, it.request, now)) + added.units
       and it.referral.is_for(db, it.request, added, now)
   }
 
@@ -62,15 +65,27 @@ fn added_by(db: State, request: Request, overrun: Invoice?, now: Moment) -> Mone
 data Pending { id: Text, request: Request, overrun: Invoice? }
 
 fn all_pending(db: State) -> List<Pending> {
-  var pending = db.requests.all_by(it => it.waiting_since).to_list().map(((id, stored)) => {
-    Pending { id, request: unsealed(stored), overrun: none }
-  })
+  claim every it in result { are_saved(db, it.id, it.request, it.overrun) }
+  claim every id: Text {
+    result.any(it => it.overrun is none and it.id == id)
+      == (db.request(id)?.status is some(:waiting))
+  }
 
-  for id, stored in waiting_overruns(db) {
+  claim every id: Text {
+    result.any(it => it.overrun is not none and it.id == id)
+      == (db.invoice(id)?.status is some(:waiting))
+  }
+
+  var pending = db.requests
+    .all_by(it => it.waiting_since)
+    .to_list()
+    .map(((id, stored)) => { Pending { id, request: unsealed(stored), overrun: none } })
+
+  pending.append(waiting_overruns(db).map((id, stored) => {
     invoice = unsealed(stored)
     billed = db.requests.get(invoice.request_id) else panic("a request is never deleted")
-    pending.push(Pending { id, request: unsealed(billed), overrun: invoice })
-  }
+    Pending { id, request: unsealed(billed), overrun: invoice }
+  }))
 
   pending.sort_by(it => it.overrun?.recorded_at else it.request.asked_at)
   pending
@@ -139,7 +154,7 @@ fn approved_by_pair(db: State, since: Moment) -> Map<Pair, Money> {
   (recent, overruns) = (rolling.approved_since(db, since), rolling.accepted_since(db, since))
   prove every pair: Pair {
     recent.values().sum(stored => cents_alike(db, pair, since, stored))
-      + overruns.values().sum(stored => excess_alike(db, pair, since, stored))
+        + overruns.values().sum(stored => excess_alike(db, pair, since, stored))
       == total_alike(db, pair, since)
   } by {
     sums.sum_of_rows(db.requests, recent, stored => cents_alike(db, pair, since, stored))
@@ -148,7 +163,7 @@ fn approved_by_pair(db: State, since: Moment) -> Map<Pair, Money> {
 
   prove every pair: Pair {
     recent.values().sum(stored => cents_approved(db, pair, since, stored))
-      + overruns.values().sum(stored => excess_accepted(db, pair, since, stored))
+        + overruns.values().sum(stored => excess_accepted(db, pair, since, stored))
       == total_approved(db, pair, since)
   } by {
     sums.sum_of_rows(db.requests, recent, stored => cents_approved(db, pair, since, stored))
@@ -177,10 +192,16 @@ fn approved_by_pair(db: State, since: Moment) -> Map<Pair, Money> {
   approved
 }
 
-fn add_excesses(db: State, edit approved: Map<Pair, Money>, rows: [Private<Invoice>], since: Moment) {
+fn add_excesses(
+  db: State,
+  edit approved: Map<Pair, Money>,
+  rows: [Private<Invoice>],
+  since: Moment,
+) {
   claim every pair: Pair {
     (approved.get(pair)?.units else 0)
-      == ((old approved).get(pair)?.units else 0) + rows.sum(row => excess_accepted(db, pair, since, row))
+      == ((old approved).get(pair)?.units else 0)
+        + rows.sum(row => excess_accepted(db, pair, since, row))
   }
 
   claim every pair: Pair {

@@ -26,7 +26,12 @@ pub fn counted(db: State, user_id: Text, now: Moment) -> Map<Text, Private<Reque
     request.asker_id == user_id and request.asked_at > since
   })
 
-  proof sums.sum_of_rows(db.requests, found, stored => if counts(stored, user_id, now) { 1 } else { 0 })
+  proof sums.sum_of_rows(db.requests, found, stored => if counts(stored, user_id, now) {
+    1
+  } else {
+    0
+  })
+
   found
 }
 

@@ -70,21 +70,24 @@ spec fn may_decide(db: State, user_id: Str, rank: Int, case: Case, now: Moment) 
   request.status is :waiting and may_judge(db, user_id, rank, request, request.amount, case, now)
 }
 
-// Whether a decision says who made it and when, and what made up the total of the request `id`.
-pub spec fn is_record_of(
+// Whether a decision says who made it and when, and what made up the request's total.
+pub spec fn is_record_for(
   decision: Decision,
   db: State,
   user_id: Str,
-  id: Str,
+  request: Request,
   now: Moment,
 ) -> Bool {
-  request = db.request(id) else return false
   scope = rolling.scope_of(db, request, now)
   decision.decider_id == user_id
     and decision.at == now
     and decision.policy == db.policy
     and decision.counted_ids.value == rolling.counted_ids(db, scope)
     and decision.counted_invoice_ids.value == rolling.counted_invoice_ids(db, scope)
+}
+
+spec fn is_record_of(decision: Decision, db: State, user_id: Str, id: Str, now: Moment) -> Bool {
+  db.request(id) is some(request) and is_record_for(decision, db, user_id, request, now)
 }
 
 export mutation approve(user: User, edit db: State, edit tx: Tx, seen: Seen<Case>) {
@@ -175,6 +178,10 @@ pub fn judge(
   seen: Seen<Case>,
   now: Moment,
 ) -> Decision {
+  proved require is_approver(approver.rank)
+  claim succeeds == may_judge(db, approver.id, approver.rank, request, added, seen.value, now)
+  claim if succeeds { is_record_for(result, db, approver.id, request, now) }
+
   case = weigh(db, approver, seen.value.id, request, added, now)
 
   // Finding the lookalikes reads every supplier, and they can't stop a director.

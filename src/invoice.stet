@@ -87,7 +87,11 @@ pub fn number_key(number: Str) -> Text {
   unicode.name_key(unicode.words(visible_part(number)).join(""))
 }
 
-pub data InvoiceIndexes { request: store.Index<Text>, waiting_since: store.Index<Moment>, excess_accepted_at: store.Index<Moment> }
+pub data InvoiceIndexes {
+  request: store.Index<Text>,
+  waiting_since: store.Index<Moment>,
+  excess_accepted_at: store.Index<Moment>,
+}
 
 pub InvoiceIndexes is store.Indexes<Text, Private<Invoice>> {
   fn add_keys(edit self, _id: Text, stored: Private<Invoice>) {

@@ -6,6 +6,7 @@ import ./access { Approver }
 import ./account
 import ./bill { Bill }
 import ./invoice { Grounds, Invoice, InvoiceNumber, InvoiceStage, Voiding, number_key }
+import ./roles { is_approver }
 import ./state { State }
 
 // Who did something to an invoice and when, with their reason if it took one.
@@ -98,6 +99,40 @@ export mutation record(
 
   db.invoices.insert(id, invoice.sealed())
   id
+}
+
+// Nothing calls this. Its claims aren't on `record`, since other proofs would then know only those.
+pub fn records_as_typed(
+  user: User,
+  edit db: State,
+  edit tx: Tx,
+  request_id: Text,
+  number: InvoiceNumber,
+  amount: Amount,
+) -> Text {
+  claim succeeds == may_record(old db, user, request_id, number)
+  claim if succeeds {
+    db.invoice(result) is some(saved)
+      and saved.request_id == request_id
+      and saved.number == number
+      and saved.amount == amount
+  }
+
+  record(user, edit db, edit tx, request_id, number, amount)
+}
+
+spec fn may_record(db: State, user: User, request_id: Text, number: Str) -> Bool {
+  request = db.request(request_id) else return false
+  is_approver(user.role)
+    and request.asker_id != user.id
+    and request.status is :approved(_)
+    and not number_key(number).is_empty()
+    and every id: Text {
+      if db.invoice(id) is some(other) and other.request_id == request_id {
+        other.status is not :waiting
+          and (other.status is not :accepted(_) or number_key(other.number) != number_key(number))
+      }
+    }
 }
 
 export mutation void(user: User, edit db: State, edit tx: Tx, id: Text, reason: Grounds) {

@@ -24,8 +24,15 @@ pub type Act =
 
 pub data Post { job: Job, team: Team? }
 
-// What a request or an overrun is weighed against. An excess is its request's place and its dollars.
-pub data Grounds { counted: List<Int>, excesses: List<(Int, Int)> = [], total: Int, limit: Int, days: Int }
+// What a request or an overrun is weighed against. An excess is its request's place and its
+// dollars.
+pub data Grounds {
+  counted: List<Int>,
+  excesses: List<(Int, Int)> = [],
+  total: Int,
+  limit: Int,
+  days: Int,
+}
 
 // `raised` is how much the cost went up when it was accepted.
 pub data Billed {
@@ -56,7 +63,9 @@ pub fn Asked.dollars_in(self, stages: [Outcome]) -> Int {
 pub fn Asked.cost(self) -> Int { max(@dollars, @dollars_in([:accepted])) }
 
 // What its waiting invoice would add to its cost, or 0 if it has none.
-pub fn Asked.waiting_excess(self) -> Int { max(@dollars, @dollars_in([:accepted, :waiting])) - @cost() }
+pub fn Asked.waiting_excess(self) -> Int {
+  max(@dollars, @dollars_in([:accepted, :waiting])) - @cost()
+}
 
 // Whether it, or an invoice on it, is waiting for a decision.
 pub fn Asked.is_in_queue(self) -> Bool { @stage is :waiting or @waiting_excess() > 0 }
@@ -167,7 +176,8 @@ pub fn Model.apply(edit self, person: Person, act: Act) -> Bool {
       @arrivals = @arrivals.filter(it => it != at) + [at]
     }
     :rule(is_accepted, at, nth, total, limit) => {
-      @requests[at] = @ruled(person, is_accepted, @requests[at], nth, (total, limit)) else return false
+      @requests[at] =
+        @ruled(person, is_accepted, @requests[at], nth, (total, limit)) else return false
     }
     :void(at, nth) if @is_director(person) and person != @requests[at].asker => {
       edit asked = @requests[at]
@@ -237,12 +247,26 @@ fn Model.recorded(self, person: Person, take asked: Asked, invoice: Billed) -> A
   asked
 }
 
-fn Model.ruled(self, person: Person, is_accepted: Bool, take asked: Asked, nth: Int, seen: (Int, Int)) -> Asked? {
+fn Model.ruled(
+  self,
+  person: Person,
+  is_accepted: Bool,
+  take asked: Asked,
+  nth: Int,
+  seen: (Int, Int),
+) -> Asked? {
   (grounds, raised) = (@weigh(asked), asked.waiting_excess())
   if asked.invoices[nth].stage is not :waiting or not @may_decide(person, asked) { return none }
   if seen != (grounds.total, grounds.limit) { return none }
 
   stage: Outcome = if is_accepted { :accepted } else { :rejected }
-  asked.invoices[nth] = Billed { ..asked.invoices[nth], stage, raised, accepted_hour: @hour, grounds }
+  asked.invoices[nth] = Billed {
+    ..asked.invoices[nth],
+    stage,
+    raised,
+    accepted_hour: @hour,
+    grounds,
+  }
+
   asked
 }

@@ -61,7 +61,8 @@ fn make(call: ApproversCall, sent: http.Request, user: User, edit db: State, edi
     :approve(seen) => deciding.approve(user, edit db, edit tx, seen)
     :refuse(seen, explanation) => deciding.refuse(user, edit db, edit tx, seen, explanation)
     :cancel(id, explanation) => deciding.cancel(user, edit db, edit tx, id, explanation)
-    :record_invoice(id, number, amount) => _ = invoices.record(user, edit db, edit tx, id, number, amount)
+    :record_invoice(id, number, amount) =>
+      _ = invoices.record(user, edit db, edit tx, id, number, amount)
     :void_invoice(id, reason) => invoices.void(user, edit db, edit tx, id, reason)
     :accept(seen) => overruns.accept(user, edit db, edit tx, seen)
     :reject(seen, reason) => overruns.reject(user, edit db, edit tx, seen, reason)

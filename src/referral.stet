@@ -25,8 +25,7 @@ pub fn Referral.has_reason(self) -> Bool { self != Referral {} }
 
 // Whether this has just the reasons that apply now, to adding `added` to the request's total.
 pub spec fn Referral.is_for(self, db: State, request: Request, added: Money, now: Moment) -> Bool {
-  cents =
-    rolling.cents_in(db, rolling.scope_with_lookalikes(db, request, now)) + added.units
+  cents = rolling.cents_in(db, rolling.scope_with_lookalikes(db, request, now)) + added.units
   if @held_until != loosening.held_until(db, request.asker_id, now) { return false }
   match @with_lookalikes {
     some(sum) => sum.units == cents and cents > db.policy.limit.units

@@ -13,8 +13,8 @@ pub type Reason = Text
 
 pub type Explanation = Text where it.char_count() <= 500, "Keep it to 500 characters."
 
-// A decision on a request or an overrun, with what it was weighed against. That stays as it was when
-// the policy changes, or what counted is taken back or leaves the period.
+// A decision on a request or an overrun, with what it was weighed against. That stays as it was
+// when the policy changes, or what counted is taken back or leaves the period.
 pub data Decision {
   decider_id: Text,
   at: Moment,

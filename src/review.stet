@@ -7,6 +7,7 @@ import ./access { Approver, Obstacle }
 import ./deciding { Case }
 import ./invoices { Invoicing, ShownInvoice }
 import ./notes { ShownNote }
+import ./overruns
 import ./policy { Policy }
 import ./referral { Referral }
 import ./request { Decision, Request }
@@ -48,7 +49,8 @@ export query one(user: User, db: State, now: Now, id: Text) -> Review {
   // reasons that it needs a director.
   claim if succeeds and db.request(id) is some(asked) and asked.status is :waiting {
     result.tally is some(shown)
-      and shown.is_of(db, rolling.scope_of(db, asked, now))
+      and shown.is_under(db.policy)
+      and shown.lists(db, rolling.scope_of(db, asked, now))
       and result.referral.is_for(db, asked, asked.amount, now)
   }
 
@@ -64,6 +66,18 @@ export query one(user: User, db: State, now: Now, id: Text) -> Review {
       and result.request.amount.units == rolling.cents_of(db, id)
       and shown.adds_up_with(result.request.amount)
       and shown.has_true_lines(db, user.id)
+  }
+
+  claim if succeeds and db.request(id) is some(asked) {
+    are_lookalikes_listed(
+      db,
+      user.id,
+      asked,
+      result.tally?.case,
+      result.referral,
+      result.with_lookalikes,
+      now,
+    )
   }
 
   // Nobody is shown the notes on a request of their own. Any other comes with just its notes.
@@ -130,6 +144,41 @@ pub data InvoiceReview {
 }
 
 export query one_invoice(user: User, db: State, now: Now, id: Text) -> InvoiceReview {
+  // These say of an overrun what `one` claims of a request.
+  claim if succeeds
+      and db.invoice(id) is some(billed)
+      and billed.status is :waiting
+      and db.request(billed.request_id) is some(asked) {
+    result.tally is some(shown)
+      and shown.is_under(db.policy)
+      and shown.lists(db, rolling.scope_of(db, asked, now))
+      and result.lapsed == overruns.lapsed_for(db, billed, asked, now)
+      and result.referral.is_for(db, asked, billed.excess + result.lapsed, now)
+      and are_lookalikes_listed(
+        db, user.id, asked, shown.case, result.referral, result.with_lookalikes, now,
+      )
+  }
+
+  claim if succeeds
+      and db.invoice(id)?.status
+        is some(:accepted(some(made)) | :rejected(made, _) | :voided(some(made), _)) {
+    result.tally is some(shown)
+      and shown.is_as_saved(made.decision)
+      and result.lapsed == made.lapsed
+  }
+
+  claim if succeeds and result.tally is some(shown) {
+    shown.case.id == id
+      and result.invoice.excess.units == rolling.excess_of(db, id)
+      and shown.adds_up_with(result.invoice.excess + result.lapsed)
+      and shown.has_true_lines(db, user.id)
+  }
+
+  claim if succeeds and db.invoice(id) is some(billed) {
+    (result.notes is none) == (db.request(billed.request_id)?.asker_id == user.id)
+      and if result.notes is some(written) { notes.are_notes_on(db, billed.request_id, written) }
+  }
+
   approver = access.approver(user)
   invoice = access.any_invoice(db, approver, id)
   bill = access.bill(db, approver, invoice.request_id)
@@ -172,6 +221,14 @@ export query is_asker_disabled(call: http.Request, user: User, id: Text) -> Bool
 }
 
 fn tally_now(db: State, approver: Approver, case: Case, scope: Scope) -> Tally {
+  claim if succeeds {
+    result.case == case
+      and result.period_days == db.policy.period_days
+      and result.lists(db, scope)
+      and result.cents_listed() == rolling.cents_in(db, scope)
+      and result.has_true_lines(db, approver.id)
+  }
+
   counted = look_up(db, approver, access.counted_ids(db, approver, scope))
   excesses = look_up_excesses(db, approver, access.counted_invoice_ids(db, approver, scope))
   Tally { case, period_days: db.policy.period_days, counted, excesses }
@@ -186,9 +243,34 @@ fn tally_with_lookalikes(
   referral: Referral,
   now: Moment,
 ) -> Tally? {
+  claim if succeeds and result is some(alike) {
+    alike.cents_listed()
+      == rolling.cents_in(db, rolling.scope_with_lookalikes(db, request, now))
+        - rolling.cents_in(db, rolling.scope_of(db, request, now))
+  }
+
+  claim if succeeds {
+    match (own, referral.with_lookalikes) {
+      (some(weighed), some(sum)) if sum != weighed.total => result is some(alike)
+        and alike.case.total == sum
+        and alike.lists(db, rolling.scope_of_lookalikes(db, request, now))
+        and alike.has_true_lines(db, approver.id)
+      else => result is none
+    }
+  }
+
   (case, total) = (try own, try referral.with_lookalikes)
   if total == case.total { return none }
-  tally_now(db, approver, Case { ..case, total }, rolling.scope_of_lookalikes(db, request, now))
+  others = rolling.scope_of_lookalikes(db, request, now)
+  proof rolling.lookalikes_add_up(
+    db,
+    request,
+    now,
+    rolling.scope_with_lookalikes(db, request, now),
+    rolling.scope_of(db, request, now),
+    others,
+  )
+  tally_now(db, approver, Case { ..case, total }, others)
 }
 
 fn tally_when_decided(
@@ -258,10 +340,8 @@ spec fn Tally.is_under(self, policy: Policy) -> Bool {
 }
 
 // Whether it lists all that counts in the scope now, each once, and nothing else.
-spec fn Tally.is_of(self, db: State, scope: Scope) -> Bool {
-  @is_under(db.policy)
-    and rolling.are_counted(db, scope, @ids())
-    and rolling.are_counted_invoices(db, scope, @invoice_ids())
+spec fn Tally.lists(self, db: State, scope: Scope) -> Bool {
+  rolling.are_counted(db, scope, @ids()) and rolling.are_counted_invoices(db, scope, @invoice_ids())
 }
 
 spec fn Tally.is_as_saved(self, made: Decision) -> Bool {
@@ -270,11 +350,31 @@ spec fn Tally.is_as_saved(self, made: Decision) -> Bool {
     and @invoice_ids() == made.counted_invoice_ids.value
 }
 
+spec fn Tally.cents_listed(self) -> Int {
+  @counted.sum(it => it.request.amount.units) + @excesses.sum(it => it.invoice.excess.units)
+}
+
 spec fn Tally.adds_up_with(self, amount: Money) -> Bool {
-  @case.total.units
-    == @counted.sum(it => it.request.amount.units)
-      + @excesses.sum(it => it.invoice.excess.units)
-      + amount.units
+  @case.total.units == @cents_listed() + amount.units
+}
+
+// If the lookalikes add to a sum that's over the limit, it comes with just what counts in their
+// totals, and that and the request's own total add up to it.
+spec fn are_lookalikes_listed(
+  db: State,
+  user_id: Str,
+  request: Request,
+  own: Case?,
+  referral: Referral,
+  shown: Tally?,
+  now: Moment,
+) -> Bool {
+  (some(case), some(sum)) = (own, referral.with_lookalikes) else return shown is none
+  alike = shown else return sum == case.total
+  alike.case.total == sum
+    and alike.lists(db, rolling.scope_of_lookalikes(db, request, now))
+    and alike.adds_up_with(case.total)
+    and alike.has_true_lines(db, user_id)
 }
 
 spec fn Tally.has_true_lines(self, db: State, user_id: Str) -> Bool {

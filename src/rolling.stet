@@ -116,6 +116,35 @@ pub spec fn excesses_in(db: State, scope: Scope) -> Int {
   db.invoices.sum(stored => excess_added(scope, stored))
 }
 
+// The sum with the lookalikes is a request's own total and theirs, with nothing counted twice.
+pub proof fn lookalikes_add_up(
+  db: State,
+  request: Request,
+  now: Moment,
+  whole: Scope,
+  own: Scope,
+  others: Scope,
+) {
+  require whole.is_with_lookalikes(db, request, now)
+  require own.is_for(db, request, now) and others.is_of_lookalikes(db, request, now)
+  claim cents_in(db, whole) == cents_in(db, own) + cents_in(db, others)
+
+  spec own_key = suppliers.main_key(db, request.supplier_key)
+  unfold suppliers.is_warned_of(db, own_key, own_key)
+  sums.split_sum(
+    db.requests,
+    stored => cents_added(whole, stored),
+    stored => cents_added(own, stored),
+    stored => cents_added(others, stored),
+  )
+  sums.split_sum(
+    db.invoices,
+    stored => excess_added(whole, stored),
+    stored => excess_added(own, stored),
+    stored => excess_added(others, stored),
+  )
+}
+
 pub fn total(db: State, scope: Scope) -> Money {
   // Reading only the recent ones gives the same answer as reading every request and invoice.
   claim result.units == cents_in(db, scope)

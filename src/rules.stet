@@ -183,6 +183,14 @@ fn has_true_grounds(decision: Decision, before: State, request: Request, now: Mo
     and decision.counted_invoice_ids.value == rolling.counted_invoice_ids(before, scope)
 }
 
+// This is about every department with every set of names, so it's proved and not run.
+// `merged_stay_together` adds that no name leaves its supplier's set.
+pub spec fn buyer_lowers_no_total(before: State, after: State, tx: Tx) -> Bool {
+  is_director(tx.role) or every scope: Scope {
+    rolling.cents_in(before, scope) <= rolling.cents_in(after, scope)
+  }
+}
+
 pub fn merged_stay_together(before: State, after: State, tx: Tx) -> Bool {
   if is_director(tx.role) { return true }
 

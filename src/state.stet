@@ -4,7 +4,7 @@ import server/members
 import server/private_rows { Private }
 import server/saved_state
 import server/store
-import ./invoice { Invoice, InvoiceIndexes }
+import ./invoice { Invoice, InvoiceIndexes, InvoiceStatus }
 import ./policy { Policy, first_policy }
 import ./request { Request, RequestIndexes, Status }
 import ./roles { Role }
@@ -166,10 +166,8 @@ pub State is saved_state.Stored {
     )
     proved require kept_notes
 
-    kept_fixed = tx.keeps_rule(
-      "an invoice is never edited or deleted",
-      rules.invoice_is_fixed(before, after),
-    )
+    kept_fixed =
+      tx.keeps_rule("an invoice is never edited or deleted", rules.invoice_is_fixed(before, after))
     proved require kept_fixed
 
     kept_handling = tx.keeps_rule(
@@ -225,6 +223,10 @@ pub State is saved_state.Stored {
       rules.buyer_leaves_held_overruns(before, after, tx),
     )
     proved require kept_held_overruns
+
+    if not tx.skips_proof {
+      proved require rules.buyer_lowers_no_total(before, after, tx)
+    }
   }
 }
 
@@ -251,4 +253,12 @@ pub spec fn State.has_only_set(self, before: State, id: Str, status: Status) -> 
   identical(self, State { ..before, requests: @requests })
     and @requests.differs_only_at(before.requests, id)
     and identical(@requests.row(id), some(Request { ..was, status }.sealed()))
+}
+
+// The same for an invoice.
+pub spec fn State.has_only_settled(self, before: State, id: Str, status: InvoiceStatus) -> Bool {
+  was = before.invoice(id) else return false
+  identical(self, State { ..before, invoices: @invoices })
+    and @invoices.differs_only_at(before.invoices, id)
+    and identical(@invoices.row(id), some(Invoice { ..was, status }.sealed()))
 }

@@ -15,11 +15,43 @@ pub proof fn same_sums<Row: Copy + Owned, By: Indexes<Text, Row>>(
 
   unfold rows.sum(first)
   unfold rows.sum(second)
-  sum_same(
+  sum_same(rows.contents().entry_list(), entry => first(entry.value), entry => second(entry.value))
+}
+
+// A sum is that of two others if each row's share is.
+pub proof fn split_sum<Row: Copy + Owned, By: Indexes<Text, Row>>(
+  rows: Table<Text, Row, InMemory, By>,
+  whole: pure fn(Row) -> Int,
+  first: pure fn(Row) -> Int,
+  second: pure fn(Row) -> Int,
+) {
+  require every id: Text {
+    if rows.row(id) is some(row) { whole(row) == first(row) + second(row) }
+  }
+
+  claim rows.sum(whole) == rows.sum(first) + rows.sum(second)
+
+  unfold rows.sum(whole)
+  unfold rows.sum(first)
+  unfold rows.sum(second)
+  split_list_sum(
     rows.contents().entry_list(),
+    entry => whole(entry.value),
     entry => first(entry.value),
     entry => second(entry.value),
   )
+}
+
+proof fn split_list_sum<T: Exact>(
+  items: [T],
+  whole: fn(T) -> Int,
+  first: fn(T) -> Int,
+  second: fn(T) -> Int,
+) {
+  require every item in items { whole(item) == first(item) + second(item) }
+  claim items.sum(whole) == items.sum(first) + items.sum(second)
+
+  if items.size > 0 { split_list_sum(items[1..], whole, first, second) }
 }
 
 // A sum is unchanged by leaving out rows that add nothing to it.
@@ -40,8 +72,7 @@ pub proof fn sum_of_rows<Row: Copy + Owned, By: Indexes<Text, Row>>(
 
   unfold rows.sum(added)
   sum_of_part(rows.contents(), SpecMap.of(part), added)
-  prove rows.contents().entry_list().sum(entry => added(entry.value))
-    == rows.sum(added)
+  prove rows.contents().entry_list().sum(entry => added(entry.value)) == rows.sum(added)
   prove SpecMap.of(part).entry_list().sum(entry => added(entry.value)) == rows.sum(added)
   prove part.entry_list().sum(entry => added(entry.value)) == rows.sum(added)
 }

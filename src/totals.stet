@@ -126,7 +126,14 @@ fn add_up(
   }
 
   var standings = Map<Pair, Standing>()
-  for stored in rows {
+  for at, stored in rows {
+    invariant every pair: Pair {
+      (standings.get(pair)?.approved.units else 0)
+          == rows[..at].sum(row => cents_approved(db, pair, since, row))
+        and (standings.get(pair)?.waiting.units else 0)
+          == rows[..at].sum(row => cents_waiting(db, pair, row))
+    }
+
     request = access.read_any(approver, stored)
     pair = pair_of(db, request)
     edit standing = standings.get_or_insert(pair, Standing(db, pair))
@@ -134,7 +141,16 @@ fn add_up(
     if request.is_approved_after(since) { standing.approved += request.amount }
   }
 
-  for stored in overruns {
+  for at, stored in overruns {
+    invariant every pair: Pair {
+      (standings.get(pair)?.approved.units else 0)
+          == rows.sum(row => cents_approved(db, pair, since, row))
+            + overruns[..at].sum(row => excess_accepted(db, pair, since, row))
+        and (standings.get(pair)?.waiting.units else 0)
+          == rows.sum(row => cents_waiting(db, pair, row))
+            + overruns[..at].sum(row => excess_waiting(db, pair, row))
+    }
+
     invoice = access.read_invoice(approver, stored)
     pair = pair_billed(db, invoice)
     edit standing = standings.get_or_insert(pair, Standing(db, pair))

@@ -75,8 +75,11 @@ pub fn Twins.status_of(self, person: Person, act: Act) -> Int {
       client.post_call(Server.invoices.record(@request_ids[at], spelled, money_of(dollars)))
     }
     :rule(is_accepted, at, nth, total, limit) => {
-      seen = Seen.of(Case { id: @invoice_ids[at][nth], total: money_of(total), limit: money_of(limit) })
-      client.post_call(if is_accepted { Server.overruns.accept(seen) } else { Server.overruns.reject(seen, "No") })
+      seen =
+        Seen.of(Case { id: @invoice_ids[at][nth], total: money_of(total), limit: money_of(limit) })
+      client.post_call(
+        if is_accepted { Server.overruns.accept(seen) } else { Server.overruns.reject(seen, "No") }
+      )
     }
     :void(at, nth) => client.post_call(Server.invoices.void(@invoice_ids[at][nth], "Wrong"))
     :merge(shop, into) => client.post_call(Server.suppliers.merge(shop.name, into.name))
@@ -146,8 +149,12 @@ pub fn Twins.check_totals(self) {
 
 fn Twins.check_ledger(self) {
   rows = @director().send(Server.ledger.page(Query { sort: "asked_at", page_size: 100 })).rows
-  expect rows.map(it => (it.invoiced else 0, Int(it.invoice_numbers.size)))
-    == @model.requests.map(it => (money_of(it.dollars_in([:accepted])), Int(it.invoices.count(one => one.stage is :accepted))))
+  expect rows.map(it => (it.invoiced else 0, Int(it.invoice_numbers.size))) == @model.requests.map(
+    it => (
+      money_of(it.dollars_in([:accepted])),
+      Int(it.invoices.count(one => one.stage is :accepted)),
+    )
+  )
 }
 
 // If anyone may decide a request or an overrun, then someone is told that it's waiting for them.
@@ -180,7 +187,9 @@ pub fn Twins.check_lists(self, person: Person) {
   for at in @model.arrivals {
     asked = @model.requests[at]
     if asked.is_in_queue() {
-      waiting.push((@request_ids[at], money_of(@model.weigh(asked).total), @model.may_decide(person, asked)))
+      waiting.push(
+        (@request_ids[at], money_of(@model.weigh(asked).total), @model.may_decide(person, asked))
+      )
     }
   }
 
@@ -233,7 +242,11 @@ pub fn Twins.check_request(self, person: Person, at: Int) {
     screen = @clients[person].send(Server.review.one_invoice(id))
     @check_referral(asked, is_waiting, screen.referral)
     @check_lookalikes(asked, is_waiting, screen.with_lookalikes)
-    @check_tally(id, screen.tally, if is_waiting { some(@model.weigh(asked)) } else { billed.grounds })
+    @check_tally(
+      id,
+      screen.tally,
+      if is_waiting { some(@model.weigh(asked)) } else { billed.grounds },
+    )
   }
 }
 
@@ -252,6 +265,8 @@ fn Twins.check_tally(self, id: Str, shown: Tally?, expected: Grounds?) {
 fn Twins.check_lookalikes(self, asked: Asked, is_waiting: Bool, shown: Tally?) {
   sum = @model.total_with_lookalikes(asked)
   added = if is_waiting and sum > @model.limit { sum - @model.weigh(asked).total } else { 0 }
-  listed = shown.map(it => it.counted.sum(one => one.request.amount) + it.excesses.sum(one => one.invoice.excess))
+  listed = shown.map(
+    it => it.counted.sum(one => one.request.amount) + it.excesses.sum(one => one.invoice.excess)
+  )
   expect listed == if added > 0 { some(money_of(added)) } else { none }
 }
