@@ -1,5 +1,6 @@
 #!/usr/bin/env node
 // Fills the built server with approvals and waiting requests, and then loads the approvers' screens.
+// It then adds invoices, and loads them again.
 import assert from "node:assert/strict";
 import { spawn } from "node:child_process";
 import { once } from "node:events";
@@ -10,6 +11,7 @@ const { PROGRAM, URL: site } = process.env;
 const password = "a-long-password";
 const approvedCount = 2_000;
 const waitingCount = 25_000;
+const installmentCount = 200; // overruns that are accepted on one request
 const requestsEach = 100; // the most that one person may make in a day
 
 async function post(cookie, name, body = {}) {
@@ -81,9 +83,10 @@ await withDirector(async (approver) => {
     return post(asker, "asking/ask", { supplier: `Shop ${n}`, amount: 1, reason: "Paper" });
   };
 
-  await inBatches(approvedCount, 20, async (n) => {
+  const approvedIds = await inBatches(approvedCount, 20, async (n) => {
     const seen = { id: (await ask(n)).result, total: 1, limit: 1_000 };
     await post(approver, "deciding/approve", { seen });
+    return seen.id;
   });
   await inBatches(waitingCount, 50, ask);
 
@@ -106,4 +109,32 @@ await withDirector(async (approver) => {
   const buyer = (await post("", "account/sign_in", { email: last.email, password })).cookie;
   const theirs = (await post(buyer, "queue/waiting")).result.find((it) => it.turn === "yours");
   await post(buyer, "deciding/approve", { seen: theirs.case });
+
+  // One approval is invoiced in many installments, and each of the rest gets an overrun that waits.
+  const record = async (request_id, number, amount) =>
+    (await post(approver, "invoices/record", { request_id, number, amount })).result;
+  const [installed, ...others] = approvedIds.toReversed();
+  await record(installed, "Deposit", 1);
+  for (let n = 1; n <= installmentCount; n++) {
+    const seen = { id: await record(installed, `Part ${n}`, 1), total: 1 + n, limit: 1_000 };
+    await post(approver, "overruns/accept", { seen });
+  }
+  await inBatches(others.length, 20, (n) => record(others[n], "A-1", 3));
+
+  const overruns = (await post(buyer, "queue/waiting")).result.filter((it) => it.overrun);
+  assert.equal(overruns.length, others.length);
+  await post(buyer, "overruns/accept", { seen: overruns.find((it) => it.turn === "yours").case });
+  const { invoicing } = (await post(approver, "review/one", { id: installed })).result;
+  assert.equal(invoicing.cost, 1 + installmentCount);
+  const latest = { id: invoicing.voidable_id };
+  const { tally } = (await post(approver, "review/one_invoice", latest)).result;
+  assert.equal(tally.excesses.length, installmentCount - 1);
+  await post(approver, "invoices/void", { ...latest, reason: "Sent twice" });
+
+  // The buyer has added an approval of 1 and an excess of 2.
+  const { standings } = (await post(approver, "totals/overview")).result;
+  const approved = standings.reduce((sum, it) => sum + it.approved, 0);
+  assert.equal(approved, approvedCount + 1 + 2 + installmentCount - 1);
+  const found = (await post(approver, "ledger/page", { query: { search: "deposit" } })).result;
+  assert.deepEqual(found.rows.map((it) => it.invoiced), [installmentCount]);
 });
