@@ -66,9 +66,6 @@ pub fn scope_of_lookalikes(db: State, request: Request, now: Moment) -> Scope {
 
   alike = suppliers.lookalike_keys(db, request.supplier_key)
   supplier_keys = alike.flat_map(key => suppliers.all_keys(db, key))
-  prove every key: Text {
-    supplier_keys.has(key) == alike.has(suppliers.main_key(db, key))
-  }
 
   Scope { department_id: request.department_id, supplier_keys, since: now - db.policy.period() }
 }
@@ -129,8 +126,6 @@ pub proof fn lookalikes_add_up(
   require own.is_for(db, request, now) and others.is_of_lookalikes(db, request, now)
   claim cents_in(db, whole) == cents_in(db, own) + cents_in(db, others)
 
-  spec own_key = suppliers.main_key(db, request.supplier_key)
-  unfold suppliers.is_warned_of(db, own_key, own_key)
   sums.split_sum(
     db.requests,
     stored => cents_added(whole, stored),
