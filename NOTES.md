@@ -88,7 +88,7 @@ Invoices:
 - The sum with a request's lookalikes has each of them once, and leaves out their own lookalikes. It's
   shown while the request waits, if it's over the limit, with the lookalikes' approvals and excesses in
   a list of their own. A director is only asked to look again if the request's own total or the limit
-  has changed, and not this sum.
+  has changed, and not this sum, and a decision doesn't keep it.
 - If a new release takes two saved names for one supplier, they're merged when it starts.
 - Two departments can't have names that differ only in case or in extra spaces.
 - A request stays with the department that its asker was in when they asked.
