@@ -4,6 +4,7 @@ import ../share/money { Money }
 import ./bill { Bill }
 import ./deciding { Case }
 import ./invoice { Invoice }
+import ./overruns { lapsed_for }
 import ./referral { Referral }
 import ./request { Request }
 import ./rolling
@@ -58,6 +59,12 @@ pub fn weigh_all(db: State, now: Moment) -> List<Weighed> {
 
 // What a waiting request or overrun is weighed at, on top of the rolling total.
 fn added_by(db: State, request: Request, overrun: Invoice?, now: Moment) -> Money {
+  // `weigh_all` and its claim both call this, so only this would notice a slip.
+  claim match overrun {
+    some(billed) => result.units == billed.excess.units + lapsed_for(db, billed, request, now).units
+    none => result == request.amount
+  }
+
   invoice = overrun else return request.amount
   invoice.excess + Bill(db, invoice.request_id, request).lapsed(now - db.policy.period())
 }

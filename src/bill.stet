@@ -69,7 +69,11 @@ spec fn Bill.cents_after(self, since: Moment) -> Int {
 pub fn Bill.has_waiting(self) -> Bool { @invoices.any((_, it) => it.status is :waiting) }
 
 // Whether any invoice is accepted or waiting.
-pub fn Bill.has_standing(self) -> Bool { @invoices.any((_, it) => it.stands()) }
+pub fn Bill.has_standing(self) -> Bool {
+  claim result != @invoices.all((_, it) => it.status is :rejected(_, _) | :voided(_, _))
+
+  @invoices.any((_, it) => it.stands())
+}
 
 // The latest invoice that's still accepted, unless one is waiting. Voiding any other would change
 // what a later one adds to the cost.
