@@ -59,7 +59,8 @@ test "the buyer is warned of a misspelled supplier, and merges it on the spot"
     office.buyer.send(approving(ask_for(office.ann, 900, "Harbor Print"), total: 900))
     _ = ask_for(office.ann, 10, "Acme")
     tab = office.buyer.open_tab("/requests/{ask_for(office.ann, 200, "Harbour Print")}")
-    expect tab.texts(css(".total")) == ["Rolling total $200.00"] and tab.count(css(".alert")) == 1
+    expect tab.texts(css(".total")) == ["Rolling total $200.00", "Together $1,100.00"]
+    expect tab.count(css(".alert")) == 1
 
     tab.click("Merge with Harbor Print")
     tab.click("Merge them")
