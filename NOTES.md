@@ -40,7 +40,9 @@ The rolling total and decisions:
   weighed against, whatever happens later.
 - A request is filed under the supplier that was typed. It, its notes and each change of its status
   are dated when they're made.
-- Nobody approves or refuses a request of their own, or reads or writes the notes on one.
+- Nobody approves or refuses a request of their own, or reads or writes the notes on one. So for its
+  asker, its rows in the queue and the ledger have no note and no count, and no search or download
+  looks in its notes.
 - Nobody asks in someone else's name, or for a department that isn't theirs.
 - Nobody, in any role, makes more than 100 requests in 24 hours, whatever became of them.
 - A request is never edited or deleted, so what was approved is what was asked for.
@@ -48,6 +50,8 @@ The rolling total and decisions:
   didn't ask for it can cancel its approval.
 - If anyone who can sign in may decide a waiting request or overrun, it's listed as someone's turn.
 - A note is never changed or removed.
+- A note or a count of notes that's shown on a row belongs to that row's request.
+- Notes only ever add to what a search of the ledger finds, and it lists each request once.
 
 Invoices:
 
@@ -115,3 +119,12 @@ Invoices:
 - An overrun takes its place in the queue from when it was recorded. Totals has its excess under
   Waiting, without the cost that has left the period.
 - The ledger finds a request by any of its invoices' numbers, even a rejected or voided one's.
+- A queue row says how many notes its request has, and shows the latest with its author. An overrun's
+  row has those of its request. Notes don't change the order, or whose turn it is.
+- On a row, a note has one space for each run of spaces or line breaks, and none at its ends. If that's
+  over 80 characters, it's cut to 80 and "…". An emoji or a letter with its accents is one character.
+  Where the screen is too narrow for it, the line wraps, so that no more is cut off.
+- A ledger row says how many notes its request has, and "Invoice waiting" while an overrun on it waits.
+- The ledger's search looks in the text of all of a request's notes, but not at who wrote them. Each
+  word may be in a different note or field. The row shows the latest note that has any of the words,
+  with its author, even if that word is in another field too. The download has no notes.
