@@ -9,6 +9,7 @@ import ./deciding { Case }
 import ./departments
 import ./invoices
 import ./main { play }
+import ./notes
 import ./overruns
 import ./people { invited }
 import ./queue { Turn }
@@ -88,6 +89,10 @@ pub fn approved_for(
 // Records an invoice, and returns its id.
 pub fn bill_for(approver: TestClient, request_id: Str, number: Str, amount: Amount) -> Text {
   approver.send(Server.invoices.record(request_id, number, amount))
+}
+
+pub fn write_notes(approver: TestClient, request_id: Str, texts: [Str]) {
+  for text in texts { approver.send(Server.notes.add(request_id, text)) }
 }
 
 // Newest first.

@@ -52,7 +52,7 @@ pub data Asked {
   stage: Progress = :waiting,
   decided_hour: Int = 0,
   grounds: Grounds? = none,
-  note_count: Int = 0,
+  notes: List<Text> = [],
   invoices: List<Billed> = [],
 }
 
@@ -149,6 +149,13 @@ pub fn Model.may_decide(self, person: Person, asked: Asked) -> Bool {
     and (@is_director(person) or (@is_approver(person) and not @needs_director(asked)))
 }
 
+// No two notes are the same, so one that's shown on the wrong row is noticed.
+pub fn Model.next_note(self) -> Text { "Why #{@requests.sum(it => it.notes.size)}?" }
+
+pub fn Model.notes_for(self, person: Person, asked: Asked) -> List<Text> {
+  if person == asked.asker { [] } else { asked.notes }
+}
+
 // The act of someone who has just looked at the request.
 pub fn Model.handling(self, verb: Verb, at: Int) -> Act {
   :handle(verb, at, @weigh(@requests[at]).total, @limit)
@@ -231,7 +238,7 @@ fn Model.handled(self, person: Person, verb: Verb, asked: Asked, seen: (Int, Int
     }
     (:note, _) if @is_approver(person) and not is_own => Asked {
       ..asked,
-      note_count: asked.note_count + 1,
+      notes: asked.notes + [@next_note()],
     }
     else => none
   }

@@ -1,4 +1,5 @@
 // The notes that approvers leave on a request for each other.
+import unicode
 import server/backend { Tx, User }
 import server/private_rows { Private }
 import ./access { Approver }
@@ -38,4 +39,32 @@ export mutation add(user: User, edit db: State, edit tx: Tx, request_id: Text, t
   access.check_may_add_note(db, access.approver(user), request_id)
   note = Note { author_id: user.id, text, written_at: tx.now }
   db.notes.insert((request_id, tx.new_id()), Private(user.id, note))
+}
+
+// ## On a row of the queue or the ledger
+
+const max_excerpt_length = 80
+
+// How many notes a request has, and the shortened one that its row shows.
+pub data Glimpse { count: Int, excerpt: ShownNote? }
+
+// Shows the latest note that's wanted. The approver's own request looks as if it had no notes.
+pub fn glimpse(
+  db: State,
+  approver: Approver,
+  request_id: Str,
+  is_wanted: fn(ShownNote) -> Bool,
+) -> Glimpse {
+  written = on_request(db, approver, request_id) else []
+  Glimpse {
+    count: written.size,
+    excerpt: written.last_where(is_wanted).map(it => ShownNote { ..it, text: shortened(it.text) }),
+  }
+}
+
+// This counts graphemes, so that it never cuts an emoji in two, or a letter from its accent.
+fn shortened(text: Str) -> Text {
+  line = unicode.words(text).join(" ")
+  start = unicode.first_graphemes(line, max_excerpt_length)
+  if start.size < line.size { "{start}…" } else { line }
 }

@@ -73,3 +73,20 @@ test "no button on a request's screen loses a note that's being typed" with scen
     }
   })
 }
+
+// ## Shortening
+
+expect shortened("Call\n\nthem") == "Call them"
+expect shortened(" \r\nCall \t\u{a0}them\u{2028}now\n") == "Call them now"
+
+test "spaces are joined up before a note is measured" {
+  half = "x".repeat(40)
+  expect shortened("{half}{" ".repeat(100)}{half[1..]}\n") == "{half} {half[1..]}"
+  expect shortened("{half}\n\n{half}") == "{half} {half[1..]}…"
+}
+
+test "a note is cut after 80 characters, however they're encoded" {
+  character = each("x", "é", "e\u{301}", "紙", "🇫🇷", "👩\u{200d}💻")
+  eighty = character.repeat(80)
+  expect shortened(eighty) == eighty and shortened("{eighty}{character}") == "{eighty}…"
+}

@@ -7,6 +7,7 @@ import ./access
 import ./backlog { Weighed }
 import ./deciding { Case }
 import ./invoices { ShownInvoice }
+import ./notes { Glimpse }
 import ./referral { Referral }
 import ./roles
 import ./state { State, database }
@@ -22,6 +23,7 @@ pub data Waiting {
   referral: Referral,
   turn: Turn,
   is_asker_disabled: Bool,
+  notes: Glimpse,
 }
 
 // Oldest first. This reads the store itself, since a query that takes `db` can't read the accounts.
@@ -34,13 +36,15 @@ export query waiting(call: http.Request, user: User, now: Now) -> List<Waiting> 
     Weighed { request, overrun, case, referral } = weighed
     turn = whose_turn(approver.id, approver.rank, weighed, buyer_ids)
     is_asker_disabled = accounts.get(request.asker_id)?.disabled == true
+    request_id = overrun?.request_id else case.id
     Waiting {
-      request: Summary(db, overrun?.request_id else case.id, request),
+      request: Summary(db, request_id, request),
       overrun: overrun.map(invoice => ShownInvoice(db, case.id, invoice)),
       case,
       referral,
       turn,
       is_asker_disabled,
+      notes: notes.glimpse(db, approver, request_id, _ => true),
     }
   }))
 }

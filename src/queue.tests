@@ -2,9 +2,12 @@ import test_tabs { BrowserTab, css }
 import server/scenarios { becomes_true }
 import ./account { joined, signed_in }
 import ./departments
-import ./helpers { Office, approving, ask_for, in_office, meter_in }
+import ./helpers {
+  Office, approved_for, approving, ask_for, bill_for, in_office, meter_in, write_notes,
+}
 import ./main { play }
 import ./people { Details, person_called, reassign }
+import ./review
 
 fn tray(tab: BrowserTab, turn: Turn) -> List<Text> { tab.texts(css(".tray-{turn.name} .what p")) }
 
@@ -159,6 +162,83 @@ test "just the requests of those who are disabled now say so" (changes: [(Asker,
     for at, id in ids {
       tab.visit("/requests/{id}")
       expect tab.is_visible(has_left) == is_disabled[at]
+    }
+  })
+}
+
+// ## Notes
+
+// What the row of this request or overrun says about notes, if anything.
+fn note_line(tab: BrowserTab, id: Str) -> Text? {
+  expect tab.count(css(".tray a[href$='{id}']")) == 1
+  tab.texts(css(".tray a[href$='{id}'] .note-line")).first()
+}
+
+test "a row counts its request's notes and shows the latest, and keeps its place and its turn"
+    with scenarios, test_tabs {
+  in_office(office => {
+    (first, second) = (ask_for(office.ann, 100), ask_for(office.ann, 200))
+    (buyers, directors) = (office.buyer.open_tab("/queue"), office.director.open_tab("/queue"))
+    write_notes(office.buyer, first, ["Hold this for a second quote"])
+    write_notes(office.director, first, ["The quote came in"])
+
+    for (tab, turn) in [(buyers, Turn.yours), (directors, Turn.buyers)] {
+      expect becomes_true(10s, () => note_line(tab, first) == "2 notes Director: The quote came in")
+      expect note_line(tab, second) is none
+      expect tab.texts(css(".tray-{turn.name} .amount")) == ["$100.00", "$200.00"]
+    }
+  })
+}
+
+test "a row's note is shortened, is shown as typed, and fits a phone" with scenarios, test_tabs {
+  set_time_limit(2m)
+  in_office(office => {
+    (id, eighty) = (ask_for(office.ann, 100), "x".repeat(80))
+    tab = office.buyer.open_tab("/queue")
+    tab.resize(390, 800)
+    for (text, line) in [
+      (Text("Call\n\nthem"), Text("1 note bea: Call them")),
+      (eighty, "2 notes bea: {eighty}"),
+      ("{eighty}x", "3 notes bea: {eighty}…"),
+      ("<b>Stop</b>", "4 notes bea: <b>Stop</b>"),
+    ] {
+      write_notes(office.buyer, id, [text])
+      expect becomes_true(10s, () => note_line(tab, id) == line)
+      expect not tab.overflows_horizontally(css("html, .tray, .note-line"))
+    }
+
+    tab.visit("/requests/{id}")
+    expect tab.texts(css(".note p")) == ["Call them", eighty, "{eighty}x", "<b>Stop</b>"]
+    written = office.buyer.send(Server.review.one(id)).notes else []
+    expect written[0].text == "Call\n\nthem"
+  })
+}
+
+test "an overrun's row has its request's notes, and another in the same total doesn't"
+    with scenarios, test_tabs {
+  in_office(office => {
+    approved = approved_for(office, 600)
+    write_notes(office.buyer, approved, ["Freight is extra"])
+    (overrun, other) = (bill_for(office.buyer, approved, "A-1", 650), ask_for(office.ann, 50))
+
+    tab = office.buyer.open_tab("/queue")
+    expect note_line(tab, overrun) == "1 note bea: Freight is extra"
+    expect note_line(tab, other) is none
+  })
+}
+
+test "an approver's own request and its overrun look as if they had no notes"
+    with scenarios, test_tabs {
+  in_office(office => {
+    (waiting, approved) = (ask_for(office.buyer, 10), approved_for(office, 20, asker: office.buyer))
+    overrun = bill_for(office.director, approved, "A-1", 30)
+    for id in [waiting, approved] { write_notes(office.director, id, ["Keep an eye on this"]) }
+
+    (buyers, directors) = (office.buyer.open_tab("/queue"), office.director.open_tab("/queue"))
+    for id in [waiting, overrun] { expect note_line(buyers, id) is none }
+    expect not buyers.received_text().contains("Keep an eye")
+    for id in [waiting, overrun] {
+      expect note_line(directors, id) == "1 note Director: Keep an eye on this"
     }
   })
 }

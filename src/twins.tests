@@ -67,7 +67,7 @@ pub fn Twins.status_of(self, person: Person, act: Act) -> Int {
         :refuse => Server.deciding.refuse(seen, "")
         :withdraw => Server.asking.withdraw(id)
         :cancel => Server.deciding.cancel(id, "")
-        :note => Server.notes.add(id, "Why?")
+        :note => Server.notes.add(id, @model.next_note())
       })
     }
     :record(at, number, dollars) => {
@@ -203,6 +203,8 @@ pub fn Twins.check_lists(self, person: Person) {
       asked = @model.requests[@request_ids.find(it.request.id) else panic("it was just compared")]
       @check_referral(asked, true, it.referral)
       expect (it.overrun?.excess else 0) == money_of(asked.waiting_excess())
+      expect it.notes.count == @model.notes_for(person, asked).size
+      expect it.notes.excerpt?.text == @model.notes_for(person, asked).last()
       expect not (it.turn is :buyers and @model.needs_director(asked))
     }
   } else {
@@ -228,8 +230,8 @@ pub fn Twins.check_request(self, person: Person, at: Int) {
   expect shown.request.stage.name == asked.stage.name
   @check_referral(asked, asked.stage is :waiting, shown.referral)
   @check_lookalikes(asked, asked.stage is :waiting, shown.with_lookalikes)
-  expect shown.notes.map(it => Int(it.size))
-    == if asked.asker == person { none } else { some(asked.note_count) }
+  expect shown.notes.map(written => written.map(it => it.text))
+    == if asked.asker == person { none } else { some(asked.notes) }
 
   expected = if asked.stage is :waiting { some(@model.weigh(asked)) } else { asked.grounds }
   @check_tally(@request_ids[at], shown.tally, expected)

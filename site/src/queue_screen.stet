@@ -4,6 +4,7 @@ import ../../src/account
 import ../../src/queue { Turn, Waiting }
 import ./badges { DisabledAskerBadge }
 import ./meter { Meter }
+import ./note_line { NoteLine }
 import ./setup_hints { SetupHints }
 import ./shell { Shell }
 import ./words
@@ -84,6 +85,7 @@ view WaitingRow(waiting: Waiting) {
         </small>
         for reason in @reasons { <small class="warning">{reason}</small> }
       </div>
+      <NoteLine notes={waiting.notes}/>
     </a>
   </li>
 }
