@@ -28,6 +28,7 @@ pub data Entry {
   decider: Text?,
   invoiced: Money?,             // the sum of its accepted invoices, if it has any
   invoice_numbers: List<Text>,  // theirs, in order
+  is_invoice_waiting: Bool,
 }
 
 pub Entry is fields.Fields
@@ -65,6 +66,7 @@ fn Entry.new(db: State, request_id: Str, bill: Bill) -> Entry {
     decider,
     invoiced,
     invoice_numbers,
+    is_invoice_waiting: bill.has_waiting(),
   }
 }
 

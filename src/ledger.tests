@@ -1,5 +1,5 @@
-import test_tabs { css }
-import server/scenarios
+import test_tabs { BrowserTab, css }
+import server/scenarios { becomes_true }
 import ./helpers {
   Office, accepting, approved_for, approving, ask_for, bill_for, in_office, rejecting, rows_of,
 }
@@ -82,7 +82,7 @@ test "the ledger shows what's invoiced, and can show just the approvals that are
     everything = rows_of(tab)
     expect everything == [
       "Dune Paper | Design ann | Mar 1, 2027 | $1.00 | Waiting",
-      "Cove Paper | Design ann | Mar 1, 2027 | $5.00 | Approved by Director",
+      "Cove Paper | Design ann | Mar 1, 2027 | $5.00 | Invoice waiting | Approved by Director",
       "Bolt Paper | Design ann | Mar 1, 2027 | $50.00 | Approved by Director",
       "Acme Paper | Design ann | Mar 1, 2027 | $900.00 | $850.00 | Approved by Director",
     ]
@@ -129,4 +129,25 @@ test "the download ends with what's invoiced, and the accepted numbers in order"
     expect lines.map(line => line.replace("\"", "").split(',').list()[9..].join("|"))
       == ["Invoiced|Invoices", "850.00|A-1; A-2", "|", "|", "|", "6.00|'=1+1", "6.00|'007"]
   })
+}
+
+test "a request is marked just while an overrun on it waits, beside any sum"
+    with scenarios, test_tabs {
+  in_office(office => {
+    id = approved_for(office, 600)
+    first = bill_for(office.buyer, id, "A-1", 650)
+    tab = office.buyer.open_tab("/requests")
+    expect_invoiced(tab, "Invoice waiting")
+    office.buyer.send(accepting(first, total: 650))
+    expect_invoiced(tab, "$650.00")
+    second = bill_for(office.buyer, id, "A-2", 10)
+    expect_invoiced(tab, "$650.00 Invoice waiting")
+    office.buyer.send(rejecting(second, total: 660))
+    expect_invoiced(tab, "$650.00")
+  })
+}
+
+fn expect_invoiced(tab: BrowserTab, cell: Str) {
+  row = "Acme Paper | Design ann | Mar 1, 2027 | $600.00 | {cell} | Approved by Director"
+  expect becomes_true(10s, () => rows_of(tab) == [row])
 }

@@ -155,6 +155,7 @@ fn Twins.check_ledger(self) {
       Int(it.invoices.count(one => one.stage is :accepted)),
     )
   )
+  expect rows.map(it => it.is_invoice_waiting) == @model.requests.map(it => it.waiting_excess() > 0)
 }
 
 // If anyone may decide a request or an overrun, then someone is told that it's waiting for them.

@@ -107,7 +107,12 @@ view Cell(request: Entry, field: Text) {
     "department" => <div>{request.department}<small>{request.asker}</small></div>
     "asked_at" => "{locale.moment_date(request.asked_at)}"
     "amount" => "{words.amount(request.amount)}"
-    "invoiced" => if request.invoiced is some(sum) { "{words.amount(sum)}" }
+    "invoiced" => {
+      if request.invoiced is some(sum) { "{words.amount(sum)}" }
+      if request.is_invoice_waiting {
+        <div><span class="badge warning">"Invoice waiting"</span></div>
+      }
+    }
     else => <div>
       <StageBadge stage={request.stage}/>
       if request.decider is some(name) { <span class="muted">" by {name}"</span> }
