@@ -9,6 +9,7 @@ import ./access { Approver }
 import ./bill { Bill }
 import ./departments { Department }
 import ./invoice { Invoice, number_key }
+import ./notes { Glimpse }
 import ./request { Request, Stage }
 import ./state { State }
 import ./summary { Summary }
@@ -29,6 +30,7 @@ pub data Entry {
   invoiced: Money?,             // the sum of its accepted invoices, if it has any
   invoice_numbers: List<Text>,  // theirs, in order
   is_invoice_waiting: Bool,
+  notes: Glimpse = Glimpse {},  // only looked up for the rows of the page that's sent
 }
 
 pub Entry is fields.Fields
@@ -71,7 +73,13 @@ fn Entry.new(db: State, request_id: Str, bill: Bill) -> Entry {
 }
 
 export query page(user: User, db: State, query: Query) -> ServerPage<Entry> {
-  query.page_of(matching(db, access.approver(user), query))
+  (approver, words) = (access.approver(user), query.search_words())
+  var shown = query.page_of(matching(db, approver, query))
+  for edit entry in shown.rows {
+    entry.notes = notes.glimpse(db, approver, entry.id, note => has_any(note.text, words))
+  }
+
+  shown
 }
 
 export query department_choices(user: User, db: State) -> List<Department> {
@@ -111,6 +119,7 @@ export query spreadsheet(user: User, db: State, query: Query) -> Text {
 fn matching(db: State, approver: Approver, query: Query) -> List<Entry> {
   (filters, words) = (Filters(query), query.search_words())
   var found = List<Entry>(), by_request = invoices_by_request(db, approver)
+  noted_ids = if words.is_empty() { Set<Text>() } else { notes.noted_ids(db) }
   for row in db.requests.all() {
     request = access.read_any(approver, row.value())
     if not filters.allow(db, request) { continue }
@@ -121,7 +130,10 @@ fn matching(db: State, approver: Approver, query: Query) -> List<Entry> {
       continue
     }
 
-    if has_words(entry, bill, words) { found.push(entry) }
+    noted = if noted_ids.has(id) { notes.folded(db, approver, id) } else { [] }
+    if words.all(word => has_word(entry, bill, word) or noted.any(text => text.contains(word))) {
+      found.push(entry)
+    }
   }
 
   order = query.order("-asked_at")
@@ -165,14 +177,18 @@ fn Filters.allow(self, db: State, request: Request) -> Bool {
       or @supplier_keys.has(suppliers.main_key(db, request.supplier_key)))
 }
 
-fn has_words(entry: Entry, bill: Bill, words: [Text]) -> Bool {
+fn has_word(entry: Entry, bill: Bill, word: Str) -> Bool {
   Entry { asker, department, supplier, reason, amount, .. } = entry
-  words.all(word => {
-    text_search.contains("{asker} {department} {supplier} {reason} {amount}", word)
-      or bill.invoices.any(
-        (_, it) => text_search.contains("{it.number} {number_key(it.number)}", word)
-      )
-  })
+  text_search.contains("{asker} {department} {supplier} {reason} {amount}", word)
+    or bill.invoices.any(
+      (_, it) => text_search.contains("{it.number} {number_key(it.number)}", word)
+    )
+}
+
+fn has_any(text: Str, words: [Text]) -> Bool {
+  if words.is_empty() { return false }
+  folded = text_search.fold(text)
+  words.any(word => folded.contains(word))
 }
 
 fn sort(edit rows: List<Entry>, field: Str) {

@@ -1,7 +1,9 @@
 import test_tabs { BrowserTab, css }
 import server/scenarios { becomes_true }
+import ./asking
 import ./helpers {
-  Office, accepting, approved_for, approving, ask_for, bill_for, in_office, rejecting, rows_of,
+  Office, accepting, approved_for, approving, ask_for, bill_for, in_office, pass_time, refusing,
+  rejecting, rows_of, write_notes,
 }
 import ./invoices
 
@@ -150,4 +152,108 @@ test "a request is marked just while an overrun on it waits, beside any sum"
 fn expect_invoiced(tab: BrowserTab, cell: Str) {
   row = "Acme Paper | Design ann | Mar 1, 2027 | $600.00 | {cell} | Approved by Director"
   expect becomes_true(10s, () => rows_of(tab) == [row])
+}
+
+// ## Notes
+
+test "a row counts its own request's notes, beside a waiting invoice" with scenarios, test_tabs {
+  in_office(office => {
+    id = approved_for(office, 600)
+    write_notes(office.buyer, id, ["Freight is extra"])
+    _ = (bill_for(office.buyer, id, "A-1", 650), ask_for(office.ann, 50))
+    expect rows_of(office.buyer.open_tab("/requests")) == [
+      "Acme Paper | Design ann | Mar 1, 2027 | $50.00 | Waiting",
+      "Acme Paper 1 note | Design ann | Mar 1, 2027 | $600.00 | Invoice waiting | Approved by Director",
+    ]
+  })
+}
+
+// Each row's amount, and what it says about notes.
+fn search_for(tab: BrowserTab, words: Str) -> List<Text> {
+  tab.visit("/requests?search={words.replace(" ", "+")}")
+  rows_of(tab).map(row => {
+    cells = row.split_text(" | ")
+    "{cells[3]}{cells[0].strip_prefix("Acme Paper") else panic("each is for Acme's paper")}"
+  })
+}
+
+test "the search looks in every note, and a row shows the latest that has one of its words"
+    with scenarios, test_tabs {
+  in_office(office => {
+    (first, second) = (ask_for(office.ann, 100), ask_for(office.ann, 200))
+    office.buyer.send(refusing(second, total: 200))
+    office.buyer.send(approving(first, total: 100))
+    office.ann.send(Server.asking.withdraw(ask_for(office.ann, 300)))
+    write_notes(office.buyer, first, ["Café discount", "Discount ends in June"])
+    write_notes(office.buyer, second, ["No discount here"])
+
+    tab = office.director.open_tab("/requests")
+    latest = "$100.00 2 notes bea: Discount ends in June"
+    expect search_for(tab, "DISCOUNT") == ["$200.00 1 note bea: No discount here", latest]
+    expect search_for(tab, "cafe acme") == ["$100.00 2 notes bea: Café discount"]
+    expect search_for(tab, "cafe june") == [latest]
+    for words in ["june here", "Bea", "discountdiscount"] {
+      expect office.director.send(Server.ledger.page(Query { search: words })).total == 0
+    }
+
+    expect search_for(tab, "paper") == ["$300.00", "$200.00 1 note", "$100.00 2 notes"]
+  })
+}
+
+test "a word is found past the part of a note that's shown, or in another field too"
+    with scenarios, test_tabs {
+  in_office(office => {
+    long = "x".repeat(80)
+    write_notes(office.buyer, ask_for(office.ann, 5), ["Recycled\npaper", "{long} rebate", "Later"])
+    tab = office.buyer.open_tab("/requests")
+    expect search_for(tab, "rebate") == ["$5.00 3 notes bea: {long}…"]
+    expect search_for(tab, "paper") == ["$5.00 3 notes bea: Recycled paper"]
+  })
+}
+
+test "the count, the pages, the filters and the download follow a search of the notes"
+    with scenarios, test_tabs {
+  set_time_limit(2m)
+  in_office(office => {
+    ids = List.filled_by(30, _ => ask_for(office.ann, 10))
+    for id in ids[..27] { write_notes(office.buyer, id, ["Tender", "Tender"]) }
+    check_tenders(office)
+    office.buyer.send(refusing(ids[4], total: 10))
+    if each(false, true) { pass_time(1s) }
+
+    check_tenders(office)
+    refused = Query { search: "tender", filter: "stage:refused" }
+    expect office.director.send(Server.ledger.page(refused)).rows.map(it => it.id) == [ids[4]]
+    expect office.director.send(Server.ledger.spreadsheet(refused)).lines().size == 2
+  })
+}
+
+fn check_tenders(office: Office) {
+  tab = office.director.open_tab("/requests?search=tender")
+  expect tab.texts(css(".note-line")) == List.filled(25, Text("2 notes bea: Tender"))
+  expect tab.screen().contains("1–25 of 27")
+  tab.click("Next page")
+  expect rows_of(tab).size == 2 and tab.screen().contains("26–27 of 27")
+
+  tab.click("Download CSV")
+  lines = tab.downloads().last()?.text().lines() else []
+  expect lines.size == 1 + 27 and not lines.any(line => line.contains("Tender"))
+  expect lines[0].replace("\"", "")
+    == "Asked,Asker,Department,Supplier,Reason,Amount,Status,By,On,Invoiced,Invoices"
+}
+
+test "an approver can't count, search or download by the notes on their own request"
+    with scenarios, test_tabs {
+  in_office(office => {
+    write_notes(office.director, ask_for(office.buyer, 10), ["Suspicious paper"])
+    tab = office.buyer.open_tab("/requests")
+    expect search_for(tab, "paper") == ["$10.00"]
+    expect not tab.received_text().contains("Suspicious")
+
+    guess = Query { search: "suspicious" }
+    for (approver, count) in [(office.buyer, 0), (office.director, 1)] {
+      expect approver.send(Server.ledger.page(guess)).total == count
+      expect approver.send(Server.ledger.spreadsheet(guess)).lines().size == 1 + count
+    }
+  })
 }

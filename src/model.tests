@@ -156,6 +156,13 @@ pub fn Model.notes_for(self, person: Person, asked: Asked) -> List<Text> {
   if person == asked.asker { [] } else { asked.notes }
 }
 
+// Whether a search finds a request. The words are in lower case, and none is in a supplier's name,
+// an amount or an invoice's number.
+pub fn Model.is_found(self, person: Person, asked: Asked, words: [Str]) -> Bool {
+  texts = @notes_for(person, asked) + ["{asked.asker.name} {asked.team.name} Paper"]
+  words.all(word => texts.any(text => text.lower_ascii().contains(word)))
+}
+
 // The act of someone who has just looked at the request.
 pub fn Model.handling(self, verb: Verb, at: Int) -> Act {
   :handle(verb, at, @weigh(@requests[at]).total, @limit)

@@ -1,4 +1,5 @@
 // The notes that approvers leave on a request for each other.
+import text_search
 import unicode
 import server/backend { Tx, User }
 import server/private_rows { Private }
@@ -46,7 +47,7 @@ export mutation add(user: User, edit db: State, edit tx: Tx, request_id: Text, t
 const max_excerpt_length = 80
 
 // How many notes a request has, and the shortened one that its row shows.
-pub data Glimpse { count: Int, excerpt: ShownNote? }
+pub data Glimpse { count: Int = 0, excerpt: ShownNote? = none }
 
 // Shows the latest note that's wanted. The approver's own request looks as if it had no notes.
 pub fn glimpse(
@@ -67,4 +68,16 @@ fn shortened(text: Str) -> Text {
   line = unicode.words(text).join(" ")
   start = unicode.first_graphemes(line, max_excerpt_length)
   if start.size < line.size { "{start}…" } else { line }
+}
+
+// ## For the ledger's search
+
+// The requests that have notes. Listing them once is quicker than looking for each request's.
+pub fn noted_ids(db: State) -> Set<Text> { Set.of(db.notes.all().keys().map(key => key.0)) }
+
+// A request's notes without case or accents, as a search's words are. The approver's own has none.
+pub fn folded(db: State, approver: Approver, request_id: Str) -> List<Text> {
+  (access.notes_on(db, approver, request_id) else []).map(
+    ((_, note)) => text_search.fold(note.text)
+  )
 }

@@ -122,6 +122,7 @@ pub fn Twins.check_everything(self) {
   @check_ledger()
   for person in @clients.keys() {
     @check_lists(person)
+    if @model.is_approver(person) { @check_search(person) }
     for at in 0..@request_ids.size { @check_request(person, at) }
   }
 }
@@ -156,6 +157,23 @@ fn Twins.check_ledger(self) {
     )
   )
   expect rows.map(it => it.is_invoice_waiting) == @model.requests.map(it => it.waiting_excess() > 0)
+}
+
+fn Twins.check_search(self, person: Person) {
+  for search in ["", "paper", "why", "#1?", "why sales", "#0? #1?", "#2 design", "bo"] {
+    var expected = List<(Text, Int, Text?)>()
+    words = search.words().list()
+    for at, asked in @model.requests {
+      if not @model.is_found(person, asked, words) { continue }
+      written = @model.notes_for(person, asked)
+      latest = written.last_where(text => words.any(word => text.lower_ascii().contains(word)))
+      expected.push((@request_ids[at], written.size, latest))
+    }
+
+    query = Query { search, sort: "asked_at", page_size: 100 }
+    rows = @clients[person].send(Server.ledger.page(query)).rows
+    expect rows.map(it => (it.id, it.notes.count, it.notes.excerpt?.text)) == expected
+  }
 }
 
 // If anyone may decide a request or an overrun, then someone is told that it's waiting for them.

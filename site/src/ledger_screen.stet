@@ -6,6 +6,7 @@ import extra/data_table { DataTable, FilterOption, Query, column }
 import ../../src/ledger { Entry }
 import ../../src/suppliers
 import ./badges { StageBadge }
+import ./note_line { NoteLine }
 import ./shell { Shell }
 import ./words
 
@@ -103,6 +104,7 @@ view Cell(request: Entry, field: Text) {
     "supplier" => <div>
       <a class="row-link" href="/requests/{request.id}"><strong>{request.supplier}</strong></a>
       <small>{request.reason}</small>
+      <NoteLine notes={request.notes}/>
     </div>
     "department" => <div>{request.department}<small>{request.asker}</small></div>
     "asked_at" => "{locale.moment_date(request.asked_at)}"
