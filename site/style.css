@@ -30,6 +30,11 @@ label input[role=combobox] { width: 100% }
   .panels { grid-template-columns: minmax(0, 1fr) 22rem }
 }
 
+/* The ledger's search box gives way, so that its other controls fit on one line. */
+@media (min-width: 75rem) {
+  .table-layout:has(.ledger) > .table-toolbar > :first-child { flex: 1 1 6rem; min-width: 0; max-width: 18rem }
+}
+
 /* People paste long links into reasons and notes. */
 main :is(h1, h2, p, blockquote, li a), .wrap * { overflow-wrap: anywhere }
 

@@ -154,6 +154,30 @@ fn expect_invoiced(tab: BrowserTab, cell: Str) {
   expect becomes_true(10s, () => rows_of(tab) == [row])
 }
 
+test "at 1,280 pixels, Columns is beside the other controls, even with every filter on"
+    with scenarios, test_tabs {
+  set_time_limit(2m)
+  in_office(office => {
+    fill_ledger(office)
+    tab = office.buyer.open_tab("/requests")
+    tab.resize(1_280, 800)
+    filtered = Query {}
+      .with_filter("stage", "approved", true)
+      .with_filter("supplier", "acme", true)
+      .with_filter("department", office.design_id, true)
+      .with_filter_value("uninvoiced", "yes")
+
+    for address in [Text("/requests"), "/requests?search=toner&filter={filtered.filter}"] {
+      tab.visit(address)
+      (search, columns) = (tab.bounding_box(css("input[type=search]")), tab.bounding_box("Columns"))
+      expect (columns.y - search.y).abs() < 4.0 and search.width >= 96.0
+      expect not tab.overflows_horizontally(css("html"))
+    }
+
+    expect tab.is_visible("Reset") and rows_of(tab).size == 1
+  })
+}
+
 // ## Notes
 
 test "a row counts its own request's notes, beside a waiting invoice" with scenarios, test_tabs {

@@ -83,6 +83,7 @@ view LedgerScreen(
     label="All requests"
     empty="Nobody has asked for anything yet."
     cell={Cell}
+    class="ledger"
   >
     view filters() {
       <label>
