@@ -235,6 +235,19 @@ test "a word is found past the part of a note that's shown, or in another field 
   })
 }
 
+test "a long note doesn't make the ledger scroll sideways" with scenarios, test_tabs {
+  set_time_limit(2m)
+  in_office(office => {
+    write_notes(office.buyer, ask_for(office.ann, 5), ["W".repeat(2_000)])
+    tab = office.buyer.open_tab("/requests?search=ww")
+    for width in [390, 1_280] {
+      tab.resize(width, 800)
+      expect tab.count(css(".excerpt")) == 1
+      expect not tab.overflows_horizontally(css("html, .ledger, .note-line"))
+    }
+  })
+}
+
 test "the count, the pages, the filters and the download follow a search of the notes"
     with scenarios, test_tabs {
   set_time_limit(2m)
