@@ -36,6 +36,8 @@ pub data Entry {
 pub Entry is fields.Fields
 
 fn Entry.new(db: State, request_id: Str, bill: Bill) -> Entry {
+  claim result.id == request_id
+
   Summary {
     id,
     asker,
@@ -73,6 +75,10 @@ fn Entry.new(db: State, request_id: Str, bill: Bill) -> Entry {
 }
 
 export query page(user: User, db: State, query: Query) -> ServerPage<Entry> {
+  claim if succeeds {
+    every it in result.rows { it.notes.is_of(db, it.id, user.id) }
+  }
+
   (approver, words) = (access.approver(user), query.search_words())
   var shown = query.page_of(matching(db, approver, query))
   for edit entry in shown.rows {
@@ -117,10 +123,17 @@ export query spreadsheet(user: User, db: State, query: Query) -> Text {
 }
 
 fn matching(db: State, approver: Approver, query: Query) -> List<Entry> {
+  // However many of its notes match, a request is listed once.
+  claim every id: Text { result.count(it => it.id == id) <= 1 }
+
   (filters, words) = (Filters(query), query.search_words())
   var found = List<Entry>(), by_request = invoices_by_request(db, approver)
   noted_ids = if words.is_empty() { Set<Text>() } else { notes.noted_ids(db) }
   for row in db.requests.all() {
+    invariant every id: Text {
+      found.count(it => it.id == id) <= if _rest.rows_left().get(id) is none { 1 } else { 0 }
+    }
+
     request = access.read_any(approver, row.value())
     if not filters.allow(db, request) { continue }
     id = row.key()

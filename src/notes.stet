@@ -26,6 +26,7 @@ pub fn on_request(db: State, approver: Approver, request_id: Str) -> List<ShownN
   claim (result is not none)
     == (db.request(request_id) is some(asked) and asked.asker_id != approver.id)
   claim if result is some(shown) { are_notes_on(db, request_id, shown) }
+  claim if result is some(shown) { shown.size == db.notes.count_in(:under(request_id)) }
 
   notes = try access.notes_on(db, approver, request_id)
   notes.map(((id, note)) => ShownNote {
@@ -49,6 +50,20 @@ const max_excerpt_length = 80
 // How many notes a request has, and the shortened one that its row shows.
 pub data Glimpse { count: Int = 0, excerpt: ShownNote? = none }
 
+// Whether it counts just this request's notes, and shows one of those or none. It has to be empty
+// on the reader's own request.
+pub spec fn Glimpse.is_of(self, db: State, request_id: Text, reader_id: Str) -> Bool {
+  if db.request(request_id) is none or db.request(request_id)?.asker_id == reader_id {
+    return @count == 0 and @excerpt is none
+  }
+
+  @count == db.notes.count_in(:under(request_id))
+    and if @excerpt is some(shown) {
+      db.notes.row((request_id, shown.id)) is some(stored)
+        and shown.text == shortened(unsealed(stored).text)
+    }
+}
+
 // Shows the latest note that's wanted. The approver's own request looks as if it had no notes.
 pub fn glimpse(
   db: State,
@@ -56,6 +71,8 @@ pub fn glimpse(
   request_id: Str,
   is_wanted: fn(ShownNote) -> Bool,
 ) -> Glimpse {
+  claim result.is_of(db, request_id, approver.id)
+
   written = on_request(db, approver, request_id) else []
   Glimpse {
     count: written.size,
@@ -77,6 +94,8 @@ pub fn noted_ids(db: State) -> Set<Text> { Set.of(db.notes.all().keys().map(key 
 
 // A request's notes without case or accents, as a search's words are. The approver's own has none.
 pub fn folded(db: State, approver: Approver, request_id: Str) -> List<Text> {
+  claim if db.request(request_id)?.asker_id == approver.id { result.is_empty() }
+
   (access.notes_on(db, approver, request_id) else []).map(
     ((_, note)) => text_search.fold(note.text)
   )

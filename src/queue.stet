@@ -3,7 +3,7 @@
 import server/backend { Now, User }
 import server/http
 import server/members { Members }
-import ./access
+import ./access { Approver }
 import ./backlog { Weighed }
 import ./deciding { Case }
 import ./invoices { ShownInvoice }
@@ -31,8 +31,14 @@ pub data Waiting {
 export query waiting(call: http.Request, user: User, now: Now) -> List<Waiting> {
   approver = access.approver(user)
   accounts = database.members()
+  database.read(call, db => rows(db, approver, accounts, now))
+}
+
+fn rows(db: State, approver: Approver, accounts: Members, now: Moment) -> List<Waiting> {
+  claim every it in result { it.notes.is_of(db, it.request.id, approver.id) }
+
   buyer_ids = buyers_among(accounts)
-  database.read(call, db => access.waiting_requests(db, approver, now).map(weighed => {
+  access.waiting_requests(db, approver, now).map(weighed => {
     Weighed { request, overrun, case, referral } = weighed
     turn = whose_turn(approver.id, approver.rank, weighed, buyer_ids)
     is_asker_disabled = accounts.get(request.asker_id)?.disabled == true
@@ -46,7 +52,7 @@ export query waiting(call: http.Request, user: User, now: Now) -> List<Waiting> 
       is_asker_disabled,
       notes: notes.glimpse(db, approver, request_id, _ => true),
     }
-  }))
+  })
 }
 
 // The ids of the buyers who can sign in.
