@@ -126,12 +126,25 @@ fn matching(db: State, approver: Approver, query: Query) -> List<Entry> {
   // However many of its notes match, a request is listed once.
   claim every id: Text { result.count(it => it.id == id) <= 1 }
 
+  // Whatever the notes say, they never hide a request that matches without them.
+  claim every id: Text {
+    if matches_without_notes(db, id, Filters(query), query.search_words()) {
+      result.any(it => it.id == id)
+    }
+  }
+
   (filters, words) = (Filters(query), query.search_words())
   var found = List<Entry>(), by_request = invoices_by_request(db, approver)
   noted_ids = if words.is_empty() { Set<Text>() } else { notes.noted_ids(db) }
   for row in db.requests.all() {
     invariant every id: Text {
       found.count(it => it.id == id) <= if _rest.rows_left().get(id) is none { 1 } else { 0 }
+    }
+
+    invariant every id: Text {
+      if _rest.rows_left().get(id) is none and matches_without_notes(db, id, filters, words) {
+        found.any(it => it.id == id)
+      }
     }
 
     request = access.read_any(approver, row.value())
@@ -153,6 +166,15 @@ fn matching(db: State, approver: Approver, query: Query) -> List<Entry> {
   sort(edit found, order.field)
   if order.is_descending { found.reverse() }
   found
+}
+
+// This leaves out the invoices, and so the filter that looks at them.
+spec fn matches_without_notes(db: State, id: Text, filters: Filters, words: [Text]) -> Bool {
+  request = db.request(id) else return false
+  Summary { asker, department, supplier, reason, amount, .. } = Summary(db, id, request)
+  filters.allow(db, request)
+    and not filters.is_uninvoiced
+    and words.all(word => has_in_fields(asker, department, supplier, reason, amount, word))
 }
 
 // This reads the invoices once, which is quicker than looking for each request's.
@@ -192,10 +214,21 @@ fn Filters.allow(self, db: State, request: Request) -> Bool {
 
 fn has_word(entry: Entry, bill: Bill, word: Str) -> Bool {
   Entry { asker, department, supplier, reason, amount, .. } = entry
-  text_search.contains("{asker} {department} {supplier} {reason} {amount}", word)
+  has_in_fields(asker, department, supplier, reason, amount, word)
     or bill.invoices.any(
       (_, it) => text_search.contains("{it.number} {number_key(it.number)}", word)
     )
+}
+
+fn has_in_fields(
+  asker: Str,
+  department: Str,
+  supplier: Str,
+  reason: Str,
+  amount: Money,
+  word: Str,
+) -> Bool {
+  text_search.contains("{asker} {department} {supplier} {reason} {amount}", word)
 }
 
 fn has_any(text: Str, words: [Text]) -> Bool {
