@@ -235,6 +235,18 @@ test "a word is found past the part of a note that's shown, or in another field 
   })
 }
 
+test "a note is matched just as a reason is" with scenarios {
+  in_office(office => {
+    text = "İstanbul's ΟΔΟΣ, Straße 5\u{a0}km, cafe\u{301} 10%"
+    (with_reason, with_note) = (ask_for(office.ann, 1, reason: text), ask_for(office.ann, 1))
+    write_notes(office.buyer, with_note, [text])
+    for search in ["istanbul", "οδος", "οδοσ", "STRASSE", "straße", "5 km", "CAFÉ", "0%", "x"] {
+      ids = office.buyer.send(Server.ledger.page(Query { search })).rows.map(it => it.id)
+      expect ids.has(with_note) == ids.has(with_reason)
+    }
+  })
+}
+
 test "a long note doesn't make the ledger scroll sideways" with scenarios, test_tabs {
   set_time_limit(2m)
   in_office(office => {
