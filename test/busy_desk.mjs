@@ -1,6 +1,6 @@
 #!/usr/bin/env node
 // Fills the built server with approvals and waiting requests, and then loads the approvers' screens.
-// It then adds invoices, and loads them again.
+// It then adds invoices and notes, and loads them again after each.
 import assert from "node:assert/strict";
 import { spawn } from "node:child_process";
 import { once } from "node:events";
@@ -12,6 +12,7 @@ const password = "a-long-password";
 const approvedCount = 2_000;
 const waitingCount = 25_000;
 const installmentCount = 200; // overruns that are accepted on one request
+const notedCount = 3_000; // requests that get one note, and also the notes that one more gets
 const requestsEach = 100; // the most that one person may make in a day
 
 async function post(cookie, name, body = {}) {
@@ -137,4 +138,28 @@ await withDirector(async (approver) => {
   assert.equal(approved, approvedCount + 1 + 2 + installmentCount - 1);
   const found = (await post(approver, "ledger/page", { query: { search: "deposit" } })).result;
   assert.deepEqual(found.rows.map((it) => it.invoiced), [installmentCount]);
+
+  // Each note is as long as a note can be, with the word that's searched for at its end.
+  const addNote = (request_id, start) =>
+    post(buyer, "notes/add", { request_id, text: start.padEnd(1_993, " é") + " rebate" });
+  const [discussed, ...rest] = (await post(buyer, "queue/waiting")).result
+    .filter((it) => it.turn !== "own_request")
+    .map((it) => it.request.id);
+  await inBatches(notedCount, 50, (n) => addNote(rest[n], rest[n]));
+  await inBatches(notedCount, 50, () => addNote(discussed, discussed));
+
+  const checkNotes = (id, { count, excerpt }) => {
+    assert.equal(count, id === discussed ? notedCount : 1);
+    assert.equal(excerpt.text, `${id.padEnd(80, " é")}…`);
+  };
+  const noted = (await post(approver, "queue/waiting")).result.filter((it) => it.notes.count > 0);
+  assert.equal(noted.length, notedCount + 1);
+  for (const it of noted) checkNotes(it.request.id, it.notes);
+
+  const query = { search: "rebate paper", sort: "asked_at", page_size: 1_000 };
+  const rebates = (await post(approver, "ledger/page", { query })).result;
+  assert.deepEqual([rebates.total, rebates.rows.length], [notedCount + 1, query.page_size]);
+  for (const it of rebates.rows) checkNotes(it.id, it.notes);
+  const sheet = (await post(approver, "ledger/spreadsheet", { query })).result;
+  assert.equal(sheet.trimEnd().split("\n").length, 1 + rebates.total);
 });
