@@ -3,7 +3,7 @@
 A purchasing desk for an office. Employees ask for purchases, and the desk adds each one to what their department has recently had approved with the same supplier. The buyer decides those that keep that total within the limit, and the rest go to the finance director. So do those that are over it together with the suppliers whose names look like theirs. An invoice that would raise a request's cost is an *overrun*. It's held to the same limit, and once it's accepted, its *excess* joins the total.
 
 - **Askers** have one form, and the status of each of their requests. They're mailed each decision.
-- **Approvers** have a queue and a daily reminder of it. Each request shows the earlier approvals and excesses that make up its total, the other approvers' notes, and a warning if its supplier looks like another one misspelled. They record invoices on an approved request's screen. They also have every current total, and a ledger to search and download.
+- **Approvers** have a queue and a daily reminder of it. Each request shows the earlier approvals and excesses that make up its total, the other approvers' notes, and a warning if its supplier looks like another one misspelled. They record invoices on an approved request's screen. They also have every current total, and a ledger to search and download. The queue shows each request's latest note, and the ledger's search looks in all of them, apart from those on the reader's own requests.
 - **Finance directors** also void invoices, set the limit and the period, and give people their departments and roles. Any director can demote or disable another. One who raises the limit, shortens the period or takes themselves out of a department has *loosened the rules*, and their own requests need another director for 30 days. That goes for setting up a new desk too.
 
 NOTES.md has the rules.
@@ -54,6 +54,11 @@ Open http://127.0.0.1:8081, and sign in with those as the first finance director
 
 Those last four are about the replies that are sent. That an approver gets a reply, and not an error, is only tested.
 
+**Notes on rows** (src/notes.stet, src/queue.stet and src/ledger.stet):
+
+- A row of the queue or the ledger counts just its own request's notes, and any note that it shows is one of those. On the reader's own request it has neither, and the search is given none of its notes. Which note is shown, its author's name and how it's shortened are only tested.
+- A search's matches have each request at most once. Whatever the notes say, they include every request that the status, department and supplier filters allow, and that has all the words in its asker, department, supplier, reason or amount. How a word is matched is only tested. So are finding a request by its notes or invoices, the filter for approvals with no invoice, and cutting the matches into pages.
+
 **Employees learn only their own status** (src/privacy.stet):
 
 - Their list, their suggested suppliers and their account don't depend on colleagues' requests, the notes, the invoices, the limit, the period or who decided. Nor do the replies when they ask or withdraw, including refusals, or the wording of a decision's letter.
@@ -65,12 +70,12 @@ The proofs rely on Stet's store making changes one at a time, and on its sign-in
 
 ## What's only tested
 - That no route at all tells an asker of a colleague's purchase, who decided theirs, or a note or an invoice on it. Tests compare all that they're sent with the secret and without it. That they're mailed nothing about an invoice is tested too.
-- That everything else that should be allowed is, and what the queue lists. A plain model (src/model.tests) checks generated steps, in which people of every role ask, decide, withdraw, cancel, add notes, record, decide and void invoices, merge and separate suppliers, change the limit and the period, and get other roles and departments, as time passes. After each step, a request or an overrun that anyone may decide has to be someone's turn, and no overrun that a buyer accepts may leave a request's cost over the limit.
+- That everything else that should be allowed is, and what the queue and the ledger list. A plain model (src/model.tests) checks generated steps, in which people of every role ask, decide, withdraw, cancel, add notes, record, decide and void invoices, merge and separate suppliers, change the limit and the period, and get other roles and departments, as time passes. After each step, a request or an overrun that anyone may decide has to be someone's turn, and no overrun that a buyer accepts may leave a request's cost over the limit.
 - That of several requests that race for the last place under the cap, one gets it.
 - That a director is warned before loosening the rules.
 - That a waiting request says when its asker's account is disabled.
 - That two directors can't remove each other at the same moment.
-- That the approvers' queries and a buyer's approval answer with 2,000 approvals in the period and 25,000 requests waiting, and then with an overrun on each approval and 200 on one of them (test/busy_desk.mjs).
+- That the approvers' queries and a buyer's approval answer with 2,000 approvals in the period and 25,000 requests waiting, and then with an overrun on each approval and 200 on one of them. That the queue, a search and its download then answer with 6,000 notes of the greatest length, half of them on one request (test/busy_desk.mjs).
 - An approval at the same moment as another, a director's, a lookalike's, a merge, a lower limit, its asker's higher one, a withdrawal, a refusal or the buyer's demotion. An overrun's acceptance at the same moment as an approval or a lookalike's, and an invoice's recording at the same moment as another's, a voiding or a cancellation. Each race runs about 200 times, with generated timing (src/races.tests and src/lookalikes.tests).
 - Screens that are out of date, lost replies, crashes and restarts.
 - Which spellings are one supplier, on generated names, and that a supplier keeps its totals when a release changes that.
@@ -89,6 +94,7 @@ Nobody else has to agree to any of these:
 - Askers may type any name, and one that gets no warning has its own limit until an approver merges it. "UPS (UK)" gets none against "UPS", and nor may a web address, or lookalike letters that aren't Cyrillic or Greek.
 - A wrong warning, as for "Acme" and "Acne", can send a request to the director. It can't be dismissed.
 - The queue compares each supplier that a department is waiting for with each that it has had approved in the period. With 25,000 and 2,000 different ones in one department, that takes about two seconds.
+- A search of the ledger reads every note. With 10,000 of the greatest length, it takes about a tenth of a second.
 - The cap is for each account, and doesn't clear a queue that was flooded before it.
 - The desk only knows the invoices that approvers record, as they type them. It doesn't notice one number on two requests.
 - Each decision lists all the requests and excesses that counted. So 2,000 purchases or overruns by one department from one supplier in a period take about 100 MB, and twice as many take four times that.
