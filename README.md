@@ -17,56 +17,72 @@ Open http://127.0.0.1:8081, and sign in with those as the first finance director
     stet accept                                               # after a saved type changes
 
 ## What's proved
-**Every change that the server can make** keeps these rules, which are also checked before it's saved (src/rules.stet):
+A *total* is the sum of one department's approved requests and accepted excesses with one supplier during the period, each once. Waiting, refused, withdrawn and canceled requests never count, and nor do waiting, rejected and voided invoices. A supplier's *lookalikes* are the others that an approver is warned of.
 
-- After a buyer's approval, the department's total with that supplier is within the limit. That total is the sum of just its approved requests and accepted excesses during the period, each once. So waiting, refused, withdrawn and canceled requests never count, and nor do waiting, rejected and voided invoices.
-- A buyer never refuses a request that would take the total over the limit.
-- A buyer never approves or refuses a request that's over the limit together with its department's totals with the suppliers that it's warned of. Which names get a warning is only tested.
-- A buyer never approves or refuses a request of someone who has loosened the rules in the last 30 days. Each loosening is recorded against whoever made it, and nothing else changes that record.
-- Only a buyer or a director approves or refuses a request, and never their own. The decision is saved with their name, the time, the limit, the period, and the requests and excesses that counted.
-- People ask in their own name, for their own department. A request is never deleted, and only its status changes.
-- Nobody makes more than 100 requests in 24 hours, whatever became of them.
-- A request is filed under the supplier that it names. Which spellings are one supplier, and which are refused for having hidden characters, is only tested.
-- A request is settled once, and only its asker withdraws it. After that, all that can happen is that a director who didn't ask for it cancels its approval.
-- A new request, a withdrawal and a cancellation each have the time that the server's clock gave.
-- Only a director changes the limit, the period, the departments or who is in them, or separates merged suppliers.
+Two gaps run through all of this section:
+
+- **Comparing names is only tested.** The proofs take it as given which spellings are one supplier or one invoice number, which suppliers are lookalikes, and which names are refused for hidden characters. A second name that gets no warning has a limit of its own, and no proof would notice.
+- **The words on a screen are only tested.** A proof about a screen covers the requests, notes and sums that the server sends it. It doesn't cover the names, reasons and dates beside those, or how the page draws them.
+
+**Every change that the server can make** keeps these rules (src/rules.stet). All but the last under "The limit" are also checked before a change is saved.
+
+The limit:
+
+- A buyer never approves or refuses a request that would take its total over the limit, alone or together with its department's totals with the lookalikes.
+- The same goes for accepting or rejecting an overrun. What it adds is its excess, plus any of its request's approved amount and excesses that have left the period.
+- A buyer never decides a request or an overrun whose asker has loosened the rules in the last 30 days. Each loosening is recorded against whoever made it, and nothing else changes that record.
+- Only a director changes the limit, the period, the departments or who is in them, or separates merged suppliers. That only a director changes people's roles is only tested.
+- Nothing that a buyer does lowers a total.
+
+Requests and notes:
+
+- People ask in their own name and for their own department, at most 100 times in 24 hours.
+- A request is filed under the supplier that it names. It's never deleted, and only its status changes.
+- Only a buyer or a director approves or refuses a request, and never their own. The decision is saved with who made it, the limit, the period, and the requests and excesses that counted.
+- A request is approved, refused or withdrawn once, and only its asker withdraws it. After that, all that can happen is that a director who didn't ask for it cancels its approval.
+- A request and each change of its status are dated by the server's clock.
 - A note is signed and dated by an approver who didn't make the request, and is never changed or removed.
-- Only an approver records, decides or voids an invoice, and never on their own request. It's signed and dated each time, and is never edited or deleted.
-- An invoice is recorded on an approved request, and counts toward that request's department and supplier. Its number isn't that of another accepted or waiting one there. Which spellings are one number is only tested.
-- Its excess is what it would add to the request's cost. It waits if it has any, and is otherwise accepted at once. While it waits, the request's other invoices don't change, and none is added.
-- A buyer never accepts or rejects an overrun that's over the limit, alone or with its lookalikes, when it's weighed as the total, its excess, and its request's approved amount and excesses that have left the period. Nor one whose asker has loosened the rules in the last 30 days.
+
+Invoices:
+
+- Only an approver records, decides or voids an invoice, and never on their own request. Each of those is signed and dated, and the invoice is never edited or deleted.
+- An invoice is recorded on an approved request, and counts toward that request's department and supplier. No other accepted or waiting invoice on that request has its number.
+- Its excess is what it would add to the request's cost. It waits if it has any, and is otherwise accepted at once. That a request's approved amount and accepted excesses always add up to its cost is only tested.
+- While an overrun waits, its request's other invoices don't change, and none is added.
 - An overrun is decided once, and the decision is saved with what it was weighed against. After that, all that can happen is that a director voids a request's latest accepted invoice.
 - An approval isn't canceled while it has an accepted or waiting invoice.
 
-**Nothing that a buyer does lowers a total.** That's proved of every change too, but isn't checked as it's saved. That a request's approved amount and its accepted excesses always add up to its cost is only tested.
+**These always go through** (src/asking.stet, src/deciding.stet, src/overruns.stet and src/invoices.stet):
 
-**Anyone who has a department can ask,** unless the supplier's name is refused or they've reached that cap, and then nothing is saved. Otherwise the supplier, the amount and the reason are saved as they were sent (src/asking.stet).
+- Anyone who has a department can ask, and the supplier, the amount and the reason are saved as they were sent. If the supplier's name is refused or they've reached the cap, nothing is saved.
+- An approver can decide a waiting request or overrun whenever the rules above allow it, and they've seen its current total and limit.
+- An approver can record an invoice whenever the rules above allow it and its number isn't invisible. The number and the amount are saved as they were sent.
 
-**What approvers can do and are sent** (src/deciding.stet, src/overruns.stet, src/invoices.stet, src/backlog.stet, src/review.stet and src/totals.stet):
+That anything else goes through, such as a voiding or a note, is only tested.
 
-- A decision on a waiting request or overrun is accepted whenever the approver may make it, and has seen its current total and limit.
-- An invoice is recorded whenever the rules above allow it and its number can be seen, with the number and the amount that were sent. That a director can void one whenever they should be able to is only tested.
-- The queue and the reminder are made from a list of just the waiting requests and overruns, each with the total that its decision would be held to, and just the other reasons that it needs a director. Its screen gets the same reasons. Giving each to the right approver is only tested, and so is naming its lookalikes.
-- A waiting request or overrun comes with all the requests and excesses that count toward its total, each once, and no others. A decided one comes with those that were saved with the decision. Either way, they and its own figure add up to the total that's shown.
-- If its lookalikes add to a sum that's over the limit, it also comes with just the requests and excesses that count for them. Those and its own total add up to that sum.
-- The screen of a request or an invoice has no notes on the reader's own request, even where that only counts toward someone else's. Every other request on it comes with all of its notes, and no others.
-- The Totals screen gets one row for each department and supplier that has anything waiting or counting. Its approved sum is the total that the limit is held to, and its waiting sum is that of just its waiting requests and excesses.
+**What approvers are sent** (src/review.stet, src/totals.stet and src/backlog.stet). That they get a reply, and not an error, is only tested.
 
-Those last four are about the replies that are sent. That an approver gets a reply, and not an error, is only tested.
+- The screen of a waiting request or overrun lists all the requests and excesses in its total, each once, and no others. A decided one lists those that were saved with the decision. Either way, they and what it adds make the total that's shown.
+- While it waits, it comes with just the reasons that it needs a director. If the lookalikes add to a sum that's over the limit, it also lists just what counts for them, and that and its own total make the sum.
+- Each request on those screens comes with all of its notes and no others. The reader's own requests come with none, even where they only count toward someone else's.
+- Totals has one row for each department and supplier with anything waiting or counting. Its approved sum is the total that's held to the limit, and its waiting sum is that of just its waiting requests and excesses.
+- The list behind the queue and the reminder has just the waiting requests and overruns, each with the total that it would be held to and any other reasons that it needs a director. Turning that list into the queue's rows and the reminder's counts is only tested, and so is whose turn each is.
 
-**Notes on rows** (src/notes.stet, src/queue.stet and src/ledger.stet):
+**Notes on rows, and the search** (src/notes.stet, src/queue.stet and src/ledger.stet):
 
-- A row of the queue or the ledger counts just its own request's notes, and any note that it shows is one of those. On the reader's own request it has neither, and the search is given none of its notes. Which note is shown, its author's name and how it's shortened are only tested.
-- A search's matches have each request at most once. Whatever the notes say, they include every request that the status, department and supplier filters allow, and that has all the words in its asker, department, supplier, reason or amount. How a word is matched is only tested. So are finding a request by its notes or invoices, the filter for approvals with no invoice, and cutting the matches into pages.
+- A row of the queue or the ledger has the number of notes on the request that it's given, and any note that it shows is one of those. On the reader's own request it has neither. That each row is given the right request, as an overrun's has to be, is only tested. So are which note is shown, and how it's shortened.
+- A search finds no request twice. Notes never hide a request that it would find by the asker, department, supplier, reason or amount, unless the filter for approvals with no invoice is on. That case is only tested.
+
+The rest of the search is only tested: what a word or a filter matches, that other requests are left out, finding by notes or invoices, the pages and the download. So is that a search gives away nothing of the notes on the reader's own requests.
 
 **Employees learn only their own status** (src/privacy.stet):
 
-- Their list, their suggested suppliers and their account don't depend on colleagues' requests, the notes, the invoices, the limit, the period or who decided. Nor do the replies when they ask or withdraw, including refusals, or the wording of a decision's letter.
-- Each of the approvers' queries and mutations refuses them, in the same words whatever has been saved.
+- Apart from that status, their list of requests, their suggested suppliers and their account show nothing of colleagues' requests, the notes, the invoices, the limit, the period or who decided. Nor do the replies when they ask or withdraw, including refusals, or the letter about a decision.
+- Each call that's meant for approvers refuses them, in the same words whatever has been saved.
 
-Those cover just the calls that are listed in that file, and not signing in or the director's calls. They don't cover how long a reply takes, or which suppliers get suggested.
+Those cover just the calls that are listed in that file, and not signing in or the director's calls. They don't cover how long a reply takes, or which suppliers the approvers choose to suggest.
 
-The proofs rely on Stet's store making changes one at a time, and on its sign-in to say who is calling and in what role. They say nothing of a call that panics, or that Stet turns away, as when the disk is full. The rules don't look back at what an earlier release saved. The compiler also checks that only the functions listed in src/main.stet can open a saved request, note or invoice, and that no list works out its totals one at a time.
+The proofs rely on Stet's store making changes one at a time, and on its sign-in to say who is calling and in what role. They say nothing of a call that panics, or that Stet turns away, as when the disk is full or a reply needs too much memory. The rules don't look back at what an earlier release saved. The compiler also checks that a saved request, note or invoice is only opened, or a single total worked out, through the functions that are listed in src/main.stet.
 
 ## What's only tested
 - That no route at all tells an asker of a colleague's purchase, who decided theirs, or a note or an invoice on it. Tests compare all that they're sent with the secret and without it. That they're mailed nothing about an invoice is tested too.
