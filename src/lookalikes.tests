@@ -4,7 +4,10 @@ import test_tabs { css }
 import server/scenarios
 import ../share/money { Money }
 import ./deciding
-import ./helpers { Delay, approving, ask_for, hesitate, in_office, refusing, stages_of, turns_for }
+import ./helpers {
+  Delay, accepting, approved_for, approving, ask_for, bill_for, hesitate, in_office, refusing,
+  rejecting, stages_of, turns_for,
+}
 import ./people { invited }
 import ./queue
 import ./review
@@ -133,5 +136,67 @@ test "of two lookalikes that two buyers approve at once, one waits for the direc
     }
 
     expect turns_for(office.director) == [:yours]
+  })
+}
+
+// ## Slips in "the", "and" or a legal form
+
+const slips: [(Str, Str)] = [
+  ("The Home Depot", "Teh Home Depot"),
+  ("The Home Depot", "Thw Home Depot"),
+  ("The Home Depot", "\u{422}he Home Depot"),
+  ("Home Depot", "Teh Home Depot"),
+  ("Barnes and Noble", "Barnes adn Noble"),
+  ("Barnes and Noble", "Barnes \u{430}nd Noble"),
+  ("IBM Corporation", "IBM Corporaton"),
+  ("IBM Corp", "IBM C0rp"),
+  ("CDW Inc", "CDW lnc"),
+  ("3M", "\u{417}M"),
+]
+
+test "a slip in a word that's left out of a name doesn't get a second limit" with scenarios {
+  set_time_limit(2m)
+  (right, wrong) = each(slips)
+  (first, second) = each((right, wrong), (wrong, right))
+  in_office(office => {
+    office.buyer.send(approving(ask_for(office.ann, 900, first), total: 900))
+    (over, fitting) = (ask_for(office.ann, 900, second), ask_for(office.ann, 100, second))
+    for id in [over, fitting] {
+      expect office.buyer.send(Server.review.one(id)).lookalikes.map(it => it.name) == [first]
+    }
+
+    shown = office.buyer.send(Server.review.one(over))
+    expect shown.tally?.case.total == 900 and shown.referral.with_lookalikes == 1_800
+    expect turns_for(office.buyer) == [:directors, :yours]
+    for call in [approving(over, total: 900), refusing(over, total: 900)] {
+      expect office.buyer.send(call) fails e and e.kind is :forbidden
+    }
+
+    office.buyer.send(approving(fitting, total: 100))
+    office.director.send(approving(over, total: 1_000))
+  })
+}
+
+test "nor does an overrun get one that way" with scenarios {
+  in_office(office => {
+    _ = approved_for(office, 900, "The Home Depot")
+    id = bill_for(office.buyer, approved_for(office, 100, "Teh Home Depot"), "A-1", 100.01)
+    for call in [accepting(id, total: 100.01), rejecting(id, total: 100.01)] {
+      expect office.buyer.send(call) fails e and e.kind is :forbidden
+    }
+
+    office.director.send(accepting(id, total: 100.01))
+  })
+}
+
+test "sharing such a word doesn't make two names alike" with scenarios {
+  names =
+    each(["HP Inc", "BP Inc"], ["GE Company", "3M Company"], ["The Home Depot", "The Office Depot"])
+  in_office(office => {
+    for name in names {
+      id = ask_for(office.ann, 900, name)
+      expect office.buyer.send(Server.review.one(id)).lookalikes.is_empty()
+      office.buyer.send(approving(id, total: 900))
+    }
   })
 }
