@@ -262,6 +262,7 @@ table Glyph | ways: Str {
   small_v   | "v\u{475}"
   small_w   | "w\u{51d}"
   small_y   | "y\u{443}"
+  three     | "3\u{417}"
 }
 
 fn Glyph.written(self, way: Int) -> Text {
@@ -273,6 +274,85 @@ test "names that are drawn alike get a warning, however short" (letters: List<(G
   first = letters.map(it => it.0.written(it.1)).join("")
   second = letters.map(it => it.0.written(it.2)).join("")
   expect look_alike(key_of(first), key_of(second))
+}
+
+// ## Slips in the words that are left out
+// These make their slips in a name as it's typed, since its key has lost those words.
+
+const fillers: [Str] = ["The", "And"]
+
+const forms: [Str] = [
+  "AG", "BV", "Co", "Company", "Corp", "Corporation", "GmbH", "Inc", "Incorporated", "Limited",
+  "LLC", "LLP", "Ltd", "PLC", "Pty", "SA",
+]
+
+// Each has a star where the word goes. Some are too short for any other warning, and some have
+// "the" or "co" among their own letters.
+const filler_places: [Str] = [
+  "* HP", "* Costco Inc", "* Limited", "B * Q", "Smith * Edwards", "HP * Co", "HP Co * Ltd",
+]
+
+const form_places: [Str] = ["HP *", "The HP Co *", "HP * Ltd", "Costco Pty Ltd *"]
+
+// Every way to add, drop or replace a letter, or to swap two neighbors.
+fn typos_of(word: Str) -> List<Text> {
+  var typos = List<Text>()
+  for at in 0..=word.size {
+    (front, back) = (word[..at], word[at..])
+    for stroke in "acehlostx0 ;".chars {
+      typos.push("{front}{stroke}{back}")
+      if back.size > 0 { typos.push("{front}{stroke}{back[1..]}") }
+    }
+
+    if back.size > 0 { typos.push("{front}{back[1..]}") }
+    if back.size > 1 { typos.push("{front}{back[1..2]}{back[..1]}{back[2..]}") }
+  }
+
+  typos
+}
+
+fn share_a_limit(name: Str, other: Str) -> Bool {
+  look_alike(key_of(name), key_of(other)) and look_alike(key_of(other), key_of(name))
+}
+
+test "no typo in a word that's left out gets a name a limit of its own" {
+  (words, places) = each((fillers, filler_places), (forms, form_places))
+  (word, place) = (each(words), each(places))
+  typed = typos_of(word).map(typo => place.replace("*", typo))
+  expect typed.filter(it => not share_a_limit(it, place.replace("*", word))) == []
+}
+
+// Writes each letter in one of the ways that `Glyph` has for it.
+fn redrawn(word: Str, ways: [u8]) -> Text {
+  var drawn = ""
+  for at, letter in word.upper_ascii().chars.list() {
+    glyph = Glyph.all.first_where(it => it.ways.upper_ascii().starts_with("{letter}"))
+    drawn.add(glyph.map(it => it.written(ways[at % ways.size])) else "{letter}")
+  }
+
+  drawn
+}
+
+test "nor do any number of letters that are drawn alike in those words" (
+  ways: [[u8; 5]; 2],
+  picks: [u8; 2],
+) {
+  for (front, back) in [("H", "P"), ("Smith", "Edwards"), ("Cost", "co")] {
+    names = [0, 1].map(n => {
+      form = redrawn(forms[picks[n] % forms.size], ways[n])
+      "{redrawn("The", ways[n])} {front} {redrawn("And", ways[n])} {back} {form}"
+    })
+
+    expect share_a_limit(names[0], names[1]) and share_a_limit(names[0], "{front}{back}")
+  }
+}
+
+test "such a word doesn't make two names alike, even if one has a typo in it" {
+  (word, place) = each(fillers.map(it => (it, "* _"[..])) + forms.map(it => (it, "_ *"[..])))
+  (name, other) = each(("HP", "BP"), ("GE", "3M"), ("Home Depot", "Office Depot"))
+  known = key_of(place.replace("*", word).replace("_", other))
+  typed = (typos_of(word) + [Text(word)]).map(it => place.replace("*", it).replace("_", name))
+  expect typed.filter(it => look_alike(key_of(it), known) or look_alike(known, key_of(it))) == []
 }
 
 // ## The work of comparing
