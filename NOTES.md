@@ -87,8 +87,12 @@ Invoices:
   suppliers, with a warning, until an approver merges them.
 - A supplier's name is refused if it's invisible, or has a hidden character that reverses text.
 - An approver is warned of another supplier if any of its names is drawn like any of this one's, as
-  with 0 for O, or with Cyrillic or Greek letters. From four letters up, they're also warned if one
-  begins with the other or is a typo away, and from eight, two typos.
+  with 0 for O, З for 3, or other Cyrillic or Greek letters. From four letters up, they're also warned
+  if one begins with the other or is a typo away, and from eight, two typos. Those letters are counted
+  without "the", "and" or a legal form.
+- At any length, they're warned if two names would be one supplier but for one typo, or letters drawn
+  alike, in "the", "and" or a legal form. Sharing such a word doesn't make two names alike. Spaces
+  don't matter here either, so "UPS" is warned of "UP", as "UP S" would be for its mistyped "SA".
 - The sum with a request's lookalikes has each of them once, and leaves out their own lookalikes. It's
   shown while the request waits, if it's over the limit, with the lookalikes' approvals and excesses in
   a list of their own. A director is only asked to look again if the request's own total or the limit

@@ -95,44 +95,64 @@ fn is_initial(word: Str) -> Bool { word.char_count() == 1 }
 // A key that's ready to be compared, since the queue compares each with thousands of others.
 pub type Look {
   shapes: List<Char>,
-  core: Text,
+  core: List<Char>,
   shape_bits: u64,  // has a bit set for each of the shapes
+  is_legal_form: Bool,
+  is_filler_typo: Bool,
 }
 
 // With this many bits, no two Latin letters or digits share one.
 const shape_bit_count = 39
 
 pub fn Look.new(key: Str) -> Look {
-  shapes = key.chars.list().map(letter => shape_of(letter))
+  shapes = shapes_of(key)
   var shape_bits: u64 = 0
   for shape in shapes { shape_bits |= u64(1) << (Int(shape) % shape_bit_count) }
-  Look { shapes, core: core_of(key), shape_bits }
+  Look {
+    shapes,
+    core: core_of(key),
+    shape_bits,
+    is_legal_form: legal_shapes.has(shapes),
+    is_filler_typo: is_typo_of(filler_shapes, shapes),
+  }
 }
 
 // Whether two keys may be one supplier's, because one is drawn like the other, begins with it, is a
-// typo of it, or is its name with the words run together. That's only a guess, so an approver has
-// the last word.
+// typo of it, or has kept a word that was mistyped or run into the rest. That's only a guess, so an
+// approver has the last word.
 fn Look.is_like(self, other: Look) -> Bool {
   (a, b) = (@shapes[..], other.shapes[..])
   if @core == other.core { return true }
 
-  shorter = min(a.size, b.size)
-  if shorter < 4 { return a == b }
+  // "The Limited" is filed under its second word, and "Teh Limited" under its first.
+  if (@is_legal_form and other.is_filler_typo) or (@is_filler_typo and other.is_legal_form) {
+    return true
+  }
 
-  // A typo loses at most one shape and brings in at most one, which rules out most pairs quickly.
+  // A typo loses at most one shape and brings in at most one, and an extra word loses none. That
+  // rules out most pairs quickly.
   lost = (@shape_bits & ~other.shape_bits).count_ones()
   gained = (other.shape_bits & ~@shape_bits).count_ones()
+  shorter = min(a.size, b.size)
   max_typos = if shorter < 8 { 1 } else { 2 }
-  (min(lost, gained) == 0 and a[..shorter] == b[..shorter])
-    or (max(lost, gained) <= max_typos and is_within(max_typos, a, b))
+  is_near = shorter >= 4
+    and ((min(lost, gained) == 0 and a[..shorter] == b[..shorter])
+      or (max(lost, gained) <= max_typos and is_within(max_typos, a, b)))
+
+  is_near or (lost == 0 and adds_mistyped_word(a, b)) or (gained == 0 and adds_mistyped_word(b, a))
 }
 
 pub fn any_look_alike(looks: [Look], others: [Look]) -> Bool {
   looks.any(look => others.any(other => look.is_like(other)))
 }
 
-// The Latin letter that a digit, or a Cyrillic or Greek letter, can pass for in one case or the
-// other. A capital i passes for an l.
+fn shapes_of(key: Str) -> List<Char> { key.chars.list().map(letter => shape_of(letter)) }
+
+const filler_shapes: List<List<Char>> = filler_words.map(word => shapes_of(word))
+const legal_shapes: List<List<Char>> = legal_forms.map(form => shapes_of(form))
+
+// The Latin letter or digit that a character can pass for, in one case or the other. A capital i
+// passes for an l.
 table shape_of(letter: Char) -> Char {
   'а' or 'α'                      => 'a'
   'в' or 'β'                      => 'b'
@@ -155,20 +175,61 @@ table shape_of(letter: Char) -> Char {
   'х' or 'χ'                      => 'x'
   'у' or 'ү' or 'υ'               => 'y'
   'ζ'                             => 'z'
+  'з'                             => '3'
   else                            => letter
 }
 
-// A key without the words that `key_of` leaves out, even where they're inside another. That would
-// go too far for a total, since it can't tell "PetCo" from "Costco".
-fn core_of(key: Str) -> Text {
-  var core = Text(key)
-  for word in filler_words { core = core.replace(word, "") }
-  while legal_forms.first_where(form => core.size > form.size and core.ends_with(form))
+// A key's shapes without the words that `key_of` leaves out, even where they're inside another.
+// That would go too far for a total, since it can't tell "PetCo" from "Costco".
+fn core_of(key: Str) -> List<Char> {
+  shapes = shapes_of(key)
+  var core = List<Char>()
+
+  // Leaving out one word can make another, as "Smith and Edwards" does.
+  for shape in shapes {
+    core.push(shape)
+    if filler_shapes.first_where(word => core.ends_with(word)) is some(word) {
+      core.truncate(core.size - word.size)
+    }
+  }
+
+  while legal_shapes.first_where(form => core.size > form.size and core.ends_with(form))
       is some(form) {
     core.truncate(core.size - form.size)
   }
 
-  if core.is_empty() { key } else { core }
+  if core.is_empty() { shapes } else { core }
+}
+
+// Whether `long` is `short` with a word that `key_of` would have left out but for a typo. The word
+// may begin anywhere, since a key has no spaces.
+fn adds_mistyped_word(short: [Char], long: [Char]) -> Bool {
+  extra = long.size - short.size
+  if extra <= 0 { return false }
+
+  same = shared_start(short, long)
+  if same == short.size and is_mistyped_ending(long[same..]) { return true }
+
+  for at in reverse 0..=same {
+    if long[at + extra..] != short[at..] { break }
+    if is_typo_of(filler_shapes, long[at..at + extra]) { return true }
+  }
+
+  false
+}
+
+// A mistyped word at the end also keeps the legal forms before it, as in "Co Ldt".
+fn is_mistyped_ending(ending: [Char]) -> Bool {
+  decreases ending.size
+
+  if is_typo_of(filler_shapes, ending) or is_typo_of(legal_shapes, ending) { return true }
+
+  // allow(deep-input): Each call takes off one legal form, and a name has at most 80 characters.
+  legal_shapes.any(form => ending.starts_with(form) and is_mistyped_ending(ending[form.size..]))
+}
+
+fn is_typo_of(words: [List<Char>], typed: [Char]) -> Bool {
+  words.any(word => (word.size - typed.size).abs() <= 1 and is_within(1, word, typed))
 }
 
 type Typos = Int where 0 <= it <= 2
@@ -178,9 +239,7 @@ type Typos = Int where 0 <= it <= 2
 fn is_within(typos: Typos, a: [Char], b: [Char]) -> Bool {
   decreases typos
 
-  var same = 0
-  while same < min(a.size, b.size) and a[same] == b[same] { same += 1 }
-
+  same = shared_start(a, b)
   (left, right) = (a[same..], b[same..])
   if left.is_empty() or right.is_empty() { return left.size + right.size <= typos }
   if typos == 0 { return false }
@@ -192,4 +251,11 @@ fn is_within(typos: Typos, a: [Char], b: [Char]) -> Bool {
     or ((gap - 1).abs() <= spare and is_within(spare, left[1..], right))
     or (gap.abs() <= spare and is_within(spare, left[1..], right[1..]))
     or (is_swap and is_within(spare, left[2..], right[2..]))
+}
+
+// How many letters two names begin with that are the same.
+fn shared_start(a: [Char], b: [Char]) -> Int {
+  var same = 0
+  while same < min(a.size, b.size) and a[same] == b[same] { same += 1 }
+  same
 }

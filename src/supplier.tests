@@ -74,7 +74,22 @@ test "the quick test for typos agrees with counting them" (first: Letters, secon
 type Stroke = Int where 0 <= it <= 7
 const strokes: [Char] = ['a', 'b', 'x', 'y', 'z', '7', '\u{100}', '\u{101}']
 
-test "a name gets a warning just if it's few enough typos away, or begins the same" (
+// Whether leaving out a word that's a typo from "the", "and" or a final legal form makes the other.
+fn has_mistyped_word(name: Str, other: Str) -> Bool {
+  letters = name.chars.list().map(letter => "{letter}")
+  for start in 0..letters.size {
+    for end in start + 1..=letters.size {
+      if letters[..start].join("") + letters[end..].join("") != other { continue }
+      words = if end == letters.size { fillers + forms } else { fillers + [] }
+      typed = letters[start..end].join("")
+      if words.any(word => typos_between(word.lower_ascii(), typed) <= 1) { return true }
+    }
+  }
+
+  false
+}
+
+test "a name gets a warning just if it's few typos away, begins the same, or has a mistyped word" (
   length: u8,
   slips: [(Slip, u8, Stroke)?; 3],
 ) {
@@ -89,7 +104,10 @@ test "a name gets a warning just if it's few enough typos away, or begins the sa
   is_near = name.starts_with(typed)
     or typed.starts_with(name)
     or typos_between(name, typed) <= if shorter < 8 { 1 } else { 2 }
-  expected = core_of(name) == core_of(typed) or (shorter >= 4 and is_near)
+  expected = core_of(name) == core_of(typed)
+    or (shorter >= 4 and is_near)
+    or has_mistyped_word(name, typed)
+    or has_mistyped_word(typed, name)
   expect look_alike(name, typed) == expected and look_alike(typed, name) == expected
 }
 
@@ -353,6 +371,11 @@ test "such a word doesn't make two names alike, even if one has a typo in it" {
   known = key_of(place.replace("*", word).replace("_", other))
   typed = (typos_of(word) + [Text(word)]).map(it => place.replace("*", it).replace("_", name))
   expect typed.filter(it => look_alike(key_of(it), known) or look_alike(known, key_of(it))) == []
+}
+
+test "a short name isn't like one that adds any other word" {
+  (name, other) = each(("UPS", "UPS (UK)"), ("HP", "HPE"), ("Costco", "Costa"), ("HP", "Ltd HP"))
+  expect not look_alike(key_of(name), key_of(other)) and not look_alike(key_of(other), key_of(name))
 }
 
 // ## The work of comparing
