@@ -32,3 +32,16 @@ test "extra spaces don't make another department" with scenarios {
     }
   })
 }
+
+test "a name in Turkish capitals doesn't make another department" with scenarios {
+  play(() => {
+    director = signed_in("admin")
+    design_id = director.send(Server.departments.add("Design"))
+    sales_id = director.send(Server.departments.add("Satış"))
+    taken = "There's already a department called Satış."
+    expect director.send(Server.departments.add("SATIŞ")) fails e and e.message == taken
+    expect director.send(Server.departments.rename(design_id, Edit.of("Design", "SATIŞ"))) fails e
+      and e.message == taken
+    expect director.send(Server.departments.rename(sales_id, Edit.of("Satış", "SATIŞ"))) == "SATIŞ"
+  })
+}

@@ -18,17 +18,36 @@ fn refusal_of(
   ""
 }
 
+fn invoiced_on(approver: TestClient, request_id: Str) -> Money {
+  approver.send(Server.review.one(request_id)).invoicing.invoiced
+}
+
+const taken = "This request already has an invoice with that number."
+
 test "a number isn't used twice on one request, whatever its case and spaces" with scenarios {
   in_office(office => {
     (id, other) = (approved_for(office, 900), approved_for(office, 50))
     _ = bill_for(office.buyer, id, "É-1 b", 500)
     for number in ["É-1 b", "é-1B", " E\u{301} - 1\u{a0}b ", "É-\u{200b}1\tb"] {
-      expect refusal_of(office.director, id, number)
-        == "This request already has an invoice with that number."
+      expect refusal_of(office.director, id, number) == taken
     }
 
     expect refusal_of(office.buyer, id, "É1 b") == ""
       and refusal_of(office.buyer, other, "É-1 b") == ""
+  })
+}
+
+test "nor is one in Turkish capitals, though other accents make a new number" with scenarios {
+  in_office(office => {
+    id = approved_for(office, 900)
+    _ = bill_for(office.buyer, id, "Fiş-1", 400)
+    for number in ["FİŞ-1", "FIŞ-1"] { expect refusal_of(office.buyer, id, number, 400) == taken }
+    expect invoiced_on(office.buyer, id) == 400
+
+    _ = bill_for(office.buyer, id, "Satış-1", 100)
+    expect refusal_of(office.buyer, id, "SATIŞ-1", 100) == taken
+    for number in ["É1", "E1"] { _ = bill_for(office.buyer, id, number, 1) }
+    expect invoiced_on(office.buyer, id) == 502
   })
 }
 
