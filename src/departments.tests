@@ -1,6 +1,7 @@
 import test_tabs { css }
 import server/scenarios
 import ./account { signed_in }
+import ./invoice { Letter, check_letters_decide }
 import ./main { play }
 
 test "a director adds and renames departments, and no two share a name" with scenarios, test_tabs {
@@ -44,4 +45,11 @@ test "a name in Turkish capitals doesn't make another department" with scenarios
       and e.message == taken
     expect director.send(Server.departments.rename(sales_id, Edit.of("Satış", "SATIŞ"))) == "SATIŞ"
   })
+}
+
+test "two names are one department just if they have the same letters" (
+  start: List<Letter>,
+  ways: [u8; 2],
+) {
+  check_letters_decide(key_of, start, ways)
 }
