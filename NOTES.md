@@ -55,8 +55,8 @@ The rolling total and decisions:
 
 Invoices:
 
-- An approver records an invoice on an approved request of any age. A request never has two accepted
-  or waiting invoices with one number, ignoring case and spaces.
+- An approver records an invoice on an approved request of any age. None is recorded whose number,
+  ignoring case and spaces, an accepted or waiting one on its request has.
 - A request's *cost* is its approved amount or the sum of its accepted invoices, whichever is more.
   An invoice that wouldn't raise it is accepted at once. Any other is an *overrun*, which waits to be
   accepted or rejected, and what it would add to the cost is its *excess*.
@@ -98,7 +98,9 @@ Invoices:
   a list of their own. A director is only asked to look again if the request's own total or the limit
   has changed, and not this sum, and a decision doesn't keep it.
 - If a new release takes two saved names for one supplier, they're merged when it starts.
-- Two departments can't have names that differ only in case or in extra spaces.
+- A department can't be given a name that differs from another's only in case or in extra spaces.
+- In departments' names and invoices' numbers, i, I, ı and İ are one letter. Other accents make a
+  difference.
 - A request stays with the department that its asker was in when they asked.
 - A request stops counting toward the cap of 100 when it's exactly 24 hours old. One too many is
   refused, the form keeps what was typed, and nothing is saved, not even its supplier. A saved desk

@@ -3,6 +3,7 @@
 import calls { Edit }
 import unicode
 import server/backend { Staff, Tx }
+import ./spelling { caseless }
 import ./state { State }
 
 pub type DepartmentName = state.DepartmentName
@@ -52,4 +53,4 @@ fn check_name_is_free(db: State, id: Str, name: Str) {
   }
 }
 
-fn key_of(name: Str) -> Text { unicode.name_key(unicode.words(name).join(" ")) }
+fn key_of(name: Str) -> Text { caseless(unicode.words(name).join(" ")) }

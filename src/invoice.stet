@@ -4,6 +4,7 @@ import server/private_rows { Private }
 import server/store
 import ../share/money { Amount, Money }
 import ./request { Decision }
+import ./spelling { caseless }
 import ./supplier { visible_part }
 
 // A form shows the message that follows each `where`.
@@ -83,9 +84,7 @@ pub fn Invoice.has_excess_after(self, since: Moment) -> Bool {
 pub fn Invoice.sealed(self) -> Private<Invoice> { Private(@recorder_id, self) }
 
 // Leaves out case, spaces and whatever can't be seen.
-pub fn number_key(number: Str) -> Text {
-  unicode.name_key(unicode.words(visible_part(number)).join(""))
-}
+pub fn number_key(number: Str) -> Text { caseless(unicode.words(visible_part(number)).join("")) }
 
 pub data InvoiceIndexes {
   request: store.Index<Text>,
