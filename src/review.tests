@@ -1,5 +1,5 @@
-import test_tabs { css }
-import server/scenarios { becomes_true, day }
+import test_tabs { BrowserTab, css }
+import server/scenarios { TestClient, becomes_true, day }
 import ./account { signed_in }
 import ./asking
 import ./helpers {
@@ -147,5 +147,46 @@ test "each excess that counts has a line of its own, and a request's notes are s
       "This request $0.01",
       "Rolling total $100.01",
     ]
+  })
+}
+
+// ## Many notes and many excesses
+
+// Opens a screen in a new browser, and expects each note to be on it once.
+fn open_with_notes(reader: TestClient, address: Str, texts: [Text]) -> BrowserTab {
+  tab = reader.open_tab(address, browser: "opened at {Clock.now()}")
+  expect tab.texts(css(".earlier-note, .note p")).map(it => it.replace("bea: ", "")).sorted()
+    == texts.sorted()
+  expect tab.received_text().size < 3_000_000
+  tab
+}
+
+test "screens open with 200 excesses and 500 long notes on one request" with scenarios, test_tabs {
+  set_time_limit(5m)
+  in_office(office => {
+    id = approved_for(office, 10)
+    var last = bill_for(office.buyer, id, "Deposit", 10)
+    for n in 1..=200 {
+      last = bill_for(office.buyer, id, "Part {n}", 1)
+      office.buyer.send(accepting(last, total: Money.units(100 * (10 + n))))
+    }
+
+    texts = List.filled_by(500, n => "{n}".pad_end(2_000, 'x'))
+    for text in texts { office.buyer.send(Server.notes.add(id, text)) }
+    (small, alike) = (ask_for(office.ann, 5), ask_for(office.ann, 900, "Acne"))
+    for (reader, address, excesses, totals) in [
+      (office.buyer, "/requests/{small}", 200, "Rolling total $215.00"),
+      (office.director, "/requests/{small}", 200, "Rolling total $215.00"),
+      (office.buyer, "/invoices/{last}", 199, "Weighed at $210.00"),
+      (office.buyer, "/requests/{alike}", 200, "Rolling total $900.00 Together $1,110.00"),
+    ] {
+      tab = open_with_notes(reader, address, texts)
+      expect tab.texts(css(".total")).join(" ") == totals
+      expect tab.count(css(".receipt a[href^='/invoices/']")) == excesses
+      tab.close()
+    }
+
+    office.buyer.open_tab("/requests/{small}").click("Approve")
+    expect stages_of(office.ann) == [:waiting, :approved, :approved]
   })
 }
