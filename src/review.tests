@@ -190,3 +190,56 @@ test "screens open with 200 excesses and 500 long notes on one request" with sce
     expect stages_of(office.ann) == [:waiting, :approved, :approved]
   })
 }
+
+type Few = Int where 0 <= it <= 2
+
+// An old one was approved before the period began, so that only its excesses count.
+data Purchase { is_alike: Bool, is_old: Bool, is_readers: Bool, overruns: Few }
+
+fn times_in(text: Str, part: Str) -> Int { text.split_text(part).size - 1 }
+
+test "a screen fetches and shows the notes of each request that's on it once, and no others" (
+  purchases: [Purchase; 3],
+) with scenarios, test_tabs {
+  set_time_limit(5m)
+  in_office(office => {
+    set_policy(office.director, 1_000, 1)
+    var ids = List.filled(purchases.size, Text(""))
+    for is_old in [true, false] {
+      for n, purchase in purchases {
+        if purchase.is_old != is_old { continue }
+        asker = if purchase.is_readers { office.buyer } else { office.ann }
+        ids[n] = ask_for(asker, 400, if purchase.is_alike { "Acne" } else { "Acme" }, "Item {n}")
+        tally = office.director.send(Server.review.one(ids[n])).tally else panic("it's waiting")
+        office.director.send(approving(ids[n], total: tally.case.total))
+      }
+
+      if is_old { pass_time(day * 2) }
+    }
+
+    var addresses = (ids + [ask_for(office.bo, 700)]).map(id => "/requests/{id}")
+    for n, purchase in purchases {
+      // The mark is past the part of a note that the queue fetches.
+      office.director.send(Server.notes.add(ids[n], "{"x".repeat(80)} Mark {n}"))
+      _ = bill_for(office.director, ids[n], "Deposit", 400)
+      for nth in 0..=purchase.overruns {
+        id = bill_for(office.director, ids[n], "Part {nth}", 1)
+        addresses.push("/invoices/{id}")
+        if nth == purchase.overruns { break }  // The last is left waiting.
+        tally = office.director.send(Server.review.one_invoice(id)).tally else panic("it's waiting")
+        office.director.send(accepting(id, total: tally.case.total))
+      }
+    }
+
+    for address in addresses {
+      tab = office.buyer.open_tab(address, browser: address)
+      (shown, fetched) = (tab.screen(), tab.received_text())
+      for n, purchase in purchases {
+        expected = if shown.contains("Item {n}") and not purchase.is_readers { 1 } else { 0 }
+        expect times_in(shown, "Mark {n}") == expected and times_in(fetched, "Mark {n}") == expected
+      }
+
+      tab.close()
+    }
+  })
+}
