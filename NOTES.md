@@ -50,6 +50,7 @@ The rolling total and decisions:
   didn't ask for it can cancel its approval.
 - If anyone who can sign in may decide a waiting request or overrun, it's listed as someone's turn.
 - A note is never changed or removed.
+- The screen of a request or an overrun fetches and shows each note once.
 - A note or a count of notes that's shown on a row belongs to that row's request.
 - Notes only ever add to what a search of the ledger finds, and it lists each request once.
 
@@ -125,6 +126,8 @@ Invoices:
 - An overrun takes its place in the queue from when it was recorded. Totals has its excess under
   Waiting, without the cost that has left the period.
 - The ledger finds a request by any of its invoices' numbers, even a rejected or voided one's.
+- In a total's list, a request's notes are under its first line. On an overrun's screen, its own
+  request's are only under "Approvers' notes".
 - A queue row says how many notes its request has, and shows the latest with its author. An overrun's
   row has those of its request. Notes don't change the order, or whose turn it is.
 - On a row, a note has one space for each run of spaces or line breaks, and none at its ends. If that's

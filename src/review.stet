@@ -16,19 +16,20 @@ import ./state { State, database }
 import ./summary { Summary }
 import ./suppliers { Lookalike }
 
-// An earlier request that counts toward a total.
-pub data Counted { request: Summary, notes: List<ShownNote> }
-
 // An overrun whose excess counts toward a total, with the request that it's on.
-pub data CountedExcess { invoice: ShownInvoice, billed: Counted }
+pub data CountedExcess { invoice: ShownInvoice, request: Summary }
 
 // A total, and the earlier requests and excesses that it's made up of.
 pub data Tally {
   case: Case,
   period_days: Int,
-  counted: List<Counted>,
+  counted: List<Summary>,
   excesses: List<CountedExcess>,
 }
+
+// The notes on the requests that a screen's tallies list. They're by request, and not on each line,
+// since one request may have hundreds of excesses.
+pub type EarlierNotes = Map<Text, List<ShownNote>>
 
 pub data Review {
   request: Summary,
@@ -42,6 +43,7 @@ pub data Review {
   may_cancel: Bool,
   invoicing: Invoicing,
   notes: List<ShownNote>?,  // none on the approver's own request
+  earlier_notes: EarlierNotes,
 }
 
 export query one(user: User, db: State, now: Now, id: Text) -> Review {
@@ -65,13 +67,12 @@ export query one(user: User, db: State, now: Now, id: Text) -> Review {
     shown.case.id == id
       and result.request.amount.units == rolling.cents_of(db, id)
       and shown.adds_up_with(result.request.amount)
-      and shown.has_true_lines(db, user.id)
+      and shown.has_true_lines(db)
   }
 
   claim if succeeds and db.request(id) is some(asked) {
     are_lookalikes_listed(
       db,
-      user.id,
       asked,
       result.tally?.case,
       result.referral,
@@ -85,7 +86,10 @@ export query one(user: User, db: State, now: Now, id: Text) -> Review {
     (result.notes is none) == (db.request(id)?.asker_id == user.id)
   }
 
-  claim if succeeds and result.notes is some(written) { notes.are_notes_on(db, id, written) }
+  claim if succeeds and result.notes is some(written) { has_each_note_once(db, id, written) }
+  claim if succeeds {
+    are_earlier_notes(db, user.id, id, result.tally, result.with_lookalikes, result.earlier_notes)
+  }
 
   approver = access.approver(user)
   bill = access.bill(db, approver, id)
@@ -104,12 +108,14 @@ export query one(user: User, db: State, now: Now, id: Text) -> Review {
     Referral {}
   }
 
+  with_lookalikes = tally_with_lookalikes(db, approver, request, tally?.case, referral, now)
+  earlier_notes = look_up_notes(db, approver, id, tally, with_lookalikes)
   Review {
     request: Summary(db, id, request),
     tally,
     lookalikes: suppliers.lookalikes(db, approver, request.supplier_key),
     referral,
-    with_lookalikes: tally_with_lookalikes(db, approver, request, tally?.case, referral, now),
+    with_lookalikes,
     obstacle: access.obstacle(
       approver.id,
       approver.rank,
@@ -128,6 +134,7 @@ export query one(user: User, db: State, now: Now, id: Text) -> Review {
       and not bill.has_standing(),
     invoicing: Invoicing(db, approver, bill),
     notes: notes.on_request(db, approver, id),
+    earlier_notes,
   }
 }
 
@@ -141,6 +148,7 @@ pub data InvoiceReview {
   with_lookalikes: Tally?,
   obstacle: Obstacle?,
   notes: List<ShownNote>?,
+  earlier_notes: EarlierNotes,
 }
 
 export query one_invoice(user: User, db: State, now: Now, id: Text) -> InvoiceReview {
@@ -154,9 +162,7 @@ export query one_invoice(user: User, db: State, now: Now, id: Text) -> InvoiceRe
       and shown.lists(db, rolling.scope_of(db, asked, now))
       and result.lapsed == overruns.lapsed_for(db, billed, asked, now)
       and result.referral.is_for(db, asked, billed.excess + result.lapsed, now)
-      and are_lookalikes_listed(
-        db, user.id, asked, shown.case, result.referral, result.with_lookalikes, now,
-      )
+      and are_lookalikes_listed(db, asked, shown.case, result.referral, result.with_lookalikes, now)
   }
 
   claim if succeeds
@@ -171,12 +177,18 @@ export query one_invoice(user: User, db: State, now: Now, id: Text) -> InvoiceRe
     shown.case.id == id
       and result.invoice.excess.units == rolling.excess_of(db, id)
       and shown.adds_up_with(result.invoice.excess + result.lapsed)
-      and shown.has_true_lines(db, user.id)
+      and shown.has_true_lines(db)
   }
 
   claim if succeeds and db.invoice(id) is some(billed) {
     (result.notes is none) == (db.request(billed.request_id)?.asker_id == user.id)
-      and if result.notes is some(written) { notes.are_notes_on(db, billed.request_id, written) }
+      and if result.notes is some(written) { has_each_note_once(db, billed.request_id, written) }
+  }
+
+  claim if succeeds and db.invoice(id) is some(billed) {
+    are_earlier_notes(
+      db, user.id, billed.request_id, result.tally, result.with_lookalikes, result.earlier_notes,
+    )
   }
 
   approver = access.approver(user)
@@ -200,6 +212,8 @@ export query one_invoice(user: User, db: State, now: Now, id: Text) -> InvoiceRe
   }
 
   is_over_limit = tally?.case.is_over_limit() else false
+  with_lookalikes = tally_with_lookalikes(db, approver, request, tally?.case, referral, now)
+  earlier_notes = look_up_notes(db, approver, invoice.request_id, tally, with_lookalikes)
   InvoiceReview {
     request: Summary(db, invoice.request_id, request),
     invoice: ShownInvoice(db, id, invoice),
@@ -207,9 +221,10 @@ export query one_invoice(user: User, db: State, now: Now, id: Text) -> InvoiceRe
     tally,
     lookalikes: suppliers.lookalikes(db, approver, request.supplier_key),
     referral,
-    with_lookalikes: tally_with_lookalikes(db, approver, request, tally?.case, referral, now),
+    with_lookalikes,
     obstacle: access.obstacle(approver.id, approver.rank, request, is_over_limit, referral),
     notes: notes.on_request(db, approver, invoice.request_id),
+    earlier_notes,
   }
 }
 
@@ -226,7 +241,7 @@ fn tally_now(db: State, approver: Approver, case: Case, scope: Scope) -> Tally {
       and result.period_days == db.policy.period_days
       and result.lists(db, scope)
       and result.cents_listed() == rolling.cents_in(db, scope)
-      and result.has_true_lines(db, approver.id)
+      and result.has_true_lines(db)
   }
 
   counted = look_up(db, approver, access.counted_ids(db, approver, scope))
@@ -254,7 +269,7 @@ fn tally_with_lookalikes(
       (some(weighed), some(sum)) if sum != weighed.total => result is some(alike)
         and alike.case.total == sum
         and alike.lists(db, rolling.scope_of_lookalikes(db, request, now))
-        and alike.has_true_lines(db, approver.id)
+        and alike.has_true_lines(db)
       else => result is none
     }
   }
@@ -282,7 +297,7 @@ fn tally_when_decided(
 ) -> Tally {
   counted = look_up(db, approver, decision.counted_ids.value)
   excesses = look_up_excesses(db, approver, decision.counted_invoice_ids.value)
-  total = counted.sum(it => it.request.amount) + excesses.sum(it => it.invoice.excess) + added
+  total = counted.sum(it => it.amount) + excesses.sum(it => it.invoice.excess) + added
   Tally {
     case: Case { id, total, limit: decision.policy.limit },
     period_days: decision.policy.period_days,
@@ -291,21 +306,21 @@ fn tally_when_decided(
   }
 }
 
-fn look_up(db: State, approver: Approver, ids: [Text]) -> List<Counted> {
+fn look_up(db: State, approver: Approver, ids: [Text]) -> List<Summary> {
   claim if succeeds {
-    result.map(it => it.request.id) == ids and result.all(it => it.is_true(db, approver.id))
+    result.map(it => it.id) == ids and result.all(it => has_its_amount(db, it))
   }
 
   claim if succeeds {
-    result.sum(it => it.request.amount.units) == ids.sum(id => rolling.cents_of(db, id))
+    result.sum(it => it.amount.units) == ids.sum(id => rolling.cents_of(db, id))
   }
 
-  ids.map(id => Counted(db, approver, id))
+  ids.map(id => summary_of(db, approver, id))
 }
 
 fn look_up_excesses(db: State, approver: Approver, ids: [Text]) -> List<CountedExcess> {
   claim if succeeds {
-    result.map(it => it.invoice.id) == ids and result.all(it => it.is_true(db, approver.id))
+    result.map(it => it.invoice.id) == ids and result.all(it => it.is_true(db))
   }
 
   claim if succeeds {
@@ -316,23 +331,53 @@ fn look_up_excesses(db: State, approver: Approver, ids: [Text]) -> List<CountedE
     invoice = access.any_invoice(db, approver, id)
     CountedExcess {
       invoice: ShownInvoice(db, id, invoice),
-      billed: Counted(db, approver, invoice.request_id),
+      request: summary_of(db, approver, invoice.request_id),
     }
   })
 }
 
-fn Counted.new(db: State, approver: Approver, id: Str) -> Counted {
-  claim if succeeds { result.request.id == id and result.is_true(db, approver.id) }
+fn summary_of(db: State, approver: Approver, id: Str) -> Summary {
+  claim if succeeds { result.id == id and has_its_amount(db, result) }
 
-  Counted {
-    request: Summary(db, id, access.any_request(db, approver, id)),
-    notes: notes.on_request(db, approver, id) else [],
+  Summary(db, id, access.any_request(db, approver, id))
+}
+
+// This leaves out the screen's own request, whose notes are shown apart.
+fn look_up_notes(
+  db: State,
+  approver: Approver,
+  request_id: Str,
+  own: Tally?,
+  alike: Tally?,
+) -> EarlierNotes {
+  claim are_earlier_notes(db, approver.id, request_id, own, alike, result)
+
+  var found = Map<Text, List<ShownNote>>()
+  ids = requests_in(own) + requests_in(alike)
+  for at, id in ids {
+    invariant every other: Text {
+      found.has(other)
+        == (ids[..at].has(other) and other != request_id and may_read_notes(db, approver.id, other))
+    }
+
+    if id == request_id or found.has(id) { continue }
+    if notes.on_request(db, approver, id) is some(written) { found[id] = written }
   }
+
+  found
+}
+
+// The id of each line's request.
+fn requests_in(tally: Tally?) -> List<Text> {
+  claim every id: Text { result.has(id) == has_line_for(tally, id) }
+
+  shown = tally else return []
+  shown.counted.map(it => it.id) + shown.excesses.map(it => it.request.id)
 }
 
 // ## Words for claims
 
-spec fn Tally.ids(self) -> [Text] { @counted.map(it => it.request.id) }
+spec fn Tally.ids(self) -> [Text] { @counted.map(it => it.id) }
 spec fn Tally.invoice_ids(self) -> [Text] { @excesses.map(it => it.invoice.id) }
 
 spec fn Tally.is_under(self, policy: Policy) -> Bool {
@@ -351,7 +396,7 @@ spec fn Tally.is_as_saved(self, made: Decision) -> Bool {
 }
 
 spec fn Tally.cents_listed(self) -> Int {
-  @counted.sum(it => it.request.amount.units) + @excesses.sum(it => it.invoice.excess.units)
+  @counted.sum(it => it.amount.units) + @excesses.sum(it => it.invoice.excess.units)
 }
 
 spec fn Tally.adds_up_with(self, amount: Money) -> Bool {
@@ -362,7 +407,6 @@ spec fn Tally.adds_up_with(self, amount: Money) -> Bool {
 // totals, and that and the request's own total add up to it.
 spec fn are_lookalikes_listed(
   db: State,
-  user_id: Str,
   request: Request,
   own: Case?,
   referral: Referral,
@@ -374,25 +418,51 @@ spec fn are_lookalikes_listed(
   alike.case.total == sum
     and alike.lists(db, rolling.scope_of_lookalikes(db, request, now))
     and alike.adds_up_with(case.total)
-    and alike.has_true_lines(db, user_id)
+    and alike.has_true_lines(db)
 }
 
-spec fn Tally.has_true_lines(self, db: State, user_id: Str) -> Bool {
-  @counted.all(it => it.is_true(db, user_id)) and @excesses.all(it => it.is_true(db, user_id))
+spec fn Tally.has_true_lines(self, db: State) -> Bool {
+  @counted.all(it => has_its_amount(db, it)) and @excesses.all(it => it.is_true(db))
 }
 
-// Whether it has its own amount, and just its notes, or none if it's the reader's own request.
-spec fn Counted.is_true(self, db: State, user_id: Str) -> Bool {
-  @request.amount.units == rolling.cents_of(db, @request.id)
-    and if db.request(@request.id)?.asker_id == user_id {
-      @notes.is_empty()
-    } else {
-      notes.are_notes_on(db, @request.id, @notes)
-    }
+spec fn has_its_amount(db: State, request: Summary) -> Bool {
+  request.amount.units == rolling.cents_of(db, request.id)
 }
 
-spec fn CountedExcess.is_true(self, db: State, user_id: Str) -> Bool {
+spec fn CountedExcess.is_true(self, db: State) -> Bool {
   @invoice.excess.units == rolling.excess_of(db, @invoice.id)
-    and db.invoice(@invoice.id)?.request_id == @billed.request.id
-    and @billed.is_true(db, user_id)
+    and db.invoice(@invoice.id)?.request_id == @request.id
+    and has_its_amount(db, @request)
+}
+
+spec fn has_line_for(tally: Tally?, request_id: Str) -> Bool {
+  shown = tally else return false
+  shown.counted.any(it => it.id == request_id)
+    or shown.excesses.any(it => it.request.id == request_id)
+}
+
+// Whether these are the notes of just the requests that have a line, apart from the screen's own
+// request and the reader's.
+spec fn are_earlier_notes(
+  db: State,
+  user_id: Str,
+  request_id: Str,
+  own: Tally?,
+  alike: Tally?,
+  shown: EarlierNotes,
+) -> Bool {
+  has_their_ids = every id: Text {
+    is_listed = has_line_for(own, id) or has_line_for(alike, id)
+    shown.has(id) == (is_listed and id != request_id and may_read_notes(db, user_id, id))
+  }
+
+  has_their_ids and every id, written in shown { has_each_note_once(db, id, written) }
+}
+
+spec fn may_read_notes(db: State, user_id: Str, request_id: Str) -> Bool {
+  db.request(request_id) is some(asked) and asked.asker_id != user_id
+}
+
+spec fn has_each_note_once(db: State, request_id: Text, shown: [ShownNote]) -> Bool {
+  notes.are_notes_on(db, request_id, shown) and shown.size == db.notes.count_in(:under(request_id))
 }

@@ -91,7 +91,7 @@ test "a decided request keeps the figures that it was decided on" with scenarios
 
     tally = signed_in("bea").send(Server.review.one(second)).tally else panic("it was decided")
     expect tally.case == Case { id: second, total: 500, limit: 1_000 } and tally.period_days == 30
-    expect tally.counted.map(earlier => earlier.request.id) == [first]
+    expect tally.counted.map(earlier => earlier.id) == [first]
   })
 }
 

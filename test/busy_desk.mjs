@@ -77,7 +77,8 @@ async function hire(director, count) {
 }
 
 await withDirector(async (approver) => {
-  const askers = await hire(approver, (approvedCount + waitingCount) / requestsEach);
+  const askerCount = (approvedCount + waitingCount) / requestsEach;
+  const [latecomer, ...askers] = await hire(approver, 1 + askerCount);
   let askedCount = 0;
   const ask = (n) => {
     const asker = askers[askedCount++ % askers.length];
@@ -162,4 +163,14 @@ await withDirector(async (approver) => {
   for (const it of rebates.rows) checkNotes(it.id, it.notes);
   const sheet = (await post(approver, "ledger/spreadsheet", { query })).result;
   assert.equal(sheet.trimEnd().split("\n").length, 1 + rebates.total);
+
+  // The approval with all those installments gets as many notes, and each screen has them once.
+  await inBatches(notedCount, 50, () => addNote(installed, "Installment"));
+  const billed = (await post(approver, "review/one", { id: installed })).result;
+  const joining = { supplier: billed.request.supplier, amount: 1, reason: "Paper" };
+  const later = (await post(latecomer, "asking/ask", joining)).result;
+  for (const [name, id] of [["one", later], ["one_invoice", billed.invoicing.voidable_id]]) {
+    const screen = JSON.stringify((await post(approver, `review/${name}`, { id })).result);
+    assert.equal(screen.split("Installment").length, 1 + notedCount);
+  }
 });

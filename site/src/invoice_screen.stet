@@ -51,6 +51,7 @@ view InvoiceScreen(id: Text) at "/invoices/{id}" in Shell {
         subject={Subject.of_overrun(@invoice, @found.lapsed)}
         tally={tally}
         with_lookalikes={@found.with_lookalikes}
+        notes={@found.earlier_notes}
         reasons={words.reasons(@found.referral, tally.case, names)}
       />
     }

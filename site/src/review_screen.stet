@@ -42,6 +42,7 @@ view ReviewScreen(id: Text) at "/requests/{id}" in Shell {
           subject={Subject.of_request(@request)}
           tally={tally}
           with_lookalikes={@found.with_lookalikes}
+          notes={@found.earlier_notes}
           reasons={words.reasons(@found.referral, tally.case, names)}
         />
         if @request.stage is :approved or not @found.invoicing.invoices.is_empty() {

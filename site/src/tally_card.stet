@@ -2,7 +2,7 @@
 import ../../share/money { Money }
 import ../../src/invoices { ShownInvoice }
 import ../../src/notes { ShownNote }
-import ../../src/review { Counted, CountedExcess, Tally }
+import ../../src/review { CountedExcess, EarlierNotes, Tally }
 import ../../src/summary { Summary }
 import ./meter { Meter }
 import ./words
@@ -36,6 +36,7 @@ pub view TallyCard(
   subject: Subject,
   tally: Tally,
   with_lookalikes: Tally?,
+  notes: EarlierNotes,
   reasons: List<Text>,
 ) {
   live case = tally.case
@@ -50,7 +51,7 @@ pub view TallyCard(
     </hgroup>
     <Meter
       approved={
-        tally.counted.map(it => it.request.amount)
+        tally.counted.map(it => it.amount)
           + tally.excesses.map(it => it.invoice.excess)
           + [subject.lapsed]
       }
@@ -69,7 +70,7 @@ pub view TallyCard(
       if tally.counted.is_empty() and tally.excesses.is_empty() and with_lookalikes is none {
         <li class="muted">"No earlier approvals count."</li>
       }
-      <Lines tally={tally} names_supplier={false}/>
+      <Lines tally={tally} notes={notes} names_supplier={false}/>
       if subject.lapsed > 0 {
         <li>
           <span>"This request's cost from before the period"</span>
@@ -82,14 +83,14 @@ pub view TallyCard(
         <span class="number">{words.amount(@case.total)}</span>
       </li>
     </ul>
-    if with_lookalikes is some(alike) { <Lookalikes alike={alike} own_total={@case.total}/> }
+    if with_lookalikes is some(alike) { <Lookalikes alike={alike} notes={notes} own_total={@case.total}/> }
   </div>
 }
 
-view Lookalikes(alike: Tally, own_total: Money) {
+view Lookalikes(alike: Tally, notes: EarlierNotes, own_total: Money) {
   <h3>"With the suppliers that look alike"</h3>
   <ul class="receipt alike">
-    <Lines tally={alike} names_supplier={true}/>
+    <Lines tally={alike} notes={notes} names_supplier={true}/>
     <li><span>"The total above"</span><span class="number">{words.amount(own_total)}</span></li>
     <li class="total">
       <span>"Together"</span><span class="number">{words.amount(alike.case.total)}</span>
@@ -97,51 +98,54 @@ view Lookalikes(alike: Tally, own_total: Money) {
   </ul>
 }
 
-view Lines(tally: Tally, names_supplier: Bool) {
+view Lines(tally: Tally, notes: EarlierNotes, names_supplier: Bool) {
   live first_ids = first_excess_ids(tally)
 
-  for earlier in tally.counted key earlier.request.id {
-    <EarlierRequest earlier={earlier} names_supplier={names_supplier}/>
+  for earlier in tally.counted {
+    <EarlierRequest
+      request={earlier}
+      names_supplier={names_supplier}
+      written={notes.get(earlier.id) else []}
+    />
   }
   for excess in tally.excesses key excess.invoice.id {
+    is_first = @first_ids.has(excess.invoice.id)
     <EarlierExcess
       excess={excess}
       names_supplier={names_supplier}
-      has_notes={@first_ids.has(excess.invoice.id)}
+      written={if is_first { notes.get(excess.request.id) else [] } else { [] }}
     />
   }
 }
 
 // The excesses whose request has no line above them, and so hasn't had its notes shown.
 fn first_excess_ids(tally: Tally) -> Set<Text> {
-  var request_ids = Set.of(tally.counted.map(it => it.request.id)), found = Set<Text>()
+  var request_ids = Set.of(tally.counted.map(it => it.id)), found = Set<Text>()
   for excess in tally.excesses {
-    if request_ids.add(excess.billed.request.id) { found.add(excess.invoice.id) }
+    if request_ids.add(excess.request.id) { found.add(excess.invoice.id) }
   }
 
   found
 }
 
-view EarlierRequest(earlier: Counted, names_supplier: Bool) {
-  live request = earlier.request
-
+view EarlierRequest(request: Summary, names_supplier: Bool, written: List<ShownNote>) {
   <li>
     <div>
-      <a href="/requests/{@request.id}">{@request.reason}</a>
+      <a href="/requests/{request.id}">{request.reason}</a>
       <small>
-        if names_supplier { "From {@request.supplier}. " }
-        "For {@request.asker}. {words.outcome(@request)}"
-        if @request.stage is :canceled { " It still counted at the time." }
+        if names_supplier { "From {request.supplier}. " }
+        "For {request.asker}. {words.outcome(request)}"
+        if request.stage is :canceled { " It still counted at the time." }
       </small>
-      <EarlierNotes written={earlier.notes}/>
+      <NoteList written={written}/>
     </div>
-    <span class="number">{words.amount(@request.amount)}</span>
+    <span class="number">{words.amount(request.amount)}</span>
   </li>
 }
 
-view EarlierExcess(excess: CountedExcess, names_supplier: Bool, has_notes: Bool) {
+view EarlierExcess(excess: CountedExcess, names_supplier: Bool, written: List<ShownNote>) {
   live invoice = excess.invoice
-  live request = excess.billed.request
+  live request = excess.request
 
   <li>
     <div>
@@ -156,13 +160,13 @@ view EarlierExcess(excess: CountedExcess, names_supplier: Bool, has_notes: Bool)
           " {words.signed("Voided", voided)} It still counted at the time."
         }
       </small>
-      if has_notes { <EarlierNotes written={excess.billed.notes}/> }
+      <NoteList written={written}/>
     </div>
     <span class="number">{words.amount(@invoice.excess)}</span>
   </li>
 }
 
-view EarlierNotes(written: List<ShownNote>) {
+view NoteList(written: List<ShownNote>) {
   for note in written {
     <p class="earlier-note"><strong>"{note.author}:"</strong>" {note.text}"</p>
   }
