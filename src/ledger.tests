@@ -45,6 +45,32 @@ test "the ledger can be searched, filtered, sorted and paged" with scenarios {
   })
 }
 
+test "the search and the download find an amount as it's shown" with scenarios, test_tabs {
+  in_office(office => {
+    for amount in [1_250, 11_250, 250] { _ = ask_for(office.ann, Money.units(100 * amount)) }
+    tab = office.buyer.open_tab("/requests?sort=asked_at")
+    for (search, amounts) in [
+      ("$1,250.00", "$1,250.00"),
+      ("acme $1,250", "$1,250.00"),
+      ("1,250", "$1,250.00 $11,250.00"),
+      ("1250", "$1,250.00 $11,250.00"),
+      ("$250", "$250.00"),
+      ("250", "$1,250.00 $11,250.00 $250.00"),
+      ("$1,250.01", ""),
+    ] {
+      tab.type(css("input[type=search]"), search)
+      expect becomes_true(10s, () => amounts_in(tab).join(" ") == amounts)
+      tab.click("Download CSV")
+      saved = csv.decode<SheetRow>(tab.downloads().last()?.text() else "", ',')
+      expect saved.map(it => it.amount).join(" ") == amounts.replace("$", "").replace(",", "")
+    }
+  })
+}
+
+fn amounts_in(tab: BrowserTab) -> List<Text> {
+  tab.texts(css("tbody td")).filter(cell => cell.starts_with("$"))
+}
+
 data SheetRow { reason: Text, amount: Text, status: Text, by: Text }
 
 SheetRow is csv.Csv {
