@@ -1,5 +1,6 @@
 import test_tabs { BrowserTab, css }
 import server/scenarios { becomes_true }
+import ../share/money { Amount }
 import ./asking
 import ./helpers {
   Office, accepting, approved_for, approving, ask_for, bill_for, in_office, pass_time, refusing,
@@ -65,6 +66,32 @@ test "the search and the download find an amount as it's shown" with scenarios, 
       expect saved.map(it => it.amount).join(" ") == amounts.replace("$", "").replace(",", "")
     }
   })
+}
+
+// This reads each amount off the page, so it also fails if the page comes to show them another way.
+test "each part of an amount, shown or plain, finds just the requests that have it" (
+  amounts: [Amount; 2],
+) with scenarios, test_tabs {
+  set_time_limit(3m)
+  in_office(office => {
+    asked = amounts[..] + [1_234_567.89]
+    ids = asked.map(amount => ask_for(office.ann, amount))
+    shown = amounts_in(office.buyer.open_tab("/requests?sort=asked_at"))
+    forms = List.filled_by(asked.size, n => "{shown[n]} {asked[n]}")
+    for search in Set.of(forms.flat_map(both => both.split_text(" ").flat_map(parts_of))) {
+      found = office.buyer.send(Server.ledger.page(Query { search })).rows.map(it => it.id)
+      for n, id in ids { expect found.has(id) == forms[n].contains(search) }
+    }
+  })
+}
+
+fn parts_of(text: Str) -> List<Text> {
+  var parts = List<Text>()
+  for start in 0..text.size {
+    for end in start + 1..=text.size { parts.push(text[start..end]) }
+  }
+
+  parts
 }
 
 fn amounts_in(tab: BrowserTab) -> List<Text> {
