@@ -125,6 +125,8 @@ Invoices:
   note, so an approver sees it on their own request, as they do the invoices.
 - An overrun takes its place in the queue from when it was recorded. Totals has its excess under
   Waiting, without the cost that has left the period.
+- A word in the ledger's search matches any part of a request's amount, as "1250.00" or as American
+  English shows it, "$1,250.00". It doesn't match the invoiced sum.
 - The ledger finds a request by any of its invoices' numbers, even a rejected or voided one's.
 - In a total's list, a request's notes are under its first line. On an overrun's screen, its own
   request's are only under "Approvers' notes".

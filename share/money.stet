@@ -4,6 +4,10 @@
 // them.
 pub const currency = "USD"
 
+// What American English puts in front of an amount of it. The ledger's search needs this, since only
+// the page can format money.
+pub const currency_sign = "$"
+
 pub type Money = Decimal(2)
 
 // The upper bound keeps a total far from overflowing.

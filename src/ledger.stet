@@ -4,7 +4,7 @@ import fields
 import text_search
 import extra/data_table { Query, ServerPage }
 import server/backend { User }
-import ../share/money { Money }
+import ../share/money { Money, currency_sign }
 import ./access { Approver }
 import ./bill { Bill }
 import ./departments { Department }
@@ -228,7 +228,8 @@ fn has_in_fields(
   amount: Money,
   word: Str,
 ) -> Bool {
-  text_search.contains("{asker} {department} {supplier} {reason} {amount}", word)
+  shown = "{currency_sign}{amount.text().with_commas()}"
+  text_search.contains("{asker} {department} {supplier} {reason} {amount} {shown}", word)
 }
 
 fn has_any(text: Str, words: [Text]) -> Bool {
