@@ -93,7 +93,15 @@ test "a supplier's name is refused if it can't be read as it was typed" with sce
     tab = office.ann.open_tab("/")
 
     // A browser draws the first as Acme, and the others as nothing.
-    for name in ["\u{202e}emcA\u{202c}", "\u{ad}", "\u{3164} \u{200e}"] {
+    names: [Str] = [
+      "\u{202e}emcA\u{202c}",
+      "\u{ad}",
+      "\u{3164} \u{200e}",
+      "\u{2800}",
+      "\u{1}",
+      "\u{2800} \u{1}",
+    ]
+    for name in names {
       fill_in(tab, name, "200", "Paper")
       tab.click("Send request")
       expect office.ann.send(Server.asking.mine()).is_empty()
@@ -101,6 +109,7 @@ test "a supplier's name is refused if it can't be read as it was typed" with sce
       expect office.buyer.send(Server.suppliers.add(name)) fails e and e.kind is :invalid
     }
 
+    expect office.buyer.send(Server.suppliers.list()).is_empty()
     for name in ["דפוס\u{200f} 24", "Cost\u{ad}co", "&"] { _ = ask_for(office.ann, 5, name) }
   })
 }

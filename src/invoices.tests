@@ -51,6 +51,27 @@ test "nor is one in Turkish capitals, though other accents make a new number" wi
   })
 }
 
+test "a number is refused if it's invisible, differs invisibly, or reverses text"
+    with scenarios, test_tabs {
+  in_office(office => {
+    id = approved_for(office, 900)
+    tab = office.buyer.open_tab("/requests/{id}")
+    record_in(tab, "A-1", "100")
+    for (number, message) in [
+      ("\u{2800}", "Enter its number."),
+      ("\u{1}", "Enter its number."),
+      ("A-1\u{2800}", taken),
+      ("A-1\u{1}", taken),
+      ("\u{202e}12", "That number has hidden characters. Type it again, without pasting."),
+    ] {
+      record_in(tab, number, "5")
+      expect tab.texts(css(".field-error")) == [message] and tab.value("Amount in USD") == "5"
+    }
+
+    expect invoiced_on(office.buyer, id) == 100 and tab.count(css(".invoice")) == 1
+  })
+}
+
 test "only an approver who didn't ask records an invoice, and only on an approved request"
     with scenarios {
   in_office(office => {
