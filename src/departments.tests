@@ -3,6 +3,7 @@ import server/scenarios
 import ./account { signed_in }
 import ./invoice { Letter, check_letters_decide }
 import ./main { play }
+import ./spelling { check_blanks_are_spaces }
 
 test "a director adds and renames departments, and no two share a name" with scenarios, test_tabs {
   play(() => {
@@ -53,3 +54,5 @@ test "two names are one department just if they have the same letters" (
 ) {
   check_letters_decide(key_of, start, ways)
 }
+
+test "a blank is a space in a department's name" { check_blanks_are_spaces(key_of) }

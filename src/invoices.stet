@@ -8,6 +8,7 @@ import ./bill { Bill }
 import ./invoice { Grounds, Invoice, InvoiceNumber, InvoiceStage, Voiding, number_key }
 import ./roles { is_approver }
 import ./state { State }
+import ./supplier { is_legible }
 
 // Who did something to an invoice and when, with their reason if it took one.
 pub data Signature { by: Text, at: Moment, reason: Text }
@@ -126,7 +127,7 @@ spec fn may_record(db: State, user: User, request_id: Text, number: Str) -> Bool
   is_approver(user.role)
     and request.asker_id != user.id
     and request.status is :approved(_)
-    and not number_key(number).is_empty()
+    and is_legible(number)
     and every id: Text {
       if db.invoice(id) is some(other) and other.request_id == request_id {
         other.status is not :waiting

@@ -257,6 +257,7 @@ pub fn recorded_honestly(before: State, after: State, tx: Tx) -> Bool {
       and invoice.supplier_key == bill.request.supplier_key
       and invoice.recorder_id == tx.user_id
       and invoice.recorded_at == tx.now
+      and is_legible(invoice.number)
       and not bill.has_number(invoice.number)
   })
 }

@@ -449,6 +449,8 @@ test "an invoice is signed, dated and filed with its request, under a free numbe
     Invoice { ..honest, recorder_id: "dee" },
     Invoice { ..honest, recorded_at: now - 1ms },
     Invoice { ..honest, number: "n - 300.00" },
+    Invoice { ..honest, number: "\u{2800}" },
+    Invoice { ..honest, number: "\u{202e}12" },
   )
 
   rule = "an invoice is signed, dated and filed with its request, under a free number"
