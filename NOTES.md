@@ -86,7 +86,10 @@ Invoices:
   trademark sign, "the", "and", or a legal form such as Ltd or S. A. at the end. Those words are
   only left out where a space or punctuation sets them apart. So "PetCo" and "Pet Co" are two
   suppliers, with a warning, until an approver merges them.
-- A supplier's name is refused if it's invisible, or has a hidden character that reverses text.
+- In names and invoices' numbers, U+2800 and control characters count as spaces, though they're kept
+  as they were typed.
+- A supplier's, department's or person's name, or an invoice's number, is refused if it's invisible. A
+  supplier's name or a number is also refused if it has a hidden character that reverses text.
 - An approver is warned of another supplier if any of its names is drawn like any of this one's, as
   with 0 for O, З for 3, or other Cyrillic or Greek letters. From four letters up, they're also warned
   if one begins with the other or is a typo away, and from eight, two typos. Those letters are counted
@@ -98,8 +101,10 @@ Invoices:
   shown while the request waits, if it's over the limit, with the lookalikes' approvals and excesses in
   a list of their own. A director is only asked to look again if the request's own total or the limit
   has changed, and not this sum, and a decision doesn't keep it.
-- If a new release takes two saved names for one supplier, they're merged when it starts.
-- A department can't be given a name that differs from another's only in case or in extra spaces.
+- If a new release takes two saved names for one supplier, they're merged when it starts. But a name
+  such as "&", that was filed apart for its U+2800 or control character, stays apart as a lookalike.
+- A department can't be given a name that differs from another's only in case, extra spaces or
+  invisible characters.
 - In departments' names and invoices' numbers, i, I, ı and İ are one letter. Other accents make a
   difference.
 - A request stays with the department that its asker was in when they asked.
@@ -120,7 +125,7 @@ Invoices:
 - An asker is mailed each decision on a request. At midnight UTC, each approver who has requests or
   invoices waiting is mailed how many of each.
 - An invoice's number has up to 40 characters, and is kept as it was typed. Invisible characters are
-  ignored in comparing it, as spaces are, so a number that has nothing else is blank.
+  ignored in comparing it, as spaces are.
 - The reason for rejecting or voiding an invoice isn't blank, and has up to 500 characters. It isn't a
   note, so an approver sees it on their own request, as they do the invoices.
 - An overrun takes its place in the queue from when it was recorded. Totals has its excess under

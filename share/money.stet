@@ -4,8 +4,8 @@
 // them.
 pub const currency = "USD"
 
-// What American English puts in front of an amount of it. The ledger's search needs this, since only
-// the page can format money.
+// What American English puts in front of an amount of it. The ledger's search needs this, since
+// only the page can format money.
 pub const currency_sign = "$"
 
 pub type Money = Decimal(2)

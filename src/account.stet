@@ -5,6 +5,7 @@ import ../share/joining { anyone_may_join }
 import ./account_mail
 import ./departments
 import ./roles { Role }
+import ./spelling { check_is_visible }
 import ./state { State, database }
 
 pub type UserName = state.UserName
@@ -35,6 +36,7 @@ export mutation join(
   safe to repeat
 
   if not anyone_may_join { fail calls.forbidden("You need an invitation to join.") }
+  check_is_visible(name)
   account_mail.check_can_send()
   backend.sign_up_with_code(edit session, email, password, code, database, (draft, user) => {
     draft.state.names.insert(user.id, name)

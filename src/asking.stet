@@ -6,8 +6,9 @@ import ./access
 import ./cap
 import ./request { Reason, Request, Stage }
 import ./roles
+import ./spelling { check_is_legible, is_legible }
 import ./state { State }
-import ./supplier { SupplierName, check_is_legible, is_legible, key_of }
+import ./supplier { SupplierName, key_of }
 import ./suppliers
 
 // All that an asker is told about their request.

@@ -3,7 +3,7 @@
 import calls { Edit }
 import unicode
 import server/backend { Staff, Tx }
-import ./spelling { caseless }
+import ./spelling { caseless, check_is_visible, visible_part }
 import ./state { State }
 
 pub type DepartmentName = state.DepartmentName
@@ -27,6 +27,7 @@ export query list(_: Staff, db: State) -> List<Department> { in_order(db) }
 // Returns the new department's id.
 export mutation add(_: Staff, edit db: State, edit tx: Tx, name: DepartmentName) -> Text {
   id = tx.new_id()
+  check_is_visible(name)
   check_name_is_free(db, id, name)
   db.departments.insert(id, name)
   id
@@ -39,6 +40,7 @@ export mutation rename(
   change: Edit<DepartmentName>,
 ) -> DepartmentName {
   name = change.over(db.departments.get(id) else fail calls.not_found())
+  check_is_visible(name)
   check_name_is_free(db, id, name)
   db.departments.put(id, name)
   name
@@ -53,4 +55,4 @@ fn check_name_is_free(db: State, id: Str, name: Str) {
   }
 }
 
-fn key_of(name: Str) -> Text { caseless(unicode.words(name).join(" ")) }
+fn key_of(name: Str) -> Text { caseless(unicode.words(visible_part(name)).join(" ")) }

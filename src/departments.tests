@@ -28,7 +28,7 @@ test "extra spaces don't make another department" with scenarios {
   play(() => {
     director = signed_in("admin")
     _ = director.send(Server.departments.add("Front Desk"))
-    for name in ["Front  Desk", "Front\u{a0}Desk", "Front\tDesk"] {
+    for name in ["Front  Desk", "Front\u{a0}Desk", "Front\tDesk", "Front Desk\u{200b}"] {
       expect director.send(Server.departments.add(name)) fails e
         and e.message == "There's already a department called Front Desk."
     }

@@ -4,8 +4,7 @@ import server/private_rows { Private }
 import server/store
 import ../share/money { Amount, Money }
 import ./request { Decision }
-import ./spelling { caseless }
-import ./supplier { visible_part }
+import ./spelling { caseless, visible_part }
 
 // A form shows the message that follows each `where`.
 pub type InvoiceNumber = Text

@@ -7,8 +7,8 @@ import ./account
 import ./bill { Bill }
 import ./invoice { Grounds, Invoice, InvoiceNumber, InvoiceStage, Voiding, number_key }
 import ./roles { is_approver }
+import ./spelling { check_is_legible, is_legible, is_visible }
 import ./state { State }
-import ./supplier { is_legible }
 
 // Who did something to an invoice and when, with their reason if it took one.
 pub data Signature { by: Text, at: Moment, reason: Text }
@@ -80,7 +80,8 @@ export mutation record(
   approver = access.approver(user)
   bill = access.bill(db, approver, request_id)
   if access.obstacle_to_recording(approver, bill) is some(refusal) { fail refusal }
-  if number_key(number).is_empty() { fail calls.invalid("Enter its number.", field: "number") }
+  if not is_visible(number) { fail calls.invalid("Enter its number.", field: "number") }
+  check_is_legible(number, field: "number", noun: "number")
   if bill.has_number(number) {
     fail calls.invalid("This request already has an invoice with that number.", field: "number")
   }

@@ -110,9 +110,8 @@ test "each lookalike counts once with all its names, and its own lookalikes don'
     id = ask_for(office.ann, 990, "Acme")
     shown = office.buyer.send(Server.review.one(id))
     expect shown.referral.with_lookalikes == 1_021
-    expect shown.with_lookalikes.map(
-      alike => alike.counted.map(it => it.supplier).join(" ")
-    ) == "Acne Acre Acmes Roadrunner"
+    expect shown.with_lookalikes.map(alike => alike.counted.map(it => it.supplier).join(" "))
+      == "Acne Acre Acmes Roadrunner"
     expect office.buyer.send(Server.queue.waiting())[0].referral.with_lookalikes == 1_021
   })
 }

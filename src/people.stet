@@ -12,6 +12,7 @@ import ./account_mail
 import ./departments
 import ./loosening
 import ./roles { Role }
+import ./spelling { check_is_visible }
 import ./state { State, database }
 
 // If the role went to whoever joined first, a stranger could take over a new server. If no director
@@ -78,6 +79,9 @@ fn save_details(
   member: members.Member,
   details: Details,
 ) {
+  // A name that an earlier release saved doesn't stop a change of role or department.
+  if db.names.get(member.id) != details.name { check_is_visible(details.name) }
+
   if details.role.rank() != member.role {
     if member.id == staff.id { fail calls.forbidden("You can't change your own role.") }
     members.set_role(edit tx, member.id, details.role.rank(), members.as_staff(staff), database)

@@ -2,6 +2,7 @@
 // changed. Requests keep the key that they were filed under, so that supplier's totals would start
 // again from nothing. So at each start, the old key is merged with the new one.
 import server/rules as authors
+import ./spelling { with_spaces }
 import ./state { State, database, unsealed }
 import ./supplier { SupplierName, key_of }
 import ./suppliers
@@ -26,7 +27,10 @@ fn outdated(db: State) -> List<Filing> {
     filings.add(Filing { name: request.supplier, key: request.supplier_key })
   }
 
+  // A key with a blank is from before those were spaces. Merging it could change a saved total, so
+  // it's left as a lookalike of the new key, which holds a buyer to the same limit.
   filings.keys()
+    .filter(it => with_spaces(it.key) == it.key)
     .filter(it => suppliers.main_key(db, key_of(it.name)) != suppliers.main_key(db, it.key))
 }
 

@@ -39,6 +39,18 @@ test "a name whose key has changed stays with its requests, and with what it was
   expect outdated(db).is_empty()
 }
 
+test "a name that was saved with a blank keeps its own total, but not a limit of its own" {
+  var db = State {}
+  for name in ["&", "&\u{2800}", "\u{2800}", "\u{1}", "Co"] {
+    key = name.lower_ascii()
+    list_under(edit db, key, name, key)
+  }
+
+  expect outdated(db).is_empty()
+  expect suppliers.lookalike_keys(db, key_of("&\u{2800}")) == ["&\u{2800}"]
+  expect suppliers.lookalike_keys(db, "co").is_empty()
+}
+
 fn save_as_earlier_release() {
   with saved_state.Store = database.open(state.store_options) {
     database.change(authors.no_caller(), (db, _) => list_under(edit db, "old", "Acme", "old"))

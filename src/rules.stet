@@ -8,8 +8,9 @@ import ./invoice { Invoice }
 import ./request { Decision, Request }
 import ./roles { is_approver, is_director }
 import ./rolling { Scope }
+import ./spelling { is_legible }
 import ./state { State, unsealed }
-import ./supplier { is_legible, key_of }
+import ./supplier { key_of }
 import ./suppliers
 
 pub fn office_is_run_by_director(before: State, after: State, tx: Tx) -> Bool {

@@ -1,9 +1,9 @@
 // A supplier, as it's saved. Askers type its name, so it's filed under a key that doesn't depend on
 // how they spell that.
-import calls
 import text_search
 import unicode
 import server/store
+import ./spelling { visible_part, with_spaces }
 
 pub type SupplierName = Text
   where not it.is_blank() and it.char_count() <= 80,
@@ -22,27 +22,6 @@ pub SupplierIndexes is store.Indexes<Text, Supplier> {
   fn add_keys(edit self, _key: Text, row: Supplier) { @main_key.add(row.main_key) }
 }
 
-// Whether an approver will see the name that it's filed under. This isn't part of `SupplierName`,
-// since that has to accept whatever has been saved.
-pub fn is_legible(name: Str) -> Bool {
-  not name.chars.list().any(c => reorders_text(c)) and not visible_part(name).is_blank()
-}
-
-pub fn check_is_legible(name: Str, field: Str) {
-  if not is_legible(name) {
-    fail calls.invalid(
-      "That name has hidden characters. Type it again, without pasting.",
-      field: field,
-    )
-  }
-}
-
-fn reorders_text(c: Char) -> Bool { c is '\u{202a}'..='\u{202e}' | '\u{2066}'..='\u{2069}' }
-
-pub fn visible_part(name: Str) -> Text {
-  unicode.split_where(name, unicode.is_default_ignorable).join("")
-}
-
 const filler_words: [Str] = ["the", "and"]
 
 const legal_forms: [Str] = [
@@ -55,7 +34,7 @@ pub fn key_of(name: Str) -> Text {
   var words = words_of(name).filter(word => not filler_words.has(word))
   while legal_form_size(words) is some(size) { words.truncate(words.size - size) }
 
-  if words.is_empty() { unicode.name_key(name) } else { words.join("") }
+  if words.is_empty() { unicode.name_key(with_spaces(name)) } else { words.join("") }
 }
 
 fn words_of(name: Str) -> List<Text> {
@@ -105,12 +84,13 @@ pub type Look {
 const shape_bit_count = 39
 
 pub fn Look.new(key: Str) -> Look {
-  shapes = shapes_of(key)
+  // A key that an earlier release saved may have blanks, as refiling.stet explains.
+  shapes = shapes_of(unicode.trim(with_spaces(key)))
   var shape_bits: u64 = 0
   for shape in shapes { shape_bits |= u64(1) << (Int(shape) % shape_bit_count) }
   Look {
     shapes,
-    core: core_of(key),
+    core: core_of(shapes),
     shape_bits,
     is_legal_form: legal_shapes.has(shapes),
     is_filler_typo: is_typo_of(filler_shapes, shapes),
@@ -181,8 +161,7 @@ table shape_of(letter: Char) -> Char {
 
 // A key's shapes without the words that `key_of` leaves out, even where they're inside another.
 // That would go too far for a total, since it can't tell "PetCo" from "Costco".
-fn core_of(key: Str) -> List<Char> {
-  shapes = shapes_of(key)
+fn core_of(shapes: [Char]) -> List<Char> {
   var core = List<Char>()
 
   // Leaving out one word can make another, as "Smith and Edwards" does.
@@ -205,7 +184,7 @@ fn core_of(key: Str) -> List<Char> {
 // may begin anywhere, since a key has no spaces.
 fn adds_mistyped_word(short: [Char], long: [Char]) -> Bool {
   extra = long.size - short.size
-  if extra <= 0 { return false }
+  if short.is_empty() or extra <= 0 { return false }
 
   same = shared_start(short, long)
   if same == short.size and is_mistyped_ending(long[same..]) { return true }

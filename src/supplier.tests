@@ -104,7 +104,7 @@ test "a name gets a warning just if it's few typos away, begins the same, or has
   is_near = name.starts_with(typed)
     or typed.starts_with(name)
     or typos_between(name, typed) <= if shorter < 8 { 1 } else { 2 }
-  expected = core_of(name) == core_of(typed)
+  expected = core_of(shapes_of(name)) == core_of(shapes_of(typed))
     or (shorter >= 4 and is_near)
     or has_mistyped_word(name, typed)
     or has_mistyped_word(typed, name)

@@ -3,8 +3,9 @@
 import calls
 import server/backend { Now, Staff, User }
 import ./access { Approver }
+import ./spelling { check_is_legible }
 import ./state { State }
-import ./supplier { Look, Supplier, SupplierName, any_look_alike, check_is_legible, key_of }
+import ./supplier { Look, Supplier, SupplierName, any_look_alike, key_of }
 
 pub data Named { key id: Text, name: Text }
 

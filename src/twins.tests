@@ -276,8 +276,7 @@ fn Twins.check_tally(self, id: Str, shown: Tally?, expected: Grounds?) {
   (some(tally), some(grounds)) = (shown, expected) else return
   expect tally.case == Case { id, total: money_of(grounds.total), limit: money_of(grounds.limit) }
   expect tally.period_days == grounds.days
-  expect tally.counted.map(it => it.id).sorted()
-    == grounds.counted.map(it => @request_ids[it])
+  expect tally.counted.map(it => it.id).sorted() == grounds.counted.map(it => @request_ids[it])
   expect tally.excesses.map(it => (it.request.id, it.invoice.excess)).sorted_by(it => it.0)
     == grounds.excesses.map(it => (@request_ids[it.0], money_of(it.1)))
 }
@@ -286,8 +285,7 @@ fn Twins.check_tally(self, id: Str, shown: Tally?, expected: Grounds?) {
 fn Twins.check_lookalikes(self, asked: Asked, is_waiting: Bool, shown: Tally?) {
   sum = @model.total_with_lookalikes(asked)
   added = if is_waiting and sum > @model.limit { sum - @model.weigh(asked).total } else { 0 }
-  listed = shown.map(
-    it => it.counted.sum(one => one.amount) + it.excesses.sum(one => one.invoice.excess)
-  )
+  listed =
+    shown.map(it => it.counted.sum(one => one.amount) + it.excesses.sum(one => one.invoice.excess))
   expect listed == if added > 0 { some(money_of(added)) } else { none }
 }

@@ -83,7 +83,9 @@ pub view TallyCard(
         <span class="number">{words.amount(@case.total)}</span>
       </li>
     </ul>
-    if with_lookalikes is some(alike) { <Lookalikes alike={alike} notes={notes} own_total={@case.total}/> }
+    if with_lookalikes is some(alike) {
+      <Lookalikes alike={alike} notes={notes} own_total={@case.total}/>
+    }
   </div>
 }
 
