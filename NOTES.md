@@ -45,6 +45,8 @@ The rolling total and decisions:
   looks in its notes.
 - Nobody asks in someone else's name, or for a department that isn't theirs.
 - Nobody, in any role, makes more than 100 requests in 24 hours, whatever became of them.
+- A saved desk that holds names or numbers that are now refused still opens, with the same requests,
+  invoices and totals.
 - A request is never edited or deleted, so what was approved is what was asked for.
 - A request is decided once, and only its asker can withdraw it, while it waits. Only a director who
   didn't ask for it can cancel its approval.
@@ -76,16 +78,16 @@ Invoices:
 
 ## Other rules
 - A total that's exactly at the limit is within it.
-- A director's own request that needs a director goes to another one. In an office that has only
-  one, it waits until a deputy is given that role, or it no longer needs a director.
+- A director's own request, or an overrun on it, that needs a director goes to another one. In an
+  office that has only one, it waits until a deputy is given that role, or it no longer needs one.
 - Each loosening starts the 30 days again, and at exactly 30 days they're over. Changes from before
   the desk recorded them don't count. Nor does joining a department from none, or being moved by
   another director. Approvers are told when the 30 days end, but not which change it was. The forms
   under Settings and People warn of the 30 days as soon as what's entered would loosen the rules.
-- Two spellings are one supplier if they differ only in case, accents, spaces, punctuation, a
+- Two spellings are one supplier if they differ only in case, common accents, spaces, punctuation, a
   trademark sign, "the", "and", or a legal form such as Ltd or S. A. at the end. Those words are
   only left out where a space or punctuation sets them apart. So "PetCo" and "Pet Co" are two
-  suppliers, with a warning, until an approver merges them.
+  suppliers, with a warning, until an approver merges them. A rare accent counts as a letter.
 - In names and invoices' numbers, U+2800 and control characters count as spaces, though they're kept
   as they were typed.
 - A supplier's, department's or person's name, or an invoice's number, is refused if it's invisible. A
@@ -102,7 +104,8 @@ Invoices:
   a list of their own. A director is only asked to look again if the request's own total or the limit
   has changed, and not this sum, and a decision doesn't keep it.
 - If a new release takes two saved names for one supplier, they're merged when it starts. But a name
-  such as "&", that was filed apart for its U+2800 or control character, stays apart as a lookalike.
+  with no words, such as "&", that was filed apart for a U+2800 or a control character, stays apart as
+  a lookalike.
 - A department can't be given a name that differs from another's only in case, extra spaces or
   invisible characters.
 - In departments' names and invoices' numbers, i, I, ı and İ are one letter. Other accents make a
@@ -114,8 +117,8 @@ Invoices:
 - While its asker's account is disabled, a waiting request's queue row and screen say so. It can
   still be decided.
 - A new desk has a limit of $1,000 over 30 days. A day is 24 hours.
-- Any approver can merge two suppliers, which then share their totals. Only a director can separate
-  them again.
+- Any approver can merge two suppliers, which then share their totals. The dialog offers up to fifty
+  names that match what's typed. Only a director can separate them again.
 - An asker is offered the suppliers that they've used, and those that an approver has suggested.
   A suggested supplier keeps its name when it's merged with one that isn't, and adding a name that's
   been merged makes it the main one.
@@ -125,13 +128,14 @@ Invoices:
 - An asker is mailed each decision on a request. At midnight UTC, each approver who has requests or
   invoices waiting is mailed how many of each.
 - An invoice's number has up to 40 characters, and is kept as it was typed. Invisible characters are
-  ignored in comparing it, as spaces are.
+  ignored in comparing it, as spaces are, but the kind of dash and a letter's width aren't.
 - The reason for rejecting or voiding an invoice isn't blank, and has up to 500 characters. It isn't a
   note, so an approver sees it on their own request, as they do the invoices.
 - An overrun takes its place in the queue from when it was recorded. Totals has its excess under
   Waiting, without the cost that has left the period.
 - A word in the ledger's search matches any part of a request's amount, as "1250.00" or as American
-  English shows it, "$1,250.00". It doesn't match the invoiced sum.
+  English shows it, "$1,250.00". It doesn't match the invoiced sum. It matches the supplier's name as
+  it was typed on that request.
 - The ledger finds a request by any of its invoices' numbers, even a rejected or voided one's.
 - In a total's list, a request's notes are under its first line. On an overrun's screen, its own
   request's are only under "Approvers' notes".

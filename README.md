@@ -11,7 +11,7 @@ NOTES.md has the rules.
 ## Starting it
     ADMIN_EMAIL=you@example.com ADMIN_PASSWORD=a-long-password stet run --watch
 
-Open http://127.0.0.1:8081, and sign in with those as the first finance director. Add departments under Settings, and then invite a buyer and some employees under People, where you can also put in your own name. People can join by themselves too, and wait to be given a department. `stet run` prints the mail that it would send, and needs Node 22.15 or later. The currency is set in share/money.stet.
+Open http://127.0.0.1:8081, and sign in with those as the first finance director. Add departments under Settings, and then invite a buyer and some employees under People, where you can also put in your own name. People can join by themselves too, and wait to be given a department. `stet run` prints the mail that it would send, and needs Node 22.15 or later. The currency and its sign are set in share/money.stet.
 
     stet prove --thorough && stet test --thorough --scripts   # before a change lands
     stet accept                                               # after a saved type changes
@@ -21,7 +21,7 @@ A *total* is the sum of one department's approved requests and accepted excesses
 
 Two gaps run through all of this section:
 
-- **Comparing names is only tested.** The proofs take it as given which spellings are one supplier or one invoice number, which suppliers are lookalikes, and which names are refused for hidden characters. A second name that gets no warning has a limit of its own, and no proof would notice.
+- **Comparing names is only tested.** The proofs take it as given which spellings are one supplier or one invoice number, which suppliers are lookalikes, and which names and numbers are refused for hidden characters. A second name that gets no warning has a limit of its own, and no proof would notice.
 - **The words on a screen are only tested.** A proof about a screen covers the requests, notes and sums that the server sends it. It doesn't cover the names, reasons and dates beside those, or how the page draws them.
 
 **Every change that the server can make** keeps these rules (src/rules.stet). All but the last under "The limit" are also checked before a change is saved.
@@ -46,7 +46,7 @@ Requests and notes:
 Invoices:
 
 - Only an approver records, decides or voids an invoice, and never on their own request. Each of those is signed and dated, and the invoice is never edited or deleted.
-- An invoice is recorded on an approved request, and counts toward that request's department and supplier. No other accepted or waiting invoice on that request has its number.
+- An invoice is recorded on an approved request, and counts toward that request's department and supplier. Its number isn't invisible, has nothing that reverses text, and isn't that of another accepted or waiting invoice on that request.
 - Its excess is what it would add to the request's cost. It waits if it has any, and is otherwise accepted at once. That a request's approved amount and accepted excesses always add up to its cost is only tested.
 - While an overrun waits, its request's other invoices don't change, and none is added.
 - An overrun is decided once, and the decision is saved with what it was weighed against. After that, all that can happen is that a director voids a request's latest accepted invoice.
@@ -56,7 +56,7 @@ Invoices:
 
 - Anyone who has a department can ask, and the supplier, the amount and the reason are saved as they were sent. If the supplier's name is refused or they've reached the cap, nothing is saved.
 - An approver can decide a waiting request or overrun whenever the rules above allow it, and they've seen its current total and limit.
-- An approver can record an invoice whenever the rules above allow it and its number isn't invisible. The number and the amount are saved as they were sent.
+- An approver can record an invoice whenever the rules above allow it. The number and the amount are saved as they were sent.
 
 That anything else goes through, such as a voiding or a note, is only tested.
 
@@ -64,7 +64,7 @@ That anything else goes through, such as a voiding or a note, is only tested.
 
 - The screen of a waiting request or overrun lists all the requests and excesses in its total, each once, and no others. A decided one lists those that were saved with the decision. Either way, they and what it adds make the total that's shown.
 - While it waits, it comes with just the reasons that it needs a director. If the lookalikes add to a sum that's over the limit, it also lists just what counts for them, and that and its own total make the sum.
-- Each request on those screens comes with all of its notes and no others. The reader's own requests come with none, even where they only count toward someone else's.
+- Each request on those screens comes with all of its notes and no others, once, however many lines it has. The reader's own requests come with none, even where they only count toward someone else's.
 - Totals has one row for each department and supplier with anything waiting or counting. Its approved sum is the total that's held to the limit, and its waiting sum is that of just its waiting requests and excesses.
 - The list behind the queue and the reminder has just the waiting requests and overruns, each with the total that it would be held to and any other reasons that it needs a director. Turning that list into the queue's rows and the reminder's counts is only tested, and so is whose turn each is.
 
@@ -91,11 +91,15 @@ The proofs rely on Stet's store making changes one at a time, and on its sign-in
 - That a director is warned before loosening the rules.
 - That a waiting request says when its asker's account is disabled.
 - That two directors can't remove each other at the same moment.
-- That the approvers' queries and a buyer's approval answer with 2,000 approvals in the period and 25,000 requests waiting, and then with an overrun on each approval and 200 on one of them. That the queue, a search and its download then answer with 6,000 notes of the greatest length, half of them on one request (test/busy_desk.mjs).
+- That the approvers' queries and a buyer's approval answer with 2,000 approvals in the period and 25,000 requests waiting, and then with an overrun on each approval and 200 on one of them. That the queue, a search and its download then answer with 6,000 notes of the greatest length, half of them on one request. That the screens which list those 200 overruns open with 3,000 more notes on their request (test/busy_desk.mjs).
+- That a screen draws each note once, and fetches under 3 MB with 200 excesses and 500 long notes on one request.
 - An approval at the same moment as another, a director's, a lookalike's, a merge, a lower limit, its asker's higher one, a withdrawal, a refusal or the buyer's demotion. An overrun's acceptance at the same moment as an approval or a lookalike's, and an invoice's recording at the same moment as another's, a voiding or a cancellation. Each race runs about 200 times, with generated timing (src/races.tests and src/lookalikes.tests).
 - Screens that are out of date, lost replies, crashes and restarts.
 - Which spellings are one supplier, on generated names, and that a supplier keeps its totals when a release changes that.
-- Which suppliers get a warning, and which are suggested to askers, after generated merges.
+- Which suppliers get a warning, and which are suggested to askers, after generated merges. That a typo or lookalike letters in "the", "and" or each legal form get one.
+- Which spellings are one invoice number or one department, with every letter's change of case, and that no form takes an invisible name or number.
+- That a desk which an earlier release saved opens with the same totals, though it holds what's now refused (src/upgrade.tests).
+- That the ledger finds a request by any part of its amount, as its row shows it.
 - How the screens draw what they're sent, including the three figures at the top of Totals, as well as a request's list of invoices, the ledger, the download, sending mail, and accounts and roles.
 
 ## What a director is trusted with
@@ -108,11 +112,18 @@ Nobody else has to agree to any of these:
 
 ## Limits
 - Askers may type any name, and one that gets no warning has its own limit until an approver merges it. "UPS (UK)" gets none against "UPS", and nor may a web address, or lookalike letters that aren't Cyrillic or Greek.
-- A wrong warning, as for "Acme" and "Acne", can send a request to the director. It can't be dismissed.
+- A rare accent, such as U+1DC4, can make a new supplier with no warning.
+- A wrong warning, as for "Acme" and "Acne", can send a request to the director. It can't be dismissed. "GE" and "GEO" get one too, since "GE O" could be a typo of "GE Co".
+- The merge dialog lists fifty names at most, so start from the shorter name's row.
 - The queue compares each supplier that a department is waiting for with each that it has had approved in the period. With 25,000 and 2,000 different ones in one department, that takes about two seconds.
 - A search of the ledger reads every note. With 10,000 of the greatest length, it takes about a tenth of a second.
+- The search doesn't look at a merged supplier's other names, or at other countries' forms of an amount.
 - The cap is for each account, and doesn't clear a queue that was flooded before it.
 - The desk only knows the invoices that approvers record, as they type them. It doesn't notice one number on two requests.
+- Another kind of dash, or a wide letter, makes a new invoice number.
+- An overrun that needs a director, on the only director's request, waits for a deputy, even if it's a typo.
+- Disabling a director doesn't end their invitations. Withdraw those under People.
+- Two people can have one name.
 - Each decision lists all the requests and excesses that counted. So 2,000 purchases or overruns by one department from one supplier in a period take about 100 MB, and twice as many take four times that.
 - If a new release takes two names for one supplier, a director's separation of them is undone at the next start. A name would otherwise be apart from its own earlier requests.
 
