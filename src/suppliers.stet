@@ -63,6 +63,8 @@ pub fn lookalike_keys(db: State, key: Str) -> List<Text> {
     result.has(other) == is_warned_of(db, main_key(db, key), other)
   }
 
+  claim every other in result { db.suppliers.row(other)?.main_key == other }
+
   own_key = main_key(db, key)
   own_looks = looks_of(db, own_key)
   db.suppliers.all()
