@@ -66,7 +66,9 @@ pub fn scope_of_lookalikes(db: State, request: Request, now: Moment) -> Scope {
 
   alike = suppliers.lookalike_keys(db, request.supplier_key)
   supplier_keys = alike.flat_map(key => suppliers.all_keys(db, key))
-  prove every key: Text { supplier_keys.has(key) == alike.has(suppliers.main_key(db, key)) }
+  prove every key: Text {
+    supplier_keys.has(key) == alike.has(suppliers.main_key(db, key))
+  }
 
   Scope { department_id: request.department_id, supplier_keys, since: now - db.policy.period() }
 }
