@@ -51,6 +51,19 @@ test "nor is one in Turkish capitals, though other accents make a new number" wi
   })
 }
 
+test "another dash or a wide letter makes a new number, and two requests may have one number"
+    with scenarios {
+  in_office(office => {
+    (first, second) = (approved_for(office, 400), approved_for(office, 400))
+    for number in ["A-1", "A\u{2013}1", "\u{ff21}-1"] {
+      _ = bill_for(office.buyer, first, number, 100)
+    }
+
+    _ = bill_for(office.buyer, second, "A-1", 100)
+    expect invoiced_on(office.buyer, first) == 300 and invoiced_on(office.buyer, second) == 100
+  })
+}
+
 test "a number is refused if it's invisible, differs invisibly, or reverses text"
     with scenarios, test_tabs {
   in_office(office => {

@@ -2,11 +2,14 @@ import test_tabs { BrowserTab, css }
 import server/scenarios { becomes_true }
 import ../share/money { Amount }
 import ./asking
+import ./deciding
 import ./helpers {
   Office, accepting, approved_for, approving, ask_for, bill_for, in_office, pass_time, refusing,
   rejecting, rows_of, write_notes,
 }
 import ./invoices
+import ./people { invited }
+import ./suppliers
 
 fn fill_ledger(office: Office) {
   office.buyer.send(approving(ask_for(office.ann, 90, "Acme", "Toner"), total: 90))
@@ -42,6 +45,52 @@ test "the ledger can be searched, filtered, sorted and paged" with scenarios {
     ] {
       expect office.buyer.send(Server.ledger.page(query)).rows.map(it => it.asker).join(" ")
         == askers
+    }
+  })
+}
+
+test "the ledger and its download sort by department or status, and descending is the reverse"
+    with scenarios, test_tabs {
+  in_office(office => {
+    (di, _) = invited("di", :employee, office.director.send(Server.departments.add("art")))
+    askers = [office.cy, office.ann, di, office.ann, office.cy, di]
+    ids = List.filled_by(askers.size, n => ask_for(askers[n], Money.units(100 * (n + 1))))
+    office.buyer.send(approving(ids[0], total: 1))
+    office.director.send(Server.deciding.cancel(ids[0], ""))
+    office.ann.send(Server.asking.withdraw(ids[1]))
+    office.buyer.send(refusing(ids[2], total: 3))
+    office.buyer.send(approving(ids[3], total: 4))
+
+    for (sort, dollars) in [
+      ("department", [3, 6, 2, 4, 1, 5]),
+      ("-department", [5, 1, 4, 2, 6, 3]),
+      ("stage", [5, 6, 4, 3, 2, 1]),
+      ("-stage", [1, 2, 3, 4, 6, 5]),
+    ] {
+      tab = office.buyer.open_tab("/requests?sort={sort}")
+      expect amounts_in(tab) == dollars.map(it => "${it}.00")
+      tab.click("Download CSV")
+      expect csv.decode<SheetRow>(tab.downloads().last()?.text() else "", ',').map(it => it.amount)
+        == dollars.map(it => "{it}.00")
+    }
+  })
+}
+
+test "a search finds a merged supplier's requests by the name typed, and its filter finds them all"
+    with scenarios {
+  in_office(office => {
+    _ = bill_for(office.buyer, approved_for(office, 1_250, "Big Shop"), "A-1", 1_199.50)
+    _ = approved_for(office, 5, "Megastore")
+    office.buyer.send(Server.suppliers.merge("bigshop", "megastore"))
+    for (query, amounts) in [
+      (Query { search: "megastore" }, "5.00"),
+      (Query { search: "big shop" }, "1250.00"),
+      (Query { search: "1199.50" }, ""),
+      (Query { search: "1.250,00" }, ""),
+      (Query { filter: "supplier:megastore" }, "5.00 1250.00"),
+    ] {
+      found = office.buyer.send(Server.ledger.page(query)).rows
+      expect found.map(it => "{it.amount}").join(" ") == amounts
     }
   })
 }

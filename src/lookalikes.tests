@@ -199,3 +199,21 @@ test "sharing such a word doesn't make two names alike" with scenarios {
     }
   })
 }
+
+test "a short name is warned of one that could add a mistyped legal form, but not another word"
+    with scenarios {
+  (first, second, is_warned) =
+    each(("GE", "GEO", true), ("SAP", "SAP SE", true), ("HP", "HP Store", false))
+  in_office(office => {
+    _ = approved_for(office, 900, first)
+    id = ask_for(office.ann, 900, second)
+    warnings = office.buyer.send(Server.review.one(id)).lookalikes.map(it => it.name)
+    if is_warned {
+      expect warnings == [first]
+      expect office.buyer.send(approving(id, total: 900)) fails e and e.kind is :forbidden
+    } else {
+      expect warnings.is_empty()
+      office.buyer.send(approving(id, total: 900))
+    }
+  })
+}

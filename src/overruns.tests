@@ -3,12 +3,13 @@ import server/scenarios { becomes_true, day, wait }
 import ./account { signed_in }
 import ./helpers {
   accepting, approved_for, approving, ask_for, bill_for, figures_for, in_office, pass_time,
-  rejecting, rows_of, totals_for, turns_for,
+  rejecting, rows_of, totals_for, turns_for, write_notes,
 }
-import ./people { invited, person_called }
+import ./people { invited, person_called, reassign }
 import ./policy { set_policy }
 import ./suppliers
 import ./queue
+import ./review
 
 test "a buyer accepts an overrun that's within the limit, and its excess then counts"
     with scenarios {
@@ -232,5 +233,75 @@ test "a waiting overrun says when its asker's account is disabled" with scenario
     office.director.send(Server.people.set_disabled(person_called(office.director, "ann").id, true))
     tab = office.buyer.open_tab(each("/queue", "/invoices/{overrun}"))
     expect tab.is_visible("The asker's account is disabled.")
+  })
+}
+
+test "an overrun's screen warns of a lookalike while it waits, and keeps its figure once rejected"
+    with scenarios, test_tabs {
+  in_office(office => {
+    id = approved_for(office, 900)
+    office.buyer.send(accepting(bill_for(office.buyer, id, "A-1", 950), total: 950))
+    address = "/invoices/{bill_for(office.buyer, id, "A-2", 30)}"
+    _ = ask_for(office.ann, 100, "Acne")
+
+    tab = office.buyer.open_tab(address)
+    expect tab.texts(css(".alert p, .tally hgroup p, .total")) == [
+      "Is Acme the same supplier as Acne? Their totals are kept apart.",
+      "The last 30 days",
+      "Weighed at $980.00",
+    ]
+    tab.click("Reject…")
+    tab.click("Go back")
+    expect tab.texts(css("hgroup .badge, .decision button")) == ["Waiting", "Accept", "Reject…"]
+    expect figures_for(office.buyer) == [980, 100]
+
+    tab.click("Reject…")
+    tab.type("Reason", "Too much")
+    tab.click("Reject invoice")
+    tab.visit(address)
+    expect tab.count(css(".alert, .decision button")) == 0
+    expect tab.texts(css(".tally hgroup p, .total, .decision :is(p, blockquote)")) == [
+      "The 30 days up to the decision",
+      "Weighed at $980.00",
+      "Recorded by bea on Mar 1, 2027.",
+      "Rejected by bea on Mar 1, 2027.",
+      "Too much",
+    ]
+  })
+}
+
+test "an overrun on the buyer's own request shows her who has to decide it, and no notes"
+    with scenarios, test_tabs {
+  in_office(office => {
+    id = approved_for(office, 1_200, asker: office.buyer)
+    write_notes(office.director, id, ["Pricey"])
+    tab = office.buyer.open_tab("/invoices/{bill_for(office.director, id, "B-1", 1_250)}")
+    expect tab.texts(css(".decision > p")) == [
+      "This is your own request, so someone else has to decide it.",
+      "It's over the limit, so that has to be a finance director.",
+    ]
+    expect tab.count(css(".decision button, .notes, .earlier-note")) == 0
+  })
+}
+
+test "a mistyped overrun on the only director's request waits for a second director"
+    with scenarios {
+  in_office(office => {
+    reassign(office.director, "admin", :director, office.design_id)
+    id = ask_for(office.director, 900)
+    office.buyer.send(approving(id, total: 900))
+    rejection = rejecting(bill_for(office.buyer, id, "A-1", 9_000), total: 9_000)
+    for approver in [office.buyer, office.director] {
+      expect approver.send(rejection) fails e and e.kind is :forbidden
+    }
+
+    expect bill_for(office.buyer, id, "A-2", 900) fails e and e.message.contains("is waiting")
+
+    (fay, _) = invited("fay", :director)
+    expect turns_for(fay) == [:yours]
+    fay.send(rejection)
+    _ = bill_for(office.buyer, id, "A-1", 900)
+    expect fay.send(Server.review.one(id)).invoicing.invoices.map(it => it.stage)
+      == [:rejected, :accepted]
   })
 }

@@ -62,6 +62,37 @@ test "a director invites another, demotes them, and disables them" with scenario
   })
 }
 
+test "a director can withdraw an invitation until it's accepted, which frees its address"
+    with scenarios, test_tabs {
+  in_office(office => {
+    details = Details { name: "eve", department_id: office.design_id, role: :buyer }
+    first = checkpoint()
+    office.director.send(Server.people.invite("eve@example.com", details))
+    old_code = mailed_code("eve", first)
+    expect office.buyer.send(Server.people.withdraw(id_of(office.director, "eve"))) fails e
+      and e.kind is :forbidden
+
+    tab = office.director.open_tab("/people")
+    tab.click("Manage eve@example.com")
+    tab.click("Withdraw invitation")
+    expect tab.is_visible("ann@example.com") and not tab.is_visible("eve@example.com")
+    expect anonymous().send(Server.reset.set_password(old_code, "a-password")) fails e
+      and e.message == "This link has been used or has expired."
+
+    second = checkpoint()
+    office.director.send(Server.people.invite("eve@example.com", Details {
+      ..details,
+      name: "ann",
+    }))
+
+    anonymous().send(Server.reset.set_password(mailed_code("eve", second), "a-password"))
+    expect office.director.send(Server.people.withdraw(id_of(office.director, "eve"))) fails e
+      and e.message == "That account may be in use, so it can't be withdrawn."
+    me = signed_in("eve").send(Server.account.me())
+    expect me.name == "ann" and me.role is :buyer and me.department == "Design"
+  })
+}
+
 test "a buyer can't invite anyone, or change an account" with scenarios {
   play(() => {
     ((ann, _), _) = (invited("ann", :buyer), invited("bo", :buyer))
