@@ -81,7 +81,7 @@ pub fn approved_for(
   asker: TestClient? = none,
 ) -> Text {
   id = ask_for(asker else office.ann, amount, supplier)
-  tally = office.director.send(Server.review.one(id)).tally else panic("it's waiting")
+  tally = office.director.send(Server.review.one(id)).review.tally else panic("it's waiting")
   office.director.send(Server.deciding.approve(Seen.of(tally.case)))
   id
 }

@@ -108,7 +108,7 @@ test "each lookalike counts once with all its names, and its own lookalikes don'
 
     for key in ["acre", "roadrunner"] { office.buyer.send(Server.suppliers.merge(key, "acne")) }
     id = ask_for(office.ann, 990, "Acme")
-    shown = office.buyer.send(Server.review.one(id))
+    shown = office.buyer.send(Server.review.one(id)).review
     expect shown.referral.with_lookalikes == 1_021
     expect shown.with_lookalikes.map(alike => alike.counted.map(it => it.supplier).join(" "))
       == "Acne Acre Acmes Roadrunner"
@@ -161,10 +161,11 @@ test "a slip in a word that's left out of a name doesn't get a second limit" wit
     office.buyer.send(approving(ask_for(office.ann, 900, first), total: 900))
     (over, fitting) = (ask_for(office.ann, 900, second), ask_for(office.ann, 100, second))
     for id in [over, fitting] {
-      expect office.buyer.send(Server.review.one(id)).lookalikes.map(it => it.name) == [first]
+      expect office.buyer.send(Server.review.one(id)).review.lookalikes.map(it => it.name)
+        == [first]
     }
 
-    shown = office.buyer.send(Server.review.one(over))
+    shown = office.buyer.send(Server.review.one(over)).review
     expect shown.tally?.case.total == 900 and shown.referral.with_lookalikes == 1_800
     expect turns_for(office.buyer) == [:directors, :yours]
     for call in [approving(over, total: 900), refusing(over, total: 900)] {
@@ -194,7 +195,7 @@ test "sharing such a word doesn't make two names alike" with scenarios {
   in_office(office => {
     for name in names {
       id = ask_for(office.ann, 900, name)
-      expect office.buyer.send(Server.review.one(id)).lookalikes.is_empty()
+      expect office.buyer.send(Server.review.one(id)).review.lookalikes.is_empty()
       office.buyer.send(approving(id, total: 900))
     }
   })
@@ -207,7 +208,7 @@ test "a short name is warned of one that could add a mistyped legal form, but no
   in_office(office => {
     _ = approved_for(office, 900, first)
     id = ask_for(office.ann, 900, second)
-    warnings = office.buyer.send(Server.review.one(id)).lookalikes.map(it => it.name)
+    warnings = office.buyer.send(Server.review.one(id)).review.lookalikes.map(it => it.name)
     if is_warned {
       expect warnings == [first]
       expect office.buyer.send(approving(id, total: 900)) fails e and e.kind is :forbidden

@@ -11,7 +11,7 @@ import ./review
 fn dee_joins(office: Office) -> TestClient { invited("dee", :director, office.design_id).0 }
 
 fn seen_by(approver: TestClient, id: Str) -> Seen<Case> {
-  Seen.of(approver.send(Server.review.one(id)).tally?.case else panic("it's waiting"))
+  Seen.of(approver.send(Server.review.one(id)).review.tally?.case else panic("it's waiting"))
 }
 
 fn approve(approver: TestClient, id: Str) {

@@ -209,7 +209,7 @@ test "a row's note is shortened, is shown as typed, and fits a phone" with scena
 
     tab.visit("/requests/{id}")
     expect tab.texts(css(".note p")) == ["Call them", eighty, "{eighty}x", "<b>Stop</b>"]
-    written = office.buyer.send(Server.review.one(id)).notes else []
+    written = office.buyer.send(Server.review.one(id)).review.notes else []
     expect written[0].text == "Call\n\nthem"
   })
 }

@@ -31,98 +31,59 @@ pub data Tally {
 // since one request may have hundreds of excesses.
 pub type EarlierNotes = Map<Text, List<ShownNote>>
 
+// What a request's screen and an invoice's both show.
 pub data Review {
   request: Summary,
-  tally: Tally?,  // A request that was withdrawn has none.
+  tally: Tally?,  // A withdrawn request has none, and nor has an invoice that was accepted at once.
   lookalikes: List<Lookalike>,
   referral: Referral,
   with_lookalikes: Tally?,  // what they add to `tally`, if that sum is over the limit
   obstacle: Obstacle?,
-  explanation: Text,
-  before_canceling: Summary?,
-  may_cancel: Bool,
-  invoicing: Invoicing,
   notes: List<ShownNote>?,  // none on the approver's own request
   earlier_notes: EarlierNotes,
 }
 
-export query one(user: User, db: State, now: Now, id: Text) -> Review {
-  // A waiting request is shown with just what counts toward its total now, and just the other
-  // reasons that it needs a director.
+pub data RequestReview {
+  review: Review,
+  explanation: Text,
+  before_canceling: Summary?,
+  may_cancel: Bool,
+  invoicing: Invoicing,
+}
+
+export query one(user: User, db: State, now: Now, id: Text) -> RequestReview {
   claim if succeeds and db.request(id) is some(asked) and asked.status is :waiting {
-    result.tally is some(shown)
-      and shown.is_under(db.policy)
-      and shown.lists(db, rolling.scope_of(db, asked, now))
-      and result.referral.is_for(db, asked, asked.amount, now)
+    result.review.is_current(db, asked, asked.amount, now)
   }
 
-  // A decided one is shown with what was saved with the decision.
   claim if succeeds
       and db.request(id)?.status is some(:approved(made) | :refused(made) | :canceled(made, _)) {
-    result.tally is some(shown) and shown.is_as_saved(made)
+    result.review.is_as_saved(made)
   }
 
-  // Each has its own amount, and those add up to the total.
-  claim if succeeds and result.tally is some(shown) {
-    shown.case.id == id
-      and result.request.amount.units == rolling.cents_of(db, id)
-      and shown.adds_up_with(result.request.amount)
-      and shown.has_true_lines(db)
+  claim if succeeds {
+    result.review.request.amount.units == rolling.cents_of(db, id)
+      and result.review.adds_up(db, id, result.review.request.amount)
   }
 
   claim if succeeds and db.request(id) is some(asked) {
-    are_lookalikes_listed(
-      db,
-      asked,
-      result.tally?.case,
-      result.referral,
-      result.with_lookalikes,
-      now,
-    )
+    result.review.lists_lookalikes(db, asked, now)
   }
 
-  // Nobody is shown the notes on a request of their own. Any other comes with just its notes.
-  claim if succeeds {
-    (result.notes is none) == (db.request(id)?.asker_id == user.id)
-  }
-
-  claim if succeeds and result.notes is some(written) { has_each_note_once(db, id, written) }
-  claim if succeeds {
-    are_earlier_notes(db, user.id, id, result.tally, result.with_lookalikes, result.earlier_notes)
-  }
+  claim if succeeds { result.review.has_just_its_notes(db, user.id, id) }
 
   approver = access.approver(user)
   bill = access.bill(db, approver, id)
   request = bill.request
-  decision = request.status.decision()
-  tally = if request.status is :waiting {
-    case = deciding.weigh(db, approver, id, request, request.amount, now)
-    some(tally_now(db, approver, case, rolling.scope_of(db, request, now)))
-  } else {
-    decision.map(made => tally_when_decided(db, approver, id, request.amount, made))
+  weighing = Weighing {
+    id,
+    added: request.amount,
+    is_waiting: request.status is :waiting,
+    decision: request.status.decision(),
   }
 
-  referral = if request.status is :waiting {
-    deciding.referral_of(db, approver, request, request.amount, now)
-  } else {
-    Referral {}
-  }
-
-  with_lookalikes = tally_with_lookalikes(db, approver, request, tally?.case, referral, now)
-  earlier_notes = look_up_notes(db, approver, id, tally, with_lookalikes)
-  Review {
-    request: Summary(db, id, request),
-    tally,
-    lookalikes: suppliers.lookalikes(db, approver, request.supplier_key),
-    referral,
-    with_lookalikes,
-    obstacle: access.obstacle(
-      approver.id,
-      approver.rank,
-      request,
-      tally?.case.is_over_limit() else false,
-      referral,
-    ),
+  RequestReview {
+    review: Review(db, approver, id, request, weighing, now),
     explanation: request.status.explanation(),
     before_canceling: if request.status is :canceled(approval, _) {
       Summary(db, id, Request { ..request, status: :approved(approval) })
@@ -133,76 +94,71 @@ export query one(user: User, db: State, now: Now, id: Text) -> Review {
       and access.may_take_back(approver, request)
       and not bill.has_standing(),
     invoicing: Invoicing(db, approver, bill),
-    notes: notes.on_request(db, approver, id),
-    earlier_notes,
   }
 }
 
 pub data InvoiceReview {
-  request: Summary,
+  review: Review,
   invoice: ShownInvoice,
-  lapsed: Money,  // the request's cost that had left the period, which is part of `tally`
-  tally: Tally?,  // An invoice that was accepted at once has none.
-  lookalikes: List<Lookalike>,
-  referral: Referral,
-  with_lookalikes: Tally?,
-  obstacle: Obstacle?,
-  notes: List<ShownNote>?,
-  earlier_notes: EarlierNotes,
+  lapsed: Money,  // the request's cost that had left the period, which is part of the tally
 }
 
 export query one_invoice(user: User, db: State, now: Now, id: Text) -> InvoiceReview {
-  // These say of an overrun what `one` claims of a request.
   claim if succeeds
       and db.invoice(id) is some(billed)
       and billed.status is :waiting
       and db.request(billed.request_id) is some(asked) {
-    result.tally is some(shown)
-      and shown.is_under(db.policy)
-      and shown.lists(db, rolling.scope_of(db, asked, now))
-      and result.lapsed == overruns.lapsed_for(db, billed, asked, now)
-      and result.referral.is_for(db, asked, billed.excess + result.lapsed, now)
-      and are_lookalikes_listed(db, asked, shown.case, result.referral, result.with_lookalikes, now)
+    result.lapsed == overruns.lapsed_for(db, billed, asked, now)
+      and result.review.is_current(db, asked, billed.excess + result.lapsed, now)
+      and result.review.lists_lookalikes(db, asked, now)
   }
 
   claim if succeeds
       and db.invoice(id)?.status
         is some(:accepted(some(made)) | :rejected(made, _) | :voided(some(made), _)) {
-    result.tally is some(shown)
-      and shown.is_as_saved(made.decision)
-      and result.lapsed == made.lapsed
+    result.lapsed == made.lapsed and result.review.is_as_saved(made.decision)
   }
 
-  claim if succeeds and result.tally is some(shown) {
-    shown.case.id == id
-      and result.invoice.excess.units == rolling.excess_of(db, id)
-      and shown.adds_up_with(result.invoice.excess + result.lapsed)
-      and shown.has_true_lines(db)
+  claim if succeeds {
+    result.invoice.excess.units == rolling.excess_of(db, id)
+      and result.review.adds_up(db, id, result.invoice.excess + result.lapsed)
   }
 
   claim if succeeds and db.invoice(id) is some(billed) {
-    (result.notes is none) == (db.request(billed.request_id)?.asker_id == user.id)
-      and if result.notes is some(written) { has_each_note_once(db, billed.request_id, written) }
-  }
-
-  claim if succeeds and db.invoice(id) is some(billed) {
-    are_earlier_notes(
-      db, user.id, billed.request_id, result.tally, result.with_lookalikes, result.earlier_notes,
-    )
+    result.review.has_just_its_notes(db, user.id, billed.request_id)
   }
 
   approver = access.approver(user)
   invoice = access.any_invoice(db, approver, id)
   bill = access.bill(db, approver, invoice.request_id)
-  (request, ruling) = (bill.request, invoice.status.ruling())
-  is_waiting = invoice.status is :waiting
+  (is_waiting, ruling) = (invoice.status is :waiting, invoice.status.ruling())
   lapsed = if is_waiting { bill.lapsed(now - db.policy.period()) } else { ruling?.lapsed else 0 }
-  added = invoice.excess + lapsed
+  weighing = Weighing { id, added: invoice.excess + lapsed, is_waiting, decision: ruling?.decision }
+  InvoiceReview {
+    review: Review(db, approver, invoice.request_id, bill.request, weighing, now),
+    invoice: ShownInvoice(db, id, invoice),
+    lapsed,
+  }
+}
+
+// The request or invoice that a screen is about. `added` is what it's weighed at on top of the
+// rolling total.
+data Weighing { id: Text, added: Money, is_waiting: Bool, decision: Decision? }
+
+fn Review.new(
+  db: State,
+  approver: Approver,
+  request_id: Str,
+  request: Request,
+  weighing: Weighing,
+  now: Moment,
+) -> Review {
+  Weighing { id, added, is_waiting, decision } = weighing
   tally = if is_waiting {
     case = deciding.weigh(db, approver, id, request, added, now)
     some(tally_now(db, approver, case, rolling.scope_of(db, request, now)))
   } else {
-    ruling.map(made => tally_when_decided(db, approver, id, added, made.decision))
+    decision.map(made => tally_when_decided(db, approver, id, added, made))
   }
 
   referral = if is_waiting {
@@ -213,17 +169,15 @@ export query one_invoice(user: User, db: State, now: Now, id: Text) -> InvoiceRe
 
   is_over_limit = tally?.case.is_over_limit() else false
   with_lookalikes = tally_with_lookalikes(db, approver, request, tally?.case, referral, now)
-  earlier_notes = look_up_notes(db, approver, invoice.request_id, tally, with_lookalikes)
-  InvoiceReview {
-    request: Summary(db, invoice.request_id, request),
-    invoice: ShownInvoice(db, id, invoice),
-    lapsed,
+  earlier_notes = look_up_notes(db, approver, request_id, tally, with_lookalikes)
+  Review {
+    request: Summary(db, request_id, request),
     tally,
     lookalikes: suppliers.lookalikes(db, approver, request.supplier_key),
     referral,
     with_lookalikes,
     obstacle: access.obstacle(approver.id, approver.rank, request, is_over_limit, referral),
-    notes: notes.on_request(db, approver, invoice.request_id),
+    notes: notes.on_request(db, approver, request_id),
     earlier_notes,
   }
 }
@@ -377,6 +331,48 @@ fn requests_in(tally: Tally?) -> List<Text> {
 
 // ## Words for claims
 
+// What's waiting is shown with just what counts toward its total now, and just the other reasons
+// that it needs a director.
+spec fn Review.is_current(self, db: State, asked: Request, added: Money, now: Moment) -> Bool {
+  @tally is some(shown)
+    and shown.is_under(db.policy)
+    and shown.lists(db, rolling.scope_of(db, asked, now))
+    and @referral.is_for(db, asked, added, now)
+}
+
+// What's been decided is shown with what was saved with the decision.
+spec fn Review.is_as_saved(self, made: Decision) -> Bool {
+  @tally is some(shown)
+    and shown.is_under(made.policy)
+    and shown.ids() == made.counted_ids.value
+    and shown.invoice_ids() == made.counted_invoice_ids.value
+}
+
+// Each line has its own amount, and those and `added` make the total.
+spec fn Review.adds_up(self, db: State, id: Str, added: Money) -> Bool {
+  shown = @tally else return true
+  shown.case.id == id and shown.adds_up_with(added) and shown.has_true_lines(db)
+}
+
+// If the lookalikes add to a sum that's over the limit, it comes with just what counts in their
+// totals, and that and the request's own total add up to it.
+spec fn Review.lists_lookalikes(self, db: State, asked: Request, now: Moment) -> Bool {
+  (some(case), some(sum)) =
+    (@tally?.case, @referral.with_lookalikes) else return @with_lookalikes is none
+  alike = @with_lookalikes else return sum == case.total
+  alike.case.total == sum
+    and alike.lists(db, rolling.scope_of_lookalikes(db, asked, now))
+    and alike.adds_up_with(case.total)
+    and alike.has_true_lines(db)
+}
+
+// Nobody is shown the notes on a request of their own. Any other comes with just its notes.
+spec fn Review.has_just_its_notes(self, db: State, user_id: Str, request_id: Text) -> Bool {
+  (@notes is none) == (db.request(request_id)?.asker_id == user_id)
+    and are_earlier_notes(db, user_id, request_id, @tally, @with_lookalikes, @earlier_notes)
+    and if @notes is some(written) { has_each_note_once(db, request_id, written) }
+}
+
 spec fn Tally.ids(self) -> [Text] { @counted.map(it => it.id) }
 spec fn Tally.invoice_ids(self) -> [Text] { @excesses.map(it => it.invoice.id) }
 
@@ -389,36 +385,12 @@ spec fn Tally.lists(self, db: State, scope: Scope) -> Bool {
   rolling.are_counted(db, scope, @ids()) and rolling.are_counted_invoices(db, scope, @invoice_ids())
 }
 
-spec fn Tally.is_as_saved(self, made: Decision) -> Bool {
-  @is_under(made.policy)
-    and @ids() == made.counted_ids.value
-    and @invoice_ids() == made.counted_invoice_ids.value
-}
-
 spec fn Tally.cents_listed(self) -> Int {
   @counted.sum(it => it.amount.units) + @excesses.sum(it => it.invoice.excess.units)
 }
 
 spec fn Tally.adds_up_with(self, amount: Money) -> Bool {
   @case.total.units == @cents_listed() + amount.units
-}
-
-// If the lookalikes add to a sum that's over the limit, it comes with just what counts in their
-// totals, and that and the request's own total add up to it.
-spec fn are_lookalikes_listed(
-  db: State,
-  request: Request,
-  own: Case?,
-  referral: Referral,
-  shown: Tally?,
-  now: Moment,
-) -> Bool {
-  (some(case), some(sum)) = (own, referral.with_lookalikes) else return shown is none
-  alike = shown else return sum == case.total
-  alike.case.total == sum
-    and alike.lists(db, rolling.scope_of_lookalikes(db, request, now))
-    and alike.adds_up_with(case.total)
-    and alike.has_true_lines(db)
 }
 
 spec fn Tally.has_true_lines(self, db: State) -> Bool {

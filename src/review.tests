@@ -89,7 +89,8 @@ test "a decided request keeps the figures that it was decided on" with scenarios
     set_policy(office.director, 100, 1)
     pass_time(day * 2)
 
-    tally = signed_in("bea").send(Server.review.one(second)).tally else panic("it was decided")
+    tally =
+      signed_in("bea").send(Server.review.one(second)).review.tally else panic("it was decided")
     expect tally.case == Case { id: second, total: 500, limit: 1_000 } and tally.period_days == 30
     expect tally.counted.map(earlier => earlier.id) == [first]
   })
@@ -210,7 +211,8 @@ test "a screen fetches and shows the notes of each request that's on it once, an
         if purchase.is_old != is_old { continue }
         asker = if purchase.is_readers { office.buyer } else { office.ann }
         ids[n] = ask_for(asker, 400, if purchase.is_alike { "Acne" } else { "Acme" }, "Item {n}")
-        tally = office.director.send(Server.review.one(ids[n])).tally else panic("it's waiting")
+        tally =
+          office.director.send(Server.review.one(ids[n])).review.tally else panic("it's waiting")
         office.director.send(approving(ids[n], total: tally.case.total))
       }
 
@@ -226,7 +228,8 @@ test "a screen fetches and shows the notes of each request that's on it once, an
         id = bill_for(office.director, ids[n], "Part {nth}", 1)
         addresses.push("/invoices/{id}")
         if nth == purchase.overruns { break }  // The last is left waiting.
-        tally = office.director.send(Server.review.one_invoice(id)).tally else panic("it's waiting")
+        tally = office.director.send(Server.review.one_invoice(id)).review.tally
+          else panic("it's waiting")
         office.director.send(accepting(id, total: tally.case.total))
       }
     }

@@ -90,7 +90,7 @@ test "the warning covers every name that the request's supplier has" with scenar
 }
 
 fn warnings_on(office: Office, id: Str) -> List<Text> {
-  office.buyer.send(Server.review.one(id)).lookalikes.map(it => it.name)
+  office.buyer.send(Server.review.one(id)).review.lookalikes.map(it => it.name)
 }
 
 test "a suggested supplier stays suggested when it's merged with a typo" with scenarios {

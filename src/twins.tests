@@ -14,7 +14,7 @@ import ./people { Details, person_called }
 import ./policy { Terms }
 import ./queue
 import ./referral { Referral }
-import ./review { Tally }
+import ./review { RequestReview, Tally }
 import ./roles { Role }
 import ./suppliers
 import ./totals
@@ -245,7 +245,7 @@ pub fn Twins.check_request(self, person: Person, at: Int) {
     return
   }
 
-  shown = @clients[person].send(reviewing)
+  RequestReview { review: shown, invoicing, .. } = @clients[person].send(reviewing)
   expect shown.request.stage.name == asked.stage.name
   @check_referral(asked, asked.stage is :waiting, shown.referral)
   @check_lookalikes(asked, asked.stage is :waiting, shown.with_lookalikes)
@@ -255,12 +255,12 @@ pub fn Twins.check_request(self, person: Person, at: Int) {
   expected = if asked.stage is :waiting { some(@model.weigh(asked)) } else { asked.grounds }
   @check_tally(@request_ids[at], shown.tally, expected)
 
-  expect shown.invoicing.cost == money_of(asked.cost())
-  expect shown.invoicing.invoices.map(it => (it.amount, it.stage.name))
+  expect invoicing.cost == money_of(asked.cost())
+  expect invoicing.invoices.map(it => (it.amount, it.stage.name))
     == asked.invoices.map(it => (money_of(it.dollars), it.stage.name))
   for nth, billed in asked.invoices {
-    (id, is_waiting) = (shown.invoicing.invoices[nth].id, billed.stage is :waiting)
-    screen = @clients[person].send(Server.review.one_invoice(id))
+    (id, is_waiting) = (invoicing.invoices[nth].id, billed.stage is :waiting)
+    screen = @clients[person].send(Server.review.one_invoice(id)).review
     @check_referral(asked, is_waiting, screen.referral)
     @check_lookalikes(asked, is_waiting, screen.with_lookalikes)
     @check_tally(

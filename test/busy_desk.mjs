@@ -99,7 +99,7 @@ await withDirector(async (approver) => {
   const referred = queue.filter((it) => it.referral.with_lookalikes);
   assert.deepEqual(referred.map((it) => it.request.supplier), ["Shop 1"]);
   const { id, total } = queue[0].case;
-  assert.equal((await post(approver, "review/one", { id })).result.tally.case.total, total);
+  assert.equal((await post(approver, "review/one", { id })).result.review.tally.case.total, total);
   assert.equal((await post(approver, "totals/overview")).result.standings.length, waitingCount);
   const ledger = (await post(approver, "ledger/page", { query: {} })).result;
   assert.equal(ledger.total, approvedCount + waitingCount);
@@ -129,7 +129,7 @@ await withDirector(async (approver) => {
   const { invoicing } = (await post(approver, "review/one", { id: installed })).result;
   assert.equal(invoicing.cost, 1 + installmentCount);
   const latest = { id: invoicing.voidable_id };
-  const { tally } = (await post(approver, "review/one_invoice", latest)).result;
+  const { tally } = (await post(approver, "review/one_invoice", latest)).result.review;
   assert.equal(tally.excesses.length, installmentCount - 1);
   await post(approver, "invoices/void", { ...latest, reason: "Sent twice" });
 
@@ -167,7 +167,7 @@ await withDirector(async (approver) => {
   // The approval with all those installments gets as many notes, and each screen has them once.
   await inBatches(notedCount, 50, () => addNote(installed, "Installment"));
   const billed = (await post(approver, "review/one", { id: installed })).result;
-  const joining = { supplier: billed.request.supplier, amount: 1, reason: "Paper" };
+  const joining = { supplier: billed.review.request.supplier, amount: 1, reason: "Paper" };
   const later = (await post(latecomer, "asking/ask", joining)).result;
   for (const [name, id] of [["one", later], ["one_invoice", billed.invoicing.voidable_id]]) {
     const screen = JSON.stringify((await post(approver, `review/${name}`, { id })).result);

@@ -8,26 +8,26 @@ import ../../src/access { Obstacle }
 import ../../src/deciding { Case }
 import ../../src/referral { Referral }
 import ../../src/request { Explanation }
-import ../../src/review { Review }
+import ../../src/review { RequestReview }
 import ./words
 
-pub view DecisionCard(found: Review) {
+pub view DecisionCard(found: RequestReview) {
   <div class="card stack decision" tabindex="-1">
     <h2>"Decision"</h2>
-    if found.request.stage is not :waiting {
+    if found.review.request.stage is not :waiting {
       if found.before_canceling is some(approved) { <p class="muted">{words.outcome(approved)}</p> }
-      <p>{words.outcome(found.request)}</p>
+      <p>{words.outcome(found.review.request)}</p>
       if not found.explanation.is_blank() { <blockquote>{found.explanation}</blockquote> }
       if found.may_cancel {
-        <CancelButton id={found.request.id} asker={found.request.asker}/>
+        <CancelButton id={found.review.request.id} asker={found.review.request.asker}/>
       } else if found.invoicing.invoices.any(it => it.stage is :waiting | :accepted) {
         <p class="muted">"It can't be canceled while it has an accepted or waiting invoice."</p>
       }
-    } else if found.tally is some(tally) {
-      if found.obstacle is some(obstacle) {
-        <ObstacleNotice obstacle={obstacle} case={tally.case} referral={found.referral}/>
+    } else if found.review.tally is some(tally) {
+      if found.review.obstacle is some(obstacle) {
+        <ObstacleNotice obstacle={obstacle} case={tally.case} referral={found.review.referral}/>
       } else {
-        <Choices case={tally.case} asker={found.request.asker}/>
+        <Choices case={tally.case} asker={found.review.request.asker}/>
       }
     }
   </div>

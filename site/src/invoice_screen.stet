@@ -15,7 +15,7 @@ import ./words
 
 view InvoiceScreen(id: Text) at "/invoices/{id}" in Shell {
   live found = await Server.review.one_invoice(id)
-  live request = @found.request
+  live request = @found.review.request
   live invoice = @found.invoice
   live is_waiting = @invoice.stage is :waiting
   live is_asker_disabled = Server.review.is_asker_disabled(@request.id)
@@ -39,25 +39,25 @@ view InvoiceScreen(id: Text) at "/invoices/{id}" in Shell {
   </header>
   <p class="reason">{@request.reason}</p>
   if @is_waiting {
-    for lookalike in @found.lookalikes {
+    for lookalike in @found.review.lookalikes {
       <LookalikeAlert supplier={@request.supplier} lookalike={lookalike}/>
     }
   }
   <div class="panels">
-    if @found.tally is some(tally) {
-      names = @found.lookalikes.map(it => it.name).join(" and ")
+    if @found.review.tally is some(tally) {
+      names = @found.review.lookalikes.map(it => it.name).join(" and ")
       <TallyCard
         request={@request}
         subject={Subject.of_overrun(@invoice, @found.lapsed)}
         tally={tally}
-        with_lookalikes={@found.with_lookalikes}
-        notes={@found.earlier_notes}
-        reasons={words.reasons(@found.referral, tally.case, names)}
+        with_lookalikes={@found.review.with_lookalikes}
+        notes={@found.review.earlier_notes}
+        reasons={words.reasons(@found.review.referral, tally.case, names)}
       />
     }
     <div class="stack">
       <RulingCard found={@found}/>
-      if @found.notes is some(written) { <NotesCard request={@request} written={written}/> }
+      if @found.review.notes is some(written) { <NotesCard request={@request} written={written}/> }
     </div>
   </div>
 }
@@ -66,9 +66,9 @@ view RulingCard(found: InvoiceReview) {
   <div class="card stack decision" tabindex="-1">
     <h2>"Decision"</h2>
     <History invoice={found.invoice}/>
-    if found.invoice.stage is :waiting and found.tally is some(tally) {
-      if found.obstacle is some(obstacle) {
-        <ObstacleNotice obstacle={obstacle} case={tally.case} referral={found.referral}/>
+    if found.invoice.stage is :waiting and found.review.tally is some(tally) {
+      if found.review.obstacle is some(obstacle) {
+        <ObstacleNotice obstacle={obstacle} case={tally.case} referral={found.review.referral}/>
       } else {
         <Choices case={tally.case}/>
       }

@@ -13,7 +13,7 @@ import ./words
 view ReviewScreen(id: Text) at "/requests/{id}" in Shell {
   live found = await Server.review.one(id)
   live is_asker_disabled = await Server.review.is_asker_disabled(id)
-  live request = @found.request
+  live request = @found.review.request
   live heading = "{words.amount(@request.amount)} from {@request.supplier}"
 
   <title>{@heading}</title>
@@ -29,21 +29,21 @@ view ReviewScreen(id: Text) at "/requests/{id}" in Shell {
   </header>
   <p class="reason">{@request.reason}</p>
   if @request.stage is :waiting {
-    for lookalike in @found.lookalikes {
+    for lookalike in @found.review.lookalikes {
       <LookalikeAlert supplier={@request.supplier} lookalike={lookalike}/>
     }
   }
   <div class="panels">
-    if @found.tally is some(tally) {
-      names = @found.lookalikes.map(it => it.name).join(" and ")
+    if @found.review.tally is some(tally) {
+      names = @found.review.lookalikes.map(it => it.name).join(" and ")
       <div class="stack">
         <TallyCard
           request={@request}
           subject={Subject.of_request(@request)}
           tally={tally}
-          with_lookalikes={@found.with_lookalikes}
-          notes={@found.earlier_notes}
-          reasons={words.reasons(@found.referral, tally.case, names)}
+          with_lookalikes={@found.review.with_lookalikes}
+          notes={@found.review.earlier_notes}
+          reasons={words.reasons(@found.review.referral, tally.case, names)}
         />
         if @request.stage is :approved or not @found.invoicing.invoices.is_empty() {
           <InvoicesCard request_id={id} invoicing={@found.invoicing}/>
@@ -52,7 +52,7 @@ view ReviewScreen(id: Text) at "/requests/{id}" in Shell {
     }
     <div class="stack">
       <DecisionCard found={@found}/>
-      if @found.notes is some(written) { <NotesCard request={@request} written={written}/> }
+      if @found.review.notes is some(written) { <NotesCard request={@request} written={written}/> }
     </div>
   </div>
 }
