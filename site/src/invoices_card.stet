@@ -2,7 +2,8 @@
 import ../../share/money { currency }
 import ../../src/invoices { Invoicing, ShownInvoice }
 import ./badges { InvoiceBadge }
-import ./invoice_parts { History, ReasonDialog }
+import ./decision_parts { ReasonDialog }
+import ./invoice_history { History }
 import ./layout { Field }
 import ./words
 

@@ -1,10 +1,7 @@
-// What an invoice's screen and its request's share.
-import widgets/dialog { Dialog }
-import ../../src/invoice { Grounds }
+// Who did what to an invoice, and when.
 import ../../src/invoices { ShownInvoice, Signature }
 import ./words
 
-// Who did what to an invoice, and when.
 pub view History(invoice: ShownInvoice) {
   <div class="history">
     <Step
@@ -24,21 +21,4 @@ pub view History(invoice: ShownInvoice) {
 view Step(verb: Str, signature: Signature) {
   <p>{words.signed(verb, signature)}</p>
   if not signature.reason.is_blank() { <blockquote>{signature.reason}</blockquote> }
-}
-
-pub view ReasonDialog(verb: Str, on.send: Grounds, on.close) {
-  fn send(reason: Grounds) { await on.send(reason) }
-
-  <Dialog aria-label="Give a reason" on.close={on.close()}>
-    <form on.submit={await send(form)}>
-      <h2>"{verb}?"</h2>
-      <div>
-        <label>"Reason" <textarea name="reason" rows="3" required autofocus></textarea></label>
-      </div>
-      <footer>
-        <button type="button" on.click={on.close()}>"Go back"</button>
-        <button class="danger">{verb}</button>
-      </footer>
-    </form>
-  </Dialog>
 }
