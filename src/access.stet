@@ -14,6 +14,7 @@ import ./roles
 import ./rolling { Scope }
 import ./state { Note, State, unsealed }
 import ./supplier { Supplier }
+import ./waiting { waiting_overruns, waiting_requests }
 
 // ## Askers
 
@@ -102,7 +103,7 @@ pub fn any_request(db: State, reader: Approver, id: Str) -> Request {
 }
 
 // The waiting requests and overruns, oldest first.
-pub fn waiting_requests(db: State, _: Approver, now: Moment) -> List<Weighed> {
+pub fn weighed_backlog(db: State, _: Approver, now: Moment) -> List<Weighed> {
   backlog.weigh_all(db, now)
 }
 
@@ -120,20 +121,8 @@ pub fn current_requests(db: State, _: Approver, since: Moment) -> Map<Text, Priv
   }
 
   var found = rolling.approved_since(db, since)
-  for id, stored in waiting_by_id(db) { found[id] = stored }
+  for id, stored in waiting_requests(db) { found[id] = stored }
   found
-}
-
-fn waiting_by_id(db: State) -> Map<Text, Private<Request>> {
-  claim every id: Text {
-    if result.has(id) { identical(result.get(id), db.requests.row(id)) }
-  }
-
-  claim every id: Text {
-    if db.request(id)?.status is some(:waiting) { result.has(id) }
-  }
-
-  db.requests.all_by(it => it.waiting_since).to_map()
 }
 
 pub table Obstacle | message: Str {
@@ -189,7 +178,7 @@ pub fn current_overruns(db: State, _: Approver, since: Moment) -> Map<Text, Priv
   }
 
   var found = rolling.accepted_since(db, since)
-  for id, stored in backlog.waiting_overruns(db) { found[id] = stored }
+  for id, stored in waiting_overruns(db) { found[id] = stored }
   found
 }
 

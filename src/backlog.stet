@@ -13,6 +13,7 @@ import ./sums
 import ./supplier { Look, any_look_alike }
 import ./suppliers
 import ./totals { Pair, cents_approved, excess_accepted, pair_billed, pair_of, total_approved }
+import ./waiting { waiting_overruns, waiting_requests }
 
 // If there's an overrun, it's that which waits, and `request` is the one that it's on.
 pub data Weighed { request: Request, overrun: Invoice?, case: Case, referral: Referral }
@@ -83,10 +84,9 @@ fn all_pending(db: State) -> List<Pending> {
       == (db.invoice(id)?.status is some(:waiting))
   }
 
-  var pending = db.requests
-    .all_by(it => it.waiting_since)
-    .to_list()
-    .map(((id, stored)) => { Pending { id, request: unsealed(stored), overrun: none } })
+  var pending = waiting_requests(db).map((id, stored) => {
+    Pending { id, request: unsealed(stored), overrun: none }
+  })
 
   pending.append(waiting_overruns(db).map((id, stored) => {
     invoice = unsealed(stored)
@@ -96,16 +96,6 @@ fn all_pending(db: State) -> List<Pending> {
 
   pending.sort_by(it => it.overrun?.recorded_at else it.request.asked_at)
   pending
-}
-
-pub fn waiting_overruns(db: State) -> Map<Text, Private<Invoice>> {
-  claim every id: Text {
-    if result.has(id) { identical(result.get(id), db.invoices.row(id)) }
-  }
-
-  claim every id: Text { result.has(id) == (db.invoice(id)?.status is some(:waiting)) }
-
-  db.invoices.all_by(it => it.waiting_since).to_map()
 }
 
 // What a department has had approved with one supplier.

@@ -33,7 +33,7 @@ claim never uses private_rows.read_as except [
   access.rolling_total,
   access.counted_ids,
   access.counted_invoice_ids,
-  access.waiting_requests,
+  access.weighed_backlog,
   access.bill,
   access.notes_on,
   letters.remind_daily,

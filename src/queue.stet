@@ -38,7 +38,7 @@ fn rows(db: State, approver: Approver, accounts: Members, now: Moment) -> List<W
   claim every it in result { it.notes.is_of(db, it.request.id, approver.id) }
 
   buyer_ids = buyers_among(accounts)
-  access.waiting_requests(db, approver, now).map(weighed => {
+  access.weighed_backlog(db, approver, now).map(weighed => {
     Weighed { request, overrun, case, referral } = weighed
     turn = whose_turn(approver.id, approver.rank, weighed, buyer_ids)
     is_asker_disabled = accounts.get(request.asker_id)?.disabled == true
