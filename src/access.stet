@@ -8,13 +8,13 @@ import ./backlog { Weighed }
 import ./bill { Bill }
 import ./cap
 import ./invoice { Invoice }
+import ./pairs { Pair, Sums }
 import ./referral { Referral }
 import ./request { Request }
 import ./roles
 import ./rolling { Scope }
 import ./state { Note, State, unsealed }
 import ./supplier { Supplier }
-import ./waiting { waiting_overruns, waiting_requests }
 
 // ## Askers
 
@@ -107,22 +107,8 @@ pub fn weighed_backlog(db: State, _: Approver, now: Moment) -> List<Weighed> {
   backlog.weigh_all(db, now)
 }
 
-// Those that were approved after `since` or are still waiting, by id. `read_any` opens them.
-pub fn current_requests(db: State, _: Approver, since: Moment) -> Map<Text, Private<Request>> {
-  claim every id: Text {
-    if result.has(id) { identical(result.get(id), db.requests.row(id)) }
-  }
-
-  claim every id: Text {
-    if db.request(id) is some(request)
-        and (request.status is :waiting or request.is_approved_after(since)) {
-      result.has(id)
-    }
-  }
-
-  var found = rolling.approved_since(db, since)
-  for id, stored in waiting_requests(db) { found[id] = stored }
-  found
+pub fn sums_by_pair(db: State, _: Approver, since: Moment) -> Map<Pair, Sums> {
+  pairs.approved_and_waiting_sums(db, since)
 }
 
 pub table Obstacle | message: Str {
@@ -162,24 +148,6 @@ pub fn any_invoice(db: State, reader: Approver, id: Str) -> Invoice {
 
 pub fn bill(db: State, reader: Approver, request_id: Str) -> Bill {
   Bill(db, request_id, any_request(db, reader, request_id))
-}
-
-// The overruns that were accepted after `since` or are still waiting, by id.
-pub fn current_overruns(db: State, _: Approver, since: Moment) -> Map<Text, Private<Invoice>> {
-  claim every id: Text {
-    if result.has(id) { identical(result.get(id), db.invoices.row(id)) }
-  }
-
-  claim every id: Text {
-    if db.invoice(id) is some(invoice)
-        and (invoice.status is :waiting or invoice.has_excess_after(since)) {
-      result.has(id)
-    }
-  }
-
-  var found = rolling.accepted_since(db, since)
-  for id, stored in waiting_overruns(db) { found[id] = stored }
-  found
 }
 
 // Why an approver may not record an invoice on a request, or none if they may.

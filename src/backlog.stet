@@ -1,18 +1,16 @@
 // Weighs all the waiting requests and overruns together, reading the period's totals just once.
-import server/private_rows { Private }
 import ../share/money { Money }
 import ./bill { Bill }
 import ./deciding { Case }
 import ./invoice { Invoice }
 import ./overruns { lapsed_for }
+import ./pairs { Pair, Sums, alike_among, cents_if_alike, pair_of }
 import ./referral { Referral }
 import ./request { Request }
 import ./rolling
 import ./state { State, unsealed }
-import ./sums
 import ./supplier { Look, any_look_alike }
 import ./suppliers
-import ./totals { Pair, cents_approved, excess_accepted, pair_billed, pair_of, total_approved }
 import ./waiting { waiting_overruns, waiting_requests }
 
 // If there's an overrun, it's that which waits, and `request` is the one that it's on.
@@ -40,15 +38,20 @@ pub fn weigh_all(db: State, now: Moment) -> List<Weighed> {
       and it.referral.is_for(db, it.request, added, now)
   }
 
-  approved = approved_by_pair(db, now - db.policy.period())
+  approved = pairs.approved_sums(db, now - db.policy.period())
   waiting = all_pending(db)
   with_lookalikes = add_lookalikes(db, approved, waiting.map(it => pair_of(db, it.request)))
   waiting.map(pending => {
     Pending { id, request, overrun } = pending
-    proof totals.matches_rolling_total(db, request, now, rolling.scope_of(db, request, now))
-    proof matches_scope(db, request, now, rolling.scope_with_lookalikes(db, request, now))
+    proof pairs.matches_rolling_total(db, request, now, rolling.scope_of(db, request, now))
+    proof pairs.matches_sum_with_lookalikes(
+      db,
+      request,
+      now,
+      rolling.scope_with_lookalikes(db, request, now),
+    )
     (pair, added) = (pair_of(db, request), added_by(db, request, overrun, now))
-    earlier = approved.get(pair) else 0
+    earlier = approved.get(pair)?.approved else 0
     Weighed {
       request,
       overrun,
@@ -84,9 +87,8 @@ fn all_pending(db: State) -> List<Pending> {
       == (db.invoice(id)?.status is some(:waiting))
   }
 
-  var pending = waiting_requests(db).map((id, stored) => {
-    Pending { id, request: unsealed(stored), overrun: none }
-  })
+  var pending = waiting_requests(db)
+    .map((id, stored) => { Pending { id, request: unsealed(stored), overrun: none } })
 
   pending.append(waiting_overruns(db).map((id, stored) => {
     invoice = unsealed(stored)
@@ -102,7 +104,7 @@ fn all_pending(db: State) -> List<Pending> {
 data Spent { key: Text, looks: List<Look>, amount: Money }
 
 // Each pair's total, together with its department's totals with the suppliers that look alike.
-fn add_lookalikes(db: State, approved: Map<Pair, Money>, pairs: [Pair]) -> Map<Pair, Money> {
+fn add_lookalikes(db: State, approved: Map<Pair, Sums>, wanted: [Pair]) -> Map<Pair, Money> {
   claim every pair, sum in result { sum.units == alike_among(db, approved, pair) }
 
   var by_department = Map<Text, List<Spent>>()
@@ -110,16 +112,16 @@ fn add_lookalikes(db: State, approved: Map<Pair, Money>, pairs: [Pair]) -> Map<P
   for at, entry in entries {
     invariant every pair: Pair {
       alike_spent(db, by_department.get(pair.0) else [], pair.1)
-        == entries[..at].sum(it => cents_if_alike(db, pair, it.key, it.value))
+        == entries[..at].sum(it => cents_if_alike(db, pair, it.key, it.value.approved))
     }
 
     (department_id, key) = entry.key
-    spent = Spent { key, looks: suppliers.looks_of(db, key), amount: entry.value }
+    spent = Spent { key, looks: suppliers.looks_of(db, key), amount: entry.value.approved }
     by_department.get_or_insert(department_id, []).push(spent)
   }
 
   var found = Map<Pair, Money>()
-  for pair in pairs {
+  for pair in wanted {
     if not found.has(pair) {
       found[pair] = add_alike(db, by_department.get(pair.0) else [], pair.1)
     }
@@ -139,81 +141,6 @@ fn Spent.cents_if_like(self, key: Str, looks: [Look]) -> Int {
   if @key == key or any_look_alike(looks, @looks) { @amount.units } else { 0 }
 }
 
-fn approved_by_pair(db: State, since: Moment) -> Map<Pair, Money> {
-  claim every pair: Pair {
-    (result.get(pair)?.units else 0) == total_approved(db, pair, since)
-  }
-
-  claim every pair: Pair {
-    alike_among(db, result, pair) == total_alike(db, pair, since)
-  }
-
-  (recent, overruns) = (rolling.approved_since(db, since), rolling.accepted_since(db, since))
-  prove every pair: Pair {
-    recent.values().sum(stored => cents_alike(db, pair, since, stored))
-        + overruns.values().sum(stored => excess_alike(db, pair, since, stored))
-      == total_alike(db, pair, since)
-  } by {
-    sums.sum_of_rows(db.requests, recent, stored => cents_alike(db, pair, since, stored))
-    sums.sum_of_rows(db.invoices, overruns, stored => excess_alike(db, pair, since, stored))
-  }
-
-  prove every pair: Pair {
-    recent.values().sum(stored => cents_approved(db, pair, since, stored))
-        + overruns.values().sum(stored => excess_accepted(db, pair, since, stored))
-      == total_approved(db, pair, since)
-  } by {
-    sums.sum_of_rows(db.requests, recent, stored => cents_approved(db, pair, since, stored))
-    sums.sum_of_rows(db.invoices, overruns, stored => excess_accepted(db, pair, since, stored))
-  }
-
-  var approved = Map<Pair, Money>()
-  rows = recent.values()
-  for at, stored in rows {
-    invariant every pair: Pair {
-      (approved.get(pair)?.units else 0)
-        == rows[..at].sum(row => cents_approved(db, pair, since, row))
-    }
-
-    invariant every pair: Pair {
-      alike_among(db, approved, pair) == rows[..at].sum(row => cents_alike(db, pair, since, row))
-    }
-
-    request = unsealed(stored)
-    if request.is_approved_after(since) {
-      approved.get_or_insert(pair_of(db, request), 0) += request.amount
-    }
-  }
-
-  add_excesses(db, edit approved, overruns.values(), since)
-  approved
-}
-
-fn add_excesses(
-  db: State,
-  edit approved: Map<Pair, Money>,
-  rows: [Private<Invoice>],
-  since: Moment,
-) {
-  claim every pair: Pair {
-    (approved.get(pair)?.units else 0)
-      == ((old approved).get(pair)?.units else 0)
-        + rows.sum(row => excess_accepted(db, pair, since, row))
-  }
-
-  claim every pair: Pair {
-    alike_among(db, approved, pair)
-      == alike_among(db, old approved, pair) + rows.sum(row => excess_alike(db, pair, since, row))
-  }
-
-  for stored in rows {
-    invoice = unsealed(stored)
-    if invoice.has_excess_after(since) {
-      approved.get_or_insert(pair_billed(db, invoice), 0) += invoice.excess
-    }
-  }
-}
-
 // ## Words for claims
 
 // Whether these are the saved request `id`, or the saved invoice `id` and the request that it's on.
@@ -222,52 +149,7 @@ spec fn are_saved(db: State, id: Str, request: Request, overrun: Invoice?) -> Bo
   identical(db.invoice(id), overrun) and identical(db.request(invoice.request_id), some(request))
 }
 
-// The sum with the lookalikes is the same whether it's over requests, pairs or a department's list.
-
-spec fn cents_if_alike(db: State, own: Pair, other: Pair, amount: Money) -> Int {
-  is_alike = other.1 == own.1 or suppliers.is_warned_of(db, own.1, other.1)
-  if other.0 == own.0 and is_alike { amount.units } else { 0 }
-}
-
-spec fn cents_alike(db: State, pair: Pair, since: Moment, stored: Private<Request>) -> Int {
-  request = unsealed(stored)
-  if not request.is_approved_after(since) { return 0 }
-  cents_if_alike(db, pair, pair_of(db, request), request.amount)
-}
-
-spec fn excess_alike(db: State, pair: Pair, since: Moment, stored: Private<Invoice>) -> Int {
-  invoice = unsealed(stored)
-  if not invoice.has_excess_after(since) { return 0 }
-  cents_if_alike(db, pair, pair_billed(db, invoice), invoice.excess)
-}
-
-spec fn alike_among(db: State, approved: Map<Pair, Money>, pair: Pair) -> Int {
-  approved.entry_list().sum(it => cents_if_alike(db, pair, it.key, it.value))
-}
-
+// The sum with the lookalikes, over one department's list.
 spec fn alike_spent(db: State, spending: [Spent], key: Str) -> Int {
   spending.sum(it => it.cents_if_like(key, suppliers.looks_of(db, key)))
-}
-
-spec fn total_alike(db: State, pair: Pair, since: Moment) -> Int {
-  db.requests.sum(stored => cents_alike(db, pair, since, stored))
-    + db.invoices.sum(stored => excess_alike(db, pair, since, stored))
-}
-
-proof fn matches_scope(db: State, asked: Request, now: Moment, scope: rolling.Scope) {
-  require scope.is_with_lookalikes(db, asked, now)
-  claim total_alike(db, pair_of(db, asked), scope.since) == rolling.cents_in(db, scope)
-
-  spec pair = pair_of(db, asked)
-  spec since = scope.since
-  sums.same_sums(
-    db.requests,
-    stored => cents_alike(db, pair, since, stored),
-    stored => rolling.cents_added(scope, stored),
-  )
-  sums.same_sums(
-    db.invoices,
-    stored => excess_alike(db, pair, since, stored),
-    stored => rolling.excess_added(scope, stored),
-  )
 }

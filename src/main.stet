@@ -34,6 +34,7 @@ claim never uses private_rows.read_as except [
   access.counted_ids,
   access.counted_invoice_ids,
   access.weighed_backlog,
+  access.sums_by_pair,
   access.bill,
   access.notes_on,
   letters.remind_daily,
