@@ -13,8 +13,8 @@ import ./referral { Referral }
 import ./request { Request }
 import ./roles
 import ./rolling { Scope }
+import ./saved_supplier { Supplier }
 import ./state { Note, State, unsealed }
-import ./supplier { Supplier }
 
 // ## Askers
 

@@ -4,11 +4,12 @@ import server/backend { Tx, User }
 import ../share/money { Amount }
 import ./access
 import ./cap
+import ./keys { key_of_supplier }
 import ./request { Reason, Request, Stage }
 import ./roles
+import ./saved_supplier { SupplierName }
 import ./spelling { check_is_legible, is_legible }
 import ./state { State }
-import ./supplier { SupplierName, key_of }
 import ./suppliers
 
 // All that an asker is told about their request.
@@ -56,7 +57,7 @@ fn key_and_name(request: Request) -> (Text, Text) { (request.supplier_key, reque
 fn one_name_each(named: [(Text, Text)]) -> List<Text> {
   var names = Map<Text, Text>()
   for (key, name) in named { names[key] = name }
-  names.values().sorted_by(name => key_of(name))
+  names.values().sorted_by(name => key_of_supplier(name))
 }
 
 // Returns the new request's id.

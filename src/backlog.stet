@@ -3,13 +3,13 @@ import ../share/money { Money }
 import ./bill { Bill }
 import ./deciding { Case }
 import ./invoice { Invoice }
+import ./likeness { Look, any_look_alike }
 import ./overruns { lapsed_for }
 import ./pairs { Pair, Sums, alike_among, cents_if_alike, pair_of }
 import ./referral { Referral }
 import ./request { Request }
 import ./rolling
 import ./state { State, unsealed }
-import ./supplier { Look, any_look_alike }
 import ./suppliers
 import ./waiting { waiting_overruns, waiting_requests }
 

@@ -1,6 +1,7 @@
 // A request with its invoices, and what it costs.
 import ../share/money { Amount, Money }
-import ./invoice { Excess, Invoice, number_key }
+import ./invoice { Excess, Invoice }
+import ./keys { key_of_number }
 import ./request { Request }
 import ./state { State, unsealed }
 
@@ -89,6 +90,6 @@ pub fn Bill.voidable_id(self) -> Text? {
 }
 
 pub fn Bill.has_number(self, number: Str) -> Bool {
-  key = number_key(number)
-  @invoices.any((_, it) => it.stands() and number_key(it.number) == key)
+  key = key_of_number(number)
+  @invoices.any((_, it) => it.stands() and key_of_number(it.number) == key)
 }

@@ -3,7 +3,8 @@
 import calls { Edit }
 import unicode
 import server/backend { Staff, Tx }
-import ./spelling { caseless, check_is_visible, visible_part }
+import ./keys { key_of_department }
+import ./spelling { check_is_visible }
 import ./state { State }
 
 pub type DepartmentName = state.DepartmentName
@@ -49,10 +50,8 @@ export mutation rename(
 // Two departments with one name would each get a limit of their own.
 fn check_name_is_free(db: State, id: Str, name: Str) {
   for other in in_order(db) {
-    if other.id != id and key_of(other.name) == key_of(name) {
+    if other.id != id and key_of_department(other.name) == key_of_department(name) {
       fail calls.invalid("There's already a department called {other.name}.")
     }
   }
 }
-
-fn key_of(name: Str) -> Text { caseless(unicode.words(visible_part(name)).join(" ")) }

@@ -52,7 +52,7 @@ test "two names are one department just if they have the same letters" (
   start: List<Letter>,
   ways: [u8; 2],
 ) {
-  check_letters_decide(key_of, start, ways)
+  check_letters_decide(key_of_department, start, ways)
 }
 
-test "a blank is a space in a department's name" { check_blanks_are_spaces(key_of) }
+test "a blank is a space in a department's name" { check_blanks_are_spaces(key_of_department) }

@@ -1,10 +1,8 @@
 // An invoice, as it's saved.
-import unicode
 import server/private_rows { Private }
 import server/store
 import ../share/money { Amount, Money }
 import ./request { Decision }
-import ./spelling { caseless, visible_part }
 
 // A form shows the message that follows each `where`.
 pub type InvoiceNumber = Text
@@ -81,9 +79,6 @@ pub fn Invoice.has_excess_after(self, since: Moment) -> Bool {
 
 // Wraps an invoice for saving, so that only access.stet can open it again.
 pub fn Invoice.sealed(self) -> Private<Invoice> { Private(@recorder_id, self) }
-
-// Leaves out case, spaces and whatever can't be seen.
-pub fn number_key(number: Str) -> Text { caseless(unicode.words(visible_part(number)).join("")) }
 
 pub data InvoiceIndexes {
   request: store.Index<Text>,

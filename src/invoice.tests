@@ -1,3 +1,6 @@
+import unicode
+import ./keys { key_of_number }
+
 // Each row is one letter, in all the ways that it's typed. No two rows are the same letter.
 pub table Letter | ways: Str {
   i              | "i I ı İ I\u{307} i\u{307}"
@@ -33,7 +36,7 @@ pub fn check_letters_decide(key: fn(Str) -> Text, start: [Letter], ways: [u8; 2]
 }
 
 test "two numbers are one just if they have the same letters" (start: List<Letter>, ways: [u8; 2]) {
-  check_letters_decide(number_key, start, ways)
+  check_letters_decide(key_of_number, start, ways)
 }
 
 test "no letter of any alphabet makes another number by changing its case" {
@@ -41,7 +44,7 @@ test "no letter of any alphabet makes another number by changing its case" {
     letter = Char.of(code) else continue
     if not unicode.is_upper(letter) and not unicode.is_lower(letter) { continue }
     for other in [unicode.upper("{letter}"), unicode.lower_simple("{letter}")] {
-      expect number_key(other) == number_key("{letter}")
+      expect key_of_number(other) == key_of_number("{letter}")
     }
   }
 }

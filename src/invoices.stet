@@ -5,7 +5,8 @@ import ../share/money { Amount, Money }
 import ./access { Approver }
 import ./account
 import ./bill { Bill }
-import ./invoice { Grounds, Invoice, InvoiceNumber, InvoiceStage, Voiding, number_key }
+import ./invoice { Grounds, Invoice, InvoiceNumber, InvoiceStage, Voiding }
+import ./keys { key_of_number }
 import ./roles { is_approver }
 import ./spelling { check_is_legible, is_legible, is_visible }
 import ./state { State }
@@ -132,7 +133,8 @@ spec fn may_record(db: State, user: User, request_id: Text, number: Str) -> Bool
     and every id: Text {
       if db.invoice(id) is some(other) and other.request_id == request_id {
         other.status is not :waiting
-          and (other.status is not :accepted(_) or number_key(other.number) != number_key(number))
+          and (other.status is not :accepted(_)
+            or key_of_number(other.number) != key_of_number(number))
       }
     }
 }

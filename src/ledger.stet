@@ -8,7 +8,8 @@ import ../share/money { Money, currency_sign }
 import ./access { Approver }
 import ./bill { Bill }
 import ./departments { Department }
-import ./invoice { Invoice, number_key }
+import ./invoice { Invoice }
+import ./keys { key_of_number }
 import ./notes { Glimpse }
 import ./request { Request, Stage }
 import ./state { State }
@@ -216,7 +217,7 @@ fn has_word(entry: Entry, bill: Bill, word: Str) -> Bool {
   Entry { asker, department, supplier, reason, amount, .. } = entry
   has_in_fields(asker, department, supplier, reason, amount, word)
     or bill.invoices.any(
-      (_, it) => text_search.contains("{it.number} {number_key(it.number)}", word)
+      (_, it) => text_search.contains("{it.number} {key_of_number(it.number)}", word)
     )
 }
 

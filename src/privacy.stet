@@ -20,8 +20,8 @@ import ./queue
 import ./request { Explanation, Reason, Request, Stage, Status }
 import ./review
 import ./roles { Role }
+import ./saved_supplier { SupplierName }
 import ./state { NoteText, State }
-import ./supplier { SupplierName }
 import ./suppliers
 import ./totals
 

@@ -1,10 +1,10 @@
-// A new release may give a name another key, because `key_of` or Stet's folding of letters has
-// changed. Requests keep the key that they were filed under, so that supplier's totals would start
-// again from nothing. So at each start, the old key is merged with the new one.
+// A new release may give a name another key, because `key_of_supplier` or Stet's folding of letters
+// has changed. Requests keep the key that they were filed under, so that supplier's totals would
+// start again from nothing. So at each start, the old key is merged with the new one.
 import server/rules as authors
-import ./spelling { with_spaces }
+import ./keys { has_blanks, key_of_supplier }
+import ./saved_supplier { SupplierName }
 import ./state { State, database, unsealed }
-import ./supplier { SupplierName, key_of }
 import ./suppliers
 
 data Filing { name: SupplierName, key: Text }
@@ -27,11 +27,11 @@ fn outdated(db: State) -> List<Filing> {
     filings.add(Filing { name: request.supplier, key: request.supplier_key })
   }
 
-  // A key with a blank is from before those were spaces. Merging it could change a saved total, so
-  // it's left as a lookalike of the new key, which holds a buyer to the same limit.
-  filings.keys()
-    .filter(it => with_spaces(it.key) == it.key)
-    .filter(it => suppliers.main_key(db, key_of(it.name)) != suppliers.main_key(db, it.key))
+  filings.keys().filter(it => not has_blanks(it.key) and it.is_apart(db))
+}
+
+fn Filing.is_apart(self, db: State) -> Bool {
+  suppliers.main_key(db, key_of_supplier(@name)) != suppliers.main_key(db, @key)
 }
 
 fn refile(edit db: State, filing: Filing, now: Moment) {

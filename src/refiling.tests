@@ -3,7 +3,7 @@ import server/scenarios
 import ./account { signed_in }
 import ./main
 import ./request { Request }
-import ./supplier { Supplier }
+import ./saved_supplier { Supplier }
 
 const now = Moment.from_seconds(1_800_000_000)
 
@@ -47,7 +47,7 @@ test "a name that was saved with a blank keeps its own total, but not a limit of
   }
 
   expect outdated(db).is_empty()
-  expect suppliers.lookalike_keys(db, key_of("&\u{2800}")) == ["&\u{2800}"]
+  expect suppliers.lookalike_keys(db, key_of_supplier("&\u{2800}")) == ["&\u{2800}"]
   expect suppliers.lookalike_keys(db, "co").is_empty()
 }
 

@@ -5,7 +5,7 @@ import server/store
 import ../share/money { Amount }
 import ./policy { Policy }
 import ./roles { Role }
-import ./supplier { SupplierName }
+import ./saved_supplier { SupplierName }
 
 // A form shows the message that follows each `where`.
 pub type Reason = Text

@@ -5,12 +5,12 @@ import ../share/money { Money }
 import ./bill { Bill }
 import ./cap
 import ./invoice { Invoice }
+import ./keys { key_of_supplier }
 import ./request { Decision, Request }
 import ./roles { is_approver, is_director }
 import ./rolling { Scope }
 import ./spelling { is_legible }
 import ./state { State, unsealed }
-import ./supplier { key_of }
 import ./suppliers
 
 pub fn office_is_run_by_director(before: State, after: State, tx: Tx) -> Bool {
@@ -48,7 +48,7 @@ pub fn filed_by_name(before: State, after: State) -> Bool {
     (none, some(stored)) = (old_row, new_row) else return true
     request = unsealed(stored)
     is_legible(request.supplier)
-      and request.supplier_key == key_of(request.supplier)
+      and request.supplier_key == key_of_supplier(request.supplier)
       and after.suppliers.has(request.supplier_key)
   })
 }

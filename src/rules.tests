@@ -7,8 +7,8 @@ import ./invoice { InvoiceStatus, Ruling, Voiding }
 import ./policy { Policy, first_policy }
 import ./request { Cancellation, Decision, Request, Status }
 import ./roles { Role }
+import ./saved_supplier { Supplier, SupplierName }
 import ./state { Note }
-import ./supplier { Supplier, SupplierName }
 
 const now = Moment.from_seconds(1_800_000_000)
 

@@ -3,9 +3,8 @@ import server/scenarios { anonymous }
 import ./account
 import ./departments
 import ./helpers { Office, approved_for, ask_for, bill_for, in_office }
-import ./invoice { number_key }
+import ./keys { key_of_number, key_of_supplier }
 import ./people { Details, person_called }
-import ./supplier
 import ./suppliers
 
 // The blank Braille cell, and all the control characters.
@@ -21,9 +20,9 @@ pub fn check_blanks_are_spaces(key: fn(Str) -> Text) {
   }
 }
 
-test "a blank is a space in a supplier's name" { check_blanks_are_spaces(supplier.key_of) }
+test "a blank is a space in a supplier's name" { check_blanks_are_spaces(key_of_supplier) }
 
-test "a blank is a space in an invoice's number" { check_blanks_are_spaces(number_key) }
+test "a blank is a space in an invoice's number" { check_blanks_are_spaces(key_of_number) }
 
 // Each place where a name or a number is typed.
 type Form =

@@ -9,7 +9,7 @@ import ./policy { Policy, first_policy }
 import ./request { Request, RequestIndexes, Status }
 import ./roles { Role }
 import ./rules
-import ./supplier { Supplier, SupplierIndexes }
+import ./saved_supplier { Supplier, SupplierIndexes }
 
 // A form shows the message that follows each `where`.
 pub type UserName = Text
@@ -34,7 +34,7 @@ pub type State {
   // When each user last raised the limit, shortened the period or left their department.
   pub loosened_at: store.Table<Text, Moment> = store.Table(),
 
-  // By `supplier.key_of` their name.
+  // By the key of each name, from keys.stet.
   pub suppliers: store.Table<Text, Supplier, store.InMemory, SupplierIndexes> = store.Table(),
 
   pub requests: store.Table<Text, Private<Request>, store.InMemory, RequestIndexes> = store.Table(),

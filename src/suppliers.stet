@@ -3,9 +3,11 @@
 import calls
 import server/backend { Now, Staff, User }
 import ./access { Approver }
+import ./keys { key_of_supplier }
+import ./likeness { Look, any_look_alike }
+import ./saved_supplier { Supplier, SupplierName }
 import ./spelling { check_is_legible }
 import ./state { State }
-import ./supplier { Look, Supplier, SupplierName, any_look_alike, key_of }
 
 pub data Named { key id: Text, name: Text }
 
@@ -18,7 +20,7 @@ pub data Lookalike { key name: Text, newer_key: Text, older_key: Text }
 
 // Saves the supplier if it's new, and returns its key.
 pub fn file_under(edit db: State, name: SupplierName, now: Moment) -> Text {
-  key = key_of(name)
+  key = key_of_supplier(name)
   if not db.suppliers.has(key) {
     db.suppliers.insert(key, Supplier { name, main_key: key, added_at: now })
   }

@@ -1,75 +1,6 @@
-// A supplier, as it's saved. Askers type its name, so it's filed under a key that doesn't depend on
-// how they spell that.
-import text_search
-import unicode
-import server/store
-import ./spelling { visible_part, with_spaces }
-
-pub type SupplierName = Text
-  where not it.is_blank() and it.char_count() <= 80,
-    "Enter the supplier's name, in up to 80 characters."
-
-pub data Supplier {
-  name: SupplierName,
-  main_key: Text,  // its own key, unless it's been merged into another supplier
-  added_at: Moment,
-  is_suggested: Bool = false,
-}
-
-pub data SupplierIndexes { main_key: store.Index<Text> }
-
-pub SupplierIndexes is store.Indexes<Text, Supplier> {
-  fn add_keys(edit self, _key: Text, row: Supplier) { @main_key.add(row.main_key) }
-}
-
-const filler_words: [Str] = ["the", "and"]
-
-const legal_forms: [Str] = [
-  "ag", "bv", "co", "company", "corp", "corporation", "gmbh", "inc", "incorporated", "limited",
-  "llc", "llp", "ltd", "plc", "pty", "sa",
-]
-
-// Leaves out case, accents, spaces, punctuation and a legal form at the end.
-pub fn key_of(name: Str) -> Text {
-  var words = words_of(name).filter(word => not filler_words.has(word))
-  while legal_form_size(words) is some(size) { words.truncate(words.size - size) }
-
-  if words.is_empty() { unicode.name_key(with_spaces(name)) } else { words.join("") }
-}
-
-fn words_of(name: Str) -> List<Text> {
-  // NFKC would turn the two signs into letters. The third is a space with no width.
-  spaced = unicode.split_where(name, c => c is '™' | '℠' | '\u{200b}').join(" ")
-  folded = text_search.fold(unicode.nfkc(visible_part(spaced)))
-  unicode
-    .split_where(folded, c => c != '.' and not unicode.is_word_char(c))
-    .flat_map(run => split_at_periods(run))
-}
-
-// A period ends a word, as in "Co.Ltd.", unless it's inside one that's left out, as in "S.A.".
-fn split_at_periods(run: Str) -> List<Text> {
-  parts = run.split('.').list().filter(part => not part.is_empty()).map(part => Text(part))
-  joined = parts.join("")
-  if legal_forms.has(joined) or filler_words.has(joined) { [joined] } else { parts }
-}
-
-// How many words at the end are a legal form, if it has one that isn't the whole name. It may be
-// spelled out, as in "S. A.", but not as the end of "U. S. A.".
-fn legal_form_size(words: [Text]) -> Int? {
-  if words.size > 1 and legal_forms.has(words[words.size - 1]) { return 1 }
-
-  for start in reverse 1..words.size {
-    if not is_initial(words[start]) { break }
-    size = words.size - start
-    if legal_forms.has(words[start..].join("")) and (size > 2 or not is_initial(words[start - 1])) {
-      return size
-    }
-  }
-
-  none
-}
-
-fn is_initial(word: Str) -> Bool { word.char_count() == 1 }
+// Guesses whether two suppliers are one. That only decides a warning, and with it whether a buyer
+// has to count both totals. It's keys.stet that decides which total a request joins.
+import ./keys { filler_words, legal_forms, without_blanks }
 
 // A key that's ready to be compared, since the queue compares each with thousands of others.
 pub type Look {
@@ -84,8 +15,7 @@ pub type Look {
 const shape_bit_count = 39
 
 pub fn Look.new(key: Str) -> Look {
-  // A key that an earlier release saved may have blanks, as refiling.stet explains.
-  shapes = shapes_of(unicode.trim(with_spaces(key)))
+  shapes = shapes_of(without_blanks(key))
   var shape_bits: u64 = 0
   for shape in shapes { shape_bits |= u64(1) << (Int(shape) % shape_bit_count) }
   Look {
@@ -159,8 +89,8 @@ table shape_of(letter: Char) -> Char {
   else                            => letter
 }
 
-// A key's shapes without the words that `key_of` leaves out, even where they're inside another.
-// That would go too far for a total, since it can't tell "PetCo" from "Costco".
+// A key's shapes without the words that a key leaves out, even where they're inside
+// another. That would go too far for a total, since it can't tell "PetCo" from "Costco".
 fn core_of(shapes: [Char]) -> List<Char> {
   var core = List<Char>()
 
@@ -180,8 +110,8 @@ fn core_of(shapes: [Char]) -> List<Char> {
   if core.is_empty() { shapes } else { core }
 }
 
-// Whether `long` is `short` with a word that `key_of` would have left out but for a typo. The word
-// may begin anywhere, since a key has no spaces.
+// Whether `long` is `short` with a word that `key_of_supplier` would have left out but for a typo.
+// The word may begin anywhere, since a key has no spaces.
 fn adds_mistyped_word(short: [Char], long: [Char]) -> Bool {
   extra = long.size - short.size
   if short.is_empty() or extra <= 0 { return false }

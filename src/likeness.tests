@@ -1,28 +1,7 @@
 import sim
+import ./keys { Form, Word, Words, key_of_supplier }
 
 fn look_alike(key: Str, other: Str) -> Bool { Look(key).is_like(Look(other)) }
-
-test "other spellings of a name have the same key" {
-  spelling = each(
-    " CAFÉ BEAN ",
-    "Cafe-Bean",
-    "cafebean",
-    "The Café Bean Co., Ltd.",
-    "Cafe & Bean",
-    "Cafe and Bean L.L.C.",
-    "Ca\u{200d}fe Bean",
-    "Ｃafe Bean",
-  )
-  expect key_of(spelling) == key_of("Cafe Bean")
-}
-
-test "different names have different keys" {
-  names: [Str] = [
-    "Acme", "Acme 2", "Acme Print", "Co", "Co-op", "Op", "Costco", "Cost", "The", "&", "文具",
-    "家具",
-  ]
-  expect Set.of(names.map(name => key_of(name))).size == names.size
-}
 
 test "a typo or a longer form of a name looks like it, and a short name doesn't" {
   for other in ["harbourprint", "harbroprint", "harborprintshop", "harbor"] {
@@ -111,100 +90,7 @@ test "a name gets a warning just if it's few typos away, begins the same, or has
   expect look_alike(name, typed) == expected and look_alike(typed, name) == expected
 }
 
-// ## Generated spellings
-// Names are built from these, so the key that each should have is known without `key_of`.
-
-// Some of these begin or end like a word that's left out.
-table Word | plain: Str | accented: Str | capitals: Str {
-  cafe     | "cafe"     | "Café"        | "CAFE\u{301}"
-  costco   | "costco"   | "Cóstco"      | "ＣＯＳＴＣＯ"
-  theo     | "theo"     | "Théo"        | "THEO"
-  andersen | "andersen" | "Åndersen"    | "ANDERSEN"
-  visa     | "visa"     | "Vi\u{ad}sa"  | "VISA"
-  strasse  | "strasse"  | "Straße"      | "STRASSE"
-  macys    | "macys"    | "Macy’s"      | "MACY'S"
-  usa      | "usa"      | "U.S.A."      | "U. S. A."
-  number   | "24"       | "２４"        | "2-4"
-  greek    | "οδοσ"     | "Οδός"        | "ΟΔΟΣ"
-  chinese  | "文具"     | "文具"        | "文 具"
-}
-
-table Gap    | text: Str {
-  space      | " "
-  wide       | "\u{a0}\t "
-  no_width   | "\u{200b}"
-  comma      | ", "
-  hyphen     | "-"
-  period     | "."
-  slash      | "/"
-  underscore | "_"
-  ampersand  | " & "
-  trademark  | "™ "
-  registered | "® "
-}
-
-table Form   | text: Str {
-  ltd        | "Ltd."
-  limited    | "LIMITED"
-  inc        | "inc"
-  gmbh       | "G.m.b.H."
-  llc        | "L.L.C."
-  spaced_llc | "L. L. C."
-  sa         | "SA"
-  co_ltd     | "Co.Ltd."
-  and_co     | "and Co"
-  pty_ltd    | "(Pty) Ltd"
-}
-
-type Style = plain | accented | capitals
-
-data Typed { word: Word, style: Style, gap: Gap, has_and: Bool }
-type Words = List<Typed> where 1 <= it.size <= 3
-
-fn Typed.spelling(self) -> Text {
-  letters = match @style {
-    :plain => @word.plain
-    :accented => @word.accented
-    :capitals => @word.capitals
-  }
-
-  if @has_and { "{letters}{@gap.text}And{@gap.text}" } else { "{letters}{@gap.text}" }
-}
-
-test "however a name is typed, its key is just its words" (words: Words, the: Gap?, form: Form?) {
-  front = the.map(gap => "The{gap.text}") else ""
-  name = "{front}{words.map(typed => typed.spelling()).join("")}{form?.text else ""}"
-  expect key_of(name) == words.map(typed => typed.word.plain).join("")
-}
-
-test "any name has a key, which the spaces around it don't change" (name: SupplierName) {
-  expect key_of(" {name} ") == key_of(name)
-}
-
-// Each of these once had a total of its own.
-test key_of {
-  "Acme Co.Ltd."      => "acme"
-  "Acme.Ltd"          => "acme"
-  "The.Acme"          => "acme"
-  "Acme S. A."        => "acme"
-  "Acme S/A"          => "acme"
-  "Acme L L C"        => "acme"
-  "U. S. A..L. L. C." => "usa"
-  "Acme™"             => "acme"
-  "Acme℠ Ltd"         => "acme"
-  "Acme L\u{200d}td"  => "acme"
-  "Cost\u{ad}co"      => "costco"
-  "Smith.and.Sons"    => "smithsons"
-}
-
-// Initials aren't taken for part of a legal form.
-test key_of {
-  "Acme U. S. A." => "acmeusa"
-  "B&Q S.A."      => "bq"
-  "B&Q P. L. C."  => "bq"
-  "S. A."         => "sa"
-  "L L C"         => "llc"
-}
+// ## Names that are run together
 
 test "a name that's run together looks like the same name with its spaces" (
   words: Words,
@@ -213,14 +99,15 @@ test "a name that's run together looks like the same name with its spaces" (
 ) {
   front = if has_the { "The " } else { "" }
   name = "{front}{words.map(typed => typed.spelling()).join("")}{form?.text else ""}"
-  (spaced, run_together) = (key_of(name), key_of(name.replace(" ", "")))
+  (spaced, run_together) = (key_of_supplier(name), key_of_supplier(name.replace(" ", "")))
   expect spaced == run_together
     or (look_alike(spaced, run_together) and look_alike(run_together, spaced))
 }
 
 test "even a short name looks like itself with a legal form run into it" {
-  expect look_alike(key_of("Pet Co"), key_of("Petco"))
-  expect not look_alike(key_of("Co"), key_of("SA")) and not look_alike(key_of("The"), key_of("And"))
+  expect look_alike(key_of_supplier("Pet Co"), key_of_supplier("Petco"))
+  expect not look_alike(key_of_supplier("Co"), key_of_supplier("SA"))
+    and not look_alike(key_of_supplier("The"), key_of_supplier("And"))
 }
 
 // ## Names that a reader takes for another
@@ -232,7 +119,7 @@ test "swapped letters and letters from another alphabet get a warning" {
     ("UPS", "U\u{420}S"),
     ("IBM", "lBM"),
   )
-  expect look_alike(key_of(name), key_of(other))
+  expect look_alike(key_of_supplier(name), key_of_supplier(other))
 }
 
 type Slip = double | drop | replace | swap
@@ -291,7 +178,7 @@ fn Glyph.written(self, way: Int) -> Text {
 test "names that are drawn alike get a warning, however short" (letters: List<(Glyph, u8, u8)>) {
   first = letters.map(it => it.0.written(it.1)).join("")
   second = letters.map(it => it.0.written(it.2)).join("")
-  expect look_alike(key_of(first), key_of(second))
+  expect look_alike(key_of_supplier(first), key_of_supplier(second))
 }
 
 // ## Slips in the words that are left out
@@ -330,7 +217,8 @@ fn typos_of(word: Str) -> List<Text> {
 }
 
 fn share_a_limit(name: Str, other: Str) -> Bool {
-  look_alike(key_of(name), key_of(other)) and look_alike(key_of(other), key_of(name))
+  look_alike(key_of_supplier(name), key_of_supplier(other))
+    and look_alike(key_of_supplier(other), key_of_supplier(name))
 }
 
 test "no typo in a word that's left out gets a name a limit of its own" {
@@ -368,21 +256,25 @@ test "nor do any number of letters that are drawn alike in those words" (
 test "such a word doesn't make two names alike, even if one has a typo in it" {
   (word, place) = each(fillers.map(it => (it, "* _"[..])) + forms.map(it => (it, "_ *"[..])))
   (name, other) = each(("HP", "BP"), ("GE", "3M"), ("Home Depot", "Office Depot"))
-  known = key_of(place.replace("*", word).replace("_", other))
+  known = key_of_supplier(place.replace("*", word).replace("_", other))
   typed = (typos_of(word) + [Text(word)]).map(it => place.replace("*", it).replace("_", name))
-  expect typed.filter(it => look_alike(key_of(it), known) or look_alike(known, key_of(it))) == []
+  expect typed.filter(
+    it => look_alike(key_of_supplier(it), known) or look_alike(known, key_of_supplier(it))
+  ) == []
 }
 
 test "a short name isn't like one that adds any other word" {
   (name, other) = each(("UPS", "UPS (UK)"), ("HP", "HPE"), ("Costco", "Costa"), ("HP", "Ltd HP"))
-  expect not look_alike(key_of(name), key_of(other)) and not look_alike(key_of(other), key_of(name))
+  expect not look_alike(key_of_supplier(name), key_of_supplier(other))
+    and not look_alike(key_of_supplier(other), key_of_supplier(name))
 }
 
 // ## The work of comparing
 
 // This one character is 15 letters in a key.
 test "the longest keys are cheap to compare" {
-  (a, b) = (key_of("abc{"\u{fdfa}".repeat(77)}"), key_of("xyz{"\u{fdfa}".repeat(77)}"))
+  (a, b) =
+    (key_of_supplier("abc{"\u{fdfa}".repeat(77)}"), key_of_supplier("xyz{"\u{fdfa}".repeat(77)}"))
   expect sim.bytes_allocated(() => _ = look_alike(a, b)) < 200_000
 }
 
