@@ -4,9 +4,9 @@ import ./keys { filler_words, legal_forms, without_blanks }
 
 // A key that's ready to be compared, since the queue compares each with thousands of others.
 pub type Look {
-  shapes: List<Char>,
-  core: List<Char>,
-  shape_bits: u64,  // has a bit set for each of the shapes
+  shapes: List<Char>,  // what each letter can pass for
+  core: List<Char>,    // those, without any filler word or legal form that's run into them
+  shape_bits: u64,     // has a bit set for each of the shapes
   is_legal_form: Bool,
   is_filler_typo: Bool,
 }
@@ -27,34 +27,57 @@ pub fn Look.new(key: Str) -> Look {
   }
 }
 
-// Whether two keys may be one supplier's, because one is drawn like the other, begins with it, is a
-// typo of it, or has kept a word that was mistyped or run into the rest. That's only a guess, so an
-// approver has the last word.
-fn Look.is_like(self, other: Look) -> Bool {
-  (a, b) = (@shapes[..], other.shapes[..])
-  if @core == other.core { return true }
-
-  // "The Limited" is filed under its second word, and "Teh Limited" under its first.
-  if (@is_legal_form and other.is_filler_typo) or (@is_filler_typo and other.is_legal_form) {
-    return true
-  }
-
-  // A typo loses at most one shape and brings in at most one, and an extra word loses none. That
-  // rules out most pairs quickly.
-  lost = (@shape_bits & ~other.shape_bits).count_ones()
-  gained = (other.shape_bits & ~@shape_bits).count_ones()
-  shorter = min(a.size, b.size)
-  max_typos = if shorter < 8 { 1 } else { 2 }
-  is_near = shorter >= 4
-    and ((min(lost, gained) == 0 and a[..shorter] == b[..shorter])
-      or (max(lost, gained) <= max_typos and is_within(max_typos, a, b)))
-
-  is_near or (lost == 0 and adds_mistyped_word(a, b)) or (gained == 0 and adds_mistyped_word(b, a))
-}
-
 pub fn any_look_alike(looks: [Look], others: [Look]) -> Bool {
   looks.any(look => others.any(other => look.is_like(other)))
 }
+
+// There are four kinds of likeness, and two of them go one way.
+fn Look.is_like(self, other: Look) -> Bool {
+  @is_drawn_like(other)
+    or @is_few_typos_from(other)
+    or (@begins_with(other) or other.begins_with(self))
+    or (@keeps_mistyped_word(other) or other.keeps_mistyped_word(self))
+}
+
+// As "lBM" is like "IBM", and "Petco" like "Pet Co".
+fn Look.is_drawn_like(self, other: Look) -> Bool { @core == other.core }
+
+// In a shorter name than this, one typo or the same start is likely to be chance.
+const min_letters = 4
+
+// As "Stapels" is from "Staples".
+fn Look.is_few_typos_from(self, other: Look) -> Bool {
+  shorter = min(@shapes.size, other.shapes.size)
+  typos = if shorter < 8 { 1 } else { 2 }
+  shorter >= min_letters
+    and @may_be_within(typos, other)
+    and is_within(typos, @shapes, other.shapes)
+}
+
+// As "Harbor Print" begins with "Harbor".
+fn Look.begins_with(self, other: Look) -> Bool {
+  @may_contain(other) and other.shapes.size >= min_letters and @shapes.starts_with(other.shapes)
+}
+
+// Whether this has kept a word that the other's key left out, as "Teh Home Depot" has.
+fn Look.keeps_mistyped_word(self, other: Look) -> Bool {
+  // "Teh Limited" is filed under just its first word, and "The Limited" under its second.
+  if @is_filler_typo and other.is_legal_form { return true }
+  @may_contain(other) and adds_mistyped_word(other.shapes, @shapes)
+}
+
+// ## Shortcuts
+// These rule out most pairs by their bits alone, and never change an answer.
+
+fn Look.may_contain(self, other: Look) -> Bool { other.shape_bits & ~@shape_bits == 0 }
+
+// A typo loses at most one shape, and brings in at most one.
+fn Look.may_be_within(self, typos: Typos, other: Look) -> Bool {
+  (@shape_bits & ~other.shape_bits).count_ones() <= typos
+    and (other.shape_bits & ~@shape_bits).count_ones() <= typos
+}
+
+// ## Shapes
 
 fn shapes_of(key: Str) -> List<Char> { key.chars.list().map(letter => shape_of(letter)) }
 
@@ -89,8 +112,8 @@ table shape_of(letter: Char) -> Char {
   else                            => letter
 }
 
-// A key's shapes without the words that a key leaves out, even where they're inside
-// another. That would go too far for a total, since it can't tell "PetCo" from "Costco".
+// The shapes without the words that a key leaves out, even where they're inside another. That
+// would go too far for a total, since it can't tell "PetCo" from "Costco".
 fn core_of(shapes: [Char]) -> List<Char> {
   var core = List<Char>()
 
@@ -109,6 +132,8 @@ fn core_of(shapes: [Char]) -> List<Char> {
 
   if core.is_empty() { shapes } else { core }
 }
+
+// ## Typos
 
 // Whether `long` is `short` with a word that `key_of_supplier` would have left out but for a typo.
 // The word may begin anywhere, since a key has no spaces.
