@@ -2,16 +2,16 @@
 import csv
 import fields
 import text_search
-import extra/data_table { Query, ServerPage }
+import extra/data_table { Query, ServerPage, Sort }
 import server/backend { User }
-import ../share/money { Money, currency_sign }
+import ../share/money { Money }
 import ./access { Approver }
 import ./bill { Bill }
 import ./departments { Department }
 import ./invoice { Invoice }
-import ./keys { key_of_number }
 import ./notes { Glimpse }
-import ./request { Request, Stage }
+import ./request { Stage }
+import ./search { Search, is_any_in_note, searched_fields }
 import ./state { State }
 import ./summary { Summary }
 import ./suppliers
@@ -36,8 +36,8 @@ pub data Entry {
 
 pub Entry is fields.Fields
 
-fn Entry.new(db: State, request_id: Str, bill: Bill) -> Entry {
-  claim result.id == request_id
+fn Entry.new(take request: Summary, bill: Bill) -> Entry {
+  claim result.id == old request.id
 
   Summary {
     id,
@@ -50,7 +50,7 @@ fn Entry.new(db: State, request_id: Str, bill: Bill) -> Entry {
     stage,
     settled_at,
     decider,
-  } = take Summary(db, request_id, bill.request)
+  } = take request
 
   var invoice_numbers = List<Text>()
   for _, invoice in bill.invoices {
@@ -81,9 +81,9 @@ export query page(user: User, db: State, query: Query) -> ServerPage<Entry> {
   }
 
   (approver, words) = (access.approver(user), query.search_words())
-  var shown = query.page_of(matching(db, approver, query))
+  var shown = query.page_of(listed(db, approver, query))
   for edit entry in shown.rows {
-    entry.notes = notes.glimpse(db, approver, entry.id, note => has_any(note.text, words))
+    entry.notes = notes.glimpse(db, approver, entry.id, note => is_any_in_note(words, note.text))
   }
 
   shown
@@ -104,7 +104,7 @@ export query spreadsheet(user: User, db: State, query: Query) -> Text {
     "Asked", "Asker", "Department", "Supplier", "Reason", "Amount", "Status", "By", "On",
     "Invoiced", "Invoices",
   ])
-  for it in matching(db, access.approver(user), query) {
+  for it in listed(db, access.approver(user), query) {
     sheet.write_row([
       "{it.asked_at}",
       it.asker,
@@ -123,7 +123,8 @@ export query spreadsheet(user: User, db: State, query: Query) -> Text {
   "\u{feff}{sheet.take_text()}"  // Excel needs this mark to read the file as UTF-8.
 }
 
-fn matching(db: State, approver: Approver, query: Query) -> List<Entry> {
+// The rows of every page, in order.
+fn listed(db: State, approver: Approver, query: Query) -> List<Entry> {
   // However many of its notes match, a request is listed once.
   claim every id: Text { result.count(it => it.id == id) <= 1 }
 
@@ -134,9 +135,14 @@ fn matching(db: State, approver: Approver, query: Query) -> List<Entry> {
     }
   }
 
-  (filters, words) = (Filters(query), query.search_words())
+  var rows = matching(db, approver, Filters(query), query.search_words())
+  sort(edit rows, query.order("-asked_at"))
+  rows
+}
+
+fn matching(db: State, approver: Approver, filters: Filters, words: List<Text>) -> List<Entry> {
+  search = Search(db, words)
   var found = List<Entry>(), by_request = invoices_by_request(db, approver)
-  noted_ids = if words.is_empty() { Set<Text>() } else { notes.noted_ids(db) }
   for row in db.requests.all() {
     invariant every id: Text {
       found.count(it => it.id == id) <= if _rest.rows_left().get(id) is none { 1 } else { 0 }
@@ -148,34 +154,22 @@ fn matching(db: State, approver: Approver, query: Query) -> List<Entry> {
       }
     }
 
-    request = access.read_any(approver, row.value())
-    if not filters.allow(db, request) { continue }
-    id = row.key()
+    (id, request) = (row.key(), access.read_any(approver, row.value()))
     bill = Bill { request, invoices: by_request.swap_remove(id) else Map() }
-    entry = Entry(db, id, bill)
-    if filters.is_uninvoiced and not (entry.stage is :approved and entry.invoiced is none) {
-      continue
-    }
-
-    noted = if noted_ids.has(id) { notes.folded(db, approver, id) } else { [] }
-    if words.all(word => has_word(entry, bill, word) or noted.any(text => text.contains(word))) {
-      found.push(entry)
-    }
+    if not filters.allow(db, bill) { continue }
+    summary = Summary(db, id, bill.request)
+    if search.finds(db, approver, summary, bill) { found.push(Entry(summary, bill)) }
   }
 
-  order = query.order("-asked_at")
-  sort(edit found, order.field)
-  if order.is_descending { found.reverse() }
   found
 }
 
 // This leaves out the invoices, and so the filter that looks at them.
 spec fn matches_without_notes(db: State, id: Text, filters: Filters, words: [Text]) -> Bool {
   request = db.request(id) else return false
-  Summary { asker, department, supplier, reason, amount, .. } = Summary(db, id, request)
-  filters.allow(db, request)
+  filters.allow(db, Bill { request, invoices: Map() })
     and not filters.is_uninvoiced
-    and words.all(word => has_in_fields(asker, department, supplier, reason, amount, word))
+    and words.all(word => searched_fields(Summary(db, id, request)).has(word))
 }
 
 // This reads the invoices once, which is quicker than looking for each request's.
@@ -188,6 +182,8 @@ fn invoices_by_request(db: State, approver: Approver) -> Map<Text, Map<Text, Inv
 
   grouped
 }
+
+// ## Filters and order
 
 // The values that are ticked. An empty list allows everything.
 data Filters {
@@ -206,41 +202,22 @@ fn Filters.new(query: Query) -> Filters {
   }
 }
 
-fn Filters.allow(self, db: State, request: Request) -> Bool {
+fn Filters.allow(self, db: State, bill: Bill) -> Bool {
+  request = bill.request
   (@stages.is_empty() or @stages.has(request.status.stage().name))
     and (@department_ids.is_empty() or @department_ids.has(request.department_id))
     and (@supplier_keys.is_empty()
       or @supplier_keys.has(suppliers.main_key(db, request.supplier_key)))
+    and (not @is_uninvoiced or is_approved_but_uninvoiced(bill))
 }
 
-fn has_word(entry: Entry, bill: Bill, word: Str) -> Bool {
-  Entry { asker, department, supplier, reason, amount, .. } = entry
-  has_in_fields(asker, department, supplier, reason, amount, word)
-    or bill.invoices.any(
-      (_, it) => text_search.contains("{it.number} {key_of_number(it.number)}", word)
-    )
+fn is_approved_but_uninvoiced(bill: Bill) -> Bool {
+  bill.request.status is :approved(_)
+    and bill.invoices.all((_, it) => it.status is not :accepted(_))
 }
 
-fn has_in_fields(
-  asker: Str,
-  department: Str,
-  supplier: Str,
-  reason: Str,
-  amount: Money,
-  word: Str,
-) -> Bool {
-  shown = "{currency_sign}{amount.text().with_commas()}"
-  text_search.contains("{asker} {department} {supplier} {reason} {amount} {shown}", word)
-}
-
-fn has_any(text: Str, words: [Text]) -> Bool {
-  if words.is_empty() { return false }
-  folded = text_search.fold(text)
-  words.any(word => folded.contains(word))
-}
-
-fn sort(edit rows: List<Entry>, field: Str) {
-  match field {
+fn sort(edit rows: List<Entry>, order: Sort) {
+  match order.field {
     "supplier" => rows.sort_by(it => text_search.fold(it.supplier))
     "department" => rows.sort_by(it => text_search.fold(it.department))
     "amount" => rows.sort_by(it => it.amount)
@@ -248,4 +225,6 @@ fn sort(edit rows: List<Entry>, field: Str) {
     "stage" => rows.sort_by(it => Int(it.stage))
     else => rows.sort_by(it => it.asked_at)
   }
+
+  if order.is_descending { rows.reverse() }
 }

@@ -1,5 +1,4 @@
 // The notes that approvers leave on a request for each other.
-import text_search
 import unicode
 import server/backend { Tx, User }
 import server/private_rows { Private }
@@ -85,18 +84,4 @@ fn shortened(text: Str) -> Text {
   line = unicode.words(text).join(" ")
   start = unicode.first_graphemes(line, max_excerpt_length)
   if start.size < line.size { "{start}…" } else { line }
-}
-
-// ## For the ledger's search
-
-// The requests that have notes. Listing them once is quicker than looking for each request's.
-pub fn noted_ids(db: State) -> Set<Text> { Set.of(db.notes.all().keys().map(key => key.0)) }
-
-// A request's notes without case or accents, as a search's words are. The approver's own has none.
-pub fn folded(db: State, approver: Approver, request_id: Str) -> List<Text> {
-  claim if db.request(request_id)?.asker_id == approver.id { result.is_empty() }
-
-  (access.notes_on(db, approver, request_id) else []).map(
-    ((_, note)) => text_search.fold(note.text)
-  )
 }

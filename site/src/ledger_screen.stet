@@ -17,24 +17,11 @@ view LedgerScreen(
   edit page: Int = 1,
   edit page_size: Int = 25,
 ) at "/requests" in Shell {
-  live found = await Server.ledger.page(Query {
-    search: @search,
-    filter: @filter,
-    sort: @sort,
-    page: @page,
-    page_size: @page_size,
-  })
-
+  // An awaited query can only use the screen's parameters, so `found` can't use `query`.
+  live query = query_of(@search, @filter, @sort, @page, @page_size)
+  live found = await Server.ledger.page(query_of(@search, @filter, @sort, @page, @page_size))
   live all_departments = await Server.ledger.department_choices()
   live all_suppliers = await Server.suppliers.list()
-  live query = Query {
-    search: @search,
-    filter: @filter,
-    sort: @sort,
-    page: @page,
-    page_size: @page_size,
-  }
-
   live columns = [
     column(
       "supplier",
@@ -98,6 +85,10 @@ view LedgerScreen(
       </label>
     }
   </DataTable>
+}
+
+fn query_of(search: Str, filter: Str, sort: Str, page: Int, page_size: Int) -> Query {
+  Query { search, filter, sort, page, page_size }
 }
 
 view Cell(request: Entry, field: Text) {
