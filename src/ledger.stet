@@ -10,7 +10,7 @@ import ./bill { Bill }
 import ./departments { Department }
 import ./invoice { Invoice }
 import ./notes { Glimpse }
-import ./request { Stage }
+import ./request { Request, Stage }
 import ./search { Search, is_any_in_note, searched_fields }
 import ./state { State }
 import ./summary { Summary }
@@ -154,9 +154,13 @@ fn matching(db: State, approver: Approver, filters: Filters, words: List<Text>) 
       }
     }
 
-    (id, request) = (row.key(), access.read_any(approver, row.value()))
+    request = access.read_any(approver, row.value())
+    if not filters.allow(db, request, () => has_accepted_invoice(by_request, row.key())) {
+      continue
+    }
+
+    id = row.key()
     bill = Bill { request, invoices: by_request.swap_remove(id) else Map() }
-    if not filters.allow(db, bill) { continue }
     summary = Summary(db, id, bill.request)
     if search.finds(db, approver, summary, bill) { found.push(Entry(summary, bill)) }
   }
@@ -167,7 +171,7 @@ fn matching(db: State, approver: Approver, filters: Filters, words: List<Text>) 
 // This leaves out the invoices, and so the filter that looks at them.
 spec fn matches_without_notes(db: State, id: Text, filters: Filters, words: [Text]) -> Bool {
   request = db.request(id) else return false
-  filters.allow(db, Bill { request, invoices: Map() })
+  filters.allow(db, request, () => false)
     and not filters.is_uninvoiced
     and words.all(word => searched_fields(Summary(db, id, request)).has(word))
 }
@@ -181,6 +185,10 @@ fn invoices_by_request(db: State, approver: Approver) -> Map<Text, Map<Text, Inv
   }
 
   grouped
+}
+
+fn has_accepted_invoice(by_request: Map<Text, Map<Text, Invoice>>, request_id: Str) -> Bool {
+  by_request.get(request_id) is some(billed) and billed.any((_, it) => it.status is :accepted(_))
 }
 
 // ## Filters and order
@@ -202,18 +210,13 @@ fn Filters.new(query: Query) -> Filters {
   }
 }
 
-fn Filters.allow(self, db: State, bill: Bill) -> Bool {
-  request = bill.request
+// `is_invoiced` is a function so that the other filters don't pay for looking that up.
+fn Filters.allow(self, db: State, request: Request, is_invoiced: fn() -> Bool) -> Bool {
   (@stages.is_empty() or @stages.has(request.status.stage().name))
     and (@department_ids.is_empty() or @department_ids.has(request.department_id))
     and (@supplier_keys.is_empty()
       or @supplier_keys.has(suppliers.main_key(db, request.supplier_key)))
-    and (not @is_uninvoiced or is_approved_but_uninvoiced(bill))
-}
-
-fn is_approved_but_uninvoiced(bill: Bill) -> Bool {
-  bill.request.status is :approved(_)
-    and bill.invoices.all((_, it) => it.status is not :accepted(_))
+    and (not @is_uninvoiced or (request.status is :approved(_) and not is_invoiced()))
 }
 
 fn sort(edit rows: List<Entry>, order: Sort) {
