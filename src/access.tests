@@ -1,13 +1,14 @@
 import server/access_test { Customer }
 import server/scenarios { TestClient, anonymous }
 import server/two_worlds
-import ./account { joined, signed_in }
 import ./departments
-import ./helpers { Office, accepting, approved_for, approving, ask_for, bill_for, refusing }
+import ./helpers {
+  Office, accepting, approved_for, approving, ask_for, bill_for, invited, joined, play, refusing,
+  signed_in,
+}
 import ./invoices
-import ./main { play }
 import ./notes
-import ./people { Details, invited }
+import ./people { Details }
 import ./suppliers
 
 // This fails if a user can see or change what's another's, or use what's above their role. It finds

@@ -3,10 +3,9 @@ import test_tabs { BrowserTab, css }
 import server/scenarios { TestClient, anonymous, kill, start, wait }
 import ./deciding
 import ./helpers {
-  Delay, approved_for, approving, ask_for, bill_for, hesitate, in_office, pass_time, refusing,
-  rows_of,
+  Delay, approved_for, approving, ask_for, bill_for, hesitate, in_office, pass_time, reassign,
+  refusing, rows_of,
 }
-import ./people { reassign }
 import ./suppliers
 
 fn fill_in(tab: BrowserTab, supplier: Str, amount: Str, reason: Str) {

@@ -1,11 +1,11 @@
 // These call the server directly, as anyone could. The limit is 1,000 over 30 days.
 import tasks
 import server/scenarios { anonymous, day }
-import ./account { joined, signed_in }
 import ./asking
-import ./helpers { Delay, approving, ask_for, hesitate, in_office, pass_time, refusing, stages_of }
-import ./people { invited, reassign }
-import ./policy { set_policy }
+import ./helpers {
+  Delay, approving, ask_for, hesitate, in_office, invited, joined, pass_time, reassign, refusing,
+  set_policy, signed_in, stages_of,
+}
 
 const over_limit = "This takes the total over the limit, so a finance director has to decide it."
 const own_request = "This is your own request, so someone else has to decide it."

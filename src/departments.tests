@@ -1,8 +1,7 @@
 import test_tabs { css }
 import server/scenarios
-import ./account { signed_in }
+import ./helpers { play, signed_in }
 import ./invoice { Letter, check_letters_decide }
-import ./main { play }
 import ./spelling { check_blanks_are_spaces }
 
 test "a director adds and renames departments, and no two share a name" with scenarios, test_tabs {

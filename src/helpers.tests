@@ -1,21 +1,44 @@
-// The small office that most scenes are played in.
-import calls { ExportCall, Seen }
+// The helpers that test files share. This file uses none of theirs.
+import calls { Edit, ExportCall, Seen }
 import test_tabs { BrowserTab, css }
-import server/scenarios { TestClient, kill, start, wait }
+import server/scenarios {
+  Checkpoint, Reply, TestClient, anonymous, as_user, becomes_true, checkpoint, kill, last_as_reply,
+  start, wait,
+}
+import ../share/joining { anyone_may_join }
 import ../share/money { Amount, Money }
-import ./account { signed_in }
+import ./account
 import ./asking
 import ./deciding { Case }
 import ./departments
 import ./invoices
-import ./main { play }
+import ./main
 import ./notes
 import ./overruns
-import ./people { invited }
+import ./people { Details, Person }
+import ./policy { Days, Terms }
 import ./queue { Turn }
 import ./request { Stage }
+import ./reset
 import ./review
+import ./roles { Role }
 import ./totals
+
+// ## Scenes
+// These run the real main on a simulated network, disk and clock.
+
+// Starts the server and runs a scene. Put any settings that the server needs here, as in "LIMIT=5".
+pub fn play(scene: fn()) {
+  settings: [Str] = [
+    "ADMIN_EMAIL=admin@example.com",
+    "ADMIN_PASSWORD=a-password",
+    "SMTP={scenarios.mail_relay_address("smtp")}",
+    "MAIL_FROM=app@example.com",
+    "SITE_URL=https://app.example",
+  ]
+
+  scenarios.run(main.main, settings: settings, scene)
+}
 
 // Ann and Bo work in Design, and so does Bea, the buyer. Cy works in Sales. The director has no
 // department.
@@ -45,6 +68,78 @@ pub fn Office.new() -> Office {
 }
 
 pub fn in_office(scene: fn(Office)) { play(() => scene(Office())) }
+
+// ## Accounts and settings
+
+// `Server.FILE.NAME(…)` makes the call that the page would. A client's `send` sends it and returns
+// the result, or fails as it would on the page. `post_call` returns the whole reply.
+pub fn joined(name: Str) -> TestClient {
+  if not anyone_may_join { return invited(name).0 }
+  since = checkpoint()
+  _ = post_join(name, none)
+  as_user(name).with_login(post_join(name, mailed_code(name, since)))
+}
+
+pub fn post_join(name: Str, code: Text?) -> Reply {
+  anonymous().post_call(Server.account.join(name, "{name}@example.com", "a-password", code))
+}
+
+// Returns the code in the newest mail to them, which starts with that or with a link that ends in
+// it.
+pub fn mailed_code(name: Str, since: Checkpoint) -> Text {
+  to_them: Text = "MAIL {name.lower_ascii()}@example.com"
+  expect becomes_true(20s, () => not since.outgoing_calls(to_them).is_empty())
+  line = copy last_as_reply(since.outgoing_calls(to_them)).body.lines()[0]
+  Text(line.cut('#').1 else line)
+}
+
+// The settings in `play` add an admin, who is `signed_in("admin")`.
+pub fn signed_in(name: Str) -> TestClient {
+  signing_in = Server.account.sign_in("{name}@example.com", "a-password")
+  as_user(name).with_login(anonymous().post_call(signing_in))
+}
+
+pub fn sign_in_by_form(tab: BrowserTab, name: Str, password: Str) {
+  tab.type("Email", "{name}@example.com")
+  tab.type("Password", password)
+  tab.click("Sign in")
+}
+
+// Returns someone whom the first director has invited, and their account's id.
+pub fn invited(
+  name: Str,
+  role: Role = :employee,
+  department_id: Text? = none,
+) -> (TestClient, Text) {
+  (admin, since) = (signed_in("admin"), checkpoint())
+  admin.send(Server.people.invite("{name}@example.com", Details { name, department_id, role }))
+  anonymous().send(Server.reset.set_password(mailed_code(name, since), "a-password"))
+  (signed_in(name), id_of(admin, name))
+}
+
+pub fn person_called(director: TestClient, name: Str) -> Person {
+  everyone = director.send(Server.people.list())
+  everyone.first_where(it => it.email == "{name}@example.com") else panic("not listed")
+}
+
+pub fn id_of(director: TestClient, name: Str) -> Text { person_called(director, name).id }
+
+// Gives someone another role or department.
+pub fn reassign(director: TestClient, name: Str, role: Role, department_id: Text?) {
+  Person { id, details, .. } = person_called(director, name)
+  _ = director.send(Server.people.update(id, Edit.of(details, Details {
+    ..details,
+    role,
+    department_id,
+  })))
+}
+
+pub fn set_policy(director: TestClient, limit: Amount, period_days: Days) {
+  change = Edit.of(director.send(Server.policy.current()), Terms { limit, period_days })
+  _ = director.send(Server.policy.update(change))
+}
+
+// ## Asking and deciding
 
 // Returns the request's id.
 pub fn ask_for(
@@ -95,6 +190,8 @@ pub fn write_notes(approver: TestClient, request_id: Str, texts: [Str]) {
   for text in texts { approver.send(Server.notes.add(request_id, text)) }
 }
 
+// ## What the desk shows
+
 // Newest first.
 pub fn stages_of(asker: TestClient) -> List<Stage> {
   asker.send(Server.asking.mine()).map(request => request.stage)
@@ -116,19 +213,6 @@ pub fn totals_for(approver: TestClient) -> (Money, Money) {
   (standings.sum(it => it.approved), standings.sum(it => it.waiting))
 }
 
-// The server is stopped meanwhile, which makes a long wait quick.
-pub fn pass_time(time: Duration) {
-  kill()
-  wait(time)
-  start([])
-}
-
-// How late a call joins a race, in tenths of a millisecond. A call takes about ten milliseconds, so
-// they still overlap.
-pub type Delay = Int where 0 <= it <= 50
-
-pub fn hesitate(delay: Delay) { wait(1ms * delay / 10) }
-
 // Each row of the screen's table as one line, without its empty cells.
 pub fn rows_of(tab: BrowserTab) -> List<Text> {
   cells = tab.texts(css("tbody :is(td, th)"))
@@ -142,3 +226,18 @@ pub fn meter_in(tab: BrowserTab, selector: Str) -> List<Text> {
     tab.attribute(css("{selector} .meter > :nth-child({i + 1})"), "style") else ""
   })
 }
+
+// ## Time
+
+// The server is stopped meanwhile, which makes a long wait quick.
+pub fn pass_time(time: Duration) {
+  kill()
+  wait(time)
+  start([])
+}
+
+// How late a call joins a race, in tenths of a millisecond. A call takes about ten milliseconds, so
+// they still overlap.
+pub type Delay = Int where 0 <= it <= 50
+
+pub fn hesitate(delay: Delay) { wait(1ms * delay / 10) }

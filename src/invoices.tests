@@ -2,10 +2,10 @@ import test_tabs { BrowserTab, css }
 import server/scenarios { TestClient, kill, start }
 import ./deciding
 import ./helpers {
-  accepting, approved_for, approving, ask_for, bill_for, in_office, refusing, rejecting, totals_for,
+  accepting, approved_for, approving, ask_for, bill_for, in_office, invited, refusing, rejecting,
+  totals_for,
 }
 import ./asking
-import ./people { invited }
 import ./review
 
 fn refusal_of(

@@ -4,11 +4,10 @@ import ../share/money { Amount }
 import ./asking
 import ./deciding
 import ./helpers {
-  Office, accepting, approved_for, approving, ask_for, bill_for, in_office, pass_time, refusing,
-  rejecting, rows_of, write_notes,
+  Office, accepting, approved_for, approving, ask_for, bill_for, in_office, invited, pass_time,
+  refusing, rejecting, rows_of, write_notes,
 }
 import ./invoices
-import ./people { invited }
 import ./suppliers
 
 fn fill_ledger(office: Office) {

@@ -1,9 +1,8 @@
 import server/scenarios { Checkpoint, checkpoint, day, last_as_reply, wait }
 import ./helpers {
-  accepting, approved_for, approving, ask_for, bill_for, in_office, pass_time, rejecting,
+  accepting, approved_for, approving, ask_for, bill_for, in_office, invited, pass_time, reassign,
+  rejecting, set_policy,
 }
-import ./people { invited, reassign }
-import ./policy { set_policy }
 
 // The lines of the one letter that someone has been sent, or none if they've had no letter.
 fn letter_to(name: Str, since: Checkpoint) -> List<Text> {

@@ -5,10 +5,9 @@ import server/scenarios
 import ../share/money { Money }
 import ./deciding
 import ./helpers {
-  Delay, accepting, approved_for, approving, ask_for, bill_for, hesitate, in_office, refusing,
-  rejecting, stages_of, turns_for,
+  Delay, accepting, approved_for, approving, ask_for, bill_for, hesitate, in_office, invited,
+  refusing, rejecting, stages_of, turns_for,
 }
-import ./people { invited }
 import ./queue
 import ./review
 import ./suppliers

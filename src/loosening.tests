@@ -1,11 +1,12 @@
 import calls { Seen }
 import test_tabs { css }
 import server/scenarios { TestClient, day, wait }
-import ./account { signed_in }
 import ./deciding { Case }
-import ./helpers { Office, ask_for, in_office, pass_time, rows_of, turns_for }
-import ./people { invited, reassign }
-import ./policy { set_policy }
+import ./helpers {
+  Office, ask_for, in_office, invited, pass_time, reassign, rows_of, set_policy, signed_in,
+  turns_for,
+}
+import ./policy
 import ./review
 
 fn dee_joins(office: Office) -> TestClient { invited("dee", :director, office.design_id).0 }

@@ -1,26 +1,12 @@
-// Scenes run the real main on a simulated network, disk and clock.
+// The desk against a plain model. The amounts are small and time passes in steps of 10 hours, so
+// that totals often cross the limit and approvals often leave the period.
 import server/scenarios
-import ./account { joined, signed_in }  // `joined` is for stet eval.
-import ./helpers { Office, in_office, pass_time }
+import ./helpers { Office, in_office, joined, pass_time, play, signed_in }
 import ./model { Act, Job, Model, Person, Post, Shop, Team, Verb }
 import ./twins { Twins }
 
-// Starts the server and runs a scene. Put any settings that the server needs here, as in "LIMIT=5".
-pub fn play(scene: fn()) {
-  settings: [Str] = [
-    "ADMIN_EMAIL=admin@example.com",
-    "ADMIN_PASSWORD=a-password",
-    "SMTP={scenarios.mail_relay_address("smtp")}",
-    "MAIL_FROM=app@example.com",
-    "SITE_URL=https://app.example",
-  ]
-
-  scenarios.run(main, settings: settings, scene)
-}
-
-// ## The desk against a plain model
-// The amounts are small and time passes in steps of 10 hours, so that totals often cross the limit
-// and approvals often leave the period.
+// `stet eval src/main.stet` looks in this file for its scene, and its lines can use `joined`.
+fn play_for_eval(scene: fn()) { play(scene) }
 
 type Dollars = Int where 1 <= it <= 4
 type Limit = Int where 3 <= it <= 7

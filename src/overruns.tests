@@ -1,12 +1,11 @@
 import test_tabs { css }
 import server/scenarios { becomes_true, day, wait }
-import ./account { signed_in }
 import ./helpers {
-  accepting, approved_for, approving, ask_for, bill_for, figures_for, in_office, pass_time,
-  rejecting, rows_of, totals_for, turns_for, write_notes,
+  accepting, approved_for, approving, ask_for, bill_for, figures_for, in_office, invited, pass_time,
+  person_called, reassign, rejecting, rows_of, set_policy, signed_in, totals_for, turns_for,
+  write_notes,
 }
-import ./people { invited, person_called, reassign }
-import ./policy { set_policy }
+import ./people
 import ./suppliers
 import ./queue
 import ./review

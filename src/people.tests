@@ -1,42 +1,14 @@
 import tasks
 import test_tabs { css }
 import server/scenarios { TestClient, anonymous, checkpoint }
-import ./account { joined, mailed_code, signed_in }
+import ./account
 import ./asking
-import ./helpers { Delay, ask_for, hesitate, in_office }
-import ./main { play }
+import ./helpers {
+  Delay, ask_for, hesitate, id_of, in_office, invited, joined, mailed_code, person_called, play,
+  reassign, signed_in,
+}
 import ./people
 import ./reset
-import ./roles { Role }
-
-// Returns someone whom the first director has invited, and their account's id.
-pub fn invited(
-  name: Str,
-  role: Role = :employee,
-  department_id: Text? = none,
-) -> (TestClient, Text) {
-  (admin, since) = (signed_in("admin"), checkpoint())
-  admin.send(Server.people.invite("{name}@example.com", Details { name, department_id, role }))
-  anonymous().send(Server.reset.set_password(mailed_code(name, since), "a-password"))
-  (signed_in(name), id_of(admin, name))
-}
-
-pub fn person_called(director: TestClient, name: Str) -> Person {
-  everyone = director.send(Server.people.list())
-  everyone.first_where(it => it.email == "{name}@example.com") else panic("not listed")
-}
-
-fn id_of(director: TestClient, name: Str) -> Text { person_called(director, name).id }
-
-// Gives someone another role or department.
-pub fn reassign(director: TestClient, name: Str, role: Role, department_id: Text?) {
-  Person { id, details, .. } = person_called(director, name)
-  _ = director.send(Server.people.update(id, Edit.of(details, Details {
-    ..details,
-    role,
-    department_id,
-  })))
-}
 
 test "a director invites another, demotes them, and disables them" with scenarios, test_tabs {
   play(() => {

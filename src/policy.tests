@@ -2,11 +2,6 @@ import test_tabs
 import server/scenarios { kill, start }
 import ./helpers { in_office }
 
-pub fn set_policy(director: scenarios.TestClient, limit: Amount, period_days: Days) {
-  change = Edit.of(director.send(Server.policy.current()), Terms { limit, period_days })
-  _ = director.send(Server.policy.update(change))
-}
-
 test "a director sets the limit and the period, and they outlast a restart"
     with scenarios, test_tabs {
   in_office(office => {

@@ -1,12 +1,11 @@
 import test_tabs { BrowserTab, css }
 import server/scenarios { becomes_true }
-import ./account { joined, signed_in }
 import ./departments
 import ./helpers {
-  Office, approved_for, approving, ask_for, bill_for, in_office, meter_in, write_notes,
+  Office, approved_for, approving, ask_for, bill_for, in_office, joined, meter_in, person_called,
+  play, reassign, signed_in, write_notes,
 }
-import ./main { play }
-import ./people { Details, person_called, reassign }
+import ./people { Details }
 import ./review
 
 fn tray(tab: BrowserTab, turn: Turn) -> List<Text> { tab.texts(css(".tray-{turn.name} .what p")) }

@@ -7,12 +7,9 @@
 import tasks
 import server/scenarios
 import ../share/money { Money }
-import ./account { signed_in }
 import ./departments
-import ./helpers { Delay, hesitate, totals_for, turns_for }
-import ./main { play }
+import ./helpers { Delay, hesitate, invited, play, signed_in, totals_for, turns_for }
 import ./model { Act, Model, Person, Post }
-import ./people { invited }
 import ./totals
 import ./twins { Twins }
 

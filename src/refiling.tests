@@ -1,6 +1,6 @@
 import server/saved_state
 import server/scenarios
-import ./account { signed_in }
+import ./helpers { signed_in }
 import ./main
 import ./request { Request }
 import ./saved_supplier { Supplier }

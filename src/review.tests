@@ -1,13 +1,11 @@
 import test_tabs { BrowserTab, css }
 import server/scenarios { TestClient, becomes_true, day }
-import ./account { signed_in }
 import ./asking
 import ./helpers {
   accepting, approved_for, approving, ask_for, bill_for, in_office, meter_in, pass_time, refusing,
-  rows_of, stages_of,
+  rows_of, set_policy, signed_in, stages_of,
 }
 import ./notes
-import ./policy { set_policy }
 
 test "an approver sees the requests that make up the total, and a bar of them"
     with scenarios, test_tabs {

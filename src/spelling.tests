@@ -2,9 +2,9 @@ import calls { Edit }
 import server/scenarios { anonymous }
 import ./account
 import ./departments
-import ./helpers { Office, approved_for, ask_for, bill_for, in_office }
+import ./helpers { Office, approved_for, ask_for, bill_for, in_office, person_called }
 import ./keys { key_of_number, key_of_supplier }
-import ./people { Details, person_called }
+import ./people { Details }
 import ./suppliers
 
 // The blank Braille cell, and all the control characters.

@@ -1,8 +1,7 @@
 import test_tabs { css }
 import server/scenarios
-import ./account { joined }
 import ./asking
-import ./helpers { Office, approving, ask_for, in_office, rows_of }
+import ./helpers { Office, approving, ask_for, in_office, joined, rows_of }
 import ./review
 
 test "merged names share a total, until a director separates them" with scenarios, test_tabs {

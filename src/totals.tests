@@ -1,8 +1,9 @@
 import test_tabs { css }
 import server/scenarios { day }
 import ./asking
-import ./helpers { approving, ask_for, in_office, meter_in, pass_time, refusing, rows_of }
-import ./policy { set_policy }
+import ./helpers {
+  approving, ask_for, in_office, meter_in, pass_time, refusing, rows_of, set_policy,
+}
 
 test "the totals show recent approvals and what's waiting, and nothing else"
     with scenarios, test_tabs {

@@ -5,12 +5,13 @@ import server/scenarios { TestClient }
 import ../share/money { Money }
 import ./asking
 import ./deciding { Case }
+import ./helpers { person_called }
 import ./invoices
 import ./ledger
 import ./model { Act, Asked, Grounds, Model, Person, Shop, Team }
 import ./notes
 import ./overruns
-import ./people { Details, person_called }
+import ./people { Details }
 import ./policy { Terms }
 import ./queue
 import ./referral { Referral }

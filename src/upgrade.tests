@@ -8,12 +8,12 @@ import calls { Edit }
 import test_tabs { css }
 import extra/data_table { Query }
 import server/scenarios { TestClient }
-import ./account { signed_in }
 import ./departments
-import ./helpers { approving, ask_for, bill_for, pass_time, refusing }
+import ./helpers {
+  approving, ask_for, bill_for, pass_time, person_called, reassign, refusing, signed_in,
+}
 import ./ledger
 import ./main
-import ./people { person_called, reassign }
 import ./queue
 import ./totals
 
