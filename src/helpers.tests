@@ -18,9 +18,9 @@ import ./overruns
 import ./people { Details, Person }
 import ./policy { Days, Terms }
 import ./queue { Turn }
-import ./request { Stage }
+import ./request { Request, Stage }
 import ./reset
-import ./review
+import ./review { Review }
 import ./roles { Role }
 import ./totals
 
@@ -168,6 +168,24 @@ pub fn rejecting(id: Str, total: Money, reason: Str = "Too much") -> ExportCall<
   Server.overruns.reject(Seen.of(Case { id, total, limit: 1_000 }), reason)
 }
 
+// What an approver sees on the screen of a waiting request.
+pub fn seen_by(approver: TestClient, id: Str) -> Seen<Case> {
+  seen_in(approver.send(Server.review.one(id)).review)
+}
+
+fn seen_in(shown: Review) -> Seen<Case> { Seen.of(shown.tally?.case else panic("it's waiting")) }
+
+// Opens a request, and approves it at whatever total that shows.
+pub fn approve(approver: TestClient, id: Str) {
+  approver.send(Server.deciding.approve(seen_by(approver, id)))
+}
+
+// The same for an overrun.
+pub fn accept(approver: TestClient, id: Str) {
+  shown = approver.send(Server.review.one_invoice(id)).review
+  approver.send(Server.overruns.accept(seen_in(shown)))
+}
+
 // Has Ann or someone else ask, and the director approve. Returns the request's id.
 pub fn approved_for(
   office: Office,
@@ -176,8 +194,7 @@ pub fn approved_for(
   asker: TestClient? = none,
 ) -> Text {
   id = ask_for(asker else office.ann, amount, supplier)
-  tally = office.director.send(Server.review.one(id)).review.tally else panic("it's waiting")
-  office.director.send(Server.deciding.approve(Seen.of(tally.case)))
+  approve(office.director, id)
   id
 }
 
@@ -241,3 +258,21 @@ pub fn pass_time(time: Duration) {
 pub type Delay = Int where 0 <= it <= 50
 
 pub fn hesitate(delay: Delay) { wait(1ms * delay / 10) }
+
+// ## For tests that build a State by hand
+
+pub const sample_time = Moment.from_seconds(1_800_000_000)
+
+// Ann's waiting request, which she made at `sample_time`.
+pub fn sample_request(amount: Amount) -> Request {
+  Request {
+    asker_id: "ann",
+    asker_role: :employee,
+    department_id: "design",
+    supplier: "Acme",
+    supplier_key: "acme",
+    amount,
+    reason: "Paper",
+    asked_at: sample_time,
+  }
+}

@@ -1,23 +1,13 @@
-import calls { Seen }
 import test_tabs { css }
 import server/scenarios { TestClient, day, wait }
-import ./deciding { Case }
+import ./deciding
 import ./helpers {
-  Office, ask_for, in_office, invited, pass_time, reassign, rows_of, set_policy, signed_in,
-  turns_for,
+  Office, approve, ask_for, in_office, invited, pass_time, reassign, rows_of, seen_by, set_policy,
+  signed_in, turns_for,
 }
 import ./policy
-import ./review
 
 fn dee_joins(office: Office) -> TestClient { invited("dee", :director, office.design_id).0 }
-
-fn seen_by(approver: TestClient, id: Str) -> Seen<Case> {
-  Seen.of(approver.send(Server.review.one(id)).review.tally?.case else panic("it's waiting"))
-}
-
-fn approve(approver: TestClient, id: Str) {
-  approver.send(Server.deciding.approve(seen_by(approver, id)))
-}
 
 fn expect_cannot_decide(buyer: TestClient, id: Str) {
   seen = seen_by(buyer, id)

@@ -1,11 +1,11 @@
 import server/saved_state
 import server/scenarios
-import ./helpers { signed_in }
+import ./helpers { sample_request, sample_time, signed_in }
 import ./main
 import ./request { Request }
 import ./saved_supplier { Supplier }
 
-const now = Moment.from_seconds(1_800_000_000)
+const now = sample_time
 
 fn list_under(edit db: State, key: Str, name: SupplierName, main_key: Str) {
   db.suppliers.put(key, Supplier { name, main_key, added_at: now })
@@ -21,17 +21,7 @@ test "a name whose key has changed stays with its requests, and with what it was
   _ = db.suppliers.update("roadrunner", it => { it.is_suggested = is_suggested })
   expect outdated(db).is_empty()
 
-  request = Request {
-    asker_id: "ann",
-    asker_role: :employee,
-    department_id: "design",
-    supplier: "Acme Ltd",
-    supplier_key: "acmeltd",
-    amount: 900,
-    reason: "Paper",
-    asked_at: now,
-  }
-
+  request = Request { ..sample_request(900), supplier: "Acme Ltd", supplier_key: "acmeltd" }
   db.requests.put("1", request.sealed())
   for filing in outdated(db) { refile(edit db, filing, now) }
   expect suppliers.all_keys(db, "acme") == ["acme", "acmeltd", "roadrunner"]

@@ -2,8 +2,8 @@ import test_tabs { BrowserTab, css }
 import server/scenarios { TestClient, becomes_true, day }
 import ./asking
 import ./helpers {
-  accepting, approved_for, approving, ask_for, bill_for, in_office, meter_in, pass_time, refusing,
-  rows_of, set_policy, signed_in, stages_of,
+  accept, accepting, approve, approved_for, approving, ask_for, bill_for, in_office, meter_in,
+  pass_time, refusing, rows_of, set_policy, signed_in, stages_of,
 }
 import ./notes
 
@@ -209,9 +209,7 @@ test "a screen fetches and shows the notes of each request that's on it once, an
         if purchase.is_old != is_old { continue }
         asker = if purchase.is_readers { office.buyer } else { office.ann }
         ids[n] = ask_for(asker, 400, if purchase.is_alike { "Acne" } else { "Acme" }, "Item {n}")
-        tally =
-          office.director.send(Server.review.one(ids[n])).review.tally else panic("it's waiting")
-        office.director.send(approving(ids[n], total: tally.case.total))
+        approve(office.director, ids[n])
       }
 
       if is_old { pass_time(day * 2) }
@@ -226,9 +224,7 @@ test "a screen fetches and shows the notes of each request that's on it once, an
         id = bill_for(office.director, ids[n], "Part {nth}", 1)
         addresses.push("/invoices/{id}")
         if nth == purchase.overruns { break }  // The last is left waiting.
-        tally = office.director.send(Server.review.one_invoice(id)).review.tally
-          else panic("it's waiting")
-        office.director.send(accepting(id, total: tally.case.total))
+        accept(office.director, id)
       }
     }
 

@@ -1,9 +1,10 @@
 import ../share/money { Amount }
+import ./helpers { sample_request, sample_time }
 import ./invoice { InvoiceStatus, Ruling }
 import ./policy { first_policy }
 import ./request { Decision, Status }
 
-const now = Moment.from_seconds(1_800_000_000)
+const now = sample_time
 const thirty_days = 720h
 
 fn decided(ago: Duration) -> Decision {
@@ -17,17 +18,7 @@ fn sample(
   supplier_key: Str = "acme",
 ) -> Request {
   asked_at = now - thirty_days * 2
-  Request {
-    asker_id: "ann",
-    asker_role: :employee,
-    department_id,
-    supplier: "Any",
-    supplier_key,
-    amount,
-    reason: "Any",
-    asked_at,
-    status,
-  }
+  Request { ..sample_request(amount), department_id, supplier_key, asked_at, status }
 }
 
 // Each amount is a power of two, so that no two mistakes can cancel out.

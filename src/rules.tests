@@ -3,6 +3,7 @@
 import server/private_rows { Private }
 import server/saved_state
 import ../share/money { Amount }
+import ./helpers { sample_request, sample_time }
 import ./invoice { InvoiceStatus, Ruling, Voiding }
 import ./policy { Policy, first_policy }
 import ./request { Cancellation, Decision, Request, Status }
@@ -10,7 +11,7 @@ import ./roles { Role }
 import ./saved_supplier { Supplier, SupplierName }
 import ./state { Note }
 
-const now = Moment.from_seconds(1_800_000_000)
+const now = sample_time
 
 table role_of(user_id: Str) -> Role {
   "bea" => :buyer
@@ -31,16 +32,7 @@ fn sample_state() -> State {
 }
 
 fn request_by(asker_id: Str, amount: Amount) -> Request {
-  Request {
-    asker_id,
-    asker_role: role_of(asker_id),
-    department_id: "design",
-    supplier: "Acme",
-    supplier_key: "acme",
-    amount,
-    reason: "Paper",
-    asked_at: now,
-  }
+  Request { ..sample_request(amount), asker_id, asker_role: role_of(asker_id) }
 }
 
 fn set_status(edit db: State, id: Str, status: Status) {

@@ -3,11 +3,12 @@ import sim
 import server/backend
 import ./access
 import ./backlog
+import ./helpers { sample_request, sample_time }
 import ./policy { first_policy }
 import ./request { Decision, Request }
 import ./rolling { Scope }
 
-const now = Moment.from_seconds(1_800_000_000)
+const now = sample_time
 
 // One department has made this many purchases from one supplier, each counting toward the next.
 fn regular_customer(count: Int) -> State {
@@ -20,18 +21,7 @@ fn regular_customer(count: Int) -> State {
       counted_ids: Frozen.of(earlier_ids),
     }
 
-    request = Request {
-      asker_id: "ann",
-      asker_role: :employee,
-      department_id: "design",
-      supplier: "Acme",
-      supplier_key: "acme",
-      amount: 0.25,
-      reason: "Paper",
-      asked_at: now,
-      status: :approved(approval),
-    }
-
+    request = Request { ..sample_request(0.25), status: :approved(approval) }
     db.requests.put(n.zero_pad(32), request.sealed())
     earlier_ids.push(n.zero_pad(32))
   }
