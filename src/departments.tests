@@ -1,8 +1,6 @@
 import test_tabs { css }
 import server/scenarios
 import ./helpers { play, signed_in }
-import ./invoice { Letter, check_letters_decide }
-import ./spelling { check_blanks_are_spaces }
 
 test "a director adds and renames departments, and no two share a name" with scenarios, test_tabs {
   play(() => {
@@ -46,12 +44,3 @@ test "a name in Turkish capitals doesn't make another department" with scenarios
     expect director.send(Server.departments.rename(sales_id, Edit.of("Satış", "SATIŞ"))) == "SATIŞ"
   })
 }
-
-test "two names are one department just if they have the same letters" (
-  start: List<Letter>,
-  ways: [u8; 2],
-) {
-  check_letters_decide(key_of_department, start, ways)
-}
-
-test "a blank is a space in a department's name" { check_blanks_are_spaces(key_of_department) }

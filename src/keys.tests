@@ -1,4 +1,4 @@
-// A supplier's key. spelling.tests tries all three kinds on letters and blanks.
+// A supplier's key. spelling.tests has the other two kinds, and blanks in all three.
 import ./saved_supplier { SupplierName }
 
 test "other spellings of a name have the same key" {
