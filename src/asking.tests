@@ -151,7 +151,7 @@ test "the 101st request in 24 hours is refused, and what was typed stays"
   })
 }
 
-test "the cap holds for approvers too, whatever became of their requests" with scenarios {
+test "an approver is held to 100 requests in 24 hours, whatever became of them" with scenarios {
   in_office(office => {
     reassign(office.director, "ann", each(:buyer, :director), office.design_id)
     ids = List.filled_by(100, _ => ask_for(office.ann, 5))
@@ -171,8 +171,9 @@ test "invoices don't count toward the cap, for their recorder or the asker" with
   })
 }
 
-test "of three requests that race for the last place, one gets it" (delays: [Delay; 3])
-    with scenarios {
+test "of three requests that race for the last place under the cap, one gets it" (
+  delays: [Delay; 3],
+) with scenarios {
   set_time_limit(5m)
   in_office(office => {
     for _ in 0..99 { _ = ask_for(office.ann, 5) }

@@ -37,7 +37,8 @@ test "a number isn't used twice on one request, whatever its case and spaces" wi
   })
 }
 
-test "nor is one in Turkish capitals, though other accents make a new number" with scenarios {
+test "an invoice's number in Turkish capitals is the same number, but other accents make a new one"
+    with scenarios {
   in_office(office => {
     id = approved_for(office, 900)
     _ = bill_for(office.buyer, id, "Fiş-1", 400)
@@ -114,7 +115,7 @@ test "only an approver who didn't ask records an invoice, and only on an approve
   })
 }
 
-test "nothing more is recorded while an overrun waits" with scenarios {
+test "no other invoice is recorded on a request while its overrun waits" with scenarios {
   in_office(office => {
     id = approved_for(office, 900)
     _ = (bill_for(office.buyer, id, "A-1", 900), bill_for(office.buyer, id, "A-2", 0.01))
@@ -182,7 +183,7 @@ test "a buyer records invoices on a request's screen, and only an overrun waits"
   })
 }
 
-test "there's no form on one's own request, or on one that isn't approved"
+test "there's no invoice form on one's own request, or on one that isn't approved"
     with scenarios, test_tabs {
   in_office(office => {
     for id in [approved_for(office, 20, asker: office.buyer), ask_for(office.ann, 5)] {

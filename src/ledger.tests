@@ -325,7 +325,7 @@ test "the search looks in every note, and a row shows the latest that has one of
   })
 }
 
-test "a word is found past the part of a note that's shown, or in another field too"
+test "a search finds a word past the part of a note that's shown, or in both a note and a field"
     with scenarios, test_tabs {
   in_office(office => {
     long = "x".repeat(80)
@@ -336,7 +336,7 @@ test "a word is found past the part of a note that's shown, or in another field 
   })
 }
 
-test "a note is matched just as a reason is" with scenarios {
+test "the search matches a note just as it does a reason" with scenarios {
   in_office(office => {
     text = "İstanbul's ΟΔΟΣ, Straße 5\u{a0}km, cafe\u{301} 10%"
     (with_reason, with_note) = (ask_for(office.ann, 1, reason: text), ask_for(office.ann, 1))

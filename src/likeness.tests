@@ -221,7 +221,7 @@ fn share_a_limit(name: Str, other: Str) -> Bool {
     and look_alike(key_of_supplier(other), key_of_supplier(name))
 }
 
-test "no typo in a word that's left out gets a name a limit of its own" {
+test "no typo in a filler word or a legal form gets a name a limit of its own" {
   (words, places) = each((fillers, filler_places), (forms, form_places))
   (word, place) = (each(words), each(places))
   typed = typos_of(word).map(typo => place.replace("*", typo))
@@ -239,7 +239,7 @@ fn redrawn(word: Str, ways: [u8]) -> Text {
   drawn
 }
 
-test "nor do any number of letters that are drawn alike in those words" (
+test "lookalike letters in a filler word or a legal form don't get a name a limit of its own" (
   ways: [[u8; 5]; 2],
   picks: [u8; 2],
 ) {
@@ -253,7 +253,7 @@ test "nor do any number of letters that are drawn alike in those words" (
   }
 }
 
-test "such a word doesn't make two names alike, even if one has a typo in it" {
+test "sharing a filler word or a legal form doesn't make two names alike, even with a typo in it" {
   (word, place) = each(fillers.map(it => (it, "* _"[..])) + forms.map(it => (it, "_ *"[..])))
   (name, other) = each(("HP", "BP"), ("GE", "3M"), ("Home Depot", "Office Depot"))
   known = key_of_supplier(place.replace("*", word).replace("_", other))
@@ -263,7 +263,7 @@ test "such a word doesn't make two names alike, even if one has a typo in it" {
   ) == []
 }
 
-test "a short name isn't like one that adds any other word" {
+test "a short name isn't like one that adds a word, unless that's a filler or a legal form" {
   (name, other) = each(("UPS", "UPS (UK)"), ("HP", "HPE"), ("Costco", "Costa"), ("HP", "Ltd HP"))
   expect not look_alike(key_of_supplier(name), key_of_supplier(other))
     and not look_alike(key_of_supplier(other), key_of_supplier(name))

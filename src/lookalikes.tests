@@ -13,7 +13,7 @@ import ./review
 import ./suppliers
 import ./totals
 
-test "a typo doesn't get a second limit, though its total stays apart" with scenarios {
+test "a mistyped supplier doesn't get a second limit, though its total stays apart" with scenarios {
   in_office(office => {
     staples = ask_for(office.bo, 600, "Staples")
     office.buyer.send(approving(staples, total: 600))
@@ -176,7 +176,8 @@ test "a slip in a word that's left out of a name doesn't get a second limit" wit
   })
 }
 
-test "nor does an overrun get one that way" with scenarios {
+test "a slip in a word that's left out of a name doesn't get an overrun a second limit"
+    with scenarios {
   in_office(office => {
     _ = approved_for(office, 900, "The Home Depot")
     id = bill_for(office.buyer, approved_for(office, 100, "Teh Home Depot"), "A-1", 100.01)
@@ -188,7 +189,7 @@ test "nor does an overrun get one that way" with scenarios {
   })
 }
 
-test "sharing such a word doesn't make two names alike" with scenarios {
+test "two suppliers that only share a legal form or a filler word each get a limit" with scenarios {
   names =
     each(["HP Inc", "BP Inc"], ["GE Company", "3M Company"], ["The Home Depot", "The Office Depot"])
   in_office(office => {

@@ -36,7 +36,7 @@ test "a director who raises the limit needs another director for 30 days" with s
   })
 }
 
-test "approvers are told why, and a former director only that it's waiting"
+test "approvers are told that an asker loosened the rules, and the asker only that it's waiting"
     with scenarios, test_tabs {
   in_office(office => {
     dee = dee_joins(office)
@@ -57,7 +57,8 @@ test "approvers are told why, and a former director only that it's waiting"
 
 type Way = raise_and_undo | shorten_and_lower | move_and_return | leave_and_return
 
-test "each way of loosening counts, even if it's undone or she's demoted" with scenarios {
+test "each way of loosening the rules counts, even if it's undone or the director is demoted"
+    with scenarios {
   in_office(office => {
     dee = dee_joins(office)
     id = ask_for(dee, 20)
@@ -95,7 +96,8 @@ test "each loosening starts the 30 days again" with scenarios {
 
 type Harmless = lower | lengthen | keep | move_another | raised_by_other | moved_by_other
 
-test "a buyer still decides a director's small request after any other change" with scenarios {
+test "a buyer decides a director's small request after any change that isn't their own loosening"
+    with scenarios {
   in_office(office => {
     dee = dee_joins(office)
     id = ask_for(dee, 20)

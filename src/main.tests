@@ -154,7 +154,7 @@ fn take_invoice_step(edit desk: Twins, person: Person, step: InvoiceStep) {
   }
 }
 
-test "with invoices too, the desk allows, refuses and shows just what the model does" (
+test "the desk allows, refuses and shows just what the model does, on steps with invoices" (
   steps: [(Person, InvoiceStep); 40],
 ) with scenarios {
   set_time_limit(10m)

@@ -141,8 +141,9 @@ test "a waiting request says that its asker is disabled, and can still be approv
 
 type Asker = ann | bo | bea
 
-test "just the requests of those who are disabled now say so" (changes: [(Asker, Bool); 4])
-    with scenarios, test_tabs {
+test "a waiting request says that its asker is disabled just while they are" (
+  changes: [(Asker, Bool); 4],
+) with scenarios, test_tabs {
   set_time_limit(5m)
   in_office(office => {
     // Bo's is over the limit, so the director sees them in both of their trays.

@@ -88,7 +88,7 @@ test "approvals race each other" (delays: Delays) with scenarios {
   })
 }
 
-test "an approval races a director's" (delays: Delays) with scenarios {
+test "a buyer's approval races a director's" (delays: Delays) with scenarios {
   set_time_limit(3m)
   play(() => {
     var desk = after_moves([(:admin, :ask(:acme, 600)), (:bea, :ask(:acme, 500))])
@@ -198,7 +198,8 @@ test "an overrun races an approval" (delays: Delays) with scenarios {
   })
 }
 
-test "an overrun races its lookalike's" (delays: Delays) with scenarios {
+test "an overrun's acceptance races that of a lookalike supplier's overrun" (delays: Delays)
+    with scenarios {
   set_time_limit(3m)
   play(() => {
     var desk = with_two_buyers([

@@ -78,7 +78,7 @@ test "merging a lookalike keeps the name that came first" with scenarios, test_t
   })
 }
 
-test "the warning covers every name that the request's supplier has" with scenarios {
+test "a lookalike warning covers every name that the request's supplier has" with scenarios {
   in_office(office => {
     office.buyer.send(approving(ask_for(office.ann, 900, "Harbour Print"), total: 900))
     _ = ask_for(office.cy, 10, "Harbor Print")
