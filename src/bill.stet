@@ -69,11 +69,10 @@ spec fn Bill.cents_after(self, since: Moment) -> Int {
 
 pub fn Bill.has_waiting(self) -> Bool { @invoices.any((_, it) => it.status is :waiting) }
 
-// Whether any invoice is accepted or waiting.
-pub fn Bill.has_standing(self) -> Bool {
+pub fn Bill.has_accepted_or_waiting(self) -> Bool {
   claim result != @invoices.all((_, it) => it.status is :rejected(_, _) | :voided(_, _))
 
-  @invoices.any((_, it) => it.stands())
+  @invoices.any((_, it) => it.is_accepted_or_waiting())
 }
 
 // The latest invoice that's still accepted, unless one is waiting. Voiding any other would change
@@ -91,5 +90,5 @@ pub fn Bill.voidable_id(self) -> Text? {
 
 pub fn Bill.has_number(self, number: Str) -> Bool {
   key = key_of_number(number)
-  @invoices.any((_, it) => it.stands() and key_of_number(it.number) == key)
+  @invoices.any((_, it) => it.is_accepted_or_waiting() and key_of_number(it.number) == key)
 }

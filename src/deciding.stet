@@ -145,7 +145,7 @@ export mutation cancel(
   :approved(approval) = request.status else fail calls.invalid(
     "That request is {request.status.stage().name}, so it has no approval to cancel."
   )
-  if access.bill(db, approver, id).has_standing() {
+  if access.bill(db, approver, id).has_accepted_or_waiting() {
     fail calls.invalid("An approval can't be canceled while it has an accepted or waiting invoice.")
   }
 

@@ -9,7 +9,7 @@ pub type InvoiceNumber = Text
   where not it.is_blank() and it.char_count() <= 40, "Enter its number, in up to 40 characters."
 
 // Why an invoice is rejected or voided.
-pub type Grounds = Text
+pub type InvoiceReason = Text
   where not it.is_blank() and it.char_count() <= 500, "Say why, in up to 500 characters."
 
 // What an invoice adds to its request's cost. It's zero unless the invoice is an overrun.
@@ -19,13 +19,13 @@ pub type Excess = Money where 0 <= it
 pub data Ruling { decision: Decision, lapsed: Money }
 
 // A director's taking back of an accepted invoice.
-pub data Voiding { voider_id: Text, at: Moment, reason: Grounds }
+pub data Voiding { voider_id: Text, at: Moment, reason: InvoiceReason }
 
 // An invoice that's accepted at once has no ruling.
 pub type InvoiceStatus =
   | waiting
   | accepted(Ruling?)
-  | rejected(Ruling, Grounds)
+  | rejected(Ruling, InvoiceReason)
   | voided(Ruling?, Voiding)
 
 pub fn InvoiceStatus.ruling(self) -> Ruling? {
@@ -65,8 +65,7 @@ pub data Invoice {
   status: InvoiceStatus,
 }
 
-// Whether it's accepted or waiting.
-pub fn Invoice.stands(self) -> Bool { @status is :waiting | :accepted(_) }
+pub fn Invoice.is_accepted_or_waiting(self) -> Bool { @status is :waiting | :accepted(_) }
 
 // When it was accepted, if it's an overrun that still is.
 pub fn Invoice.excess_accepted_at(self) -> Moment? {
@@ -77,7 +76,7 @@ pub fn Invoice.has_excess_after(self, since: Moment) -> Bool {
   @status is :accepted(some(ruling)) and ruling.decision.at > since
 }
 
-// Wraps an invoice for saving, so that only access.stet can open it again.
+// Wraps an invoice for saving. It can be opened again just where a request can.
 pub fn Invoice.sealed(self) -> Private<Invoice> { Private(@recorder_id, self) }
 
 pub data InvoiceIndexes {

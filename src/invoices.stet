@@ -5,7 +5,7 @@ import ../share/money { Amount, Money }
 import ./access { Approver }
 import ./account
 import ./bill { Bill }
-import ./invoice { Grounds, Invoice, InvoiceNumber, InvoiceStage, Voiding }
+import ./invoice { InvoiceReason, Invoice, InvoiceNumber, InvoiceStage, Voiding }
 import ./keys { key_of_number }
 import ./roles { is_approver }
 import ./spelling { check_is_legible, is_legible, is_visible }
@@ -32,7 +32,7 @@ pub data ShownInvoice {
 
 pub fn ShownInvoice.new(db: State, id: Str, invoice: Invoice) -> ShownInvoice {
   Invoice { number, amount, excess, recorder_id, recorded_at, status, .. } = invoice
-  reason = if status is :rejected(_, grounds) { Text(grounds) } else { "" }
+  reason = if status is :rejected(_, why) { Text(why) } else { "" }
   ShownInvoice {
     id,
     number,
@@ -139,7 +139,7 @@ spec fn may_record(db: State, user: User, request_id: Text, number: Str) -> Bool
     }
 }
 
-export mutation void(user: User, edit db: State, edit tx: Tx, id: Text, reason: Grounds) {
+export mutation void(user: User, edit db: State, edit tx: Tx, id: Text, reason: InvoiceReason) {
   approver = access.approver(user)
   invoice = access.any_invoice(db, approver, id)
   bill = access.bill(db, approver, invoice.request_id)

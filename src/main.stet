@@ -24,7 +24,7 @@ import ./rolling
 import ./routes
 import ./state { database }
 
-// Only these can look inside a private row.
+// Only these, and the code that they call, can look inside a private row.
 claim never uses private_rows.read_as except [
   access.read_own,
   access.check_under_cap,

@@ -6,7 +6,7 @@ import ../share/money { Money }
 import ./access { Approver }
 import ./bill { Bill }
 import ./deciding { Case }
-import ./invoice { Grounds, Invoice, Ruling }
+import ./invoice { InvoiceReason, Invoice, Ruling }
 import ./request { Request }
 import ./roles { is_approver }
 import ./rolling
@@ -53,7 +53,13 @@ export mutation accept(user: User, edit db: State, edit tx: Tx, seen: Seen<Case>
   db.invoices.put(seen.value.id, Invoice { ..invoice, status: :accepted(ruling) }.sealed())
 }
 
-export mutation reject(user: User, edit db: State, edit tx: Tx, seen: Seen<Case>, reason: Grounds) {
+export mutation reject(
+  user: User,
+  edit db: State,
+  edit tx: Tx,
+  seen: Seen<Case>,
+  reason: InvoiceReason,
+) {
   claim succeeds == may_decide(old db, user.id, user.role, seen.value, old tx.now)
   claim if succeeds {
     db.invoice(seen.value.id)?.status is some(:rejected(saved, _))

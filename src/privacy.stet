@@ -11,7 +11,7 @@ import ./account
 import ./asking
 import ./cap
 import ./deciding { Case }
-import ./invoice { Grounds, InvoiceNumber }
+import ./invoice { InvoiceReason, InvoiceNumber }
 import ./invoices
 import ./ledger
 import ./notes
@@ -39,9 +39,9 @@ pub type ApproversCall =
   | refuse(Seen<Case>, Explanation)
   | cancel(id: Text, explanation: Explanation)
   | record_invoice(request_id: Text, number: InvoiceNumber, amount: Amount)
-  | void_invoice(id: Text, reason: Grounds)
+  | void_invoice(id: Text, reason: InvoiceReason)
   | accept(Seen<Case>)
-  | reject(Seen<Case>, Grounds)
+  | reject(Seen<Case>, InvoiceReason)
   | ledger_page(Query)
   | department_choices
   | spreadsheet(Query)

@@ -74,7 +74,12 @@ pub fn Status.explanation(self) -> Text {
 
 pub data Request {
   asker_id: Text,
-  asker_role: Role,        // when they asked, so it says nothing of whose turn it is
+
+  // Their role when they asked. Nothing reads this, since whose turn it is goes by their role now.
+  // It stays because earlier releases need it, so dropping it would make going back to one take a
+  // backup.
+  asker_role: Role,
+
   department_id: Text,     // when they asked
   supplier: SupplierName,  // as the asker spelled it
   supplier_key: Text,
@@ -98,7 +103,8 @@ pub fn Request.check_is_waiting(self) {
   }
 }
 
-// Wraps a request for saving, so that only access.stet can open it again.
+// Wraps a request for saving. Many files open one with `unsealed`, but a claim in main.stet lists
+// the few functions through which the server may reach that.
 pub fn Request.sealed(self) -> Private<Request> { Private(@asker_id, self) }
 
 pub data RequestIndexes {

@@ -92,7 +92,7 @@ export query one(user: User, db: State, now: Now, id: Text) -> RequestReview {
     },
     may_cancel: request.status is :approved(_)
       and access.may_take_back(approver, request)
-      and not bill.has_standing(),
+      and not bill.has_accepted_or_waiting(),
     invoicing: Invoicing(db, approver, bill),
   }
 }

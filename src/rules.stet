@@ -284,7 +284,7 @@ pub fn invoiced_stays_approved(before: State, after: State) -> Bool {
 
   is_approved and after.requests.all_changes(before.requests, (id, _, new_row) => {
     request = unsealed(new_row else return true)
-    request.status is not :canceled(_, _) or not Bill(after, id, request).has_standing()
+    request.status is not :canceled(_, _) or not Bill(after, id, request).has_accepted_or_waiting()
   })
 }
 

@@ -230,7 +230,7 @@ pub State is saved_state.Stored {
   }
 }
 
-// Opens anyone's row. A claim in main.stet lists the few functions that may call this.
+// Opens anyone's row. The server may only reach this through the functions that main.stet lists.
 pub fn unsealed<T: Owned + Copy>(stored: Private<T>) -> T {
   stored.read(private_rows.read_as(stored.owner)) else never
 }

@@ -4,7 +4,7 @@ import router
 import widgets/dialog { Dialog }
 import widgets/toasts
 import ../../src/deciding { Case }
-import ../../src/invoice { Grounds }
+import ../../src/invoice { InvoiceReason }
 import ../../src/request { Explanation }
 
 // `yes` and `no` are the verbs on the two buttons.
@@ -41,8 +41,8 @@ pub view ExplainDialog(verb: Str, asker: Str, on.send: Explanation, on.close) {
 }
 
 // Rejecting or voiding an invoice needs a reason, which only approvers read.
-pub view ReasonDialog(verb: Str, on.send: Grounds, on.close) {
-  fn send(reason: Grounds) { await on.send(reason) }
+pub view ReasonDialog(verb: Str, on.send: InvoiceReason, on.close) {
+  fn send(reason: InvoiceReason) { await on.send(reason) }
 
   <Dialog aria-label="Give a reason" on.close={on.close()}>
     <form on.submit={await send(form)}>
