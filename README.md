@@ -1,106 +1,66 @@
 # Small Purchases That Add Up
 
-A purchasing desk for an office. Employees ask for purchases, and the desk adds each one to what their department has recently had approved with the same supplier. The buyer decides those that keep that total within the limit, and the rest go to the finance director. So do those that are over it together with the suppliers whose names look like theirs. An invoice that would raise a request's cost is an *overrun*. It's held to the same limit, and once it's accepted, its *excess* joins the total.
+This is a purchasing desk for an office. An employee asks for a purchase, giving a supplier, an amount and a reason. The buyer decides the small requests, and the finance director decides those over a limit. So that several small orders can't slip under that limit, the desk adds each request to what its department has recently had approved with the same supplier. That sum is the *rolling total*. A new desk has a limit of $1,000 over 30 days.
 
-- **Askers** have one form, and the status of each of their requests. They're mailed each decision.
-- **Approvers** have a queue and a daily reminder of it. Each request shows the earlier approvals and excesses that make up its total, the other approvers' notes, and a warning if its supplier looks like another one misspelled. They record invoices on an approved request's screen. They also have every current total, and a ledger to search and download. The queue shows each request's latest note, and the ledger's search looks in all of them, apart from those on the reader's own requests.
-- **Finance directors** also void invoices, set the limit and the period, and give people their departments and roles. Any director can demote or disable another. One who raises the limit, shortens the period or takes themselves out of a department has *loosened the rules*, and their own requests need another director for 30 days. That goes for setting up a new desk too.
+## Trying it
+Start an empty desk, which needs Node 22.15 or later. It saves in data/, and prints its mail instead of sending it.
 
-NOTES.md has the rules.
+    ADMIN_EMAIL=admin@example.com ADMIN_PASSWORD=a-long-password stet run
 
-## Starting it
-    ADMIN_EMAIL=you@example.com ADMIN_PASSWORD=a-long-password stet run --watch
+1. Open http://127.0.0.1:8080, and sign in with that address and password. You are the finance director, and the desk says "Start by choosing the limit and adding your departments."
+2. Choose **Open Settings**, type Design under Departments, and choose **Add department**.
+3. Under **People**, choose **Invite someone**, and invite Bea, at bea@example.com, as a Buyer in Design. Then invite Ann, at ann@example.com, as an Employee in Design. The terminal prints a mail for each, with lines like these and a link of its own:
 
-Open http://127.0.0.1:8081, and sign in with those as the first finance director. Add departments under Settings, and then invite a buyer and some employees under People, where you can also put in your own name. People can join by themselves too, and wait to be given a department. `stet run` prints the mail that it would send, and needs Node 22.15 or later. The currency and its sign are set in share/money.stet.
+       mail: not sent, to "bea@example.com": "You're invited"
+       mail:   "http://127.0.0.1:8080/reset#ae27ae9beb64fa78b3466e21146b51dn"
 
-    stet prove --thorough && stet test --thorough --scripts   # before a change lands
-    stet accept                                               # after a saved type changes
+4. Open each link in turn, set a password, and choose **Sign in with it**, which signs you out.
+5. Sign in as Ann. Ask for 600 from Acme for Paper, and then for 500 from Acme for Toner. Both are listed as "Waiting".
+6. Sign out from the menu under Ann's name, and sign in as Bea. Both requests are under "Waiting for you". Open Paper, which is "$400.00 under the limit of $1,000.00", and choose **Approve**.
+7. Toner moves under "With the finance director", and its row says "Makes $1,100.00 · $100.00 over the limit". Its screen tells Bea, "This takes the total over the limit, so a finance director has to decide it."
+8. Sign in as the director, and open Toner. It lists Paper at $600.00, "This request" at $500.00, and a "Rolling total" of $1,100.00. Choose **Approve over the limit**.
+
+Ann now sees both as "Approved", and is mailed each decision. She never sees the total, or who decided.
+
+## What else it does
+Buyers and directors are the *approvers*. They have a queue with a daily reminder, a screen of every total, and a ledger to search and download, and they leave notes for each other on a request. Directors also set the limit and the period, and give people their departments and roles. Someone who joins without an invitation waits to be given a department.
+
+Three more things can call for a director:
+
+- **Lookalikes** are suppliers whose names may be one name misspelled. Approvers are warned of them, and can merge them. A request needs a director if it's over the limit together with its lookalikes' totals.
+- **An overrun** is an invoice that would raise an approved request's cost. It's held to the same limit, and once it's accepted, its *excess* joins the total.
+- **Loosening the rules** is raising the limit, shortening the period, or taking yourself out of a department. A director who does that, even in setting up a new desk, needs another director for their own requests for 30 days.
+
+NOTES.md has the exact rules.
 
 ## What's proved
-A *total* is the sum of one department's approved requests and accepted excesses with one supplier during the period, each once. Waiting, refused, withdrawn and canceled requests never count, and nor do waiting, rejected and voided invoices. A supplier's *lookalikes* are the others that an approver is warned of.
-
-Two gaps run through all of this section:
+Two gaps run through all of the proofs:
 
 - **Comparing names is only tested.** The proofs take it as given which spellings are one supplier or one invoice number, which suppliers are lookalikes, and which names and numbers are refused for hidden characters. A second name that gets no warning has a limit of its own, and no proof would notice.
 - **The words on a screen are only tested.** A proof about a screen covers the requests, notes and sums that the server sends it. It doesn't cover the names, reasons and dates beside those, or how the page draws them.
 
-**Every change that the server can make** keeps these rules (src/rules.stet). All but the last under "The limit" are also checked before a change is saved.
+Every change that the server can make keeps these rules, which are among those in src/rules.stet:
 
-The limit:
-
-- A buyer never approves or refuses a request that would take its total over the limit, alone or together with its department's totals with the lookalikes.
-- The same goes for accepting or rejecting an overrun. What it adds is its excess, plus any of its request's approved amount and excesses that have left the period.
-- A buyer never decides a request or an overrun whose asker has loosened the rules in the last 30 days. Each loosening is recorded against whoever made it, and nothing else changes that record.
-- Only a director changes the limit, the period, the departments or who is in them, or separates merged suppliers. That only a director changes people's roles is only tested.
-- Nothing that a buyer does lowers a total.
-
-Requests and notes:
-
+- A buyer never decides a request or an overrun that would take its total over the limit, alone or with its lookalikes, or whose asker has loosened the rules in the last 30 days. Nothing that a buyer does lowers a total.
+- Only an approver decides a request, writes a note on it or handles its invoices, and never on their own request. A decision is made once, and is saved with what it was weighed against. Only a director takes one back.
 - People ask in their own name and for their own department, at most 100 times in 24 hours.
-- A request is filed under the supplier that it names. It's never deleted, and only its status changes.
-- Only a buyer or a director approves or refuses a request, and never their own. The decision is saved with who made it, the limit, the period, and the requests and excesses that counted.
-- A request is approved, refused or withdrawn once, and only its asker withdraws it. After that, all that can happen is that a director who didn't ask for it cancels its approval.
-- A request and each change of its status are dated by the server's clock.
-- A note is signed and dated by an approver who didn't make the request, and is never changed or removed.
+- No request, note or invoice is deleted, and nothing in one changes but its status.
+- Only a director changes the limit, the period, the departments or who is in them, or separates merged suppliers.
 
-Invoices:
+These are proved too:
 
-- Only an approver records, decides or voids an invoice, and never on their own request. Each of those is signed and dated, and the invoice is never edited or deleted.
-- An invoice is recorded on an approved request, and counts toward that request's department and supplier. Its number isn't invisible, has nothing that reverses text, and isn't that of another accepted or waiting invoice on that request.
-- Its excess is what it would add to the request's cost. It waits if it has any, and is otherwise accepted at once. That a request's approved amount and accepted excesses always add up to its cost is only tested.
-- While an overrun waits, its request's other invoices don't change, and none is added.
-- An overrun is decided once, and the decision is saved with what it was weighed against. After that, all that can happen is that a director voids a request's latest accepted invoice.
-- An approval isn't canceled while it has an accepted or waiting invoice.
+- A total has just the period's approved requests and accepted excesses, each once.
+- Asking, deciding and recording an invoice go through whenever the rules allow them, so long as a decider has seen the current total and limit.
+- The screen of a request or an overrun is sent just the lines that make up each total on it. Their notes come once, and none come from the reader's own requests. Totals, and the list behind the queue, have the same totals that a decision is held to.
+- An employee's requests, suggested suppliers and account, the replies when they ask or withdraw, and the letter about a decision show nothing of colleagues' requests, notes, invoices, the limit or who decided, apart from their own status. The approvers' calls refuse them. That covers just the calls in src/privacy.stet, and not how long a reply takes, or which suppliers the approvers choose to suggest.
 
-**These always go through** (src/asking.stet, src/deciding.stet, src/overruns.stet and src/invoices.stet):
-
-- Anyone who has a department can ask, and the supplier, the amount and the reason are saved as they were sent. If the supplier's name is refused or they've reached the cap, nothing is saved.
-- An approver can decide a waiting request or overrun whenever the rules above allow it, and they've seen its current total and limit.
-- An approver can record an invoice whenever the rules above allow it. The number and the amount are saved as they were sent.
-
-That anything else goes through, such as a voiding or a note, is only tested.
-
-**What approvers are sent** (src/review.stet, src/totals.stet and src/backlog.stet). That they get a reply, and not an error, is only tested.
-
-- The screen of a waiting request or overrun lists all the requests and excesses in its total, each once, and no others. A decided one lists those that were saved with the decision. Either way, they and what it adds make the total that's shown.
-- While it waits, it comes with just the reasons that it needs a director. If the lookalikes add to a sum that's over the limit, it also lists just what counts for them, and that and its own total make the sum.
-- Each request on those screens comes with all of its notes and no others, once, however many lines it has. The reader's own requests come with none, even where they only count toward someone else's.
-- Totals has one row for each department and supplier with anything waiting or counting. Its approved sum is the total that's held to the limit, and its waiting sum is that of just its waiting requests and excesses.
-- The list behind the queue and the reminder has just the waiting requests and overruns, each with the total that it would be held to and any other reasons that it needs a director. Turning that list into the queue's rows and the reminder's counts is only tested, and so is whose turn each is.
-
-**Notes on rows, and the search** (src/notes.stet, src/queue.stet and src/ledger.stet):
-
-- A row of the queue or the ledger has the number of notes on the request that it's given, and any note that it shows is one of those. On the reader's own request it has neither. That each row is given the right request, as an overrun's has to be, is only tested. So are which note is shown, and how it's shortened.
-- A search finds no request twice. Notes never hide a request that it would find by the asker, department, supplier, reason or amount, unless the filter for approvals with no invoice is on. That case is only tested.
-
-The rest of the search is only tested: what a word or a filter matches, that other requests are left out, finding by notes or invoices, the pages and the download. So is that a search gives away nothing of the notes on the reader's own requests.
-
-**Employees learn only their own status** (src/privacy.stet):
-
-- Apart from that status, their list of requests, their suggested suppliers and their account show nothing of colleagues' requests, the notes, the invoices, the limit, the period or who decided. Nor do the replies when they ask or withdraw, including refusals, or the letter about a decision.
-- Each call that's meant for approvers refuses them, in the same words whatever has been saved.
-
-Those cover just the calls that are listed in that file, and not signing in or the director's calls. They don't cover how long a reply takes, or which suppliers the approvers choose to suggest.
-
-The proofs rely on Stet's store making changes one at a time, and on its sign-in to say who is calling and in what role. They say nothing of a call that panics, or that Stet turns away, as when the disk is full or a reply needs too much memory. The rules don't look back at what an earlier release saved. The compiler also checks that a saved request, note or invoice is only opened, or a single total worked out, through the functions that are listed in src/main.stet.
+The proofs rely on Stet's store to make changes one at a time, and on its sign-in to say who is calling and in what role. They say nothing of a call that panics or that Stet turns away, or of what an earlier release saved.
 
 ## What's only tested
-- That no route at all tells an asker of a colleague's purchase, who decided theirs, or a note or an invoice on it. Tests compare all that they're sent with the secret and without it. That they're mailed nothing about an invoice is tested too.
-- That everything else that should be allowed is, and what the queue and the ledger list. A plain model (src/model.tests) checks generated steps, in which people of every role ask, decide, withdraw, cancel, add notes, record, decide and void invoices, merge and separate suppliers, change the limit and the period, and get other roles and departments, as time passes. After each step, a request or an overrun that anyone may decide has to be someone's turn, and no overrun that a buyer accepts may leave a request's cost over the limit.
-- That of several requests that race for the last place under the cap, one gets it.
-- That a director is warned before loosening the rules.
-- That a waiting request says when its asker's account is disabled.
-- That two directors can't remove each other at the same moment.
-- That the approvers' queries and a buyer's approval answer with 2,000 approvals in the period and 25,000 requests waiting, and then with an overrun on each approval and 200 on one of them. That the queue, a search and its download then answer with 6,000 notes of the greatest length, half of them on one request. That the screens which list those 200 overruns open with 3,000 more notes on their request (test/busy_desk.mjs).
-- That a screen draws each note once, and fetches under 3 MB with 200 excesses and 500 long notes on one request.
-- An approval at the same moment as another, a director's, a lookalike's, a merge, a lower limit, its asker's higher one, a withdrawal, a refusal or the buyer's demotion. An overrun's acceptance at the same moment as an approval or a lookalike's, and an invoice's recording at the same moment as another's, a voiding or a cancellation. Each race runs about 200 times, with generated timing (src/races.tests and src/lookalikes.tests).
-- Screens that are out of date, lost replies, crashes and restarts.
-- Which spellings are one supplier, on generated names, and that a supplier keeps its totals when a release changes that.
-- Which suppliers get a warning, and which are suggested to askers, after generated merges. That a typo or lookalike letters in "the", "and" or each legal form get one.
-- Which spellings are one invoice number or one department, with every letter's change of case, and that no form takes an invisible name or number.
-- That a desk which an earlier release saved opens with the same totals, though it holds what's now refused (src/upgrade.tests).
-- That the ledger finds a request by any part of its amount, as its row shows it.
-- How the screens draw what they're sent, including the three figures at the top of Totals, as well as a request's list of invoices, the ledger, the download, sending mail, and accounts and roles.
+- Accounts, roles, mail, whose turn it is, the queue's rows, what the ledger finds and its download are tested. So is that a query gets a reply, that any other change goes through, and that a request's approved amount and excesses add up to its cost.
+- Tests check that no route at all gives away a colleague's purchase, a decider, a note or an invoice to an asker.
+- A plain model (src/model.tests) checks the desk on generated steps by people of every role, and on calls that race each other. Other tests try stale screens, lost replies, crashes, and a desk that an earlier release saved.
+- test/busy_desk.mjs loads the approvers' queries with 2,000 approvals, 25,000 waiting requests, and thousands of overruns and notes.
 
 ## What a director is trusted with
 Nobody else has to agree to any of these:
@@ -124,11 +84,24 @@ Nobody else has to agree to any of these:
 - An overrun that needs a director, on the only director's request, waits for a deputy, even if it's a typo.
 - Disabling a director doesn't end their invitations. Withdraw those under People.
 - Two people can have one name.
+- A reason, or a person's or department's name, can have a character that reverses text, such as U+202E. It reaches the screens and the download.
 - Each decision lists all the requests and excesses that counted. So 2,000 purchases or overruns by one department from one supplier in a period take about 100 MB, and twice as many take four times that.
 - If a new release takes two names for one supplier, a director's separation of them is undone at the next start. A name would otherwise be apart from its own earlier requests.
 
 ## Reading the code
-Start with src/request.stet, src/rolling.stet and src/rules.stet. src/access.stet says who may see what, src/deciding.stet approves and refuses, src/bill.stet works out what a request costs, and the screens are in site/src/.
+Start with src/request.stet, src/rolling.stet and src/rules.stet.
+
+- src/access.stet says who may see what, src/deciding.stet approves and refuses, and src/bill.stet works out what a request costs.
+- src/review.stet gathers what the screen of a request or an overrun shows. src/pairs.stet adds up every total at once, for Totals and the queue.
+- src/keys.stet says which spellings are the same, and src/likeness.stet guesses which suppliers are lookalikes.
+- src/ledger.stet filters and sorts the ledger, and src/search.stet matches its words.
+- The screens are in site/src/, and the currency and its sign are set in share/money.stet.
+
+These are the commands for working on it:
+
+    stet run --watch                                          # follows your edits, on port 8081
+    stet prove --thorough && stet test --thorough --scripts   # before a change lands
+    stet accept                                               # after a saved type changes
 
 Tables are Stet's data_table, and the dialogs, menus, toasts and supplier pickers are its widgets. The queue, a receipt and a request's invoices don't use data_table, since they're short lists in a fixed order, with nothing to sort or filter. The queue has no tabs, so that an approver sees all of it at once.
 
